@@ -1,0 +1,25 @@
+// Small hand-made records for the tests of the rules.
+import ./catalog { Lot, part_count }
+import ./exposure { Unit }
+import ./machine { Fitting, Hours, Machine }
+import ./months { Month, month_count }
+
+pub const lot_a = Lot { supplier: :halden, number: 1 }
+pub const lot_b = Lot { supplier: :korvik, number: 1 }
+
+// This machine works 200 hours in July 2024, and 150 more in July 2025. Only its bearing may fail.
+pub fn harvester(serial: Size, failed_at: Hours? = none, built_month: Month = 0) -> Machine {
+  var fittings = List.filled(part_count, Fitting { lot: lot_a })
+  fittings[0] = Fitting { lot: lot_a, failed_at }
+  readings: List<Hours> =
+    List.filled_by(month_count, month => if month < 6 { 0 } else if month < 18 { 200 } else { 350 })
+  Machine { serial, built_month, built_day: 9, crop: :wheat, readings, fittings }
+}
+
+pub fn working(hours: Hours, lot: Lot = lot_a) -> Unit {
+  Unit { serial: 0, built_month: 0, crop: :wheat, lot, hours, has_failed: false }
+}
+
+pub fn failed(hours: Hours, lot: Lot = lot_a) -> Unit {
+  Unit { ..working(hours, lot: lot), has_failed: true }
+}

@@ -1,0 +1,82 @@
+// How much working life each part has shown. Every rate on the page is built from these hours.
+import ./catalog { Crop, Lot, Part }
+import ./machine { Hours, Machine }
+import ./months { Month }
+
+// One part on one machine, as far as it's known at the end of some month. It has worked for
+// `hours`, and has then either failed or is still going.
+pub data Unit {
+  serial: Size,
+  built_month: Month,
+  crop: Crop,
+  lot: Lot,
+  hours: Hours,
+  has_failed: Bool,
+} where hours > 0 or not has_failed
+
+pub fn unit_of(machine: Machine, part: Part, today: Month) -> Unit {
+  spec failed_at = machine.fittings[Int(part)].failed_at
+
+  // No part is credited with an hour that its machine hasn't worked yet.
+  claim result.hours <= machine.readings[today]
+  claim result.has_failed == (failed_at is some(hours) and hours <= machine.readings[today])
+  claim if result.has_failed {
+    some(result.hours) == failed_at
+  } else {
+    result.hours == machine.readings[today]
+  }
+
+  claim result.serial == machine.serial and result.lot == machine.fittings[Int(part)].lot
+
+  fitting = machine.fitting(part)
+  reached = machine.readings[today]
+  Unit {
+    serial: machine.serial,
+    built_month: machine.built_month,
+    crop: machine.crop,
+    lot: fitting.lot,
+    hours: min(reached, fitting.failed_at else reached),
+    has_failed: fitting.failed_at is some(hours) and hours <= reached,
+  }
+}
+
+// A part's life is cut into bands of hours, so that old parts are compared with old ones.
+pub const band_width = 100
+pub const band_count = 12
+pub const last_band = band_count - 1
+
+pub type Band = Int where 0 <= it <= last_band
+
+// The bands from `first` to `last`. The fleet's last band has no end.
+pub data Bands { first: Band, last: Band } where first <= last
+
+pub const all_bands = Bands { first: 0, last: last_band }
+
+pub fn one_band(band: Band) -> Bands { Bands { first: band, last: band } }
+
+pub fn Unit.hours_in(self, bands: Bands) -> Hours {
+  claim result <= @hours
+  claim (result == 0) == (@hours <= bands.first * band_width)
+  claim if bands == all_bands { result == @hours }
+
+  end = if bands.last == last_band { @hours } else { min(@hours, (bands.last + 1) * band_width) }
+  max(0, end - bands.first * band_width)
+}
+
+// A failure at exactly 100 hours came in the hundredth hour, which is in the first band.
+pub fn Unit.failed_in(self, bands: Bands) -> Bool {
+  claim if result { @has_failed and @hours_in(bands) > 0 }
+  claim if bands == all_bands { result == @has_failed }
+
+  @has_failed and bands.first <= min((@hours - 1) / band_width, last_band) <= bands.last
+}
+
+// Wherever a range of bands is cut in two, no hour or failure is lost or counted twice.
+pub proof fn bands_add_up(unit: Unit, early: Bands, late: Bands) {
+  require late.first == early.last + 1
+
+  spec both = Bands { first: early.first, last: late.last }
+  claim unit.hours_in(early) + unit.hours_in(late) == unit.hours_in(both)
+  claim unit.failed_in(both) == (unit.failed_in(early) or unit.failed_in(late))
+  claim not (unit.failed_in(early) and unit.failed_in(late))
+}

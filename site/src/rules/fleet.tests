@@ -1,0 +1,16 @@
+import ./examples { harvester }
+
+test "a fleet refuses gaps, repeats and machines that are out of order" {
+  expect Fleet.of([harvester(7), harvester(8)]) is not none
+  expect Fleet.of([harvester(7), harvester(9)]) is none
+  expect Fleet.of([harvester(7), harvester(7)]) is none
+  expect Fleet.of([harvester(7, built_month: 2), harvester(8, built_month: 1)]) is none
+}
+
+test "a machine isn't counted until it has been built" {
+  fleet = Fleet.of([harvester(7, built_month: 1), harvester(8, built_month: 2)])
+    else panic("they're in order")
+  expect [0, 1, 2].map(month => fleet.units(:bearing, month).size) == [0, 1, 2]
+  expect fleet.find(8)?.built_month == some(2)
+  expect fleet.find(9) is none
+}

@@ -1,0 +1,32 @@
+// What the maker has on file about each harvester.
+import time
+import ./catalog { Crop, Lot, Part, part_count }
+import ./months { Month, first_day, month_count }
+
+pub type Hours = Size
+
+// A part that was fitted at the factory. If a warranty claim was made on it, `failed_at` is what
+// the hour meter showed. Its replacement comes from another lot, and isn't followed.
+pub data Fitting { lot: Lot, failed_at: Hours? = none } where failed_at != some(0)
+
+// `readings` has the hour meter at the end of every month, and a meter never runs backward.
+pub data Machine {
+  key serial: Size,
+  built_month: Month,
+  built_day: Int,
+  crop: Crop,
+  readings: List<Hours>,
+  fittings: List<Fitting>,
+} where readings.size == month_count and readings.is_sorted() and fittings.size == part_count
+
+pub fn Machine.built_on(self) -> time.Date { first_day(@built_month).with_day(@built_day) }
+
+pub fn Machine.fitting(self, part: Part) -> Fitting { @fittings[Int(part)] }
+
+// A claim falls in the month when the meter reached its hours, so the two can't disagree.
+pub fn Machine.claim_month(self, part: Part) -> Month? {
+  failed_at = try @fitting(part).failed_at
+  Month.of(try @readings.find_where(reading => reading >= failed_at))
+}
+
+pub fn serial_label(serial: Int) -> Text { "H{serial}" }
