@@ -1,5 +1,5 @@
 // Small hand-made records for the tests of the rules.
-import ./catalog { Lot, part_count }
+import ./catalog { Crop, Lot, part_count }
 import ./exposure { Unit }
 import ./machine { Fitting, Hours, Machine }
 import ./months { Month, month_count }
@@ -22,4 +22,20 @@ pub fn working(hours: Hours, lot: Lot = lot_a) -> Unit {
 
 pub fn failed(hours: Hours, lot: Lot = lot_a) -> Unit {
   Unit { ..working(hours, lot: lot), has_failed: true }
+}
+
+// Gives the units the serial numbers 100, 101 and so on.
+pub fn numbered(units: [Unit]) -> List<Unit> {
+  List.filled_by(units.size, i => Unit { ..units[i], serial: 100 + i })
+}
+
+pub type SampleHours = Int where 0 <= it <= 2000
+pub data Sample { hours: SampleHours, has_failed: Bool, crop: Crop, is_lot_a: Bool }
+
+pub fn units_from(samples: [Sample]) -> List<Unit> {
+  numbered(samples.map(sample => Unit {
+    ..working(sample.hours, lot: if sample.is_lot_a { lot_a } else { lot_b }),
+    crop: sample.crop,
+    has_failed: sample.has_failed and sample.hours > 0,
+  }))
 }

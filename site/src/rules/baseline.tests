@@ -1,0 +1,34 @@
+import ./examples { Sample, failed, units_from, working }
+
+fn expected(units: [Unit]) -> List<Int> { score(units).map(scored => scored.expected) }
+
+test "a failure is shared out by the hours that were worked" {
+  // There's one failure in 200 hours.
+  expect expected([failed(50), working(100), working(50), working(0)])
+    == [250_000, 500_000, 250_000, 0]
+}
+
+test "a young part isn't expected to fail at an age that it hasn't reached" {
+  expect expected([failed(150), working(250), working(100)]) == [333_333, 666_666, 0]
+}
+
+test "a failure in one crop says nothing about another" {
+  in_rice = Unit { ..working(80), crop: :rice }
+  expect expected([failed(80), working(80), in_rice]) == [500_000, 500_000, 0]
+}
+
+test "a fleet that hasn't worked has nothing to expect" {
+  expect expected([]) == []
+  expect expected([working(0), working(0)]) == [0, 0]
+}
+
+test "the expected failures add up to the real ones, but for rounding" (samples: List<Sample>) {
+  units = units_from(samples)
+  shortfall = units.count(unit => unit.has_failed) * one_failure - expected(units).sum()
+  expect 0 <= shortfall <= units.size * band_count
+}
+
+test "unused machines change nobody's score" (samples: List<Sample>) {
+  units = units_from(samples)
+  expect expected([working(0)] + units + [working(0)]) == [0] + expected(units) + [0]
+}
