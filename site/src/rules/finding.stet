@@ -1,0 +1,107 @@
+// Decides whether a part has a bad batch, and which machines are in it.
+import ./baseline { Scored, in_failures, score }
+import ./exposure { Unit }
+import ./fleet { is_consecutive }
+import ./search { Span, greatest_span }
+import ./tally { Tally, tally }
+
+// No run and no lot is named on fewer failures than this.
+pub const min_failures = 10
+
+// The serial numbers from `first` to `last`.
+pub data Run { first: Int, last: Int }
+
+pub fn Run.has(self, serial: Int) -> Bool { @first <= serial <= @last }
+
+pub type Verdict = batch(Run) | too_few | within_chance
+
+// `inside` is the stretch of machines with the greatest excess, and `outside` is all the others.
+// Only a verdict of `batch` gives away which serial numbers those are.
+pub data Finding { scored: List<Scored>, inside: Tally, outside: Tally, verdict: Verdict }
+
+pub fn Finding.run(self) -> Run? {
+  if @verdict is :batch(run) { run } else { none }
+}
+
+pub fn Finding.failures(self) -> Int { @inside.failures + @outside.failures }
+
+// Some stretch always has the greatest excess, even if failures fall at random. By Kuiper's test,
+// chance takes that excess past the square root of five times all the failures about once in 500.
+pub fn excess_needed(failures: Int) -> F64 { (5.0 * F64(failures)).sqrt() }
+
+pub fn is_beyond_chance(inside: Tally, outside: Tally) -> Bool {
+  in_failures(inside.excess()) > excess_needed(inside.failures + outside.failures)
+}
+
+fn worst_stretch(scored: [Scored]) -> Span {
+  claim result.end <= scored.size
+  claim every end in 0..=scored.size {
+    every start in 0..=end {
+      scored[start..end].sum(it => it.excess()) <= tally(scored[result.start..result.end]).excess()
+    }
+  }
+
+  greatest_span(scored.map(it => it.excess()))
+}
+
+pub fn investigate(units: [Unit]) -> Finding {
+  proved require is_consecutive(units)
+  claim result.scored == score(units)
+
+  // No other consecutive machines have a greater excess.
+  claim every end in 0..=units.size {
+    every start in 0..=end {
+      result.scored[start..end].sum(it => it.excess()) <= result.inside.excess()
+    }
+  }
+
+  // Every claim, machine and hour is either inside or outside, and is counted once.
+  claim result.inside.failures + result.outside.failures == units.count(unit => unit.has_failed)
+  claim result.inside.machines + result.outside.machines == units.size
+  claim result.inside.hours + result.outside.hours == units.sum(unit => unit.hours)
+  claim (result.verdict is :batch(_))
+    == (result.inside.failures >= min_failures and is_beyond_chance(result.inside, result.outside))
+
+  // The figures are those of the serial numbers that are named.
+  claim if result.verdict is :batch(run) {
+    result.inside == tally(result.scored.filter(it => run.has(it.unit.serial)))
+  }
+
+  // Nobody is sent to inspect a run in which fewer than ten machines have failed.
+  claim if result.verdict is :batch(run) {
+    units.count(unit => run.has(unit.serial) and unit.has_failed) >= 10
+  }
+
+  scored = score(units)
+  Span { start, end } = worst_stretch(scored)
+  inside = tally(scored[start..end])
+  outside = tally(scored[..start] + scored[end..])
+  verdict: Verdict = if inside.failures < min_failures {
+    :too_few
+  } else if is_beyond_chance(inside, outside) {
+    run = Run { first: units[start].serial, last: units[end - 1].serial }
+    proof run_is_slice(units, scored, run, start, end)
+    :batch(run)
+  } else {
+    :within_chance
+  }
+
+  Finding { scored, inside, outside, verdict }
+}
+
+// Picking machines by serial number gives the same ones as picking them by position.
+proof fn run_is_slice(units: [Unit], scored: [Scored], run: Run, start: Int, end: Int) {
+  require 0 <= start <= end <= scored.size and scored.size == units.size
+  require every i, it in scored {
+    it.unit == units[i] and run.has(it.unit.serial) == (start <= i < end)
+  }
+
+  claim scored.filter(it => run.has(it.unit.serial)) == scored[start..end]
+  claim units.count(unit => run.has(unit.serial) and unit.has_failed)
+    == scored[start..end].count(it => it.unit.has_failed)
+
+  rest = scored.size - 1
+  if rest >= 0 {
+    run_is_slice(units[..rest], scored[..rest], run, min(start, rest), min(end, rest))
+  }
+}
