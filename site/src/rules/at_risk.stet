@@ -1,0 +1,22 @@
+// Picks the machines that someone should go and look at.
+import ./catalog { Lot }
+import ./exposure { Unit }
+import ./finding { Run }
+
+// Returns the run's machines whose part hasn't failed, used or not. Given a lot, it also returns
+// the unfailed machines that have that lot outside the run.
+pub fn at_risk(units: [Unit], run: Run, also_lot: Lot? = none) -> List<Unit> {
+  // No machine in the run is missed, and no owner is called about a part that's been replaced.
+  claim every unit in units {
+    if run.first <= unit.serial <= run.last and not unit.has_failed { result.has(unit) }
+  }
+
+  claim every unit in result { units.has(unit) and not unit.has_failed }
+  claim every unit in result { run.has(unit.serial) or also_lot == some(unit.lot) }
+  claim if also_lot is none {
+    result.size + units.count(unit => run.has(unit.serial) and unit.has_failed)
+      == units.count(unit => run.has(unit.serial))
+  }
+
+  units.filter(unit => not unit.has_failed and (run.has(unit.serial) or also_lot == some(unit.lot)))
+}

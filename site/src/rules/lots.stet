@@ -1,0 +1,77 @@
+// Compares the supplier lots that were fitted in a run.
+import ./baseline { Scored }
+import ./catalog { Lot }
+import ./finding { Run, min_failures }
+import ./tally { Tally, tally }
+
+// How a lot did inside the run, and on the machines outside it that have the same lot.
+pub data LotRecord { key lot: Lot, inside: Tally, outside: Tally }
+
+fn distinct_lots(group: [Scored]) -> List<Lot> {
+  claim every it in group { result.has(it.unit.lot) }
+  claim every i in 0..result.size {
+    every j in 0..i { result[j] != result[i] }
+  }
+
+  var lots = List<Lot>()
+  for it in group {
+    if not lots.has(it.unit.lot) { lots.push(it.unit.lot) }
+  }
+
+  lots
+}
+
+// Returns the lots in the order in which the run first used them.
+pub fn lots_in(scored: [Scored], run: Run) -> List<LotRecord> {
+  claim every it in scored {
+    if run.has(it.unit.serial) { result.any(record => record.lot == it.unit.lot) }
+  }
+
+  claim every i in 0..result.size {
+    every j in 0..i { result[j].lot != result[i].lot }
+  }
+
+  claim every record in result {
+    record.inside.failures == scored.count(
+      it => run.has(it.unit.serial) and it.unit.lot == record.lot and it.unit.has_failed
+    )
+  }
+
+  distinct_lots(scored.filter(it => run.has(it.unit.serial))).map(lot => LotRecord {
+    lot,
+    inside: tally(scored.filter(it => it.unit.lot == lot and run.has(it.unit.serial))),
+    outside: tally(scored.filter(it => it.unit.lot == lot and not run.has(it.unit.serial))),
+  })
+}
+
+// A lot is blamed only if it's this many standard deviations above its fair share of the failures.
+const deviations_needed = 3.0
+
+// If the lots were alike, they'd share the run's failures in proportion to their expected ones.
+// Returns how far above that share this lot is. A lot with nothing to compare it with gets 0.
+fn deviations(lot: Tally, whole_run: Tally) -> F64 {
+  if lot.expected <= 0 or lot.expected >= whole_run.expected { return 0.0 }
+
+  share = F64(lot.expected) / F64(whole_run.expected)
+  fair = share * F64(whole_run.failures)
+  (F64(lot.failures) - fair) / (fair * (1.0 - share)).sqrt()
+}
+
+pub type Blame = lot(Lot) | too_few | none_stands_out
+
+pub fn blame(records: [LotRecord], whole_run: Tally) -> Blame {
+  // No supplier is accused on fewer than ten failures of the lot in question.
+  claim if result is :lot(lot) {
+    records.any(record => record.lot == lot and record.inside.failures >= 10)
+  }
+
+  claim (result is :too_few) == records.all(record => record.inside.failures < min_failures)
+
+  candidates = records.filter(record => record.inside.failures >= min_failures)
+  worst = candidates.max_by(record => deviations(record.inside, whole_run)) else return :too_few
+  if deviations(worst.inside, whole_run) >= deviations_needed {
+    :lot(worst.lot)
+  } else {
+    :none_stands_out
+  }
+}

@@ -1,0 +1,55 @@
+import ./baseline { score }
+import ./examples { Sample, failed, lot_a, lot_b, numbered, units_from, working }
+import ./exposure { Unit }
+
+fn group(lot: Lot, failures: Size, sound: Size, hours: Size = 100) -> List<Unit> {
+  List.filled_by(failures, _ => failed(hours, lot: lot))
+    + List.filled(sound, working(hours, lot: lot))
+}
+
+fn blame_among(units: [Unit]) -> Blame {
+  scored = score(numbered(units))
+  blame(lots_in(scored, Run { first: 0, last: 9999 }), tally(scored))
+}
+
+test "a lot is blamed when it fails and the other lot in the run doesn't" {
+  expect blame_among(group(lot_a, 0, 30) + group(lot_b, 10, 20)) == :lot(lot_b)
+}
+
+test "no lot is blamed on nine failures, even if the run has more" {
+  expect blame_among(group(lot_a, 1, 200) + group(lot_b, 9, 0)) == :too_few
+}
+
+test "a lot isn't blamed for being the larger one" {
+  expect blame_among(group(lot_a, 40, 160) + group(lot_b, 4, 16)) == :none_stands_out
+}
+
+test "a lot has to be three standard deviations above its share" {
+  // Each lot's fair share of 36 failures is 18, give or take 3.
+  expect blame_among(group(lot_a, 27, 23) + group(lot_b, 9, 41)) == :lot(lot_a)
+  expect blame_among(group(lot_a, 26, 24) + group(lot_b, 10, 40)) == :none_stands_out
+}
+
+test "a lot isn't blamed when it's alone, or when the other lot hasn't worked" {
+  expect blame_among(group(lot_a, 20, 10)) == :none_stands_out
+  expect blame_among(group(lot_a, 20, 10) + group(lot_b, 0, 90, hours: 0)) == :none_stands_out
+}
+
+test "a lot's machines are split at the edges of the run" {
+  scored =
+    score(numbered([failed(50), working(70, lot: lot_b), failed(10), working(20), working(40)]))
+  [b, a] = lots_in(scored, Run { first: 101, last: 103 }) else panic("the run has two lots")
+  expect (b.lot, b.inside.hours, b.outside.machines) == (lot_b, 70, 0)
+  expect (a.inside.machines, a.inside.hours, a.inside.failures) == (2, 30, 1)
+  expect (a.outside.machines, a.outside.hours, a.outside.failures) == (2, 90, 1)
+}
+
+test "the lots add up to the run" (samples: List<Sample>, length: u8) {
+  scored = score(units_from(samples))
+  run = Run { first: 102, last: 102 + Int(length) }
+  records = lots_in(scored, run)
+  whole = tally(scored.filter(it => run.has(it.unit.serial)))
+  expect records.sum(record => record.inside.failures) == whole.failures
+  expect records.sum(record => record.inside.machines) == whole.machines
+  expect records.sum(record => record.inside.hours) == whole.hours
+}
