@@ -45,7 +45,7 @@ pub fn lots_in(scored: [Scored], run: Run) -> List<LotRecord> {
 }
 
 // A lot is blamed only if it's this many standard deviations above its fair share of the failures.
-const deviations_needed = 3.0
+const deviations_needed = 4.0
 
 // If the lots were alike, they'd share the run's failures in proportion to their expected ones.
 // Returns how far above that share this lot is. A lot with nothing to compare it with gets 0.

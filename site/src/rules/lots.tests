@@ -13,7 +13,7 @@ fn blame_among(units: [Unit]) -> Blame {
 }
 
 test "a lot is blamed when it fails and the other lot in the run doesn't" {
-  expect blame_among(group(lot_a, 0, 30) + group(lot_b, 10, 20)) == :lot(lot_b)
+  expect blame_among(group(lot_a, 0, 60) + group(lot_b, 10, 20)) == :lot(lot_b)
 }
 
 test "no lot is blamed on nine failures, even if the run has more" {
@@ -24,10 +24,10 @@ test "a lot isn't blamed for being the larger one" {
   expect blame_among(group(lot_a, 40, 160) + group(lot_b, 4, 16)) == :none_stands_out
 }
 
-test "a lot has to be three standard deviations above its share" {
+test "a lot has to be four standard deviations above its share" {
   // Each lot's fair share of 36 failures is 18, give or take 3.
-  expect blame_among(group(lot_a, 27, 23) + group(lot_b, 9, 41)) == :lot(lot_a)
-  expect blame_among(group(lot_a, 26, 24) + group(lot_b, 10, 40)) == :none_stands_out
+  expect blame_among(group(lot_a, 30, 20) + group(lot_b, 6, 44)) == :lot(lot_a)
+  expect blame_among(group(lot_a, 29, 21) + group(lot_b, 7, 43)) == :none_stands_out
 }
 
 test "a lot isn't blamed when it's alone, or when the other lot hasn't worked" {

@@ -1,0 +1,99 @@
+// Makes up three years of harvesters. The same number always gives the same fleet.
+import random { Rng }
+import ../rules/catalog { Crop, Lot, Part, Supplier }
+import ../rules/finding { Run }
+import ../rules/fleet { Fleet }
+import ../rules/machine { Fitting, Machine }
+import ../rules/months { month_count }
+import ./flaws { Flaw, draw_life }
+import ./seasons { draw_readings }
+
+const first_serial = 4001
+const machines_a_month = 40
+const machine_count = machines_a_month * month_count
+
+// `flaws` has one for each part, in the order of `Part.all`.
+pub data MadeUp { fleet: Fleet, flaws: List<Flaw> }
+
+pub fn make_up(number: Int) -> MadeUp {
+  var rng = random.new(number)
+  lots = Part.all.map(part => draw_lots(edit rng, part))
+  flaws = draw_flaws(edit rng, lots)
+
+  // One large order for rice farms makes a run of serial numbers with a harder life than the rest.
+  rice_order = draw_run(edit rng, 130)
+  machines = List.filled_by(machine_count, position => {
+    serial = first_serial + position
+    crop = if rice_order.has(serial) and rng.chance(0.8) { Crop.rice } else { draw_crop(edit rng) }
+    built_month = position / machines_a_month
+    Machine {
+      serial,
+      built_month,
+      built_day: 1 + position % machines_a_month * 28 / machines_a_month,
+      crop,
+      readings: draw_readings(edit rng, built_month, crop),
+      fittings: List.filled_by(flaws.size, i => {
+        lot = lots[i][position]
+        Fitting { lot, failed_at: draw_life(edit rng, flaws[i], serial, lot, crop) }
+      }),
+    }
+  })
+
+  MadeUp { fleet: Fleet.of(machines) else panic("the machines were made in order"), flaws }
+}
+
+fn draw_crop(edit rng: Rng) -> Crop {
+  match rng.below(100) {
+    0..40 => :wheat
+    40..68 => :maize
+    68..88 => :soybeans
+    else => :rice
+  }
+}
+
+// The lot from one supplier that's being used up beside the line.
+type Bin { lot: Lot, left: Int = 0 }
+
+fn Bin.new(supplier: Supplier) -> Bin { Bin { lot: Lot { supplier, number: 0 } } }
+
+fn Bin.pick(edit self, edit rng: Rng) -> Lot {
+  if @left == 0 {
+    @lot.number += 1
+    @left = rng.between(80, 115)
+  }
+
+  @left -= 1
+  @lot
+}
+
+// Returns the lot of this part that each machine gets.
+fn draw_lots(edit rng: Rng, part: Part) -> List<Lot> {
+  var main = Bin(part.main_supplier), second = Bin(part.second_supplier)
+  List.filled_by(machine_count, _ => if rng.chance(0.55) {
+    main.pick(edit rng)
+  } else {
+    second.pick(edit rng)
+  })
+}
+
+// Flaws are planted in machines that are old enough to have seen two harvests.
+fn draw_position(edit rng: Rng) -> Int { rng.between(200, 560) }
+
+fn draw_run(edit rng: Rng, length: Int) -> Run {
+  first = first_serial + draw_position(edit rng)
+  Run { first, last: first + length - 1 }
+}
+
+// Every fleet has each kind of flaw once, on whichever part it falls to.
+fn draw_flaws(edit rng: Rng, lots: [List<Lot>]) -> List<Flaw> {
+  var kinds = List.filled_by(lots.size, i => i)
+  rng.shuffle(edit kinds)
+  List.filled_by(lots.size, i => match kinds[i] {
+    0 => :weak_lot(lots[i][draw_position(edit rng)])
+    1 => :tiring_lot(lots[i][draw_position(edit rng)])
+    2 => :line_fault(draw_run(edit rng, 110))
+    3 => :handful(draw_run(edit rng, 6))
+    4 => :hard_crop(:rice)
+    else => :old_age
+  })
+}

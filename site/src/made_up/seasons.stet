@@ -1,0 +1,40 @@
+// Makes up a machine's hour readings: months of nothing, and then the harvest.
+import random { Rng }
+import ../rules/catalog { Crop }
+import ../rules/machine { Hours }
+import ../rules/months { Month, month_count }
+
+// January is month 1.
+table usual_hours(crop: Crop, month_of_year: Int) -> Int {
+  :wheat    | 6  => 40
+  :wheat    | 7  => 200
+  :wheat    | 8  => 120
+  :maize    | 9  => 40
+  :maize    | 10 => 200
+  :maize    | 11 => 110
+  :soybeans | 9  => 110
+  :soybeans | 10 => 160
+  :soybeans | 11 => 30
+  :rice     | 8  => 70
+  :rice     | 9  => 190
+  :rice     | 10 => 130
+  _         | _  => 0
+}
+
+pub fn draw_readings(edit rng: Rng, built_month: Month, crop: Crop) -> List<Hours> {
+  // A few machines sit in a dealer's yard for a year or more.
+  months_unsold = if rng.chance(0.08) { rng.between(12, 40) } else { rng.between(1, 3) }
+  farm_size = 0.5 + 0.85 * rng.float()
+
+  var readings = List<Hours>(), meter: Hours = 0
+  for month in 0..month_count {
+    if month >= built_month + months_unsold {
+      weather = 0.8 + 0.4 * rng.float()
+      meter += (F64(usual_hours(crop, month % 12 + 1)) * farm_size * weather).to_int_clamped(0, 744)
+    }
+
+    readings.push(meter)
+  }
+
+  readings
+}
