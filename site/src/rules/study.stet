@@ -1,0 +1,36 @@
+import ./catalog { Lot, Part }
+import ./exposure { Unit }
+import ./finding { Finding, Run, investigate }
+import ./fleet { Fleet }
+import ./lots { Blame, LotRecord, blame, lots_in }
+import ./months { Month }
+
+// All that the page concludes about one part, from what was known at the end of one month.
+pub data Study { key part: Part, units: List<Unit>, finding: Finding, batch: Batch? }
+
+pub data Batch { run: Run, lots: List<LotRecord>, blame: Blame }
+
+pub fn study_of(fleet: Fleet, part: Part, today: Month) -> Study {
+  claim if result.batch is some(batch) {
+    result.units.count(unit => batch.run.has(unit.serial) and unit.has_failed) >= 10
+  }
+
+  claim if result.batch is some(batch) and batch.blame is :lot(lot) {
+    result.finding.scored.count(
+      it => batch.run.has(it.unit.serial) and it.unit.lot == lot and it.unit.has_failed
+    ) >= 10
+  }
+
+  units = fleet.units(part, today)
+  finding = investigate(units)
+  run = finding.run() else return Study { part, units, finding, batch: none }
+  lots = lots_in(finding.scored, run)
+  batch = Batch { run, lots, blame: blame(lots, finding.inside) }
+  Study { part, units, finding, batch }
+}
+
+pub fn Study.run(self) -> Run? { @batch?.run }
+
+pub fn Study.blamed_lot(self) -> Lot? {
+  if @batch is some(batch) and batch.blame is :lot(lot) { lot } else { none }
+}

@@ -1,0 +1,135 @@
+// The page's conclusion about the selected part, and the figures that it rests on.
+import icons { Icon }
+import ../rules/baseline { in_failures }
+import ../rules/finding { Finding, excess_needed, is_beyond_chance, min_failures }
+import ../rules/months { Month, month_name }
+import ../rules/study { Batch, Study }
+import ./words { expected_text, hours_text, part_noun, rate_text, run_text }
+
+pub view VerdictPanel(study: Study, today: Month) {
+  <section class="verdict" class.is-named={study.batch is not none}>
+    <div class="conclusion">
+      <p class="eyebrow">"{study.part.label}, at the end of {month_name(today)}"</p>
+      <h2>{headline(study)}</h2>
+      <p class="reason">{reason(study)}</p>
+      <Checks finding={study.finding}/>
+    </div>
+    <Ledger finding={study.finding}/>
+  </section>
+}
+
+fn headline(study: Study) -> Text {
+  if study.batch is some(batch) {
+    return match batch.blame {
+      :lot(lot) => "{lot.supplier.label}’s lot {lot.code()} is the bad batch"
+      :too_few => "A bad run, but no lot can be named"
+      :none_stands_out => "A bad run, but no lot stands out"
+    }
+  }
+
+  if study.finding.failures() == 0 { return "No failures so far" }
+  if study.finding.verdict == :too_few {
+    "Too few failures to name a batch"
+  } else {
+    "No batch stands out from chance"
+  }
+}
+
+fn reason(study: Study) -> Text {
+  inside = study.finding.inside
+  failures = inside.failures.with_noun("failure", "failures")
+  comparison = "{failures}, where hours and crops would explain {expected_text(inside.expected)}."
+  if study.batch is some(batch) {
+    "Machines {run_text(batch.run)} have had {comparison} {lot_reason(batch)}"
+  } else if study.finding.failures() == 0 {
+    "No {part_noun(study.part)} has failed. Only the hours that have been worked count in its favor."
+  } else if study.finding.verdict == :too_few {
+    "The worst stretch of serial numbers has {comparison} No batch is named on fewer than {min_failures}."
+  } else {
+    "The worst stretch of serial numbers has {comparison} Chance alone could do that."
+  }
+}
+
+fn lot_reason(batch: Batch) -> Text {
+  match batch.blame {
+    :lot(lot) => {
+      record =
+        batch.lots.first_where(it => it.lot == lot) else panic("only the run's lots are blamed")
+      "Lot {lot.code()} accounts for {record.inside.failures} of them."
+    }
+    :too_few => "No one lot has {min_failures} of them."
+    :none_stands_out => "No lot is clearly worse than the others, so look at the assembly line too."
+  }
+}
+
+view Checks(finding: Finding) {
+  inside = finding.inside
+
+  <ul class="checks" aria-label="What it takes to name a run">
+    <Check
+      is_met={inside.failures >= min_failures}
+      title="Enough failures"
+      detail="{inside.failures}, needs {min_failures}"
+    />
+    if finding.failures() > 0 {
+      excess = in_failures(inside.excess()).to_fixed(1)
+      needed = excess_needed(finding.failures()).to_fixed(1)
+      <Check
+        is_met={is_beyond_chance(inside, finding.outside)}
+        title="Beyond chance"
+        detail="excess of {excess}, needs over {needed}"
+      />
+    }
+  </ul>
+}
+
+view Check(is_met: Bool, title: Str, detail: Str) {
+  <li class.is-met={is_met}>
+    <Icon name={if is_met { icons.check } else { icons.x }}/>
+    <span class="sr-only">
+      if is_met { "Met: " } else { "Not met: " }
+    </span>
+    <b>{title}</b>
+    " {detail}"
+  </li>
+}
+
+view Ledger(finding: Finding) {
+  (inside, outside) = (finding.inside, finding.outside)
+
+  <dl class="ledger">
+    if finding.run() is not none {
+      <Entry
+        class="inside"
+        title="In the run"
+        claims={inside.failures}
+        machines={inside.machines}
+        hours={inside.hours}
+      />
+      <Entry
+        class="outside"
+        title="Outside it"
+        claims={outside.failures}
+        machines={outside.machines}
+        hours={outside.hours}
+      />
+    }
+    <Entry
+      class="total"
+      title="All claims"
+      claims={finding.failures()}
+      machines={inside.machines + outside.machines}
+      hours={inside.hours + outside.hours}
+    />
+  </dl>
+}
+
+view Entry(title: Str, claims: Int, machines: Int, hours: Int, ...div) {
+  <div ...>
+    <dt>{title}</dt>
+    <dd class="claims">"{claims}"</dd>
+    <dd>"{machines.with_commas()} machines"</dd>
+    <dd>{hours_text(hours)}</dd>
+    if hours > 0 { <dd class="rate">{rate_text(claims, hours)}</dd> }
+  </div>
+}

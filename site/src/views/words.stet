@@ -1,0 +1,24 @@
+// How figures are written, wherever they appear.
+import ../rules/baseline { in_failures }
+import ../rules/catalog { Part }
+import ../rules/finding { Run }
+import ../rules/machine { serial_label }
+import ../rules/tally { rate, rate_hours }
+
+pub const rate_unit: Text = "per {rate_hours.with_commas()} h"
+
+pub fn hours_text(hours: Int) -> Text { "{hours.with_commas()} h" }
+
+pub fn rate_text(failures: Int, hours: Int) -> Text {
+  per_hours = rate(failures, hours) else return "no hours worked"
+  "{per_hours.to_fixed(1)} {rate_unit}"
+}
+
+pub fn expected_text(millionths: Int) -> Text { in_failures(millionths).to_fixed(1) }
+
+pub fn run_text(run: Run) -> Text { "{serial_label(run.first)} to {serial_label(run.last)}" }
+
+pub fn part_noun(part: Part) -> Text { part.label.lower_ascii() }
+
+expect rate_text(3, 200_000) == "1.5 per 100,000 h"
+expect rate_text(0, 0) == "no hours worked"
