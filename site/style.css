@@ -6,16 +6,19 @@
   --font-heading: "Iowan Old Style", "Palatino Linotype", Georgia, "Liberation Serif", serif;
   --radius: 8px;
   --paper: light-dark(#f7f3e8, #161512);
+  --grid: light-dark(#4a3c1418, #ffffff17);
+  --gutter: 2.2rem;
 
   /* Red always means the suspect run, blue the claims outside it, and straw the hours worked. */
   --bad: light-dark(#c0361c, #ff8f70);
   --bad-wash: light-dark(#c0361c14, #ff8f701c);
   --ordinary: light-dark(#3d6485, #8fb6d6);
-  --straw: light-dark(#d6ad4a, #c9a244);
+  --straw: light-dark(#d0a02f, #c9a244);
 }
 
 body { background: var(--paper); }
 h1, h2, h3, p { margin: 0; }
+h2, h3 { font-family: var(--font-heading); }
 
 .dashboard { display: grid; grid-template-columns: 17.5rem minmax(0, 1fr); min-height: 100dvh; }
 
@@ -53,8 +56,35 @@ aside h2 {
   padding: 1.5rem 2rem 3rem;
 }
 
+.panel { padding: 1rem 1.25rem; border: 1px solid var(--border); border-radius: 12px; background: var(--card); }
+.panel > header {
+  display: flex;
+  flex-wrap: wrap;
+  align-items: start;
+  justify-content: space-between;
+  gap: 0.5rem 1rem;
+  margin-bottom: 0.75rem;
+}
+.panel h3 { font-size: 1.25rem; }
+.panel hgroup { flex: 1 1 12rem; margin: 0; }
+.panel hgroup p { margin-top: 0.15rem; color: var(--muted-foreground); font-size: 0.82rem; }
+
+.legend { display: flex; flex-wrap: wrap; gap: 0.1rem 1rem; }
+.swatch::before {
+  content: "";
+  display: inline-block;
+  width: 0.7em;
+  height: 0.7em;
+  margin-right: 0.4em;
+  background: var(--ordinary);
+}
+.swatch.dot::before { border-radius: 50%; }
+.swatch.in-run::before { background: var(--bad); }
+.swatch.hours::before { background: var(--straw); }
+
 @media (max-width: 56rem) {
   .dashboard { grid-template-columns: minmax(0, 1fr); }
   .dashboard > aside { position: static; height: auto; padding-top: 1rem; }
   .dashboard > main { padding: 1.25rem 0.75rem 2rem; }
+  .panel { padding: 0.85rem; }
 }

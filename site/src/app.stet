@@ -3,6 +3,7 @@ import ./made_up/factory { make_up }
 import ./rules/catalog { Part }
 import ./rules/months { last_month }
 import ./rules/study { study_of }
+import ./views/field { Field }
 import ./views/parts { PartPicker }
 import ./views/verdict { VerdictPanel }
 
@@ -23,6 +24,7 @@ view Dashboard(edit fleet: Int = 1, edit part: Part = :chain) at "/" {
     </aside>
     <main>
       <VerdictPanel study={@study} today={last_month}/>
+      <Field fleet={@made_up.fleet} study={@study}/>
     </main>
   </div>
 }

@@ -1,8 +1,7 @@
 // Makes up three years of harvesters. The same number always gives the same fleet.
 import random { Rng }
 import ../rules/catalog { Crop, Lot, Part, Supplier }
-import ../rules/finding { Run }
-import ../rules/fleet { Fleet }
+import ../rules/fleet { Fleet, Run }
 import ../rules/machine { Fitting, Machine }
 import ../rules/months { month_count }
 import ./flaws { Flaw, draw_life }

@@ -1,7 +1,7 @@
 // What's secretly wrong with each part of a made-up fleet. The search never sees any of this.
 import random { Rng }
 import ../rules/catalog { Crop, Lot }
-import ../rules/finding { Run }
+import ../rules/fleet { Run }
 
 pub type Flaw =
   | weak_lot(Lot)

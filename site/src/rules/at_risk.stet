@@ -1,7 +1,7 @@
 // Picks the machines that someone should go and look at.
 import ./catalog { Lot }
 import ./exposure { Unit }
-import ./finding { Run }
+import ./fleet { Run }
 
 // Returns the run's machines whose part hasn't failed, used or not. Given a lot, it also returns
 // the unfailed machines that have that lot outside the run.

@@ -1,17 +1,12 @@
 // Decides whether a part has a bad batch, and which machines are in it.
 import ./baseline { Scored, in_failures, score }
 import ./exposure { Unit }
-import ./fleet { is_consecutive }
+import ./fleet { Run, is_consecutive }
 import ./search { Span, greatest_span }
 import ./tally { Tally, tally }
 
 // No run and no lot is named on fewer failures than this.
 pub const min_failures = 10
-
-// The serial numbers from `first` to `last`.
-pub data Run { first: Int, last: Int }
-
-pub fn Run.has(self, serial: Int) -> Bool { @first <= serial <= @last }
 
 pub type Verdict = batch(Run) | too_few | within_chance
 

@@ -1,7 +1,12 @@
 import ./catalog { Part }
 import ./exposure { Unit, unit_of }
 import ./machine { Machine }
-import ./months { Month }
+import ./months { Month, last_month }
+
+// The serial numbers from `first` to `last`.
+pub data Run { first: Int, last: Int }
+
+pub fn Run.has(self, serial: Int) -> Bool { @first <= serial <= @last }
 
 // Machines are kept in the order in which they left the line, and are numbered without gaps.
 pub type Fleet { pub readonly machines: List<Machine> }
@@ -15,6 +20,16 @@ pub fn Fleet.of(take machines: List<Machine>) -> Fleet? {
   }
 
   Fleet { machines }
+}
+
+// An empty fleet gives an empty run.
+pub fn Fleet.serials(self) -> Run {
+  first = @machines.first()?.serial else 0
+  Run { first, last: first + @machines.size - 1 }
+}
+
+pub fn Fleet.most_hours(self) -> Int {
+  @machines.map(machine => machine.readings[last_month]).max() else 0
 }
 
 pub fn Fleet.find(self, serial: Int) -> read Machine? {

@@ -1,7 +1,8 @@
 // Compares the supplier lots that were fitted in a run.
 import ./baseline { Scored }
 import ./catalog { Lot }
-import ./finding { Run, min_failures }
+import ./finding { min_failures }
+import ./fleet { Run }
 import ./tally { Tally, tally }
 
 // How a lot did inside the run, and on the machines outside it that have the same lot.

@@ -1,7 +1,7 @@
 import ./catalog { Lot, Part }
 import ./exposure { Unit }
-import ./finding { Finding, Run, investigate }
-import ./fleet { Fleet }
+import ./finding { Finding, investigate }
+import ./fleet { Fleet, Run }
 import ./lots { Blame, LotRecord, blame, lots_in }
 import ./months { Month }
 
@@ -33,4 +33,8 @@ pub fn Study.run(self) -> Run? { @batch?.run }
 
 pub fn Study.blamed_lot(self) -> Lot? {
   if @batch is some(batch) and batch.blame is :lot(lot) { lot } else { none }
+}
+
+pub fn Study.is_in_run(self, serial: Int) -> Bool {
+  @batch is some(batch) and batch.run.has(serial)
 }

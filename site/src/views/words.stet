@@ -1,7 +1,7 @@
 // How figures are written, wherever they appear.
 import ../rules/baseline { in_failures }
 import ../rules/catalog { Part }
-import ../rules/finding { Run }
+import ../rules/fleet { Run }
 import ../rules/machine { serial_label }
 import ../rules/tally { rate, rate_hours }
 
