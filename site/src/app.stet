@@ -1,16 +1,22 @@
 import icons { Icon }
 import ./made_up/factory { make_up }
 import ./rules/catalog { Part }
-import ./rules/months { last_month }
+import ./rules/months { Month, last_month }
 import ./rules/study { study_of }
 import ./views/field { Field }
 import ./views/parts { PartPicker }
+import ./views/replay { Replay }
 import ./views/verdict { VerdictPanel }
 
-// The fleet's number and the part are in the address, so that a link shows the same finding.
-view Dashboard(edit fleet: Int = 1, edit part: Part = :chain) at "/" {
+// The fleet's number, the part and the month are in the address, so that a link shows the same
+// finding.
+view Dashboard(
+  edit fleet: Int = 1,
+  edit part: Part = :chain,
+  edit month: Month = last_month,
+) at "/" {
   live made_up = make_up(@fleet)
-  live studies = Part.all.map(it => study_of(@made_up.fleet, it, last_month))
+  live studies = Part.all.map(it => study_of(@made_up.fleet, it, @month))
   live study = @studies[Int(@part)]
 
   <title>"Finding the Bad Batch"</title>
@@ -21,9 +27,10 @@ view Dashboard(edit fleet: Int = 1, edit part: Part = :chain) at "/" {
         <p>"Harvester warranty claims, set against the hours really worked."</p>
       </header>
       <PartPicker studies={@studies} selected={edit @part}/>
+      <Replay today={edit @month}/>
     </aside>
     <main>
-      <VerdictPanel study={@study} today={last_month}/>
+      <VerdictPanel study={@study} today={@month}/>
       <Field fleet={@made_up.fleet} study={@study}/>
     </main>
   </div>

@@ -1,0 +1,64 @@
+import test_tabs { css, open_tab, wait }
+import ../by_hand
+
+with test_tabs
+
+test "an earlier month shows only what was known then" {
+  tab = open_tab("/")
+  tab.type("Records up to", "21")
+  rows = by_hand.rows(:chain, month: 21)
+  run = by_hand.worst_stretch(rows)
+  expect tab.texts(css(".eyebrow")) == ["Feeder chain, at the end of October 2025"]
+  expect tab.texts(css(".run-band")) == ["H{run.first} to H{run.last}"]
+  expect tab.texts(css(".ledger .total dd"))[..3]
+    == ["{by_hand.failures(rows)}", "880 machines", "{by_hand.hours(rows).with_commas()} h"]
+}
+
+test "before the first harvest there's no rate, good or bad" {
+  tab = open_tab("/?month=3")
+  expect tab.texts(css(".verdict h2")) == ["No failures so far"]
+  expect tab.texts(css(".ledger dd")) == ["0", "160 machines", "0 h"]
+}
+
+test "in no month is a run named on fewer than ten failures, or a claim lost" {
+  tab = open_tab("/")
+  var months_named = 0
+  for month in 0..=last_month {
+    tab.type("Records up to", "{month}")
+    all = by_hand.failures(by_hand.rows(:chain, month: month))
+    claims = tab.texts(css(".ledger .claims")).filter_map(text => text.to_int())
+    expect claims.last() == some(all)
+    if claims is [inside, outside, _] {
+      expect inside >= 10 and inside + outside == all
+      months_named += 1
+    }
+  }
+
+  expect 0 < months_named < 36
+}
+
+test "a replay starts from the beginning, can be paused, and stops at the end" {
+  tab = open_tab("/")
+  tab.click("Replay")
+  expect tab.value("Records up to") == "0"
+  wait(1s)
+  tab.click("Pause")
+  wait(5s)
+  expect tab.texts(css(".replay strong")) == ["March 2024"]
+  tab.click("Play")
+  wait(20s)
+  expect tab.texts(css(".replay strong")) == ["December 2026"] and tab.is_visible("Replay")
+}
+
+test "moving the slider takes over from a replay" {
+  tab = open_tab("/")
+  tab.click("Replay")
+  tab.type("Records up to", "12")
+  wait(5s)
+  expect tab.value("Records up to") == "12" and tab.is_visible("Play")
+}
+
+test "a link with a month or a part that doesn't exist still opens the dashboard" {
+  tab = open_tab("/?month=99&part=wheel&fleet=x")
+  expect tab.texts(css(".eyebrow")) == ["Feeder chain, at the end of December 2026"]
+}
