@@ -1,8 +1,12 @@
 import icons { Icon }
+import widgets/tooltips { Tooltips }
 import ./made_up/factory { make_up }
 import ./rules/catalog { Part }
 import ./rules/months { Month, last_month }
 import ./rules/study { study_of }
+import ./views/bars { Measure }
+import ./views/choices { Choices }
+import ./views/explorer { Explorer }
 import ./views/field { Field }
 import ./views/parts { PartPicker }
 import ./views/replay { Replay }
@@ -15,6 +19,9 @@ view Dashboard(
   edit part: Part = :chain,
   edit month: Month = last_month,
 ) at "/" {
+  var choices = Choices {}
+  var measure = Measure.rate
+
   live made_up = make_up(@fleet)
   live studies = Part.all.map(it => study_of(@made_up.fleet, it, @month))
   live study = @studies[Int(@part)]
@@ -26,13 +33,26 @@ view Dashboard(
         <h1><Icon name={icons.wheat}/>"Finding the Bad Batch"</h1>
         <p>"Harvester warranty claims, set against the hours really worked."</p>
       </header>
-      <PartPicker studies={@studies} selected={edit @part}/>
+      <PartPicker
+        studies={@studies}
+        filter={@choices.filter()}
+        measure={@measure}
+        selected={edit @part}
+      />
       <Replay today={edit @month}/>
     </aside>
     <main>
       <VerdictPanel study={@study} today={@month}/>
-      <Field fleet={@made_up.fleet} study={@study}/>
+      <Field fleet={@made_up.fleet} study={@study} filter={@choices.filter()}/>
+      <Explorer
+        fleet={@made_up.fleet}
+        study={@study}
+        today={edit @month}
+        choices={edit @choices}
+        measure={edit @measure}
+      />
     </main>
+    <Tooltips delay={80ms}/>
   </div>
 }
 

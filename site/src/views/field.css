@@ -36,6 +36,7 @@ path { fill: none; }
   background: var(--ordinary);
 }
 .failure.in-run { background: var(--bad); }
+.is-dimmed { opacity: 0.2; }
 
 .lane { position: relative; height: 1.2rem; margin: 3px 0 0 var(--gutter); font-size: 0.68rem; line-height: 1.2rem; }
 .supplier { position: absolute; right: calc(100% + 0.4rem); color: var(--muted-foreground); }

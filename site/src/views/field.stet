@@ -1,6 +1,7 @@
 // Every machine in serial order, as a stalk that's as tall as the hours that its part has worked.
 // The running excess and the supplier lots are drawn below, along the same axis.
 import ../rules/catalog { Supplier }
+import ../rules/explore { Filter }
 import ../rules/fleet { Fleet, Run }
 import ../rules/machine { serial_label }
 import ../rules/study { Study }
@@ -9,7 +10,7 @@ import ./plot { Axis, Drawing, Plot, Tick }
 import ./scale { Scale, scale_around }
 import ./words { part_noun, run_text }
 
-pub view Field(fleet: Fleet, study: Study) {
+pub view Field(fleet: Fleet, study: Study, filter: Filter) {
   var wants_zoom = false
 
   live whole = fleet.serials()
@@ -51,7 +52,7 @@ pub view Field(fleet: Fleet, study: Study) {
     <div class="tracks">
       if study.run() is some(run) { <RunBand run={run} x={@x}/> }
       <Plot class="stalks" y={@y} tick_count={4} suffix=" h">
-        <Stalks study={study} x={@x} y={@y}/>
+        <Stalks study={study} filter={filter} x={@x} y={@y}/>
       </Plot>
       <Axis
         x={@x}
@@ -78,13 +79,17 @@ view RunBand(run: Run, x: Scale) {
   </div>
 }
 
-view Stalks(study: Study, x: Scale, y: Scale) {
+view Stalks(study: Study, filter: Filter, x: Scale, y: Scale) {
   <Drawing x={x} y={y} label="Hours worked by each machine, by serial number">
-    <path class="stalk" d={stalks(study.units)}/>
+    if filter != (Filter {}) {
+      <path class="stalk is-dimmed" d={stalks(study.units, Filter {})}/>
+    }
+    <path class="stalk" d={stalks(study.units, filter)}/>
   </Drawing>
   for unit in study.units if unit.has_failed and x.has(F64(unit.serial)) key unit.serial {
     <span
       class="failure"
+      class.is-dimmed={not filter.picks_claim(unit)}
       class.in-run={study.is_in_run(unit.serial)}
       style.left="{x.percent(F64(unit.serial))}%"
       style.bottom="{y.percent(F64(unit.hours))}%"

@@ -61,6 +61,6 @@ test "zooming shows the run and its neighbors, and gives way when there's no run
   expect tab.count(css(".failure")) == by_hand.failures(nearby)
 
   tab.click("Drive belt")
-  expect tab.is_disabled("The run") and tab.count(css(".run-band, .climb, .in-run")) == 0
+  expect tab.is_disabled("The run") and tab.count(css(".run-band, .climb, .failure.in-run")) == 0
   expect tab.count(css(".failure")) == by_hand.failures(by_hand.rows(:belt))
 }

@@ -1,7 +1,8 @@
 // The geometry of the chart that shows every machine.
 import ../rules/baseline { Scored, in_failures }
 import ../rules/catalog { Lot }
-import ../rules/exposure { Unit }
+import ../rules/explore { Filter }
+import ../rules/exposure { Unit, band_width }
 import ../rules/fleet { Run }
 import ./scale { Scale }
 
@@ -16,8 +17,16 @@ pub fn surroundings(run: Run, whole: Run) -> Run {
   Run { first: max(whole.first, run.first - margin), last: min(whole.last, run.last + margin) }
 }
 
-pub fn stalks(units: [Unit]) -> Text {
-  units.filter(unit => unit.hours > 0).map(unit => "M{unit.serial} 0V-{unit.hours}").join("")
+// Draws the part of each machine's hours that the filter picks.
+pub fn stalks(units: [Unit], filter: Filter) -> Text {
+  foot = filter.bands.first * band_width
+  var path = ""
+  for unit in units {
+    hours = unit.hours_in(filter.bands)
+    if filter.picks(unit) and hours > 0 { path.add("M{unit.serial} {-foot}V-{foot + hours}") }
+  }
+
+  path
 }
 
 // Returns the running excess in failures, after each machine.

@@ -1,24 +1,38 @@
-// The list of parts, from which one is selected.
+// The chart of parts, from which one is selected. It follows the other charts' filters.
 import ../rules/catalog { Part }
+import ../rules/explore { Filter, count }
 import ../rules/study { Study }
+import ./bars { Bar, BarButton, Measure, scale_for }
+import ./choices { filter_text }
+import ./words { rate_unit }
 
-pub view PartPicker(studies: [Study], edit selected: Part) {
+pub view PartPicker(studies: [Study], filter: Filter, measure: Measure, edit selected: Part) {
+  live bars = studies.map(study => Bar {
+    label: study.part.label,
+    count: count(study.units, study.run(), filter),
+  })
+
   <section class="parts" aria-label="Parts">
-    <h2>"Part"</h2>
-    for study in studies {
-      <button
-        class="plain part"
+    <h2>
+      if measure == :rate { "Claims {rate_unit}, by part" } else { "Claims, by part" }
+    </h2>
+    for i, study in studies {
+      <BarButton
+        class="part"
+        bar={@bars[i]}
+        measure={measure}
+        scale={scale_for(@bars, measure)}
         aria-label={study.part.label}
         aria-pressed={study.part == @selected}
         on.click={@selected = study.part}
       >
-        <span class="name">{study.part.label}</span>
         if study.blamed_lot() is not none {
           <span class="flag">"Bad lot"</span>
         } else if study.batch is not none {
           <span class="flag">"Bad run"</span>
         }
-      </button>
+      </BarButton>
     }
+    if filter != (Filter {}) { <p class="filtered">"Filtered: {filter_text(filter)}"</p> }
   </section>
 }

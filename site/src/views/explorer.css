@@ -1,0 +1,31 @@
+.in-view {
+  display: flex;
+  align-items: center;
+  justify-content: space-between;
+  gap: 1rem;
+  padding: 0.4rem 0.4rem 0.4rem 0.8rem;
+  border-radius: var(--radius);
+  background: var(--paper);
+}
+.in-view button { flex: none; }
+.swatch { white-space: nowrap; }
+
+.charts { display: grid; grid-template-columns: minmax(0, 3fr) minmax(0, 2fr); gap: 1.25rem 2.5rem; margin-top: 1rem; }
+figure { margin: 0; }
+figcaption { margin: 0 0 0.4rem; color: var(--foreground); font-size: 0.9rem; font-weight: 600; }
+figcaption span { margin-left: 0.3rem; }
+figcaption span, .footnote { color: var(--muted-foreground); font-size: 0.78rem; font-weight: 400; }
+.footnote { margin-top: 0.5rem; }
+
+/* The thumbs' inner edges point at the values, so a slider overhangs its chart by a thumb. */
+.brush { margin: 0 calc(var(--half-bar) - 16px) 0 calc(var(--gutter) + var(--half-bar) - 16px); }
+.by-build { --half-bar: 1.3%; }
+.by-hours { --half-bar: 3.8%; }
+
+@media (max-width: 66rem) {
+  .charts { grid-template-columns: minmax(0, 1fr); }
+}
+
+@media (max-width: 30rem) {
+  figure :global(.axis span:nth-child(even)) { display: none; }
+}
