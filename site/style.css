@@ -69,6 +69,10 @@ aside h2 {
 .panel hgroup { flex: 1 1 12rem; margin: 0; }
 .panel hgroup p { margin-top: 0.15rem; color: var(--muted-foreground); font-size: 0.82rem; }
 
+figure { margin: 0; }
+figcaption { margin: 0 0 0.4rem; color: var(--foreground); font-size: 0.9rem; font-weight: 600; }
+figcaption span { margin-left: 0.3rem; color: var(--muted-foreground); font-size: 0.78rem; font-weight: 400; }
+
 .legend { display: flex; flex-wrap: wrap; gap: 0.1rem 1rem; }
 .swatch::before {
   content: "";

@@ -8,6 +8,7 @@ import ./views/bars { Measure }
 import ./views/choices { Choices }
 import ./views/explorer { Explorer }
 import ./views/field { Field }
+import ./views/lot_comparison { LotComparison }
 import ./views/parts { PartPicker }
 import ./views/replay { Replay }
 import ./views/verdict { VerdictPanel }
@@ -51,6 +52,13 @@ view Dashboard(
         choices={edit @choices}
         measure={edit @measure}
       />
+      if @study.batch is some(batch) {
+        <LotComparison study={@study} batch={batch}/>
+      } else {
+        <p class="panel muted">
+          "No run is named for this part, so there are no lots to compare and no machines to inspect."
+        </p>
+      }
     </main>
     <Tooltips delay={80ms}/>
   </div>

@@ -11,11 +11,7 @@
 .swatch { white-space: nowrap; }
 
 .charts { display: grid; grid-template-columns: minmax(0, 3fr) minmax(0, 2fr); gap: 1.25rem 2.5rem; margin-top: 1rem; }
-figure { margin: 0; }
-figcaption { margin: 0 0 0.4rem; color: var(--foreground); font-size: 0.9rem; font-weight: 600; }
-figcaption span { margin-left: 0.3rem; }
-figcaption span, .footnote { color: var(--muted-foreground); font-size: 0.78rem; font-weight: 400; }
-.footnote { margin-top: 0.5rem; }
+.footnote { margin-top: 0.5rem; color: var(--muted-foreground); font-size: 0.78rem; }
 
 /* The thumbs' inner edges point at the values, so a slider overhangs its chart by a thumb. */
 .brush { margin: 0 calc(var(--half-bar) - 16px) 0 calc(var(--gutter) + var(--half-bar) - 16px); }

@@ -1,0 +1,22 @@
+.comparison { display: grid; grid-template-columns: minmax(0, 3fr) minmax(0, 2fr); align-items: start; gap: 1.25rem 2.5rem; }
+.lot-name { color: var(--muted-foreground); }
+.lot-name b { color: var(--foreground); }
+.lot-name.is-blamed b { color: var(--bad); }
+.comparison :global(tr:has(.is-blamed)) { --row-background: color-mix(in srgb, var(--bad) 9%, var(--card)); }
+
+.curves { height: 10rem; margin-top: 0.8rem; }
+.color-0 { --line: light-dark(#1f8a7d, #5fd0c2); }
+.color-1 { --line: light-dark(#7a55b3, #bfa1ee); }
+.color-2 { --line: light-dark(#5c5a54, #c8c4ba); }
+.color-3 { --line: light-dark(#6f8f1f, #b3d45e); }
+.color-4 { --line: light-dark(#b0529b, #eb9bd9); }
+.is-blamed { --line: var(--bad); }
+.curve { fill: none; stroke: var(--line); stroke-width: 1.75; vector-effect: non-scaling-stroke; }
+.curve.is-blamed { stroke-width: 3; }
+
+.legend { margin-left: var(--gutter); font-size: 0.78rem; }
+.key::before { content: ""; display: inline-block; width: 1rem; margin-right: 0.35rem; border-top: 3px solid var(--line); vertical-align: middle; }
+
+@media (max-width: 82rem) {
+  .comparison { grid-template-columns: minmax(0, 1fr); }
+}

@@ -1,0 +1,138 @@
+// The supplier lots that were fitted in the run, side by side.
+import fields
+import extra/data_table
+import ../rules/baseline { in_failures }
+import ../rules/lots { LotRecord }
+import ../rules/study { Batch, Study }
+import ../rules/survival { Step, failure_curve, min_reached }
+import ./plot { Axis, Drawing, Plot, Tick }
+import ./scale { scale_around }
+import ./words { run_text }
+
+pub view LotComparison(study: Study, batch: Batch) {
+  <section class="panel lots">
+    <header>
+      <hgroup>
+        <h3>"Supplier lots in the run"</h3>
+        <p>
+          "Machines {run_text(batch.run)} were built together, so a lot that fails more than the others here is the likely cause."
+        </p>
+      </hgroup>
+    </header>
+    <div class="comparison">
+      <LotTable study={study} batch={batch}/>
+      <Curves study={study} batch={batch}/>
+    </div>
+  </section>
+}
+
+data LotRow {
+  lot: Text,
+  supplier: Text,
+  machines: Int,
+  hours: Int,
+  failures: Int,
+  expected: F64,
+  elsewhere: Text,
+}
+
+LotRow is fields.Fields
+
+fn row_for(record: LotRecord) -> LotRow {
+  LotRecord { lot, inside, outside } = record
+  LotRow {
+    lot: lot.code(),
+    supplier: lot.supplier.label,
+    machines: inside.machines,
+    hours: inside.hours,
+    failures: inside.failures,
+    expected: in_failures(inside.expected),
+    elsewhere: if outside.machines == 0 {
+      "Not fitted"
+    } else {
+      "{outside.failures} of {outside.machines} failed"
+    },
+  }
+}
+
+view LotTable(study: Study, batch: Batch) {
+  live columns = [
+    data_table.column("lot", "Lot"),
+    data_table.column("machines", "Machines", numeric: true),
+    data_table.column("hours", "Hours", numeric: true),
+    data_table.column("failures", "Failures", numeric: true),
+    data_table.column("expected", "Expected", numeric: true),
+    data_table.column("elsewhere", "Outside the run", sortable: false),
+  ]
+  live table =
+    data_table.table(batch.lots.map(row_for), row => row.lot, @columns, default_sort: "-failures")
+
+  <data_table.Table table={@table} label="Supplier lots">
+    view cell(row, field) {
+      match field {
+        "lot" => <span
+          class="lot-name"
+          class.is-blamed={study.blamed_lot()?.code() == some(row.lot)}
+        >
+          <b>{row.lot}</b>" {row.supplier}"
+        </span>
+        "hours" => "{row.hours.with_commas()}"
+        "expected" => "{row.expected.to_fixed(1)}"
+        else => "{@table.cell_text(row, field)}"
+      }
+    }
+  </data_table.Table>
+}
+
+data Curve { key code: Text, steps: List<Step>, is_blamed: Bool }
+
+fn curves_for(study: Study, batch: Batch) -> List<Curve> {
+  in_run = study.units.filter(unit => batch.run.has(unit.serial))
+  batch.lots
+    .map(record => Curve {
+      code: record.lot.code(),
+      steps: failure_curve(in_run.filter(unit => unit.lot == record.lot)),
+      is_blamed: study.blamed_lot() == some(record.lot),
+    })
+    .filter(curve => not curve.steps.is_empty())
+}
+
+fn staircase(steps: [Step]) -> Text {
+  "M0 0"
+    + steps[1..].map(step => "H{step.hours}V-{(step.share_failed * 100.0).to_fixed(2)}").join("")
+}
+
+view Curves(study: Study, batch: Batch) {
+  live curves = curves_for(study, batch)
+  live steps = @curves.flat_map(curve => curve.steps)
+  live x = scale_around(@steps.map(step => F64(step.hours)), 10)
+  live y = scale_around(@steps.map(step => step.share_failed * 100.0), 4)
+
+  <figure>
+    <figcaption>
+      "Share failed, by hours worked "
+      <span>"Each line ends where fewer than {min_reached} are left."</span>
+    </figcaption>
+    <Plot class="curves" y={@y} tick_count={4} suffix="%">
+      <Drawing x={@x} y={@y} label="Share of each lot that has failed, by hours worked">
+        for i, curve in @curves {
+          <path
+            class="curve color-{i % 5}"
+            class.is-blamed={curve.is_blamed}
+            data-lot={curve.code}
+            d={staircase(curve.steps)}
+          />
+        }
+      </Drawing>
+    </Plot>
+    <Axis
+      x={@x}
+      ticks={@x.ticks(5).map(hours => Tick { at: F64(hours), label: hours.with_commas() })}
+    />
+    <p class="legend">
+      for i, curve in @curves {
+        <span class="key color-{i % 5}" class.is-blamed={curve.is_blamed}>{curve.code}</span>
+      }
+    </p>
+  </figure>
+}
