@@ -56,7 +56,13 @@ aside h2 {
   padding: 1.5rem 2rem 3rem;
 }
 
-.panel { padding: 1rem 1.25rem; border: 1px solid var(--border); border-radius: 12px; background: var(--card); }
+.panel {
+  --background: var(--card);
+  padding: 1rem 1.25rem;
+  border: 1px solid var(--border);
+  border-radius: 12px;
+  background: var(--card);
+}
 .panel > header {
   display: flex;
   flex-wrap: wrap;

@@ -12,6 +12,7 @@ import ./views/lot_comparison { LotComparison }
 import ./views/parts { PartPicker }
 import ./views/replay { Replay }
 import ./views/verdict { VerdictPanel }
+import ./views/watch_list { WatchList }
 
 // The fleet's number, the part and the month are in the address, so that a link shows the same
 // finding.
@@ -54,6 +55,7 @@ view Dashboard(
       />
       if @study.batch is some(batch) {
         <LotComparison study={@study} batch={batch}/>
+        <WatchList key={(@fleet, @part)} fleet={@made_up.fleet} study={@study} run={batch.run}/>
       } else {
         <p class="panel muted">
           "No run is named for this part, so there are no lots to compare and no machines to inspect."

@@ -2,7 +2,7 @@
 import widgets/range_slider { Range }
 import ../rules/catalog { Crop }
 import ../rules/explore { Filter, Months }
-import ../rules/exposure { Bands, band_width, last_band }
+import ../rules/exposure { Bands, all_bands, band_width, last_band }
 import ../rules/months { last_month, short_month_name }
 
 pub const every_month = Range { low: 0, high: last_month }
@@ -30,6 +30,7 @@ pub fn months_text(months: Months) -> Text {
 }
 
 pub fn bands_text(bands: Bands) -> Text {
+  if bands == all_bands { return "all hours" }
   from = (bands.first * band_width + 1).with_commas()
   if bands.last == last_band { return "hour {from} on" }
   "hours {from} to {((bands.last + 1) * band_width).with_commas()}"

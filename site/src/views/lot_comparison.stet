@@ -111,7 +111,7 @@ view Curves(study: Study, batch: Batch) {
   <figure>
     <figcaption>
       "Share failed, by hours worked "
-      <span>"Each line ends where fewer than {min_reached} are left."</span>
+      <span>"while {min_reached} or more are left"</span>
     </figcaption>
     <Plot class="curves" y={@y} tick_count={4} suffix="%">
       <Drawing x={@x} y={@y} label="Share of each lot that has failed, by hours worked">

@@ -1,0 +1,118 @@
+// The machines that haven't failed yet, for someone to inspect.
+import browser
+import csv
+import fields
+import icons { Icon }
+import time
+import extra/data_table { DataTable, Query }
+import ../rules/at_risk { at_risk }
+import ../rules/exposure { Unit }
+import ../rules/fleet { Fleet, Run }
+import ../rules/machine { serial_label }
+import ../rules/study { Study }
+import ./words { part_noun, run_text }
+
+data WatchRow { serial: Text, built: time.Date, crop: Text, lot: Text, hours: Int, concern: Text }
+WatchRow is fields.Fields, csv.Csv
+
+// Machines with the blamed lot come first.
+fn rows_for(fleet: Fleet, study: Study, units: [Unit]) -> List<WatchRow> {
+  units.sorted_by(unit => study.blamed_lot() != some(unit.lot)).map(unit => WatchRow {
+    serial: serial_label(unit.serial),
+    built: fleet.find(unit.serial)?.built_on() else panic("every unit is on a machine"),
+    crop: unit.crop.label,
+    lot: unit.lot.code(),
+    hours: unit.hours,
+    concern: concern(study, unit),
+  })
+}
+
+fn concern(study: Study, unit: Unit) -> Str {
+  if study.blamed_lot() != some(unit.lot) { return "In the run" }
+  if study.is_in_run(unit.serial) { "Bad lot" } else { "Bad lot, outside the run" }
+}
+
+fn download(rows: [WatchRow], name: Str) {
+  var writer = csv.Writer.for_people(',')
+  writer.write_header<WatchRow>()
+  for row in rows { writer.write_record(row) }
+  Files.download(File([writer.take_text()], name))
+}
+
+pub view WatchList(fleet: Fleet, study: Study, run: Run) {
+  var has_whole_lot = false
+  var query = Query { page_size: 10 }
+
+  live in_run = at_risk(study.units, run)
+  live with_lot = at_risk(study.units, run, also_lot: study.blamed_lot())
+  live rows = rows_for(fleet, study, if @has_whole_lot { @with_lot } else { @in_run })
+  live columns = [
+    data_table.column("serial", "Serial"),
+    data_table.column("built", "Built"),
+    data_table.column("crop", "Crop", filter: true),
+    data_table.column("lot", "Lot", filter: true),
+    data_table.column("hours", "Hours worked", numeric: true),
+    data_table.column("concern", "Concern"),
+  ]
+  live table =
+    data_table.table(@rows, row => row.serial, @columns, @query, on.query: @query = value)
+
+  <section class="panel watch-list">
+    <header>
+      <hgroup>
+        <h3>
+          "{@in_run.size.with_noun("machine in the run hasn’t", "machines in the run haven’t")} failed yet"
+        </h3>
+        <p>{summary(study, run, @in_run)}</p>
+      </hgroup>
+      if study.blamed_lot() is some(lot) and @with_lot.size > @in_run.size {
+        <label>
+          <input type="checkbox" role="switch" checked={edit @has_whole_lot}/>
+          "Add the {@with_lot.size - @in_run.size} with {lot.code()} outside the run"
+        </label>
+      }
+    </header>
+    <DataTable table={@table} label="Machines to inspect" empty="There are no machines to inspect.">
+      view cell(row, field) {
+        match field {
+          "hours" => if row.hours == 0 {
+            <span class="badge warning">"Not used yet"</span>
+          } else {
+            "{row.hours.with_commas()}"
+          }
+          "concern" => <span
+            class="badge"
+            class.danger={study.blamed_lot()?.code() == some(row.lot)}
+          >
+            {row.concern}
+          </span>
+          else => "{@table.cell_text(row, field)}"
+        }
+      }
+      view buttons() {
+        <button
+          class="primary"
+          disabled={@table.total == some(0)}
+          on.click={download(@table.matching_rows(), "inspect-{study.part.name}.csv")}
+        >
+          <Icon name={icons.download}/>
+          "Download CSV"
+        </button>
+      }
+    </DataTable>
+  </section>
+}
+
+fn summary(study: Study, run: Run, listed: [Unit]) -> Text {
+  var text = "From {run_text(run)}, these still have their first {part_noun(study.part)}."
+  if study.blamed_lot() is some(lot) {
+    text.add(" Lot {lot.code()} is on {listed.count(unit => unit.lot == lot)} of them.")
+  }
+
+  unused = listed.count(unit => unit.hours == 0)
+  if unused > 0 {
+    text.add(" {unused.with_noun("has", "have")} never worked, which is no sign of being sound.")
+  }
+
+  text
+}
