@@ -9,6 +9,7 @@ import ./views/choices { Choices }
 import ./views/explorer { Explorer }
 import ./views/field { Field }
 import ./views/lot_comparison { LotComparison }
+import ./views/machine_record { MachineRecord }
 import ./views/parts { PartPicker }
 import ./views/replay { Replay }
 import ./views/verdict { VerdictPanel }
@@ -23,6 +24,7 @@ view Dashboard(
 ) at "/" {
   var choices = Choices {}
   var measure = Measure.rate
+  var opened: Int? = none
 
   live made_up = make_up(@fleet)
   live studies = Part.all.map(it => study_of(@made_up.fleet, it, @month))
@@ -45,7 +47,12 @@ view Dashboard(
     </aside>
     <main>
       <VerdictPanel study={@study} today={@month}/>
-      <Field fleet={@made_up.fleet} study={@study} filter={@choices.filter()}/>
+      <Field
+        fleet={@made_up.fleet}
+        study={@study}
+        filter={@choices.filter()}
+        on.open={@opened = value}
+      />
       <Explorer
         fleet={@made_up.fleet}
         study={@study}
@@ -55,13 +62,24 @@ view Dashboard(
       />
       if @study.batch is some(batch) {
         <LotComparison study={@study} batch={batch}/>
-        <WatchList key={(@fleet, @part)} fleet={@made_up.fleet} study={@study} run={batch.run}/>
+        <WatchList
+          key={(@fleet, @part)}
+          fleet={@made_up.fleet}
+          study={@study}
+          run={batch.run}
+          on.open={@opened = value}
+        />
       } else {
         <p class="panel muted">
           "No run is named for this part, so there are no lots to compare and no machines to inspect."
         </p>
       }
     </main>
+    if @opened is some(serial)
+        and @made_up.fleet.find(serial) is some(machine)
+        and machine.built_month <= @month {
+      <MachineRecord machine={machine} studies={@studies} today={@month} on.close={@opened = none}/>
+    }
     <Tooltips delay={80ms}/>
   </div>
 }

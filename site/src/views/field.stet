@@ -7,10 +7,11 @@ import ../rules/machine { serial_label }
 import ../rules/study { Study }
 import ./field_shapes { excess_line, lot_spans, running_excess, serial_scale, stalks, surroundings }
 import ./plot { Axis, Drawing, Plot, Tick }
+import ./probe { Probe }
 import ./scale { Scale, scale_around }
 import ./words { part_noun, run_text }
 
-pub view Field(fleet: Fleet, study: Study, filter: Filter) {
+pub view Field(fleet: Fleet, study: Study, filter: Filter, on.open: Int) {
   var wants_zoom = false
 
   live whole = fleet.serials()
@@ -53,6 +54,7 @@ pub view Field(fleet: Fleet, study: Study, filter: Filter) {
       if study.run() is some(run) { <RunBand run={run} x={@x}/> }
       <Plot class="stalks" y={@y} tick_count={4} suffix=" h">
         <Stalks study={study} filter={filter} x={@x} y={@y}/>
+        <Probe units={study.units} x={@x} y={@y} on.open={on.open(value)}/>
       </Plot>
       <Axis
         x={@x}

@@ -39,7 +39,7 @@ fn download(rows: [WatchRow], name: Str) {
   Files.download(File([writer.take_text()], name))
 }
 
-pub view WatchList(fleet: Fleet, study: Study, run: Run) {
+pub view WatchList(fleet: Fleet, study: Study, run: Run, on.open: Int) {
   var has_whole_lot = false
   var query = Query { page_size: 10 }
 
@@ -56,6 +56,12 @@ pub view WatchList(fleet: Fleet, study: Study, run: Run) {
   ]
   live table =
     data_table.table(@rows, row => row.serial, @columns, @query, on.query: @query = value)
+
+  fn open(row: WatchRow) {
+    if @with_lot.first_where(unit => serial_label(unit.serial) == row.serial) is some(unit) {
+      on.open(unit.serial)
+    }
+  }
 
   <section class="panel watch-list">
     <header>
@@ -75,6 +81,7 @@ pub view WatchList(fleet: Fleet, study: Study, run: Run) {
     <DataTable table={@table} label="Machines to inspect" empty="There are no machines to inspect.">
       view cell(row, field) {
         match field {
+          "serial" => <button class="link" on.click={open(row)}>{row.serial}</button>
           "hours" => if row.hours == 0 {
             <span class="badge warning">"Not used yet"</span>
           } else {

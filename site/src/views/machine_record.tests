@@ -1,0 +1,61 @@
+import test_tabs { BrowserTab, css, open_tab }
+import ../by_hand { Row }
+import ../readers { percent, points }
+
+with test_tabs
+
+fn point_at_failure(tab: BrowserTab, index: Int) {
+  dot = ".failure:nth-of-type({index + 1})"
+  box = tab.bounding_box(css(".probe"))
+  x = percent(tab, dot, "left") / 100.0 * box.width
+  y = (1.0 - percent(tab, dot, "bottom") / 100.0) * box.height
+  tab.point_at(css(".probe"), x + 2.0, y)
+}
+
+fn first_failure() -> Row {
+  by_hand.rows(:chain).first_where(row => row.has_failed) else panic("a chain has failed")
+}
+
+test "pointing near a failure names it, and a click opens its record" {
+  tab = open_tab("/")
+  tab.resize(1440, 900)
+  row = first_failure()
+  point_at_failure(tab, 0)
+  expect tab.texts(css(".readout b")) == ["H{row.serial}: Failed at {row.hours} h"]
+
+  tab.pointer_down()
+  tab.pointer_up()
+  month = row.readings.count(reading => reading < row.hours)
+  expect tab.texts(css(".record h2")) == ["Machine H{row.serial}"]
+  expect tab.texts(css(".record .state"))[1] == "Failed at {row.hours} h, {short_month_name(month)}"
+  expect tab.count(css(".record .claim")) == tab.count(css(".record b.state"))
+  tab.press("escape")
+  expect tab.count(css(".record")) == 0
+}
+
+test "where no machine has been built yet, there's nothing to point at or open" {
+  tab = open_tab("/?month=8")
+  tab.point_at(css(".probe"), 20.0, 5.0)
+  expect tab.count(css(".readout")) == 1
+  tab.click(css(".probe"))
+  expect tab.count(css(".readout, .record")) == 0
+}
+
+test "a listed machine's record stops at the month that's shown" {
+  tab = open_tab("/?month=22")
+  name = tab.texts(css(".watch-list tbody td:first-child"))[0]
+  row = by_hand.rows(:chain, month: 22).first_where(it => "H{it.serial}" == name)
+    else panic("it's in the fleet")
+  tab.click(name)
+  expect tab.has_text(
+    css(".facts"),
+    "for {row.crop.name}. Its meter showed {row.hours} h at the end of November 2025.",
+  )
+  expect tab.texts(css(".record .state"))[1] == "Working"
+  expect points(tab, ".record .meter path")[1..] == List.filled_by(
+    23 - row.built_month,
+    i => (F64(row.built_month + i + 1), F64(row.readings[row.built_month + i])),
+  )
+  tab.click("Close")
+  expect tab.count(css(".record")) == 0
+}
