@@ -4,6 +4,7 @@ import ./made_up/factory { make_up }
 import ./rules/catalog { Part }
 import ./rules/months { Month, last_month }
 import ./rules/study { study_of }
+import ./views/about { About }
 import ./views/bars { Measure }
 import ./views/choices { Choices }
 import ./views/explorer { Explorer }
@@ -44,6 +45,7 @@ view Dashboard(
         selected={edit @part}
       />
       <Replay today={edit @month}/>
+      <About flaws={@made_up.flaws} studies={@studies} today={@month} fleet={edit @fleet}/>
     </aside>
     <main>
       <VerdictPanel study={@study} today={@month}/>

@@ -69,3 +69,16 @@ test "a wrong address offers the way back" {
   tab.click("Open the dashboard")
   expect tab.is_visible("Teslow’s lot TE-03 is the bad batch")
 }
+
+test "the page fits a phone, a tablet and a small laptop" {
+  tab = open_tab("/?part=pump")
+  for width in [360, 768, 1024] {
+    tab.resize(width, 800)
+    expect not tab.overflows_horizontally(css("html"))
+  }
+}
+
+test "random use never breaks the page" {
+  set_time_limit(2m)
+  open_tab("/?month=22").run_random_steps(80)
+}

@@ -1,0 +1,15 @@
+.about { display: grid; margin-top: auto; }
+.about button { justify-content: start; }
+
+.note { width: min(38rem, 100vw - 1.5rem); max-width: none; }
+header { display: flex; align-items: center; justify-content: space-between; }
+h3 { font-size: 1.5rem; }
+.found { color: var(--straw); }
+.method { display: grid; gap: 0.75rem; padding-left: 1.25rem; }
+
+@media (max-width: 56rem) {
+  .about { display: flex; flex-wrap: wrap; }
+  .about h2 { flex-basis: 100%; }
+  .about button { padding-inline: 0.4rem; font-size: 0.8rem; }
+  .about :global(svg) { display: none; }
+}

@@ -1,0 +1,110 @@
+// Makes up another fleet, gives away what was planted in this one, and explains the method.
+import icons { Icon }
+import widgets/dialog
+import ../made_up/flaws { Flaw, tiring_hours }
+import ../rules/exposure { band_width }
+import ../rules/finding { min_failures }
+import ../rules/months { Month, month_name }
+import ../rules/study { Study }
+import ./words { run_text }
+
+type Topic = answers | method
+
+const fleet_numbers = 9999
+
+pub view About(flaws: [Flaw], studies: [Study], today: Month, edit fleet: Int) {
+  var topic: Topic? = none
+
+  fn draw_another() {
+    // Stepping round by at least one means that the fleet always changes.
+    @fleet = (@fleet.floor_mod(fleet_numbers) + Random.below(fleet_numbers - 1)) % fleet_numbers + 1
+  }
+
+  <section class="about">
+    <h2>"Made-up fleet {@fleet}"</h2>
+    <button class="ghost" on.click={draw_another()}>
+      <Icon name={icons.dices}/>"Try another fleet"
+    </button>
+    <button class="ghost" on.click={@topic = :answers}>
+      <Icon name={icons.eye}/>"What was planted?"
+    </button>
+    <button class="ghost" on.click={@topic = :method}>
+      <Icon name={icons.book_open}/>"How it works"
+    </button>
+  </section>
+  match @topic {
+    some(:answers) => <Note title="What was planted" on.close={@topic = none}>
+      <Answers flaws={flaws} studies={studies} today={today}/>
+    </Note>
+    some(:method) => <Note title="How it works" on.close={@topic = none}><Method/></Note>
+    none => {}
+  }
+}
+
+view Note(title: Str, children: view(), on.close) {
+  <dialog.Dialog class="note" aria-label={title} on.close={on.close()}>
+    <header>
+      <h3>{title}</h3>
+      <button class="small" on.click={on.close()}>"Close"</button>
+    </header>
+    children()
+  </dialog.Dialog>
+}
+
+view Answers(flaws: [Flaw], studies: [Study], today: Month) {
+  <p class="muted">
+    "Each part hides one flaw, which the search never sees. Under it is what the search had found by the end of {month_name(today)}."
+  </p>
+  <ul class="list answers">
+    for i, study in studies {
+      <li>
+        <div>
+          <span class="planted"><b>"{study.part.label}. "</b>{planted(flaws[i])}</span>
+          <small class="found">{found(study)}</small>
+        </div>
+      </li>
+    }
+  </ul>
+}
+
+fn planted(flaw: Flaw) -> Text {
+  match flaw {
+    :weak_lot(lot) => "Lot {lot.code()} is weak from its first hour."
+    :tiring_lot(lot) => "Lot {lot.code()} begins to fail after {tiring_hours} hours."
+    :line_fault(run) => "It was badly fitted on {run_text(run)}, whatever the lot."
+    :handful(run) => "It was damaged on {run_text(run)}, which is only a handful of machines."
+    :hard_crop(crop) => "There’s no bad batch, but {crop.name} is hard on it."
+    :old_age => "There’s no bad batch, but it wears out with age."
+  }
+}
+
+fn found(study: Study) -> Text {
+  run = study.run() else return "Named nothing."
+  lot = study.blamed_lot() else return "Named {run_text(run)}, and no lot."
+  "Named {run_text(run)}, and lot {lot.code()}."
+}
+
+view Method() {
+  <ol class="method">
+    <li>
+      <b>"Count hours, not months. "</b>
+      "A part counts for the hours that it has worked, until it fails. A machine in a dealer’s yard counts for nothing. Each claim is the failure of one factory-fitted part."
+    </li>
+    <li>
+      <b>"Work out what to expect. "</b>
+      "Each hour is judged by the whole fleet’s failure rate in the same crop and the same {band_width}-hour band, so old machines and hard crops aren’t mistaken for a batch."
+    </li>
+    <li>
+      <b>"Find the run. "</b>
+      "Of all consecutive serial numbers, the search takes those whose failures most exceed what’s expected."
+    </li>
+    <li>
+      <b>"Ask whether it’s real. "</b>
+      "A run is named only on {min_failures} failures or more, and only if chance would give such an excess about once in 500 tries or less."
+    </li>
+    <li>
+      <b>"Compare the lots. "</b>
+      "A lot is named only on {min_failures} failures of its own in the run, and only if it does far worse than the other lots there."
+    </li>
+  </ol>
+}

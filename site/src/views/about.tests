@@ -1,0 +1,27 @@
+import test_tabs { css, open_tab }
+import ../by_hand
+
+with test_tabs
+
+test "the answers set what was planted beside what was found" {
+  tab = open_tab("/")
+  tab.click("What was planted?")
+  expect tab.texts(css(".planted"))[1] == "Feeder chain. Lot TE-03 is weak from its first hour."
+  expect tab.texts(css(".planted"))[3]
+    == "Drive belt. There’s no bad batch, but it wears out with age."
+  expect tab.texts(css(".found"))[1] == "Named H4389 to H4607, and lot TE-03."
+  expect tab.texts(css(".found"))[3] == "Named nothing."
+  tab.click("Close")
+  tab.click("How it works")
+  expect tab.count(css(".method li")) == 5 and tab.count(css(".planted")) == 0
+}
+
+test "another fleet has its own records, and its link brings it back" {
+  tab = open_tab("/")
+  tab.click("Try another fleet")
+  number = tab.address().cut('=').1?.to_int() else panic("the address has the fleet's number")
+  expect number != 1 and tab.texts(css(".about h2")) == ["Made-up fleet {number}"]
+  hours = "{by_hand.hours(by_hand.rows(:chain, fleet: number)).with_commas()} h"
+  expect tab.texts(css(".ledger .total dd"))[2] == hours
+  expect open_tab(tab.address()).texts(css(".ledger .total dd"))[2] == hours
+}
