@@ -53,7 +53,8 @@ test "with too few failures, no serial numbers are given" {
   expect tab.texts(css(".reason")) == [
     "The worst stretch of serial numbers has {stretch.failures} failures, where hours and crops would explain {stretch.expected.to_fixed(1)}. No batch is named on fewer than 10.",
   ]
-  expect tab.texts(css(".ledger dt")) == ["All claims"]
+  expect tab.texts(css(".ledger .inside dd")) == ["0", "No run is named"]
+  expect tab.texts(css(".ledger .outside dd")) == ledger_entry(by_hand.rows(:knife))
   expect tab.texts(css(".checks li"))[0] == "Not met: Enough failures {stretch.failures}, needs 10"
 }
 

@@ -12,6 +12,15 @@ pub fn tally(group: [Scored]) -> Tally {
   }
 }
 
+pub fn Tally.plus(self, other: Tally) -> Tally {
+  Tally {
+    machines: @machines + other.machines,
+    hours: @hours + other.hours,
+    failures: @failures + other.failures,
+    expected: @expected + other.expected,
+  }
+}
+
 pub fn Tally.excess(self) -> Int { @failures * one_failure - @expected }
 
 pub const rate_hours = 100_000

@@ -4,6 +4,7 @@
 .lot-name.is-blamed b { color: var(--bad); }
 .comparison :global(tr:has(.is-blamed)) { --row-background: color-mix(in srgb, var(--bad) 9%, var(--card)); }
 
+figure { padding-right: 0.75rem; }
 .curves { height: 10rem; margin-top: 0.8rem; }
 .color-0 { --line: light-dark(#1f8a7d, #5fd0c2); }
 .color-1 { --line: light-dark(#7a55b3, #bfa1ee); }

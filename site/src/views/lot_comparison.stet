@@ -7,7 +7,7 @@ import ../rules/study { Batch, Study }
 import ../rules/survival { Step, failure_curve, min_reached }
 import ./plot { Axis, Drawing, Plot, Tick }
 import ./scale { scale_around }
-import ./words { run_text }
+import ./words { hours_text, run_text }
 
 pub view LotComparison(study: Study, batch: Batch) {
   <section class="panel lots">
@@ -50,7 +50,7 @@ fn row_for(record: LotRecord) -> LotRow {
     elsewhere: if outside.machines == 0 {
       "Not fitted"
     } else {
-      "{outside.failures} of {outside.machines} failed"
+      "{outside.failures} failed in {hours_text(outside.hours)}"
     },
   }
 }

@@ -23,7 +23,7 @@ test "each lot's row has its own machines, and the rows add up to the run" {
       if outside.is_empty() {
         "Not fitted"
       } else {
-        "{by_hand.failures(outside)} of {outside.size} failed"
+        "{by_hand.failures(outside)} failed in {by_hand.hours(outside).with_commas()} h"
       },
     ]
     failures += by_hand.failures(inside)

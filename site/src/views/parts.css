@@ -6,5 +6,5 @@
   .parts { grid-template-columns: repeat(auto-fill, minmax(10rem, 1fr)); font-size: 0.85rem; }
   h2, .filtered { grid-column: 1 / -1; }
   .part { position: relative; padding-top: 1rem; }
-  .flag { position: absolute; top: 0.25rem; font-size: 0.6rem; }
+  .flag { position: absolute; top: 0.25rem; left: 0.65rem; font-size: 0.6rem; }
 }

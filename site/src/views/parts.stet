@@ -23,16 +23,18 @@ pub view PartPicker(studies: [Study], filter: Filter, measure: Measure, edit sel
         measure={measure}
         scale={scale_for(@bars, measure)}
         aria-label={study.part.label}
+        aria-description={flag(study)}
         aria-pressed={study.part == @selected}
         on.click={@selected = study.part}
       >
-        if study.blamed_lot() is not none {
-          <span class="flag">"Bad lot"</span>
-        } else if study.batch is not none {
-          <span class="flag">"Bad run"</span>
-        }
+        if flag(study) is some(text) { <span class="flag">{text}</span> }
       </BarButton>
     }
     if filter != (Filter {}) { <p class="filtered">"Filtered: {filter_text(filter)}"</p> }
   </section>
+}
+
+fn flag(study: Study) -> Text? {
+  if study.batch is none { return none }
+  if study.blamed_lot() is none { "Bad run" } else { "Bad lot" }
 }

@@ -17,7 +17,7 @@ test "an earlier month shows only what was known then" {
 test "before the first harvest there's no rate, good or bad" {
   tab = open_tab("/?month=3")
   expect tab.texts(css(".verdict h2")) == ["No failures so far"]
-  expect tab.texts(css(".ledger dd")) == ["0", "160 machines", "0 h"]
+  expect tab.texts(css(".ledger .total dd")) == ["0", "160 machines", "0 h"]
 }
 
 test "in no month is a run named on fewer than ten failures, or a claim lost" {
@@ -27,9 +27,9 @@ test "in no month is a run named on fewer than ten failures, or a claim lost" {
     tab.type("Records up to", "{month}")
     all = by_hand.failures(by_hand.rows(:chain, month: month))
     claims = tab.texts(css(".ledger .claims")).filter_map(text => text.to_int())
-    expect claims.last() == some(all)
-    if claims is [inside, outside, _] {
-      expect inside >= 10 and inside + outside == all
+    expect claims[0] + claims[1] == all and claims[2] == all
+    if tab.count(css(".run-band, .watch-list, .lots")) > 0 {
+      expect claims[0] >= 10
       months_named += 1
     }
   }

@@ -6,9 +6,9 @@
   gap: 1.25rem 2.5rem;
 }
 
-.conclusion { flex: 1 1 28rem; display: grid; gap: 0.5rem; }
+.conclusion { flex: 1 1 22rem; display: grid; gap: 0.5rem; }
 .eyebrow { color: var(--muted-foreground); font-size: 0.8rem; font-weight: 600; letter-spacing: 0.06em; text-transform: uppercase; }
-h2 { font-size: clamp(1.6rem, 2.5vw, 2.3rem); line-height: 1.1; }
+h2 { font-size: clamp(1.6rem, 2.5vw, 2.3rem); line-height: 1.1; text-wrap: wrap; }
 .is-named h2 { color: var(--bad); }
 .reason { max-width: 42rem; min-height: 3em; font-size: 1.05rem; }
 
@@ -26,13 +26,14 @@ h2 { font-size: clamp(1.6rem, 2.5vw, 2.3rem); line-height: 1.1; }
 }
 .checks .is-met { border: 1px solid var(--border); background: var(--card); color: var(--foreground); }
 
-.ledger { display: flex; justify-content: end; gap: 2rem; flex: 0 1 25.5rem; margin: 0; }
+.ledger { display: grid; grid-template-columns: repeat(3, 1fr); gap: 1.25rem; flex: 0 1 24rem; margin: 0; }
 .ledger > div { position: relative; }
 dt { font-size: 0.85rem; font-weight: 600; }
 dd { margin: 0; color: var(--muted-foreground); font-size: 0.8rem; white-space: nowrap; }
 .claims { color: var(--foreground); font: 600 2.8rem / 1.15 var(--font-heading); }
 .rate { color: var(--foreground); }
 .inside .claims { color: var(--bad); }
+.is-empty .claims { color: var(--input); }
 .outside .claims { color: var(--ordinary); }
 
 .outside::before, .outside + .total::before {
@@ -45,12 +46,8 @@ dd { margin: 0; color: var(--muted-foreground); font-size: 0.8rem; white-space: 
 .outside::before { content: "+"; }
 .outside + .total::before { content: "="; }
 
-@media (max-width: 80rem) {
-  .ledger { justify-content: start; }
-}
-
 @media (max-width: 30rem) {
-  .ledger { display: grid; grid-template-columns: repeat(3, 1fr); gap: 0.5rem; }
+  .ledger { gap: 0.5rem; }
   dd { font-size: 0.72rem; white-space: normal; }
   .outside::before, .outside + .total::before { left: -1.8rem; }
 }

@@ -4,6 +4,7 @@ import ../rules/baseline { in_failures }
 import ../rules/finding { Finding, excess_needed, is_beyond_chance, min_failures }
 import ../rules/months { Month, month_name }
 import ../rules/study { Batch, Study }
+import ../rules/tally { Tally }
 import ./words { expected_text, hours_text, part_noun, rate_text, run_text }
 
 pub view VerdictPanel(study: Study, today: Month) {
@@ -94,42 +95,34 @@ view Check(is_met: Bool, title: Str, detail: Str) {
   </li>
 }
 
+// Until a run is named, every claim is outside it.
 view Ledger(finding: Finding) {
-  (inside, outside) = (finding.inside, finding.outside)
+  whole = finding.inside.plus(finding.outside)
 
   <dl class="ledger">
-    if finding.run() is not none {
-      <Entry
-        class="inside"
-        title="In the run"
-        claims={inside.failures}
-        machines={inside.machines}
-        hours={inside.hours}
-      />
-      <Entry
-        class="outside"
-        title="Outside it"
-        claims={outside.failures}
-        machines={outside.machines}
-        hours={outside.hours}
-      />
+    if finding.run() is none {
+      <div class="inside is-empty">
+        <dt>"In the run"</dt>
+        <dd class="claims">"0"</dd>
+        <dd>"No run is named"</dd>
+      </div>
+      <Entry class="outside" title="Outside it" tally={whole}/>
+    } else {
+      <Entry class="inside" title="In the run" tally={finding.inside}/>
+      <Entry class="outside" title="Outside it" tally={finding.outside}/>
     }
-    <Entry
-      class="total"
-      title="All claims"
-      claims={finding.failures()}
-      machines={inside.machines + outside.machines}
-      hours={inside.hours + outside.hours}
-    />
+    <Entry class="total" title="All claims" tally={whole}/>
   </dl>
 }
 
-view Entry(title: Str, claims: Int, machines: Int, hours: Int, ...div) {
+view Entry(title: Str, tally: Tally, ...div) {
   <div ...>
     <dt>{title}</dt>
-    <dd class="claims">"{claims}"</dd>
-    <dd>"{machines.with_commas()} machines"</dd>
-    <dd>{hours_text(hours)}</dd>
-    if hours > 0 { <dd class="rate">{rate_text(claims, hours)}</dd> }
+    <dd class="claims">"{tally.failures}"</dd>
+    <dd>"{tally.machines.with_commas()} machines"</dd>
+    <dd>{hours_text(tally.hours)}</dd>
+    if tally.hours > 0 {
+      <dd class="rate">{rate_text(tally.failures, tally.hours)}</dd>
+    }
   </div>
 }
