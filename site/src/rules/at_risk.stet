@@ -13,6 +13,10 @@ pub fn at_risk(units: [Unit], run: Run, also_lot: Lot? = none) -> List<Unit> {
 
   claim every unit in result { units.has(unit) and not unit.has_failed }
   claim every unit in result { run.has(unit.serial) or also_lot == some(unit.lot) }
+  claim every unit in units {
+    if also_lot == some(unit.lot) and not unit.has_failed { result.has(unit) }
+  }
+
   claim if also_lot is none {
     result.size + units.count(unit => run.has(unit.serial) and unit.has_failed)
       == units.count(unit => run.has(unit.serial))

@@ -11,6 +11,7 @@ pub fn Run.has(self, serial: Int) -> Bool { @first <= serial <= @last }
 // Machines are kept in the order in which they left the line, and are numbered without gaps.
 pub type Fleet { pub readonly machines: List<Machine> }
   claim every i in 0..@machines.size { @machines[i].serial == @machines[0].serial + i }
+  claim @machines.is_sorted_by(machine => machine.built_month)
 
 // Returns none if a serial number is missing, repeated or out of order.
 pub fn Fleet.of(take machines: List<Machine>) -> Fleet? {
@@ -40,6 +41,7 @@ pub fn Fleet.find(self, serial: Int) -> read Machine? {
 pub fn Fleet.units(self, part: Part, today: Month) -> List<Unit> {
   claim result.size <= @machines.size
   claim every i, unit in result { unit == unit_of(@machines[i], part, today) }
+  claim every i, machine in @machines { (i < result.size) == (machine.built_month <= today) }
   claim is_consecutive(result)
 
   built = @machines.find_where(machine => machine.built_month > today) else @machines.size

@@ -11,6 +11,9 @@ pub data Study { key part: Part, units: List<Unit>, finding: Finding, batch: Bat
 pub data Batch { run: Run, lots: List<LotRecord>, blame: Blame }
 
 pub fn study_of(fleet: Fleet, part: Part, today: Month) -> Study {
+  claim result.units == fleet.units(part, today)
+  claim result.finding == investigate(result.units)
+  claim result.run() == result.finding.run()
   claim if result.batch is some(batch) {
     result.units.count(unit => batch.run.has(unit.serial) and unit.has_failed) >= 10
   }
