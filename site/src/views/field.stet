@@ -37,6 +37,7 @@ pub view Field(fleet: Fleet, study: Study, filter: Filter, on.open: Int) {
             <span class="swatch dot in-run">"Failure in the run"</span>
             <span class="swatch dot">"Failure outside it"</span>
           }
+          <span>"Click a machine for its record."</span>
         </p>
       </hgroup>
       <div class="segmented" role="group" aria-label="Zoom">

@@ -59,3 +59,13 @@ test "a listed machine's record stops at the month that's shown" {
   tab.click("Close")
   expect tab.count(css(".record")) == 0
 }
+
+test "the arrow keys go from failure to failure, and Enter opens one" {
+  tab = open_tab("/")
+  second = by_hand.rows(:chain).filter(row => row.has_failed)[1]
+  tab.focus(css(".probe"))
+  for key in ["enter", "right", "left", "right", "right", "left"] { tab.press(key) }
+  expect tab.texts(css(".readout b")) == ["H{second.serial}: Failed at {second.hours} h"]
+  tab.press("enter")
+  expect tab.texts(css(".record h2")) == ["Machine H{second.serial}"]
+}

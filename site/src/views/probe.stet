@@ -1,4 +1,5 @@
-// Names the machine under the pointer, and opens it on a click.
+// Names the machine under the pointer, and opens it on a click. The arrow keys go from one failure
+// to the next.
 import ../rules/exposure { Unit }
 import ../rules/machine { serial_label }
 import ./scale { Scale }
@@ -7,9 +8,12 @@ import ./words { hours_text }
 // Stalks are under a pixel wide, so a failure's dot catches the pointer from this far away.
 const snap_pixels = 9.0
 
+fn dots(units: [Unit], x: Scale) -> List<Unit> {
+  units.filter(unit => unit.has_failed and x.has(F64(unit.serial)))
+}
+
 fn unit_at(units: [Unit], x: Scale, y: Scale, pointer: PointerEvent) -> Unit? {
-  dots = units.filter(unit => unit.has_failed and x.has(F64(unit.serial)))
-  if dots.min_by(unit => pixels_to(unit, x, y, pointer)) is some(dot)
+  if dots(units, x).min_by(unit => pixels_to(unit, x, y, pointer)) is some(dot)
       and pixels_to(dot, x, y, pointer) <= snap_pixels {
     return dot
   }
@@ -29,22 +33,49 @@ fn state(unit: Unit) -> Text {
   "{if unit.has_failed { "Failed at" } else { "Working after" }} {hours_text(unit.hours)}"
 }
 
+// The pointer is kept, and not the machine under it, so that the label follows a replay or a zoom.
+type Aim = nowhere | pointer(PointerEvent) | serial(Int)
+
 pub view Probe(units: [Unit], x: Scale, y: Scale, on.open: Int) {
-  // The pointer is kept, and not the machine, so that the label follows a replay or a zoom.
-  var pointer: PointerEvent? = none
+  var aim = Aim.nowhere
+
+  live target: Unit? = match @aim {
+    :nowhere => none
+    :pointer(at) => unit_at(units, x, y, at)
+    :serial(serial) => dots(units, x).first_where(unit => unit.serial == serial)
+  }
+
+  fn step(is_forward: Bool) {
+    from = @target?.serial else 0
+    failures = dots(units, x)
+    next = if is_forward {
+      failures.first_where(unit => unit.serial > from)
+    } else {
+      failures.last_where(unit => unit.serial < from)
+    }
+
+    if next is some(unit) { @aim = :serial(unit.serial) }
+  }
 
   <div
     class="probe"
-    on.pointermove={if not event.touch { @pointer = event }}
-    on.pointerleave={@pointer = none}
+    role="button"
+    tabindex="0"
+    aria-label="Choose a failure with the arrow keys, and open it with Enter"
+    on.pointermove={if not event.touch { @aim = :pointer(event) }}
+    on.pointerleave={@aim = :nowhere}
+    on.blur={if @aim is :serial(_) { @aim = :nowhere }}
     on.click={if unit_at(units, x, y, event) is some(unit) { on.open(unit.serial) }}
+    on.keydown.left.prevent={step(false)}
+    on.keydown.right.prevent={step(true)}
+    on.keydown.enter.prevent={if @target is some(unit) { on.open(unit.serial) }}
   >
-    if @pointer is some(at) and unit_at(units, x, y, at) is some(unit) {
+    if @target is some(unit) {
       left = x.percent(F64(unit.serial))
       <span class="marker" style.left="{left}%" style.height="{y.percent(F64(unit.hours))}%"></span>
-      <p class="readout" class.is-flipped={left > 70.0} style.left="{left}%">
+      <p class="readout" aria-live="polite" class.is-flipped={left > 50.0} style.left="{left}%">
         <b>"{serial_label(unit.serial)}: {state(unit)}"</b>
-        " {unit.crop.label}, lot {unit.lot.code()}. Click for its record."
+        " {unit.crop.label}, lot {unit.lot.code()}"
       </p>
     }
   </div>
