@@ -134,3 +134,28 @@ test "clicking a month on the calendar goes back to it" {
   expect tab.texts(css(".replay strong")) == ["July 2025"]
   expect tab.count(css(".by-calendar .column")) == 19
 }
+
+test "a crop's bar is as long as its rate, next to the others" {
+  tab = open_tab("/?part=injector")
+  rows = by_hand.rows(:injector)
+  rates = Crop.all
+    .map(crop => rows.filter(row => row.crop == crop))
+    .map(group => F64(by_hand.failures(group)) / F64(by_hand.hours(group)))
+  widths = [1, 2, 3, 4].map(n => percent(tab, ".by-crop button:nth-of-type({n}) .stacked", "width"))
+  for i in 0..3 {
+    expect (widths[i] / widths[3]).is_near(rates[i] / rates[3], 0.001)
+  }
+}
+
+test "just the rates that rest on under 2,000 hours are hatched" {
+  tab = open_tab("/")
+  tab.click("Rice")
+  rice = by_hand.rows(:chain).filter(row => row.crop == :rice)
+  for month in 0..36 {
+    is_thin = by_hand.hours(rice.filter(row => row.built_month == month)) < 2000
+    expect (tab.count(css("{column(".by-build", month)} .is-thin")) == 1) == is_thin
+  }
+
+  tab.click("Plain counts")
+  expect tab.count(css(".is-thin")) == 0
+}

@@ -69,3 +69,33 @@ test "the arrow keys go from failure to failure, and Enter opens one" {
   tab.press("enter")
   expect tab.texts(css(".record h2")) == ["Machine H{second.serial}"]
 }
+
+fn open_listed(tab: BrowserTab, serial: Int) {
+  tab.type(css(".watch-list input[type=search]"), "H{serial}")
+  tab.click("H{serial}")
+}
+
+test "a record marks the bad lot, and keeps quiet about a failure that's still to come" {
+  then = by_hand.rows(:chain, month: 22)
+  (run, now) = (by_hand.worst_stretch(then), by_hand.rows(:chain))
+  doomed = then.first_where(
+    row => run.has(row)
+      and row.lot == "TE-03"
+      and not row.has_failed
+      and now[row.serial - 4001].has_failed
+  ) else panic("a chain fails later")
+  tab = open_tab("/?month=22")
+  open_listed(tab, doomed.serial)
+  expect tab.texts(css(".record li:nth-child(2) .badge")) == ["Bad lot"]
+  expect tab.texts(css(".record li:nth-child(2) small")) == ["Teslow, lot TE-03"]
+  expect tab.count(css(".record .claim[title='Feeder chain']")) == 0
+}
+
+test "a claim's dot is in the month of the claim" {
+  tab = open_tab("/")
+  tab.press_in(css(".probe"), "right")
+  tab.press("enter")
+  row = first_failure()
+  month = F64(row.readings.count(reading => reading < row.hours))
+  expect month < percent(tab, ".claim[title='Feeder chain']", "left") * 0.36 <= month + 1.0
+}

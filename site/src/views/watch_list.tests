@@ -67,3 +67,27 @@ test "machines with the bad lot outside the run can be added" {
   wanted = rows.filter(row => not row.has_failed and (run.has(row) or row.lot == "MA-04"))
   expect downloaded(tab).sorted() == lines_for(wanted)
 }
+
+test "each row gives its machine's build date, and why it's listed" {
+  tab = open_tab("/?part=pump")
+  run = by_hand.worst_stretch(by_hand.rows(:pump))
+  tab.click(css(".watch-list [role=switch]"))
+  tab.click("Download CSV")
+  for line in csv.rows(tab.downloads()[0].text(), ',')[1..] {
+    serial = line[0][1..].to_int() else panic("a serial number follows the H")
+
+    // The factory builds 40 machines in the first 28 days of each month.
+    (month, place) = ((serial - 4001) / 40, (serial - 4001) % 40)
+    expect line[1]
+      == "{2024 + month / 12}-{(month % 12 + 1).zero_pad(2)}-{(place * 28 / 40 + 1).zero_pad(2)}"
+    concern = if line[3] != "MA-04" {
+      "In the run"
+    } else if serial <= run.last {
+      "Bad lot"
+    } else {
+      "Bad lot, outside the run"
+    }
+
+    expect line[5] == concern
+  }
+}
