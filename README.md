@@ -47,7 +47,7 @@ These hold for any records, whenever the calculation finishes.
 
 ## What's only tested
 
-- All that the page shows. Page tests read back its figures, bars, dots, curves and downloads, and compare them with a slow working that goes an hour at a time (site/src/by_hand.tests).
+- What the page draws. Page tests read back its figures, bars, dots, curves and downloads, and compare them with a slow working that goes an hour at a time (site/src/by_hand.tests).
 - That each chart's bars add up to the same whole, and the lots add up to the run.
 - The failure curves, and that adding unused machines changes neither a curve nor a verdict.
 - How well the search does. On fleets 1 to 100 at the last month, it names 198 of the 200 planted lots and every fault of the line. It blames no innocent lot, and takes no hard crop or old age for a batch. It's a statistical test, and on other fleets it's now and then wrong.

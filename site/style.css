@@ -79,6 +79,9 @@ figure { margin: 0; }
 figcaption { margin: 0 0 0.4rem; color: var(--foreground); font-size: 0.9rem; font-weight: 600; }
 figcaption span { margin-left: 0.3rem; color: var(--muted-foreground); font-size: 0.78rem; font-weight: 400; }
 
+/* A bar's tooltip lies over its neighbors, and mustn't take their clicks. */
+[role="tooltip"] { max-width: min(22rem, 90vw); text-wrap: balance; pointer-events: none; }
+
 .legend { display: flex; flex-wrap: wrap; gap: 0.1rem 1rem; }
 .swatch::before {
   content: "";

@@ -1,4 +1,4 @@
-import test_tabs { BrowserTab, css, open_tab }
+import test_tabs { BrowserTab, css, open_tab, wait }
 import ../by_hand { Row }
 import ../readers { percent }
 
@@ -158,4 +158,13 @@ test "just the rates that rest on under 2,000 hours are hatched" {
 
   tab.click("Plain counts")
   expect tab.count(css(".is-thin")) == 0
+}
+
+test "resting on a bar shows its figures" {
+  tab = open_tab("/")
+  tab.resize(1440, 1500)
+  tab.hover(css(column(".by-build", 11)))
+  wait(1s)
+  built = by_hand.rows(:chain).filter(row => row.built_month == 11)
+  expect tab.texts(css("[role=tooltip]")) == ["Built in December 2024: {described(built)}"]
 }
