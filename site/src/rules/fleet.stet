@@ -12,12 +12,30 @@ pub fn Run.has(self, serial: Int) -> Bool { @first <= serial <= @last }
 pub type Fleet { pub readonly machines: List<Machine> }
   claim every i in 0..@machines.size { @machines[i].serial == @machines[0].serial + i }
   claim @machines.is_sorted_by(machine => machine.built_month)
+  claim every machine in @machines { is_idle_until_built(machine) }
 
-// Returns none if a serial number is missing, repeated or out of order.
+pub spec fn is_idle_until_built(machine: Machine) -> Bool {
+  every month in 0..machine.built_month { machine.readings[month] == 0 }
+}
+
+// Returns none if a serial number is missing, repeated or out of order, or if a machine has hours
+// on its meter before the month in which it was built.
 pub fn Fleet.of(take machines: List<Machine>) -> Fleet? {
+  spec given = old machines
+  spec is_in_order = every i in 1..given.size {
+    given[i].serial == given[i - 1].serial + 1 and given[i].built_month >= given[i - 1].built_month
+  }
+
+  claim (result is not none)
+    == (is_in_order and every machine in given { is_idle_until_built(machine) })
+  claim if result is some(fleet) { fleet.machines == given }
+
   for i, machine in machines {
     if machine.serial != machines[0].serial + i { return none }
     if i > 0 and machine.built_month < machines[i - 1].built_month { return none }
+
+    // A meter never runs backward, so the last reading before the build speaks for them all.
+    if machine.built_month > 0 and machine.readings[machine.built_month - 1] > 0 { return none }
   }
 
   Fleet { machines }
@@ -34,6 +52,9 @@ pub fn Fleet.most_hours(self) -> Int {
 }
 
 pub fn Fleet.find(self, serial: Int) -> read Machine? {
+  claim if result is some(machine) { machine.serial == serial and @machines.has(machine) }
+  claim (result is none) == @machines.all(machine => machine.serial != serial)
+
   @machines.first_where(machine => machine.serial == serial)
 }
 
@@ -50,4 +71,11 @@ pub fn Fleet.units(self, part: Part, today: Month) -> List<Unit> {
 
 pub spec fn is_consecutive(units: [Unit]) -> Bool {
   every i in 0..units.size { units[i].serial == units[0].serial + i }
+}
+
+// No claim is dated before its machine was built.
+pub proof fn claims_follow_the_build(fleet: Fleet, part: Part) {
+  claim every machine in fleet.machines {
+    if machine.claim_month(part) is some(month) { month >= machine.built_month }
+  }
 }

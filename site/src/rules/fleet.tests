@@ -14,3 +14,10 @@ test "a machine isn't counted until it has been built" {
   expect fleet.find(8)?.built_month == some(2)
   expect fleet.find(9) is none
 }
+
+test "a fleet refuses a machine that has hours on its meter before it was built" {
+  // These machines first work in month 6.
+  expect Fleet.of([harvester(1, failed_at: 50, built_month: 30)]) is none
+  expect Fleet.of([harvester(1), harvester(2, built_month: 7)]) is none
+  expect Fleet.of([harvester(1), harvester(2, built_month: 6)]) is not none
+}

@@ -25,6 +25,11 @@ pub fn Machine.fitting(self, part: Part) -> Fitting { @fittings[Int(part)] }
 
 // A claim falls in the month when the meter reached its hours, so the two can't disagree.
 pub fn Machine.claim_month(self, part: Part) -> Month? {
+  claim every today in 0..month_count {
+    (result is some(month) and month <= today)
+      == (@fittings[Int(part)].failed_at is some(hours) and hours <= @readings[today])
+  }
+
   failed_at = try @fitting(part).failed_at
   Month.of(try @readings.find_where(reading => reading >= failed_at))
 }
