@@ -27,6 +27,7 @@ pub fn unit_of(machine: Machine, part: Part, today: Month) -> Unit {
   }
 
   claim result.serial == machine.serial and result.lot == machine.fittings[Int(part)].lot
+  claim result.crop == machine.crop and result.built_month == machine.built_month
 
   fitting = machine.fitting(part)
   reached = machine.readings[today]
@@ -52,7 +53,16 @@ pub data Bands { first: Band, last: Band } where first <= last
 
 pub const all_bands = Bands { first: 0, last: last_band }
 
-pub fn one_band(band: Band) -> Bands { Bands { first: band, last: band } }
+pub fn one_band(band: Band) -> Bands {
+  claim result.first == band and result.last == band
+
+  Bands { first: band, last: band }
+}
+
+// Hours are numbered from 1, so the first band has hours 1 to 100.
+pub spec fn Bands.has_hour(self, hour: Int) -> Bool {
+  hour > @first * 100 and (@last == 11 or hour <= @last * 100 + 100)
+}
 
 pub fn Unit.hours_in(self, bands: Bands) -> Hours {
   claim result <= @hours
@@ -65,6 +75,7 @@ pub fn Unit.hours_in(self, bands: Bands) -> Hours {
 
 // A failure at exactly 100 hours came in the hundredth hour, which is in the first band.
 pub fn Unit.failed_in(self, bands: Bands) -> Bool {
+  claim result == (@has_failed and bands.has_hour(@hours))
   claim if result { @has_failed and @hours_in(bands) > 0 }
   claim if bands == all_bands { result == @has_failed }
 
@@ -79,4 +90,10 @@ pub proof fn bands_add_up(unit: Unit, early: Bands, late: Bands) {
   claim unit.hours_in(early) + unit.hours_in(late) == unit.hours_in(both)
   claim unit.failed_in(both) == (unit.failed_in(early) or unit.failed_in(late))
   claim not (unit.failed_in(early) and unit.failed_in(late))
+}
+
+// One more hour of work adds one hour to the bands that have it, and nothing to any others.
+pub proof fn each_hour_counts_once(unit: Unit, later: Unit, bands: Bands) {
+  require later.hours == unit.hours + 1
+  claim later.hours_in(bands) == unit.hours_in(bands) + Int(bands.has_hour(later.hours))
 }
