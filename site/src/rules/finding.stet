@@ -1,5 +1,5 @@
 // Decides whether a part has a bad batch, and which machines are in it.
-import ./baseline { Scored, in_failures, score }
+import ./baseline { Scored, one_failure, score }
 import ./exposure { Unit }
 import ./fleet { Run, is_consecutive }
 import ./search { Span, greatest_span }
@@ -15,6 +15,8 @@ pub type Verdict = batch(Run) | too_few | within_chance
 pub data Finding { scored: List<Scored>, inside: Tally, outside: Tally, verdict: Verdict }
 
 pub fn Finding.run(self) -> Run? {
+  claim every run: Run { (result == some(run)) == (@verdict == :batch(run)) }
+
   if @verdict is :batch(run) { run } else { none }
 }
 
@@ -22,10 +24,22 @@ pub fn Finding.failures(self) -> Int { @inside.failures + @outside.failures }
 
 // Some stretch always has the greatest excess, even if failures fall at random. By Kuiper's test,
 // chance takes that excess past the square root of five times all the failures about once in 500.
-pub fn excess_needed(failures: Int) -> F64 { (5.0 * F64(failures)).sqrt() }
+const chance_factor = 5
+
+pub fn excess_needed(failures: Int) -> F64 { F64(chance_factor * failures).sqrt() }
 
 pub fn is_beyond_chance(inside: Tally, outside: Tally) -> Bool {
-  in_failures(inside.excess()) > excess_needed(inside.failures + outside.failures)
+  spec millionths = inside.failures * 1_000_000 - inside.expected
+  claim result
+    == (millionths > 0
+      and millionths * millionths
+        > 5 * (inside.failures + outside.failures) * 1_000_000 * 1_000_000)
+
+  // Both sides are squared, so that no rounding can decide a verdict.
+  excess = i128(inside.excess())
+  excess > 0
+    and excess * excess
+      > i128(inside.failures + outside.failures) * chance_factor * one_failure * one_failure
 }
 
 fn worst_stretch(scored: [Scored]) -> Span {
@@ -36,6 +50,9 @@ fn worst_stretch(scored: [Scored]) -> Span {
     }
   }
 
+  claim result.start == result.end
+    or (scored[result.start].excess() > 0 and scored[result.end - 1].excess() > 0)
+
   greatest_span(scored.map(it => it.excess()))
 }
 
@@ -43,7 +60,11 @@ pub fn investigate(units: [Unit]) -> Finding {
   proved require is_consecutive(units)
   claim result.scored == score(units)
 
-  // No other consecutive machines have a greater excess.
+  // Named or not, `inside` is a real stretch, and no other has a greater excess.
+  claim any end in 0..=units.size {
+    any start in 0..=end { result.inside == tally(result.scored[start..end]) }
+  }
+
   claim every end in 0..=units.size {
     every start in 0..=end {
       result.scored[start..end].sum(it => it.excess()) <= result.inside.excess()
@@ -54,12 +75,25 @@ pub fn investigate(units: [Unit]) -> Finding {
   claim result.inside.failures + result.outside.failures == units.count(unit => unit.has_failed)
   claim result.inside.machines + result.outside.machines == units.size
   claim result.inside.hours + result.outside.hours == units.sum(unit => unit.hours)
+  claim result.inside.expected + result.outside.expected == result.scored.sum(it => it.expected)
+
+  // Each verdict is given for its own reason.
+  spec has_enough = result.inside.failures >= 10
+  claim (result.verdict == :too_few) == not has_enough
+  claim (result.verdict == :within_chance)
+    == (has_enough and not is_beyond_chance(result.inside, result.outside))
   claim (result.verdict is :batch(_))
-    == (result.inside.failures >= min_failures and is_beyond_chance(result.inside, result.outside))
+    == (has_enough and is_beyond_chance(result.inside, result.outside))
 
   // The figures are those of the serial numbers that are named.
   claim if result.verdict is :batch(run) {
     result.inside == tally(result.scored.filter(it => run.has(it.unit.serial)))
+  }
+
+  // A run begins and ends with a failure, so no sound or unused machines are tacked on.
+  claim if result.verdict is :batch(run) {
+    units.any(unit => unit.serial == run.first and unit.has_failed)
+      and units.any(unit => unit.serial == run.last and unit.has_failed)
   }
 
   // Nobody is sent to inspect a run in which fewer than ten machines have failed.
@@ -68,6 +102,7 @@ pub fn investigate(units: [Unit]) -> Finding {
   }
 
   scored = score(units)
+  proof scoring_keeps_totals(units, scored)
   Span { start, end } = worst_stretch(scored)
   inside = tally(scored[start..end])
   outside = tally(scored[..start] + scored[end..])
@@ -99,4 +134,14 @@ proof fn run_is_slice(units: [Unit], scored: [Scored], run: Run, start: Int, end
   if rest >= 0 {
     run_is_slice(units[..rest], scored[..rest], run, min(start, rest), min(end, rest))
   }
+}
+
+proof fn scoring_keeps_totals(units: [Unit], scored: [Scored]) {
+  require scored.size == units.size
+  require every i, it in scored { it.unit == units[i] }
+  claim scored.count(it => it.unit.has_failed) == units.count(unit => unit.has_failed)
+  claim scored.sum(it => it.unit.hours) == units.sum(unit => unit.hours)
+
+  rest = scored.size - 1
+  if rest >= 0 { scoring_keeps_totals(units[..rest], scored[..rest]) }
 }

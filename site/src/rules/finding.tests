@@ -44,6 +44,10 @@ test "the excess has to pass the square root of five times all the failures" {
   inside = Tally { machines: 20, hours: 20, failures: 12, expected: 2_000_000 }
   expect not is_beyond_chance(inside, outside)
   expect is_beyond_chance(Tally { ..inside, expected: 1_999_000 }, outside)
+  expect excess_needed(20) == 10.0
+
+  // Far fewer failures than expected is no batch either.
+  expect not is_beyond_chance(Tally { ..inside, expected: 30_000_000 }, outside)
 }
 
 test "an empty fleet has no batch" { expect investigate([]).verdict == :too_few }

@@ -6,7 +6,11 @@ import ./months { Month, last_month }
 // The serial numbers from `first` to `last`.
 pub data Run { first: Int, last: Int }
 
-pub fn Run.has(self, serial: Int) -> Bool { @first <= serial <= @last }
+pub fn Run.has(self, serial: Int) -> Bool {
+  claim result == (@first <= serial and serial <= @last)
+
+  @first <= serial <= @last
+}
 
 // Machines are kept in the order in which they left the line, and are numbered without gaps.
 pub type Fleet { pub readonly machines: List<Machine> }

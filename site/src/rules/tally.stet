@@ -4,6 +4,10 @@ import ./baseline { Scored, one_failure }
 pub data Tally { machines: Int, hours: Int, failures: Int, expected: Int }
 
 pub fn tally(group: [Scored]) -> Tally {
+  claim result.machines == group.size and result.hours == group.sum(it => it.unit.hours)
+  claim result.failures == group.count(it => it.unit.has_failed)
+  claim result.expected == group.sum(it => it.expected)
+
   Tally {
     machines: group.size,
     hours: group.sum(scored => scored.unit.hours),
@@ -13,6 +17,10 @@ pub fn tally(group: [Scored]) -> Tally {
 }
 
 pub fn Tally.plus(self, other: Tally) -> Tally {
+  claim result.machines == @machines + other.machines and result.hours == @hours + other.hours
+  claim result.failures == @failures + other.failures
+  claim result.expected == @expected + other.expected
+
   Tally {
     machines: @machines + other.machines,
     hours: @hours + other.hours,
