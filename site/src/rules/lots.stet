@@ -3,13 +3,17 @@ import ./baseline { Scored }
 import ./catalog { Lot }
 import ./finding { min_failures }
 import ./fleet { Run }
+import ./proofs/sums { subtotals_add_up }
 import ./tally { Tally, tally }
+
+part proofs/lots
 
 // How a lot did inside the run, and on the machines outside it that have the same lot.
 pub data LotRecord { key lot: Lot, inside: Tally, outside: Tally }
 
 fn distinct_lots(group: [Scored]) -> List<Lot> {
   claim every it in group { result.has(it.unit.lot) }
+  claim every lot in result { group.any(it => it.unit.lot == lot) }
   claim every i in 0..result.size {
     every j in 0..i { result[j] != result[i] }
   }
@@ -38,11 +42,46 @@ pub fn lots_in(scored: [Scored], run: Run) -> List<LotRecord> {
     )
   }
 
-  distinct_lots(scored.filter(it => run.has(it.unit.serial))).map(lot => LotRecord {
+  // No lot is compared that the run never used.
+  claim every record in result {
+    scored.any(it => run.has(it.unit.serial) and it.unit.lot == record.lot)
+  }
+
+  // All of a lot's figures are those of its own machines, on each side of the run's edges.
+  claim every record in result {
+    record.inside
+      == tally(scored.filter(it => it.unit.lot == record.lot and run.has(it.unit.serial)))
+  }
+
+  claim every record in result {
+    record.outside
+      == tally(scored.filter(it => it.unit.lot == record.lot and not run.has(it.unit.serial)))
+  }
+
+  // The lots add up to the run.
+  spec in_run = scored.filter(it => run.has(it.unit.serial))
+  claim result.sum(record => record.inside.machines) == in_run.size
+  claim result.sum(record => record.inside.hours) == in_run.sum(it => it.unit.hours)
+  claim result.sum(record => record.inside.failures) == in_run.count(it => it.unit.has_failed)
+  claim result.sum(record => record.inside.expected) == in_run.sum(it => it.expected)
+
+  records = distinct_lots(scored.filter(it => run.has(it.unit.serial))).map(lot => LotRecord {
     lot,
     inside: tally(scored.filter(it => it.unit.lot == lot and run.has(it.unit.serial))),
     outside: tally(scored.filter(it => it.unit.lot == lot and not run.has(it.unit.serial))),
   })
+
+  proof records_add_up(scored, run, records, _ => 1, record => record.inside.machines)
+  proof records_add_up(scored, run, records, it => it.unit.hours, record => record.inside.hours)
+  proof records_add_up(
+    scored,
+    run,
+    records,
+    it => Int(it.unit.has_failed),
+    record => record.inside.failures,
+  )
+  proof records_add_up(scored, run, records, it => it.expected, record => record.inside.expected)
+  records
 }
 
 // A lot is blamed only if it's this many standard deviations above its fair share of the failures.
