@@ -62,7 +62,7 @@ pub fn investigate(units: [Unit]) -> Finding {
 
   // Named or not, `inside` is a real stretch, and no other has a greater excess.
   claim any end in 0..=units.size {
-    any start in 0..=end { result.inside == tally(result.scored[start..end]) }
+    any start in 0..=end { result.inside.is_total_of(result.scored[start..end]) }
   }
 
   claim every end in 0..=units.size {
@@ -87,7 +87,7 @@ pub fn investigate(units: [Unit]) -> Finding {
 
   // The figures are those of the serial numbers that are named.
   claim if result.verdict is :batch(run) {
-    result.inside == tally(result.scored.filter(it => run.has(it.unit.serial)))
+    result.inside.is_total_of(result.scored.filter(it => run.has(it.unit.serial)))
   }
 
   // A run begins and ends with a failure, so no sound or unused machines are tacked on.

@@ -49,13 +49,15 @@ pub fn lots_in(scored: [Scored], run: Run) -> List<LotRecord> {
 
   // All of a lot's figures are those of its own machines, on each side of the run's edges.
   claim every record in result {
-    record.inside
-      == tally(scored.filter(it => it.unit.lot == record.lot and run.has(it.unit.serial)))
+    record.inside.is_total_of(
+      scored.filter(it => it.unit.lot == record.lot and run.has(it.unit.serial))
+    )
   }
 
   claim every record in result {
-    record.outside
-      == tally(scored.filter(it => it.unit.lot == record.lot and not run.has(it.unit.serial)))
+    record.outside.is_total_of(
+      scored.filter(it => it.unit.lot == record.lot and not run.has(it.unit.serial))
+    )
   }
 
   // The lots add up to the run.
@@ -85,13 +87,35 @@ pub fn lots_in(scored: [Scored], run: Run) -> List<LotRecord> {
 }
 
 // A lot is blamed only if it's this many standard deviations above its fair share of the failures.
-const deviations_needed = 4.0
+const deviations_needed = 4
 
 // If the lots were alike, they'd share the run's failures in proportion to their expected ones.
-// Returns how far above that share this lot is. A lot with nothing to compare it with gets 0.
-fn deviations(lot: Tally, whole_run: Tally) -> F64 {
-  if lot.expected <= 0 or lot.expected >= whole_run.expected { return 0.0 }
+// This says that a lot is four standard deviations above that share, with both sides squared and
+// the fractions cleared. It takes another lot that has worked, to compare with.
+pub spec fn is_far_above_share(lot: Tally, whole_run: Tally) -> Bool {
+  (other_failures, other_expected) =
+    (whole_run.failures - lot.failures, whole_run.expected - lot.expected)
+  lead = lot.failures * other_expected - other_failures * lot.expected
+  lot.expected > 0
+    and other_expected > 0
+    and lead > 0
+    and lead * lead >= 16 * whole_run.failures * lot.expected * other_expected
+}
 
+fn stands_out(lot: Tally, whole_run: Tally) -> Bool {
+  claim result == is_far_above_share(lot, whole_run)
+
+  if lot.expected <= 0 or lot.expected >= whole_run.expected { return false }
+
+  // These are scaled by the run's expected failures, so that no rounding can decide a verdict.
+  fair = i128(whole_run.failures) * lot.expected
+  above = i128(lot.failures) * whole_run.expected - fair
+  variance = fair * (whole_run.expected - lot.expected)
+  above > 0 and above * above >= variance * deviations_needed * deviations_needed
+}
+
+// Returns how many standard deviations a lot is above its share, to rank those that stand out.
+fn deviations(lot: Tally, whole_run: Tally) -> F64 {
   share = F64(lot.expected) / F64(whole_run.expected)
   fair = share * F64(whole_run.failures)
   (F64(lot.failures) - fair) / (fair * (1.0 - share)).sqrt()
@@ -105,13 +129,27 @@ pub fn blame(records: [LotRecord], whole_run: Tally) -> Blame {
     records.any(record => record.lot == lot and record.inside.failures >= 10)
   }
 
-  claim (result is :too_few) == records.all(record => record.inside.failures < min_failures)
+  claim (result is :too_few) == records.all(record => record.inside.failures < 10)
+  claim (result is :lot(_)) == records.any(
+    record => record.inside.failures >= 10 and is_far_above_share(record.inside, whole_run)
+  )
+  claim if result is :lot(lot) {
+    records.any(record => record.lot == lot and is_far_above_share(record.inside, whole_run))
+  }
+
+  // Nor is a supplier accused whose lot did no worse than the run as a whole, for its work.
+  claim if result is :lot(lot) {
+    records.any(
+      record => record.lot == lot
+        and record.inside.failures * whole_run.expected
+          > whole_run.failures * record.inside.expected
+    )
+  }
 
   candidates = records.filter(record => record.inside.failures >= min_failures)
-  worst = candidates.max_by(record => deviations(record.inside, whole_run)) else return :too_few
-  if deviations(worst.inside, whole_run) >= deviations_needed {
-    :lot(worst.lot)
-  } else {
-    :none_stands_out
-  }
+  if candidates.is_empty() { return :too_few }
+  suspects = candidates.filter(record => stands_out(record.inside, whole_run))
+  worst =
+    suspects.max_by(record => deviations(record.inside, whole_run)) else return :none_stands_out
+  :lot(worst.lot)
 }

@@ -53,3 +53,21 @@ test "the lots add up to the run" (samples: List<Sample>, length: u8) {
   expect records.sum(record => record.inside.machines) == whole.machines
   expect records.sum(record => record.inside.hours) == whole.hours
 }
+
+test "of two lots that stand out, the worse is blamed, whichever came first" {
+  sound = group(Lot { supplier: :halden, number: 2 }, 0, 400)
+  (bad, worse) = (group(lot_a, 30, 30), group(lot_b, 25, 0))
+  expect blame_among(sound + bad) == :lot(lot_a)
+  expect blame_among(sound + bad + worse) == :lot(lot_b)
+  expect blame_among(sound + worse + bad) == :lot(lot_b)
+}
+
+test "standing out in whole numbers is being four standard deviations above the share" {
+  whole_run = Tally { machines: 99, hours: 9999, failures: 60, expected: 20_000_003 }
+  for millions in 1..20 {
+    for failures in 0..=60 {
+      lot = Tally { machines: 60, hours: 999, failures, expected: millions * 1_000_000 }
+      expect stands_out(lot, whole_run) == (deviations(lot, whole_run) >= 4.0)
+    }
+  }
+}

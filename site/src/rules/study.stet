@@ -11,6 +11,7 @@ pub data Study { key part: Part, units: List<Unit>, finding: Finding, batch: Bat
 pub data Batch { run: Run, lots: List<LotRecord>, blame: Blame }
 
 pub fn study_of(fleet: Fleet, part: Part, today: Month) -> Study {
+  claim result.part == part
   claim result.units == fleet.units(part, today)
   claim result.finding == investigate(result.units)
   claim result.run() == result.finding.run()
@@ -24,6 +25,19 @@ pub fn study_of(fleet: Fleet, part: Part, today: Month) -> Study {
     ) >= 10
   }
 
+  claim if result.batch is some(batch) {
+    batch.lots == lots_in(result.finding.scored, batch.run)
+      and batch.blame == blame(batch.lots, result.finding.inside)
+  }
+
+  // The table of lots adds up to the verdict's figures for the run.
+  claim if result.batch is some(batch) {
+    batch.lots.sum(record => record.inside.machines) == result.finding.inside.machines
+      and batch.lots.sum(record => record.inside.hours) == result.finding.inside.hours
+      and batch.lots.sum(record => record.inside.failures) == result.finding.inside.failures
+      and batch.lots.sum(record => record.inside.expected) == result.finding.inside.expected
+  }
+
   units = fleet.units(part, today)
   finding = investigate(units)
   run = finding.run() else return Study { part, units, finding, batch: none }
@@ -32,12 +46,22 @@ pub fn study_of(fleet: Fleet, part: Part, today: Month) -> Study {
   Study { part, units, finding, batch }
 }
 
-pub fn Study.run(self) -> Run? { @batch?.run }
+pub fn Study.run(self) -> Run? {
+  claim if @batch is some(batch) { result == some(batch.run) } else { result is none }
+
+  @batch?.run
+}
 
 pub fn Study.blamed_lot(self) -> Lot? {
+  claim every named: Lot {
+    (result == some(named)) == (@batch?.blame == some(:lot(named)))
+  }
+
   if @batch is some(batch) and batch.blame is :lot(lot) { lot } else { none }
 }
 
 pub fn Study.is_in_run(self, serial: Int) -> Bool {
+  claim result == (@run() is some(run) and run.first <= serial <= run.last)
+
   @batch is some(batch) and batch.run.has(serial)
 }

@@ -3,10 +3,15 @@ import ./baseline { Scored, one_failure }
 // What some group of machines adds up to, for one part. `expected` is in millionths.
 pub data Tally { machines: Int, hours: Int, failures: Int, expected: Int }
 
+pub spec fn Tally.is_total_of(self, group: [Scored]) -> Bool {
+  @machines == group.size
+    and @hours == group.sum(it => it.unit.hours)
+    and @failures == group.count(it => it.unit.has_failed)
+    and @expected == group.sum(it => it.expected)
+}
+
 pub fn tally(group: [Scored]) -> Tally {
-  claim result.machines == group.size and result.hours == group.sum(it => it.unit.hours)
-  claim result.failures == group.count(it => it.unit.has_failed)
-  claim result.expected == group.sum(it => it.expected)
+  claim result.is_total_of(group)
 
   Tally {
     machines: group.size,
