@@ -5,6 +5,8 @@ import ./fleet { Run, is_consecutive }
 import ./search { Span, greatest_span }
 import ./tally { Tally, tally }
 
+part proofs/finding
+
 // No run and no lot is named on fewer failures than this.
 pub const min_failures = 10
 
@@ -102,10 +104,14 @@ pub fn investigate(units: [Unit]) -> Finding {
   }
 
   scored = score(units)
-  proof scoring_keeps_totals(units, scored)
   Span { start, end } = worst_stretch(scored)
   inside = tally(scored[start..end])
   outside = tally(scored[..start] + scored[end..])
+
+  // The prover can do without these two steps, but only by a long search.
+  proof scoring_keeps_totals(units, scored)
+  proof split_keeps_totals(scored, start, end, inside, outside)
+
   verdict: Verdict = if inside.failures < min_failures {
     :too_few
   } else if is_beyond_chance(inside, outside) {
@@ -117,31 +123,4 @@ pub fn investigate(units: [Unit]) -> Finding {
   }
 
   Finding { scored, inside, outside, verdict }
-}
-
-// Picking machines by serial number gives the same ones as picking them by position.
-proof fn run_is_slice(units: [Unit], scored: [Scored], run: Run, start: Int, end: Int) {
-  require 0 <= start <= end <= scored.size and scored.size == units.size
-  require every i, it in scored {
-    it.unit == units[i] and run.has(it.unit.serial) == (start <= i < end)
-  }
-
-  claim scored.filter(it => run.has(it.unit.serial)) == scored[start..end]
-  claim units.count(unit => run.has(unit.serial) and unit.has_failed)
-    == scored[start..end].count(it => it.unit.has_failed)
-
-  rest = scored.size - 1
-  if rest >= 0 {
-    run_is_slice(units[..rest], scored[..rest], run, min(start, rest), min(end, rest))
-  }
-}
-
-proof fn scoring_keeps_totals(units: [Unit], scored: [Scored]) {
-  require scored.size == units.size
-  require every i, it in scored { it.unit == units[i] }
-  claim scored.count(it => it.unit.has_failed) == units.count(unit => unit.has_failed)
-  claim scored.sum(it => it.unit.hours) == units.sum(unit => unit.hours)
-
-  rest = scored.size - 1
-  if rest >= 0 { scoring_keeps_totals(units[..rest], scored[..rest]) }
 }
