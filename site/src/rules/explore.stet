@@ -1,9 +1,12 @@
 // The figures behind the linked charts. Filters change these, and never the search, so nobody can
 // make a batch appear by trying filters until one fits.
 import ./catalog { Crop, Part }
-import ./exposure { Bands, Unit, all_bands, band_count, one_band }
+import ./exposure { Band, Bands, Unit, all_bands, band_count, one_band }
 import ./fleet { Fleet, Run }
 import ./months { Month, last_month, month_count }
+import ./proofs/sums { subtotals_add_up }
+
+part proofs/explore
 
 pub data Months { first: Month, last: Month } where first <= last
 
@@ -25,7 +28,47 @@ pub data Count { hours: Int = 0, in_run: Int = 0, outside: Int = 0 }
 
 pub fn Count.claims(self) -> Int { @in_run + @outside }
 
+// The claims below hold for each of a bar's three figures.
+pub type Figure = hours | in_run | outside
+
+pub spec fn Count.figure(self, figure: Figure) -> Int {
+  match figure {
+    :hours => @hours
+    :in_run => @in_run
+    :outside => @outside
+  }
+}
+
+// What one unit should bring to a figure. This doesn't use `picks`, so that it checks that too.
+pub spec fn brought_by(unit: Unit, run: Run?, filter: Filter, figure: Figure) -> Int {
+  if unit.built_month < filter.built.first or unit.built_month > filter.built.last { return 0 }
+  if filter.crop is some(crop) and crop != unit.crop { return 0 }
+  is_in_run = run is some(named) and named.first <= unit.serial <= named.last
+  match figure {
+    :hours => unit.hours_in(filter.bands)
+    :in_run => Int(unit.failed_in(filter.bands) and is_in_run)
+    :outside => Int(unit.failed_in(filter.bands) and not is_in_run)
+  }
+}
+
+pub spec fn total_of(units: [Unit], run: Run?, filter: Filter, figure: Figure) -> Int {
+  units.sum(unit => brought_by(unit, run, filter, figure))
+}
+
+pub spec fn Count.is_total_of(self, units: [Unit], run: Run?, filter: Filter) -> Bool {
+  @hours == total_of(units, run, filter, :hours)
+    and @in_run == total_of(units, run, filter, :in_run)
+    and @outside == total_of(units, run, filter, :outside)
+}
+
+pub spec fn add_up(bars: [Count], units: [Unit], run: Run?, filter: Filter) -> Bool {
+  every figure: Figure {
+    bars.sum(bar => bar.figure(figure)) == total_of(units, run, filter, figure)
+  }
+}
+
 pub fn count(units: [Unit], run: Run?, filter: Filter) -> Count {
+  claim result.is_total_of(units, run, filter)
   claim result.in_run + result.outside == units.count(unit => filter.picks_claim(unit))
   claim result.in_run == units.count(
     unit => filter.picks_claim(unit) and run is some(named) and named.has(unit.serial)
@@ -35,6 +78,7 @@ pub fn count(units: [Unit], run: Run?, filter: Filter) -> Count {
 
   // No filter conjures up an hour that wasn't worked, and with no filter nothing is hidden.
   claim result.hours <= units.sum(unit => unit.hours)
+  claim if filter == (Filter {}) { result.hours == units.sum(unit => unit.hours) }
   claim if filter == (Filter {}) {
     result.in_run + result.outside == units.count(unit => unit.has_failed)
   }
@@ -54,20 +98,75 @@ pub fn count(units: [Unit], run: Run?, filter: Filter) -> Count {
   total
 }
 
-// Each chart follows the other charts' filters, and keeps all of its own bars to choose from.
+// Each chart follows the other charts' filters, and keeps all of its own bars to choose from. The
+// bars that are picked add up to the same whole in every chart.
 pub fn by_build_month(units: [Unit], run: Run?, filter: Filter) -> List<Count> {
-  List.filled_by(month_count, month => count(units, run, Filter {
+  claim result.size == month_count
+  claim every month in 0..month_count {
+    result[month].is_total_of(units, run, Filter {
+      ..filter,
+      built: Months { first: month, last: month },
+    })
+  }
+
+  claim add_up(result[filter.built.first..=filter.built.last], units, run, filter)
+
+  bars = List.filled_by(month_count, month => count(units, run, Filter {
     ..filter,
     built: Months { first: month, last: month },
   }))
+
+  prove every figure: Figure {
+    bars[filter.built.first..=filter.built.last].sum(bar => bar.figure(figure))
+      == total_of(units, run, filter, figure)
+  } by {
+    month_bars_add_up(bars, units, run, filter, filter.built.last, figure)
+  }
+
+  bars
 }
 
 pub fn by_band(units: [Unit], run: Run?, filter: Filter) -> List<Count> {
-  List.filled_by(band_count, band => count(units, run, Filter { ..filter, bands: one_band(band) }))
+  claim result.size == band_count
+  claim every band in 0..band_count {
+    result[band].is_total_of(units, run, Filter { ..filter, bands: one_band(band) })
+  }
+
+  claim add_up(result[filter.bands.first..=filter.bands.last], units, run, filter)
+
+  bars = List.filled_by(band_count, band => count(units, run, Filter {
+    ..filter,
+    bands: one_band(band),
+  }))
+
+  prove every figure: Figure {
+    bars[filter.bands.first..=filter.bands.last].sum(bar => bar.figure(figure))
+      == total_of(units, run, filter, figure)
+  } by {
+    band_bars_add_up(bars, units, run, filter, filter.bands.last, figure)
+  }
+
+  bars
 }
 
 pub fn by_crop(units: [Unit], run: Run?, filter: Filter) -> List<Count> {
-  Crop.all.map(crop => count(units, run, Filter { ..filter, crop }))
+  claim result.size == Crop.all.size
+  claim every crop: Crop {
+    result[Int(crop)].is_total_of(units, run, Filter { ..filter, crop })
+  }
+
+  claim if filter.crop is none { add_up(result, units, run, filter) }
+
+  bars = Crop.all.map(crop => count(units, run, Filter { ..filter, crop }))
+  prove every figure: Figure {
+    if filter.crop is none {
+      bars.sum(bar => bar.figure(figure)) == total_of(units, run, filter, figure)
+    }
+  } by {
+    crops_add_up(units, run, filter, figure)
+  }
+
+  bars
 }
 
 // Returns what each month up to `today` added to the records.

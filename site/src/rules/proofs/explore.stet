@@ -1,0 +1,95 @@
+part of explore
+
+// If two filters divide each unit's figure between them, they divide the total too.
+proof fn totals_split(
+  units: [Unit],
+  run: Run?,
+  both: Filter,
+  early: Filter,
+  late: Filter,
+  figure: Figure,
+) {
+  require every unit in units {
+    brought_by(unit, run, both, figure)
+      == brought_by(unit, run, early, figure) + brought_by(unit, run, late, figure)
+  }
+
+  claim total_of(units, run, both, figure)
+    == total_of(units, run, early, figure) + total_of(units, run, late, figure)
+
+  if units.size > 0 {
+    totals_split(units[..units.size - 1], run, both, early, late, figure)
+  }
+}
+
+proof fn month_bars_add_up(
+  bars: [Count],
+  units: [Unit],
+  run: Run?,
+  filter: Filter,
+  last: Month,
+  figure: Figure,
+) {
+  require bars.size == month_count and filter.built.first <= last
+  require every month in 0..month_count {
+    bars[month].figure(figure) == total_of(
+      units,
+      run,
+      Filter { ..filter, built: Months { first: month, last: month } },
+      figure,
+    )
+  }
+
+  decreases last
+  claim bars[filter.built.first..=last].sum(bar => bar.figure(figure))
+    == total_of(units, run, Filter { ..filter, built: Months { ..filter.built, last } }, figure)
+
+  if last > filter.built.first {
+    month_bars_add_up(bars, units, run, filter, last - 1, figure)
+    both = Filter { ..filter, built: Months { ..filter.built, last } }
+    early = Filter { ..filter, built: Months { ..filter.built, last: last - 1 } }
+    late = Filter { ..filter, built: Months { first: last, last } }
+    totals_split(units, run, both, early, late, figure)
+  }
+}
+
+proof fn band_bars_add_up(
+  bars: [Count],
+  units: [Unit],
+  run: Run?,
+  filter: Filter,
+  last: Band,
+  figure: Figure,
+) {
+  require bars.size == band_count and filter.bands.first <= last
+  require every band in 0..band_count {
+    bars[band].figure(figure)
+      == total_of(units, run, Filter { ..filter, bands: one_band(band) }, figure)
+  }
+
+  decreases last
+  claim bars[filter.bands.first..=last].sum(bar => bar.figure(figure))
+    == total_of(units, run, Filter { ..filter, bands: Bands { ..filter.bands, last } }, figure)
+
+  if last > filter.bands.first {
+    band_bars_add_up(bars, units, run, filter, last - 1, figure)
+    both = Filter { ..filter, bands: Bands { ..filter.bands, last } }
+    early = Filter { ..filter, bands: Bands { ..filter.bands, last: last - 1 } }
+    late = Filter { ..filter, bands: one_band(last) }
+    totals_split(units, run, both, early, late, figure)
+  }
+}
+
+proof fn crops_add_up(units: [Unit], run: Run?, filter: Filter, figure: Figure) {
+  require filter.crop is none
+  claim Crop.all.sum(crop => total_of(units, run, Filter { ..filter, crop }, figure))
+    == total_of(units, run, filter, figure)
+
+  subtotals_add_up(
+    units,
+    Crop.all,
+    (unit, crop) => unit.crop == crop,
+    unit => brought_by(unit, run, filter, figure),
+    crop => total_of(units, run, Filter { ..filter, crop }, figure),
+  )
+}
