@@ -1,8 +1,9 @@
 // The figures behind the linked charts. Filters change these, and never the search, so nobody can
 // make a batch appear by trying filters until one fits.
 import ./catalog { Crop, Part }
-import ./exposure { Band, Bands, Unit, all_bands, band_count, one_band }
+import ./exposure { Band, Bands, Unit, all_bands, band_count, one_band, unit_of }
 import ./fleet { Fleet, Run }
+import ./machine { Machine }
 import ./months { Month, last_month, month_count }
 import ./proofs/sums { subtotals_add_up }
 
@@ -169,6 +170,19 @@ pub fn by_crop(units: [Unit], run: Run?, filter: Filter) -> List<Count> {
   bars
 }
 
+// What the machines had brought to a figure by the end of a month, going by their meters.
+pub spec fn known_by(
+  machines: [Machine],
+  part: Part,
+  month: Int,
+  run: Run?,
+  filter: Filter,
+  figure: Figure,
+) -> Int {
+  if month < 0 or month > last_month { return 0 }
+  machines.sum(machine => brought_by(unit_of(machine, part, month), run, filter, figure))
+}
+
 // Returns what each month up to `today` added to the records.
 pub fn by_calendar_month(
   fleet: Fleet,
@@ -177,16 +191,91 @@ pub fn by_calendar_month(
   run: Run?,
   filter: Filter,
 ) -> List<Count> {
-  var before = Count {}
-  List.filled_by(today + 1, month => {
-    after = count(fleet.units(part, month), run, filter)
-    added = Count {
+  claim result.size == today + 1
+  claim every month, bar in result {
+    every figure: Figure {
+      bar.figure(figure)
+        == known_by(fleet.machines, part, month, run, filter, figure)
+          - known_by(fleet.machines, part, month - 1, run, filter, figure)
+    }
+  }
+
+  claim add_up(result, fleet.units(part, today), run, filter)
+
+  // No month takes back an hour or a claim.
+  claim every bar in result {
+    every figure: Figure { bar.figure(figure) >= 0 }
+  }
+
+  var bars = List<Count>(), before = Count {}
+  for month in 0..today + 1 {
+    invariant bars.size == month
+    invariant every figure: Figure {
+      before.figure(figure) == known_by(fleet.machines, part, month - 1, run, filter, figure)
+    }
+
+    invariant every figure: Figure { bars.sum(bar => bar.figure(figure)) == before.figure(figure) }
+    invariant every i, bar in bars {
+      every figure: Figure {
+        bar.figure(figure)
+          == known_by(fleet.machines, part, i, run, filter, figure)
+            - known_by(fleet.machines, part, i - 1, run, filter, figure)
+      }
+    }
+
+    invariant every bar in bars {
+      every figure: Figure { bar.figure(figure) >= 0 }
+    }
+
+    units = fleet.units(part, month)
+    after = count(units, run, filter)
+    prove every figure: Figure {
+      after.figure(figure) == known_by(fleet.machines, part, month, run, filter, figure)
+    } by {
+      unbuilt_bring_nothing(fleet.machines, units, part, month, run, filter, figure)
+    }
+
+    prove every figure: Figure { after.figure(figure) >= before.figure(figure) } by {
+      records_only_grow(fleet.machines, part, month, run, filter, figure)
+    }
+
+    bars.push(Count {
       hours: after.hours - before.hours,
       in_run: after.in_run - before.in_run,
       outside: after.outside - before.outside,
-    }
+    })
 
     before = after
-    added
-  })
+  }
+
+  prove every figure: Figure {
+    before.figure(figure) == total_of(fleet.units(part, today), run, filter, figure)
+  } by {
+    unbuilt_bring_nothing(
+      fleet.machines,
+      fleet.units(part, today),
+      part,
+      today,
+      run,
+      filter,
+      figure,
+    )
+  }
+
+  bars
+}
+
+// In a month when no meter moves, the calendar gains no hour and no claim.
+pub proof fn idle_month_adds_nothing(
+  machines: [Machine],
+  part: Part,
+  month: Month,
+  run: Run?,
+  filter: Filter,
+  figure: Figure,
+) {
+  require month > 0
+  require every machine in machines { machine.readings[month] == machine.readings[month - 1] }
+  claim known_by(machines, part, month, run, filter, figure)
+    == known_by(machines, part, month - 1, run, filter, figure)
 }
