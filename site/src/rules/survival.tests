@@ -24,3 +24,20 @@ test "unused parts don't flatter a curve" (samples: List<Sample>) {
   units = units_from(samples)
   expect failure_curve(units + List.filled(20, working(0))) == failure_curve(units)
 }
+
+test "a whole curve agrees with a working that goes an hour at a time" (samples: List<Sample>) {
+  // With so few ages there are many ties, and the five that are added make sure of a curve.
+  units = units_from(samples.map(sample => Sample { ..sample, hours: sample.hours % 7 }))
+    + [failed(2), working(2), failed(4), working(5), working(6)]
+  curve = failure_curve(units)
+  var hour = 0, surviving = 1.0
+  while units.count(unit => unit.hours > hour) >= 5 {
+    hour += 1
+    failures = units.count(unit => unit.has_failed and unit.hours == hour)
+    surviving *= 1.0 - F64(failures) / F64(units.count(unit => unit.hours >= hour))
+    step = curve.last_where(it => it.hours <= hour) else panic("a curve starts at no hours")
+    expect step.share_failed.is_near(1.0 - surviving, 1e-12)
+  }
+
+  expect curve.last()?.hours == some(hour)
+}
