@@ -30,6 +30,7 @@ The brief left these open:
 - Expected failures come from the whole fleet's rate in the same crop and the same 100-hour band. The last band takes all hours after 1,100.
 - A run's excess also has to pass the square root of five times all the part's failures. By Kuiper's test, chance does that about once in 500 looks. Looking at every part in every month gives chance more tries.
 - A lot has to be four standard deviations above its fair share of the run's failures. Otherwise the run is named and no lot is.
+- A lot's neighbors are the run's machines with other lots that were built between its first machine and its last. If they have over twice their expected failures, the assembly line may be at fault, so the lot has to be four standard deviations above its share among them too. Of several lots that pass, the one that's furthest above its share of the run is named.
 - Filters never change the search, the lots or the list, so trying filters can't make a batch appear or hide a machine.
 - A bad batch raises the fleet's own rates, so the search errs toward silence, most of all when the batch makes up much of one crop.
 

@@ -2,6 +2,7 @@
 import ../rules/finding { investigate }
 import ../rules/lots { blame, lots_in }
 import ../rules/months { last_month }
+import ../rules/study { study_of }
 
 test "a number always gives the same fleet, and another number gives another" {
   expect make_up(5) == make_up(5)
@@ -42,4 +43,12 @@ test "in 100 fleets, all planted lots but two are named, and nothing innocent is
   // In fleet 61 the bad lot is only 3.6 standard deviations above its share. In fleet 94 the run's
   // excess is just short of what's needed.
   expect undecided == [61, 94]
+}
+
+test "a run that overshoots a fault of the line doesn't put the blame on a lot" {
+  MadeUp { fleet, flaws } = make_up(81)
+  expect flaws[Int(Part.belt)] == :line_fault(Run { first: 4423, last: 4532 })
+  study = study_of(fleet, :belt, 30)
+  expect study.run() == some(Run { first: 4326, last: 4533 })
+  expect study.blamed_lot() is none
 }

@@ -1,5 +1,5 @@
 // Compares the supplier lots that were fitted in a run.
-import ./baseline { Scored }
+import ./baseline { Scored, one_failure }
 import ./catalog { Lot }
 import ./finding { min_failures }
 import ./fleet { Run }
@@ -8,8 +8,35 @@ import ./tally { Tally, tally }
 
 part proofs/lots
 
-// How a lot did inside the run, and on the machines outside it that have the same lot.
-pub data LotRecord { key lot: Lot, inside: Tally, outside: Tally }
+// How a lot did inside the run, and on the machines outside it that have the same lot. `fitted`
+// goes from its first machine to its last, and `period` is the run's machines there, whatever their
+// lot.
+pub data LotRecord { key lot: Lot, inside: Tally, outside: Tally, fitted: Run, period: Tally }
+
+pub spec fn is_first_to_last(fitted: Run, scored: [Scored], lot: Lot) -> Bool {
+  scored.all(it => it.unit.lot != lot or fitted.has(it.unit.serial))
+    and scored.any(it => it.unit.lot == lot and it.unit.serial == fitted.first)
+    and scored.any(it => it.unit.lot == lot and it.unit.serial == fitted.last)
+}
+
+fn first_to_last(scored: [Scored], lot: Lot) -> Run {
+  claim is_first_to_last(result, scored, lot)
+
+  serials = scored.filter(it => it.unit.lot == lot).map(it => it.unit.serial)
+  (some(first), some(last)) = (serials.min(), serials.max()) else panic("the lot was fitted")
+  Run { first, last }
+}
+
+fn record_of(scored: [Scored], run: Run, lot: Lot) -> LotRecord {
+  fitted = first_to_last(scored, lot)
+  LotRecord {
+    lot,
+    inside: tally(scored.filter(it => it.unit.lot == lot and run.has(it.unit.serial))),
+    outside: tally(scored.filter(it => it.unit.lot == lot and not run.has(it.unit.serial))),
+    fitted,
+    period: tally(scored.filter(it => fitted.has(it.unit.serial) and run.has(it.unit.serial))),
+  }
+}
 
 fn distinct_lots(group: [Scored]) -> List<Lot> {
   claim every it in group { result.has(it.unit.lot) }
@@ -60,6 +87,13 @@ pub fn lots_in(scored: [Scored], run: Run) -> List<LotRecord> {
     )
   }
 
+  claim every record in result { is_first_to_last(record.fitted, scored, record.lot) }
+  claim every record in result {
+    record.period.is_total_of(
+      scored.filter(it => record.fitted.has(it.unit.serial) and run.has(it.unit.serial))
+    )
+  }
+
   // The lots add up to the run.
   spec in_run = scored.filter(it => run.has(it.unit.serial))
   claim result.sum(record => record.inside.machines) == in_run.size
@@ -67,12 +101,8 @@ pub fn lots_in(scored: [Scored], run: Run) -> List<LotRecord> {
   claim result.sum(record => record.inside.failures) == in_run.count(it => it.unit.has_failed)
   claim result.sum(record => record.inside.expected) == in_run.sum(it => it.expected)
 
-  records = distinct_lots(scored.filter(it => run.has(it.unit.serial))).map(lot => LotRecord {
-    lot,
-    inside: tally(scored.filter(it => it.unit.lot == lot and run.has(it.unit.serial))),
-    outside: tally(scored.filter(it => it.unit.lot == lot and not run.has(it.unit.serial))),
-  })
-
+  records = distinct_lots(scored.filter(it => run.has(it.unit.serial)))
+    .map(lot => record_of(scored, run, lot))
   proof records_add_up(scored, run, records, _ => 1, record => record.inside.machines)
   proof records_add_up(scored, run, records, it => it.unit.hours, record => record.inside.hours)
   proof records_add_up(
@@ -114,6 +144,24 @@ fn stands_out(lot: Tally, whole_run: Tally) -> Bool {
   above > 0 and above * above >= variance * deviations_needed * deviations_needed
 }
 
+// A run can overshoot a fault of the assembly line, and a lot that was fitted only during the fault
+// then looks worse than the rest. The sign of that is that its neighbors with other lots fail too.
+// So if those have over twice their expected failures, it has to stand out among them as well.
+pub spec fn deserves_blame(record: LotRecord, whole_run: Tally) -> Bool {
+  LotRecord { inside, period, .. } = record
+  are_neighbors_sound =
+    (period.failures - inside.failures) * 1_000_000 <= 2 * (period.expected - inside.expected)
+  inside.failures >= 10
+    and is_far_above_share(inside, whole_run)
+    and (are_neighbors_sound or is_far_above_share(inside, period))
+}
+
+fn LotRecord.is_explained_by_period(self) -> Bool {
+  are_neighbors_failing =
+    (@period.failures - @inside.failures) * one_failure > 2 * (@period.expected - @inside.expected)
+  are_neighbors_failing and not stands_out(@inside, @period)
+}
+
 // Returns how many standard deviations a lot is above its share, to rank those that stand out.
 fn deviations(lot: Tally, whole_run: Tally) -> F64 {
   share = F64(lot.expected) / F64(whole_run.expected)
@@ -130,11 +178,9 @@ pub fn blame(records: [LotRecord], whole_run: Tally) -> Blame {
   }
 
   claim (result is :too_few) == records.all(record => record.inside.failures < 10)
-  claim (result is :lot(_)) == records.any(
-    record => record.inside.failures >= 10 and is_far_above_share(record.inside, whole_run)
-  )
+  claim (result is :lot(_)) == records.any(record => deserves_blame(record, whole_run))
   claim if result is :lot(lot) {
-    records.any(record => record.lot == lot and is_far_above_share(record.inside, whole_run))
+    records.any(record => record.lot == lot and deserves_blame(record, whole_run))
   }
 
   // Nor is a supplier accused whose lot did no worse than the run as a whole, for its work.
@@ -148,7 +194,9 @@ pub fn blame(records: [LotRecord], whole_run: Tally) -> Blame {
 
   candidates = records.filter(record => record.inside.failures >= min_failures)
   if candidates.is_empty() { return :too_few }
-  suspects = candidates.filter(record => stands_out(record.inside, whole_run))
+  suspects = candidates.filter(
+    record => stands_out(record.inside, whole_run) and not record.is_explained_by_period()
+  )
   worst =
     suspects.max_by(record => deviations(record.inside, whole_run)) else return :none_stands_out
   :lot(worst.lot)

@@ -71,3 +71,26 @@ test "standing out in whole numbers is being four standard deviations above the 
     }
   }
 }
+
+// Lot A is on every other machine of the first 41, and 15 of those fail. Lot B is on the machines
+// between them, and on 200 later ones that are sound.
+fn with_failing_neighbors(failures: Int) -> List<Unit> {
+  List.filled_by(41, i => {
+    (lot, failing) = if i % 2 == 0 { (lot_a, 15) } else { (lot_b, failures) }
+    if i / 2 < failing { failed(100, lot: lot) } else { working(100, lot: lot) }
+  }) + group(lot_b, 0, 200)
+}
+
+test "a lot isn't blamed for a stretch of the line in which the other lot fails too" {
+  expect blame_among(with_failing_neighbors(0)) == :lot(lot_a)
+  expect blame_among(with_failing_neighbors(15)) == :none_stands_out
+
+  // About 1.4 failures are expected of the neighbors, so three is over twice that.
+  expect blame_among(with_failing_neighbors(2)) == :lot(lot_a)
+  expect blame_among(with_failing_neighbors(3)) == :none_stands_out
+}
+
+test "a lot that's far worse than its failing neighbors is still blamed" {
+  stretch = with_failing_neighbors(3)[..41]
+  expect blame_among(stretch + stretch + stretch + group(lot_b, 0, 900)) == :lot(lot_a)
+}

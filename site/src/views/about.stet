@@ -104,7 +104,7 @@ view Method() {
     </li>
     <li>
       <b>"Compare the lots. "</b>
-      "A lot is named only on {min_failures} failures of its own in the run, and only if it does far worse than the other lots there."
+      "A lot is named only on {min_failures} failures of its own in the run, and only if it does far worse than the other lots there. If the machines built beside it are failing too, it has to do far worse than those."
     </li>
   </ol>
 }

@@ -39,7 +39,7 @@ data LotRow {
 LotRow is fields.Fields
 
 fn row_for(record: LotRecord) -> LotRow {
-  LotRecord { lot, inside, outside } = record
+  LotRecord { lot, inside, outside, .. } = record
   LotRow {
     lot: lot.code(),
     supplier: lot.supplier.label,
