@@ -1,4 +1,6 @@
 // These try the search on fleets whose truth is known.
+import ../rules/at_risk { at_risk }
+import ../rules/exposure { Unit }
 import ../rules/finding { investigate }
 import ../rules/lots { blame, lots_in }
 import ../rules/months { last_month }
@@ -51,4 +53,74 @@ test "a run that overshoots a fault of the line doesn't put the blame on a lot" 
   study = study_of(fleet, :belt, 30)
   expect study.run() == some(Run { first: 4326, last: 4533 })
   expect study.blamed_lot() is none
+}
+
+fn planted_lot(flaw: Flaw) -> Lot? {
+  if flaw is :weak_lot(lot) | :tiring_lot(lot) { lot } else { none }
+}
+
+fn is_in_planted_batch(unit: Unit, flaw: Flaw) -> Bool {
+  match flaw {
+    :weak_lot(lot) | :tiring_lot(lot) => unit.lot == lot
+    :line_fault(run) | :handful(run) => run.has(unit.serial)
+    :hard_crop(_) | :old_age => false
+  }
+}
+
+test "in no month of 100 fleets is an innocent lot or run named" {
+  set_time_limit(2m)
+  var innocent = List<(Int, Part, Int)>(), withdrawn = List<Int>()
+  for number in 1..=100 {
+    MadeUp { fleet, flaws } = make_up(number)
+    for i, part in Part.all {
+      var was_blamed = false
+      for month in 0..=last_month {
+        study = study_of(fleet, part, month)
+        is_blamed = study.blamed_lot() is not none
+        is_wrong_lot = is_blamed and study.blamed_lot() != planted_lot(flaws[i])
+        is_wrong_run = study.run() is some(run)
+          and not study.units.any(
+            unit => run.has(unit.serial) and unit.has_failed and is_in_planted_batch(unit, flaws[i])
+          )
+        if is_wrong_lot or is_wrong_run { innocent.push((number, part, month)) }
+        if was_blamed and not is_blamed { withdrawn.push(number) }
+        was_blamed = is_blamed
+      }
+    }
+  }
+
+  expect innocent == []
+
+  // Each month is judged afresh, so a lot that only just stood out can drop back for a while.
+  expect withdrawn == [4, 21, 31, 36, 76, 96]
+}
+
+test "when a lot is first named, the list has the machines on which it will fail later" {
+  set_time_limit(2m)
+  var named_by_year = [0, 0, 0], to_come = 0, in_run = 0, with_whole_lot = 0
+  for number in 1..=100 {
+    MadeUp { fleet, flaws } = make_up(number)
+    for i, part in Part.all {
+      lot = planted_lot(flaws[i]) else continue
+      at_end = fleet.units(part, last_month)
+      doomed = at_end.filter(unit => unit.lot == lot and unit.has_failed).map(unit => unit.serial)
+      for month in 0..=last_month {
+        study = study_of(fleet, part, month)
+        (some(run), some(named)) = (study.run(), study.blamed_lot()) else continue
+        expect named == lot
+        named_by_year[month / 12] += 1
+        to_come += doomed.size - study.units.count(unit => unit.lot == lot and unit.has_failed)
+        in_run += at_risk(study.units, run).count(unit => doomed.has(unit.serial))
+        with_whole_lot += at_risk(study.units, run, also_lot: named)
+          .count(unit => doomed.has(unit.serial))
+        break
+      }
+    }
+  }
+
+  expect with_whole_lot == to_come
+
+  // These were measured. They show if a change makes the search later, or its first run narrower.
+  expect named_by_year == [0, 106, 92]
+  expect (in_run, to_come) == (3729, 4167)
 }
