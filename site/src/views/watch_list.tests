@@ -1,5 +1,6 @@
-import test_tabs { BrowserTab, css, open_tab }
+import test_tabs { BrowserTab, css, open_tab, wait }
 import ../by_hand { Row }
+import ../rules/catalog { Part }
 
 with test_tabs
 
@@ -90,4 +91,142 @@ test "each row gives its machine's build date, and why it's listed" {
 
     expect line[5] == concern
   }
+}
+
+// Returns the rows that the list should have in a month, in order, if this lot is blamed.
+fn to_inspect(
+  month: Int,
+  lot: Str = "TE-03",
+  has_whole_lot: Bool = false,
+  part: Part = :chain,
+  fleet: Int = 1,
+) -> List<Row> {
+  rows = by_hand.rows(part, month: month, fleet: fleet)
+  run = by_hand.worst_stretch(rows)
+  unfailed = rows.filter(row => not row.has_failed)
+  unfailed.filter(row => row.lot == lot and (has_whole_lot or run.has(row)))
+    + unfailed.filter(row => row.lot != lot and run.has(row))
+}
+
+// Checks one page of the table, the count below it, and the whole download.
+fn expect_listed(tab: BrowserTab, rows: [Row], page: Int = 1) {
+  (start, end) = (page * 10 - 10, min(page * 10, rows.size))
+  expect tab.texts(css(".watch-list tbody td:first-child"))
+    == rows[start..end].map(row => "H{row.serial}")
+  expect tab.texts(css(".watch-list tbody td:nth-child(5)"))
+    == rows[start..end].map(row => if row.hours == 0 {
+      "Not used yet"
+    } else {
+      row.hours.with_commas()
+    })
+
+  expect tab.is_visible("{start + 1}–{end} of {rows.size}")
+  expect downloaded(tab) == lines_for(rows)
+}
+
+fn filter_by_lot(tab: BrowserTab, lot: Str) {
+  tab.click("Filter by Lot")
+  tab.click(lot)
+  tab.press("escape")
+}
+
+test "a search stays as the month changes, and finds that month's machines" {
+  tab = open_tab("/")
+  tab.type(css(".watch-list input[type=search]"), "maize")
+  for month in [19, 30] {
+    tab.type("Records up to", "{month}")
+    expect tab.value(css(".watch-list input[type=search]")) == "maize"
+    rows = to_inspect(month)
+    expect_listed(tab, rows.filter(row => row.crop == :maize))
+    expect tab.texts(css(".watch-list h3"))
+      == ["{rows.size} machines in the run haven’t failed yet"]
+  }
+}
+
+test "a machine that's been searched for leaves the list in the month when it fails" {
+  doomed = by_hand.rows(:chain, month: 31).first_where(
+    row => 4389 <= row.serial <= 4607 and row.has_failed and row.hours > row.readings[30]
+  ) else panic("a chain fails in that month")
+  tab = open_tab("/?month=30")
+  tab.type(css(".watch-list input[type=search]"), "H{doomed.serial}")
+  expect tab.texts(css(".watch-list tbody .link")) == ["H{doomed.serial}"]
+  tab.type("Records up to", "31")
+  expect not tab.is_visible("H{doomed.serial}") and tab.is_disabled("Download CSV")
+}
+
+test "a filter by lot stays as the month changes" {
+  tab = open_tab("/?month=19")
+  filter_by_lot(tab, "TE-02")
+  for month in [19, 20, 35] {
+    tab.type("Records up to", "{month}")
+    expect_listed(tab, to_inspect(month).filter(row => row.lot == "TE-02"))
+  }
+}
+
+test "if the filter's lot leaves the run, the filter still shows and can be cleared" {
+  tab = open_tab("/?month=19")
+  filter_by_lot(tab, "BR-02")
+  tab.type("Records up to", "35")
+  expect tab.is_visible("Filter by Lot (1)") and tab.is_disabled("Download CSV")
+  expect tab.texts(css(".watch-list h3")) == ["158 machines in the run haven’t failed yet"]
+  tab.click("Reset")
+  expect_listed(tab, to_inspect(35))
+}
+
+test "a later page stays as the month changes, or gives way to the last that's left" {
+  tab = open_tab("/?month=35")
+  tab.click("Next page")
+  tab.type("Records up to", "19")
+  expect_listed(tab, to_inspect(19), page: 2)
+
+  // The list shrinks from 256 machines to 158.
+  tab.click(css(".watch-list button", text: "26"))
+  expect_listed(tab, to_inspect(19), page: 26)
+  tab.type("Records up to", "35")
+  expect_listed(tab, to_inspect(35), page: 16)
+  tab.click("Previous page")
+  expect_listed(tab, to_inspect(35), page: 15)
+}
+
+test "the switch for the whole lot stays on as the month changes" {
+  tab = open_tab("/?part=pump")
+  tab.click("Add the 10 with MA-04 outside the run")
+  tab.type("Records up to", "32")
+  expect tab.is_checked("Add the 11 with MA-04 outside the run")
+  expect_listed(tab, to_inspect(32, lot: "MA-04", has_whole_lot: true, part: :pump))
+  tab.click("Add the 11 with MA-04 outside the run")
+  expect_listed(tab, to_inspect(32, lot: "MA-04", part: :pump))
+}
+
+test "in a month when no lot is blamed, the switch adds nobody" {
+  // This fleet's lot is named in month 21, and then not again until month 30.
+  tab = open_tab("/?fleet=36&part=injector&month=21")
+  lot = tab.texts(css(".lot-name.is-blamed b"))[0]
+  tab.click(css(".watch-list [role=switch]"))
+  expect_listed(tab, to_inspect(21, lot: lot, has_whole_lot: true, part: :injector, fleet: 36))
+  tab.type("Records up to", "22")
+  expect tab.count(css(".watch-list [role=switch], .watch-list .danger")) == 0
+  expect_listed(tab, to_inspect(22, lot: "", part: :injector, fleet: 36))
+}
+
+test "a replay keeps a search, a filter and the switch together" {
+  tab = open_tab("/?part=pump&month=32")
+  tab.click(css(".watch-list [role=switch]"))
+  filter_by_lot(tab, "MA-04")
+  tab.type(css(".watch-list input[type=search]"), "wheat")
+  tab.click("Play")
+  wait(5s)
+  rows = to_inspect(35, lot: "MA-04", has_whole_lot: true, part: :pump)
+  expect_listed(tab, rows.filter(row => row.lot == "MA-04" and row.crop == :wheat))
+}
+
+test "after a month with no run, the list starts afresh" {
+  tab = open_tab("/?month=19")
+  tab.click(css(".watch-list [role=switch]"))
+  filter_by_lot(tab, "TE-03")
+  tab.type(css(".watch-list input[type=search]"), "wheat")
+  tab.type("Records up to", "18")
+  expect tab.count(css(".watch-list")) == 0
+  tab.type("Records up to", "19")
+  expect_listed(tab, to_inspect(19))
 }
