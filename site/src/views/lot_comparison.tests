@@ -1,21 +1,20 @@
-import test_tabs { css, open_tab }
-import ../by_hand { Row }
+import test_tabs { BrowserTab, css, open_tab }
+import ../by_hand { Row, Stretch }
 
 with test_tabs
 
 fn in_run(row: Row) -> Bool { 4389 <= row.serial <= 4607 }
 
-test "each lot's row has its own machines, and the rows add up to the run" {
-  tab = open_tab("/")
-  rows = by_hand.rows(:chain)
+// Returns the lines that the table should have, in order of code, without the suppliers' names.
+fn lines_for(rows: [Row], run: Stretch) -> List<List<Text>> {
   expected = by_hand.expected(rows)
-  var failures = 0
-  expect tab.texts(css(".lot-name"))
-    == ["TE-03 Teslow", "BR-03 Brandvold", "BR-04 Brandvold", "TE-02 Teslow"]
-  for i, code in tab.texts(css(".lot-name b")) {
-    inside = rows.filter(row => row.lot == code and in_run(row))
-    outside = rows.filter(row => row.lot == code and not in_run(row))
-    expect tab.texts(css(".lots tbody tr:nth-child({i + 1}) td"))[1..] == [
+  var codes = rows.filter(row => run.has(row)).map(row => row.lot).sorted()
+  codes.dedup()
+  codes.map(code => {
+    inside = rows.filter(row => row.lot == code and run.has(row))
+    outside = rows.filter(row => row.lot == code and not run.has(row))
+    [
+      code,
       "{inside.size}",
       by_hand.hours(inside).with_commas(),
       "{by_hand.failures(inside)}",
@@ -26,10 +25,51 @@ test "each lot's row has its own machines, and the rows add up to the run" {
         "{by_hand.failures(outside)} failed in {by_hand.hours(outside).with_commas()} h"
       },
     ]
-    failures += by_hand.failures(inside)
+  })
+}
+
+fn lines_shown(tab: BrowserTab) -> List<List<Text>> {
+  var lines = List<List<Text>>()
+  for i, code in tab.texts(css(".lot-name b")) {
+    lines.push([code] + tab.texts(css(".lots tbody tr:nth-child({i + 1}) td"))[1..])
   }
 
-  expect failures == 61
+  lines
+}
+
+// Returns the last step of a lot's curve, or none if too few of its machines have worked.
+fn curve_end(lot: [Row]) -> Text? {
+  var hour = 0, surviving = 1.0
+  while lot.count(row => row.hours > hour) >= 5 {
+    hour += 1
+    failed = lot.count(row => row.has_failed and row.hours == hour)
+    surviving *= 1.0 - F64(failed) / F64(lot.count(row => row.hours >= hour))
+  }
+
+  if hour == 0 { none } else { "H{hour}V-{(100.0 - surviving * 100.0).to_fixed(2)}" }
+}
+
+fn expect_compared(tab: BrowserTab, rows: [Row]) {
+  run = by_hand.worst_stretch(rows)
+  expect tab.has_text(css(".lots hgroup p"), "Machines H{run.first} to H{run.last} were")
+  expect lines_shown(tab).sorted() == lines_for(rows, run)
+  var curves = 0
+  for code in tab.texts(css(".lot-name b")) {
+    end = curve_end(rows.filter(row => row.lot == code and run.has(row))) else continue
+    expect tab.attribute(css("path[data-lot={code}]"), "d")?.ends_with(end) == some(true)
+    curves += 1
+  }
+
+  expect tab.count(css(".curve")) == curves
+}
+
+test "each lot's row has its own machines, and the rows add up to the run" {
+  tab = open_tab("/")
+  rows = by_hand.rows(:chain)
+  expect tab.texts(css(".lot-name"))
+    == ["TE-03 Teslow", "BR-03 Brandvold", "BR-04 Brandvold", "TE-02 Teslow"]
+  expect lines_shown(tab).sorted() == lines_for(rows, by_hand.worst_stretch(rows))
+  expect lines_shown(tab).filter_map(line => line[3].to_int()).sum() == 61
   expect tab.texts(css(".lot-name.is-blamed")) == ["TE-03 Teslow"]
 }
 
@@ -37,15 +77,8 @@ test "a lot's curve ends at the share that's worked out an hour at a time" {
   tab = open_tab("/")
   for code in ["TE-03", "BR-03"] {
     lot = by_hand.rows(:chain).filter(row => row.lot == code and in_run(row))
-    var hour = 0, surviving = 1.0
-    while lot.count(row => row.hours > hour) >= 5 {
-      hour += 1
-      failed = lot.count(row => row.has_failed and row.hours == hour)
-      surviving *= 1.0 - F64(failed) / F64(lot.count(row => row.hours >= hour))
-    }
-
     path = tab.attribute(css("path[data-lot={code}]"), "d") else panic("the lot has a curve")
-    expect path.ends_with("H{hour}V-{(100.0 - surviving * 100.0).to_fixed(2)}")
+    expect path.ends_with(curve_end(lot) else panic("the lot has worked"))
   }
 
   expect tab.attribute(css(".curve.is-blamed"), "data-lot") == some("TE-03")
@@ -56,4 +89,31 @@ test "a fault of the line blames no lot, and without a run no lots are shown" {
   expect tab.count(css(".lot-name")) >= 2 and tab.count(css(".is-blamed")) == 0
   tab.click("Knife drive")
   expect tab.count(css(".lots")) == 0
+}
+
+test "the table and the curves follow the month, as lots enter and leave the run" {
+  tab = open_tab("/")
+  for month in [19, 20, 32] {
+    tab.type("Records up to", "{month}")
+    expect_compared(tab, by_hand.rows(:chain, month: month))
+  }
+}
+
+test "in another fleet, a lot is marked only in the months when it's blamed" {
+  tab = open_tab("/?fleet=36&part=injector")
+  for (month, is_blamed) in [(21, true), (22, false), (30, true)] {
+    tab.type("Records up to", "{month}")
+    expect_compared(tab, by_hand.rows(:injector, month: month, fleet: 36))
+    expect tab.texts(css(".lot-name.is-blamed b")).join(" ") == if is_blamed { "PE-02" } else { "" }
+    expect tab.count(css(".curve.is-blamed")) == Int(is_blamed)
+  }
+}
+
+test "neither the list's controls nor the charts' filters change the comparison" {
+  tab = open_tab("/?part=pump")
+  tab.click(css(".watch-list [role=switch]"))
+  tab.type(css(".watch-list input[type=search]"), "MA-04")
+  tab.click(css(".by-crop button:last-child"))
+  tab.type("Records up to", "32")
+  expect_compared(tab, by_hand.rows(:pump, month: 32))
 }
