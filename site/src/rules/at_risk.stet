@@ -22,5 +22,10 @@ pub fn at_risk(units: [Unit], run: Run, also_lot: Lot? = none) -> List<Unit> {
       == units.count(unit => run.has(unit.serial))
   }
 
+  // No machine is listed twice, even if it's in the run and has the lot too.
+  claim every unit in units {
+    result.count(it => it == unit) <= units.count(it => it == unit)
+  }
+
   units.filter(unit => not unit.has_failed and (run.has(unit.serial) or also_lot == some(unit.lot)))
 }
