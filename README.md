@@ -30,31 +30,45 @@ The brief left these open:
 - Expected failures come from the whole fleet's rate in the same crop and the same 100-hour band. The last band takes all hours after 1,100.
 - A run's excess also has to pass the square root of five times all the part's failures. By Kuiper's test, chance does that about once in 500 looks. Looking at every part in every month gives chance more tries.
 - A lot has to be four standard deviations above its fair share of the run's failures. Otherwise the run is named and no lot is.
-- A lot's neighbors are the run's machines with other lots that were built between its first machine and its last. If they have over twice their expected failures, the assembly line may be at fault, so the lot has to be four standard deviations above its share among them too. Of several lots that pass, the one that's furthest above its share of the run is named.
+- A lot's neighbors are the run's machines with other lots that were built between its first machine and its last. If they have over twice their expected failures, the assembly line may be at fault, so the lot has to be four standard deviations above its share among them too. Of several lots that pass, the one that's the most standard deviations above its share of the run is named.
 - Filters never change the search, the lots or the list, so trying filters can't make a batch appear or hide a machine.
+- The list keeps its own search, filters, page and switch as the month changes. It starts afresh for another part or fleet, or after a month with no run.
 - A bad batch raises the fleet's own rates, so the search errs toward silence, most of all when the batch makes up much of one crop.
 
 ## What's proved
 
-These hold for any records, whenever the calculation finishes.
+These hold for any records, whenever the calculation finishes. The proofs stop at the figures, and say nothing about what the page draws from them.
 
-- A part's hours are its machine's meter reading for that month, or the hours at which it failed if the meter has reached those. Every machine that's been built by then is counted, and no other.
-- An unused machine has no excess, and adds no hours or failures to the rates that others are judged by.
-- No consecutive machines have a greater excess than the run, and the run's figures are those of the serial numbers that it names. Working out the expected failures from the rates is only tested.
-- Claims, machines and hours inside and outside the run add up to the whole. Under a filter, claims inside and outside add up to those that the filter picks.
-- A named run has at least 10 failures, and a named lot has at least 10 in that run. The worst stretch is always named if it has 10 and passes the test of chance. That test's arithmetic, and which lot gets the blame, are only tested.
-- Each lot in the run is compared once, with its own count of failures.
-- The list has every machine in the run that hasn't failed, and none that has. Putting it in the table and the file is only tested.
+- **Records.** A fleet is accepted just when its serial numbers have no gaps, its build months are in order, and no meter shows hours before its machine's build month. A claim is dated in the month when the meter reached it, which is never before the build month.
+- **Hours.** A part's hours are its machine's meter reading for that month, or the hours at which it failed if the meter has reached those. It has its machine's crop and build month, and its own lot. Every machine that's been built by then is counted, and no other. Each hour and each failure is in its own 100-hour band.
+- **Expected failures.** The failures in each crop and band are shared out by the hours that were worked there. Over the fleet they add up to the real failures, less at most 12 millionths of a failure for each machine, from rounding. An unused machine has no excess, and adds no hours or failures to the rates that others are judged by.
+- **The run.** No consecutive machines have a greater excess. A named run begins and ends with a failure, and its figures are those of the serial numbers that it names. Claims, machines, hours and expected failures inside and outside it add up to the whole.
+- **The verdict.** It's "too few" just when the worst stretch has under 10 failures. Otherwise the run is named if its excess passes the square root of five times all the failures, and is put down to chance if it doesn't.
+- **The lots.** Each lot in the run is compared once, and no other is. Its figures inside and outside the run are those of its own machines, and the lots add up to the run.
+- **The blame.** A lot is named just when one has 10 failures in the run and passes the tests above, and the named lot is such a one. It's never one that did no worse than the run as a whole. Choosing among several that pass is only tested.
+- **The charts.** Each bar of build date, hours and crop has just the hours and claims that it and the other filters pick, split between the run and the rest. In each of those charts, and in the calendar, the picked bars add up to the same whole. The calendar has each hour and claim in the month when the meter reached it, so a month in which no meter moves has none.
+- **The failure curves.** Each failure is set against just the parts that reached its age, and each step follows Kaplan and Meier's formula. A curve has every failure up to the last age that five parts have reached, ends there, and stays between 0 and 100%.
+- **The list.** It has every machine in the run that hasn't failed, once, and none that has. Asking for the whole lot adds just that lot's other unfailed machines.
+
+## What's checked as it runs
+
+A machine's record needs 36 readings that never run backward and a fitting for each part, and no part may fail at no hours. A filter's ranges have to be in order. These are conditions on types, which are checked where such a value is made.
 
 ## What's only tested
 
-- What the page draws. Page tests read back its figures, bars, dots, curves and downloads, and compare them with a slow working that goes an hour at a time (site/src/by_hand.tests).
-- That each chart's bars add up to the same whole, and the lots add up to the run.
-- The failure curves, and that adding unused machines changes neither a curve nor a verdict.
-- How well the search does. On fleets 1 to 100 at the last month, it names 198 of the 200 planted lots and every fault of the line. It blames no innocent lot, and takes no hard crop or old age for a batch. It's a statistical test, and on other fleets it's now and then wrong.
+- What the page draws, and that it gives the rules the right part, month, run and lot. Page tests read back its figures, rates, bars, dots, curves and downloads, and compare them with a slow working that goes an hour at a time (site/src/by_hand.tests).
+- That the list and the lots follow the month, while a search, a filter, a later page or the switch for the whole lot is set.
+- That adding unused machines changes neither a whole curve nor a verdict, and that a tie between runs goes to the earlier one.
+- How well the search does, on fleets 1 to 100 in every month:
+  - It names 198 of the 200 planted lots, 106 of them in the second year and 92 in the third. By the last month it has named every fault of the line.
+  - In no month does it blame an innocent lot, name a run with no failure from the planted batch, or take a hard crop or old age for a batch.
+  - When a lot is first named, the run's list has 89% of the machines on which that lot fails later. With the whole lot added, it has them all.
+  - Six of the lots drop out again for a while, since each month is judged afresh.
+
+It's a statistical test, and on other fleets it's now and then wrong. A one-off survey of fleets 1 to 2,000 in every month missed 18 of 4,000 lots, blamed one innocent lot (fleet 541), and named 8 runs with no failure from a planted batch. No test checks the figure of once in 500.
 
 ## The code
 
-In site/src, rules/ has the analysis and its claims, made_up/ invents the fleets, and views/ draws the page.
+In site/src, rules/ has the analysis and its claims, rules/proofs/ has the lemmas behind them, made_up/ invents the fleets, and views/ draws the page.
 
 The page uses Stet's look, data table, range slider, dialogs, tooltips and icons. Stet has no part for charts, so those are drawn here. extra/zoomable isn't used for the large chart, since it would enlarge the labels and both axes, where only the serial numbers should spread out. widgets/tabs isn't used for the parts, since they're also the bars of a chart.
