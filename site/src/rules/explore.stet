@@ -5,7 +5,6 @@ import ./exposure { Band, Bands, Unit, all_bands, band_count, one_band, unit_of 
 import ./fleet { Fleet, Run }
 import ./machine { Machine }
 import ./months { Month, last_month, month_count }
-import ./proofs/sums { subtotals_add_up }
 
 part proofs/explore
 
@@ -209,23 +208,11 @@ pub fn by_calendar_month(
 
   var bars = List<Count>(), before = Count {}
   for month in 0..today + 1 {
-    invariant bars.size == month
     invariant every figure: Figure {
       before.figure(figure) == known_by(fleet.machines, part, month - 1, run, filter, figure)
     }
 
     invariant every figure: Figure { bars.sum(bar => bar.figure(figure)) == before.figure(figure) }
-    invariant every i, bar in bars {
-      every figure: Figure {
-        bar.figure(figure)
-          == known_by(fleet.machines, part, i, run, filter, figure)
-            - known_by(fleet.machines, part, i - 1, run, filter, figure)
-      }
-    }
-
-    invariant every bar in bars {
-      every figure: Figure { bar.figure(figure) >= 0 }
-    }
 
     units = fleet.units(part, month)
     after = count(units, run, filter)

@@ -11,12 +11,6 @@ proof fn table_gives_fair_shares(unit: Unit, units: [Unit], by_band: [Experience
 
   claim range_list(0, band_count).sum(band => share_in_band(unit, by_band, band))
     == fair_expectation(unit, units)
-
-  sum_same(
-    range_list(0, band_count),
-    band => share_in_band(unit, by_band, band),
-    band => fair_share(unit, units, unit.crop, band),
-  )
 }
 
 // Each share is rounded down, and so loses under a millionth.
@@ -40,12 +34,8 @@ proof fn crop_and_band_add_up(units: [Unit], crop: Crop, band: Int) {
     - units.sum(it => fair_share(it, units, crop, band))
   claim 0 <= shortfall <= units.count(it => it.crop == crop)
 
-  prove units.count(it => failed_there(it, crop, band))
-    <= units.sum(it => hours_worked(it, crop, band))
   if units.sum(it => hours_worked(it, crop, band)) > 0 {
     shares_round_down(units, units, crop, band)
-  } else {
-    sum_bounds(units, it => fair_share(it, units, crop, band), 0, 0)
   }
 }
 

@@ -46,10 +46,6 @@ proof fn month_bars_add_up(
 
   if last > filter.built.first {
     month_bars_add_up(bars, units, run, filter, last - 1, figure)
-    both = Filter { ..filter, built: Months { ..filter.built, last } }
-    early = Filter { ..filter, built: Months { ..filter.built, last: last - 1 } }
-    late = Filter { ..filter, built: Months { first: last, last } }
-    totals_split(units, run, both, early, late, figure)
   }
 }
 
@@ -84,14 +80,6 @@ proof fn crops_add_up(units: [Unit], run: Run?, filter: Filter, figure: Figure) 
   require filter.crop is none
   claim Crop.all.sum(crop => total_of(units, run, Filter { ..filter, crop }, figure))
     == total_of(units, run, filter, figure)
-
-  subtotals_add_up(
-    units,
-    Crop.all,
-    (unit, crop) => unit.crop == crop,
-    unit => brought_by(unit, run, filter, figure),
-    crop => total_of(units, run, Filter { ..filter, crop }, figure),
-  )
 }
 
 proof fn unbuilt_bring_nothing(

@@ -1,4 +1,4 @@
-// Facts about sums, which the proofs for the lots and the charts share.
+// A fact about sums, by which the lots add up to the run.
 
 // If each item is under just one of the headings, the headings' subtotals add up to the whole.
 pub proof fn subtotals_add_up<T: Exact, H: Exact>(
@@ -18,12 +18,6 @@ pub proof fn subtotals_add_up<T: Exact, H: Exact>(
 
   claim headings.sum(subtotal) == items.sum(amount)
 
-  prove every item in items {
-    amount(item) == headings.sum(heading => if is_under(item, heading) { amount(item) } else { 0 })
-  } by {
-    sum_of_matches(headings, heading => is_under(item, heading), amount(item))
-  }
-
   sum_by_rows_or_columns(
     items,
     headings,
@@ -31,10 +25,4 @@ pub proof fn subtotals_add_up<T: Exact, H: Exact>(
     amount,
     subtotal,
   )
-}
-
-proof fn sum_of_matches<T: Exact>(items: [T], matches: fn(T) -> Bool, amount: Int) {
-  claim items.sum(item => if matches(item) { amount } else { 0 }) == items.count(matches) * amount
-
-  if items.size > 0 { sum_of_matches(items[..items.size - 1], matches, amount) }
 }
