@@ -58,6 +58,17 @@ test "with too few failures, no serial numbers are given" {
   expect tab.texts(css(".checks li"))[0] == "Not met: Enough failures {stretch.failures}, needs 10"
 }
 
+test "a run is named without a lot when no one lot has ten of its failures" {
+  tab = open_tab("/?fleet=1&part=bearing&month=10")
+  rows = by_hand.rows(:bearing, month: 10, fleet: 1)
+  run = by_hand.worst_stretch(rows)
+  failed = rows.filter(row => run.has(row) and row.has_failed)
+  expect failed.size >= 10 and failed.all(row => failed.count(other => other.lot == row.lot) < 10)
+  expect tab.texts(css(".verdict h2")) == ["A bad run, but no lot can be named"]
+  expect tab.has_text(css(".reason"), "No one lot has 10 of them.")
+  expect tab.count(css(".is-blamed, .watch-list .danger")) == 0
+}
+
 test "the selected part survives a reload" {
   tab = open_tab("/")
   tab.click("Drive belt")
