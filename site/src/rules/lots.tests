@@ -94,3 +94,7 @@ test "a lot that's far worse than its failing neighbors is still blamed" {
   stretch = with_failing_neighbors(3)[..41]
   expect blame_among(stretch + stretch + stretch + group(lot_b, 0, 900)) == :lot(lot_a)
 }
+
+test "one unused machine further down the line doesn't get its lot blamed" {
+  expect blame_among(with_failing_neighbors(15) + [working(0, lot: lot_a)]) == :none_stands_out
+}
