@@ -201,3 +201,14 @@ pub fn blame(records: [LotRecord], whole_run: Tally) -> Blame {
     suspects.max_by(record => deviations(record.inside, whole_run)) else return :none_stands_out
   :lot(worst.lot)
 }
+
+// Leaving out the machines that have never worked changes no lot's blame.
+pub proof fn unused_changes_no_blame(scored: [Scored], run: Run, whole_run: Tally) {
+  require every it in scored { it.unit.hours > 0 or it.expected == 0 }
+
+  spec used = scored.filter(it => it.unit.hours > 0)
+  claim every record in lots_in(scored, run) {
+    deserves_blame(record, whole_run) == lots_in(used, run)
+      .any(other => other.lot == record.lot and deserves_blame(other, whole_run))
+  }
+}

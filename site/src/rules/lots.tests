@@ -98,3 +98,21 @@ test "a lot that's far worse than its failing neighbors is still blamed" {
 test "one unused machine further down the line doesn't get its lot blamed" {
   expect blame_among(with_failing_neighbors(15) + [working(0, lot: lot_a)]) == :none_stands_out
 }
+
+type Neighbors = Int where 0 <= it <= 20
+data Idle { place: u8, is_lot_a: Bool }
+
+test "unused machines change no blame, wherever they are and whatever their lot" (
+  failures: Neighbors,
+  added: List<Idle>,
+) {
+  plain = with_failing_neighbors(failures)
+  var padded = copy plain
+  for idle in added {
+    unused = working(0, lot: if idle.is_lot_a { lot_a } else { lot_b })
+    padded.insert(Int(idle.place) % (padded.size + 1), unused)
+  }
+
+  expect blame_among(padded) == blame_among(plain)
+  expect blame_among(padded.reversed()) == blame_among(plain)
+}
