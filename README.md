@@ -30,7 +30,7 @@ The brief left these open:
 - Expected failures come from the whole fleet's rate in the same crop and the same 100-hour band. The last band takes all hours after 1,100.
 - A run's excess also has to pass the square root of five times all the part's failures. By Kuiper's test, chance does that about once in 500 looks. Looking at every part in every month gives chance more tries.
 - A lot has to be four standard deviations above its fair share of the run's failures. Otherwise the run is named and no lot is.
-- A lot's neighbors are the run's machines with other lots that were built between its first machine and its last. If they have over twice their expected failures, the assembly line may be at fault, so the lot has to be four standard deviations above its share among them too. Of several lots that pass, the one that's the most standard deviations above its share of the run is named.
+- A lot's neighbors are the run's machines with other lots that were built between the first of its machines that has worked and the last. If they have over twice their expected failures, the assembly line may be at fault, so the lot has to be four standard deviations above its share among them too. Of several lots that pass, the one that's the most standard deviations above its share of the run is named.
 - Filters never change the search, the lots or the list, so trying filters can't make a batch appear or hide a machine.
 - The list keeps its own search, filters, page and switch as the month changes. It starts afresh for another part or fleet, or after a month with no run.
 - A bad batch raises the fleet's own rates, so the search errs toward silence, most of all when the batch makes up much of one crop.
@@ -45,7 +45,7 @@ These hold for any records, whenever the calculation finishes. The proofs stop a
 - **The run.** No consecutive machines have a greater excess. A named run begins and ends with a failure, and its figures are those of the serial numbers that it names. Claims, machines, hours and expected failures inside and outside it add up to the whole.
 - **The verdict.** It's "too few" just when the worst stretch has under 10 failures. Otherwise the run is named if its excess passes the square root of five times all the failures, and is put down to chance if it doesn't.
 - **The lots.** Each lot in the run is compared once, and no other is. Its figures inside and outside the run are those of its own machines, and the lots add up to the run.
-- **The blame.** A lot is named just when one has 10 failures in the run and passes the tests above, and the named lot is such a one. It's never one that did no worse than the run as a whole. Choosing among several that pass is only tested.
+- **The blame.** A lot is named just when one has 10 failures in the run and passes the tests above, and the named lot is such a one. It's never one that did no worse than the run as a whole. Leaving the unused machines out of the comparison changes no lot's tests. Choosing among several that pass is only tested.
 - **The charts.** Each bar of build date, hours and crop has just the hours and claims that it and the other filters pick, split between the run and the rest. In each of those charts, and in the calendar, the picked bars add up to the same whole. The calendar has each hour and claim in the month when the meter reached it, so a month in which no meter moves has none.
 - **The failure curves.** Each failure is set against just the parts that reached its age, and each step follows Kaplan and Meier's formula. A curve has every failure up to the last age that five parts have reached, ends there, and stays between 0 and 100%.
 - **The list.** It has every machine in the run that hasn't failed, once, and none that has. Asking for the whole lot adds just that lot's other unfailed machines.
@@ -58,7 +58,7 @@ A machine's record needs 36 readings that never run backward and a fitting for e
 
 - What the page draws, and that it gives the rules the right part, month, run and lot. Page tests read back its figures, rates, bars, dots, curves and downloads, and compare them with a slow working that goes an hour at a time (site/src/by_hand.tests).
 - That the list and the lots follow the month, while a search, a filter, a later page or the switch for the whole lot is set.
-- That adding unused machines changes neither a whole curve nor a verdict, and that a tie between runs goes to the earlier one.
+- That adding unused machines changes neither a whole curve, a verdict nor the lot that's named, and that a tie between runs goes to the earlier one.
 - How well the search does, on fleets 1 to 100 in every month:
   - It names 198 of the 200 planted lots, 106 of them in the second year and 92 in the third. By the last month it has named every fault of the line.
   - In no month does it blame an innocent lot, name a run with no failure from the planted batch, or take a hard crop or old age for a batch.

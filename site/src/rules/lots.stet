@@ -8,33 +8,40 @@ import ./tally { Tally, tally }
 
 part proofs/lots
 
-// How a lot did inside the run, and on the machines outside it that have the same lot. `fitted`
-// goes from its first machine to its last, and `period` is the run's machines there, whatever their
-// lot.
-pub data LotRecord { key lot: Lot, inside: Tally, outside: Tally, fitted: Run, period: Tally }
+// How a lot did inside the run, and on the machines outside it that have the same lot. `period` is
+// the run's machines that were built in the lot's period, whatever their own lot.
+pub data LotRecord { key lot: Lot, inside: Tally, outside: Tally, period: Tally }
 
-pub spec fn is_first_to_last(fitted: Run, scored: [Scored], lot: Lot) -> Bool {
-  scored.all(it => it.unit.lot != lot or fitted.has(it.unit.serial))
-    and scored.any(it => it.unit.lot == lot and it.unit.serial == fitted.first)
-    and scored.any(it => it.unit.lot == lot and it.unit.serial == fitted.last)
+// A lot's period goes from the first of its machines that has worked to the last that has.
+pub spec fn is_in_period(serial: Int, scored: [Scored], lot: Lot) -> Bool {
+  scored.any(it => it.unit.lot == lot and it.unit.hours > 0 and it.unit.serial <= serial)
+    and scored.any(it => it.unit.lot == lot and it.unit.hours > 0 and it.unit.serial >= serial)
 }
 
-fn first_to_last(scored: [Scored], lot: Lot) -> Run {
-  claim is_first_to_last(result, scored, lot)
+pub spec fn built_in_period(scored: [Scored], run: Run, lot: Lot) -> [Scored] {
+  scored.filter(it => is_in_period(it.unit.serial, scored, lot) and run.has(it.unit.serial))
+}
 
-  serials = scored.filter(it => it.unit.lot == lot).map(it => it.unit.serial)
-  (some(first), some(last)) = (serials.min(), serials.max()) else panic("the lot was fitted")
-  Run { first, last }
+fn period_of(scored: [Scored], lot: Lot) -> Run? {
+  claim every serial: Int {
+    (result is some(period) and period.has(serial)) == is_in_period(serial, scored, lot)
+  }
+
+  serials = scored.filter(it => it.unit.lot == lot and it.unit.hours > 0).map(it => it.unit.serial)
+  Run { first: try serials.min(), last: try serials.max() }
 }
 
 fn record_of(scored: [Scored], run: Run, lot: Lot) -> LotRecord {
-  fitted = first_to_last(scored, lot)
+  period = period_of(scored, lot)
   LotRecord {
     lot,
     inside: tally(scored.filter(it => it.unit.lot == lot and run.has(it.unit.serial))),
     outside: tally(scored.filter(it => it.unit.lot == lot and not run.has(it.unit.serial))),
-    fitted,
-    period: tally(scored.filter(it => fitted.has(it.unit.serial) and run.has(it.unit.serial))),
+    period: tally(
+      scored.filter(
+        it => period is some(serials) and serials.has(it.unit.serial) and run.has(it.unit.serial)
+      )
+    ),
   }
 }
 
@@ -87,11 +94,8 @@ pub fn lots_in(scored: [Scored], run: Run) -> List<LotRecord> {
     )
   }
 
-  claim every record in result { is_first_to_last(record.fitted, scored, record.lot) }
   claim every record in result {
-    record.period.is_total_of(
-      scored.filter(it => record.fitted.has(it.unit.serial) and run.has(it.unit.serial))
-    )
+    record.period.is_total_of(built_in_period(scored, run, record.lot))
   }
 
   // The lots add up to the run.
@@ -210,5 +214,21 @@ pub proof fn unused_changes_no_blame(scored: [Scored], run: Run, whole_run: Tall
   claim every record in lots_in(scored, run) {
     deserves_blame(record, whole_run) == lots_in(used, run)
       .any(other => other.lot == record.lot and deserves_blame(other, whole_run))
+  }
+
+  prove every record in lots_in(scored, run) {
+    every other in lots_in(used, run) {
+      if other.lot == record.lot {
+        deserves_blame(other, whole_run) == deserves_blame(record, whole_run)
+      }
+    }
+  } by {
+    if other.lot == record.lot { same_blame_among_used(scored, run, whole_run, record, other) }
+  }
+
+  prove every record in lots_in(scored, run) {
+    if record.inside.failures > 0 { lots_in(used, run).any(other => other.lot == record.lot) }
+  } by {
+    failed_lot_is_used(scored, run, record)
   }
 }
