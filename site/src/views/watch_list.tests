@@ -230,3 +230,11 @@ test "after a month with no run, the list starts afresh" {
   tab.type("Records up to", "19")
   expect_listed(tab, to_inspect(19))
 }
+
+test "a search for “Not used yet” finds the machines that say so" {
+  tab = open_tab("/")
+  unused = to_inspect(35).filter(row => row.hours == 0)
+  expect unused.size == 5
+  tab.type(css(".watch-list input[type=search]"), "Not used yet")
+  expect_listed(tab, unused)
+}
