@@ -238,3 +238,25 @@ test "a search for “Not used yet” finds the machines that say so" {
   tab.type(css(".watch-list input[type=search]"), "Not used yet")
   expect_listed(tab, unused)
 }
+
+test "every machine is found by all that its row shows" {
+  tab = open_tab("/?part=bearing")
+  var shown = List<List<Text>>()
+  loop {
+    for n in 1..=tab.count(css(".watch-list tbody tr")) {
+      shown.push(tab.texts(css(".watch-list tbody tr:nth-child({n}) td")))
+    }
+
+    if tab.is_disabled("Next page") { break }
+    tab.click("Next page")
+  }
+
+  // This list has both kinds of hours that aren't shown as a plain number.
+  expect shown.any(cells => cells[4] == "Not used yet") and shown.any(cells => cells[4].has(','))
+  missed = shown.filter(cells => {
+    tab.type(css(".watch-list input[type=search]"), cells.join(" "))
+    tab.texts(css(".watch-list tbody .link")) != [cells[0]]
+  })
+
+  expect missed.map(cells => cells[4]) == []
+}
