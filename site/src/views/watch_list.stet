@@ -12,8 +12,19 @@ import ../rules/machine { serial_label }
 import ../rules/study { Study }
 import ./words { part_noun, run_text }
 
-data WatchRow { serial: Text, built: time.Date, crop: Text, lot: Text, hours: Int, concern: Text }
-WatchRow is fields.Fields, csv.Csv
+// The search only sees fields, so a `warning` that's shown in place of the hours has to be one.
+data WatchRow {
+  serial: Text,
+  built: time.Date,
+  crop: Text,
+  lot: Text,
+  hours: Int,
+  warning: Text? = none,
+  concern: Text,
+}
+
+WatchRow is fields.Fields
+WatchRow is csv.Csv { skip warning }
 
 // Machines with the blamed lot come first.
 fn rows_for(fleet: Fleet, study: Study, units: [Unit]) -> List<WatchRow> {
@@ -23,6 +34,7 @@ fn rows_for(fleet: Fleet, study: Study, units: [Unit]) -> List<WatchRow> {
     crop: unit.crop.label,
     lot: unit.lot.code(),
     hours: unit.hours,
+    warning: if unit.hours == 0 { "Not used yet" } else { none },
     concern: concern(study, unit),
   })
 }
@@ -51,7 +63,7 @@ pub view WatchList(fleet: Fleet, study: Study, run: Run, on.open: Int) {
     data_table.column("built", "Built"),
     data_table.column("crop", "Crop", filter: true),
     data_table.column("lot", "Lot", filter: true),
-    data_table.column("hours", "Hours worked", numeric: true),
+    data_table.column("hours", "Hours worked", numeric: true, also_shows: ["warning"]),
     data_table.column("concern", "Concern"),
   ]
   live table =
@@ -82,8 +94,8 @@ pub view WatchList(fleet: Fleet, study: Study, run: Run, on.open: Int) {
       view cell(row, field) {
         match field {
           "serial" => <button class="link" on.click={open(row)}>{row.serial}</button>
-          "hours" => if row.hours == 0 {
-            <span class="badge warning">"Not used yet"</span>
+          "hours" => if row.warning is some(warning) {
+            <span class="badge warning">{warning}</span>
           } else {
             "{row.hours.with_commas()}"
           }
