@@ -117,3 +117,17 @@ test "neither the list's controls nor the charts' filters change the comparison"
   tab.type("Records up to", "32")
   expect_compared(tab, by_hand.rows(:pump, month: 32))
 }
+
+test "a lot with nine failures isn't called the likely cause" {
+  tab = open_tab("/?fleet=4&part=pump&month=18")
+  expect lines_shown(tab).map(line => line[3])[..2] == ["9", "2"]
+  expect tab.texts(css(".verdict h2")) == ["A bad run, but no lot can be named"]
+  expect not tab.has_text(css(".lots"), "likely cause")
+}
+
+test "a lot that its failing neighbors clear isn't called the likely cause, or no worse" {
+  tab = open_tab("/?fleet=81&part=belt&month=30")
+  expect lines_shown(tab)[1][..5] == ["DU-03", "31", "6,538", "14", "1.4"]
+  expect not tab.has_text(css(".lots"), "likely cause")
+  expect tab.has_text(css(".reason"), "The evidence doesn’t single out one lot")
+}
