@@ -131,3 +131,26 @@ test "a lot that its failing neighbors clear isn't called the likely cause, or n
   expect not tab.has_text(css(".lots"), "likely cause")
   expect tab.has_text(css(".reason"), "The evidence doesn’t single out one lot")
 }
+
+test "in every month, the page speaks of a cause or a bad lot just when it names that lot" {
+  var kinds = Set<Text>()
+  for part in ["bearing", "chain"] {
+    tab = open_tab("/?part={part}")
+    for month in 0..36 {
+      tab.type("Records up to", "{month}")
+      named = tab.texts(css(".lot-name.is-blamed b")).first()
+      kinds.add(if named is none { tab.texts(css(".verdict h2"))[0] } else { "named" })
+      accusations = tab.texts(css("main h2, main p"))
+        .filter(text => ["cause", "bad batch", "bad lot"].any(words => text.contains(words)))
+      if named is some(code) {
+        expect accusations.size == 2 and accusations.all(text => text.contains(code))
+      } else {
+        expect accusations == []
+      }
+    }
+  }
+
+  expect ["named", "A bad run, but no lot can be named", "A bad run, but no lot stands out"].all(
+    kind => kinds.has(kind)
+  )
+}
