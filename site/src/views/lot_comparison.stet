@@ -2,7 +2,7 @@
 import fields
 import extra/data_table
 import ../rules/baseline { in_failures }
-import ../rules/lots { LotRecord }
+import ../rules/lots { Blame, LotRecord }
 import ../rules/study { Batch, Study }
 import ../rules/survival { Step, failure_curve, min_reached }
 import ./plot { Axis, Drawing, Plot, Tick }
@@ -14,9 +14,7 @@ pub view LotComparison(study: Study, batch: Batch) {
     <header>
       <hgroup>
         <h3>"Supplier lots in the run"</h3>
-        <p>
-          "Machines {run_text(batch.run)} were built together, so a lot that fails more than the others here is the likely cause."
-        </p>
+        <p>"Machines {run_text(batch.run)} were built together. {conclusion(batch.blame)}"</p>
       </hgroup>
     </header>
     <div class="comparison">
@@ -24,6 +22,15 @@ pub view LotComparison(study: Study, batch: Batch) {
       <Curves study={study} batch={batch}/>
     </div>
   </section>
+}
+
+// Some lot always looks the worst in the table, so this says whether that means anything.
+fn conclusion(blame: Blame) -> Text {
+  match blame {
+    :lot(lot) => "Lot {lot.code()} fails far more than the others here, and is the likely cause."
+    :too_few => "No lot has had enough failures to be blamed, however bad its figures look."
+    :none_stands_out => "The differences between their lots aren’t enough to blame one."
+  }
 }
 
 data LotRow {

@@ -59,7 +59,7 @@ fn lot_reason(batch: Batch) -> Text {
       "Lot {lot.code()} accounts for {record.inside.failures} of them."
     }
     :too_few => "No one lot has {min_failures} of them."
-    :none_stands_out => "No lot is clearly worse than the others, so look at the assembly line too."
+    :none_stands_out => "The evidence doesn’t single out one lot, so look at the assembly line too."
   }
 }
 
