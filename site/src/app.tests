@@ -94,3 +94,9 @@ test "random use never breaks the page" {
   set_time_limit(2m)
   open_tab("/?month=22").run_random_steps(80)
 }
+
+test "an excess that only just passes is shown as more than what's needed" {
+  // The excess is 12.050, and the square root of 5 times 29 is 12.042.
+  expect open_tab("/?month=19").texts(css(".checks li"))[1]
+    == "Met: Beyond chance excess of 12.05, needs over 12.04"
+}
