@@ -100,3 +100,15 @@ test "an excess that only just passes is shown as more than what's needed" {
   expect open_tab("/?month=19").texts(css(".checks li"))[1]
     == "Met: Beyond chance excess of 12.05, needs over 12.04"
 }
+
+test "in every month, the check on chance is met just when the figures shown say so" {
+  tab = open_tab(each("/", "/?fleet=6&part=belt", "/?fleet=16&part=pump"))
+  for month in 0..36 {
+    tab.type("Records up to", "{month}")
+    checks = tab.texts(css(".checks li"))
+    check = checks.get(1) else continue
+    [excess, needed] = check.replace(",", "").words().list().filter_map(word => word.to_float())
+      else panic("the check has two figures")
+    expect check.starts_with("Met") == (excess > needed)
+  }
+}
