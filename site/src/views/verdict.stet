@@ -5,7 +5,7 @@ import ../rules/finding { Finding, excess_needed, is_beyond_chance, min_failures
 import ../rules/months { Month, month_name }
 import ../rules/study { Batch, Study }
 import ../rules/tally { Tally }
-import ./words { expected_text, hours_text, part_noun, rate_text, run_text }
+import ./words { expected_text, hours_text, part_noun, rate_text, run_text, told_apart }
 
 pub view VerdictPanel(study: Study, today: Month) {
   <section class="verdict" class.is-named={study.batch is not none}>
@@ -73,8 +73,7 @@ view Checks(finding: Finding) {
       detail="{inside.failures}, needs {min_failures}"
     />
     if finding.failures() > 0 {
-      excess = in_failures(inside.excess()).to_fixed(1)
-      needed = excess_needed(finding.failures()).to_fixed(1)
+      (excess, needed) = told_apart(in_failures(inside.excess()), excess_needed(finding.failures()))
       <Check
         is_met={is_beyond_chance(inside, finding.outside)}
         title="Beyond chance"

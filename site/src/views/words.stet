@@ -16,9 +16,19 @@ pub fn rate_text(failures: Int, hours: Int) -> Text {
 
 pub fn expected_text(millionths: Int) -> Text { in_failures(millionths).to_fixed(1) }
 
+// Writes two figures that are being compared, with as many places as it takes to see the greater.
+pub fn told_apart(a: F64, b: F64) -> (Text, Text) {
+  var places = 1
+  while a != b and places < 15 and a.to_fixed(places) == b.to_fixed(places) { places += 1 }
+  (a.to_fixed(places), b.to_fixed(places))
+}
+
 pub fn run_text(run: Run) -> Text { "{serial_label(run.first)} to {serial_label(run.last)}" }
 
 pub fn part_noun(part: Part) -> Text { part.label.lower_ascii() }
 
 expect rate_text(3, 200_000) == "1.5 per 100,000 h"
 expect rate_text(0, 0) == "no hours worked"
+expect told_apart(40.49, 22.24) == ("40.5", "22.2")
+expect told_apart(9.9996, 10.0) == ("9.9996", "10.0000")
+expect told_apart(10.0, 10.0) == ("10.0", "10.0")
