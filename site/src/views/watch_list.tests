@@ -240,6 +240,7 @@ test "a search for “Not used yet” finds the machines that say so" {
 }
 
 test "every machine is found by all that its row shows" {
+  set_time_limit(2m)
   tab = open_tab("/?part=bearing")
   var shown = List<List<Text>>()
   loop {
