@@ -154,3 +154,16 @@ test "in every month, the page speaks of a cause or a bad lot just when it names
     kind => kinds.has(kind)
   )
 }
+
+// Returns the color and the dashes of a line.
+fn look(tab: BrowserTab, selector: Str) -> (Text?, Text?) {
+  classes = (tab.attribute(css(selector), "class") else panic("a line has a class")).words().list()
+  color = classes.last_where(class => class.starts_with("color-") or class == "is-blamed")
+  (color.map(class => "{class}"), tab.attribute(css(selector), "stroke-dasharray"))
+}
+
+test "the sixth lot's curve doesn't look like the first's" {
+  tab = open_tab("/?fleet=4&part=pump&month=18")
+  expect tab.texts(css(".lots .key"))[..6] == ["MA-01", "OS-01", "MA-02", "OS-02", "MA-03", "OS-03"]
+  expect look(tab, "path[data-lot=OS-03]") != look(tab, "path[data-lot=MA-01]")
+}
