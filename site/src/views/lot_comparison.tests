@@ -167,3 +167,16 @@ test "the sixth lot's curve doesn't look like the first's" {
   expect tab.texts(css(".lots .key"))[..6] == ["MA-01", "OS-01", "MA-02", "OS-02", "MA-03", "OS-03"]
   expect look(tab, "path[data-lot=OS-03]") != look(tab, "path[data-lot=MA-01]")
 }
+
+test "no two curves look alike, and each looks like its key" {
+  // No run in fleets 1 to 9,999 has more than these twelve lots.
+  tab = open_tab("/?fleet=131&part=pump&month=33")
+  expect tab.count(css(".lot-name")) == 12
+  for month in reverse 18..=33 {
+    tab.type("Records up to", "{month}")
+    codes = tab.texts(css(".lots .key"))
+    looks = codes.map(code => look(tab, "path[data-lot={code}]"))
+    expect Set.of(looks).size == tab.count(css(".curve"))
+    expect List.filled_by(codes.size, i => look(tab, ".lots .key:nth-child({i + 1}) path")) == looks
+  }
+}
