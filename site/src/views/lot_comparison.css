@@ -12,11 +12,13 @@ figure { padding-right: 0.75rem; }
 .color-3 { --line: light-dark(#6f8f1f, #b3d45e); }
 .color-4 { --line: light-dark(#b0529b, #eb9bd9); }
 .is-blamed { --line: var(--bad); }
-.curve { fill: none; stroke: var(--line); stroke-width: 1.75; vector-effect: non-scaling-stroke; }
-.curve.is-blamed { stroke-width: 3; }
+.line { fill: none; stroke: var(--line); stroke-width: 1.75; vector-effect: non-scaling-stroke; }
+.line.is-blamed { stroke-width: 3; }
 
 .legend { margin-left: var(--gutter); font-size: 0.78rem; }
-.key::before { content: ""; display: inline-block; width: 1rem; margin-right: 0.35rem; border-top: 3px solid var(--line); vertical-align: middle; }
+.key { display: inline-flex; align-items: center; gap: 0.35rem; }
+.key svg { width: 28px; height: 4px; }
+.key .line { stroke-width: 3; }
 
 @media (max-width: 82rem) {
   .comparison { grid-template-columns: minmax(0, 1fr); }

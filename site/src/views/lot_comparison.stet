@@ -123,9 +123,10 @@ view Curves(study: Study, batch: Batch) {
     <Plot class="curves" y={@y} tick_count={4} suffix="%">
       <Drawing x={@x} y={@y} label="Share of each lot that has failed, by hours worked">
         for i, curve in @curves {
-          <path
-            class="curve color-{i % 5}"
-            class.is-blamed={curve.is_blamed}
+          <Line
+            class="curve"
+            index={i}
+            curve={curve}
             data-lot={curve.code}
             d={staircase(curve.steps)}
           />
@@ -138,8 +139,27 @@ view Curves(study: Study, batch: Batch) {
     />
     <p class="legend">
       for i, curve in @curves {
-        <span class="key color-{i % 5}" class.is-blamed={curve.is_blamed}>{curve.code}</span>
+        <span class="key">
+          <svg viewBox="0 0 28 4" aria-hidden="true">
+            <Line index={i} curve={curve} d="M0 2H28"/>
+          </svg>
+          {curve.code}
+        </span>
       }
     </p>
   </figure>
+}
+
+const color_count = 5
+
+// Each time that the colors run out, the lines get other dashes. The blamed lot's is red and solid.
+view Line(index: Int, curve: Curve, ...path) {
+  round = if curve.is_blamed { 0 } else { index / color_count }
+
+  <path
+    class="line color-{index % color_count}"
+    class.is-blamed={curve.is_blamed}
+    stroke-dasharray={if round == 0 { none } else { "7 3" + " 2 3".repeat(round - 1) }}
+    ...
+  />
 }
