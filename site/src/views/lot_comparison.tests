@@ -180,3 +180,9 @@ test "no two curves look alike, and each looks like its key" {
     expect List.filled_by(codes.size, i => look(tab, ".lots .key:nth-child({i + 1}) path")) == looks
   }
 }
+
+test "on a laptop, the table's last column isn't cut off" {
+  tab = open_tab("/")
+  tab.resize(1366, 768)
+  expect not tab.overflows_horizontally(css(".lots div:has(> table)"))
+}
