@@ -112,3 +112,19 @@ test "in every month, the check on chance is met just when the figures shown say
     expect check.starts_with("Met") == (excess > needed)
   }
 }
+
+test "at any width, both tables show all of their columns" {
+  set_time_limit(2m)
+  tab = open_tab(each("/?part=pump", "/?fleet=131&part=pump&month=33"))
+  var cut_off = List<(Str, Int)>()
+  for width in 360..=1920 by 40 {
+    tab.resize(width, 800)
+    for panel in [".lots", ".watch-list"] {
+      if tab.overflows_horizontally(css("{panel} div:has(> table)")) {
+        cut_off.push((panel, width))
+      }
+    }
+  }
+
+  expect cut_off == []
+}
