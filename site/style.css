@@ -95,7 +95,7 @@ figcaption span { margin-left: 0.3rem; color: var(--muted-foreground); font-size
 .swatch.in-run::before { background: var(--bad); }
 .swatch.hours::before { background: var(--straw); }
 
-@media (max-width: 56rem) {
+@media (width < 64rem) {
   .dashboard { grid-template-columns: minmax(0, 1fr); }
   .dashboard > aside { position: static; height: auto; padding-top: 1rem; }
   .dashboard > main { padding: 1.25rem 0.75rem 2rem; }

@@ -7,7 +7,7 @@ h3 { font-size: 1.5rem; }
 .found { color: var(--straw); }
 .method { display: grid; gap: 0.75rem; padding-left: 1.25rem; }
 
-@media (max-width: 56rem) {
+@media (width < 64rem) {
   .about { display: flex; flex-wrap: wrap; }
   .about h2 { flex-basis: 100%; }
   .about button { padding-inline: 0.4rem; font-size: 0.8rem; }

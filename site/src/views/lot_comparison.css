@@ -1,10 +1,12 @@
-.comparison { display: grid; grid-template-columns: minmax(0, 3fr) minmax(0, 2fr); align-items: start; gap: 1.25rem 2.5rem; }
+/* The curves go under the table unless there's room for all of its columns beside them. */
+.comparison { display: flex; flex-wrap: wrap; align-items: start; gap: 1.25rem 2.5rem; }
+.comparison > :global(div) { flex: 3 1 43rem; min-width: 0; }
 .lot-name { color: var(--muted-foreground); }
 .lot-name b { color: var(--foreground); }
 .lot-name.is-blamed b { color: var(--bad); }
 .comparison :global(tr:has(.is-blamed)) { --row-background: color-mix(in srgb, var(--bad) 9%, var(--card)); }
 
-figure { padding-right: 0.75rem; }
+figure { flex: 2 1 19rem; min-width: 0; padding-right: 0.75rem; }
 .curves { height: 10rem; margin-top: 0.8rem; }
 .color-0 { --line: light-dark(#1f8a7d, #5fd0c2); }
 .color-1 { --line: light-dark(#7a55b3, #bfa1ee); }
@@ -19,7 +21,3 @@ figure { padding-right: 0.75rem; }
 .key { display: inline-flex; align-items: center; gap: 0.35rem; }
 .key svg { width: 28px; height: 4px; }
 .key .line { stroke-width: 3; }
-
-@media (max-width: 82rem) {
-  .comparison { grid-template-columns: minmax(0, 1fr); }
-}

@@ -69,7 +69,7 @@ view LotTable(study: Study, batch: Batch) {
     data_table.column("hours", "Hours", numeric: true),
     data_table.column("failures", "Failures", numeric: true),
     data_table.column("expected", "Expected", numeric: true),
-    data_table.column("elsewhere", "Outside the run", sortable: false),
+    data_table.column("elsewhere", "Outside the run", sortable: false, cell_class: "wrap"),
   ]
   live table =
     data_table.table(batch.lots.map(row_for), row => row.lot, @columns, default_sort: "-failures")

@@ -2,7 +2,7 @@
 .flag { color: var(--bad); font-size: 0.68rem; font-weight: 700; text-transform: uppercase; white-space: nowrap; }
 .filtered { color: var(--straw); font-size: 0.8rem; }
 
-@media (max-width: 56rem) {
+@media (width < 64rem) {
   .parts { grid-template-columns: repeat(auto-fill, minmax(10rem, 1fr)); font-size: 0.85rem; }
   h2, .filtered { grid-column: 1 / -1; }
   .part { position: relative; padding-top: 1rem; }
