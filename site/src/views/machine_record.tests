@@ -99,3 +99,19 @@ test "a claim's dot is in the month of the claim" {
   month = F64(row.readings.count(reading => reading < row.hours))
   expect month < percent(tab, ".claim[title='Feeder chain']", "left") * 0.36 <= month + 1.0
 }
+
+test "the keyboard can open a machine that has no failure and isn't on the list" {
+  tab = open_tab("/")
+  expect not by_hand.rows(:chain)[0].has_failed
+  tab.press_in(css(".probe"), "down")
+  tab.press("space")
+  expect tab.texts(css(".record h2")) == ["Machine H4001"]
+}
+
+test "after a record is closed, the arrow keys go on from that machine" {
+  tab = open_tab("/")
+  third = by_hand.rows(:chain).filter(row => row.has_failed)[2]
+  tab.focus(css(".probe"))
+  for key in ["right", "right", "enter", "escape", "right"] { tab.press(key) }
+  expect tab.texts(css(".readout b")) == ["H{third.serial}: Failed at {third.hours} h"]
+}
