@@ -115,3 +115,37 @@ test "after a record is closed, the arrow keys go on from that machine" {
   for key in ["right", "right", "enter", "escape", "right"] { tab.press(key) }
   expect tab.texts(css(".readout b")) == ["H{third.serial}: Failed at {third.hours} h"]
 }
+
+type Key = next_failure | last_failure | next_machine | last_machine | open | leave
+type Keys = List<Key> where it.size <= 12
+
+test "the keys reach every machine, and keep their place" (drawn: Keys) {
+  set_time_limit(2m)
+  rows = by_hand.rows(:chain)
+  tab = open_tab("/")
+  tab.focus(css(".probe"))
+  var at = 0
+  for key in [Key.next_machine] + drawn {
+    (before, after) = (rows.filter(row => row.serial < at), rows.filter(row => row.serial > at))
+    (pressed, reached) = match key {
+      :next_failure => ("right", after.first_where(row => row.has_failed)?.serial)
+      :last_failure => ("left", before.last_where(row => row.has_failed)?.serial)
+      :next_machine => ("down", after.first()?.serial)
+      :last_machine => ("up", before.last()?.serial)
+      :open => ("enter", none)
+      :leave => ("tab", none)
+    }
+
+    tab.press(pressed)
+    at = reached else at
+    if key == :open {
+      expect tab.texts(css(".record h2")) == ["Machine H{at}"]
+      tab.press("escape")
+    } else if key == :leave {
+      expect not tab.is_visible(css(".readout"))
+      tab.press("shift+tab")
+    }
+
+    expect tab.texts(css(".readout b")).map(text => text.first_bytes(5)) == ["H{at}"]
+  }
+}
