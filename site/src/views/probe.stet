@@ -1,5 +1,5 @@
 // Names the machine under the pointer, and opens it on a click. The arrow keys go from one failure
-// to the next.
+// or machine to the next.
 import ../rules/exposure { Unit }
 import ../rules/machine { serial_label }
 import ./scale { Scale }
@@ -8,9 +8,11 @@ import ./words { hours_text }
 // Stalks are under a pixel wide, so a failure's dot catches the pointer from this far away.
 const snap_pixels = 9.0
 
-fn dots(units: [Unit], x: Scale) -> List<Unit> {
-  units.filter(unit => unit.has_failed and x.has(F64(unit.serial)))
-}
+const keys = "Left and Right choose a failure, Up and Down any machine, and Enter opens it"
+
+fn in_view(units: [Unit], x: Scale) -> List<Unit> { units.filter(unit => x.has(F64(unit.serial))) }
+
+fn dots(units: [Unit], x: Scale) -> List<Unit> { in_view(units, x).filter(unit => unit.has_failed) }
 
 fn unit_at(units: [Unit], x: Scale, y: Scale, pointer: PointerEvent) -> Unit? {
   if dots(units, x).min_by(unit => pixels_to(unit, x, y, pointer)) is some(dot)
@@ -42,33 +44,38 @@ pub view Probe(units: [Unit], x: Scale, y: Scale, on.open: Int) {
   live target: Unit? = match @aim {
     :nowhere => none
     :pointer(at) => unit_at(units, x, y, at)
-    :serial(serial) => dots(units, x).first_where(unit => unit.serial == serial)
+    :serial(serial) => in_view(units, x).first_where(unit => unit.serial == serial)
   }
 
-  fn step(is_forward: Bool) {
+  fn step(stops: [Unit], is_forward: Bool) {
     from = @target?.serial else 0
-    failures = dots(units, x)
     next = if is_forward {
-      failures.first_where(unit => unit.serial > from)
+      stops.first_where(unit => unit.serial > from)
     } else {
-      failures.last_where(unit => unit.serial < from)
+      stops.last_where(unit => unit.serial < from)
     }
 
     if next is some(unit) { @aim = :serial(unit.serial) }
+  }
+
+  fn open_target() {
+    if @target is some(unit) { on.open(unit.serial) }
   }
 
   <div
     class="probe"
     role="button"
     tabindex="0"
-    aria-label="Choose a failure with the arrow keys, and open it with Enter"
+    aria-label={keys}
     on.pointermove={if not event.touch { @aim = :pointer(event) }}
-    on.pointerleave={@aim = :nowhere}
-    on.blur={if @aim is :serial(_) { @aim = :nowhere }}
+    on.pointerleave={if @aim is :pointer(_) { @aim = :nowhere }}
     on.click={if unit_at(units, x, y, event) is some(unit) { on.open(unit.serial) }}
-    on.keydown.left.prevent={step(false)}
-    on.keydown.right.prevent={step(true)}
-    on.keydown.enter.prevent={if @target is some(unit) { on.open(unit.serial) }}
+    on.keydown.left.prevent={step(dots(units, x), false)}
+    on.keydown.right.prevent={step(dots(units, x), true)}
+    on.keydown.up.prevent={step(in_view(units, x), false)}
+    on.keydown.down.prevent={step(in_view(units, x), true)}
+    on.keydown.enter.prevent={open_target()}
+    on.keydown.space.prevent={open_target()}
   >
     if @target is some(unit) {
       left = x.percent(F64(unit.serial))
@@ -77,6 +84,8 @@ pub view Probe(units: [Unit], x: Scale, y: Scale, on.open: Int) {
         <b>"{serial_label(unit.serial)}: {state(unit)}"</b>
         " {unit.crop.label}, lot {unit.lot.code()}"
       </p>
+    } else {
+      <p class="hint">{keys}</p>
     }
   </div>
 }
