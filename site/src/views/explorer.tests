@@ -168,3 +168,13 @@ test "resting on a bar shows its figures" {
   built = by_hand.rows(:chain).filter(row => row.built_month == 11)
   expect tab.texts(css("[role=tooltip]")) == ["Built in December 2024: {described(built)}"]
 }
+
+test "the keyboard can find out a month's claims and hours" {
+  tab = open_tab("/")
+  tab.resize(1440, 1500)
+  tab.focus("Last band of hours")
+  for key in ["tab", "end", "left", "left"] { tab.press(key) }
+  wait(1s)
+  october = by_hand.rows(:chain).flat_map(row => between([row], row.readings[32], row.readings[33]))
+  expect tab.texts(css("[role=tooltip]")) == ["October 2026: {described(october)}"]
+}
