@@ -178,3 +178,27 @@ test "the keyboard can find out a month's claims and hours" {
   october = by_hand.rows(:chain).flat_map(row => between([row], row.readings[32], row.readings[33]))
   expect tab.texts(css("[role=tooltip]")) == ["October 2026: {described(october)}"]
 }
+
+test "Tab and the arrow keys reach everything that has a tooltip" {
+  set_time_limit(2m)
+  tab = open_tab("/")
+
+  // The calendar loses the bar that last had the focus.
+  tab.focus(css(column(".by-calendar", 35)))
+  tab.type("Records up to", "30")
+  tab.focus("Rotor bearing")
+  var reached = Set<Text>()
+  while not tab.is_focused("Download CSV") {
+    if tab.count(css("[data-tip]:focus")) == 1 { tab.press("home") }
+    while tab.count(css("[data-tip]:focus")) == 1 {
+      tip = tab.attribute(css(":focus"), "data-tip") else panic("it has a tooltip")
+      if reached.has(tip) { break }
+      reached.add(tip)
+      tab.press("right")
+    }
+
+    tab.press("tab")
+  }
+
+  expect reached.size == tab.count(css("[data-tip]"))
+}
