@@ -1,4 +1,6 @@
 // Bar charts of claims, in which the run's share is stacked on everyone else's.
+import page
+import widgets/list_keys
 import ../rules/explore { Count }
 import ../rules/tally { rate }
 import ./plot { Axis, Plot, Tick }
@@ -44,8 +46,20 @@ fn length(bar: Bar, measure: Measure, scale: Scale) -> F64 {
 }
 
 // Claims stand above the line, and the hours that they came from hang below it. There's room for
-// `slots` bars. The columns are left out of the tab order, since a slider does the same job.
+// `slots` bars. Tab stops at one of them, and the arrow keys go on from there.
 pub view Columns(bars: [Bar], slots: Int, measure: Measure, ticks: [Tick], on.pick: Int) {
+  var id = page.uuid()
+  var last_focused = 0
+
+  fn move_focus(from: Size, key: KeyEvent) {
+    if key.alt or key.meta { return }  // Those are the browser's Back and Forward.
+    move = list_keys.move_for(key.key, :row) else return
+    key.prevent_default()
+    if list_keys.item_after(move, from, bars.size, :stop, _ => true) is some(to) {
+      Window.focus("bar-{@id}-{to}")
+    }
+  }
+
   y = scale_for(bars, measure)
   hours = scale_around([F64(bars.map(bar => bar.count.hours).max() else 0)], 100)
 
@@ -56,10 +70,13 @@ pub view Columns(bars: [Bar], slots: Int, measure: Measure, ticks: [Tick], on.pi
           <button
             class="plain column"
             class.is-dimmed={not bar.is_picked}
-            tabindex="-1"
+            id="bar-{@id}-{i}"
+            tabindex={if i == min(@last_focused, bars.size - 1) { 0 } else { -1 }}
             aria-label={bar.description()}
             data-tip={bar.description()}
             on.click={on.pick(i)}
+            on.focus={@last_focused = i}
+            on.keydown={move_focus(i, event)}
           >
             <Stack
               bar={bar}
