@@ -45,7 +45,7 @@ These hold for any records, whenever the calculation finishes. The proofs stop a
 - **The run.** No consecutive machines have a greater excess. A named run begins and ends with a failure, and its figures are those of the serial numbers that it names. Claims, machines, hours and expected failures inside and outside it add up to the whole.
 - **The verdict.** It's "too few" just when the worst stretch has under 10 failures. Otherwise the run is named if its excess passes the square root of five times all the failures, and is put down to chance if it doesn't.
 - **The lots.** Each lot in the run is compared once, and no other is. Its figures inside and outside the run are those of its own machines, and the lots add up to the run.
-- **The blame.** A lot is named just when one has 10 failures in the run and passes the tests above, and the named lot is such a one. It's never one that did no worse than the run as a whole. Leaving the unused machines out of the comparison changes no lot's tests. Choosing among several that pass is only tested.
+- **The blame.** A lot is named just when one has 10 failures in the run and passes the tests above, and the named lot is such a one. It's never one that did no worse than the run as a whole. Leaving the unused machines out of the comparison changes no lot's tests. Of several that pass, none ranks above the one that's named. That the ranking is by standard deviations is only tested.
 - **The charts.** Each bar of build date, hours and crop has just the hours and claims that it and the other filters pick, split between the run and the rest. In each of those charts, and in the calendar, the picked bars add up to the same whole. The calendar has each hour and claim in the month when the meter reached it, so a month in which no meter moves has none.
 - **The failure curves.** Each failure is set against just the parts that reached its age, and each step follows Kaplan and Meier's formula. A curve has every failure up to the last age that five parts have reached, ends there, and stays between 0 and 100%.
 - **The list.** It has every machine in the run that hasn't failed, once, and none that has. Asking for the whole lot adds just that lot's other unfailed machines.

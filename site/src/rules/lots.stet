@@ -173,6 +173,14 @@ fn deviations(lot: Tally, whole_run: Tally) -> F64 {
   (F64(lot.failures) - fair) / (fair * (1.0 - share)).sqrt()
 }
 
+pub spec fn is_worst(record: LotRecord, records: [LotRecord], whole_run: Tally) -> Bool {
+  deserves_blame(record, whole_run) and every other in records {
+    if deserves_blame(other, whole_run) {
+      not deviations(other.inside, whole_run) > deviations(record.inside, whole_run)
+    }
+  }
+}
+
 pub type Blame = lot(Lot) | too_few | none_stands_out
 
 pub fn blame(records: [LotRecord], whole_run: Tally) -> Blame {
@@ -196,6 +204,11 @@ pub fn blame(records: [LotRecord], whole_run: Tally) -> Blame {
     )
   }
 
+  // Of several that deserve it, none is further above its share than the one that's named.
+  claim if result is :lot(lot) {
+    any record in records { record.lot == lot and is_worst(record, records, whole_run) }
+  }
+
   candidates = records.filter(record => record.inside.failures >= min_failures)
   if candidates.is_empty() { return :too_few }
   suspects = candidates.filter(
@@ -203,6 +216,15 @@ pub fn blame(records: [LotRecord], whole_run: Tally) -> Blame {
   )
   worst =
     suspects.max_by(record => deviations(record.inside, whole_run)) else return :none_stands_out
+  prove every other in suspects {
+    not deviations(other.inside, whole_run) > deviations(worst.inside, whole_run)
+  }
+
+  prove every other in records {
+    if deserves_blame(other, whole_run) { suspects.has(other) }
+  }
+
+  prove records.has(worst) and is_worst(worst, records, whole_run)
   :lot(worst.lot)
 }
 
