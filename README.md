@@ -59,13 +59,14 @@ A machine's record needs 36 readings that never run backward and a fitting for e
 - What the page draws, and that it gives the rules the right part, month, run and lot. Page tests read back its figures, rates, bars, dots, curves and downloads, and compare them with a slow working that goes an hour at a time (site/src/by_hand.tests).
 - That the list and the lots follow the month, while a search, a filter, a later page or the switch for the whole lot is set.
 - That adding unused machines changes neither a whole curve, a verdict nor the lot that's named, and that a tie between runs goes to the earlier one.
+- That chance names a run less than once in 500 looks. It named 3 in 10,000 sets of random failures.
 - How well the search does, on fleets 1 to 100 in every month:
   - It names 198 of the 200 planted lots, 106 of them in the second year and 92 in the third. By the last month it has named every fault of the line.
   - In no month does it blame an innocent lot, name a run with no failure from the planted batch, or take a hard crop or old age for a batch.
   - When a lot is first named, the run's list has 89% of the machines on which that lot fails later. With the whole lot added, it has them all.
   - Six of the lots drop out again for a while, since each month is judged afresh.
 
-It's a statistical test, and on other fleets it's now and then wrong. A one-off survey of fleets 1 to 2,000 in every month missed 18 of 4,000 lots, blamed one innocent lot (fleet 541), and named 8 runs with no failure from a planted batch. No test checks the figure of once in 500.
+It's a statistical test, and on other fleets it's now and then wrong. A one-off survey of fleets 1 to 2,000 in every month missed 18 of 4,000 lots, blamed one innocent lot (fleet 541), and named 8 runs with no failure from a planted batch.
 
 ## The code
 

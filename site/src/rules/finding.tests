@@ -1,3 +1,4 @@
+import random
 import ./examples { Sample, failed, numbered, units_from, working }
 
 // The middle machines have serial numbers from 200, with 100 sound ones on each side.
@@ -59,4 +60,22 @@ test "unused machines never change the verdict" (samples: List<Sample>) {
   expect padded.inside.excess() == plain.inside.excess()
   expect padded.inside.failures == plain.inside.failures
   expect (padded.run() is none) == (plain.run() is none)
+}
+
+test "when failures fall at random, a run is named less than once in 500 looks" {
+  set_time_limit(2m)
+  var rng = random.new(1), named = 0
+  for _ in 0..10_000 {
+    // As in a real fleet, the later machines have worked less. About one in six fails.
+    units = List.filled_by(500, i => {
+      reached: Size = rng.below(1200 - 2 * i)
+      life = (-1900.0 * (1.0 - rng.float()).ln()).ceil().to_int_clamped(1, 1_000_000)
+      if life <= reached { failed(life) } else { working(reached) }
+    })
+
+    if investigate(numbered(units)).run() is not none { named += 1 }
+  }
+
+  // The rule allows 20. This was measured, and shows if a change makes the search bolder or shyer.
+  expect named == 3
 }
