@@ -53,6 +53,8 @@ proof fn same_period_among_used(scored: [Scored], run: Run, lot: Lot) {
     scored,
     it => is_in_period(it.unit.serial, scored, lot) and run.has(it.unit.serial),
   )
+
+  // Only machines that have worked mark out a period, so it's the same without the others.
   prove every serial: Int {
     is_in_period(serial, used, lot) == is_in_period(serial, scored, lot)
   }
@@ -85,8 +87,6 @@ proof fn same_blame_among_used(
   prove record.period.is_total_of(built_in_period(scored, run, record.lot))
   prove other.period.is_total_of(built_in_period(used, run, other.lot))
   same_period_among_used(scored, run, record.lot)
-  prove other.period.failures == record.period.failures
-    and other.period.expected == record.period.expected
 }
 
 proof fn failed_lot_is_used(scored: [Scored], run: Run, record: LotRecord) {
@@ -100,6 +100,5 @@ proof fn failed_lot_is_used(scored: [Scored], run: Run, record: LotRecord) {
     prove scored.any(
       it => run.has(it.unit.serial) and it.unit.lot == record.lot and it.unit.has_failed
     )
-    prove used.any(it => run.has(it.unit.serial) and it.unit.lot == record.lot)
   }
 }
