@@ -8,10 +8,21 @@ It runs in the browser, with no server. It's written in Stet, whose pages are ex
     stet prove --thorough
     stet test --thorough --scripts
 
+## Questions for the owner
+
+The rules allow each of these harms, and the brief doesn't settle them. The figures are from a one-off survey of fleets 1 to 9,999 in every month.
+
+1. **Should a lot's good record outside the run clear it?** Today it doesn't, and in 13 fleets an innocent supplier is named for a fault of the line, as at `/?fleet=541&part=knife&month=21`. Clearing a lot that does 2.5 standard deviations worse inside the run than outside it would leave 1 such fleet. But of the 19,998 bad lots, 29 more would never be named, and 488 would be named later.
+2. **Should the list have the whole bad lot from the start?** The brief asks for the run, so the switch is off. An engineer who downloads the list as it is, when a lot is first named, misses 11% of the machines on which that lot fails later.
+3. **Should a lot stay named?** Each month is judged afresh, so about 3 in 100 drop out for a while.
+4. **Are 10 failures enough?** In 240 fleets, six damaged machines and a few ordinary failures end up as a run, typically of 200 machines, as at `/?fleet=58&part=injector`. A higher minimum would name real batches later.
+5. **Should the search go on after the worst run?** It names one run and one lot for each part, so a second bad batch would get no warning. No made-up fleet has one.
+6. **Should a run be judged against the rest of the fleet alone?** Today its own failures raise what's expected, so a batch that's all of one crop's machines is never named. Leaving them out would find more batches, and would need a new test of chance.
+
 ## Using it
 
-- **Pick a part** to see its verdict. In the large chart each machine is a stalk as tall as its hours, and each failure is a dot. Click one for the machine's record.
-- **Filter** by build date, hours worked or crop, and the other charts follow.
+- **Pick a part** to see its verdict. In the large chart each machine is a stalk as tall as its hours, and each failure is a dot. Click one for the machine's record. With the keyboard, Left and Right go from failure to failure, Up and Down from machine to machine, and Enter opens one.
+- **Filter** by build date, hours worked or crop, and the other charts follow. Rest on a bar for its figures, or reach it with Tab and the arrow keys.
 - **Replay** the three years to watch the evidence come in, or drag the slider to any month.
 - **Download** the machines to inspect. The file follows the table's search and filters.
 - **Try another fleet,** and ask what was planted in it. Each has two bad lots, a fault of the assembly line, a handful of damaged parts, a hard crop and a part that just wears out.
@@ -45,7 +56,7 @@ These hold for any records, whenever the calculation finishes. The proofs stop a
 - **The run.** No consecutive machines have a greater excess. A named run begins and ends with a failure, and its figures are those of the serial numbers that it names. Claims, machines, hours and expected failures inside and outside it add up to the whole.
 - **The verdict.** It's "too few" just when the worst stretch has under 10 failures. Otherwise the run is named if its excess passes the square root of five times all the failures, and is put down to chance if it doesn't.
 - **The lots.** Each lot in the run is compared once, and no other is. Its figures inside and outside the run are those of its own machines, and the lots add up to the run.
-- **The blame.** A lot is named just when one has 10 failures in the run and passes the tests above, and the named lot is such a one. It's never one that did no worse than the run as a whole. Leaving the unused machines out of the comparison changes no lot's tests. Of several that pass, none ranks above the one that's named. That the ranking is by standard deviations is only tested.
+- **The blame.** A lot is named just when one has 10 failures in the run and passes the tests above, and the named lot is such a one. It's never one that did no worse than the run as a whole. Whether a lot passes is the same with the unused machines left out. Of several that pass, none ranks above the one that's named. That the ranking is by standard deviations is only tested.
 - **The charts.** Each bar of build date, hours and crop has just the hours and claims that it and the other filters pick, split between the run and the rest. In each of those charts, and in the calendar, the picked bars add up to the same whole. The calendar has each hour and claim in the month when the meter reached it, so a month in which no meter moves has none.
 - **The failure curves.** Each failure is set against just the parts that reached its age, and each step follows Kaplan and Meier's formula. A curve has every failure up to the last age that five parts have reached, ends there, and stays between 0 and 100%.
 - **The list.** It has every machine in the run that hasn't failed, once, and none that has. Asking for the whole lot adds just that lot's other unfailed machines.
@@ -57,6 +68,7 @@ A machine's record needs 36 readings that never run backward and a fitting for e
 ## What's only tested
 
 - What the page draws, and that it gives the rules the right part, month, run and lot. Page tests read back its figures, rates, bars, dots, curves and downloads, and compare them with a slow working that goes an hour at a time (site/src/by_hand.tests).
+- That the page calls a lot the cause only when it's named, that the list's search finds whatever a row shows, that no two curves look alike, that the tables fit, and that the keys reach every machine and bar.
 - That the list and the lots follow the month, while a search, a filter, a later page or the switch for the whole lot is set.
 - That adding unused machines changes neither a whole curve, a verdict nor the lot that's named, and that a tie between runs goes to the earlier one.
 - That chance names a run less than once in 500 looks. It named 3 in 10,000 sets of random failures.
@@ -66,10 +78,10 @@ A machine's record needs 36 readings that never run backward and a fitting for e
   - When a lot is first named, the run's list has 89% of the machines on which that lot fails later. With the whole lot added, it has them all.
   - Six of the lots drop out again for a while, since each month is judged afresh.
 
-It's a statistical test, and on other fleets it's now and then wrong. A one-off survey of fleets 1 to 2,000 in every month missed 18 of 4,000 lots, blamed one innocent lot (fleet 541), and named 8 runs with no failure from a planted batch.
+It's a statistical test, and on other fleets it's now and then wrong. The survey of fleets 1 to 9,999 missed 113 of 19,998 lots, blamed 13 innocent lots, and named 27 runs on parts that had no bad batch.
 
 ## The code
 
 In site/src, rules/ has the analysis and its claims, rules/proofs/ has the lemmas behind them, made_up/ invents the fleets, and views/ draws the page.
 
-The page uses Stet's look, data table, range slider, dialogs, tooltips and icons. Stet has no part for charts, so those are drawn here. extra/zoomable isn't used for the large chart, since it would enlarge the labels and both axes, where only the serial numbers should spread out. widgets/tabs isn't used for the parts, since they're also the bars of a chart.
+The page uses Stet's look, data table, range slider, list keys, dialogs, tooltips and icons. Stet has no part for charts, so those are drawn here. extra/zoomable isn't used for the large chart, since it would enlarge the labels and both axes, where only the serial numbers should spread out. widgets/tabs isn't used for the parts, since they're also the bars of a chart.
