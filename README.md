@@ -10,7 +10,7 @@ It runs in the browser, with no server. It's written in Stet, whose pages are ex
 
 ## Questions for the owner
 
-The rules allow each of these harms, and the brief doesn't settle them. The figures are from a one-off survey of fleets 1 to 9,999 in every month.
+The rules allow each of these harms, and the brief doesn't settle them. The figures in 2 and 3 are from the tests of fleets 1 to 100, and the others from a one-off survey of fleets 1 to 9,999 in every month.
 
 1. **Should a lot's good record outside the run clear it?** Today it doesn't, and in 13 fleets an innocent supplier is named for a fault of the line, as at `/?fleet=541&part=knife&month=21`. Clearing a lot that does 2.5 standard deviations worse inside the run than outside it would leave 1 such fleet. But of the 19,998 bad lots, 29 more would never be named, and 488 would be named later.
 2. **Should the list have the whole bad lot from the start?** The brief asks for the run, so the switch is off. An engineer who downloads the list as it is, when a lot is first named, misses 11% of the machines on which that lot fails later.
