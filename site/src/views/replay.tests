@@ -58,6 +58,15 @@ test "moving the slider takes over from a replay" {
   expect tab.value("Records up to") == "12" and tab.is_visible("Play")
 }
 
+test "going back to a month on the calendar pauses a replay" {
+  tab = open_tab("/?month=20")
+  tab.click("Play")
+  tab.click(css(".by-calendar .column[aria-label^='October 2024']"))
+  wait(5s)
+  expect tab.texts(css(".replay strong")) == ["October 2024"]
+  expect tab.texts(css(".replay button")) == ["Play"]
+}
+
 test "a link with a month or a part that doesn't exist still opens the dashboard" {
   tab = open_tab("/?month=99&part=wheel&fleet=x")
   expect tab.texts(css(".eyebrow")) == ["Feeder chain, at the end of December 2026"]
