@@ -71,3 +71,50 @@ test "a link with a month or a part that doesn't exist still opens the dashboard
   tab = open_tab("/?month=99&part=wheel&fleet=x")
   expect tab.texts(css(".eyebrow")) == ["Feeder chain, at the end of December 2026"]
 }
+
+type Way = slider | click | enter | space
+type Step = press_button | let_a_month_pass | go_back(Way, months: MonthsBack) | look_around
+type MonthsBack = Int where 0 <= it <= 3
+type Steps = List<Step> where it.size <= 10
+
+test "a month that's picked in any way stays until Play is pressed" (drawn: Steps) {
+  set_time_limit(2m)
+  tab = open_tab("/?month=32")
+  var month = 32, is_playing = false
+
+  // Whatever is drawn, the month that's showing is first picked during a replay, in each way.
+  opening = [Way.click, :enter, :space].flat_map(way => [Step.press_button, :go_back(way, 0)])
+  for step in opening + drawn + [:let_a_month_pass] {
+    match step {
+      :press_button => {
+        tab.click(css(".replay button"))
+        if month == 35 { month = 0 }
+        is_playing = not is_playing
+      }
+      :let_a_month_pass => {
+        wait(460ms)
+        if is_playing { month += 1 }
+        if month == 35 { is_playing = false }
+      }
+      :go_back(way, months) => {
+        (month, is_playing) = (max(0, month - months), false)
+        bar = css(".by-calendar .column:nth-child({month + 1})")
+        match way {
+          :slider => tab.type("Records up to", "{month}")
+          :click => tab.click(bar)
+          :enter | :space => tab.press_in(bar, way.name)
+        }
+      }
+
+      // None of these picks a month, so a replay goes on.
+      :look_around => {
+        tab.press_in(css(".by-calendar .column:first-child"), "right")
+        tab.click(css(".by-build .column:first-child"))
+        tab.click("Drive belt")
+      }
+    }
+
+    expect tab.value("Records up to") == "{month}"
+    expect tab.is_visible("Pause") == is_playing
+  }
+}
