@@ -26,10 +26,17 @@ view Dashboard(
   var choices = Choices {}
   var measure = Measure.rate
   var opened: Int? = none
+  var is_playing = false
 
   live made_up = make_up(@fleet)
   live studies = Part.all.map(it => study_of(@made_up.fleet, it, @month))
   live study = @studies[Int(@part)]
+
+  // A replay would carry the page away from the month that was asked for.
+  fn pick_month(month: Month) {
+    @is_playing = false
+    @month = month
+  }
 
   <title>"Finding the Bad Batch"</title>
   <div class="dashboard">
@@ -44,7 +51,7 @@ view Dashboard(
         measure={@measure}
         selected={edit @part}
       />
-      <Replay today={edit @month}/>
+      <Replay today={edit @month} is_playing={edit @is_playing}/>
       <About flaws={@made_up.flaws} studies={@studies} today={@month} fleet={edit @fleet}/>
     </aside>
     <main>
@@ -58,9 +65,10 @@ view Dashboard(
       <Explorer
         fleet={@made_up.fleet}
         study={@study}
-        today={edit @month}
+        today={@month}
         choices={edit @choices}
         measure={edit @measure}
+        on.pick_month={pick_month(value)}
       />
       if @study.batch is some(batch) {
         <LotComparison study={@study} batch={batch}/>

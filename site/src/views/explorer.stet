@@ -16,9 +16,10 @@ import ./words { hours_text, part_noun, rate_unit }
 pub view Explorer(
   fleet: Fleet,
   study: Study,
-  edit today: Month,
+  today: Month,
   edit choices: Choices,
   edit measure: Measure,
+  on.pick_month: Month,
 ) {
   <section class="panel explorer">
     <header>
@@ -41,7 +42,13 @@ pub view Explorer(
     <div class="charts">
       <BuildChart study={study} measure={@measure} choices={edit @choices}/>
       <HoursChart study={study} measure={@measure} choices={edit @choices}/>
-      <CalendarChart fleet={fleet} study={study} filter={@choices.filter()} today={edit @today}/>
+      <CalendarChart
+        fleet={fleet}
+        study={study}
+        filter={@choices.filter()}
+        today={today}
+        on.pick={on.pick_month(value)}
+      />
       <CropChart study={study} measure={@measure} choices={edit @choices}/>
     </div>
     if @measure == :rate {
@@ -139,8 +146,8 @@ view HoursChart(study: Study, measure: Measure, edit choices: Choices) {
 }
 
 // This one always shows plain counts, since its point is how they follow the harvest.
-view CalendarChart(fleet: Fleet, study: Study, filter: Filter, edit today: Month) {
-  live counts = by_calendar_month(fleet, study.part, @today, study.run(), filter)
+view CalendarChart(fleet: Fleet, study: Study, filter: Filter, today: Month, on.pick: Month) {
+  live counts = by_calendar_month(fleet, study.part, today, study.run(), filter)
   live bars =
     List.filled_by(@counts.size, month => Bar { label: month_name(month), count: @counts[month] })
 
@@ -154,7 +161,7 @@ view CalendarChart(fleet: Fleet, study: Study, filter: Filter, edit today: Month
       slots={month_count}
       measure={:claims}
       ticks={month_ticks}
-      on.pick={@today = value}
+      on.pick={on.pick(value)}
     />
   </figure>
 }

@@ -4,9 +4,7 @@ import ../rules/months { Month, last_month, month_name }
 
 const month_time = 450ms
 
-pub view Replay(edit today: Month) {
-  var is_playing = false
-
+pub view Replay(edit today: Month, edit is_playing: Bool) {
   task play {
     run while @is_playing
 

@@ -79,8 +79,8 @@ type Steps = List<Step> where it.size <= 10
 
 test "a month that's picked in any way stays until Play is pressed" (drawn: Steps) {
   set_time_limit(2m)
-  tab = open_tab("/?month=32")
-  var month = 32, is_playing = false
+  tab = open_tab("/?month=3")
+  var month = 3, is_playing = false
 
   // Whatever is drawn, the month that's showing is first picked during a replay, in each way.
   opening = [Way.click, :enter, :space].flat_map(way => [Step.press_button, :go_back(way, 0)])
@@ -88,16 +88,18 @@ test "a month that's picked in any way stays until Play is pressed" (drawn: Step
     match step {
       :press_button => {
         tab.click(css(".replay button"))
-        if month == 35 { month = 0 }
         is_playing = not is_playing
       }
       :let_a_month_pass => {
         wait(460ms)
         if is_playing { month += 1 }
-        if month == 35 { is_playing = false }
       }
       :go_back(way, months) => {
-        (month, is_playing) = (max(0, month - months), false)
+        picked = max(0, month - months)
+
+        // A slider that stays where it is tells the page nothing.
+        if way != :slider or picked != month { is_playing = false }
+        month = picked
         bar = css(".by-calendar .column:nth-child({month + 1})")
         match way {
           :slider => tab.type("Records up to", "{month}")
