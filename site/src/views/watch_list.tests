@@ -261,3 +261,18 @@ test "every machine is found by all that its row shows" {
 
   expect missed.map(cells => cells[4]) == []
 }
+
+fn download_name(tab: BrowserTab) -> Text {
+  tab.click("Download CSV")
+  tab.downloads().last()?.name else panic("a file was downloaded")
+}
+
+test "a download is named for its fleet, part and month" {
+  for (address, name) in [
+    ("/?fleet=12&part=knife&month=21", "inspect-fleet-12-knife-2025-10.csv"),
+    ("/?fleet=3", "inspect-fleet-3-chain-2026-12.csv"),
+    ("/?part=bearing&month=17", "inspect-fleet-1-bearing-2025-06.csv"),
+  ] {
+    expect download_name(open_tab(address)) == name
+  }
+}
