@@ -276,3 +276,40 @@ test "a download is named for its fleet, part and month" {
     expect download_name(open_tab(address)) == name
   }
 }
+
+type Move = another_fleet | another_part | to_month(MonthWithRuns)
+type MonthWithRuns = Int where 18 <= it <= 35
+type Moves = List<Move> where it.size <= 3
+
+// Returns the link that a name such as inspect-fleet-1-chain-2026-12.csv stands for.
+fn link_for(name: Str) -> Text? {
+  ["inspect", "fleet", fleet, part, year, month] =
+    (try name.strip_suffix(".csv")).split('-').list() else return none
+  months = (try year.to_int() - 2024) * 12 + try month.to_int() - 1
+  "/?fleet={fleet}&part={part}&month={months}"
+}
+
+test "however a list was reached, its file's name is enough to get the same file again" (
+  moves: Moves,
+) {
+  set_time_limit(2m)
+  tab = open_tab("/")
+  for move in moves {
+    match move {
+      :another_fleet => tab.click("Try another fleet")
+      :to_month(month) => tab.type("Records up to", "{month}")
+      :another_part => {
+        others = tab.texts(css(".part[aria-pressed=false]:has(.flag) .name"))
+        if others.first() is some(part) { tab.click(part) }
+      }
+    }
+  }
+
+  if not tab.is_visible("Download CSV") { return }
+  link = link_for(download_name(tab))
+  expect link is not none
+  again = open_tab(link else panic("it was just checked"), browser: "colleague")
+  again.click("Download CSV")
+  expect again.texts(css(".eyebrow, .about h2")) == tab.texts(css(".eyebrow, .about h2"))
+  expect again.downloads() == tab.downloads()
+}
