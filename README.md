@@ -24,7 +24,7 @@ The rules allow each of these harms, and the brief doesn't settle them. The figu
 - **Pick a part** to see its verdict. In the large chart each machine is a stalk as tall as its hours, and each failure is a dot. Click one for the machine's record. With the keyboard, Left and Right go from failure to failure, Up and Down from machine to machine, and Enter opens one.
 - **Filter** by build date, hours worked or crop, and the other charts follow. Rest on a bar for its figures, or reach it with Tab and the arrow keys.
 - **Replay** the three years to watch the evidence come in, or drag the slider to any month. Moving the slider pauses a replay, and so does picking any month under "By month of claim".
-- **Download** the machines to inspect. The file follows the table's search and filters.
+- **Download** the machines to inspect. The file follows the table's search and filters, and is named for the fleet, the part and the month, as in `inspect-fleet-12-knife-2025-10.csv`.
 - **Try another fleet,** and ask what was planted in it. Each has two bad lots, a fault of the assembly line, a handful of damaged parts, a hard crop and a part that just wears out.
 
 The address holds the fleet, the part and the month, so a link shows the same finding.

@@ -75,7 +75,9 @@ view Dashboard(
         <WatchList
           key={(@fleet, @part)}
           fleet={@made_up.fleet}
+          fleet_number={@fleet}
           study={@study}
+          today={@month}
           run={batch.run}
           on.open={@opened = value}
         />

@@ -19,6 +19,9 @@ pub fn short_month_name(month: Month) -> Text {
   "{time.month_names[month % 12].first_bytes(3)} {year_of(month)}"
 }
 
+pub fn month_in_digits(month: Month) -> Text { "{year_of(month)}-{(month % 12 + 1).zero_pad(2)}" }
+
 expect month_name(0) == "January 2024"
 expect short_month_name(last_month) == "Dec 2026"
+expect month_in_digits(0) == "2024-01" and month_in_digits(last_month) == "2026-12"
 expect "{first_day(13)}" == "2025-02-01"

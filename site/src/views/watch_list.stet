@@ -9,6 +9,7 @@ import ../rules/at_risk { at_risk }
 import ../rules/exposure { Unit }
 import ../rules/fleet { Fleet, Run }
 import ../rules/machine { serial_label }
+import ../rules/months { Month, month_in_digits }
 import ../rules/study { Study }
 import ./words { part_noun, run_text }
 
@@ -51,7 +52,14 @@ fn download(rows: [WatchRow], name: Str) {
   Files.download(File([writer.take_text()], name))
 }
 
-pub view WatchList(fleet: Fleet, study: Study, run: Run, on.open: Int) {
+pub view WatchList(
+  fleet: Fleet,
+  fleet_number: Int,
+  study: Study,
+  today: Month,
+  run: Run,
+  on.open: Int,
+) {
   var has_whole_lot = false
   var query = Query { page_size: 10 }
 
@@ -68,6 +76,7 @@ pub view WatchList(fleet: Fleet, study: Study, run: Run, on.open: Int) {
   ]
   live table =
     data_table.table(@rows, row => row.serial, @columns, @query, on.query: @query = value)
+  live file_name = "inspect-fleet-{fleet_number}-{study.part.name}-{month_in_digits(today)}.csv"
 
   fn open(row: WatchRow) {
     if @with_lot.first_where(unit => serial_label(unit.serial) == row.serial) is some(unit) {
@@ -112,7 +121,7 @@ pub view WatchList(fleet: Fleet, study: Study, run: Run, on.open: Int) {
         <button
           class="primary"
           disabled={@table.total == some(0)}
-          on.click={download(@table.matching_rows(), "inspect-{study.part.name}.csv")}
+          on.click={download(@table.matching_rows(), @file_name)}
         >
           <Icon name={icons.download}/>
           "Download CSV"

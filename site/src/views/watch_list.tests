@@ -1,4 +1,4 @@
-import test_tabs { BrowserTab, css, open_tab, wait }
+import test_tabs { BrowserTab, TestFile, css, open_tab, wait }
 import ../by_hand { Row }
 import ../rules/catalog { Part }
 
@@ -8,11 +8,16 @@ fn unfailed_in_run() -> List<Row> {
   by_hand.rows(:chain).filter(row => 4389 <= row.serial <= 4607 and not row.has_failed)
 }
 
+// The browser drops downloads after ten in a burst, so a test that makes more has to wait.
+fn fresh_download(tab: BrowserTab) -> TestFile {
+  earlier = tab.downloads().size
+  tab.click("Download CSV")
+  tab.downloads().get(earlier) else panic("a file was downloaded")
+}
+
 // Returns the serial number, crop, lot and hours of each line in a fresh download.
 fn downloaded(tab: BrowserTab) -> List<List<Text>> {
-  tab.click("Download CSV")
-  file = tab.downloads().last() else panic("a file was downloaded")
-  lines = csv.rows(file.text(), ',')
+  lines = csv.rows(fresh_download(tab).text(), ',')
   expect lines[0] == ["serial", "built", "crop", "lot", "hours", "concern"]
   lines[1..].map(line => [line[0], line[2], line[3], line[4]])
 }
@@ -262,24 +267,15 @@ test "every machine is found by all that its row shows" {
   expect missed.map(cells => cells[4]) == []
 }
 
-fn download_name(tab: BrowserTab) -> Text {
-  tab.click("Download CSV")
-  tab.downloads().last()?.name else panic("a file was downloaded")
-}
-
 test "a download is named for its fleet, part and month" {
   for (address, name) in [
     ("/?fleet=12&part=knife&month=21", "inspect-fleet-12-knife-2025-10.csv"),
     ("/?fleet=3", "inspect-fleet-3-chain-2026-12.csv"),
     ("/?part=bearing&month=17", "inspect-fleet-1-bearing-2025-06.csv"),
   ] {
-    expect download_name(open_tab(address)) == name
+    expect fresh_download(open_tab(address)).name == name
   }
 }
-
-type Move = another_fleet | another_part | to_month(MonthWithRuns)
-type MonthWithRuns = Int where 18 <= it <= 35
-type Moves = List<Move> where it.size <= 3
 
 // Returns the link that a name such as inspect-fleet-1-chain-2026-12.csv stands for.
 fn link_for(name: Str) -> Text? {
@@ -289,27 +285,21 @@ fn link_for(name: Str) -> Text? {
   "/?fleet={fleet}&part={part}&month={months}"
 }
 
-test "however a list was reached, its file's name is enough to get the same file again" (
-  moves: Moves,
-) {
+test "however a list was reached, its file's name is enough to get the same file again" {
   set_time_limit(2m)
-  tab = open_tab("/")
-  for move in moves {
-    match move {
-      :another_fleet => tab.click("Try another fleet")
-      :to_month(month) => tab.type("Records up to", "{month}")
-      :another_part => {
-        others = tab.texts(css(".part[aria-pressed=false]:has(.flag) .name"))
-        if others.first() is some(part) { tab.click(part) }
-      }
+  (tab, again) = (open_tab("/"), open_tab("/", browser: "colleague"))
+  for month in reverse 18..36 {
+    tab.type("Records up to", "{month}")
+    if month % 3 == 0 { tab.click("Try another fleet") }
+    for part in tab.texts(css(".part:has(.flag) .name")) {
+      tab.click(part)
+      wait(1s)
+      file = fresh_download(tab)
+      again.visit(link_for(file.name) else panic("the name gives a fleet, a part and a month"))
+      expect again.texts(css(".eyebrow, .about h2")) == tab.texts(css(".eyebrow, .about h2"))
+      expect fresh_download(again) == file
     }
   }
 
-  if not tab.is_visible("Download CSV") { return }
-  link = link_for(download_name(tab))
-  expect link is not none
-  again = open_tab(link else panic("it was just checked"), browser: "colleague")
-  again.click("Download CSV")
-  expect again.texts(css(".eyebrow, .about h2")) == tab.texts(css(".eyebrow, .about h2"))
-  expect again.downloads() == tab.downloads()
+  expect tab.downloads().size > 18
 }
