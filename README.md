@@ -8,17 +8,6 @@ It runs in the browser, with no server. It's written in Stet, whose pages are ex
     stet prove --thorough
     stet test --thorough --scripts
 
-## Questions for the owner
-
-The rules allow each of these harms, and the brief doesn't settle them. The figures in 2 and 3 are from the tests of fleets 1 to 100, and the others from a one-off survey of fleets 1 to 9,999 in every month.
-
-1. **Should a lot's good record outside the run clear it?** Today it doesn't, and in 13 fleets an innocent supplier is named for a fault of the line, as at `/?fleet=541&part=knife&month=21`. Clearing a lot that does 2.5 standard deviations worse inside the run than outside it would leave 1 such fleet. But of the 19,998 bad lots, 29 more would never be named, and 488 would be named later.
-2. **Should the list have the whole bad lot from the start?** The brief asks for the run, so the switch is off. An engineer who downloads the list as it is, when a lot is first named, misses 11% of the machines on which that lot fails later.
-3. **Should a lot stay named?** Each month is judged afresh, so about 3 in 100 drop out for a while.
-4. **Are 10 failures enough?** In 240 fleets, six damaged machines and a few ordinary failures end up as a run, typically of 200 machines, as at `/?fleet=58&part=injector`. A higher minimum would name real batches later.
-5. **Should the search go on after the worst run?** It names one run and one lot for each part, so a second bad batch would get no warning. No made-up fleet has one.
-6. **Should a run be judged against the rest of the fleet alone?** Today its own failures raise what's expected, so a batch that's all of one crop's machines is never named. Leaving them out would find more batches, and would need a new test of chance.
-
 ## Using it
 
 - **Pick a part** to see its verdict. In the large chart each machine is a stalk as tall as its hours, and each failure is a dot. Click one for the machine's record. With the keyboard, Left and Right go from failure to failure, Up and Down from machine to machine, and Enter opens one.
@@ -27,7 +16,7 @@ The rules allow each of these harms, and the brief doesn't settle them. The figu
 - **Download** the machines to inspect. The file follows the table's search and filters, and is named for the fleet, the part and the month, as in `inspect-fleet-12-knife-2025-10.csv`.
 - **Try another fleet,** and ask what was planted in it. Each has two bad lots, a fault of the assembly line, a handful of damaged parts, a hard crop and a part that just wears out.
 
-The address holds the fleet, the part and the month, so a link shows the same finding.
+The address holds only the fleet, the part and the month, so a link shows the same finding.
 
 ## The rules
 
@@ -43,7 +32,10 @@ The brief left these open:
 - A lot has to be four standard deviations above its fair share of the run's failures. Otherwise the run is named and no lot is.
 - A lot's neighbors are the run's machines with other lots that were built between the first of its machines that has worked and the last. If they have over twice their expected failures, the assembly line may be at fault, so the lot has to be four standard deviations above its share among them too. Of several lots that pass, the one that's the most standard deviations above its share of the run is named.
 - Filters never change the search, the lots or the list, so trying filters can't make a batch appear or hide a machine.
-- The list keeps its own search, filters, page and switch as the month changes. It starts afresh for another part or fleet, or after a month with no run.
+- Unless the engineer narrows it, the list and its download have every machine with the named lot that's been built and hasn't failed, once, and none that has failed. A switch leaves out those that are outside the run. While it's on, the heading counts them too.
+- The list keeps its own search, filters, page and switch as the month changes. It starts afresh, with the switch on, for another part or fleet, or after a month with no run.
+- Each month is judged afresh. If an earlier month named a lot that isn't named now, the verdict gives the latest such month and its lot, even when another lot is named or no run is. That line changes no headline, badge, figure or list.
+- Nothing that the verdict says depends on a later month's records, or on which months were looked at before.
 - A bad batch raises the fleet's own rates, so the search errs toward silence, most of all when the batch makes up much of one crop.
 
 ## What's proved
@@ -78,7 +70,17 @@ A machine's record needs 36 readings that never run backward and a fitting for e
   - When a lot is first named, the run's list has 89% of the machines on which that lot fails later. With the whole lot added, it has them all.
   - Six of the lots drop out again for a while, since each month is judged afresh.
 
-It's a statistical test, and on other fleets it's now and then wrong. The survey of fleets 1 to 9,999 missed 113 of 19,998 lots, blamed 13 innocent lots, and named 27 runs on parts that had no bad batch.
+It's a statistical test, and on other fleets it's now and then wrong. A one-off survey of fleets 1 to 9,999 in every month missed 113 of 19,998 lots, blamed 13 innocent lots, and named 27 runs on parts that had no bad batch.
+
+## Limits
+
+The 3 in 100 is from the tests above, and the other counts are from that survey.
+
+- **An innocent lot is named in about 1 fleet in 800,** as at `/?fleet=541&part=knife&month=21`. A good record outside the run doesn't clear a lot, since that would name hundreds of real lots late. So read that record before going to the supplier.
+- **A named lot can drop out for a while,** as about 3 in 100 do. The verdict says so, but the list no longer has that lot's machines outside the run.
+- **Ten failures can make a run out of little.** In 240 fleets, six damaged machines and a few ordinary failures end up as one, typically of 200 machines, as at `/?fleet=58&part=injector`.
+- **A second bad batch on one part gets no warning,** since one run and one lot are named for each part. No made-up fleet has one.
+- **A batch that's all of one crop's machines is never named,** since a run is judged by the whole fleet's rates.
 
 ## The code
 
