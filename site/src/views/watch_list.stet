@@ -60,12 +60,13 @@ pub view WatchList(
   run: Run,
   on.open: Int,
 ) {
-  var has_whole_lot = false
+  var has_whole_lot = true
   var query = Query { page_size: 10 }
 
   live in_run = at_risk(study.units, run)
   live with_lot = at_risk(study.units, run, also_lot: study.blamed_lot())
-  live rows = rows_for(fleet, study, if @has_whole_lot { @with_lot } else { @in_run })
+  live listed = if @has_whole_lot { @with_lot } else { @in_run }
+  live rows = rows_for(fleet, study, @listed)
   live columns = [
     data_table.column("serial", "Serial"),
     data_table.column("built", "Built"),
@@ -87,9 +88,7 @@ pub view WatchList(
   <section class="panel watch-list">
     <header>
       <hgroup>
-        <h3>
-          "{@in_run.size.with_noun("machine in the run hasn’t", "machines in the run haven’t")} failed yet"
-        </h3>
+        <h3>{heading(study, @in_run.size, @listed.size - @in_run.size)}</h3>
         <p>{summary(study, run, @in_run)}</p>
       </hgroup>
       if study.blamed_lot() is some(lot) and @with_lot.size > @in_run.size {
@@ -129,6 +128,16 @@ pub view WatchList(
       }
     </DataTable>
   </section>
+}
+
+fn heading(study: Study, in_run: Int, added: Int) -> Text {
+  var text =
+    "{in_run.with_noun("machine in the run hasn’t", "machines in the run haven’t")} failed yet"
+  if study.blamed_lot() is some(lot) and added > 0 {
+    text.add(", nor {if added == 1 { "has" } else { "have" }} {added} with {lot.code()} outside it")
+  }
+
+  text
 }
 
 fn summary(study: Study, run: Run, listed: [Unit]) -> Text {

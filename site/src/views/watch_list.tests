@@ -1,4 +1,4 @@
-import test_tabs { BrowserTab, TestFile, css, open_tab, wait }
+import test_tabs { BrowserTab, TestFile, css, open_tab, role, wait }
 import ../by_hand { Row }
 import ../rules/catalog { Part }
 
@@ -64,20 +64,20 @@ test "a search for one part doesn't hide the next part's machines" {
   expect tab.count(css(".watch-list tbody tr")) == 10
 }
 
-test "machines with the bad lot outside the run can be added" {
+test "machines with the bad lot outside the run are listed until the switch is turned off" {
   tab = open_tab("/?part=pump")
   rows = by_hand.rows(:pump)
   run = by_hand.worst_stretch(rows)
   strays = rows.count(row => row.lot == "MA-04" and not run.has(row) and not row.has_failed)
-  tab.click("Add the {strays} with MA-04 outside the run")
   wanted = rows.filter(row => not row.has_failed and (run.has(row) or row.lot == "MA-04"))
   expect downloaded(tab).sorted() == lines_for(wanted)
+  tab.click("Add the {strays} with MA-04 outside the run")
+  expect downloaded(tab).sorted() == lines_for(wanted.filter(row => run.has(row)))
 }
 
 test "each row gives its machine's build date, and why it's listed" {
   tab = open_tab("/?part=pump")
   run = by_hand.worst_stretch(by_hand.rows(:pump))
-  tab.click(css(".watch-list [role=switch]"))
   tab.click("Download CSV")
   for line in csv.rows(tab.downloads()[0].text(), ',')[1..] {
     serial = line[0][1..].to_int() else panic("a serial number follows the H")
@@ -102,7 +102,7 @@ test "each row gives its machine's build date, and why it's listed" {
 fn to_inspect(
   month: Int,
   lot: Str = "TE-03",
-  has_whole_lot: Bool = false,
+  has_whole_lot: Bool = true,
   part: Part = :chain,
   fleet: Int = 1,
 ) -> List<Row> {
@@ -138,13 +138,14 @@ fn filter_by_lot(tab: BrowserTab, lot: Str) {
 test "a search stays as the month changes, and finds that month's machines" {
   tab = open_tab("/")
   tab.type(css(".watch-list input[type=search]"), "maize")
-  for month in [19, 30] {
+  for (month, heading) in [
+    (19, "256 machines in the run haven’t failed yet, nor have 17 with TE-03 outside it"),
+    (30, "{to_inspect(30).size} machines in the run haven’t failed yet"),
+  ] {
     tab.type("Records up to", "{month}")
     expect tab.value(css(".watch-list input[type=search]")) == "maize"
-    rows = to_inspect(month)
-    expect_listed(tab, rows.filter(row => row.crop == :maize))
-    expect tab.texts(css(".watch-list h3"))
-      == ["{rows.size} machines in the run haven’t failed yet"]
+    expect_listed(tab, to_inspect(month).filter(row => row.crop == :maize))
+    expect tab.texts(css(".watch-list h3")) == [heading]
   }
 }
 
@@ -184,31 +185,33 @@ test "a later page stays as the month changes, or gives way to the last that's l
   tab.type("Records up to", "19")
   expect_listed(tab, to_inspect(19), page: 2)
 
-  // The list shrinks from 256 machines to 158.
-  tab.click(css(".watch-list button", text: "26"))
-  expect_listed(tab, to_inspect(19), page: 26)
+  // The list shrinks from 273 machines to 158.
+  tab.click(css(".watch-list button", text: "28"))
+  expect_listed(tab, to_inspect(19), page: 28)
   tab.type("Records up to", "35")
   expect_listed(tab, to_inspect(35), page: 16)
   tab.click("Previous page")
   expect_listed(tab, to_inspect(35), page: 15)
 }
 
-test "the switch for the whole lot stays on as the month changes" {
+test "the switch for the whole lot stays as it was left as the month changes" {
   tab = open_tab("/?part=pump")
   tab.click("Add the 10 with MA-04 outside the run")
   tab.type("Records up to", "32")
-  expect tab.is_checked("Add the 11 with MA-04 outside the run")
-  expect_listed(tab, to_inspect(32, lot: "MA-04", has_whole_lot: true, part: :pump))
+  expect not tab.is_checked("Add the 11 with MA-04 outside the run")
+  expect_listed(tab, to_inspect(32, lot: "MA-04", has_whole_lot: false, part: :pump))
   tab.click("Add the 11 with MA-04 outside the run")
-  expect_listed(tab, to_inspect(32, lot: "MA-04", part: :pump))
+  tab.type("Records up to", "35")
+  expect tab.is_checked("Add the 10 with MA-04 outside the run")
+  expect_listed(tab, to_inspect(35, lot: "MA-04", part: :pump))
 }
 
 test "in a month when no lot is blamed, the switch adds nobody" {
   // This fleet's lot is named in month 21, and then not again until month 30.
   tab = open_tab("/?fleet=36&part=injector&month=21")
   lot = tab.texts(css(".lot-name.is-blamed b"))[0]
-  tab.click(css(".watch-list [role=switch]"))
-  expect_listed(tab, to_inspect(21, lot: lot, has_whole_lot: true, part: :injector, fleet: 36))
+  expect tab.is_checked(css(".watch-list [role=switch]"))
+  expect_listed(tab, to_inspect(21, lot: lot, part: :injector, fleet: 36))
   tab.type("Records up to", "22")
   expect tab.count(css(".watch-list [role=switch], .watch-list .danger")) == 0
   expect_listed(tab, to_inspect(22, lot: "", part: :injector, fleet: 36))
@@ -221,7 +224,7 @@ test "a replay keeps a search, a filter and the switch together" {
   tab.type(css(".watch-list input[type=search]"), "wheat")
   tab.click("Play")
   wait(5s)
-  rows = to_inspect(35, lot: "MA-04", has_whole_lot: true, part: :pump)
+  rows = to_inspect(35, lot: "MA-04", has_whole_lot: false, part: :pump)
   expect_listed(tab, rows.filter(row => row.lot == "MA-04" and row.crop == :wheat))
 }
 
@@ -302,4 +305,70 @@ test "however a list was reached, its file's name is enough to get the same file
   }
 
   expect tab.downloads().size > 18
+}
+
+test "the list starts with the whole bad lot, and the heading counts it" {
+  tab = open_tab("/?fleet=12&part=knife&month=21")
+  expect tab.is_checked("Add the 40 with SU-02 outside the run")
+  expect tab.texts(css(".watch-list h3"))
+    == ["124 machines in the run haven’t failed yet, nor have 40 with SU-02 outside it"]
+  expect tab.texts(css(".watch-list tbody .link"))[..2] == ["H4162", "H4170"]
+  expect downloaded(tab).map(line => line[2] == "SU-02") == List.filled_by(164, i => i < 87)
+  expect_listed(tab, to_inspect(21, lot: "SU-02", part: :knife, fleet: 12))
+
+  tab.click(role(:switch))
+  expect tab.texts(css(".watch-list h3")) == ["124 machines in the run haven’t failed yet"]
+  expect downloaded(tab).size == 124
+  tab.type("Records up to", "22")
+  expect not tab.is_checked(role(:switch)) and downloaded(tab).size == 208
+  tab.click(role(:switch))
+  expect downloaded(tab).size == 211
+}
+
+test "the heading counts one machine outside the run, and none when no lot is named" {
+  expect open_tab("/?fleet=3").texts(css(".watch-list h3"))
+    == ["140 machines in the run haven’t failed yet, nor has 1 with BR-03 outside it"]
+  tab = open_tab("/?part=bearing&month=17")
+  expect tab.texts(css(".watch-list h3")) == ["73 machines in the run haven’t failed yet"]
+  expect tab.count(role(:switch)) == 0
+}
+
+test "the switch is still off after a month in which it wasn't offered" {
+  tab = open_tab("/?fleet=36&part=injector&month=21")
+  tab.click(role(:switch))
+  tab.type("Records up to", "22")
+  expect tab.count(role(:switch)) == 0
+  tab.type("Records up to", "21")
+  expect not tab.is_checked(role(:switch))
+}
+
+test "the switch is on again for another part or fleet" {
+  tab = open_tab("/?part=pump")
+  tab.click(role(:switch))
+  tab.click("Feeder chain")
+  tab.click("Hydraulic pump")
+  expect tab.is_checked(role(:switch))
+  tab.click(role(:switch))
+  for _ in 0..20 {
+    tab.click("Try another fleet")
+    if tab.count(role(:switch)) == 1 { break }
+  }
+
+  expect tab.is_checked(role(:switch))
+}
+
+test "in every month that names a lot, the download has each of its unfailed machines once" {
+  set_time_limit(2m)
+  (fleet, part, lot) = each((12, Part.knife, "SU-02"), (21, Part.belt, "VE-03"))
+  tab = open_tab("/?fleet={fleet}&part={part.name}&month=0")
+  for month in 0..36 {
+    tab.type("Records up to", "{month}")
+    if not tab.has_text(css(".verdict h2"), lot) { continue }
+    wait(1s)
+    lines = downloaded(tab)
+    unfailed =
+      lines_for(by_hand.rows(part, month: month, fleet: fleet).filter(row => not row.has_failed))
+    expect lines.filter(line => line[2] == lot) == unfailed.filter(line => line[2] == lot)
+    expect lines.all(line => unfailed.has(line))
+  }
 }
