@@ -2,6 +2,7 @@ import icons { Icon }
 import widgets/tooltips { Tooltips }
 import ./made_up/factory { make_up }
 import ./rules/catalog { Part }
+import ./rules/history { history_of }
 import ./rules/months { Month, last_month }
 import ./rules/study { study_of }
 import ./views/about { About }
@@ -32,6 +33,9 @@ view Dashboard(
   live studies = Part.all.map(it => study_of(@made_up.fleet, it, @month))
   live study = @studies[Int(@part)]
 
+  // This doesn't read the month, so the slider and a replay never have to work it out again.
+  live history = history_of(@made_up.fleet, @part)
+
   // A replay would carry the page away from the month that was asked for.
   fn pick_month(month: Month) {
     @is_playing = false
@@ -55,7 +59,7 @@ view Dashboard(
       <About flaws={@made_up.flaws} studies={@studies} today={@month} fleet={edit @fleet}/>
     </aside>
     <main>
-      <VerdictPanel study={@study} today={@month}/>
+      <VerdictPanel study={@study} today={@month} dropped={@history.dropped_lot(@month)}/>
       <Field
         fleet={@made_up.fleet}
         study={@study}
