@@ -49,6 +49,8 @@ These hold for any records, whenever the calculation finishes. The proofs stop a
 - **The verdict.** It's "too few" just when the worst stretch has under 10 failures. Otherwise the run is named if its excess passes the square root of five times all the failures, and is put down to chance if it doesn't.
 - **The lots.** Each lot in the run is compared once, and no other is. Its figures inside and outside the run are those of its own machines, and the lots add up to the run.
 - **The blame.** A lot is named just when one has 10 failures in the run and passes the tests above, and the named lot is such a one. It's never one that did no worse than the run as a whole. Whether a lot passes is the same with the unused machines left out. Of several that pass, none ranks above the one that's named. That the ranking is by standard deviations is only tested.
+- **A lot that has dropped out.** One is found just when an earlier month named a lot that isn't named now, and it's the lot of the latest such month. It's never a lot that's named now, or that has been named since the month that's given.
+- **Later records.** Two fleets whose records are the same up to the end of a month give that month the same figures, verdict, run, named lot and dropped lot, whatever is built, read or claimed afterward.
 - **The charts.** Each bar of build date, hours and crop has just the hours and claims that it and the other filters pick, split between the run and the rest. In each of those charts, and in the calendar, the picked bars add up to the same whole. The calendar has each hour and claim in the month when the meter reached it, so a month in which no meter moves has none.
 - **The failure curves.** Each failure is set against just the parts that reached its age, and each step follows Kaplan and Meier's formula. A curve has every failure up to the last age that five parts have reached, ends there, and stays between 0 and 100%.
 - **The list.** It has every machine in the run that hasn't failed, once, and none that has. Asking for the whole lot adds just that lot's other unfailed machines.
@@ -62,12 +64,14 @@ A machine's record needs 36 readings that never run backward and a fitting for e
 - What the page draws, and that it gives the rules the right part, month, run and lot. Page tests read back its figures, rates, bars, dots, curves and downloads, and compare them with a slow working that goes an hour at a time (site/src/by_hand.tests).
 - That the page calls a lot the cause only when it's named, that the list's search finds whatever a row shows, that no two curves look alike, that the tables fit, and that the keys reach every machine and bar.
 - That the list and the lots follow the month, while a search, a filter, a later page or the switch for the whole lot is set.
+- That the list starts with the whole lot, that its heading counts it, and that a download's name is enough to get the same file again.
+- That picking a month pauses a replay, and that a link, the slider and a replay give a month the same verdict, with the same line about a lot that has dropped out.
 - That adding unused machines changes neither a whole curve, a verdict nor the lot that's named, and that a tie between runs goes to the earlier one.
 - That chance names a run less than once in 500 looks. It named 3 in 10,000 sets of random failures.
 - How well the search does, on fleets 1 to 100 in every month:
   - It names 198 of the 200 planted lots, 106 of them in the second year and 92 in the third. By the last month it has named every fault of the line.
   - In no month does it blame an innocent lot, name a run with no failure from the planted batch, or take a hard crop or old age for a batch.
-  - When a lot is first named, the run's list has 89% of the machines on which that lot fails later. With the whole lot added, it has them all.
+  - When a lot is first named, the list has all of the machines on which that lot fails later. With the switch off, it has 89% of them.
   - Six of the lots drop out again for a while, since each month is judged afresh.
 
 It's a statistical test, and on other fleets it's now and then wrong. A one-off survey of fleets 1 to 9,999 in every month missed 113 of 19,998 lots, blamed 13 innocent lots, and named 27 runs on parts that had no bad batch.

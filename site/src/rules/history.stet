@@ -1,8 +1,11 @@
 // Each month is judged afresh, so a lot that was named can drop out. This finds such a lot.
 import ./catalog { Lot, Part }
 import ./fleet { Fleet }
+import ./machine { Machine }
 import ./months { Month, month_count }
 import ./study { study_of }
+
+part proofs/history
 
 // The lot that one part of one fleet named at the end of each month, if it named any.
 pub type History { named: List<Lot?> } where named.size == month_count
@@ -10,11 +13,36 @@ pub type History { named: List<Lot?> } where named.size == month_count
 pub data DroppedLot { lot: Lot, last_named: Month }
 
 pub fn history_of(fleet: Fleet, part: Part) -> History {
+  claim every month in 0..month_count {
+    result.named[month] == study_of(fleet, part, month).blamed_lot()
+  }
+
   History { named: List.filled_by(month_count, month => study_of(fleet, part, month).blamed_lot()) }
+}
+
+pub spec fn History.has_dropped_out(self, month: Month, today: Month) -> Bool {
+  @named[month] is not none and @named[month] != @named[today]
 }
 
 // Looks for the latest month before `today` that named a lot which isn't named today.
 pub fn History.dropped_lot(self, today: Month) -> DroppedLot? {
+  claim (result is none) == every month in 0..today { not @has_dropped_out(month, today) }
+  claim if result is some(DroppedLot { lot, last_named }) {
+    last_named < today
+      and @named[last_named] == some(lot)
+      and every month in last_named + 1..today { not @has_dropped_out(month, today) }
+  }
+
+  // Nobody is told to doubt a lot that's named today, or that has been named since.
+  claim if result is some(DroppedLot { lot, last_named }) {
+    every month in last_named + 1..=today { @named[month] != some(lot) }
+  }
+
+  // Whoever began a recall last month is told at once.
+  claim if today > 0 and @named[today - 1] is some(lot) and @named[today] != some(lot) {
+    result == some(DroppedLot { lot, last_named: today - 1 })
+  }
+
   for month in reverse 0..today {
     if @named[month] is some(lot) and @named[today] != some(lot) {
       return DroppedLot { lot, last_named: month }
@@ -22,4 +50,37 @@ pub fn History.dropped_lot(self, today: Month) -> DroppedLot? {
   }
 
   none
+}
+
+// Two records of a machine look the same until the end of `today`, whatever they say after it.
+pub spec fn look_alike(a: Machine, b: Machine, part: Part, today: Month) -> Bool {
+  (fitted_a, fitted_b) = (a.fittings[Int(part)], b.fittings[Int(part)])
+  has_either_failed = (fitted_a.failed_at is some(hours) and hours <= a.readings[today])
+    or (fitted_b.failed_at is some(hours) and hours <= b.readings[today])
+  (a.serial, a.built_month, a.crop, fitted_a.lot) == (b.serial, b.built_month, b.crop, fitted_b.lot)
+    and (every month in 0..=today { a.readings[month] == b.readings[month] })
+    and (not has_either_failed or fitted_a.failed_at == fitted_b.failed_at)
+}
+
+// Every machine that one fleet has built by the end of `today` looks the same in the other.
+pub spec fn is_matched_by(fleet: Fleet, other: Fleet, part: Part, today: Month) -> Bool {
+  every i, machine in fleet.machines {
+    if machine.built_month <= today {
+      i < other.machines.size and look_alike(machine, other.machines[i], part, today)
+    }
+  }
+}
+
+// No later machine, reading or claim changes a month's study, or the lot that has dropped out.
+pub proof fn later_records_change_nothing(a: Fleet, b: Fleet, part: Part, today: Month) {
+  require is_matched_by(a, b, part, today) and is_matched_by(b, a, part, today)
+  claim study_of(a, part, today) == study_of(b, part, today)
+  claim history_of(a, part).dropped_lot(today) == history_of(b, part).dropped_lot(today)
+
+  prove every month in 0..=today { study_of(a, part, month) == study_of(b, part, month) } by {
+    same_units(a, b, part, today, month)
+    same_study(a, b, part, month)
+  }
+
+  same_dropped_lot(history_of(a, part), history_of(b, part), today)
 }
