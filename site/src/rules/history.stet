@@ -79,7 +79,6 @@ pub proof fn later_records_change_nothing(a: Fleet, b: Fleet, part: Part, today:
 
   prove every month in 0..=today { study_of(a, part, month) == study_of(b, part, month) } by {
     same_units(a, b, part, today, month)
-    same_study(a, b, part, month)
   }
 
   same_dropped_lot(history_of(a, part), history_of(b, part), today)

@@ -8,16 +8,7 @@ proof fn same_units(a: Fleet, b: Fleet, part: Part, today: Month, month: Month) 
   prove every i, unit in a.units(part, month) { unit == b.units(part, month)[i] }
 }
 
-proof fn same_study(a: Fleet, b: Fleet, part: Part, month: Month) {
-  require identical(a.units(part, month), b.units(part, month))
-  claim study_of(a, part, month) == study_of(b, part, month)
-}
-
 proof fn same_dropped_lot(a: History, b: History, today: Month) {
   require every month in 0..=today { a.named[month] == b.named[month] }
   claim a.dropped_lot(today) == b.dropped_lot(today)
-
-  if a.dropped_lot(today) is some(dropped) { prove b.has_dropped_out(dropped.last_named, today) }
-
-  if b.dropped_lot(today) is some(dropped) { prove a.has_dropped_out(dropped.last_named, today) }
 }
