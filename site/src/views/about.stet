@@ -106,5 +106,9 @@ view Method() {
       <b>"Compare the lots. "</b>
       "A lot is named only on {min_failures} failures of its own in the run, and only if it does far worse than the other lots there. If the machines built beside it are failing too, it has to do far worse than those."
     </li>
+    <li>
+      <b>"Check before you blame. "</b>
+      "An innocent lot is named in about 1 fleet in 800. Read the lot’s record outside the run before going to its supplier."
+    </li>
   </ol>
 }

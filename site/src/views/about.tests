@@ -13,7 +13,14 @@ test "the answers set what was planted beside what was found" {
   expect tab.texts(css(".found"))[3] == "Named nothing."
   tab.click("Close")
   tab.click("How it works")
-  expect tab.count(css(".method li")) == 5 and tab.count(css(".planted")) == 0
+  expect tab.count(css(".method li")) == 6 and tab.count(css(".planted")) == 0
+}
+
+test "the method warns that a named lot may be innocent" {
+  tab = open_tab("/")
+  tab.click("How it works")
+  expect tab.has_text(css(".method"), "An innocent lot is named in about 1 fleet in 800.")
+  expect tab.has_text(css(".method"), "record outside the run before going to its supplier.")
 }
 
 test "another fleet has its own records, and its link brings it back" {
