@@ -32,7 +32,7 @@ The brief left these open:
 - A lot has to be four standard deviations above its fair share of the run's failures. Otherwise the run is named and no lot is.
 - A lot's neighbors are the run's machines with other lots that were built between the first of its machines that has worked and the last. If they have over twice their expected failures, the assembly line may be at fault, so the lot has to be four standard deviations above its share among them too. Of several lots that pass, the one that's the most standard deviations above its share of the run is named.
 - Filters never change the search, the lots or the list, so trying filters can't make a batch appear or hide a machine.
-- Unless the engineer narrows it, the list and its download have every machine with the named lot that's been built and hasn't failed, once, and none that has failed. A switch leaves out those that are outside the run. While it's on, the heading counts them too.
+- Unless the engineer narrows it, the list and its download have every machine with the named lot that's been built and hasn't failed, once, and none that has failed. The heading counts those that are outside the run too. Turning the list's switch off leaves them out.
 - The list keeps its own search, filters, page and switch as the month changes. It starts afresh, with the switch on, for another part or fleet, or after a month with no run.
 - Each month is judged afresh. If an earlier month named a lot that isn't named now, the verdict gives the latest such month and its lot, even when another lot is named or no run is. That line changes no headline, badge, figure or list.
 - Nothing that the verdict says depends on a later month's records, or on which months were looked at before.
@@ -50,10 +50,10 @@ These hold for any records, whenever the calculation finishes. The proofs stop a
 - **The lots.** Each lot in the run is compared once, and no other is. Its figures inside and outside the run are those of its own machines, and the lots add up to the run.
 - **The blame.** A lot is named just when one has 10 failures in the run and passes the tests above, and the named lot is such a one. It's never one that did no worse than the run as a whole. Whether a lot passes is the same with the unused machines left out. Of several that pass, none ranks above the one that's named. That the ranking is by standard deviations is only tested.
 - **A lot that has dropped out.** One is found just when an earlier month named a lot that isn't named now, and it's the lot of the latest such month. It's never a lot that's named now, or that has been named since the month that's given.
-- **Later records.** Two fleets whose records are the same up to the end of a month give that month the same figures, verdict, run, named lot and dropped lot, whatever is built, read or claimed afterward.
+- **Later records.** Two fleets whose records are the same up to the end of a month give that month the same verdict, with the same figures, run, named lot and dropped lot, whatever is built, read or claimed afterward.
 - **The charts.** Each bar of build date, hours and crop has just the hours and claims that it and the other filters pick, split between the run and the rest. In each of those charts, and in the calendar, the picked bars add up to the same whole. The calendar has each hour and claim in the month when the meter reached it, so a month in which no meter moves has none.
 - **The failure curves.** Each failure is set against just the parts that reached its age, and each step follows Kaplan and Meier's formula. A curve has every failure up to the last age that five parts have reached, ends there, and stays between 0 and 100%.
-- **The list.** It has every machine in the run that hasn't failed, once, and none that has. Asking for the whole lot adds just that lot's other unfailed machines.
+- **The list.** It has every machine in the run that hasn't failed, once, and none that has. With the whole lot, it also has that lot's other unfailed machines, once, and no more.
 
 ## What's checked as it runs
 
