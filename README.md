@@ -1,6 +1,6 @@
 # Finding the Bad Batch
 
-A warranty dashboard for a made-up maker of combine harvesters. Harvesters stand idle for months and then work day and night, so the page sets failures against working hours. For each part it finds the run of serial numbers with the greatest excess of failures, compares the supplier lots that were fitted there, and lists the machines that haven't failed yet.
+A warranty dashboard for a maker of combine harvesters, with made-up fleets or your own records. Harvesters stand idle for months and then work day and night, so the page sets failures against working hours. For each part it finds the run of serial numbers with the greatest excess of failures, compares the supplier lots that were fitted there, and lists the machines that haven't failed yet.
 
 It runs in the browser, with no server. It's written in Stet, whose pages are experimental, and has been tried only in Chromium.
 
@@ -15,24 +15,61 @@ It runs in the browser, with no server. It's written in Stet, whose pages are ex
 - **Replay** the three years to watch the evidence come in, or drag the slider to any month. Moving the slider pauses a replay, and so does picking any month under "By month of claim".
 - **Download** the machines to inspect. The file follows the table's search and filters, and is named for the fleet, the part and the month, as in `inspect-fleet-12-knife-2025-10.csv`.
 - **Try another fleet,** and ask what was planted in it. Each has two bad lots, a fault of the assembly line, a handful of damaged parts, a hard crop and a part that just wears out.
+- **Open records** of your own, from three CSV files. "Sample files" downloads the made-up fleet that's shown in that form.
 
-The address holds only the fleet, the part and the month, so a link shows the same finding.
+The address holds only the fleet, the part and the month, so a link to a made-up fleet shows the same finding.
+
+## Your own records
+
+| File | Columns | A row for |
+|-|-|-|
+| Builds | `serial,built,crop,part,supplier,lot` | each part of each machine |
+| Readings | `serial,date,hours` | each reading of an hour meter |
+| Claims | `serial,date,part,hours` | each claim |
+
+Rows and columns come in any order, and other columns are ignored. Dates look like 2025-10-31, and hours are whole numbers up to 99,999. A serial is a number after letters that all serials share, and is shown as written. Serials may have gaps and needn't follow build dates. A run goes by their numbers.
+
+The months run from the first build to the latest date in any file. The page opens on the last month and the first part named. A download is named like `inspect-own-rotor-bearing-2025-10.csv`.
+
+**Records are never sent or stored.** The address says just `fleet=own`. Opened afresh, that link asks for the files and shows no verdict.
+
+Nothing is opened, and the page keeps what it showed, if there is:
+
+- a missing column, an empty or unreadable value, or no machine;
+- a machine with two build dates or crops, or with a part missing or repeated;
+- two serials with one number, or one part's lot with two suppliers;
+- a reading or claim for an unknown machine or part, or dated before the build;
+- a reading below that machine's on an earlier date, or a claim at no hours;
+- more than 5,000 machines, 12 parts, 8 crops or 60 months.
+
+The page says how many problems it found, and gives the first twenty by file, line and reason.
 
 ## The rules
 
 1. **A machine contributes only the hours that it has reached.** A part counts until it fails, and an unused one counts for nothing. With no hours there's no rate, which isn't shown as a rate of zero.
 2. **Claims in the run and outside it add up exactly,** in the verdict and under any filter.
 3. **No batch is named on fewer than 10 failures.** That goes for a run, and again for a lot within it.
+4. **Every claim dated by the month shown is in the run, outside it, waiting or a repeat, exactly once.**
+5. **No later row changes a month's verdict.**
+6. **A made-up fleet's sample files give its own verdicts, figures and lists,** in every month.
+
+Meters are read irregularly, and claims arrive late:
+
+- A meter shows its highest reading dated by the month's end, or zero. Hours are never guessed or taken from a claim. The sidebar says how many of the machines built by then have no reading.
+- A claim is unknown before the month of its date. It counts once a reading has also reached its hours, and the calendar puts it in the first such reading's month, even if that's before its date.
+- Until then it's waiting. Its part counts as working, but its machine is off that part's list, and its record shows the claim.
+- Only the first claim on a machine's part is used, by date and then fewest hours. The others are repeats.
+- The verdict says how many claims are waiting and how many are repeats, and leaves out a zero. While any wait, it never says that nothing has failed.
 
 The brief left these open:
 
-- A claim is the failure of a factory-fitted part. Its replacement isn't followed, so a machine has at most one claim on each part.
+- A claim is the failure of a factory-fitted part. Its replacement isn't followed.
 - Expected failures come from the whole fleet's rate in the same crop and the same 100-hour band. The last band takes all hours after 1,100.
 - A run's excess also has to pass the square root of five times all the part's failures. By Kuiper's test, chance does that about once in 500 looks. Looking at every part in every month gives chance more tries.
 - A lot has to be four standard deviations above its fair share of the run's failures. Otherwise the run is named and no lot is.
-- A lot's neighbors are the run's machines with other lots that were built between the first of its machines that has worked and the last. If they have over twice their expected failures, the assembly line may be at fault, so the lot has to be four standard deviations above its share among them too. Of several lots that pass, the one that's the most standard deviations above its share of the run is named.
+- A lot's neighbors are the run's machines with other lots whose serial numbers are between the first of its machines that has worked and the last. If they have over twice their expected failures, the assembly line may be at fault, so the lot has to be four standard deviations above its share among them too. Of several lots that pass, the one that's the most standard deviations above its share of the run is named.
 - Filters never change the search, the lots or the list, so trying filters can't make a batch appear or hide a machine.
-- Unless the engineer narrows it, the list and its download have every machine with the named lot that's been built and hasn't failed, once, and none that has failed. The heading counts those that are outside the run too. Turning the list's switch off leaves them out.
+- Unless the engineer narrows it, the list and its download have every machine with the named lot that's been built and has no claim on the part, once, and none that has one. The heading counts those that are outside the run too. Turning the list's switch off leaves them out.
 - The list keeps its own search, filters, page and switch as the month changes. It starts afresh, with the switch on, for another part or fleet, or after a month with no run.
 - Each month is judged afresh. If an earlier month named a lot that isn't named now, the verdict gives the latest such month and its lot, even when another lot is named or no run is. That line changes no headline, badge, figure or list.
 - Nothing that the verdict says depends on a later month's records, or on which months were looked at before.
