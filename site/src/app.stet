@@ -1,9 +1,10 @@
 import icons { Icon }
 import widgets/tooltips { Tooltips }
 import ./made_up/factory { make_up }
+import ./made_up/seasons { last_month, three_years }
 import ./rules/catalog { Part }
 import ./rules/history { history_of }
-import ./rules/months { Month, last_month }
+import ./rules/months { Month }
 import ./rules/study { study_of }
 import ./views/about { About }
 import ./views/bars { Measure }
@@ -24,13 +25,14 @@ view Dashboard(
   edit part: Part = :chain,
   edit month: Month = last_month,
 ) at "/" {
-  var choices = Choices {}
+  var choices = Choices(three_years)
   var measure = Measure.rate
   var opened: Int? = none
   var is_playing = false
 
   live made_up = make_up(@fleet)
-  live studies = Part.all.map(it => study_of(@made_up.fleet, it, @month))
+  live today: Month = min(@month, last_month)
+  live studies = Part.all.map(it => study_of(@made_up.fleet, it, @today))
   live study = @studies[Int(@part)]
 
   // This doesn't read the month, so the slider and a replay never have to work it out again.
@@ -50,16 +52,27 @@ view Dashboard(
         <p>"Harvester warranty claims, set against the hours really worked."</p>
       </header>
       <PartPicker
+        fleet={@made_up.fleet}
         studies={@studies}
         filter={@choices.filter()}
         measure={@measure}
         selected={edit @part}
       />
-      <Replay today={edit @month} is_playing={edit @is_playing}/>
-      <About flaws={@made_up.flaws} studies={@studies} today={@month} fleet={edit @fleet}/>
+      <Replay
+        calendar={three_years}
+        today={@today}
+        is_playing={edit @is_playing}
+        on.move={@month = value}
+      />
+      <About flaws={@made_up.flaws} studies={@studies} today={@today} fleet={edit @fleet}/>
     </aside>
     <main>
-      <VerdictPanel study={@study} today={@month} dropped={@history.dropped_lot(@month)}/>
+      <VerdictPanel
+        fleet={@made_up.fleet}
+        study={@study}
+        today={@today}
+        dropped={@history.dropped_lot(@today)}
+      />
       <Field
         fleet={@made_up.fleet}
         study={@study}
@@ -69,7 +82,7 @@ view Dashboard(
       <Explorer
         fleet={@made_up.fleet}
         study={@study}
-        today={@month}
+        today={@today}
         choices={edit @choices}
         measure={edit @measure}
         on.pick_month={pick_month(value)}
@@ -81,7 +94,7 @@ view Dashboard(
           fleet={@made_up.fleet}
           fleet_number={@fleet}
           study={@study}
-          today={@month}
+          today={@today}
           run={batch.run}
           on.open={@opened = value}
         />
@@ -93,8 +106,14 @@ view Dashboard(
     </main>
     if @opened is some(serial)
         and @made_up.fleet.find(serial) is some(machine)
-        and machine.built_month <= @month {
-      <MachineRecord machine={machine} studies={@studies} today={@month} on.close={@opened = none}/>
+        and machine.built_month <= @today {
+      <MachineRecord
+        fleet={@made_up.fleet}
+        machine={machine}
+        studies={@studies}
+        today={@today}
+        on.close={@opened = none}
+      />
     }
     <Tooltips delay={80ms}/>
   </div>

@@ -3,13 +3,12 @@ import random { Rng }
 import ../rules/catalog { Crop, Lot, Part, Supplier }
 import ../rules/fleet { Fleet, Run }
 import ../rules/machine { Fitting, Machine }
-import ../rules/months { month_count }
 import ./flaws { Flaw, draw_life }
-import ./seasons { draw_readings }
+import ./seasons { draw_readings, three_years }
 
 const first_serial = 4001
 const machines_a_month = 40
-const machine_count = machines_a_month * month_count
+const machine_count = machines_a_month * three_years.month_count()
 
 // `flaws` has one for each part, in the order of `Part.all`.
 pub data MadeUp { fleet: Fleet, flaws: List<Flaw> }
@@ -38,7 +37,10 @@ pub fn make_up(number: Int) -> MadeUp {
     }
   })
 
-  MadeUp { fleet: Fleet.of(machines) else panic("the machines were made in order"), flaws }
+  MadeUp {
+    fleet: Fleet.of(three_years, machines) else panic("the machines were made in order"),
+    flaws,
+  }
 }
 
 fn draw_crop(edit rng: Rng) -> Crop {

@@ -3,8 +3,8 @@ import ../rules/at_risk { at_risk }
 import ../rules/exposure { Unit }
 import ../rules/finding { investigate }
 import ../rules/lots { blame, lots_in }
-import ../rules/months { last_month }
 import ../rules/study { study_of }
+import ./seasons { last_month }
 
 test "a number always gives the same fleet, and another number gives another" {
   expect make_up(5) == make_up(5)

@@ -1,8 +1,12 @@
 // Makes up a machine's hour readings: months of nothing, and then the harvest.
 import random { Rng }
+import time
 import ../rules/catalog { Crop }
 import ../rules/machine { Hours }
-import ../rules/months { Month, month_count }
+import ../rules/months { Calendar, Month, max_months }
+
+pub const last_month = 35
+pub const three_years = Calendar { start: time.YearMonth { year: 2024, month: 1 }, last_month }
 
 // January is month 1.
 table usual_hours(crop: Crop, month_of_year: Int) -> Int {
@@ -27,8 +31,8 @@ pub fn draw_readings(edit rng: Rng, built_month: Month, crop: Crop) -> List<Hour
   farm_size = 0.5 + 0.85 * rng.float()
 
   var readings = List<Hours>(), meter: Hours = 0
-  for month in 0..month_count {
-    if month >= built_month + months_unsold {
+  for month in 0..max_months {
+    if built_month + months_unsold <= month <= last_month {
       weather = 0.8 + 0.4 * rng.float()
       meter += (F64(usual_hours(crop, month % 12 + 1)) * farm_size * weather).to_int_clamped(0, 744)
     }

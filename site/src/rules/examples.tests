@@ -1,8 +1,10 @@
 // Small hand-made records for the tests of the rules.
+import time
 import ./catalog { Crop, Lot, part_count }
 import ./exposure { Unit }
+import ./fleet { Fleet }
 import ./machine { Fitting, Hours, Machine }
-import ./months { Month, month_count }
+import ./months { Calendar, Month, max_months }
 
 pub const lot_a = Lot { supplier: :halden, number: 1 }
 pub const lot_b = Lot { supplier: :korvik, number: 1 }
@@ -12,8 +14,12 @@ pub fn harvester(serial: Size, failed_at: Hours? = none, built_month: Month = 0)
   var fittings = List.filled(part_count, Fitting { lot: lot_a })
   fittings[0] = Fitting { lot: lot_a, failed_at }
   readings: List<Hours> =
-    List.filled_by(month_count, month => if month < 6 { 0 } else if month < 18 { 200 } else { 350 })
+    List.filled_by(max_months, month => if month < 6 { 0 } else if month < 18 { 200 } else { 350 })
   Machine { serial, built_month, built_day: 9, crop: :wheat, readings, fittings }
+}
+
+pub fn fleet_of(machines: [Machine]) -> Fleet? {
+  Fleet.of(Calendar { start: time.YearMonth { year: 2024, month: 1 }, last_month: 35 }, machines)
 }
 
 pub fn working(hours: Hours, lot: Lot = lot_a) -> Unit {

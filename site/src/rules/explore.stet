@@ -4,18 +4,16 @@ import ./catalog { Crop, Part }
 import ./exposure { Band, Bands, Unit, all_bands, band_count, one_band, unit_of }
 import ./fleet { Fleet, Run }
 import ./machine { Machine }
-import ./months { Month, last_month, month_count }
+import ./months { Month, max_months }
 
 part proofs/explore
 
 pub data Months { first: Month, last: Month } where first <= last
 
+pub const all_months = Months { first: 0, last: max_months - 1 }
+
 // `built` and `crop` pick machines, and `bands` picks a stretch of each one's working life.
-pub data Filter {
-  built: Months = Months { first: 0, last: last_month },
-  bands: Bands = all_bands,
-  crop: Crop? = none,
-}
+pub data Filter { built: Months = all_months, bands: Bands = all_bands, crop: Crop? = none }
 
 pub fn Filter.picks(self, unit: Unit) -> Bool {
   @built.first <= unit.built_month <= @built.last and (@crop is none or @crop == some(unit.crop))
@@ -101,8 +99,8 @@ pub fn count(units: [Unit], run: Run?, filter: Filter) -> Count {
 // Each chart follows the other charts' filters, and keeps all of its own bars to choose from. The
 // bars that are picked add up to the same whole in every chart.
 pub fn by_build_month(units: [Unit], run: Run?, filter: Filter) -> List<Count> {
-  claim result.size == month_count
-  claim every month in 0..month_count {
+  claim result.size == max_months
+  claim every month in 0..max_months {
     result[month].is_total_of(units, run, Filter {
       ..filter,
       built: Months { first: month, last: month },
@@ -111,7 +109,7 @@ pub fn by_build_month(units: [Unit], run: Run?, filter: Filter) -> List<Count> {
 
   claim add_up(result[filter.built.first..=filter.built.last], units, run, filter)
 
-  bars = List.filled_by(month_count, month => count(units, run, Filter {
+  bars = List.filled_by(max_months, month => count(units, run, Filter {
     ..filter,
     built: Months { first: month, last: month },
   }))
@@ -178,7 +176,7 @@ pub spec fn known_by(
   filter: Filter,
   figure: Figure,
 ) -> Int {
-  if month < 0 or month > last_month { return 0 }
+  if month < 0 or month >= max_months { return 0 }
   machines.sum(machine => brought_by(unit_of(machine, part, month), run, filter, figure))
 }
 

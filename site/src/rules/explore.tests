@@ -1,4 +1,4 @@
-import ./examples { Sample, failed, harvester, numbered, units_from, working }
+import ./examples { Sample, failed, fleet_of, harvester, numbered, units_from, working }
 
 fn total(bars: [Count]) -> Count {
   Count {
@@ -16,7 +16,7 @@ test "a filter on hours takes only the hours and the claims in its bands" {
 }
 
 test "the calendar has each hour and claim in the month when it happened" {
-  fleet = Fleet.of([harvester(1, failed_at: 260), harvester(2)]) else panic("they're in order")
+  fleet = fleet_of([harvester(1, failed_at: 260), harvester(2)]) else panic("they're in order")
   months = by_calendar_month(fleet, :bearing, 20, none, Filter {})
   expect months.size == 21
   expect months[6] == Count { hours: 400 } and months[18] == Count { hours: 210, outside: 1 }
@@ -28,7 +28,7 @@ test "under any filter, each chart's picked bars add up to the same whole" (
   filter: Filter,
 ) {
   var units = units_from(samples)
-  for i, edit unit in units { unit.built_month = i * 7 % month_count }
+  for i, edit unit in units { unit.built_month = i * 7 % max_months }
   run = Run { first: 102, last: 105 }
   whole = count(units, run, filter)
   crops = by_crop(units, run, filter)

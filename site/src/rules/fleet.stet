@@ -1,7 +1,7 @@
 import ./catalog { Part }
 import ./exposure { Unit, unit_of }
 import ./machine { Machine }
-import ./months { Month, last_month }
+import ./months { Calendar, Month }
 
 // The serial numbers from `first` to `last`.
 pub data Run { first: Int, last: Int }
@@ -13,7 +13,7 @@ pub fn Run.has(self, serial: Int) -> Bool {
 }
 
 // Machines are kept in the order in which they left the line, and are numbered without gaps.
-pub type Fleet { pub readonly machines: List<Machine> }
+pub type Fleet { pub readonly calendar: Calendar, pub readonly machines: List<Machine> }
   claim every i in 0..@machines.size { @machines[i].serial == @machines[0].serial + i }
   claim @machines.is_sorted_by(machine => machine.built_month)
   claim every machine in @machines { is_idle_until_built(machine) }
@@ -24,7 +24,7 @@ pub spec fn is_idle_until_built(machine: Machine) -> Bool {
 
 // Returns none if a serial number is missing, repeated or out of order, or if a machine has hours
 // on its meter before the month in which it was built.
-pub fn Fleet.of(take machines: List<Machine>) -> Fleet? {
+pub fn Fleet.of(calendar: Calendar, take machines: List<Machine>) -> Fleet? {
   spec given = old machines
   spec is_in_order = every i in 1..given.size {
     given[i].serial == given[i - 1].serial + 1 and given[i].built_month >= given[i - 1].built_month
@@ -32,7 +32,7 @@ pub fn Fleet.of(take machines: List<Machine>) -> Fleet? {
 
   claim (result is not none)
     == (is_in_order and every machine in given { is_idle_until_built(machine) })
-  claim if result is some(fleet) { fleet.machines == given }
+  claim if result is some(fleet) { fleet.machines == given and fleet.calendar == calendar }
 
   for i, machine in machines {
     if machine.serial != machines[0].serial + i { return none }
@@ -42,7 +42,7 @@ pub fn Fleet.of(take machines: List<Machine>) -> Fleet? {
     if machine.built_month > 0 and machine.readings[machine.built_month - 1] > 0 { return none }
   }
 
-  Fleet { machines }
+  Fleet { calendar, machines }
 }
 
 // An empty fleet gives an empty run.
@@ -52,7 +52,7 @@ pub fn Fleet.serials(self) -> Run {
 }
 
 pub fn Fleet.most_hours(self) -> Int {
-  @machines.map(machine => machine.readings[last_month]).max() else 0
+  @machines.map(machine => machine.readings[@calendar.last_month]).max() else 0
 }
 
 pub fn Fleet.find(self, serial: Int) -> read Machine? {

@@ -1,14 +1,14 @@
-import ./examples { harvester }
+import ./examples { fleet_of, harvester }
 
 test "a fleet refuses gaps, repeats and machines that are out of order" {
-  expect Fleet.of([harvester(7), harvester(8)]) is not none
-  expect Fleet.of([harvester(7), harvester(9)]) is none
-  expect Fleet.of([harvester(7), harvester(7)]) is none
-  expect Fleet.of([harvester(7, built_month: 2), harvester(8, built_month: 1)]) is none
+  expect fleet_of([harvester(7), harvester(8)]) is not none
+  expect fleet_of([harvester(7), harvester(9)]) is none
+  expect fleet_of([harvester(7), harvester(7)]) is none
+  expect fleet_of([harvester(7, built_month: 2), harvester(8, built_month: 1)]) is none
 }
 
 test "a machine isn't counted until it has been built" {
-  fleet = Fleet.of([harvester(7, built_month: 1), harvester(8, built_month: 2)])
+  fleet = fleet_of([harvester(7, built_month: 1), harvester(8, built_month: 2)])
     else panic("they're in order")
   expect [0, 1, 2].map(month => fleet.units(:bearing, month).size) == [0, 1, 2]
   expect fleet.find(8)?.built_month == some(2)
@@ -17,7 +17,7 @@ test "a machine isn't counted until it has been built" {
 
 test "a fleet refuses a machine that has hours on its meter before it was built" {
   // These machines first work in month 6.
-  expect Fleet.of([harvester(1, failed_at: 50, built_month: 30)]) is none
-  expect Fleet.of([harvester(1), harvester(2, built_month: 7)]) is none
-  expect Fleet.of([harvester(1), harvester(2, built_month: 6)]) is not none
+  expect fleet_of([harvester(1, failed_at: 50, built_month: 30)]) is none
+  expect fleet_of([harvester(1), harvester(2, built_month: 7)]) is none
+  expect fleet_of([harvester(1), harvester(2, built_month: 6)]) is not none
 }

@@ -2,30 +2,39 @@
 import ./catalog { Lot, Part }
 import ./fleet { Fleet }
 import ./machine { Machine }
-import ./months { Month, month_count }
+import ./months { Month }
 import ./study { study_of }
 
 part proofs/history
 
 // The lot that one part of one fleet named at the end of each month, if it named any.
-pub type History { named: List<Lot?> } where named.size == month_count
+pub type History { named: List<Lot?> }
 
 pub data DroppedLot { lot: Lot, last_named: Month }
 
 pub fn history_of(fleet: Fleet, part: Part) -> History {
-  claim every month in 0..month_count {
+  claim result.named.size == fleet.calendar.last_month + 1
+  claim every month in 0..=fleet.calendar.last_month {
     result.named[month] == study_of(fleet, part, month).blamed_lot()
   }
 
-  History { named: List.filled_by(month_count, month => study_of(fleet, part, month).blamed_lot()) }
+  History {
+    named: List.filled_by(
+      fleet.calendar.month_count(),
+      month => study_of(fleet, part, month).blamed_lot(),
+    ),
+  }
 }
 
 pub spec fn History.has_dropped_out(self, month: Month, today: Month) -> Bool {
+  require month < @named.size and today < @named.size
+
   @named[month] is not none and @named[month] != @named[today]
 }
 
 // Looks for the latest month before `today` that named a lot which isn't named today.
 pub fn History.dropped_lot(self, today: Month) -> DroppedLot? {
+  require today < @named.size
   claim (result is none) == every month in 0..today { not @has_dropped_out(month, today) }
   claim if result is some(DroppedLot { lot, last_named }) {
     last_named < today
@@ -73,6 +82,7 @@ pub spec fn is_matched_by(fleet: Fleet, other: Fleet, part: Part, today: Month) 
 
 // No later machine, reading or claim changes a month's study, or the lot that has dropped out.
 pub proof fn later_records_change_nothing(a: Fleet, b: Fleet, part: Part, today: Month) {
+  require today <= a.calendar.last_month and today <= b.calendar.last_month
   require is_matched_by(a, b, part, today) and is_matched_by(b, a, part, today)
   claim study_of(a, part, today) == study_of(b, part, today)
   claim history_of(a, part).dropped_lot(today) == history_of(b, part).dropped_lot(today)

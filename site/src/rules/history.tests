@@ -2,7 +2,7 @@ import ./examples { lot_a, lot_b }
 
 // The months after those that are given name no lot.
 fn history(first_months: [Lot?]) -> History {
-  History { named: List.filled_by(month_count, month => first_months.get(month) else none) }
+  History { named: List.filled_by(36, month => first_months.get(month) else none) }
 }
 
 test "a lot has dropped out from the month after it's named until it's named again" {

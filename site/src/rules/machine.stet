@@ -1,7 +1,7 @@
 // What the maker has on file about each harvester.
 import time
 import ./catalog { Crop, Lot, Part, part_count }
-import ./months { Month, first_day, month_count }
+import ./months { Calendar, Month, max_months }
 
 pub type Hours = Size
 
@@ -9,7 +9,8 @@ pub type Hours = Size
 // the hour meter showed. Its replacement comes from another lot, and isn't followed.
 pub data Fitting { lot: Lot, failed_at: Hours? = none } where failed_at != some(0)
 
-// `readings` has the hour meter at the end of every month, and a meter never runs backward.
+// `readings` has the hour meter at the end of every month. A meter never runs backward, and stands
+// still after the records end.
 pub data Machine {
   key serial: Size,
   built_month: Month,
@@ -17,15 +18,17 @@ pub data Machine {
   crop: Crop,
   readings: List<Hours>,
   fittings: List<Fitting>,
-} where readings.size == month_count and readings.is_sorted() and fittings.size == part_count
+} where readings.size == max_months and readings.is_sorted() and fittings.size == part_count
 
-pub fn Machine.built_on(self) -> time.Date { first_day(@built_month).with_day(@built_day) }
+pub fn Machine.built_on(self, calendar: Calendar) -> time.Date {
+  calendar.date(@built_month, @built_day)
+}
 
 pub fn Machine.fitting(self, part: Part) -> Fitting { @fittings[Int(part)] }
 
 // A claim falls in the month when the meter reached its hours, so the two can't disagree.
 pub fn Machine.claim_month(self, part: Part) -> Month? {
-  claim every today in 0..month_count {
+  claim every today in 0..max_months {
     (result is some(month) and month <= today)
       == (@fittings[Int(part)].failed_at is some(hours) and hours <= @readings[today])
   }

@@ -2,9 +2,10 @@
 import icons { Icon }
 import widgets/dialog
 import ../made_up/flaws { Flaw, tiring_hours }
+import ../made_up/seasons { three_years }
 import ../rules/exposure { band_width }
 import ../rules/finding { min_failures }
-import ../rules/months { Month, month_name }
+import ../rules/months { Month }
 import ../rules/study { Study }
 import ./words { run_text }
 
@@ -53,7 +54,7 @@ view Note(title: Str, children: view(), on.close) {
 
 view Answers(flaws: [Flaw], studies: [Study], today: Month) {
   <p class="muted">
-    "Each part hides one flaw, which the search never sees. Under it is what the search had found by the end of {month_name(today)}."
+    "Each part hides one flaw, which the search never sees. Under it is what the search had found by the end of {three_years.name(today)}."
   </p>
   <ul class="list answers">
     for i, study in studies {

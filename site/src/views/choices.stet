@@ -1,18 +1,26 @@
 // What the engineer has picked in the linked charts.
 import widgets/range_slider { Range }
 import ../rules/catalog { Crop }
-import ../rules/explore { Filter, Months }
+import ../rules/explore { Filter, Months, all_months }
 import ../rules/exposure { Bands, all_bands, band_width, last_band }
-import ../rules/months { last_month, short_month_name }
+import ../rules/fleet { Fleet }
+import ../rules/months { Calendar }
 
-pub const every_month = Range { low: 0, high: last_month }
 pub const every_band = Range { low: 0, high: last_band }
 
-pub data Choices { built: Range = every_month, bands: Range = every_band, crop: Crop? = none }
+// `every_month` is the whole range of the fleet that's shown, which is no filter at all.
+pub data Choices { every_month: Range, built: Range, bands: Range = every_band, crop: Crop? = none }
+
+pub fn Choices.new(calendar: Calendar) -> Choices {
+  every_month = Range { low: 0, high: calendar.last_month }
+  Choices { every_month, built: every_month }
+}
+
+pub fn Choices.months(self) -> Months { Months { first: @built.low, last: @built.high } }
 
 pub fn Choices.filter(self) -> Filter {
   Filter {
-    built: Months { first: @built.low, last: @built.high },
+    built: if @built == @every_month { all_months } else { @months() },
     bands: Bands { first: @bands.low, last: @bands.high },
     crop: @crop,
   }
@@ -24,9 +32,9 @@ pub fn toggled(range: Range, clicked: Int, everything: Range) -> Range {
   if range == alone { everything } else { alone }
 }
 
-pub fn months_text(months: Months) -> Text {
-  first = short_month_name(months.first)
-  if months.first == months.last { first } else { "{first} to {short_month_name(months.last)}" }
+pub fn months_text(calendar: Calendar, months: Months) -> Text {
+  first = calendar.short_name(months.first)
+  if months.first == months.last { first } else { "{first} to {calendar.short_name(months.last)}" }
 }
 
 pub fn bands_text(bands: Bands) -> Text {
@@ -36,10 +44,13 @@ pub fn bands_text(bands: Bands) -> Text {
   "hours {from} to {((bands.last + 1) * band_width).with_commas()}"
 }
 
-pub fn filter_text(filter: Filter) -> Text {
+pub fn filter_text(fleet: Fleet, filter: Filter) -> Text {
   unfiltered = Filter {}
   var phrases = List<Text>()
-  if filter.built != unfiltered.built { phrases.push("built {months_text(filter.built)}") }
+  if filter.built != unfiltered.built {
+    phrases.push("built {months_text(fleet.calendar, filter.built)}")
+  }
+
   if filter.bands != unfiltered.bands { phrases.push(bands_text(filter.bands)) }
   if filter.crop is some(crop) { phrases.push("in {crop.name}") }
   phrases.join(", ")

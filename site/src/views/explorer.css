@@ -15,7 +15,6 @@
 
 /* The thumbs' inner edges point at the values, so a slider overhangs its chart by a thumb. */
 .brush { margin: 0 calc(var(--half-bar) - 16px) 0 calc(var(--gutter) + var(--half-bar) - 16px); }
-.by-build { --half-bar: 1.3%; }
 .by-hours { --half-bar: 3.8%; }
 
 @media (max-width: 66rem) {

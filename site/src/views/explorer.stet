@@ -6,10 +6,10 @@ import ../rules/explore {
 }
 import ../rules/exposure { band_count, band_width, last_band, one_band }
 import ../rules/fleet { Fleet }
-import ../rules/months { Month, last_month, month_count, month_name, short_month_name }
+import ../rules/months { Calendar, Month }
 import ../rules/study { Study }
 import ./bars { Bar, BarButton, Columns, Measure, scale_for, thin_hours }
-import ./choices { Choices, bands_text, every_band, every_month, filter_text, months_text, toggled }
+import ./choices { Choices, bands_text, every_band, filter_text, months_text, toggled }
 import ./plot { Tick }
 import ./words { hours_text, part_noun, rate_unit }
 
@@ -38,9 +38,19 @@ pub view Explorer(
         </button>
       </div>
     </header>
-    <InView study={study} filter={@choices.filter()} on.clear={@choices = Choices {}}/>
+    <InView
+      fleet={fleet}
+      study={study}
+      filter={@choices.filter()}
+      on.clear={@choices = Choices(fleet.calendar)}
+    />
     <div class="charts">
-      <BuildChart study={study} measure={@measure} choices={edit @choices}/>
+      <BuildChart
+        calendar={fleet.calendar}
+        study={study}
+        measure={@measure}
+        choices={edit @choices}
+      />
       <HoursChart study={study} measure={@measure} choices={edit @choices}/>
       <CalendarChart
         fleet={fleet}
@@ -59,7 +69,7 @@ pub view Explorer(
   </section>
 }
 
-view InView(study: Study, filter: Filter, on.clear) {
+view InView(fleet: Fleet, study: Study, filter: Filter, on.clear) {
   shown = count(study.units, study.run(), filter)
   is_filtered = filter != Filter {}
 
@@ -69,7 +79,7 @@ view InView(study: Study, filter: Filter, on.clear) {
         "{shown.claims()} {part_noun(study.part)} {if shown.claims() == 1 { "claim" } else { "claims" }}"
       </b>
       " in {hours_text(shown.hours)}"
-      if is_filtered { " ({filter_text(filter)})" }
+      if is_filtered { " ({filter_text(fleet, filter)})" }
       if study.batch is not none {
         ": " <span class="swatch in-run">"{shown.in_run} in the run"</span>
         " and " <span class="swatch">"{shown.outside} outside it"</span>
@@ -79,39 +89,46 @@ view InView(study: Study, filter: Filter, on.clear) {
   </div>
 }
 
-const month_ticks: List<Tick> = List.filled_by(month_count / 6, i => Tick {
-  at: F64(i * 6) + 0.5,
-  label: short_month_name(i * 6),
-})
+// There's room for six labels.
+fn month_ticks(calendar: Calendar) -> List<Tick> {
+  step = [1, 2, 3, 6].first_where(months => calendar.month_count() <= 6 * months) else 12
+  List.filled_by(calendar.month_count().ceil_div(step), i => Tick {
+    at: F64(i * step) + 0.5,
+    label: calendar.short_name(i * step),
+  })
+}
 
 const band_ticks: List<Tick> = List.filled_by(band_count / 2, i => Tick {
   at: F64(i * 2),
   label: (i * 2 * band_width).with_commas(),
 })
 
-view BuildChart(study: Study, measure: Measure, edit choices: Choices) {
+view BuildChart(calendar: Calendar, study: Study, measure: Measure, edit choices: Choices) {
   live counts = by_build_month(study.units, study.run(), @choices.filter())
-  live bars = List.filled_by(month_count, month => Bar {
-    label: "Built in {month_name(month)}",
+  live bars = List.filled_by(calendar.month_count(), month => Bar {
+    label: "Built in {calendar.name(month)}",
     count: @counts[month],
     is_picked: @choices.built.low <= month <= @choices.built.high,
   })
 
   <figure class="by-build">
-    <figcaption>"By build date " <span>{months_text(@choices.filter().built)}</span></figcaption>
+    <figcaption>
+      "By build date " <span>{months_text(calendar, @choices.months())}</span>
+    </figcaption>
     <Columns
       bars={@bars}
-      slots={month_count}
+      slots={calendar.month_count()}
       measure={measure}
-      ticks={month_ticks}
-      on.pick={@choices.built = toggled(@choices.built, value, every_month)}
+      ticks={month_ticks(calendar)}
+      on.pick={@choices.built = toggled(@choices.built, value, @choices.every_month)}
     />
     <range_slider.Slider
       class="brush"
       aria-label="Build months"
       low_label="First build month"
       high_label="Last build month"
-      max={last_month}
+      style.--half-bar="{47.0 / F64(calendar.month_count())}%"
+      max={calendar.last_month}
       value={edit @choices.built}
     />
   </figure>
@@ -148,8 +165,10 @@ view HoursChart(study: Study, measure: Measure, edit choices: Choices) {
 // This one always shows plain counts, since its point is how they follow the harvest.
 view CalendarChart(fleet: Fleet, study: Study, filter: Filter, today: Month, on.pick: Month) {
   live counts = by_calendar_month(fleet, study.part, today, study.run(), filter)
-  live bars =
-    List.filled_by(@counts.size, month => Bar { label: month_name(month), count: @counts[month] })
+  live bars = List.filled_by(@counts.size, month => Bar {
+    label: fleet.calendar.name(month),
+    count: @counts[month],
+  })
 
   <figure class="by-calendar">
     <figcaption>
@@ -158,9 +177,9 @@ view CalendarChart(fleet: Fleet, study: Study, filter: Filter, today: Month, on.
     </figcaption>
     <Columns
       bars={@bars}
-      slots={month_count}
+      slots={fleet.calendar.month_count()}
       measure={:claims}
-      ticks={month_ticks}
+      ticks={month_ticks(fleet.calendar)}
       on.pick={on.pick(value)}
     />
   </figure>

@@ -2,14 +2,15 @@
 import widgets/dialog
 import ../rules/catalog { Part }
 import ../rules/exposure { unit_of }
+import ../rules/fleet { Fleet }
 import ../rules/machine { Machine, serial_label }
-import ../rules/months { Month, month_count, month_name, short_month_name }
+import ../rules/months { Calendar, Month }
 import ../rules/study { Study }
 import ./plot { Axis, Drawing, Plot, Tick }
 import ./scale { Scale, scale_around }
 import ./words { hours_text }
 
-pub view MachineRecord(machine: Machine, studies: [Study], today: Month, on.close) {
+pub view MachineRecord(fleet: Fleet, machine: Machine, studies: [Study], today: Month, on.close) {
   name = serial_label(machine.serial)
 
   <dialog.Dialog class="record" aria-label="Machine {name}" on.close={on.close()}>
@@ -18,21 +19,23 @@ pub view MachineRecord(machine: Machine, studies: [Study], today: Month, on.clos
       <button class="small" on.click={on.close()}>"Close"</button>
     </header>
     <p class="facts muted">
-      "Built on {machine.built_on()}, for {machine.crop.name}. Its meter showed {hours_text(machine.readings[today])} at the end of {month_name(today)}."
+      "Built on {machine.built_on(fleet.calendar)}, for {machine.crop.name}. Its meter showed {hours_text(machine.readings[today])} at the end of {fleet.calendar.name(today)}."
     </p>
-    <Meter machine={machine} today={today}/>
+    <Meter fleet={fleet} machine={machine} today={today}/>
     <ul class="list">
       for study in studies {
-        <PartLine machine={machine} study={study} today={today}/>
+        <PartLine fleet={fleet} machine={machine} study={study} today={today}/>
       }
     </ul>
   </dialog.Dialog>
 }
 
-const calendar = Scale { low: 0.0, high: F64(month_count) }
-
-const years: List<Tick> =
-  [0, 12, 24].map(month => Tick { at: F64(month), label: short_month_name(month) })
+fn years(calendar: Calendar) -> List<Tick> {
+  List.filled_by(calendar.month_count().ceil_div(12), year => Tick {
+    at: F64(year * 12),
+    label: calendar.short_name(year * 12),
+  })
+}
 
 // A reading is taken at the end of its month.
 fn meter_line(machine: Machine, today: Month) -> Text {
@@ -47,12 +50,13 @@ fn time_reaching(machine: Machine, month: Month, hours: Int) -> F64 {
   F64(month) + F64(hours - before) / F64(machine.readings[month] - before)
 }
 
-view Meter(machine: Machine, today: Month) {
+view Meter(fleet: Fleet, machine: Machine, today: Month) {
+  x = Scale { low: 0.0, high: F64(fleet.calendar.month_count()) }
   y = scale_around([100.0, F64(machine.readings[today])], 4)
 
   <figure>
     <Plot class="meter" y={y} tick_count={4} suffix=" h">
-      <Drawing x={calendar} y={y} label="The hour meter, month by month">
+      <Drawing x={x} y={y} label="The hour meter, month by month">
         <path d={meter_line(machine, today)}/>
       </Drawing>
       for part in Part.all {
@@ -61,17 +65,17 @@ view Meter(machine: Machine, today: Month) {
           <span
             class="claim"
             title={part.label}
-            style.left="{calendar.percent(time_reaching(machine, month, hours))}%"
+            style.left="{x.percent(time_reaching(machine, month, hours))}%"
             style.bottom="{y.percent(F64(hours))}%"
           ></span>
         }
       }
     </Plot>
-    <Axis x={calendar} ticks={years}/>
+    <Axis x={x} ticks={years(fleet.calendar)}/>
   </figure>
 }
 
-view PartLine(machine: Machine, study: Study, today: Month) {
+view PartLine(fleet: Fleet, machine: Machine, study: Study, today: Month) {
   unit = unit_of(machine, study.part, today)
 
   <li>
@@ -87,7 +91,7 @@ view PartLine(machine: Machine, study: Study, today: Month) {
       <small>"{unit.lot.supplier.label}, lot {unit.lot.code()}"</small>
     </div>
     if unit.has_failed and machine.claim_month(study.part) is some(month) {
-      <b class="state">"Failed at {hours_text(unit.hours)}, {short_month_name(month)}"</b>
+      <b class="state">"Failed at {hours_text(unit.hours)}, {fleet.calendar.short_name(month)}"</b>
     } else {
       <span class="state muted">
         if unit.hours == 0 { "Not used yet" } else { "Working" }

@@ -1,5 +1,6 @@
 import test_tabs { BrowserTab, css, open_tab }
 import ../by_hand { Row }
+import ../made_up/seasons { three_years }
 import ../readers { percent, points }
 
 with test_tabs
@@ -27,7 +28,8 @@ test "pointing near a failure names it, and a click opens its record" {
   tab.pointer_up()
   month = row.readings.count(reading => reading < row.hours)
   expect tab.texts(css(".record h2")) == ["Machine H{row.serial}"]
-  expect tab.texts(css(".record .state"))[1] == "Failed at {row.hours} h, {short_month_name(month)}"
+  expect tab.texts(css(".record .state"))[1]
+    == "Failed at {row.hours} h, {three_years.short_name(month)}"
   expect tab.count(css(".record .claim")) == tab.count(css(".record b.state"))
   tab.press("escape")
   expect tab.count(css(".record")) == 0

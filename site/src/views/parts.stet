@@ -1,12 +1,19 @@
 // The chart of parts, from which one is selected. It follows the other charts' filters.
 import ../rules/catalog { Part }
 import ../rules/explore { Filter, count }
+import ../rules/fleet { Fleet }
 import ../rules/study { Study }
 import ./bars { Bar, BarButton, Measure, scale_for }
 import ./choices { filter_text }
 import ./words { rate_unit }
 
-pub view PartPicker(studies: [Study], filter: Filter, measure: Measure, edit selected: Part) {
+pub view PartPicker(
+  fleet: Fleet,
+  studies: [Study],
+  filter: Filter,
+  measure: Measure,
+  edit selected: Part,
+) {
   live bars = studies.map(study => Bar {
     label: study.part.label,
     count: count(study.units, study.run(), filter),
@@ -30,7 +37,9 @@ pub view PartPicker(studies: [Study], filter: Filter, measure: Measure, edit sel
         if flag(study) is some(text) { <span class="flag">{text}</span> }
       </BarButton>
     }
-    if filter != (Filter {}) { <p class="filtered">"Filtered: {filter_text(filter)}"</p> }
+    if filter != (Filter {}) {
+      <p class="filtered">"Filtered: {filter_text(fleet, filter)}"</p>
+    }
   </section>
 }
 

@@ -1,5 +1,6 @@
 import test_tabs { css, open_tab, wait }
 import ../by_hand
+import ../made_up/seasons { last_month }
 
 with test_tabs
 
@@ -69,6 +70,8 @@ test "going back to a month on the calendar pauses a replay" {
 
 test "a link with a month or a part that doesn't exist still opens the dashboard" {
   tab = open_tab("/?month=99&part=wheel&fleet=x")
+  expect tab.texts(css(".eyebrow")) == ["Feeder chain, at the end of December 2026"]
+  tab.visit("/?month=36")
   expect tab.texts(css(".eyebrow")) == ["Feeder chain, at the end of December 2026"]
 }
 

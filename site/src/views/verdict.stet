@@ -2,21 +2,22 @@
 import icons { Icon }
 import ../rules/baseline { in_failures }
 import ../rules/finding { Finding, excess_needed, is_beyond_chance, min_failures }
+import ../rules/fleet { Fleet }
 import ../rules/history { DroppedLot }
-import ../rules/months { Month, month_name }
+import ../rules/months { Month }
 import ../rules/study { Batch, Study }
 import ../rules/tally { Tally }
 import ./words { expected_text, hours_text, part_noun, rate_text, run_text, told_apart }
 
-pub view VerdictPanel(study: Study, today: Month, dropped: DroppedLot?) {
+pub view VerdictPanel(fleet: Fleet, study: Study, today: Month, dropped: DroppedLot?) {
   <section class="verdict" class.is-named={study.batch is not none}>
     <div class="conclusion">
-      <p class="eyebrow">"{study.part.label}, at the end of {month_name(today)}"</p>
+      <p class="eyebrow">"{study.part.label}, at the end of {fleet.calendar.name(today)}"</p>
       <h2>{headline(study)}</h2>
       <p class="reason">{reason(study)}</p>
       if dropped is some(DroppedLot { lot, last_named }) {
         <p class="dropped">
-          "Lot {lot.code()} was last named at the end of {month_name(last_named)}. The evidence no longer singles it out."
+          "Lot {lot.code()} was last named at the end of {fleet.calendar.name(last_named)}. The evidence no longer singles it out."
         </p>
       }
       <Checks finding={study.finding}/>

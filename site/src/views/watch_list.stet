@@ -9,7 +9,7 @@ import ../rules/at_risk { at_risk }
 import ../rules/exposure { Unit }
 import ../rules/fleet { Fleet, Run }
 import ../rules/machine { serial_label }
-import ../rules/months { Month, month_in_digits }
+import ../rules/months { Month }
 import ../rules/study { Study }
 import ./words { part_noun, run_text }
 
@@ -31,7 +31,8 @@ WatchRow is csv.Csv { skip warning }
 fn rows_for(fleet: Fleet, study: Study, units: [Unit]) -> List<WatchRow> {
   units.sorted_by(unit => study.blamed_lot() != some(unit.lot)).map(unit => WatchRow {
     serial: serial_label(unit.serial),
-    built: fleet.find(unit.serial)?.built_on() else panic("every unit is on a machine"),
+    built: fleet.find(unit.serial)?.built_on(fleet.calendar)
+      else panic("every unit is on a machine"),
     crop: unit.crop.label,
     lot: unit.lot.code(),
     hours: unit.hours,
@@ -77,7 +78,8 @@ pub view WatchList(
   ]
   live table =
     data_table.table(@rows, row => row.serial, @columns, @query, on.query: @query = value)
-  live file_name = "inspect-fleet-{fleet_number}-{study.part.name}-{month_in_digits(today)}.csv"
+  live file_name =
+    "inspect-fleet-{fleet_number}-{study.part.name}-{fleet.calendar.in_digits(today)}.csv"
 
   fn open(row: WatchRow) {
     if @with_lot.first_where(unit => serial_label(unit.serial) == row.serial) is some(unit) {

@@ -30,8 +30,8 @@ proof fn month_bars_add_up(
   last: Month,
   figure: Figure,
 ) {
-  require bars.size == month_count and filter.built.first <= last
-  require every month in 0..month_count {
+  require bars.size == max_months and filter.built.first <= last
+  require every month in 0..max_months {
     bars[month].figure(figure) == total_of(
       units,
       run,

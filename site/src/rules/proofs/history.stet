@@ -9,6 +9,7 @@ proof fn same_units(a: Fleet, b: Fleet, part: Part, today: Month, month: Month) 
 }
 
 proof fn same_dropped_lot(a: History, b: History, today: Month) {
+  require today < a.named.size and today < b.named.size
   require every month in 0..=today { a.named[month] == b.named[month] }
   claim a.dropped_lot(today) == b.dropped_lot(today)
 }
