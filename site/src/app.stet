@@ -1,8 +1,8 @@
 import icons { Icon }
 import widgets/tooltips { Tooltips }
 import ./made_up/factory { make_up }
+import ./made_up/maker { MadeUpPart }
 import ./made_up/seasons { last_month, three_years }
-import ./rules/catalog { Part }
 import ./rules/history { history_of }
 import ./rules/months { Month }
 import ./rules/study { study_of }
@@ -22,7 +22,7 @@ import ./views/watch_list { WatchList }
 // finding.
 view Dashboard(
   edit fleet: Int = 1,
-  edit part: Part = :chain,
+  edit part: MadeUpPart = :chain,
   edit month: Month = last_month,
 ) at "/" {
   var choices = Choices(three_years)
@@ -32,11 +32,11 @@ view Dashboard(
 
   live made_up = make_up(@fleet)
   live today: Month = min(@month, last_month)
-  live studies = Part.all.map(it => study_of(@made_up.fleet, it, @today))
+  live studies = MadeUpPart.all.map(it => study_of(@made_up.fleet, it.in_catalog(), @today))
   live study = @studies[Int(@part)]
 
   // This doesn't read the month, so the slider and a replay never have to work it out again.
-  live history = history_of(@made_up.fleet, @part)
+  live history = history_of(@made_up.fleet, @part.in_catalog())
 
   // A replay would carry the page away from the month that was asked for.
   fn pick_month(month: Month) {
@@ -56,7 +56,8 @@ view Dashboard(
         studies={@studies}
         filter={@choices.filter()}
         measure={@measure}
-        selected={edit @part}
+        selected={@part.in_catalog()}
+        on.pick={@part = MadeUpPart.all[value]}
       />
       <Replay
         calendar={three_years}
@@ -92,7 +93,7 @@ view Dashboard(
         <WatchList
           key={(@fleet, @part)}
           fleet={@made_up.fleet}
-          fleet_number={@fleet}
+          file_stem="fleet-{@fleet}-{@part.name}"
           study={@study}
           today={@today}
           run={batch.run}

@@ -1,19 +1,19 @@
 // A slow and plain working of the page's figures, for the page tests to compare with. It starts
 // from the machines' raw records, and shares no arithmetic with the rules.
 import ./made_up/factory { make_up }
-import ./rules/catalog { Crop, Part }
+import ./made_up/maker { MadeUpCrop, MadeUpPart }
 
 pub data Row {
   serial: Int,
   built_month: Int,
-  crop: Crop,
+  crop: MadeUpCrop,
   lot: Text,
   hours: Int,
   has_failed: Bool,
   readings: List<Int>,
 }
 
-pub fn rows(part: Part, month: Int = 35, fleet: Int = 1) -> List<Row> {
+pub fn rows(part: MadeUpPart, month: Int = 35, fleet: Int = 1) -> List<Row> {
   var found = List<Row>()
   for machine in make_up(fleet).fleet.machines {
     if machine.built_month > month { continue }
@@ -22,8 +22,8 @@ pub fn rows(part: Part, month: Int = 35, fleet: Int = 1) -> List<Row> {
     found.push(Row {
       serial: machine.serial,
       built_month: machine.built_month,
-      crop: machine.crop,
-      lot: fitting.lot.code(),
+      crop: MadeUpCrop.all[machine.crop],
+      lot: fitting.lot.code,
       hours: min(life, machine.readings[month]),
       has_failed: life <= machine.readings[month],
       readings: machine.readings.map(reading => Int(reading)),

@@ -1,34 +1,40 @@
 // Makes up three years of harvesters. The same number always gives the same fleet.
 import random { Rng }
-import ../rules/catalog { Crop, Lot, Part, Supplier }
+import ../rules/catalog { Lot }
 import ../rules/fleet { Fleet, Run }
 import ../rules/machine { Fitting, Machine }
 import ./flaws { Flaw, draw_life }
+import ./maker { MadeUpCrop, MadeUpPart, Supplier, maker_catalog }
 import ./seasons { draw_readings, three_years }
 
 const first_serial = 4001
 const machines_a_month = 40
 const machine_count = machines_a_month * three_years.month_count()
 
-// `flaws` has one for each part, in the order of `Part.all`.
+// `flaws` has one for each part, in the order of `MadeUpPart.all`.
 pub data MadeUp { fleet: Fleet, flaws: List<Flaw> }
 
 pub fn make_up(number: Int) -> MadeUp {
   var rng = random.new(number)
-  lots = Part.all.map(part => draw_lots(edit rng, part))
+  lots = MadeUpPart.all.map(part => draw_lots(edit rng, part))
   flaws = draw_flaws(edit rng, lots)
 
   // One large order for rice farms makes a run of serial numbers with a harder life than the rest.
   rice_order = draw_run(edit rng, 130)
   machines = List.filled_by(machine_count, position => {
     serial = first_serial + position
-    crop = if rice_order.has(serial) and rng.chance(0.8) { Crop.rice } else { draw_crop(edit rng) }
+    crop = if rice_order.has(serial) and rng.chance(0.8) {
+      MadeUpCrop.rice
+    } else {
+      draw_crop(edit rng)
+    }
+
     built_month = position / machines_a_month
     Machine {
       serial,
       built_month,
       built_day: 1 + position % machines_a_month * 28 / machines_a_month,
-      crop,
+      crop: crop.in_catalog(),
       readings: draw_readings(edit rng, built_month, crop),
       fittings: List.filled_by(flaws.size, i => {
         lot = lots[i][position]
@@ -38,12 +44,13 @@ pub fn make_up(number: Int) -> MadeUp {
   })
 
   MadeUp {
-    fleet: Fleet.of(three_years, machines) else panic("the machines were made in order"),
+    fleet: Fleet.of(maker_catalog, three_years, machines)
+      else panic("the machines were made in order"),
     flaws,
   }
 }
 
-fn draw_crop(edit rng: Rng) -> Crop {
+fn draw_crop(edit rng: Rng) -> MadeUpCrop {
   match rng.below(100) {
     0..40 => :wheat
     40..68 => :maize
@@ -53,13 +60,14 @@ fn draw_crop(edit rng: Rng) -> Crop {
 }
 
 // The lot from one supplier that's being used up beside the line.
-type Bin { lot: Lot, left: Int = 0 }
+type Bin { supplier: Supplier, number: Int = 0, lot: Lot, left: Int = 0 }
 
-fn Bin.new(supplier: Supplier) -> Bin { Bin { lot: Lot { supplier, number: 0 } } }
+fn Bin.new(supplier: Supplier) -> Bin { Bin { supplier, lot: supplier.lot(0) } }
 
 fn Bin.pick(edit self, edit rng: Rng) -> Lot {
   if @left == 0 {
-    @lot.number += 1
+    @number += 1
+    @lot = @supplier.lot(@number)
     @left = rng.between(80, 115)
   }
 
@@ -68,7 +76,7 @@ fn Bin.pick(edit self, edit rng: Rng) -> Lot {
 }
 
 // Returns the lot of this part that each machine gets.
-fn draw_lots(edit rng: Rng, part: Part) -> List<Lot> {
+fn draw_lots(edit rng: Rng, part: MadeUpPart) -> List<Lot> {
   var main = Bin(part.main_supplier), second = Bin(part.second_supplier)
   List.filled_by(machine_count, _ => if rng.chance(0.55) {
     main.pick(edit rng)

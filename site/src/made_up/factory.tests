@@ -20,10 +20,10 @@ test "in 100 fleets, all planted lots but two are named, and nothing innocent is
   var undecided = List<Int>()
   for number in 1..=100 {
     MadeUp { fleet, flaws } = make_up(number)
-    for i, part in Part.all {
+    for part in 0..flaws.size {
       finding = investigate(fleet.units(part, last_month))
       blamed = finding.run().map(run => blame(lots_in(finding.scored, run), finding.inside))
-      match flaws[i] {
+      match flaws[part] {
         :weak_lot(lot) | :tiring_lot(lot) => {
           if blamed is none or blamed == some(:none_stands_out) {
             undecided.push(number)
@@ -49,8 +49,8 @@ test "in 100 fleets, all planted lots but two are named, and nothing innocent is
 
 test "a run that overshoots a fault of the line doesn't put the blame on a lot" {
   MadeUp { fleet, flaws } = make_up(81)
-  expect flaws[Int(Part.belt)] == :line_fault(Run { first: 4423, last: 4532 })
-  study = study_of(fleet, :belt, 30)
+  expect flaws[Int(MadeUpPart.belt)] == :line_fault(Run { first: 4423, last: 4532 })
+  study = study_of(fleet, MadeUpPart.belt.in_catalog(), 30)
   expect study.run() == some(Run { first: 4326, last: 4533 })
   expect study.blamed_lot() is none
 }
@@ -69,18 +69,20 @@ fn is_in_planted_batch(unit: Unit, flaw: Flaw) -> Bool {
 
 test "in no month of 100 fleets is an innocent lot or run named" {
   set_time_limit(2m)
-  var innocent = List<(Int, Part, Int)>(), withdrawn = List<Int>()
+  var innocent = List<(Int, Int, Int)>(), withdrawn = List<Int>()
   for number in 1..=100 {
     MadeUp { fleet, flaws } = make_up(number)
-    for i, part in Part.all {
+    for part in 0..flaws.size {
       var was_blamed = false
       for month in 0..=last_month {
         study = study_of(fleet, part, month)
         is_blamed = study.blamed_lot() is not none
-        is_wrong_lot = is_blamed and study.blamed_lot() != planted_lot(flaws[i])
+        is_wrong_lot = is_blamed and study.blamed_lot() != planted_lot(flaws[part])
         is_wrong_run = study.run() is some(run)
           and not study.units.any(
-            unit => run.has(unit.serial) and unit.has_failed and is_in_planted_batch(unit, flaws[i])
+            unit => run.has(unit.serial)
+              and unit.has_failed
+              and is_in_planted_batch(unit, flaws[part])
           )
         if is_wrong_lot or is_wrong_run { innocent.push((number, part, month)) }
         if was_blamed and not is_blamed { withdrawn.push(number) }
@@ -100,8 +102,8 @@ test "when a lot is first named, the list has the machines on which it will fail
   var named_by_year = [0, 0, 0], to_come = 0, in_run = 0, with_whole_lot = 0
   for number in 1..=100 {
     MadeUp { fleet, flaws } = make_up(number)
-    for i, part in Part.all {
-      lot = planted_lot(flaws[i]) else continue
+    for part in 0..flaws.size {
+      lot = planted_lot(flaws[part]) else continue
       at_end = fleet.units(part, last_month)
       doomed = at_end.filter(unit => unit.lot == lot and unit.has_failed).map(unit => unit.serial)
       for month in 0..=last_month {

@@ -1,21 +1,22 @@
 // What's secretly wrong with each part of a made-up fleet. The search never sees any of this.
 import random { Rng }
-import ../rules/catalog { Crop, Lot }
+import ../rules/catalog { Lot }
 import ../rules/fleet { Run }
+import ./maker { MadeUpCrop }
 
 pub type Flaw =
   | weak_lot(Lot)
   | tiring_lot(Lot)
   | line_fault(Run)
   | handful(Run)
-  | hard_crop(Crop)
+  | hard_crop(MadeUpCrop)
   | old_age
 
 // A tiring lot is as good as any other until it has worked this long.
 pub const tiring_hours = 300
 
 // Draws the hours at which a part will fail. Most machines never get that far.
-pub fn draw_life(edit rng: Rng, flaw: Flaw, serial: Int, lot: Lot, crop: Crop) -> Size {
+pub fn draw_life(edit rng: Rng, flaw: Flaw, serial: Int, lot: Lot, crop: MadeUpCrop) -> Size {
   ordinary = wait(edit rng, if flaw is :handful(_) { 150_000.0 } else { 15_000.0 })
   flawed = match flaw {
     :weak_lot(bad) if lot == bad => wait(edit rng, 1000.0)

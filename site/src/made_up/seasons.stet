@@ -1,15 +1,15 @@
 // Makes up a machine's hour readings: months of nothing, and then the harvest.
 import random { Rng }
 import time
-import ../rules/catalog { Crop }
 import ../rules/machine { Hours }
 import ../rules/months { Calendar, Month, max_months }
+import ./maker { MadeUpCrop }
 
 pub const last_month = 35
 pub const three_years = Calendar { start: time.YearMonth { year: 2024, month: 1 }, last_month }
 
 // January is month 1.
-table usual_hours(crop: Crop, month_of_year: Int) -> Int {
+table usual_hours(crop: MadeUpCrop, month_of_year: Int) -> Int {
   :wheat    | 6  => 40
   :wheat    | 7  => 200
   :wheat    | 8  => 120
@@ -25,7 +25,7 @@ table usual_hours(crop: Crop, month_of_year: Int) -> Int {
   _         | _  => 0
 }
 
-pub fn draw_readings(edit rng: Rng, built_month: Month, crop: Crop) -> List<Hours> {
+pub fn draw_readings(edit rng: Rng, built_month: Month, crop: MadeUpCrop) -> List<Hours> {
   // A few machines sit in a dealer's yard for a year or more.
   months_unsold = if rng.chance(0.08) { rng.between(12, 40) } else { rng.between(1, 3) }
   farm_size = 0.5 + 0.85 * rng.float()

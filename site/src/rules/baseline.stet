@@ -2,7 +2,7 @@
 //
 // Parts wear as they age, and some crops are harder on them than others. So each hour is judged by
 // the failure rate of all the hours that were worked in the same crop and the same band.
-import ./catalog { Crop }
+import ./catalog { Crop, every_crop }
 import ./exposure { Band, Unit, band_count, one_band }
 
 part proofs/baseline
@@ -112,15 +112,16 @@ pub fn score(units: [Unit]) -> List<Scored> {
   spec shortfall = units.count(unit => unit.has_failed) * 1_000_000 - result.sum(it => it.expected)
   claim 0 <= shortfall <= units.size * 12
 
-  by_crop = Crop.all.map(crop => List.filled_by(band_count, band => experience(units, crop, band)))
+  by_crop =
+    every_crop().map(crop => List.filled_by(band_count, band => experience(units, crop, band)))
   prove every unit in units {
-    range_list(0, band_count).sum(band => share_in_band(unit, by_crop[Int(unit.crop)], band))
+    range_list(0, band_count).sum(band => share_in_band(unit, by_crop[unit.crop], band))
       == fair_expectation(unit, units)
   } by {
-    table_gives_fair_shares(unit, units, by_crop[Int(unit.crop)])
+    table_gives_fair_shares(unit, units, by_crop[unit.crop])
   }
 
-  scored = units.map(unit => Scored { unit, expected: expected_of(unit, by_crop[Int(unit.crop)]) })
+  scored = units.map(unit => Scored { unit, expected: expected_of(unit, by_crop[unit.crop]) })
   proof scores_add_up(scored, units, units)
   proof fleet_adds_up(units)
   scored

@@ -1,4 +1,4 @@
-import ./examples { Sample, failed, units_from, working }
+import ./examples { Sample, failed, rice, units_from, working }
 
 fn expected(units: [Unit]) -> List<Int> { score(units).map(scored => scored.expected) }
 
@@ -13,7 +13,7 @@ test "a young part isn't expected to fail at an age that it hasn't reached" {
 }
 
 test "a failure in one crop says nothing about another" {
-  in_rice = Unit { ..working(80), crop: :rice }
+  in_rice = Unit { ..working(80), crop: rice }
   expect expected([failed(80), working(80), in_rice]) == [500_000, 500_000, 0]
 }
 

@@ -1,44 +1,18 @@
-// The crops, parts and suppliers of a made-up maker of combine harvesters.
+// The parts, crops, suppliers and lots that a fleet's records name.
 
-pub table Crop | label: Str {
-  wheat        | "Wheat"
-  maize        | "Maize"
-  soybeans     | "Soybeans"
-  rice         | "Rice"
-}
+pub const max_parts = 12
+pub const max_crops = 8
 
-pub table Supplier | label: Str  | initials: Str {
-  halden           | "Halden"    | "HA"
-  korvik           | "Korvik"    | "KO"
-  brandvold        | "Brandvold" | "BR"
-  teslow           | "Teslow"    | "TE"
-  marnex           | "Marnex"    | "MA"
-  ostrow           | "Ostrow"    | "OS"
-  velmar           | "Velmar"    | "VE"
-  dunrow           | "Dunrow"    | "DU"
-  ferrand          | "Ferrand"   | "FE"
-  sundby           | "Sundby"    | "SU"
-  pellin           | "Pellin"    | "PE"
-  niemi            | "Niemi"     | "NI"
-}
+// A part or a crop is known by its place in its fleet's catalog.
+pub type Part = Int where 0 <= it < max_parts
+pub type Crop = Int where 0 <= it < max_crops
 
-// Each part is bought from two suppliers at once, so neighbors on the line can have different lots.
-pub table Part | label: Str       | main_supplier: Supplier | second_supplier: Supplier {
-  bearing      | "Rotor bearing"  | :halden                 | :korvik
-  chain        | "Feeder chain"   | :brandvold              | :teslow
-  pump         | "Hydraulic pump" | :marnex                 | :ostrow
-  belt         | "Drive belt"     | :velmar                 | :dunrow
-  knife        | "Knife drive"    | :ferrand                | :sundby
-  injector     | "Fuel injector"  | :pellin                 | :niemi
-}
+pub fn every_crop() -> List<Crop> { [0, 1, 2, 3, 4, 5, 6, 7] }
 
-pub const part_count = 6
+claim every_crop().size == max_crops
 
-claim Part.all.size == part_count
+pub data Catalog { parts: List<Text>, crops: List<Text>, suppliers: List<Text> }
+  where 1 <= parts.size <= max_parts and crops.size <= max_crops
 
 // A lot is one delivery of a part from one supplier.
-pub data Lot { supplier: Supplier, number: Size }
-
-pub fn Lot.code(self) -> Text { "{@supplier.initials}-{@number.zero_pad(2)}" }
-
-expect Lot { supplier: :korvik, number: 7 }.code() == "KO-07"
+pub data Lot { code: Text, supplier: Text }

@@ -1,29 +1,37 @@
 // Small hand-made records for the tests of the rules.
 import time
-import ./catalog { Crop, Lot, part_count }
+import ./catalog { Catalog, Crop, Lot }
 import ./exposure { Unit }
 import ./fleet { Fleet }
 import ./machine { Fitting, Hours, Machine }
 import ./months { Calendar, Month, max_months }
 
-pub const lot_a = Lot { supplier: :halden, number: 1 }
-pub const lot_b = Lot { supplier: :korvik, number: 1 }
+pub const lot_a = Lot { code: "HA-01", supplier: "Halden" }
+pub const lot_b = Lot { code: "KO-01", supplier: "Korvik" }
+pub const bearing = 0
+pub const pump = 1
+pub const wheat = 0
+pub const rice = 1
 
 // This machine works 200 hours in July 2024, and 150 more in July 2025. Only its bearing may fail.
 pub fn harvester(serial: Size, failed_at: Hours? = none, built_month: Month = 0) -> Machine {
-  var fittings = List.filled(part_count, Fitting { lot: lot_a })
-  fittings[0] = Fitting { lot: lot_a, failed_at }
+  fittings: List<Fitting> = [Fitting { lot: lot_a, failed_at }, Fitting { lot: lot_a }]
   readings: List<Hours> =
     List.filled_by(max_months, month => if month < 6 { 0 } else if month < 18 { 200 } else { 350 })
-  Machine { serial, built_month, built_day: 9, crop: :wheat, readings, fittings }
+  Machine { serial, built_month, built_day: 9, crop: wheat, readings, fittings }
 }
 
 pub fn fleet_of(machines: [Machine]) -> Fleet? {
-  Fleet.of(Calendar { start: time.YearMonth { year: 2024, month: 1 }, last_month: 35 }, machines)
+  catalog = Catalog { parts: ["Bearing", "Pump"], crops: ["Wheat", "Rice"], suppliers: ["Halden"] }
+  Fleet.of(
+    catalog,
+    Calendar { start: time.YearMonth { year: 2024, month: 1 }, last_month: 35 },
+    machines,
+  )
 }
 
 pub fn working(hours: Hours, lot: Lot = lot_a) -> Unit {
-  Unit { serial: 0, built_month: 0, crop: :wheat, lot, hours, has_failed: false }
+  Unit { serial: 0, built_month: 0, crop: wheat, lot, hours, has_failed: false }
 }
 
 pub fn failed(hours: Hours, lot: Lot = lot_a) -> Unit {

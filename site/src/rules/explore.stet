@@ -1,6 +1,6 @@
 // The figures behind the linked charts. Filters change these, and never the search, so nobody can
 // make a batch appear by trying filters until one fits.
-import ./catalog { Crop, Part }
+import ./catalog { Crop, Part, every_crop, max_crops }
 import ./exposure { Band, Bands, Unit, all_bands, band_count, one_band, unit_of }
 import ./fleet { Fleet, Run }
 import ./machine { Machine }
@@ -148,14 +148,14 @@ pub fn by_band(units: [Unit], run: Run?, filter: Filter) -> List<Count> {
 }
 
 pub fn by_crop(units: [Unit], run: Run?, filter: Filter) -> List<Count> {
-  claim result.size == Crop.all.size
+  claim result.size == max_crops
   claim every crop: Crop {
-    result[Int(crop)].is_total_of(units, run, Filter { ..filter, crop })
+    result[crop].is_total_of(units, run, Filter { ..filter, crop })
   }
 
   claim if filter.crop is none { add_up(result, units, run, filter) }
 
-  bars = Crop.all.map(crop => count(units, run, Filter { ..filter, crop }))
+  bars = every_crop().map(crop => count(units, run, Filter { ..filter, crop }))
   prove every figure: Figure {
     if filter.crop is none {
       bars.sum(bar => bar.figure(figure)) == total_of(units, run, filter, figure)

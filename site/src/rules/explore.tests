@@ -1,4 +1,4 @@
-import ./examples { Sample, failed, fleet_of, harvester, numbered, units_from, working }
+import ./examples { bearing, Sample, failed, fleet_of, harvester, numbered, units_from, working }
 
 fn total(bars: [Count]) -> Count {
   Count {
@@ -17,7 +17,7 @@ test "a filter on hours takes only the hours and the claims in its bands" {
 
 test "the calendar has each hour and claim in the month when it happened" {
   fleet = fleet_of([harvester(1, failed_at: 260), harvester(2)]) else panic("they're in order")
-  months = by_calendar_month(fleet, :bearing, 20, none, Filter {})
+  months = by_calendar_month(fleet, bearing, 20, none, Filter {})
   expect months.size == 21
   expect months[6] == Count { hours: 400 } and months[18] == Count { hours: 210, outside: 1 }
   expect total(months) == Count { hours: 610, outside: 1 }
@@ -34,5 +34,5 @@ test "under any filter, each chart's picked bars add up to the same whole" (
   crops = by_crop(units, run, filter)
   expect total(by_band(units, run, filter)[filter.bands.first..=filter.bands.last]) == whole
   expect total(by_build_month(units, run, filter)[filter.built.first..=filter.built.last]) == whole
-  expect (if filter.crop is some(crop) { crops[Int(crop)] } else { total(crops) }) == whole
+  expect (if filter.crop is some(crop) { crops[crop] } else { total(crops) }) == whole
 }

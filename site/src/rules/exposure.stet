@@ -15,7 +15,8 @@ pub data Unit {
 } where hours > 0 or not has_failed
 
 pub fn unit_of(machine: Machine, part: Part, today: Month) -> Unit {
-  spec failed_at = machine.fittings[Int(part)].failed_at
+  require part < machine.fittings.size
+  spec failed_at = machine.fittings[part].failed_at
 
   // No part is credited with an hour that its machine hasn't worked yet.
   claim result.hours <= machine.readings[today]
@@ -26,10 +27,10 @@ pub fn unit_of(machine: Machine, part: Part, today: Month) -> Unit {
     result.hours == machine.readings[today]
   }
 
-  claim result.serial == machine.serial and result.lot == machine.fittings[Int(part)].lot
+  claim result.serial == machine.serial and result.lot == machine.fittings[part].lot
   claim result.crop == machine.crop and result.built_month == machine.built_month
 
-  fitting = machine.fitting(part)
+  fitting = machine.fittings[part]
   reached = machine.readings[today]
   Unit {
     serial: machine.serial,

@@ -1,7 +1,7 @@
-import ./examples { failed, harvester, working }
+import ./examples { bearing, failed, harvester, pump, working }
 
 fn history(machine: Machine, today: Month) -> (Int, Bool) {
-  unit = unit_of(machine, :bearing, today)
+  unit = unit_of(machine, bearing, today)
   (unit.hours, unit.has_failed)
 }
 
@@ -17,15 +17,15 @@ test "a failure isn't known until the meter reaches it, and then the part's hour
   machine = harvester(1, failed_at: 260)
   expect history(machine, 17) == (200, false)
   expect history(machine, 18) == (260, true)
-  expect machine.claim_month(:bearing) == some(18)
-  expect machine.claim_month(:pump) is none
-  expect unit_of(machine, :pump, 18).hours == 350
+  expect machine.claim_month(bearing) == some(18)
+  expect machine.claim_month(pump) is none
+  expect unit_of(machine, pump, 18).hours == 350
 }
 
 test "a failure in a month's last working hour belongs to that month" {
   machine = harvester(1, failed_at: 200)
   expect history(machine, 6) == (200, true)
-  expect machine.claim_month(:bearing) == some(6)
+  expect machine.claim_month(bearing) == some(6)
 }
 
 test "hours fill the bands in order, and the last band takes all that's left" {

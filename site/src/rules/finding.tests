@@ -1,5 +1,5 @@
 import random
-import ./examples { Sample, failed, numbered, units_from, working }
+import ./examples { Sample, failed, numbered, rice, units_from, working }
 
 // The middle machines have serial numbers from 200, with 100 sound ones on each side.
 fn amid_sound(middle: [Unit], hours: Size = 100) -> Finding {
@@ -24,7 +24,7 @@ test "failures aren't a batch when no other machine is as old" {
 }
 
 test "failures aren't a batch when their crop explains them" {
-  expect amid_sound(List.filled(20, Unit { ..failed(100), crop: :rice })).run() is none
+  expect amid_sound(List.filled(20, Unit { ..failed(100), crop: rice })).run() is none
 }
 
 test "unused machines neither split a run nor lengthen it" {

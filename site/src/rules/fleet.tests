@@ -1,4 +1,4 @@
-import ./examples { fleet_of, harvester }
+import ./examples { bearing, fleet_of, harvester }
 
 test "a fleet refuses gaps, repeats and machines that are out of order" {
   expect fleet_of([harvester(7), harvester(8)]) is not none
@@ -10,7 +10,7 @@ test "a fleet refuses gaps, repeats and machines that are out of order" {
 test "a machine isn't counted until it has been built" {
   fleet = fleet_of([harvester(7, built_month: 1), harvester(8, built_month: 2)])
     else panic("they're in order")
-  expect [0, 1, 2].map(month => fleet.units(:bearing, month).size) == [0, 1, 2]
+  expect [0, 1, 2].map(month => fleet.units(bearing, month).size) == [0, 1, 2]
   expect fleet.find(8)?.built_month == some(2)
   expect fleet.find(9) is none
 }

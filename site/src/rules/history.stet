@@ -63,7 +63,7 @@ pub fn History.dropped_lot(self, today: Month) -> DroppedLot? {
 
 // Two records of a machine look the same until the end of `today`, whatever they say after it.
 pub spec fn look_alike(a: Machine, b: Machine, part: Part, today: Month) -> Bool {
-  (fitted_a, fitted_b) = (a.fittings[Int(part)], b.fittings[Int(part)])
+  (fitted_a, fitted_b) = (a.fittings[part], b.fittings[part])
   has_either_failed = (fitted_a.failed_at is some(hours) and hours <= a.readings[today])
     or (fitted_b.failed_at is some(hours) and hours <= b.readings[today])
   (a.serial, a.built_month, a.crop, fitted_a.lot) == (b.serial, b.built_month, b.crop, fitted_b.lot)

@@ -55,7 +55,7 @@ test "the lots add up to the run" (samples: List<Sample>, length: u8) {
 }
 
 test "of two lots that stand out, the worse is blamed, whichever came first" {
-  sound = group(Lot { supplier: :halden, number: 2 }, 0, 400)
+  sound = group(Lot { code: "HA-02", supplier: "Halden" }, 0, 400)
   (bad, worse) = (group(lot_a, 30, 30), group(lot_b, 25, 0))
   expect blame_among(sound + bad) == :lot(lot_a)
   expect blame_among(sound + bad + worse) == :lot(lot_b)

@@ -1,6 +1,6 @@
 // What the maker has on file about each harvester.
 import time
-import ./catalog { Crop, Lot, Part, part_count }
+import ./catalog { Crop, Lot, Part }
 import ./months { Calendar, Month, max_months }
 
 pub type Hours = Size
@@ -18,22 +18,21 @@ pub data Machine {
   crop: Crop,
   readings: List<Hours>,
   fittings: List<Fitting>,
-} where readings.size == max_months and readings.is_sorted() and fittings.size == part_count
+} where readings.size == max_months and readings.is_sorted()
 
 pub fn Machine.built_on(self, calendar: Calendar) -> time.Date {
   calendar.date(@built_month, @built_day)
 }
 
-pub fn Machine.fitting(self, part: Part) -> Fitting { @fittings[Int(part)] }
-
 // A claim falls in the month when the meter reached its hours, so the two can't disagree.
 pub fn Machine.claim_month(self, part: Part) -> Month? {
+  require part < @fittings.size
   claim every today in 0..max_months {
     (result is some(month) and month <= today)
-      == (@fittings[Int(part)].failed_at is some(hours) and hours <= @readings[today])
+      == (@fittings[part].failed_at is some(hours) and hours <= @readings[today])
   }
 
-  failed_at = try @fitting(part).failed_at
+  failed_at = try @fittings[part].failed_at
   Month.of(try @readings.find_where(reading => reading >= failed_at))
 }
 

@@ -2,6 +2,7 @@
 import icons { Icon }
 import widgets/dialog
 import ../made_up/flaws { Flaw, tiring_hours }
+import ../made_up/maker { maker_catalog }
 import ../made_up/seasons { three_years }
 import ../rules/exposure { band_width }
 import ../rules/finding { min_failures }
@@ -60,7 +61,9 @@ view Answers(flaws: [Flaw], studies: [Study], today: Month) {
     for i, study in studies {
       <li>
         <div>
-          <span class="planted"><b>"{study.part.label}. "</b>{planted(flaws[i])}</span>
+          <span class="planted">
+            <b>"{maker_catalog.parts[study.part]}. "</b>{planted(flaws[i])}
+          </span>
           <small class="found">{found(study)}</small>
         </div>
       </li>
@@ -70,8 +73,8 @@ view Answers(flaws: [Flaw], studies: [Study], today: Month) {
 
 fn planted(flaw: Flaw) -> Text {
   match flaw {
-    :weak_lot(lot) => "Lot {lot.code()} is weak from its first hour."
-    :tiring_lot(lot) => "Lot {lot.code()} begins to fail after {tiring_hours} hours."
+    :weak_lot(lot) => "Lot {lot.code} is weak from its first hour."
+    :tiring_lot(lot) => "Lot {lot.code} begins to fail after {tiring_hours} hours."
     :line_fault(run) => "It was badly fitted on {run_text(run)}, whatever the lot."
     :handful(run) => "It was damaged on {run_text(run)}, which is only a handful of machines."
     :hard_crop(crop) => "There’s no bad batch, but {crop.name} is hard on it."
@@ -82,7 +85,7 @@ fn planted(flaw: Flaw) -> Text {
 fn found(study: Study) -> Text {
   run = study.run() else return "Named nothing."
   lot = study.blamed_lot() else return "Named {run_text(run)}, and no lot."
-  "Named {run_text(run)}, and lot {lot.code()}."
+  "Named {run_text(run)}, and lot {lot.code}."
 }
 
 view Method() {

@@ -5,6 +5,7 @@ import ../rules/explore { Filter, Months, all_months }
 import ../rules/exposure { Bands, all_bands, band_width, last_band }
 import ../rules/fleet { Fleet }
 import ../rules/months { Calendar }
+import ./words { crop_noun }
 
 pub const every_band = Range { low: 0, high: last_band }
 
@@ -52,7 +53,7 @@ pub fn filter_text(fleet: Fleet, filter: Filter) -> Text {
   }
 
   if filter.bands != unfiltered.bands { phrases.push(bands_text(filter.bands)) }
-  if filter.crop is some(crop) { phrases.push("in {crop.name}") }
+  if filter.crop is some(crop) { phrases.push("in {crop_noun(fleet, crop)}") }
   phrases.join(", ")
 }
 

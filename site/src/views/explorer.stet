@@ -1,6 +1,5 @@
 // The linked charts. Picking in any one of them narrows all the others.
 import widgets/range_slider
-import ../rules/catalog { Crop }
 import ../rules/explore {
   Filter, Months, by_band, by_build_month, by_calendar_month, by_crop, count,
 }
@@ -59,7 +58,12 @@ pub view Explorer(
         today={today}
         on.pick={on.pick_month(value)}
       />
-      <CropChart study={study} measure={@measure} choices={edit @choices}/>
+      <CropChart
+        crops={fleet.catalog.crops}
+        study={study}
+        measure={@measure}
+        choices={edit @choices}
+      />
     </div>
     if @measure == :rate {
       <p class="footnote">
@@ -76,7 +80,7 @@ view InView(fleet: Fleet, study: Study, filter: Filter, on.clear) {
   <div class="in-view">
     <p role="status">
       <b>
-        "{shown.claims()} {part_noun(study.part)} {if shown.claims() == 1 { "claim" } else { "claims" }}"
+        "{shown.claims()} {part_noun(fleet, study.part)} {if shown.claims() == 1 { "claim" } else { "claims" }}"
       </b>
       " in {hours_text(shown.hours)}"
       if is_filtered { " ({filter_text(fleet, filter)})" }
@@ -185,23 +189,23 @@ view CalendarChart(fleet: Fleet, study: Study, filter: Filter, today: Month, on.
   </figure>
 }
 
-view CropChart(study: Study, measure: Measure, edit choices: Choices) {
+view CropChart(crops: [Text], study: Study, measure: Measure, edit choices: Choices) {
   live counts = by_crop(study.units, study.run(), @choices.filter())
-  live bars = Crop.all.map(crop => Bar {
-    label: crop.label,
-    count: @counts[Int(crop)],
+  live bars = List.filled_by(crops.size, crop => Bar {
+    label: crops[crop],
+    count: @counts[crop],
     is_picked: @choices.crop is none or @choices.crop == some(crop),
   })
 
   <figure class="by-crop">
     <figcaption>"By crop"</figcaption>
-    for crop in Crop.all {
+    for crop in 0..crops.size {
       is_pressed = @choices.crop == some(crop)
       <BarButton
-        bar={@bars[Int(crop)]}
+        bar={@bars[crop]}
         measure={measure}
         scale={scale_for(@bars, measure)}
-        aria-label={crop.label}
+        aria-label={crops[crop]}
         aria-pressed={is_pressed}
         on.click={@choices.crop = if is_pressed { none } else { crop }}
       />

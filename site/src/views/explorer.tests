@@ -1,5 +1,6 @@
 import test_tabs { BrowserTab, css, open_tab, wait }
 import ../by_hand { Row }
+import ../made_up/maker { MadeUpCrop }
 import ../readers { percent }
 
 with test_tabs
@@ -59,7 +60,7 @@ test "every chart follows the other charts' filters, and not its own" {
 
   every_crop = between(rows.filter(row => 8 <= row.built_month <= 13), 100, 500)
   expect tab.texts(css(".by-crop .figure"))
-    == Crop.all.map(crop => rate_of(every_crop.filter(row => row.crop == crop)))
+    == MadeUpCrop.all.map(crop => rate_of(every_crop.filter(row => row.crop == crop)))
   pumps = by_hand.rows(:pump).filter(row => row.crop == :wheat and 8 <= row.built_month <= 13)
   expect tab.texts(css(".part .figure"))[2] == rate_of(between(pumps, 100, 500))
 
@@ -138,7 +139,7 @@ test "clicking a month on the calendar goes back to it" {
 test "a crop's bar is as long as its rate, next to the others" {
   tab = open_tab("/?part=injector")
   rows = by_hand.rows(:injector)
-  rates = Crop.all
+  rates = MadeUpCrop.all
     .map(crop => rows.filter(row => row.crop == crop))
     .map(group => F64(by_hand.failures(group)) / F64(by_hand.hours(group)))
   widths = [1, 2, 3, 4].map(n => percent(tab, ".by-crop button:nth-of-type({n}) .stacked", "width"))

@@ -1,6 +1,5 @@
 // Every machine in serial order, as a stalk that's as tall as the hours that its part has worked.
 // The running excess and the supplier lots are drawn below, along the same axis.
-import ../rules/catalog { Supplier }
 import ../rules/explore { Filter }
 import ../rules/fleet { Fleet, Run }
 import ../rules/machine { serial_label }
@@ -30,7 +29,7 @@ pub view Field(fleet: Fleet, study: Study, filter: Filter, on.open: Int) {
       <hgroup>
         <h3>"Every machine, in the order it was built"</h3>
         <p class="legend">
-          <span class="swatch hours">"Hours its {part_noun(study.part)} has worked"</span>
+          <span class="swatch hours">"Hours its {part_noun(fleet, study.part)} has worked"</span>
           if study.batch is none {
             <span class="swatch dot">"Failure"</span>
           } else {
@@ -55,15 +54,17 @@ pub view Field(fleet: Fleet, study: Study, filter: Filter, on.open: Int) {
       if study.run() is some(run) { <RunBand run={run} x={@x}/> }
       <Plot class="stalks" y={@y} tick_count={4} suffix=" h">
         <Stalks study={study} filter={filter} x={@x} y={@y}/>
-        <Probe units={study.units} x={@x} y={@y} on.open={on.open(value)}/>
+        <Probe fleet={fleet} units={study.units} x={@x} y={@y} on.open={on.open(value)}/>
       </Plot>
       <Axis
         x={@x}
         ticks={@x.ticks(8).map(serial => Tick { at: F64(serial), label: serial_label(serial) })}
       />
       <ExcessTrack study={study} shown={@shown}/>
-      <LotLane study={study} supplier={study.part.main_supplier} shown={@shown}/>
-      <LotLane study={study} supplier={study.part.second_supplier} shown={@shown}/>
+      for supplier in fleet.catalog.suppliers
+          if study.units.any(unit => unit.lot.supplier == supplier) {
+        <LotLane study={study} supplier={supplier} shown={@shown}/>
+      }
     </div>
   </section>
 }
@@ -118,11 +119,11 @@ view ExcessTrack(study: Study, shown: Run) {
   </Plot>
 }
 
-view LotLane(study: Study, supplier: Supplier, shown: Run) {
+view LotLane(study: Study, supplier: Str, shown: Run) {
   x = serial_scale(shown)
 
-  <div class="lane" role="list" aria-label="Lots from {supplier.label}">
-    <span class="supplier" aria-hidden="true">{supplier.label}</span>
+  <div class="lane" role="list" aria-label="Lots from {supplier}">
+    <span class="supplier" aria-hidden="true">{supplier}</span>
     for span in lot_spans(study.units) if span.lot.supplier == supplier {
       visible = Run {
         first: max(span.run.first, shown.first),
@@ -137,7 +138,7 @@ view LotLane(study: Study, supplier: Supplier, shown: Run) {
         style.left="{x.percent(edges.low)}%"
         style.right="{100.0 - x.percent(edges.high)}%"
       >
-        <span>{span.lot.code()}</span>
+        <span>{span.lot.code}</span>
       </span>
     }
   </div>

@@ -27,7 +27,7 @@ pub view LotComparison(study: Study, batch: Batch) {
 // Some lot always looks the worst in the table, so this says whether that means anything.
 fn conclusion(blame: Blame) -> Text {
   match blame {
-    :lot(lot) => "Lot {lot.code()} fails far more than the others here, and is the likely cause."
+    :lot(lot) => "Lot {lot.code} fails far more than the others here, and is the likely cause."
     :too_few => "No lot has had enough failures to be blamed, however bad its figures look."
     :none_stands_out => "The differences between their lots aren’t enough to blame one."
   }
@@ -48,8 +48,8 @@ LotRow is fields.Fields
 fn row_for(record: LotRecord) -> LotRow {
   LotRecord { lot, inside, outside, .. } = record
   LotRow {
-    lot: lot.code(),
-    supplier: lot.supplier.label,
+    lot: lot.code,
+    supplier: lot.supplier,
     machines: inside.machines,
     hours: inside.hours,
     failures: inside.failures,
@@ -77,10 +77,7 @@ view LotTable(study: Study, batch: Batch) {
   <data_table.Table table={@table} label="Supplier lots">
     view cell(row, field) {
       match field {
-        "lot" => <span
-          class="lot-name"
-          class.is-blamed={study.blamed_lot()?.code() == some(row.lot)}
-        >
+        "lot" => <span class="lot-name" class.is-blamed={study.blamed_lot()?.code == some(row.lot)}>
           <b>{row.lot}</b>" {row.supplier}"
         </span>
         "hours" => "{row.hours.with_commas()}"
@@ -97,7 +94,7 @@ fn curves_for(study: Study, batch: Batch) -> List<Curve> {
   in_run = study.units.filter(unit => batch.run.has(unit.serial))
   batch.lots
     .map(record => Curve {
-      code: record.lot.code(),
+      code: record.lot.code,
       steps: failure_curve(in_run.filter(unit => unit.lot == record.lot)),
       is_blamed: study.blamed_lot() == some(record.lot),
     })

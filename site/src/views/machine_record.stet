@@ -1,6 +1,5 @@
 // One machine's hour readings, lots and claims, as far as they're known.
 import widgets/dialog
-import ../rules/catalog { Part }
 import ../rules/exposure { unit_of }
 import ../rules/fleet { Fleet }
 import ../rules/machine { Machine, serial_label }
@@ -8,7 +7,7 @@ import ../rules/months { Calendar, Month }
 import ../rules/study { Study }
 import ./plot { Axis, Drawing, Plot, Tick }
 import ./scale { Scale, scale_around }
-import ./words { hours_text }
+import ./words { crop_noun, hours_text }
 
 pub view MachineRecord(fleet: Fleet, machine: Machine, studies: [Study], today: Month, on.close) {
   name = serial_label(machine.serial)
@@ -19,7 +18,7 @@ pub view MachineRecord(fleet: Fleet, machine: Machine, studies: [Study], today: 
       <button class="small" on.click={on.close()}>"Close"</button>
     </header>
     <p class="facts muted">
-      "Built on {machine.built_on(fleet.calendar)}, for {machine.crop.name}. Its meter showed {hours_text(machine.readings[today])} at the end of {fleet.calendar.name(today)}."
+      "Built on {machine.built_on(fleet.calendar)}, for {crop_noun(fleet, machine.crop)}. Its meter showed {hours_text(machine.readings[today])} at the end of {fleet.calendar.name(today)}."
     </p>
     <Meter fleet={fleet} machine={machine} today={today}/>
     <ul class="list">
@@ -59,12 +58,12 @@ view Meter(fleet: Fleet, machine: Machine, today: Month) {
       <Drawing x={x} y={y} label="The hour meter, month by month">
         <path d={meter_line(machine, today)}/>
       </Drawing>
-      for part in Part.all {
+      for part, name in fleet.catalog.parts key part {
         if machine.claim_month(part) is some(month) and month <= today {
           hours = unit_of(machine, part, today).hours
           <span
             class="claim"
-            title={part.label}
+            title={name}
             style.left="{x.percent(time_reaching(machine, month, hours))}%"
             style.bottom="{y.percent(F64(hours))}%"
           ></span>
@@ -81,14 +80,14 @@ view PartLine(fleet: Fleet, machine: Machine, study: Study, today: Month) {
   <li>
     <div>
       <span>
-        "{study.part.label} "
+        "{fleet.catalog.parts[study.part]} "
         if study.blamed_lot() == some(unit.lot) {
           <span class="badge danger">"Bad lot"</span>
         } else if study.is_in_run(unit.serial) {
           <span class="badge">"In the run"</span>
         }
       </span>
-      <small>"{unit.lot.supplier.label}, lot {unit.lot.code()}"</small>
+      <small>"{unit.lot.supplier}, lot {unit.lot.code}"</small>
     </div>
     if unit.has_failed and machine.claim_month(study.part) is some(month) {
       <b class="state">"Failed at {hours_text(unit.hours)}, {fleet.calendar.short_name(month)}"</b>

@@ -12,10 +12,11 @@ pub view PartPicker(
   studies: [Study],
   filter: Filter,
   measure: Measure,
-  edit selected: Part,
+  selected: Part,
+  on.pick: Part,
 ) {
   live bars = studies.map(study => Bar {
-    label: study.part.label,
+    label: fleet.catalog.parts[study.part],
     count: count(study.units, study.run(), filter),
   })
 
@@ -29,10 +30,10 @@ pub view PartPicker(
         bar={@bars[i]}
         measure={measure}
         scale={scale_for(@bars, measure)}
-        aria-label={study.part.label}
+        aria-label={fleet.catalog.parts[study.part]}
         aria-description={flag(study)}
-        aria-pressed={study.part == @selected}
-        on.click={@selected = study.part}
+        aria-pressed={study.part == selected}
+        on.click={on.pick(study.part)}
       >
         if flag(study) is some(text) { <span class="flag">{text}</span> }
       </BarButton>

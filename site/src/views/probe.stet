@@ -1,6 +1,7 @@
 // Names the machine under the pointer, and opens it on a click. The arrow keys go from one failure
 // or machine to the next.
 import ../rules/exposure { Unit }
+import ../rules/fleet { Fleet }
 import ../rules/machine { serial_label }
 import ./scale { Scale }
 import ./words { hours_text }
@@ -38,7 +39,7 @@ fn state(unit: Unit) -> Text {
 // The pointer is kept, and not the machine under it, so that the label follows a replay or a zoom.
 type Aim = nowhere | pointer(PointerEvent) | serial(Int)
 
-pub view Probe(units: [Unit], x: Scale, y: Scale, on.open: Int) {
+pub view Probe(fleet: Fleet, units: [Unit], x: Scale, y: Scale, on.open: Int) {
   var aim = Aim.nowhere
 
   live target: Unit? = match @aim {
@@ -82,7 +83,7 @@ pub view Probe(units: [Unit], x: Scale, y: Scale, on.open: Int) {
       <span class="marker" style.left="{left}%" style.height="{y.percent(F64(unit.hours))}%"></span>
       <p class="readout" aria-live="polite" class.is-flipped={left > 50.0} style.left="{left}%">
         <b>"{serial_label(unit.serial)}: {state(unit)}"</b>
-        " {unit.crop.label}, lot {unit.lot.code()}"
+        " {fleet.catalog.crops[unit.crop]}, lot {unit.lot.code}"
       </p>
     } else {
       <p class="hint">{keys}</p>

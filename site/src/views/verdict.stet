@@ -12,12 +12,14 @@ import ./words { expected_text, hours_text, part_noun, rate_text, run_text, told
 pub view VerdictPanel(fleet: Fleet, study: Study, today: Month, dropped: DroppedLot?) {
   <section class="verdict" class.is-named={study.batch is not none}>
     <div class="conclusion">
-      <p class="eyebrow">"{study.part.label}, at the end of {fleet.calendar.name(today)}"</p>
+      <p class="eyebrow">
+        "{fleet.catalog.parts[study.part]}, at the end of {fleet.calendar.name(today)}"
+      </p>
       <h2>{headline(study)}</h2>
-      <p class="reason">{reason(study)}</p>
+      <p class="reason">{reason(fleet, study)}</p>
       if dropped is some(DroppedLot { lot, last_named }) {
         <p class="dropped">
-          "Lot {lot.code()} was last named at the end of {fleet.calendar.name(last_named)}. The evidence no longer singles it out."
+          "Lot {lot.code} was last named at the end of {fleet.calendar.name(last_named)}. The evidence no longer singles it out."
         </p>
       }
       <Checks finding={study.finding}/>
@@ -29,7 +31,7 @@ pub view VerdictPanel(fleet: Fleet, study: Study, today: Month, dropped: Dropped
 fn headline(study: Study) -> Text {
   if study.batch is some(batch) {
     return match batch.blame {
-      :lot(lot) => "{lot.supplier.label}’s lot {lot.code()} is the bad batch"
+      :lot(lot) => "{lot.supplier}’s lot {lot.code} is the bad batch"
       :too_few => "A bad run, but no lot can be named"
       :none_stands_out => "A bad run, but no lot stands out"
     }
@@ -43,14 +45,14 @@ fn headline(study: Study) -> Text {
   }
 }
 
-fn reason(study: Study) -> Text {
+fn reason(fleet: Fleet, study: Study) -> Text {
   inside = study.finding.inside
   failures = inside.failures.with_noun("failure", "failures")
   comparison = "{failures}, where hours and crops would explain {expected_text(inside.expected)}."
   if study.batch is some(batch) {
     "Machines {run_text(batch.run)} have had {comparison} {lot_reason(batch)}"
   } else if study.finding.failures() == 0 {
-    "No {part_noun(study.part)} has failed. Only the hours that have been worked count in its favor."
+    "No {part_noun(fleet, study.part)} has failed. Only the hours that have been worked count in its favor."
   } else if study.finding.verdict == :too_few {
     "The worst stretch of serial numbers has {comparison} No batch is named on fewer than {min_failures}."
   } else {
@@ -63,7 +65,7 @@ fn lot_reason(batch: Batch) -> Text {
     :lot(lot) => {
       record =
         batch.lots.first_where(it => it.lot == lot) else panic("only the run's lots are blamed")
-      "Lot {lot.code()} accounts for {record.inside.failures} of them."
+      "Lot {lot.code} accounts for {record.inside.failures} of them."
     }
     :too_few => "No one lot has {min_failures} of them."
     :none_stands_out => "The evidence doesn’t single out one lot, so look at the assembly line too."

@@ -33,8 +33,8 @@ fn rows_for(fleet: Fleet, study: Study, units: [Unit]) -> List<WatchRow> {
     serial: serial_label(unit.serial),
     built: fleet.find(unit.serial)?.built_on(fleet.calendar)
       else panic("every unit is on a machine"),
-    crop: unit.crop.label,
-    lot: unit.lot.code(),
+    crop: fleet.catalog.crops[unit.crop],
+    lot: unit.lot.code,
     hours: unit.hours,
     warning: if unit.hours == 0 { "Not used yet" } else { none },
     concern: concern(study, unit),
@@ -55,7 +55,7 @@ fn download(rows: [WatchRow], name: Str) {
 
 pub view WatchList(
   fleet: Fleet,
-  fleet_number: Int,
+  file_stem: Str,
   study: Study,
   today: Month,
   run: Run,
@@ -78,8 +78,7 @@ pub view WatchList(
   ]
   live table =
     data_table.table(@rows, row => row.serial, @columns, @query, on.query: @query = value)
-  live file_name =
-    "inspect-fleet-{fleet_number}-{study.part.name}-{fleet.calendar.in_digits(today)}.csv"
+  live file_name = "inspect-{file_stem}-{fleet.calendar.in_digits(today)}.csv"
 
   fn open(row: WatchRow) {
     if @with_lot.first_where(unit => serial_label(unit.serial) == row.serial) is some(unit) {
@@ -91,12 +90,12 @@ pub view WatchList(
     <header>
       <hgroup>
         <h3>{heading(study, @in_run.size, @listed.size - @in_run.size)}</h3>
-        <p>{summary(study, run, @in_run)}</p>
+        <p>{summary(fleet, study, run, @in_run)}</p>
       </hgroup>
       if study.blamed_lot() is some(lot) and @with_lot.size > @in_run.size {
         <label>
           <input type="checkbox" role="switch" checked={edit @has_whole_lot}/>
-          "Add the {@with_lot.size - @in_run.size} with {lot.code()} outside the run"
+          "Add the {@with_lot.size - @in_run.size} with {lot.code} outside the run"
         </label>
       }
     </header>
@@ -109,10 +108,7 @@ pub view WatchList(
           } else {
             "{row.hours.with_commas()}"
           }
-          "concern" => <span
-            class="badge"
-            class.danger={study.blamed_lot()?.code() == some(row.lot)}
-          >
+          "concern" => <span class="badge" class.danger={study.blamed_lot()?.code == some(row.lot)}>
             {row.concern}
           </span>
           else => "{@table.cell_text(row, field)}"
@@ -136,16 +132,16 @@ fn heading(study: Study, in_run: Int, added: Int) -> Text {
   var text =
     "{in_run.with_noun("machine in the run hasn’t", "machines in the run haven’t")} failed yet"
   if study.blamed_lot() is some(lot) and added > 0 {
-    text.add(", nor {if added == 1 { "has" } else { "have" }} {added} with {lot.code()} outside it")
+    text.add(", nor {if added == 1 { "has" } else { "have" }} {added} with {lot.code} outside it")
   }
 
   text
 }
 
-fn summary(study: Study, run: Run, listed: [Unit]) -> Text {
-  var text = "From {run_text(run)}, these still have their first {part_noun(study.part)}."
+fn summary(fleet: Fleet, study: Study, run: Run, listed: [Unit]) -> Text {
+  var text = "From {run_text(run)}, these still have their first {part_noun(fleet, study.part)}."
   if study.blamed_lot() is some(lot) {
-    text.add(" Lot {lot.code()} is on {listed.count(unit => unit.lot == lot)} of them.")
+    text.add(" Lot {lot.code} is on {listed.count(unit => unit.lot == lot)} of them.")
   }
 
   unused = listed.count(unit => unit.hours == 0)

@@ -1,6 +1,6 @@
 import test_tabs { BrowserTab, TestFile, css, open_tab, role, wait }
 import ../by_hand { Row }
-import ../rules/catalog { Part }
+import ../made_up/maker { MadeUpPart }
 
 with test_tabs
 
@@ -103,7 +103,7 @@ fn to_inspect(
   month: Int,
   lot: Str = "TE-03",
   has_whole_lot: Bool = true,
-  part: Part = :chain,
+  part: MadeUpPart = :chain,
   fleet: Int = 1,
 ) -> List<Row> {
   rows = by_hand.rows(part, month: month, fleet: fleet)
@@ -359,7 +359,7 @@ test "the switch is on again for another part or fleet" {
 
 test "in every month that names a lot, the download has each of its unfailed machines once" {
   set_time_limit(2m)
-  (fleet, part, lot) = each((12, Part.knife, "SU-02"), (21, Part.belt, "VE-03"))
+  (fleet, part, lot) = each((12, MadeUpPart.knife, "SU-02"), (21, MadeUpPart.belt, "VE-03"))
   tab = open_tab("/?fleet={fleet}&part={part.name}&month=0")
   for month in 0..36 {
     tab.type("Records up to", "{month}")

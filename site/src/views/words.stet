@@ -1,7 +1,8 @@
 // How figures are written, wherever they appear.
+import unicode
 import ../rules/baseline { in_failures }
-import ../rules/catalog { Part }
-import ../rules/fleet { Run }
+import ../rules/catalog { Crop, Part }
+import ../rules/fleet { Fleet, Run }
 import ../rules/machine { serial_label }
 import ../rules/tally { rate, rate_hours }
 
@@ -25,8 +26,18 @@ pub fn told_apart(a: F64, b: F64) -> (Text, Text) {
 
 pub fn run_text(run: Run) -> Text { "{serial_label(run.first)} to {serial_label(run.last)}" }
 
-pub fn part_noun(part: Part) -> Text { part.label.lower_ascii() }
+pub fn part_noun(fleet: Fleet, part: Part) -> Text { in_sentence(fleet.catalog.parts[part]) }
 
+pub fn crop_noun(fleet: Fleet, crop: Crop) -> Text { in_sentence(fleet.catalog.crops[crop]) }
+
+// A name keeps its capitals if it has more than one.
+fn in_sentence(name: Str) -> Text {
+  var capitals = 0
+  for letter in name.chars { capitals += Int(unicode.is_upper(letter)) }
+  if capitals > 1 { name } else { unicode.lower(name) }
+}
+
+expect in_sentence("Écran wiper") == "écran wiper" and in_sentence("PTO shaft") == "PTO shaft"
 expect rate_text(3, 200_000) == "1.5 per 100,000 h"
 expect rate_text(0, 0) == "no hours worked"
 expect told_apart(40.49, 22.24) == ("40.5", "22.2")

@@ -54,7 +54,7 @@ proof fn excess_of_group(group: [Unit], units: [Unit], crop: Crop, band: Int) {
 proof fn band_adds_up(units: [Unit], band: Int) {
   claim 0 <= units.sum(it => excess_in(it, units, it.crop, band)) <= units.size
 
-  prove every crop in Crop.all {
+  prove every crop in every_crop() {
     0 <= units.sum(it => excess_in(it, units, crop, band)) <= units.count(it => it.crop == crop)
   } by {
     crop_and_band_add_up(units, crop, band)
@@ -63,14 +63,14 @@ proof fn band_adds_up(units: [Unit], band: Int) {
 
   sum_by_rows_or_columns(
     units,
-    Crop.all,
+    every_crop(),
     (it, crop) => excess_in(it, units, crop, band),
     it => excess_in(it, units, it.crop, band),
     crop => units.sum(it => excess_in(it, units, crop, band)),
   )
   sum_by_rows_or_columns(
     units,
-    Crop.all,
+    every_crop(),
     (it, crop) => Int(it.crop == crop),
     it => 1,
     crop => units.count(it => it.crop == crop),

@@ -78,7 +78,7 @@ proof fn band_bars_add_up(
 
 proof fn crops_add_up(units: [Unit], run: Run?, filter: Filter, figure: Figure) {
   require filter.crop is none
-  claim Crop.all.sum(crop => total_of(units, run, Filter { ..filter, crop }, figure))
+  claim every_crop().sum(crop => total_of(units, run, Filter { ..filter, crop }, figure))
     == total_of(units, run, filter, figure)
 }
 
