@@ -65,7 +65,13 @@ view Dashboard(
         is_playing={edit @is_playing}
         on.move={@month = value}
       />
-      <About flaws={@made_up.flaws} studies={@studies} today={@today} fleet={edit @fleet}/>
+      <About
+        records={@made_up.fleet}
+        flaws={@made_up.flaws}
+        studies={@studies}
+        today={@today}
+        fleet={edit @fleet}
+      />
     </aside>
     <main>
       <VerdictPanel
@@ -89,7 +95,7 @@ view Dashboard(
         on.pick_month={pick_month(value)}
       />
       if @study.batch is some(batch) {
-        <LotComparison study={@study} batch={batch}/>
+        <LotComparison fleet={@made_up.fleet} study={@study} batch={batch}/>
         <WatchList
           key={(@fleet, @part)}
           fleet={@made_up.fleet}

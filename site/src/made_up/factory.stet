@@ -32,6 +32,7 @@ pub fn make_up(number: Int) -> MadeUp {
     built_month = position / machines_a_month
     Machine {
       serial,
+      label: "H{serial}",
       built_month,
       built_day: 1 + position % machines_a_month * 28 / machines_a_month,
       crop: crop.in_catalog(),

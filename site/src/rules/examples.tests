@@ -18,7 +18,7 @@ pub fn harvester(serial: Size, failed_at: Hours? = none, built_month: Month = 0)
   fittings: List<Fitting> = [Fitting { lot: lot_a, failed_at }, Fitting { lot: lot_a }]
   readings: List<Hours> =
     List.filled_by(max_months, month => if month < 6 { 0 } else if month < 18 { 200 } else { 350 })
-  Machine { serial, built_month, built_day: 9, crop: wheat, readings, fittings }
+  Machine { serial, label: "H{serial}", built_month, built_day: 9, crop: wheat, readings, fittings }
 }
 
 pub fn fleet_of(machines: [Machine]) -> Fleet? {

@@ -6,7 +6,7 @@ import ./months { Month }
 // One part on one machine, as far as it's known at the end of some month. It has worked for
 // `hours`, and has then either failed or is still going.
 pub data Unit {
-  serial: Size,
+  serial: Int,
   built_month: Month,
   crop: Crop,
   lot: Lot,

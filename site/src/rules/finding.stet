@@ -1,7 +1,7 @@
 // Decides whether a part has a bad batch, and which machines are in it.
 import ./baseline { Scored, one_failure, score }
 import ./exposure { Unit }
-import ./fleet { Run, is_consecutive }
+import ./fleet { Run, is_in_serial_order }
 import ./search { Span, greatest_span }
 import ./tally { Tally, tally }
 
@@ -59,7 +59,7 @@ fn worst_stretch(scored: [Scored]) -> Span {
 }
 
 pub fn investigate(units: [Unit]) -> Finding {
-  proved require is_consecutive(units)
+  proved require is_in_serial_order(units)
   claim result.scored == score(units)
 
   // Named or not, `inside` is a real stretch, and no other has a greater excess.

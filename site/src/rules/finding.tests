@@ -79,3 +79,11 @@ test "when failures fall at random, a run is named less than once in 500 looks" 
   // The rule allows 20. This was measured, and shows if a change makes the search bolder or shyer.
   expect named == 3
 }
+
+test "a run goes across the gaps in the serial numbers" {
+  sound = List.filled(100, working(100))
+  units = numbered(sound + List.filled(10, failed(100)) + sound)
+  finding = investigate(units.map(unit => Unit { ..unit, serial: unit.serial * unit.serial }))
+  expect finding.verdict == :batch(Run { first: 200 * 200, last: 209 * 209 })
+  expect finding.inside.machines == 10
+}

@@ -1,10 +1,11 @@
 import ./examples { bearing, fleet_of, harvester }
 
-test "a fleet refuses gaps, repeats and machines that are out of order" {
+test "serial numbers may have gaps and needn't follow build dates, but can't repeat or go back" {
   expect fleet_of([harvester(7), harvester(8)]) is not none
-  expect fleet_of([harvester(7), harvester(9)]) is none
+  expect fleet_of([harvester(7), harvester(9)]) is not none
   expect fleet_of([harvester(7), harvester(7)]) is none
-  expect fleet_of([harvester(7, built_month: 2), harvester(8, built_month: 1)]) is none
+  expect fleet_of([harvester(7, built_month: 2), harvester(8, built_month: 1)]) is not none
+  expect fleet_of([harvester(8), harvester(7)]) is none
 }
 
 test "a machine isn't counted until it has been built" {
@@ -20,4 +21,13 @@ test "a fleet refuses a machine that has hours on its meter before it was built"
   expect fleet_of([harvester(1, failed_at: 50, built_month: 30)]) is none
   expect fleet_of([harvester(1), harvester(2, built_month: 7)]) is none
   expect fleet_of([harvester(1), harvester(2, built_month: 6)]) is not none
+}
+
+test "a machine that's built late is left out from between those that have been built" {
+  fleet = fleet_of([harvester(2), harvester(40, built_month: 3), harvester(600)])
+    else panic("they're in order")
+  expect fleet.units(bearing, 2).map(unit => unit.serial) == [2, 600]
+  expect fleet.units(bearing, 3).map(unit => unit.serial) == [2, 40, 600]
+  expect [1, 2, 3, 600, 601].map(serial => fleet.find(serial)?.label)
+    == [none, "H2", none, "H600", none]
 }

@@ -9,10 +9,11 @@ pub type Hours = Size
 // the hour meter showed. Its replacement comes from another lot, and isn't followed.
 pub data Fitting { lot: Lot, failed_at: Hours? = none } where failed_at != some(0)
 
-// `readings` has the hour meter at the end of every month. A meter never runs backward, and stands
-// still after the records end.
+// `label` is the serial as it's written, and `serial` is its number. `readings` has the hour meter
+// at the end of every month. A meter never runs backward, and stands still after the records end.
 pub data Machine {
-  key serial: Size,
+  key serial: Int,
+  label: Text,
   built_month: Month,
   built_day: Int,
   crop: Crop,
@@ -35,5 +36,3 @@ pub fn Machine.claim_month(self, part: Part) -> Month? {
   failed_at = try @fittings[part].failed_at
   Month.of(try @readings.find_where(reading => reading >= failed_at))
 }
-
-pub fn serial_label(serial: Int) -> Text { "H{serial}" }

@@ -2,10 +2,9 @@
 import icons { Icon }
 import widgets/dialog
 import ../made_up/flaws { Flaw, tiring_hours }
-import ../made_up/maker { maker_catalog }
-import ../made_up/seasons { three_years }
 import ../rules/exposure { band_width }
 import ../rules/finding { min_failures }
+import ../rules/fleet { Fleet }
 import ../rules/months { Month }
 import ../rules/study { Study }
 import ./words { run_text }
@@ -14,7 +13,7 @@ type Topic = answers | method
 
 const fleet_numbers = 9999
 
-pub view About(flaws: [Flaw], studies: [Study], today: Month, edit fleet: Int) {
+pub view About(records: Fleet, flaws: [Flaw], studies: [Study], today: Month, edit fleet: Int) {
   var topic: Topic? = none
 
   fn draw_another() {
@@ -36,7 +35,7 @@ pub view About(flaws: [Flaw], studies: [Study], today: Month, edit fleet: Int) {
   </section>
   match @topic {
     some(:answers) => <Note title="What was planted" on.close={@topic = none}>
-      <Answers flaws={flaws} studies={studies} today={today}/>
+      <Answers fleet={records} flaws={flaws} studies={studies} today={today}/>
     </Note>
     some(:method) => <Note title="How it works" on.close={@topic = none}><Method/></Note>
     none => {}
@@ -53,39 +52,40 @@ view Note(title: Str, children: view(), on.close) {
   </dialog.Dialog>
 }
 
-view Answers(flaws: [Flaw], studies: [Study], today: Month) {
+view Answers(fleet: Fleet, flaws: [Flaw], studies: [Study], today: Month) {
   <p class="muted">
-    "Each part hides one flaw, which the search never sees. Under it is what the search had found by the end of {three_years.name(today)}."
+    "Each part hides one flaw, which the search never sees. Under it is what the search had found by the end of {fleet.calendar.name(today)}."
   </p>
   <ul class="list answers">
     for i, study in studies {
       <li>
         <div>
           <span class="planted">
-            <b>"{maker_catalog.parts[study.part]}. "</b>{planted(flaws[i])}
+            <b>"{fleet.catalog.parts[study.part]}. "</b>{planted(fleet, flaws[i])}
           </span>
-          <small class="found">{found(study)}</small>
+          <small class="found">{found(fleet, study)}</small>
         </div>
       </li>
     }
   </ul>
 }
 
-fn planted(flaw: Flaw) -> Text {
+fn planted(fleet: Fleet, flaw: Flaw) -> Text {
   match flaw {
     :weak_lot(lot) => "Lot {lot.code} is weak from its first hour."
     :tiring_lot(lot) => "Lot {lot.code} begins to fail after {tiring_hours} hours."
-    :line_fault(run) => "It was badly fitted on {run_text(run)}, whatever the lot."
-    :handful(run) => "It was damaged on {run_text(run)}, which is only a handful of machines."
+    :line_fault(run) => "It was badly fitted on {run_text(fleet, run)}, whatever the lot."
+    :handful(run) =>
+      "It was damaged on {run_text(fleet, run)}, which is only a handful of machines."
     :hard_crop(crop) => "There’s no bad batch, but {crop.name} is hard on it."
     :old_age => "There’s no bad batch, but it wears out with age."
   }
 }
 
-fn found(study: Study) -> Text {
+fn found(fleet: Fleet, study: Study) -> Text {
   run = study.run() else return "Named nothing."
-  lot = study.blamed_lot() else return "Named {run_text(run)}, and no lot."
-  "Named {run_text(run)}, and lot {lot.code}."
+  lot = study.blamed_lot() else return "Named {run_text(fleet, run)}, and no lot."
+  "Named {run_text(fleet, run)}, and lot {lot.code}."
 }
 
 view Method() {

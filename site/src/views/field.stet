@@ -2,9 +2,11 @@
 // The running excess and the supplier lots are drawn below, along the same axis.
 import ../rules/explore { Filter }
 import ../rules/fleet { Fleet, Run }
-import ../rules/machine { serial_label }
 import ../rules/study { Study }
-import ./field_shapes { excess_line, lot_spans, running_excess, serial_scale, stalks, surroundings }
+import ./field_shapes {
+  Places, all_places, excess_line, lot_spans, place_of, places_of, running_excess, serial_at,
+  stalks, surroundings,
+}
 import ./plot { Axis, Drawing, Plot, Tick }
 import ./probe { Probe }
 import ./scale { Scale, scale_around }
@@ -13,21 +15,27 @@ import ./words { part_noun, run_text }
 pub view Field(fleet: Fleet, study: Study, filter: Filter, on.open: Int) {
   var wants_zoom = false
 
-  live whole = fleet.serials()
+  live whole = all_places(fleet)
   live is_zoomed = @wants_zoom and study.batch is not none
   live shown = if @wants_zoom and study.run() is some(run) {
-    surroundings(run, @whole)
+    surroundings(places_of(fleet, run), @whole)
   } else {
     @whole
   }
 
-  live x = serial_scale(@shown)
+  live x = @shown.scale()
   live y = Scale { low: 0.0, high: F64(max(fleet.most_hours(), 100)) * 1.03 }
+
+  live order = if fleet.follows_build_dates() {
+    "in the order it was built"
+  } else {
+    "by serial number"
+  }
 
   <section class="panel field" class.is-zoomed={@is_zoomed}>
     <header>
       <hgroup>
-        <h3>"Every machine, in the order it was built"</h3>
+        <h3>"Every machine, {@order}"</h3>
         <p class="legend">
           <span class="swatch hours">"Hours its {part_noun(fleet, study.part)} has worked"</span>
           if study.batch is none {
@@ -51,26 +59,31 @@ pub view Field(fleet: Fleet, study: Study, filter: Filter, on.open: Int) {
       </div>
     </header>
     <div class="tracks">
-      if study.run() is some(run) { <RunBand run={run} x={@x}/> }
+      if study.run() is some(run) { <RunBand fleet={fleet} run={run} x={@x}/> }
       <Plot class="stalks" y={@y} tick_count={4} suffix=" h">
-        <Stalks study={study} filter={filter} x={@x} y={@y}/>
+        <Stalks fleet={fleet} study={study} filter={filter} x={@x} y={@y}/>
         <Probe fleet={fleet} units={study.units} x={@x} y={@y} on.open={on.open(value)}/>
       </Plot>
-      <Axis
-        x={@x}
-        ticks={@x.ticks(8).map(serial => Tick { at: F64(serial), label: serial_label(serial) })}
-      />
-      <ExcessTrack study={study} shown={@shown}/>
+      <Axis x={@x} ticks={serial_ticks(fleet, @x)}/>
+      <ExcessTrack fleet={fleet} study={study} shown={@shown}/>
       for supplier in fleet.catalog.suppliers
           if study.units.any(unit => unit.lot.supplier == supplier) {
-        <LotLane study={study} supplier={supplier} shown={@shown}/>
+        <LotLane fleet={fleet} study={study} supplier={supplier} shown={@shown}/>
       }
     </div>
   </section>
 }
 
-view RunBand(run: Run, x: Scale) {
-  edges = serial_scale(run)
+fn serial_ticks(fleet: Fleet, x: Scale) -> List<Tick> {
+  has_long_serials = (fleet.machines.last()?.label.size else 0) > 8
+  x.ticks(if has_long_serials { 4 } else { 8 }).filter_map(place => Tick {
+    at: F64(place),
+    label: fleet.label_of(try serial_at(fleet, place)),
+  })
+}
+
+view RunBand(fleet: Fleet, run: Run, x: Scale) {
+  edges = places_of(fleet, run).scale()
 
   <div class="backdrop">
     <div
@@ -78,30 +91,32 @@ view RunBand(run: Run, x: Scale) {
       style.left="{x.percent(edges.low)}%"
       style.right="{100.0 - x.percent(edges.high)}%"
     >
-      <span>{run_text(run)}</span>
+      <span>{run_text(fleet, run)}</span>
     </div>
   </div>
 }
 
-view Stalks(study: Study, filter: Filter, x: Scale, y: Scale) {
+view Stalks(fleet: Fleet, study: Study, filter: Filter, x: Scale, y: Scale) {
   <Drawing x={x} y={y} label="Hours worked by each machine, by serial number">
     if filter != (Filter {}) {
-      <path class="stalk is-dimmed" d={stalks(study.units, Filter {})}/>
+      <path class="stalk is-dimmed" d={stalks(fleet, study.units, Filter {})}/>
     }
-    <path class="stalk" d={stalks(study.units, filter)}/>
+    <path class="stalk" d={stalks(fleet, study.units, filter)}/>
   </Drawing>
-  for unit in study.units if unit.has_failed and x.has(F64(unit.serial)) key unit.serial {
+  for unit in study.units if unit.has_failed key unit.serial {
+    place = F64(place_of(fleet, unit.serial))
+    if not x.has(place) { continue }
     <span
       class="failure"
       class.is-dimmed={not filter.picks_claim(unit)}
       class.in-run={study.is_in_run(unit.serial)}
-      style.left="{x.percent(F64(unit.serial))}%"
+      style.left="{x.percent(place)}%"
       style.bottom="{y.percent(F64(unit.hours))}%"
     ></span>
   }
 }
 
-view ExcessTrack(study: Study, shown: Run) {
+view ExcessTrack(fleet: Fleet, study: Study, shown: Places) {
   live totals = running_excess(study.finding.scored)
   live y = scale_around(@totals, 6)
 
@@ -110,27 +125,28 @@ view ExcessTrack(study: Study, shown: Run) {
     <span>"The search looks for its greatest climb."</span>
   </h4>
   <Plot class="excess" y={@y} tick_count={3}>
-    <Drawing x={serial_scale(shown)} y={@y} label="Running excess of failures, by serial number">
-      <path class="total" d={excess_line(study.finding.scored, @totals, shown)}/>
+    <Drawing x={shown.scale()} y={@y} label="Running excess of failures, by serial number">
+      <path class="total" d={excess_line(fleet, study.finding.scored, @totals, shown)}/>
       if study.run() is some(run) {
-        <path class="climb" d={excess_line(study.finding.scored, @totals, run)}/>
+        <path
+          class="climb"
+          d={excess_line(fleet, study.finding.scored, @totals, places_of(fleet, run))}
+        />
       }
     </Drawing>
   </Plot>
 }
 
-view LotLane(study: Study, supplier: Str, shown: Run) {
-  x = serial_scale(shown)
+view LotLane(fleet: Fleet, study: Study, supplier: Str, shown: Places) {
+  x = shown.scale()
 
   <div class="lane" role="list" aria-label="Lots from {supplier}">
     <span class="supplier" aria-hidden="true">{supplier}</span>
     for span in lot_spans(study.units) if span.lot.supplier == supplier {
-      visible = Run {
-        first: max(span.run.first, shown.first),
-        last: min(span.run.last, shown.last),
-      }
+      places = places_of(fleet, span.run)
+      visible = Places { first: max(places.first, shown.first), last: min(places.last, shown.last) }
       if visible.first > visible.last { continue }
-      edges = serial_scale(visible)
+      edges = visible.scale()
       <span
         class="lot"
         class.is-blamed={study.blamed_lot() == some(span.lot)}

@@ -3,27 +3,47 @@ import ../rules/baseline { Scored, in_failures }
 import ../rules/catalog { Lot }
 import ../rules/explore { Filter }
 import ../rules/exposure { Unit, band_width }
-import ../rules/fleet { Run }
+import ../rules/fleet { Fleet, Run }
 import ./scale { Scale }
 
-// Each machine gets a slot one unit wide, with its serial number in the middle.
-pub fn serial_scale(run: Run) -> Scale {
-  Scale { low: F64(run.first) - 0.5, high: F64(run.last) + 0.5 }
+// Machines stand side by side in serial order, so a gap in their numbers takes no room. Places are
+// counted from the first serial's last digits, so that without gaps the ticks are on round serials.
+fn first_place(fleet: Fleet) -> Int { (fleet.machines.first()?.serial else 0) % 10_000 }
+
+pub fn place_of(fleet: Fleet, serial: Int) -> Int { first_place(fleet) + fleet.index_of(serial) }
+
+pub fn serial_at(fleet: Fleet, place: Int) -> Int? {
+  fleet.machines.get(place - first_place(fleet))?.serial
 }
 
+pub data Places { first: Int, last: Int }
+
+pub fn places_of(fleet: Fleet, run: Run) -> Places {
+  Places { first: place_of(fleet, run.first), last: place_of(fleet, run.last) }
+}
+
+pub fn all_places(fleet: Fleet) -> Places {
+  Places { first: first_place(fleet), last: first_place(fleet) + fleet.machines.size - 1 }
+}
+
+// Each machine gets a slot one unit wide, with its place in the middle.
+pub fn Places.scale(self) -> Scale { Scale { low: F64(@first) - 0.5, high: F64(@last) + 0.5 } }
+
 // Returns the run and some of its neighbors on each side.
-pub fn surroundings(run: Run, whole: Run) -> Run {
+pub fn surroundings(run: Places, whole: Places) -> Places {
   margin = max(20, (run.last - run.first) / 4)
-  Run { first: max(whole.first, run.first - margin), last: min(whole.last, run.last + margin) }
+  Places { first: max(whole.first, run.first - margin), last: min(whole.last, run.last + margin) }
 }
 
 // Draws the part of each machine's hours that the filter picks.
-pub fn stalks(units: [Unit], filter: Filter) -> Text {
+pub fn stalks(fleet: Fleet, units: [Unit], filter: Filter) -> Text {
   foot = filter.bands.first * band_width
   var path = ""
   for unit in units {
     hours = unit.hours_in(filter.bands)
-    if filter.picks(unit) and hours > 0 { path.add("M{unit.serial} {-foot}V-{foot + hours}") }
+    if filter.picks(unit) and hours > 0 {
+      path.add("M{place_of(fleet, unit.serial)} {-foot}V-{foot + hours}")
+    }
   }
 
   path
@@ -39,16 +59,17 @@ pub fn running_excess(scored: [Scored]) -> List<F64> {
 }
 
 // Draws the running excess across some machines, from where it stood before the first of them.
-pub fn excess_line(scored: [Scored], totals: [F64], across: Run) -> Text {
+pub fn excess_line(fleet: Fleet, scored: [Scored], totals: [F64], across: Places) -> Text {
   var path = ""
   for i, it in scored {
-    if not across.has(it.unit.serial) { continue }
+    place = place_of(fleet, it.unit.serial)
+    if place < across.first or place > across.last { continue }
     if path.is_empty() {
       before = if i == 0 { 0.0 } else { totals[i - 1] }
-      path.add("M{F64(it.unit.serial) - 0.5} {(-before).to_fixed(2)}")
+      path.add("M{F64(place) - 0.5} {(-before).to_fixed(2)}")
     }
 
-    path.add("L{F64(it.unit.serial) + 0.5} {(-totals[i]).to_fixed(2)}")
+    path.add("L{F64(place) + 0.5} {(-totals[i]).to_fixed(2)}")
   }
 
   path

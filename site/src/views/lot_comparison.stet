@@ -2,6 +2,7 @@
 import fields
 import extra/data_table
 import ../rules/baseline { in_failures }
+import ../rules/fleet { Fleet }
 import ../rules/lots { Blame, LotRecord }
 import ../rules/study { Batch, Study }
 import ../rules/survival { Step, failure_curve, min_reached }
@@ -9,12 +10,16 @@ import ./plot { Axis, Drawing, Plot, Tick }
 import ./scale { scale_around }
 import ./words { hours_text, run_text }
 
-pub view LotComparison(study: Study, batch: Batch) {
+pub view LotComparison(fleet: Fleet, study: Study, batch: Batch) {
+  live bond = if fleet.follows_build_dates() { "built" } else { "numbered" }
+
   <section class="panel lots">
     <header>
       <hgroup>
         <h3>"Supplier lots in the run"</h3>
-        <p>"Machines {run_text(batch.run)} were built together. {conclusion(batch.blame)}"</p>
+        <p>
+          "Machines {run_text(fleet, batch.run)} were {@bond} together. {conclusion(batch.blame)}"
+        </p>
       </hgroup>
     </header>
     <div class="comparison">

@@ -2,7 +2,7 @@
 import widgets/dialog
 import ../rules/exposure { unit_of }
 import ../rules/fleet { Fleet }
-import ../rules/machine { Machine, serial_label }
+import ../rules/machine { Machine }
 import ../rules/months { Calendar, Month }
 import ../rules/study { Study }
 import ./plot { Axis, Drawing, Plot, Tick }
@@ -10,7 +10,7 @@ import ./scale { Scale, scale_around }
 import ./words { crop_noun, hours_text }
 
 pub view MachineRecord(fleet: Fleet, machine: Machine, studies: [Study], today: Month, on.close) {
-  name = serial_label(machine.serial)
+  name = machine.label
 
   <dialog.Dialog class="record" aria-label="Machine {name}" on.close={on.close()}>
     <header>

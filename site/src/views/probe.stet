@@ -2,7 +2,7 @@
 // or machine to the next.
 import ../rules/exposure { Unit }
 import ../rules/fleet { Fleet }
-import ../rules/machine { serial_label }
+import ./field_shapes { place_of, serial_at }
 import ./scale { Scale }
 import ./words { hours_text }
 
@@ -11,22 +11,27 @@ const snap_pixels = 9.0
 
 const keys = "Left and Right choose a failure, Up and Down any machine, and Enter opens it"
 
-fn in_view(units: [Unit], x: Scale) -> List<Unit> { units.filter(unit => x.has(F64(unit.serial))) }
+fn in_view(fleet: Fleet, units: [Unit], x: Scale) -> List<Unit> {
+  units.filter(unit => x.has(F64(place_of(fleet, unit.serial))))
+}
 
-fn dots(units: [Unit], x: Scale) -> List<Unit> { in_view(units, x).filter(unit => unit.has_failed) }
+fn dots(fleet: Fleet, units: [Unit], x: Scale) -> List<Unit> {
+  in_view(fleet, units, x).filter(unit => unit.has_failed)
+}
 
-fn unit_at(units: [Unit], x: Scale, y: Scale, pointer: PointerEvent) -> Unit? {
-  if dots(units, x).min_by(unit => pixels_to(unit, x, y, pointer)) is some(dot)
-      and pixels_to(dot, x, y, pointer) <= snap_pixels {
+fn unit_at(fleet: Fleet, units: [Unit], x: Scale, y: Scale, pointer: PointerEvent) -> Unit? {
+  if dots(fleet, units, x).min_by(unit => pixels_to(fleet, unit, x, y, pointer)) is some(dot)
+      and pixels_to(fleet, dot, x, y, pointer) <= snap_pixels {
     return dot
   }
 
-  serial = (x.low + pointer.x / pointer.width * x.size()).round()
-  units.first_where(unit => F64(unit.serial) == serial)
+  place = try (x.low + pointer.x / pointer.width * x.size()).round().to_int()
+  serial = try serial_at(fleet, place)
+  units.first_where(unit => unit.serial == serial)
 }
 
-fn pixels_to(unit: Unit, x: Scale, y: Scale, pointer: PointerEvent) -> F64 {
-  across = x.percent(F64(unit.serial)) / 100.0 * pointer.width
+fn pixels_to(fleet: Fleet, unit: Unit, x: Scale, y: Scale, pointer: PointerEvent) -> F64 {
+  across = x.percent(F64(place_of(fleet, unit.serial))) / 100.0 * pointer.width
   down = (1.0 - y.percent(F64(unit.hours)) / 100.0) * pointer.height
   (across - pointer.x).hypot(down - pointer.y)
 }
@@ -44,12 +49,12 @@ pub view Probe(fleet: Fleet, units: [Unit], x: Scale, y: Scale, on.open: Int) {
 
   live target: Unit? = match @aim {
     :nowhere => none
-    :pointer(at) => unit_at(units, x, y, at)
-    :serial(serial) => in_view(units, x).first_where(unit => unit.serial == serial)
+    :pointer(at) => unit_at(fleet, units, x, y, at)
+    :serial(serial) => in_view(fleet, units, x).first_where(unit => unit.serial == serial)
   }
 
   fn step(stops: [Unit], is_forward: Bool) {
-    from = @target?.serial else 0
+    from = @target?.serial else -1
     next = if is_forward {
       stops.first_where(unit => unit.serial > from)
     } else {
@@ -70,19 +75,19 @@ pub view Probe(fleet: Fleet, units: [Unit], x: Scale, y: Scale, on.open: Int) {
     aria-label={keys}
     on.pointermove={if not event.touch { @aim = :pointer(event) }}
     on.pointerleave={if @aim is :pointer(_) { @aim = :nowhere }}
-    on.click={if unit_at(units, x, y, event) is some(unit) { on.open(unit.serial) }}
-    on.keydown.left.prevent={step(dots(units, x), false)}
-    on.keydown.right.prevent={step(dots(units, x), true)}
-    on.keydown.up.prevent={step(in_view(units, x), false)}
-    on.keydown.down.prevent={step(in_view(units, x), true)}
+    on.click={if unit_at(fleet, units, x, y, event) is some(unit) { on.open(unit.serial) }}
+    on.keydown.left.prevent={step(dots(fleet, units, x), false)}
+    on.keydown.right.prevent={step(dots(fleet, units, x), true)}
+    on.keydown.up.prevent={step(in_view(fleet, units, x), false)}
+    on.keydown.down.prevent={step(in_view(fleet, units, x), true)}
     on.keydown.enter.prevent={open_target()}
     on.keydown.space.prevent={open_target()}
   >
     if @target is some(unit) {
-      left = x.percent(F64(unit.serial))
+      left = x.percent(F64(place_of(fleet, unit.serial)))
       <span class="marker" style.left="{left}%" style.height="{y.percent(F64(unit.hours))}%"></span>
       <p class="readout" aria-live="polite" class.is-flipped={left > 50.0} style.left="{left}%">
-        <b>"{serial_label(unit.serial)}: {state(unit)}"</b>
+        <b>"{fleet.label_of(unit.serial)}: {state(unit)}"</b>
         " {fleet.catalog.crops[unit.crop]}, lot {unit.lot.code}"
       </p>
     } else {

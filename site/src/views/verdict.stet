@@ -50,7 +50,7 @@ fn reason(fleet: Fleet, study: Study) -> Text {
   failures = inside.failures.with_noun("failure", "failures")
   comparison = "{failures}, where hours and crops would explain {expected_text(inside.expected)}."
   if study.batch is some(batch) {
-    "Machines {run_text(batch.run)} have had {comparison} {lot_reason(batch)}"
+    "Machines {run_text(fleet, batch.run)} have had {comparison} {lot_reason(batch)}"
   } else if study.finding.failures() == 0 {
     "No {part_noun(fleet, study.part)} has failed. Only the hours that have been worked count in its favor."
   } else if study.finding.verdict == :too_few {

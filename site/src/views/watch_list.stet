@@ -8,7 +8,6 @@ import extra/data_table { DataTable, Query }
 import ../rules/at_risk { at_risk }
 import ../rules/exposure { Unit }
 import ../rules/fleet { Fleet, Run }
-import ../rules/machine { serial_label }
 import ../rules/months { Month }
 import ../rules/study { Study }
 import ./words { part_noun, run_text }
@@ -30,7 +29,7 @@ WatchRow is csv.Csv { skip warning }
 // Machines with the blamed lot come first.
 fn rows_for(fleet: Fleet, study: Study, units: [Unit]) -> List<WatchRow> {
   units.sorted_by(unit => study.blamed_lot() != some(unit.lot)).map(unit => WatchRow {
-    serial: serial_label(unit.serial),
+    serial: fleet.label_of(unit.serial),
     built: fleet.find(unit.serial)?.built_on(fleet.calendar)
       else panic("every unit is on a machine"),
     crop: fleet.catalog.crops[unit.crop],
@@ -81,7 +80,7 @@ pub view WatchList(
   live file_name = "inspect-{file_stem}-{fleet.calendar.in_digits(today)}.csv"
 
   fn open(row: WatchRow) {
-    if @with_lot.first_where(unit => serial_label(unit.serial) == row.serial) is some(unit) {
+    if @with_lot.first_where(unit => fleet.label_of(unit.serial) == row.serial) is some(unit) {
       on.open(unit.serial)
     }
   }
@@ -139,7 +138,8 @@ fn heading(study: Study, in_run: Int, added: Int) -> Text {
 }
 
 fn summary(fleet: Fleet, study: Study, run: Run, listed: [Unit]) -> Text {
-  var text = "From {run_text(run)}, these still have their first {part_noun(fleet, study.part)}."
+  var text =
+    "From {run_text(fleet, run)}, these still have their first {part_noun(fleet, study.part)}."
   if study.blamed_lot() is some(lot) {
     text.add(" Lot {lot.code} is on {listed.count(unit => unit.lot == lot)} of them.")
   }

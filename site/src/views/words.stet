@@ -3,7 +3,6 @@ import unicode
 import ../rules/baseline { in_failures }
 import ../rules/catalog { Crop, Part }
 import ../rules/fleet { Fleet, Run }
-import ../rules/machine { serial_label }
 import ../rules/tally { rate, rate_hours }
 
 pub const rate_unit: Text = "per {rate_hours.with_commas()} h"
@@ -24,7 +23,9 @@ pub fn told_apart(a: F64, b: F64) -> (Text, Text) {
   (a.to_fixed(places), b.to_fixed(places))
 }
 
-pub fn run_text(run: Run) -> Text { "{serial_label(run.first)} to {serial_label(run.last)}" }
+pub fn run_text(fleet: Fleet, run: Run) -> Text {
+  "{fleet.label_of(run.first)} to {fleet.label_of(run.last)}"
+}
 
 pub fn part_noun(fleet: Fleet, part: Part) -> Text { in_sentence(fleet.catalog.parts[part]) }
 
