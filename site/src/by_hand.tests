@@ -18,7 +18,7 @@ pub fn rows(part: MadeUpPart, month: Int = 35, fleet: Int = 1) -> List<Row> {
   for machine in make_up(fleet).fleet.machines {
     if machine.built_month > month { continue }
     fitting = machine.fittings[Int(part)]
-    life = fitting.failed_at else Int.max_value()
+    life = fitting.claims.first()?.hours else Int.max_value()
     found.push(Row {
       serial: machine.serial,
       built_month: machine.built_month,

@@ -2,10 +2,10 @@
 import random { Rng }
 import ../rules/catalog { Lot }
 import ../rules/fleet { Fleet, Run }
-import ../rules/machine { Fitting, Machine }
+import ../rules/machine { Claim, Fitting, Hours, Machine }
 import ./flaws { Flaw, draw_life }
 import ./maker { MadeUpCrop, MadeUpPart, Supplier, maker_catalog }
-import ./seasons { draw_readings, three_years }
+import ./seasons { draw_readings, last_month, three_years }
 
 const first_serial = 4001
 const machines_a_month = 40
@@ -30,17 +30,24 @@ pub fn make_up(number: Int) -> MadeUp {
     }
 
     built_month = position / machines_a_month
+    readings = draw_readings(edit rng, built_month, crop)
+    fittings = List.filled_by(flaws.size, i => {
+      lot = lots[i][position]
+      Fitting {
+        lot,
+        claims: claims_for(draw_life(edit rng, flaws[i], serial, lot, crop), readings),
+      }
+    })
+
     Machine {
       serial,
       label: "H{serial}",
       built_month,
       built_day: 1 + position % machines_a_month * 28 / machines_a_month,
       crop: crop.in_catalog(),
-      readings: draw_readings(edit rng, built_month, crop),
-      fittings: List.filled_by(flaws.size, i => {
-        lot = lots[i][position]
-        Fitting { lot, failed_at: draw_life(edit rng, flaws[i], serial, lot, crop) }
-      }),
+      readings,
+      first_read: built_month,
+      fittings,
     }
   })
 
@@ -49,6 +56,12 @@ pub fn make_up(number: Int) -> MadeUp {
       else panic("the machines were made in order"),
     flaws,
   }
+}
+
+// Made-up meters are read every month, and a failure is claimed before its month is out.
+fn claims_for(life: Hours, readings: [Hours]) -> List<Claim> {
+  if readings[last_month] < life { return [] }
+  [Claim { month: readings.partition_point(reading => reading < life), day: 28, hours: life }]
 }
 
 fn draw_crop(edit rng: Rng) -> MadeUpCrop {

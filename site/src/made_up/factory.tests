@@ -4,7 +4,6 @@ import ../rules/exposure { Unit }
 import ../rules/finding { investigate }
 import ../rules/lots { blame, lots_in }
 import ../rules/study { study_of }
-import ./seasons { last_month }
 
 test "a number always gives the same fleet, and another number gives another" {
   expect make_up(5) == make_up(5)

@@ -3,22 +3,24 @@ import ./catalog { Lot }
 import ./exposure { Unit }
 import ./fleet { Run }
 
-// Returns the run's machines whose part hasn't failed, used or not. Given a lot, it also returns
-// the unfailed machines that have that lot outside the run.
+pub spec fn has_claim(unit: Unit) -> Bool { unit.has_failed or unit.is_waiting }
+
+// Returns the run's machines that have no claim on the part, used or not. Given a lot, it also
+// returns such machines that have that lot outside the run.
 pub fn at_risk(units: [Unit], run: Run, also_lot: Lot? = none) -> List<Unit> {
   // No machine in the run is missed, and no owner is called about a part that's been replaced.
   claim every unit in units {
-    if run.first <= unit.serial <= run.last and not unit.has_failed { result.has(unit) }
+    if run.first <= unit.serial <= run.last and not has_claim(unit) { result.has(unit) }
   }
 
-  claim every unit in result { units.has(unit) and not unit.has_failed }
+  claim every unit in result { units.has(unit) and not has_claim(unit) }
   claim every unit in result { run.has(unit.serial) or also_lot == some(unit.lot) }
   claim every unit in units {
-    if also_lot == some(unit.lot) and not unit.has_failed { result.has(unit) }
+    if also_lot == some(unit.lot) and not has_claim(unit) { result.has(unit) }
   }
 
   claim if also_lot is none {
-    result.size + units.count(unit => run.has(unit.serial) and unit.has_failed)
+    result.size + units.count(unit => run.has(unit.serial) and has_claim(unit))
       == units.count(unit => run.has(unit.serial))
   }
 
@@ -27,5 +29,9 @@ pub fn at_risk(units: [Unit], run: Run, also_lot: Lot? = none) -> List<Unit> {
     result.count(it => it == unit) <= units.count(it => it == unit)
   }
 
-  units.filter(unit => not unit.has_failed and (run.has(unit.serial) or also_lot == some(unit.lot)))
+  units.filter(
+    unit => not unit.has_failed
+      and not unit.is_waiting
+      and (run.has(unit.serial) or also_lot == some(unit.lot))
+  )
 }

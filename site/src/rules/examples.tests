@@ -3,7 +3,7 @@ import time
 import ./catalog { Catalog, Crop, Lot }
 import ./exposure { Unit }
 import ./fleet { Fleet }
-import ./machine { Fitting, Hours, Machine }
+import ./machine { Claim, Fitting, Hours, Machine }
 import ./months { Calendar, Month, max_months }
 
 pub const lot_a = Lot { code: "HA-01", supplier: "Halden" }
@@ -13,13 +13,28 @@ pub const pump = 1
 pub const wheat = 0
 pub const rice = 1
 
-// This machine works 200 hours in July 2024, and 150 more in July 2025. Only its bearing may fail.
-pub fn harvester(serial: Size, failed_at: Hours? = none, built_month: Month = 0) -> Machine {
-  fittings: List<Fitting> = [Fitting { lot: lot_a, failed_at }, Fitting { lot: lot_a }]
-  readings: List<Hours> =
-    List.filled_by(max_months, month => if month < 6 { 0 } else if month < 18 { 200 } else { 350 })
-  Machine { serial, label: "H{serial}", built_month, built_day: 9, crop: wheat, readings, fittings }
+// This machine works 200 hours in July 2024, and 150 more in July 2025. Only its bearing has
+// claims.
+pub fn harvester(serial: Int, claims: [Claim] = [], built_month: Month = 0) -> Machine {
+  Machine {
+    serial,
+    label: "H{serial}",
+    built_month,
+    built_day: 9,
+    crop: wheat,
+    readings: List.filled_by(max_months, month => if month < 6 {
+      0
+    } else if month < 18 {
+      200
+    } else {
+      350
+    }),
+    first_read: 6,
+    fittings: [Fitting { lot: lot_a, claims }, Fitting { lot: lot_a }],
+  }
 }
+
+pub fn claimed(hours: Hours, month: Month) -> Claim { Claim { month, day: 20, hours } }
 
 pub fn fleet_of(machines: [Machine]) -> Fleet? {
   catalog = Catalog { parts: ["Bearing", "Pump"], crops: ["Wheat", "Rice"], suppliers: ["Halden"] }

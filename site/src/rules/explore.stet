@@ -167,20 +167,37 @@ pub fn by_crop(units: [Unit], run: Run?, filter: Filter) -> List<Count> {
   bars
 }
 
-// What the machines had brought to a figure by the end of a month, going by their meters.
+// What the machines' meters had brought to a figure by the end of a month, with the claims that are
+// known `today`.
 pub spec fn known_by(
   machines: [Machine],
   part: Part,
+  today: Month,
   month: Int,
   run: Run?,
   filter: Filter,
   figure: Figure,
 ) -> Int {
-  if month < 0 or month >= max_months { return 0 }
-  machines.sum(machine => brought_by(unit_of(machine, part, month), run, filter, figure))
+  if month < 0 or month > today { return 0 }
+  machines.sum(machine => if part < machine.fittings.size {
+    brought_by(unit_of(machine, part, today).up_to(machine.readings[month]), run, filter, figure)
+  } else {
+    0
+  })
 }
 
-// Returns what each month up to `today` added to the records.
+// Returns each part that has worked by the end of `month`, as far as its meter had gone by then.
+fn units_as_read(machines: [Machine], part: Part, today: Month, month: Month) -> List<Unit> {
+  var units = List<Unit>()
+  for machine in machines {
+    reading = machine.readings[month]
+    if reading > 0 { units.push(unit_of(machine, part, today).up_to(reading)) }
+  }
+
+  units
+}
+
+// Returns what each month's readings added, up to `today`. A late claim goes back to its reading.
 pub fn by_calendar_month(
   fleet: Fleet,
   part: Part,
@@ -188,12 +205,13 @@ pub fn by_calendar_month(
   run: Run?,
   filter: Filter,
 ) -> List<Count> {
+  require part < fleet.catalog.parts.size
   claim result.size == today + 1
   claim every month, bar in result {
     every figure: Figure {
       bar.figure(figure)
-        == known_by(fleet.machines, part, month, run, filter, figure)
-          - known_by(fleet.machines, part, month - 1, run, filter, figure)
+        == known_by(fleet.machines, part, today, month, run, filter, figure)
+          - known_by(fleet.machines, part, today, month - 1, run, filter, figure)
     }
   }
 
@@ -207,21 +225,14 @@ pub fn by_calendar_month(
   var bars = List<Count>(), before = Count {}
   for month in 0..today + 1 {
     invariant every figure: Figure {
-      before.figure(figure) == known_by(fleet.machines, part, month - 1, run, filter, figure)
+      before.figure(figure) == known_by(fleet.machines, part, today, month - 1, run, filter, figure)
     }
 
     invariant every figure: Figure { bars.sum(bar => bar.figure(figure)) == before.figure(figure) }
 
-    units = fleet.units(part, month)
-    after = count(units, run, filter)
-    prove every figure: Figure {
-      after.figure(figure) == known_by(fleet.machines, part, month, run, filter, figure)
-    } by {
-      unbuilt_bring_nothing(fleet.machines, units, part, month, run, filter, figure)
-    }
-
+    after = count(units_as_read(fleet.machines, part, today, month), run, filter)
     prove every figure: Figure { after.figure(figure) >= before.figure(figure) } by {
-      records_only_grow(fleet.machines, part, month, run, filter, figure)
+      records_only_grow(fleet.machines, part, today, month, run, filter, figure)
     }
 
     bars.push(Count {
@@ -233,20 +244,6 @@ pub fn by_calendar_month(
     before = after
   }
 
-  prove every figure: Figure {
-    before.figure(figure) == total_of(fleet.units(part, today), run, filter, figure)
-  } by {
-    unbuilt_bring_nothing(
-      fleet.machines,
-      fleet.units(part, today),
-      part,
-      today,
-      run,
-      filter,
-      figure,
-    )
-  }
-
   bars
 }
 
@@ -254,13 +251,14 @@ pub fn by_calendar_month(
 pub proof fn idle_month_adds_nothing(
   machines: [Machine],
   part: Part,
+  today: Month,
   month: Month,
   run: Run?,
   filter: Filter,
   figure: Figure,
 ) {
-  require month > 0
+  require 0 < month <= today
   require every machine in machines { machine.readings[month] == machine.readings[month - 1] }
-  claim known_by(machines, part, month, run, filter, figure)
-    == known_by(machines, part, month - 1, run, filter, figure)
+  claim known_by(machines, part, today, month, run, filter, figure)
+    == known_by(machines, part, today, month - 1, run, filter, figure)
 }

@@ -1,4 +1,6 @@
-import ./examples { bearing, Sample, failed, fleet_of, harvester, numbered, units_from, working }
+import ./examples {
+  bearing, claimed, Sample, failed, fleet_of, harvester, numbered, units_from, working,
+}
 
 fn total(bars: [Count]) -> Count {
   Count {
@@ -16,11 +18,19 @@ test "a filter on hours takes only the hours and the claims in its bands" {
 }
 
 test "the calendar has each hour and claim in the month when it happened" {
-  fleet = fleet_of([harvester(1, failed_at: 260), harvester(2)]) else panic("they're in order")
+  fleet = fleet_of([harvester(1, claims: [claimed(260, 18)]), harvester(2)])
+    else panic("they're in order")
   months = by_calendar_month(fleet, bearing, 20, none, Filter {})
   expect months.size == 21
   expect months[6] == Count { hours: 400 } and months[18] == Count { hours: 210, outside: 1 }
   expect total(months) == Count { hours: 610, outside: 1 }
+}
+
+test "a late claim joins the calendar in the month of the reading that reached it" {
+  fleet = fleet_of([harvester(1, claims: [claimed(120, 20)])]) else panic("there's only one")
+  expect total(by_calendar_month(fleet, bearing, 19, none, Filter {})) == Count { hours: 350 }
+  months = by_calendar_month(fleet, bearing, 20, none, Filter {})
+  expect months[6] == Count { hours: 120, outside: 1 } and total(months) == months[6]
 }
 
 test "under any filter, each chart's picked bars add up to the same whole" (

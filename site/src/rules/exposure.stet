@@ -4,7 +4,8 @@ import ./machine { Hours, Machine }
 import ./months { Month }
 
 // One part on one machine, as far as it's known at the end of some month. It has worked for
-// `hours`, and has then either failed or is still going.
+// `hours`, and has then either failed or is still going. If its claim `is_waiting` for a reading to
+// reach it, it counts as still going. `repeats` counts its claims after the first.
 pub data Unit {
   serial: Int,
   built_month: Month,
@@ -12,34 +13,51 @@ pub data Unit {
   lot: Lot,
   hours: Hours,
   has_failed: Bool,
+  is_waiting: Bool = false,
+  repeats: Size = 0,
 } where hours > 0 or not has_failed
 
 pub fn unit_of(machine: Machine, part: Part, today: Month) -> Unit {
   require part < machine.fittings.size
-  spec failed_at = machine.fittings[part].failed_at
+  spec claimed_at = machine.fittings[part].first_claim(today)?.hours
 
-  // No part is credited with an hour that its machine hasn't worked yet.
+  // No part is credited with an hour that its machine's meter hasn't shown, whatever is claimed.
   claim result.hours <= machine.readings[today]
-  claim result.has_failed == (failed_at is some(hours) and hours <= machine.readings[today])
+  claim result.has_failed == (claimed_at is some(hours) and hours <= machine.readings[today])
+  claim result.is_waiting == (claimed_at is some(hours) and hours > machine.readings[today])
   claim if result.has_failed {
-    some(result.hours) == failed_at
+    some(result.hours) == claimed_at
   } else {
     result.hours == machine.readings[today]
   }
 
+  claim Int(result.has_failed) + Int(result.is_waiting) + result.repeats
+    == machine.fittings[part].claims.count(it => it.month <= today)
   claim result.serial == machine.serial and result.lot == machine.fittings[part].lot
   claim result.crop == machine.crop and result.built_month == machine.built_month
 
   fitting = machine.fittings[part]
   reached = machine.readings[today]
+  claimed = fitting.first_claim(today)?.hours
   Unit {
     serial: machine.serial,
     built_month: machine.built_month,
     crop: machine.crop,
     lot: fitting.lot,
-    hours: min(reached, fitting.failed_at else reached),
-    has_failed: fitting.failed_at is some(hours) and hours <= reached,
+    hours: min(reached, claimed else reached),
+    has_failed: claimed is some(hours) and hours <= reached,
+    is_waiting: claimed is some(hours) and hours > reached,
+    repeats: max(0, fitting.claims.count(it => it.month <= today) - 1),
   }
+}
+
+// Returns as much of the part's life as had passed when the meter showed `reading`.
+pub fn Unit.up_to(self, reading: Hours) -> Unit {
+  claim result.hours == min(@hours, reading)
+  claim result.has_failed == (@has_failed and @hours <= reading)
+  claim result == Unit { ..self, hours: result.hours, has_failed: result.has_failed }
+
+  Unit { ..self, hours: min(@hours, reading), has_failed: @has_failed and @hours <= reading }
 }
 
 // A part's life is cut into bands of hours, so that old parts are compared with old ones.

@@ -1,4 +1,4 @@
-import ./examples { bearing, failed, harvester, pump, working }
+import ./examples { bearing, claimed, failed, harvester, pump, working }
 
 fn history(machine: Machine, today: Month) -> (Int, Bool) {
   unit = unit_of(machine, bearing, today)
@@ -14,18 +14,38 @@ test "a part gains hours at harvest, and none while its machine stands idle" {
 }
 
 test "a failure isn't known until the meter reaches it, and then the part's hours stop" {
-  machine = harvester(1, failed_at: 260)
+  machine = harvester(1, claims: [claimed(260, 18)])
   expect history(machine, 17) == (200, false)
   expect history(machine, 18) == (260, true)
-  expect machine.claim_month(bearing) == some(18)
-  expect machine.claim_month(pump) is none
+  expect machine.claim_month(bearing, 35) == some(18)
+  expect machine.claim_month(pump, 35) is none
   expect unit_of(machine, pump, 18).hours == 350
 }
 
 test "a failure in a month's last working hour belongs to that month" {
-  machine = harvester(1, failed_at: 200)
+  machine = harvester(1, claims: [claimed(200, 6)])
   expect history(machine, 6) == (200, true)
-  expect machine.claim_month(bearing) == some(6)
+  expect machine.claim_month(bearing, 35) == some(6)
+}
+
+test "a claim waits until a reading reaches it, and lends the part no hours" {
+  machine = harvester(1, claims: [claimed(260, 10)])
+  expect [9, 10, 17, 18].map(month => unit_of(machine, bearing, month).is_waiting)
+    == [false, true, true, false]
+  expect history(machine, 17) == (200, false) and history(machine, 18) == (260, true)
+  expect machine.claim_month(bearing, 17) is none and machine.claim_month(bearing, 18) == some(18)
+}
+
+test "a late claim is unknown until its own month, and then goes back to its reading" {
+  machine = harvester(1, claims: [claimed(120, 20)])
+  expect history(machine, 19) == (350, false) and machine.claim_month(bearing, 19) is none
+  expect history(machine, 20) == (120, true) and machine.claim_month(bearing, 20) == some(6)
+}
+
+test "a later claim is a repeat, even if the first is waiting and the meter has passed this one" {
+  machine = harvester(1, claims: [claimed(900, 7), claimed(50, 8), claimed(60, 12)])
+  expect [7, 8, 12].map(month => unit_of(machine, bearing, month).repeats) == [0, 1, 2]
+  expect history(machine, 35) == (350, false) and unit_of(machine, bearing, 35).is_waiting
 }
 
 test "hours fill the bands in order, and the last band takes all that's left" {

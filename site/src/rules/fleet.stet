@@ -29,11 +29,14 @@ pub fn fits(catalog: Catalog, machine: Machine) -> Bool {
 }
 
 pub spec fn is_idle_until_built(machine: Machine) -> Bool {
-  every month in 0..machine.built_month { machine.readings[month] == 0 }
+  (every month in 0..machine.built_month { machine.readings[month] == 0 })
+    and every fitting in machine.fittings {
+      every it in fitting.claims { it.month >= machine.built_month }
+    }
 }
 
 // Returns none if a serial number is repeated or out of order, or if a machine doesn't fit the
-// catalog, or has hours on its meter before the month in which it was built.
+// catalog, or has hours or a claim before the month in which it was built.
 pub fn Fleet.of(catalog: Catalog, calendar: Calendar, take machines: List<Machine>) -> Fleet? {
   spec given = old machines
   spec is_in_order = every i in 1..given.size { given[i].serial > given[i - 1].serial }
@@ -52,6 +55,9 @@ pub fn Fleet.of(catalog: Catalog, calendar: Calendar, take machines: List<Machin
 
     // A meter never runs backward, so the last reading before the build speaks for them all.
     if machine.built_month > 0 and machine.readings[machine.built_month - 1] > 0 { return none }
+    if machine.fittings.any(fitting => fitting.claims.any(it => it.month < machine.built_month)) {
+      return none
+    }
   }
 
   Fleet { catalog, calendar, machines }
@@ -82,6 +88,11 @@ pub fn Fleet.label_of(self, serial: Int) -> Text {
   @find(serial)?.label else panic("only the fleet's own machines are named")
 }
 
+// Counts the machines that have been built by the end of `today`, but have no reading by then.
+pub fn Fleet.unread_count(self, today: Month) -> Int {
+  @machines.count(machine => machine.built_month <= today and not machine.has_been_read(today))
+}
+
 pub spec fn Fleet.built_by(self, today: Month) -> [Machine] {
   @machines.filter(machine => machine.built_month <= today)
 }
@@ -106,10 +117,10 @@ pub spec fn is_in_serial_order(units: [Unit]) -> Bool {
   }
 }
 
-// No claim is dated before its machine was built.
-pub proof fn claims_follow_the_build(fleet: Fleet, part: Part) {
+// The calendar puts no claim before its machine was built.
+pub proof fn claims_follow_the_build(fleet: Fleet, part: Part, today: Month) {
   require part < fleet.catalog.parts.size
   claim every machine in fleet.machines {
-    if machine.claim_month(part) is some(month) { month >= machine.built_month }
+    if machine.claim_month(part, today) is some(month) { month >= machine.built_month }
   }
 }

@@ -13,6 +13,7 @@ pub type History { named: List<Lot?> }
 pub data DroppedLot { lot: Lot, last_named: Month }
 
 pub fn history_of(fleet: Fleet, part: Part) -> History {
+  require part < fleet.catalog.parts.size
   claim result.named.size == fleet.calendar.last_month + 1
   claim every month in 0..=fleet.calendar.last_month {
     result.named[month] == study_of(fleet, part, month).blamed_lot()
@@ -63,27 +64,23 @@ pub fn History.dropped_lot(self, today: Month) -> DroppedLot? {
 
 // Two records of a machine look the same until the end of `today`, whatever they say after it.
 pub spec fn look_alike(a: Machine, b: Machine, part: Part, today: Month) -> Bool {
+  if part >= a.fittings.size or part >= b.fittings.size { return false }
   (fitted_a, fitted_b) = (a.fittings[part], b.fittings[part])
-  has_either_failed = (fitted_a.failed_at is some(hours) and hours <= a.readings[today])
-    or (fitted_b.failed_at is some(hours) and hours <= b.readings[today])
   (a.serial, a.built_month, a.crop, fitted_a.lot) == (b.serial, b.built_month, b.crop, fitted_b.lot)
     and (every month in 0..=today { a.readings[month] == b.readings[month] })
-    and (not has_either_failed or fitted_a.failed_at == fitted_b.failed_at)
+    and fitted_a.claims.filter(it => it.month <= today)
+      == fitted_b.claims.filter(it => it.month <= today)
 }
 
-// Every machine that one fleet has built by the end of `today` looks the same in the other.
-pub spec fn is_matched_by(fleet: Fleet, other: Fleet, part: Part, today: Month) -> Bool {
-  every i, machine in fleet.machines {
-    if machine.built_month <= today {
-      i < other.machines.size and look_alike(machine, other.machines[i], part, today)
-    }
-  }
+pub spec fn all_look_alike(a: [Machine], b: [Machine], part: Part, today: Month) -> Bool {
+  a.size == b.size and every i in 0..a.size { look_alike(a[i], b[i], part, today) }
 }
 
 // No later machine, reading or claim changes a month's study, or the lot that has dropped out.
 pub proof fn later_records_change_nothing(a: Fleet, b: Fleet, part: Part, today: Month) {
   require today <= a.calendar.last_month and today <= b.calendar.last_month
-  require is_matched_by(a, b, part, today) and is_matched_by(b, a, part, today)
+  require part < a.catalog.parts.size and part < b.catalog.parts.size
+  require all_look_alike(a.built_by(today), b.built_by(today), part, today)
   claim study_of(a, part, today) == study_of(b, part, today)
   claim history_of(a, part).dropped_lot(today) == history_of(b, part).dropped_lot(today)
 

@@ -5,9 +5,30 @@ import ./months { Calendar, Month, max_months }
 
 pub type Hours = Size
 
-// A part that was fitted at the factory. If a warranty claim was made on it, `failed_at` is what
-// the hour meter showed. Its replacement comes from another lot, and isn't followed.
-pub data Fitting { lot: Lot, failed_at: Hours? = none } where failed_at != some(0)
+// A warranty claim, with its date and the hours at which it says that the part failed.
+pub data Claim { month: Month, day: Int, hours: Hours } where hours > 0
+
+pub fn Claim.order(self) -> (Int, Int, Int) { (@month, @day, @hours) }
+
+// A part that was fitted at the factory. Its replacement comes from another lot, and isn't
+// followed, so only the first claim is used.
+pub data Fitting { lot: Lot, claims: List<Claim> = [] } where claims.is_sorted_by(it => it.order())
+
+// Returns the claim that's used, once its month has come.
+pub fn Fitting.first_claim(self, today: Month) -> Claim? {
+  claim (result is none) == @claims.all(it => it.month > today)
+  claim if result is some(first) { @claims.has(first) and first.month <= today }
+
+  // It's the first by date, and then by fewest hours.
+  claim if result is some(first) {
+    every it in @claims {
+      (first.month, first.day, first.hours) <= (it.month, it.day, it.hours)
+    }
+  }
+
+  first = try @claims.first()
+  if first.month <= today { first } else { none }
+}
 
 // `label` is the serial as it's written, and `serial` is its number. `readings` has the hour meter
 // at the end of every month. A meter never runs backward, and stands still after the records end.
@@ -18,6 +39,7 @@ pub data Machine {
   built_day: Int,
   crop: Crop,
   readings: List<Hours>,
+  first_read: Month?,
   fittings: List<Fitting>,
 } where readings.size == max_months and readings.is_sorted()
 
@@ -25,14 +47,23 @@ pub fn Machine.built_on(self, calendar: Calendar) -> time.Date {
   calendar.date(@built_month, @built_day)
 }
 
-// A claim falls in the month when the meter reached its hours, so the two can't disagree.
-pub fn Machine.claim_month(self, part: Part) -> Month? {
+pub fn Machine.has_been_read(self, today: Month) -> Bool {
+  claim result == (@first_read is some(month) and month <= today)
+
+  @first_read is some(month) and month <= today
+}
+
+// A claim that counts falls in the month when the meter reached its hours, whatever its own date,
+// so the two can't disagree.
+pub fn Machine.claim_month(self, part: Part, today: Month) -> Month? {
   require part < @fittings.size
-  claim every today in 0..max_months {
-    (result is some(month) and month <= today)
-      == (@fittings[part].failed_at is some(hours) and hours <= @readings[today])
+  claim every end in 0..=today {
+    (result is some(month) and month <= end)
+      == (@fittings[part].first_claim(today) is some(first) and first.hours <= @readings[end])
   }
 
-  failed_at = try @fittings[part].failed_at
-  Month.of(try @readings.find_where(reading => reading >= failed_at))
+  claim if result is some(month) { month <= today }
+
+  first = try @fittings[part].first_claim(today)
+  Month.of(try @readings[..=today].find_where(reading => reading >= first.hours))
 }

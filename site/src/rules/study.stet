@@ -11,6 +11,7 @@ pub data Study { key part: Part, units: List<Unit>, finding: Finding, batch: Bat
 pub data Batch { run: Run, lots: List<LotRecord>, blame: Blame }
 
 pub fn study_of(fleet: Fleet, part: Part, today: Month) -> Study {
+  require part < fleet.catalog.parts.size
   claim result.part == part
   claim result.units == fleet.units(part, today)
   claim result.finding == investigate(result.units)
@@ -45,6 +46,10 @@ pub fn study_of(fleet: Fleet, part: Part, today: Month) -> Study {
   batch = Batch { run, lots, blame: blame(lots, finding.inside) }
   Study { part, units, finding, batch }
 }
+
+pub fn Study.waiting(self) -> Int { @units.count(unit => unit.is_waiting) }
+
+pub fn Study.repeats(self) -> Int { @units.sum(unit => unit.repeats) }
 
 pub fn Study.run(self) -> Run? {
   claim if @batch is some(batch) { result == some(batch.run) } else { result is none }

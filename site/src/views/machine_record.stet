@@ -59,7 +59,7 @@ view Meter(fleet: Fleet, machine: Machine, today: Month) {
         <path d={meter_line(machine, today)}/>
       </Drawing>
       for part, name in fleet.catalog.parts key part {
-        if machine.claim_month(part) is some(month) and month <= today {
+        if machine.claim_month(part, today) is some(month) {
           hours = unit_of(machine, part, today).hours
           <span
             class="claim"
@@ -89,7 +89,7 @@ view PartLine(fleet: Fleet, machine: Machine, study: Study, today: Month) {
       </span>
       <small>"{unit.lot.supplier}, lot {unit.lot.code}"</small>
     </div>
-    if unit.has_failed and machine.claim_month(study.part) is some(month) {
+    if machine.claim_month(study.part, today) is some(month) {
       <b class="state">"Failed at {hours_text(unit.hours)}, {fleet.calendar.short_name(month)}"</b>
     } else {
       <span class="state muted">

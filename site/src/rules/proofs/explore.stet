@@ -82,46 +82,20 @@ proof fn crops_add_up(units: [Unit], run: Run?, filter: Filter, figure: Figure) 
     == total_of(units, run, filter, figure)
 }
 
-proof fn unbuilt_bring_nothing(
-  machines: [Machine],
-  units: [Unit],
-  part: Part,
-  month: Month,
-  run: Run?,
-  filter: Filter,
-  figure: Figure,
-) {
-  require units.size <= machines.size
-  require every i, unit in units { unit == unit_of(machines[i], part, month) }
-  require every i in units.size..machines.size { machines[i].readings[month] == 0 }
-  claim total_of(units, run, filter, figure) == known_by(machines, part, month, run, filter, figure)
-
-  rest = machines.size - 1
-  if rest >= 0 {
-    unbuilt_bring_nothing(
-      machines[..rest],
-      units[..min(rest, units.size)],
-      part,
-      month,
-      run,
-      filter,
-      figure,
-    )
-  }
-}
-
 proof fn records_only_grow(
   machines: [Machine],
   part: Part,
+  today: Month,
   month: Month,
   run: Run?,
   filter: Filter,
   figure: Figure,
 ) {
-  claim known_by(machines, part, month, run, filter, figure)
-    >= known_by(machines, part, month - 1, run, filter, figure)
+  require month <= today
+  claim known_by(machines, part, today, month, run, filter, figure)
+    >= known_by(machines, part, today, month - 1, run, filter, figure)
 
   if machines.size > 0 {
-    records_only_grow(machines[..machines.size - 1], part, month, run, filter, figure)
+    records_only_grow(machines[..machines.size - 1], part, today, month, run, filter, figure)
   }
 }

@@ -1,7 +1,8 @@
 part of history
 
 proof fn same_units(a: Fleet, b: Fleet, part: Part, today: Month, month: Month) {
-  require month <= today and is_matched_by(a, b, part, today) and is_matched_by(b, a, part, today)
+  require part < a.catalog.parts.size and part < b.catalog.parts.size
+  require month <= today and all_look_alike(a.built_by(today), b.built_by(today), part, today)
   claim identical(a.units(part, month), b.units(part, month))
 
   prove a.units(part, month).size == b.units(part, month).size
