@@ -1,0 +1,172 @@
+// Reads each file's rows by themselves. A value that can't be read is reported, and is then none,
+// so that the rest of its row can still be checked.
+import csv
+import time
+import unicode
+import ../rules/machine { Hours }
+import ./problems { Problem, Sheet, quoted }
+
+pub const max_hours = 99_999
+
+pub data Serial { label: Text, letters: Text, number: Int }
+
+pub data BuildRow {
+  line: Int,
+  serial: Serial?,
+  built: time.Date?,
+  crop: Text?,
+  part: Text?,
+  supplier: Text?,
+  lot: Text?,
+}
+
+pub data ReadingRow { line: Int, serial: Text?, date: time.Date?, hours: Hours? }
+pub data ClaimRow { line: Int, serial: Text?, date: time.Date?, part: Text?, hours: Hours? }
+
+// `is_whole` is false if some rows couldn't be read at all.
+pub data Rows<T> { rows: List<T>, problems: List<Problem>, is_whole: Bool }
+
+pub fn read_builds(text: Str) -> Rows<BuildRow> {
+  read_rows(:builds, text, (edit cells) => BuildRow {
+    line: cells.reader.line,
+    serial: cells.serial(0),
+    built: cells.date(1),
+    crop: cells.text(2),
+    part: cells.text(3),
+    supplier: cells.text(4),
+    lot: cells.text(5),
+  })
+}
+
+pub fn read_readings(text: Str) -> Rows<ReadingRow> {
+  read_rows(:readings, text, (edit cells) => ReadingRow {
+    line: cells.reader.line,
+    serial: cells.text(0),
+    date: cells.date(1),
+    hours: cells.hours(2),
+  })
+}
+
+pub fn read_claims(text: Str) -> Rows<ClaimRow> {
+  read_rows(:claims, text, (edit cells) => ClaimRow {
+    line: cells.reader.line,
+    serial: cells.text(0),
+    date: cells.date(1),
+    part: cells.text(2),
+    hours: cells.hours(3),
+  })
+}
+
+// The row that's being read. A column is known by its place in the sheet's own header, and
+// `positions` says where this file has each one.
+type Cells {
+  sheet: Sheet,
+  reader: csv.Reader,
+  positions: List<Int> = [],
+  width: Int? = none,
+  is_whole: Bool = true,
+  problems: List<Problem> = [],
+}
+
+fn read_rows<T: Owned>(sheet: Sheet, text: Str, read_row: fn(edit Cells) -> T) -> Rows<T> {
+  separator = csv.guess_separator(text)
+  leniency = csv.Leniency { quotes: :allow_bare, trim_around_quotes: true }
+  strict = csv.repair(text, separator, leniency)
+  var cells = Cells { sheet, reader: csv.reader(strict, separator) }, rows = List<T>()
+  if cells.read_header() {
+    while cells.next() { rows.push(read_row(edit cells)) }
+  }
+
+  Rows { rows, problems: cells.problems, is_whole: cells.is_whole }
+}
+
+fn Cells.report(edit self, take reason: Text) {
+  @problems.push(Problem { sheet: @sheet, line: @reader.line, reason })
+}
+
+// Returns false if a column is missing, or it isn't clear which is meant.
+fn Cells.read_header(edit self) -> Bool {
+  has_header = @next()
+  if not @is_whole { return false }
+  names = if has_header { @reader.row.map(name => unicode.trim(name).lower_ascii()) } else { [] }
+  @width = names.size
+  for column in @sheet.header.split(',') {
+    if names.count(name => name == column) > 1 { @report("Two columns are called “{column}”.") }
+    if names.find(column) is some(position) {
+      @positions.push(position)
+    } else {
+      @report("The column “{column}” is missing.")
+    }
+  }
+
+  @is_whole = @problems.is_empty()
+  @is_whole
+}
+
+// Moves to the next row that has something in it. A spreadsheet saves an empty one as commas.
+fn Cells.next(edit self) -> Bool {
+  loop {
+    has_row = @reader.next() catch error {
+      reason = "This isn’t valid CSV, since {error.kind.message()}. The rest wasn’t read."
+      @problems.push(Problem { sheet: @sheet, line: error.line, reason })
+      @is_whole = false
+      return false
+    }
+
+    if not has_row { return false }
+    last = @reader.row.find_last_where(cell => not unicode.trim(cell).is_empty()) else continue
+
+    // Hours written as 1,200 would otherwise be read as 1.
+    if @width is some(width) and last >= width {
+      @report("This row has more values than the header.")
+    }
+
+    return true
+  }
+}
+
+fn Cells.column_name(self, column: Int) -> Text { @sheet.header.split(',').list()[column] }
+
+fn Cells.text(edit self, column: Int) -> Text? {
+  cell: Text = unicode.trim(@reader.row.get(@positions[column]) else "")
+  if not cell.is_empty() { return cell }
+  @report("The value for “{@column_name(column)}” is empty.")
+  none
+}
+
+fn Cells.date(edit self, column: Int) -> time.Date? {
+  cell = try @text(column)
+  date = time.Date.parse(cell)
+  if date is none { @report("{quoted(cell)} isn’t a date like 2025-10-31.") }
+  date
+}
+
+fn Cells.hours(edit self, column: Int) -> Hours? {
+  cell = try @text(column)
+  if cell.bytes.parse_digits(10) is some(hours) and hours <= max_hours { return hours }
+  @report(
+    "{quoted(cell)} isn’t a whole number of hours up to {max_hours.with_commas()}, in digits alone."
+  )
+  none
+}
+
+fn Cells.serial(edit self, column: Int) -> Serial? {
+  cell = try @text(column)
+  serial = parse_serial(cell)
+  if serial is none {
+    @report("{quoted(cell)} isn’t a serial like K002, with a number after letters.")
+  }
+
+  serial
+}
+
+fn parse_serial(label: Str) -> Serial? {
+  var letters = ""
+  for letter in label.chars {
+    if not unicode.is_letter(letter) { break }
+    letters.push_char(letter)
+  }
+
+  number = try label.bytes[letters.size..].parse_digits(10)
+  Serial { label, letters, number }
+}

@@ -1,0 +1,56 @@
+fn reasons(text: Str) -> List<Text> { read_readings(text).problems.map(it => it.text()) }
+
+fn values(text: Str) -> List<Text> {
+  expect reasons(text) == []
+  read_readings(text).rows
+    .filter_map(row => "{row.line} {try row.serial} {try row.date} {try row.hours}")
+}
+
+test "columns come in any order, and others are ignored" {
+  expect values("note,hours,date,note,serial\n\"a, \"\"b\"\"\",7,2025-10-31,5\" pipe,K02\n")
+    == ["2 K02 2025-10-31 7"]
+}
+
+test "a file is read as any spreadsheet saves it" {
+  plain = "Serial, Date ,HOURS,\nK1,2025-10-31, 0,\n,,,\n\n K2 ,2024-02-29,99999"
+  saved = plain.replace(",", each(",", ";", "\t")).replace("\n", each("\n", "\r\n", "\r"))
+  expect values(each("", "\u{feff}") + saved) == ["2 K1 2025-10-31 0", "5 K2 2024-02-29 99999"]
+}
+
+test "a line is counted as an editor counts it, after a value that has a line break" {
+  expect reasons("serial,date,hours,note\nK1,2025-10-31,1,\"a\nb\"\nK1,,2,")
+    == ["Readings, line 4: The value for “date” is empty."]
+}
+
+test "a missing or doubled column is reported, and its rows aren't" {
+  expect reasons("serial,day,hours\nK1,x,y") == ["Readings, line 1: The column “date” is missing."]
+  expect reasons("serial,date,hours,Hours\nK1,x,y,z")
+    == ["Readings, line 1: Two columns are called “hours”."]
+  expect reasons("").size == 3 and not read_readings("").is_whole
+}
+
+test "hours are whole numbers up to 99,999" {
+  cell = each("100000", "-1", "+1", "1.5", "1e3", "1,200", "12 h", "99999999999999999999")
+  expect reasons("serial,date,hours\nK1,2025-10-31,\"{cell}\"")
+    == ["Readings, line 2: “{cell}” isn’t a whole number of hours up to 99,999, in digits alone."]
+}
+
+test "a date has to be a real one, with the year first" {
+  cell = each("2025-02-29", "31/10/2025", "2025-1-5", "2025-10-31 12:00", "45961")
+  expect reasons("serial,date,hours\nK1,{cell},1")
+    == ["Readings, line 2: “{cell}” isn’t a date like 2025-10-31."]
+}
+
+test "a row that's too long, too short or not CSV is reported" {
+  expect reasons("serial,date,hours\nK1,2025-10-31,1,200\nK1,2025-10-31\nK1,\"2025,3\n") == [
+    "Readings, line 2: This row has more values than the header.",
+    "Readings, line 3: The value for “hours” is empty.",
+    "Readings, line 4: This isn’t valid CSV, since a quote isn't closed. The rest wasn’t read.",
+  ]
+}
+
+test "a serial is a number after letters, if it has any" {
+  expect parse_serial("KÅ002") == some(Serial { label: "KÅ002", letters: "KÅ", number: 2 })
+  expect parse_serial("0")?.number == some(0)
+  expect parse_serial(each("K", "K-2", "K 2", "K2B", "2K", "K2.5", "K99999999999999999999")) is none
+}
