@@ -1,129 +1,128 @@
-import icons { Icon }
-import widgets/tooltips { Tooltips }
 import ./made_up/factory { make_up }
 import ./made_up/maker { MadeUpPart }
-import ./made_up/seasons { last_month, three_years }
-import ./rules/history { history_of }
+import ./made_up/seasons { last_month }
+import ./rules/catalog { Part }
+import ./rules/fleet { Fleet }
 import ./rules/months { Month }
-import ./rules/study { study_of }
-import ./views/about { About }
-import ./views/bars { Measure }
-import ./views/choices { Choices }
-import ./views/explorer { Explorer }
-import ./views/field { Field }
-import ./views/lot_comparison { LotComparison }
-import ./views/machine_record { MachineRecord }
-import ./views/parts { PartPicker }
-import ./views/replay { Replay }
-import ./views/verdict { VerdictPanel }
-import ./views/watch_list { WatchList }
+import ./views/about { AboutMadeUp, AboutOwn }
+import ./views/dashboard { Dashboard }
+import ./views/open_records { AskForRecords, OpenRecords }
+import ./views/words { in_file_name }
 
-// The fleet's number, the part and the month are in the address, so that a link shows the same
-// finding.
-view Dashboard(
-  edit fleet: Int = 1,
-  edit part: MadeUpPart = :chain,
+pub type Source = made_up(Int) | own
+
+Source is Shown {
+  fn text(self) -> Text {
+    match self {
+      :made_up(number) => "{number}"
+      :own => "own"
+    }
+  }
+}
+
+Source is FromText {
+  fn read(text: Str) -> Source? {
+    if text == "own" { Source.own } else { Source.made_up(try text.to_int()) }
+  }
+}
+
+const usual_part = MadeUpPart.chain
+const fleet_numbers = 9999
+
+// A made-up fleet's number, part and month are in the address, so that a link shows the same
+// finding. Nothing from opened records ever is.
+view Page(
+  edit fleet: Source = :made_up(1),
+  edit part: MadeUpPart = usual_part,
   edit month: Month = last_month,
 ) at "/" {
-  var choices = Choices(three_years)
-  var measure = Measure.rate
-  var opened: Int? = none
-  var is_playing = false
+  var own: Fleet? = none
+  var times_opened = 0
+  var is_asking = false
 
-  live made_up = make_up(@fleet)
-  live today: Month = min(@month, last_month)
-  live studies = MadeUpPart.all.map(it => study_of(@made_up.fleet, it.in_catalog(), @today))
-  live study = @studies[Int(@part)]
+  fn show_own(take records: Fleet) {
+    @own = records
+    @times_opened += 1
+    @is_asking = false
+    (@fleet, @part, @month) = (:own, usual_part, last_month)
+    Window.focus("open-records")
+  }
 
-  // This doesn't read the month, so the slider and a replay never have to work it out again.
-  live history = history_of(@made_up.fleet, @part.in_catalog())
-
-  // A replay would carry the page away from the month that was asked for.
-  fn pick_month(month: Month) {
-    @is_playing = false
-    @month = month
+  fn draw_another() {
+    // Stepping round by at least one means that the fleet always changes.
+    last = if @fleet is :made_up(number) { number.floor_mod(fleet_numbers) } else { 0 }
+    @fleet = :made_up((last + Random.below(fleet_numbers - 1)) % fleet_numbers + 1)
+    @own = none
+    Window.focus("another-fleet")
   }
 
   <title>"Finding the Bad Batch"</title>
-  <div class="dashboard">
-    <aside class="dark">
-      <header>
-        <h1><Icon name={icons.wheat}/>"Finding the Bad Batch"</h1>
-        <p>"Harvester warranty claims, set against the hours really worked."</p>
-      </header>
-      <PartPicker
-        fleet={@made_up.fleet}
-        studies={@studies}
-        filter={@choices.filter()}
-        measure={@measure}
-        selected={@part.in_catalog()}
-        on.pick={@part = MadeUpPart.all[value]}
-      />
-      <Replay
-        calendar={three_years}
+  if @fleet is :made_up(number) {
+    <MadeUpFleet
+      number={number}
+      part={edit @part}
+      month={edit @month}
+      on.another={draw_another()}
+      on.ask={@is_asking = true}
+    />
+  } else if @own is some(records) {
+    <OwnFleet
+      key={@times_opened}
+      fleet={records}
+      on.another={draw_another()}
+      on.ask={@is_asking = true}
+    />
+  } else {
+    <AskForRecords on.open={show_own(value)}/>
+  }
+  if @is_asking {
+    <OpenRecords on.open={show_own(value)} on.close={@is_asking = false}/>
+  }
+}
+
+view MadeUpFleet(number: Int, edit part: MadeUpPart, edit month: Month, on.another, on.ask) {
+  live made_up = make_up(number)
+
+  // A link with a month that the fleet doesn't have shows its last.
+  live today: Month = min(@month, last_month)
+
+  <Dashboard
+    fleet={@made_up.fleet}
+    part={@part.in_catalog()}
+    today={@today}
+    file_stem="fleet-{number}-{@part.name}"
+    on.pick_part={@part = MadeUpPart.all[value]}
+    on.move={@month = value}
+  >
+    view about(studies) {
+      <AboutMadeUp
+        number={number}
+        made_up={@made_up}
+        studies={studies}
         today={@today}
-        is_playing={edit @is_playing}
-        on.move={@month = value}
-      />
-      <About
-        records={@made_up.fleet}
-        flaws={@made_up.flaws}
-        studies={@studies}
-        today={@today}
-        fleet={edit @fleet}
-      />
-    </aside>
-    <main>
-      <VerdictPanel
-        fleet={@made_up.fleet}
-        study={@study}
-        today={@today}
-        dropped={@history.dropped_lot(@today)}
-      />
-      <Field
-        fleet={@made_up.fleet}
-        study={@study}
-        filter={@choices.filter()}
-        on.open={@opened = value}
-      />
-      <Explorer
-        fleet={@made_up.fleet}
-        study={@study}
-        today={@today}
-        choices={edit @choices}
-        measure={edit @measure}
-        on.pick_month={pick_month(value)}
-      />
-      if @study.batch is some(batch) {
-        <LotComparison fleet={@made_up.fleet} study={@study} batch={batch}/>
-        <WatchList
-          key={(@fleet, @part)}
-          fleet={@made_up.fleet}
-          file_stem="fleet-{@fleet}-{@part.name}"
-          study={@study}
-          today={@today}
-          run={batch.run}
-          on.open={@opened = value}
-        />
-      } else {
-        <p class="panel muted">
-          "No run is named for this part, so there are no lots to compare and no machines to inspect."
-        </p>
-      }
-    </main>
-    if @opened is some(serial)
-        and @made_up.fleet.find(serial) is some(machine)
-        and machine.built_month <= @today {
-      <MachineRecord
-        fleet={@made_up.fleet}
-        machine={machine}
-        studies={@studies}
-        today={@today}
-        on.close={@opened = none}
+        on.another={on.another()}
+        on.ask={on.ask()}
       />
     }
-    <Tooltips delay={80ms}/>
-  </div>
+  </Dashboard>
+}
+
+view OwnFleet(fleet: Fleet, on.another, on.ask) {
+  var part: Part = 0
+  var month = fleet.calendar.last_month
+
+  <Dashboard
+    fleet={fleet}
+    part={@part}
+    today={@month}
+    file_stem="own-{in_file_name(fleet.catalog.parts[@part])}"
+    on.pick_part={@part = value}
+    on.move={@month = value}
+  >
+    view about(_) {
+      <AboutOwn fleet={fleet} today={@month} on.another={on.another()} on.ask={on.ask()}/>
+    }
+  </Dashboard>
 }
 
 view NotFound() at else {

@@ -1,5 +1,6 @@
 .about { display: grid; margin-top: auto; }
-.about button { justify-content: start; }
+.about > button { justify-content: start; }
+.unread { margin-bottom: 0.4rem; font-size: 0.85rem; }
 
 .note { width: min(38rem, 100vw - 1.5rem); max-width: none; }
 header { display: flex; align-items: center; justify-content: space-between; }
@@ -9,7 +10,7 @@ h3 { font-size: 1.5rem; }
 
 @media (width < 64rem) {
   .about { display: flex; flex-wrap: wrap; }
-  .about h2 { flex-basis: 100%; }
-  .about button { padding-inline: 0.4rem; font-size: 0.8rem; }
+  .about h2, .unread { flex-basis: 100%; }
+  .about > button { padding-inline: 0.4rem; font-size: 0.8rem; }
   .about :global(svg) { display: none; }
 }

@@ -1,6 +1,7 @@
-// Makes up another fleet, gives away what was planted in this one, and explains the method.
+// Says which fleet this is, offers others, gives away what was planted, and explains the method.
 import icons { Icon }
 import widgets/dialog
+import ../made_up/factory { MadeUp }
 import ../made_up/flaws { Flaw, tiring_hours }
 import ../rules/exposure { band_width }
 import ../rules/finding { min_failures }
@@ -9,40 +10,63 @@ import ../rules/months { Month }
 import ../rules/study { Study }
 import ./words { run_text }
 
-type Topic = answers | method
-
-const fleet_numbers = 9999
-
-pub view About(records: Fleet, flaws: [Flaw], studies: [Study], today: Month, edit fleet: Int) {
-  var topic: Topic? = none
-
-  fn draw_another() {
-    // Stepping round by at least one means that the fleet always changes.
-    @fleet = (@fleet.floor_mod(fleet_numbers) + Random.below(fleet_numbers - 1)) % fleet_numbers + 1
-  }
+pub view AboutMadeUp(
+  number: Int,
+  made_up: MadeUp,
+  studies: [Study],
+  today: Month,
+  on.another,
+  on.ask,
+) {
+  var shows_answers = false
 
   <section class="about">
-    <h2>"Made-up fleet {@fleet}"</h2>
-    <button class="ghost" on.click={draw_another()}>
-      <Icon name={icons.dices}/>"Try another fleet"
-    </button>
-    <button class="ghost" on.click={@topic = :answers}>
+    <h2>"Made-up fleet {number}"</h2>
+    <AnotherFleet on.another={on.another()}/>
+    <button class="ghost" on.click={@shows_answers = true}>
       <Icon name={icons.eye}/>"What was planted?"
     </button>
-    <button class="ghost" on.click={@topic = :method}>
-      <Icon name={icons.book_open}/>"How it works"
-    </button>
+    <OpenAndExplain is_own={false} on.ask={on.ask()}/>
   </section>
-  match @topic {
-    some(:answers) => <Note title="What was planted" on.close={@topic = none}>
-      <Answers fleet={records} flaws={flaws} studies={studies} today={today}/>
+  if @shows_answers {
+    <Note title="What was planted" on.close={@shows_answers = false}>
+      <Answers fleet={made_up.fleet} flaws={made_up.flaws} studies={studies} today={today}/>
     </Note>
-    some(:method) => <Note title="How it works" on.close={@topic = none}><Method/></Note>
-    none => {}
   }
 }
 
-view Note(title: Str, children: view(), on.close) {
+pub view AboutOwn(fleet: Fleet, today: Month, on.another, on.ask) {
+  <section class="about">
+    <h2>"Your records"</h2>
+    <p class="unread">
+      "{fleet.unread_count(today).with_noun("machine has", "machines have")} no reading by the end of {fleet.calendar.name(today)}."
+    </p>
+    <AnotherFleet on.another={on.another()}/>
+    <OpenAndExplain is_own={true} on.ask={on.ask()}/>
+  </section>
+}
+
+view AnotherFleet(on.another) {
+  <button id="another-fleet" class="ghost" on.click={on.another()}>
+    <Icon name={icons.dices}/>"Try another fleet"
+  </button>
+}
+
+view OpenAndExplain(is_own: Bool, on.ask) {
+  var shows_method = false
+
+  <button id="open-records" class="ghost" on.click={on.ask()}>
+    <Icon name={icons.folder_open}/>"Open records"
+  </button>
+  <button class="ghost" on.click={@shows_method = true}>
+    <Icon name={icons.book_open}/>"How it works"
+  </button>
+  if @shows_method {
+    <Note title="How it works" on.close={@shows_method = false}><Method is_own={is_own}/></Note>
+  }
+}
+
+pub view Note(title: Str, children: view(), on.close) {
   <dialog.Dialog class="note" aria-label={title} on.close={on.close()}>
     <header>
       <h3>{title}</h3>
@@ -88,7 +112,7 @@ fn found(fleet: Fleet, study: Study) -> Text {
   "Named {run_text(fleet, run)}, and lot {lot.code}."
 }
 
-view Method() {
+view Method(is_own: Bool) {
   <ol class="method">
     <li>
       <b>"Count hours, not months. "</b>
@@ -113,6 +137,9 @@ view Method() {
     <li>
       <b>"Check before you blame. "</b>
       "An innocent lot is named in about 1 fleet in 800. Read the lot’s record outside the run before going to its supplier."
+      if is_own {
+        " That 1 in 800 is for made-up fleets, and real records may do worse."
+      }
     </li>
   </ol>
 }

@@ -31,6 +31,15 @@ pub fn part_noun(fleet: Fleet, part: Part) -> Text { in_sentence(fleet.catalog.p
 
 pub fn crop_noun(fleet: Fleet, crop: Crop) -> Text { in_sentence(fleet.catalog.crops[crop]) }
 
+pub fn in_file_name(name: Str) -> Text {
+  var spaced = ""
+  for letter in unicode.lower(name).chars {
+    spaced.push_char(if unicode.is_word_char(letter) { letter } else { ' ' })
+  }
+
+  spaced.words().list().join("-")
+}
+
 // A name keeps its capitals if it has more than one.
 fn in_sentence(name: Str) -> Text {
   var capitals = 0
@@ -39,6 +48,7 @@ fn in_sentence(name: Str) -> Text {
 }
 
 expect in_sentence("Écran wiper") == "écran wiper" and in_sentence("PTO shaft") == "PTO shaft"
+expect in_file_name("Rotor bearing") == "rotor-bearing" and in_file_name("Öl / 2\" (B)") == "öl-2-b"
 expect rate_text(3, 200_000) == "1.5 per 100,000 h"
 expect rate_text(0, 0) == "no hours worked"
 expect told_apart(40.49, 22.24) == ("40.5", "22.2")
