@@ -4,7 +4,7 @@ import ./records/reader { Texts }
 
 pub fn choose(tab: BrowserTab, sheet: Str, bytes: [u8]) {
   tab.add_file("{sheet}.csv", "text/csv", bytes)
-  tab.drop_files(css(".sheet-{sheet}"), ["{sheet}.csv"])
+  tab.type(css(".sheet-{sheet} input"), "{sheet}.csv")
 }
 
 pub fn press_open(tab: BrowserTab) {

@@ -19,6 +19,7 @@ pub view MachineRecord(fleet: Fleet, machine: Machine, studies: [Study], today: 
     </header>
     <p class="facts muted">
       "Built on {machine.built_on(fleet.calendar)}, for {crop_noun(fleet, machine.crop)}. Its meter showed {hours_text(machine.readings[today])} at the end of {fleet.calendar.name(today)}."
+      if not machine.has_been_read(today) { " It had no reading by then." }
     </p>
     <Meter fleet={fleet} machine={machine} today={today}/>
     <ul class="list">
@@ -91,6 +92,10 @@ view PartLine(fleet: Fleet, machine: Machine, study: Study, today: Month) {
     </div>
     if machine.claim_month(study.part, today) is some(month) {
       <b class="state">"Failed at {hours_text(unit.hours)}, {fleet.calendar.short_name(month)}"</b>
+    } else if machine.fittings[study.part].first_claim(today) is some(waiting) {
+      <b class="state">
+        "Claimed at {hours_text(waiting.hours)} on {fleet.calendar.date(waiting.month, waiting.day)}, waiting for a reading"
+      </b>
     } else {
       <span class="state muted">
         if unit.hours == 0 { "Not used yet" } else { "Working" }

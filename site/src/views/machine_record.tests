@@ -1,7 +1,9 @@
 import test_tabs { BrowserTab, css, open_tab }
 import ../by_hand { Row }
 import ../made_up/seasons { three_years }
+import ../opening { tab_with }
 import ../readers { percent, points }
+import ../records/augers { augers }
 
 with test_tabs
 
@@ -150,4 +152,34 @@ test "the keys reach every machine, and keep their place" (drawn: Keys) {
 
     expect tab.texts(css(".readout b")).map(text => text.first_bytes(5)) == ["H{at}"]
   }
+}
+
+test "a record shows a waiting claim from the month of its date, and a late one at its reading" {
+  tab = tab_with(augers(more_claims: ["K002,2022-09-05,Auger,230", "K004,2022-09-10,Auger,90"]))
+  for (month, states) in [
+    (18, ["Claimed at 230 h on 2022-09-05, waiting for a reading", "Failed at 90 h, Aug 2021"]),
+    (17, ["Working", "Working"]),
+  ] {
+    tab.type("Records up to", "{month}")
+    tab.focus(css(".probe"))
+    for key in ["up", "down", "up", "enter"] { tab.press(key) }
+    expect tab.texts(css(".record h2, .record .state")) == ["Machine K002", states[0]]
+    expect tab.count(css(".record .claim")) == 0
+    for key in ["escape", "down", "enter"] { tab.press(key) }
+    expect tab.texts(css(".record h2, .record .state")) == ["Machine K004", states[1]]
+    expect tab.count(css(".record .claim")) == Int(month == 18)
+    tab.press("escape")
+  }
+}
+
+test "a record says when its machine has no reading" {
+  tab = tab_with(augers())
+  tab.press_in(css(".probe"), "down")
+  tab.press("enter")
+  expect tab.texts(css(".facts"))
+    == ["Built on 2021-03-15, for barley. Its meter showed 200 h at the end of August 2022."]
+  tab.press("escape")
+  tab.type("Records up to", "4")
+  tab.press_in(css(".probe"), "enter")
+  expect tab.has_text(css(".facts"), "0 h at the end of July 2021. It had no reading by then.")
 }

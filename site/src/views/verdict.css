@@ -11,6 +11,7 @@
 h2 { font-size: clamp(1.6rem, 2.5vw, 2.3rem); line-height: 1.1; text-wrap: wrap; }
 .is-named h2 { color: var(--bad); }
 .reason { max-width: 42rem; min-height: 3em; font-size: 1.05rem; }
+.not-counted { font-weight: 600; }
 .dropped { max-width: 42rem; padding-left: 0.6rem; border-left: 3px solid var(--foreground); font-weight: 600; }
 
 .checks { display: flex; flex-wrap: wrap; gap: 0.4rem; margin: 0; padding: 0; list-style: none; }

@@ -17,6 +17,7 @@ pub view VerdictPanel(fleet: Fleet, study: Study, today: Month, dropped: Dropped
       </p>
       <h2>{headline(study)}</h2>
       <p class="reason">{reason(fleet, study)}</p>
+      if not_counted(study) is some(text) { <p class="not-counted">{text}</p> }
       if dropped is some(DroppedLot { lot, last_named }) {
         <p class="dropped">
           "Lot {lot.code} was last named at the end of {fleet.calendar.name(last_named)}. The evidence no longer singles it out."
@@ -37,7 +38,10 @@ fn headline(study: Study) -> Text {
     }
   }
 
-  if study.finding.failures() == 0 { return "No failures so far" }
+  if study.finding.failures() == 0 {
+    return if study.waiting() > 0 { "No failures counted yet" } else { "No failures so far" }
+  }
+
   if study.finding.verdict == :too_few {
     "Too few failures to name a batch"
   } else {
@@ -52,12 +56,24 @@ fn reason(fleet: Fleet, study: Study) -> Text {
   if study.batch is some(batch) {
     "Machines {run_text(fleet, batch.run)} have had {comparison} {lot_reason(batch)}"
   } else if study.finding.failures() == 0 {
-    "No {part_noun(fleet, study.part)} has failed. Only the hours that have been worked count in its favor."
+    news = if study.waiting() > 0 { "claim has been counted yet" } else { "has failed" }
+    "No {part_noun(fleet, study.part)} {news}. Only the hours that have been worked count in its favor."
   } else if study.finding.verdict == :too_few {
     "The worst stretch of serial numbers has {comparison} No batch is named on fewer than {min_failures}."
   } else {
     "The worst stretch of serial numbers has {comparison} Chance alone could do that."
   }
+}
+
+fn not_counted(study: Study) -> Text? {
+  (waiting, repeats) = (study.waiting(), study.repeats())
+  var kinds = List<Text>()
+  if waiting > 0 {
+    kinds.push("{waiting.with_noun("claim")} waiting for a reading")
+  }
+
+  if repeats > 0 { kinds.push(repeats.with_noun("repeat")) }
+  if kinds.is_empty() { none } else { "Not counted: {kinds.join(", and ")}." }
 }
 
 fn lot_reason(batch: Batch) -> Text {

@@ -1,4 +1,6 @@
 import test_tabs { css, open_tab, wait }
+import ../opening { tab_with }
+import ../records/augers { augers }
 
 with test_tabs
 
@@ -64,4 +66,45 @@ test "the line is there even if the run has gone too" {
   expect tab.texts(css(".verdict h2")) == ["No batch stands out from chance"]
   expect tab.texts(css(".dropped"))
     == ["Lot VE-03 was last named at the end of June 2026. The evidence no longer singles it out."]
+}
+
+test "while claims wait for a reading, the verdict doesn't say that nothing has failed" {
+  tab = tab_with(augers())
+  expect tab.count(css(".not-counted")) == 0
+  tab.type("Records up to", "16")
+  expect tab.texts(css(".eyebrow, .verdict h2, .reason, .not-counted")) == [
+    "Auger, at the end of July 2022",
+    "No failures counted yet",
+    "No auger claim has been counted yet. Only the hours that have been worked count in its favor.",
+    "Not counted: 21 claims waiting for a reading.",
+  ]
+  expect tab.texts(css(".ledger .total dd"))[..3] == ["0", "100 machines", "9,900 h"]
+
+  tab.type("Records up to", "15")
+  expect tab.texts(css(".verdict h2")) == ["No failures so far"]
+  expect tab.texts(css(".ledger .total dd"))[2] == "9,900 h" and tab.count(css(".not-counted")) == 0
+}
+
+test "a late claim counts from its own month, and waiting claims and repeats don't count" {
+  tab = tab_with(augers(more_claims: [
+    "K040,2022-08-20,Auger,190",
+    "K124,2022-09-05,Auger,230",
+    "K128,2022-09-10,Auger,120",
+  ]))
+  expect tab.texts(css(".eyebrow, .reason, .not-counted, .watch-list h3")) == [
+    "Auger, at the end of September 2022",
+    "Machines K040 to K128 have had 22 failures, where hours and crops would explain 8.5. Lot 7B accounts for 22 of them.",
+    "Not counted: 1 claim waiting for a reading, and 1 repeat.",
+    "22 machines in the run haven’t failed yet, nor have 3 with 7B outside it",
+  ]
+  tab.click("Download CSV")
+  expect tab.downloads()[0].text().lines().size == 26
+  expect not tab.downloads()[0].text().contains("K124")
+  expect tab.count(css(".by-calendar .column[aria-label^='August 2022: 22 claims']")) == 1
+  expect tab.count(css(".by-calendar .column[aria-label='September 2022: no hours worked']")) == 1
+
+  tab.type("Records up to", "17")
+  expect tab.texts(css(".not-counted")) == ["Not counted: 1 repeat."]
+  rest = css(".verdict h2, .reason, .checks, .ledger, .watch-list")
+  expect tab.texts(rest) == tab_with(augers()).texts(rest)
 }
