@@ -1,8 +1,11 @@
 // Says which fleet this is, offers others, gives away what was planted, and explains the method.
+import browser
 import icons { Icon }
 import widgets/dialog
 import ../made_up/factory { MadeUp }
 import ../made_up/flaws { Flaw, tiring_hours }
+import ../made_up/samples { sample_files }
+import ../records/reader { Texts }
 import ../rules/exposure { band_width }
 import ../rules/finding { min_failures }
 import ../rules/fleet { Fleet }
@@ -20,11 +23,21 @@ pub view AboutMadeUp(
 ) {
   var shows_answers = false
 
+  fn download_samples() {
+    Texts { builds, readings, claims } = sample_files(made_up.fleet)
+    Files.download(File([builds], "fleet-{number}-builds.csv"))
+    Files.download(File([readings], "fleet-{number}-readings.csv"))
+    Files.download(File([claims], "fleet-{number}-claims.csv"))
+  }
+
   <section class="about">
     <h2>"Made-up fleet {number}"</h2>
     <AnotherFleet on.another={on.another()}/>
     <button class="ghost" on.click={@shows_answers = true}>
       <Icon name={icons.eye}/>"What was planted?"
+    </button>
+    <button class="ghost" on.click={download_samples()}>
+      <Icon name={icons.download}/>"Sample files"
     </button>
     <OpenAndExplain is_own={false} on.ask={on.ask()}/>
   </section>
