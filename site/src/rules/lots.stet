@@ -22,26 +22,58 @@ pub spec fn built_in_period(scored: [Scored], run: Run, lot: Lot) -> [Scored] {
   scored.filter(it => is_in_period(it.unit.serial, scored, lot) and run.has(it.unit.serial))
 }
 
-fn period_of(scored: [Scored], lot: Lot) -> Run? {
-  claim every serial: Int {
-    (result is some(period) and period.has(serial)) == is_in_period(serial, scored, lot)
+// Every machine may have a lot of its own, so nothing here goes through the fleet once for each
+// lot.
+fn group_by_lot(scored: [Scored]) -> Map<Lot, List<Scored>> {
+  claim every lot: Lot {
+    (result.get(lot) else []) == scored.filter(it => it.unit.lot == lot)
   }
 
-  serials = scored.filter(it => it.unit.lot == lot and it.unit.hours > 0).map(it => it.unit.serial)
+  var groups = Map<Lot, List<Scored>>()
+  for it in scored { groups.get_or_insert(it.unit.lot, []).push(it) }
+  groups
+}
+
+fn period_of(with_lot: [Scored]) -> Run? {
+  serials = with_lot.filter(it => it.unit.hours > 0).map(it => it.unit.serial)
   Run { first: try serials.min(), last: try serials.max() }
 }
 
-fn record_of(scored: [Scored], run: Run, lot: Lot) -> LotRecord {
-  period = period_of(scored, lot)
+pub spec fn is_by_serial(scored: [Scored]) -> Bool {
+  every later in 0..scored.size {
+    every earlier in 0..later { scored[earlier].unit.serial < scored[later].unit.serial }
+  }
+}
+
+// Some machines, with running totals from which any stretch of them can be added up at once.
+type Stretches { scored: List<Scored>, totals: List<Tally> }
+  claim is_by_serial(@scored) and @totals.size == @scored.size + 1
+  claim every i in 0..=@scored.size { @totals[i].is_total_of(@scored[..i]) }
+
+fn Stretches.new(take scored: List<Scored>) -> Stretches {
+  proved require is_by_serial(scored)
+  claim result.scored == old scored
+
+  var totals: List<Tally> = [tally([])]
+  for i in 0..scored.size { totals.push(totals[i].plus(tally(scored[i..=i]))) }
+  Stretches { scored, totals }
+}
+
+fn Stretches.tally(self, serials: Run) -> Tally {
+  proved require serials.first <= serials.last
+  claim result.is_total_of(@scored.filter(it => serials.has(it.unit.serial)))
+
+  start = @scored.partition_point(it => it.unit.serial < serials.first)
+  end = @scored.partition_point(it => it.unit.serial <= serials.last)
+  @totals[end].minus(@totals[start])
+}
+
+fn record_of(lot: Lot, with_lot: [Scored], run: Run, in_run: Stretches) -> LotRecord {
   LotRecord {
     lot,
-    inside: tally(scored.filter(it => it.unit.lot == lot and run.has(it.unit.serial))),
-    outside: tally(scored.filter(it => it.unit.lot == lot and not run.has(it.unit.serial))),
-    period: tally(
-      scored.filter(
-        it => period is some(serials) and serials.has(it.unit.serial) and run.has(it.unit.serial)
-      )
-    ),
+    inside: tally(with_lot.filter(it => run.has(it.unit.serial))),
+    outside: tally(with_lot.filter(it => not run.has(it.unit.serial))),
+    period: if period_of(with_lot) is some(serials) { in_run.tally(serials) } else { tally([]) },
   }
 }
 
@@ -52,9 +84,11 @@ fn distinct_lots(group: [Scored]) -> List<Lot> {
     every j in 0..i { result[j] != result[i] }
   }
 
-  var lots = List<Lot>()
+  var lots = List<Lot>(), seen = Set<Lot>()
   for it in group {
-    if not lots.has(it.unit.lot) { lots.push(it.unit.lot) }
+    if seen.has(it.unit.lot) { continue }
+    seen.add(it.unit.lot)
+    lots.push(it.unit.lot)
   }
 
   lots
@@ -62,6 +96,7 @@ fn distinct_lots(group: [Scored]) -> List<Lot> {
 
 // Returns the lots in the order in which the run first used them.
 pub fn lots_in(scored: [Scored], run: Run) -> List<LotRecord> {
+  proved require is_by_serial(scored)
   claim every it in scored {
     if run.has(it.unit.serial) { result.any(record => record.lot == it.unit.lot) }
   }
@@ -105,8 +140,10 @@ pub fn lots_in(scored: [Scored], run: Run) -> List<LotRecord> {
   claim result.sum(record => record.inside.failures) == in_run.count(it => it.unit.has_failed)
   claim result.sum(record => record.inside.expected) == in_run.sum(it => it.expected)
 
-  records = distinct_lots(scored.filter(it => run.has(it.unit.serial)))
-    .map(lot => record_of(scored, run, lot))
+  groups = group_by_lot(scored)
+  stretches = Stretches(scored.filter(it => run.has(it.unit.serial)))
+  records = distinct_lots(stretches.scored)
+    .map(lot => record_of(lot, groups.get(lot) else [], run, stretches))
   proof records_add_up(scored, run, records, _ => 1, record => record.inside.machines)
   proof records_add_up(scored, run, records, it => it.unit.hours, record => record.inside.hours)
   proof records_add_up(
@@ -230,6 +267,7 @@ pub fn blame(records: [LotRecord], whole_run: Tally) -> Blame {
 
 // Leaving out the machines that have never worked changes no lot's blame.
 pub proof fn unused_changes_no_blame(scored: [Scored], run: Run, whole_run: Tally) {
+  require is_by_serial(scored)
   require every it in scored { it.unit.hours > 0 or it.expected == 0 }
 
   spec used = scored.filter(it => it.unit.hours > 0)

@@ -116,3 +116,10 @@ test "unused machines change no blame, wherever they are and whatever their lot"
   expect blame_among(padded) == blame_among(plain)
   expect blame_among(padded.reversed()) == blame_among(plain)
 }
+
+test "a lot's period has the run's machines from its first that has worked to its last" {
+  (a, b) = (working(10), working(1, lot: lot_b))
+  scored = score(numbered([a, b, working(0, lot: lot_b), a, a, b, a, working(0, lot: lot_b), a]))
+  expect lots_in(scored, Run { first: 102, last: 107 }).map(it => (it.lot, it.period.hours))
+    == [(lot_b, 21), (lot_a, 31)]
+}

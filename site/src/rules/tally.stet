@@ -34,6 +34,15 @@ pub fn Tally.plus(self, other: Tally) -> Tally {
   }
 }
 
+pub fn Tally.minus(self, other: Tally) -> Tally {
+  Tally {
+    machines: @machines - other.machines,
+    hours: @hours - other.hours,
+    failures: @failures - other.failures,
+    expected: @expected - other.expected,
+  }
+}
+
 pub fn Tally.excess(self) -> Int { @failures * one_failure - @expected }
 
 pub const rate_hours = 100_000

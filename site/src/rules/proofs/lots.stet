@@ -76,6 +76,7 @@ proof fn same_blame_among_used(
   spec used = scored.filter(it => it.unit.hours > 0)
 
   require every it in scored { it.unit.hours > 0 or it.expected == 0 }
+  require is_by_serial(scored) and is_by_serial(used)
   require lots_in(scored, run).has(record) and lots_in(used, run).has(other)
   require other.lot == record.lot
 
@@ -92,6 +93,7 @@ proof fn same_blame_among_used(
 proof fn failed_lot_is_used(scored: [Scored], run: Run, record: LotRecord) {
   spec used = scored.filter(it => it.unit.hours > 0)
 
+  require is_by_serial(scored) and is_by_serial(used)
   require lots_in(scored, run).has(record)
 
   claim if record.inside.failures > 0 { lots_in(used, run).any(other => other.lot == record.lot) }
