@@ -16,11 +16,14 @@
   --straw: light-dark(#d0a02f, #c9a244);
 }
 
-body { background: var(--paper); }
+body { min-height: 100dvh; background: var(--paper); }
 h1, h2, h3, p { margin: 0; }
 h2, h3 { font-family: var(--font-heading); }
 
 .dashboard { display: grid; grid-template-columns: 17.5rem minmax(0, 1fr); min-height: 100dvh; }
+
+/* Opened records can have names of any length. */
+.dashboard :is(h2, h3, p, .name) { overflow-wrap: anywhere; }
 
 .dashboard > aside {
   position: sticky;

@@ -1,4 +1,4 @@
-.field { --gutter: 3.9rem; }
+.field { --gutter: 3.9rem; overflow-x: clip; }
 .tracks { position: relative; padding-top: 1.5rem; }
 .stalks { height: clamp(12rem, 30vh, 22rem); }
 .excess { height: 5rem; margin-bottom: 0.75rem; }
@@ -39,7 +39,16 @@ path { fill: none; }
 .is-dimmed { opacity: 0.2; }
 
 .lane { position: relative; height: 1.2rem; margin: 3px 0 0 var(--gutter); font-size: 0.68rem; line-height: 1.2rem; }
-.supplier { position: absolute; right: calc(100% + 0.4rem); color: var(--muted-foreground); }
+.supplier {
+  position: absolute;
+  right: calc(100% + 0.4rem);
+  max-width: calc(var(--gutter) + 0.3rem);
+  overflow: hidden;
+  color: var(--muted-foreground);
+  text-overflow: ellipsis;
+  white-space: nowrap;
+}
+.left-out { margin: 0.5rem 0 0 var(--gutter); color: var(--muted-foreground); font-size: 0.78rem; }
 .lot {
   position: absolute;
   container-type: inline-size;

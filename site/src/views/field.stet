@@ -4,7 +4,7 @@ import ../rules/explore { Filter }
 import ../rules/fleet { Fleet, Run }
 import ../rules/study { Study }
 import ./field_shapes {
-  Places, all_places, excess_line, lot_spans, place_of, places_of, running_excess, serial_at,
+  Lane, Places, all_places, excess_line, lanes_for, place_of, places_of, running_excess, serial_at,
   stalks, surroundings,
 }
 import ./plot { Axis, Drawing, Plot, Tick }
@@ -23,6 +23,7 @@ pub view Field(fleet: Fleet, study: Study, filter: Filter, on.open: Int) {
     @whole
   }
 
+  live lanes = lanes_for(fleet, study)
   live x = @shown.scale()
   live y = Scale { low: 0.0, high: F64(max(fleet.most_hours(), 100)) * 1.03 }
 
@@ -66,11 +67,15 @@ pub view Field(fleet: Fleet, study: Study, filter: Filter, on.open: Int) {
       </Plot>
       <Axis x={@x} ticks={serial_ticks(fleet, @x)}/>
       <ExcessTrack fleet={fleet} study={study} shown={@shown}/>
-      for supplier in fleet.catalog.suppliers
-          if study.units.any(unit => unit.lot.supplier == supplier) {
-        <LotLane fleet={fleet} study={study} supplier={supplier} shown={@shown}/>
+      for i, lane in @lanes.drawn key i {
+        <LotLane fleet={fleet} study={study} lane={lane} shown={@shown}/>
       }
     </div>
+    if @lanes.lots_left_out > 0 {
+      <p class="left-out">
+        "There’s no room to draw {@lanes.lots_left_out.with_noun("more lot")}."
+      </p>
+    }
   </section>
 }
 
@@ -137,12 +142,12 @@ view ExcessTrack(fleet: Fleet, study: Study, shown: Places) {
   </Plot>
 }
 
-view LotLane(fleet: Fleet, study: Study, supplier: Str, shown: Places) {
+view LotLane(fleet: Fleet, study: Study, lane: Lane, shown: Places) {
   x = shown.scale()
 
-  <div class="lane" role="list" aria-label="Lots from {supplier}">
-    <span class="supplier" aria-hidden="true">{supplier}</span>
-    for span in lot_spans(study.units) if span.lot.supplier == supplier {
+  <div class="lane" role="list" aria-label="Lots from {lane.supplier}">
+    <span class="supplier" aria-hidden="true" title={lane.supplier}>{lane.supplier}</span>
+    for span in lane.spans {
       places = places_of(fleet, span.run)
       visible = Places { first: max(places.first, shown.first), last: min(places.last, shown.last) }
       if visible.first > visible.last { continue }

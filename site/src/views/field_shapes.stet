@@ -4,6 +4,7 @@ import ../rules/catalog { Lot }
 import ../rules/explore { Filter }
 import ../rules/exposure { Unit, band_width }
 import ../rules/fleet { Fleet, Run }
+import ../rules/study { Study }
 import ./scale { Scale }
 
 // Machines stand side by side in serial order, so a gap in their numbers takes no room. Places are
@@ -75,14 +76,64 @@ pub fn excess_line(fleet: Fleet, scored: [Scored], totals: [F64], across: Places
   path
 }
 
-// The first and last machines that have a lot.
-pub data LotSpan { key lot: Lot, run: Run }
+// The first and last machines that have a lot, and how many do.
+pub data LotSpan { key lot: Lot, run: Run, machines: Int = 0 }
 
-pub fn lot_spans(units: [Unit]) -> List<LotSpan> {
-  var runs = Map<Lot, Run>()
+fn lot_spans(units: [Unit]) -> List<LotSpan> {
+  var spans = Map<Lot, LotSpan>()
   for unit in units {
-    runs.get_or_insert(unit.lot, Run { first: unit.serial, last: unit.serial }).last = unit.serial
+    alone = Run { first: unit.serial, last: unit.serial }
+    edit span = spans.get_or_insert(unit.lot, LotSpan { lot: unit.lot, run: alone })
+    span.run.last = unit.serial
+    span.machines += 1
   }
 
-  runs.map((lot, run) => LotSpan { lot, run })
+  spans.values()
+}
+
+fn overlap(a: Run, b: Run) -> Bool { a.first <= b.last and b.first <= a.last }
+
+// A row of one supplier's lots, in which none covers another.
+pub data Lane { supplier: Text, spans: List<LotSpan> }
+
+pub data Lanes { drawn: List<Lane>, lots_left_out: Int }
+
+const lane_room = 8
+const lot_room = 100
+
+// If there's no room for every lot, the blamed one comes first, then those that reach into the run,
+// and then the larger.
+pub fn lanes_for(fleet: Fleet, study: Study) -> Lanes {
+  (blamed, run) = (study.blamed_lot(), study.run())
+  spans = lot_spans(study.units).sorted_by(
+    it => (
+      blamed != some(it.lot),
+      not (run is some(named) and overlap(named, it.run)),
+      -it.machines,
+    )
+  )
+
+  var lanes = List<Lane>(), drawn = 0
+  for span in spans {
+    if drawn == lot_room { break }
+    free = lanes.find_where(
+      lane => lane.supplier == span.lot.supplier
+        and lane.spans.all(it => not overlap(it.run, span.run))
+    )
+    if free is some(i) {
+      lanes[i].spans.push(span)
+    } else if lanes.size < lane_room {
+      lanes.push(Lane { supplier: span.lot.supplier, spans: [span] })
+    } else {
+      continue
+    }
+
+    drawn += 1
+  }
+
+  for edit lane in lanes { lane.spans.sort_by(it => it.run.first) }
+  lanes.sort_by(
+    lane => fleet.catalog.suppliers.find(lane.supplier) else panic("the catalog has every supplier")
+  )
+  Lanes { drawn: lanes, lots_left_out: spans.size - drawn }
 }

@@ -1,6 +1,6 @@
 /* The curves go under the table unless there's room for all of its columns beside them. */
 .comparison { display: flex; flex-wrap: wrap; align-items: start; gap: 1.25rem 2.5rem; }
-.comparison > :global(div) { flex: 3 1 43rem; min-width: 0; }
+.comparison > div { flex: 3 1 43rem; min-width: 0; }
 .lot-name { color: var(--muted-foreground); }
 .lot-name b { color: var(--foreground); }
 .lot-name.is-blamed b { color: var(--bad); }
@@ -8,6 +8,7 @@
 
 figure { flex: 2 1 19rem; min-width: 0; padding-right: 0.75rem; }
 .curves { height: 10rem; margin-top: 0.8rem; }
+.curves :global(svg) { overflow: visible; }
 .color-0 { --line: light-dark(#1f8a7d, #5fd0c2); }
 .color-1 { --line: light-dark(#7a55b3, #bfa1ee); }
 .color-2 { --line: light-dark(#5c5a54, #c8c4ba); }

@@ -1,7 +1,8 @@
 // The supplier lots that were fitted in the run, side by side.
 import fields
-import extra/data_table
+import extra/data_table { Query }
 import ../rules/baseline { in_failures }
+import ../rules/catalog { Lot }
 import ../rules/fleet { Fleet }
 import ../rules/lots { Blame, LotRecord }
 import ../rules/study { Batch, Study }
@@ -68,6 +69,8 @@ fn row_for(record: LotRecord) -> LotRow {
 }
 
 view LotTable(study: Study, batch: Batch) {
+  var query = Query {}
+
   live columns = [
     data_table.column("lot", "Lot"),
     data_table.column("machines", "Machines", numeric: true),
@@ -76,34 +79,69 @@ view LotTable(study: Study, batch: Batch) {
     data_table.column("expected", "Expected", numeric: true),
     data_table.column("elsewhere", "Outside the run", sortable: false, cell_class: "wrap"),
   ]
-  live table =
-    data_table.table(batch.lots.map(row_for), row => row.lot, @columns, default_sort: "-failures")
+  live table = data_table.table(
+    batch.lots.map(row_for),
+    row => row.lot,
+    @columns,
+    @query,
+    default_sort: "-failures",
+    on.query: @query = value,
+  )
 
-  <data_table.Table table={@table} label="Supplier lots">
-    view cell(row, field) {
-      match field {
-        "lot" => <span class="lot-name" class.is-blamed={study.blamed_lot()?.code == some(row.lot)}>
-          <b>{row.lot}</b>" {row.supplier}"
-        </span>
-        "hours" => "{row.hours.with_commas()}"
-        "expected" => "{row.expected.to_fixed(1)}"
-        else => "{@table.cell_text(row, field)}"
+  // A later page would hide the next part's worst lots.
+  task turn_back {
+    restart on study.part
+
+    @query.page = 1
+  }
+
+  <div>
+    <data_table.Table table={@table} label="Supplier lots">
+      view cell(row, field) {
+        match field {
+          "lot" => <span
+            class="lot-name"
+            class.is-blamed={study.blamed_lot()?.code == some(row.lot)}
+          >
+            <b>{row.lot}</b>" {row.supplier}"
+          </span>
+          "hours" => "{row.hours.with_commas()}"
+          "expected" => "{row.expected.to_fixed(1)}"
+          else => "{@table.cell_text(row, field)}"
+        }
       }
+    </data_table.Table>
+    if @table.page_count > 1 or batch.lots.size > (Query {}).page_size {
+      <data_table.Footer table={@table}/>
     }
-  </data_table.Table>
+  </div>
 }
 
 data Curve { key code: Text, steps: List<Step>, is_blamed: Bool }
 
-fn curves_for(study: Study, batch: Batch) -> List<Curve> {
-  in_run = study.units.filter(unit => batch.run.has(unit.serial))
+const curve_room = 12
+
+// Returns the lots that have enough machines for a curve. If there's no room for them all, the
+// blamed one comes first, and then those with the most failures.
+fn lots_to_draw(study: Study, batch: Batch) -> List<Lot> {
+  var used = Map<Lot, Int>()
+  for unit in study.units {
+    if batch.run.has(unit.serial) and unit.hours > 0 { used.get_or_insert(unit.lot, 0) += 1 }
+  }
+
   batch.lots
-    .map(record => Curve {
-      code: record.lot.code,
-      steps: failure_curve(in_run.filter(unit => unit.lot == record.lot)),
-      is_blamed: study.blamed_lot() == some(record.lot),
-    })
-    .filter(curve => not curve.steps.is_empty())
+    .filter(record => (used.get(record.lot) else 0) >= min_reached)
+    .sorted_by(record => (study.blamed_lot() != some(record.lot), -record.inside.failures))
+    .map(record => record.lot)
+}
+
+fn curves_for(study: Study, batch: Batch, lots: [Lot]) -> List<Curve> {
+  in_run = study.units.filter(unit => batch.run.has(unit.serial))
+  batch.lots.filter(record => lots.has(record.lot)).map(record => Curve {
+    code: record.lot.code,
+    steps: failure_curve(in_run.filter(unit => unit.lot == record.lot)),
+    is_blamed: study.blamed_lot() == some(record.lot),
+  })
 }
 
 fn staircase(steps: [Step]) -> Text {
@@ -112,7 +150,8 @@ fn staircase(steps: [Step]) -> Text {
 }
 
 view Curves(study: Study, batch: Batch) {
-  live curves = curves_for(study, batch)
+  live lots = lots_to_draw(study, batch)
+  live curves = curves_for(study, batch, @lots[..min(@lots.size, curve_room)])
   live steps = @curves.flat_map(curve => curve.steps)
   live x = scale_around(@steps.map(step => F64(step.hours)), 10)
   live y = scale_around(@steps.map(step => step.share_failed * 100.0), 4)
@@ -146,6 +185,11 @@ view Curves(study: Study, batch: Batch) {
             <Line index={i} curve={curve} d="M0 2H28"/>
           </svg>
           {curve.code}
+        </span>
+      }
+      if @lots.size > curve_room {
+        <span class="muted">
+          "There’s no room for {(@lots.size - curve_room).with_noun("more curve")}."
         </span>
       }
     </p>

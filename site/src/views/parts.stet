@@ -20,7 +20,7 @@ pub view PartPicker(
     count: count(study.units, study.run(), filter),
   })
 
-  <section class="parts" aria-label="Parts">
+  <section class="parts" class.is-long={studies.size > 6} aria-label="Parts">
     <h2>
       if measure == :rate { "Claims {rate_unit}, by part" } else { "Claims, by part" }
     </h2>

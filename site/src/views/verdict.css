@@ -33,6 +33,7 @@ h2 { font-size: clamp(1.6rem, 2.5vw, 2.3rem); line-height: 1.1; text-wrap: wrap;
 dt { font-size: 0.85rem; font-weight: 600; }
 dd { margin: 0; color: var(--muted-foreground); font-size: 0.8rem; white-space: nowrap; }
 .claims { color: var(--foreground); font: 600 2.8rem / 1.15 var(--font-heading); }
+.is-long .claims { font-size: 1.8rem; line-height: 1.8; }
 .rate { color: var(--foreground); }
 .inside .claims { color: var(--bad); }
 .is-empty .claims { color: var(--input); }

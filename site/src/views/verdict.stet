@@ -123,7 +123,7 @@ view Check(is_met: Bool, title: Str, detail: Str) {
 view Ledger(finding: Finding) {
   whole = finding.inside.plus(finding.outside)
 
-  <dl class="ledger">
+  <dl class="ledger" class.is-long={whole.failures >= 1000}>
     if finding.run() is none {
       <div class="inside is-empty">
         <dt>"In the run"</dt>
@@ -143,7 +143,7 @@ view Entry(title: Str, tally: Tally, ...div) {
   <div ...>
     <dt>{title}</dt>
     <dd class="claims">"{tally.failures}"</dd>
-    <dd>"{tally.machines.with_commas()} machines"</dd>
+    <dd>{tally.machines.with_noun("machine")}</dd>
     <dd>{hours_text(tally.hours)}</dd>
     if tally.hours > 0 {
       <dd class="rate">{rate_text(tally.failures, tally.hours)}</dd>
