@@ -2,7 +2,7 @@
 // make a batch appear by trying filters until one fits.
 import ./catalog { Crop, Part, every_crop, max_crops }
 import ./exposure { Band, Bands, Unit, all_bands, band_count, one_band, unit_of }
-import ./fleet { Fleet, Run }
+import ./fleet { Fleet, Run, is_idle_until_built }
 import ./machine { Machine }
 import ./months { Month, max_months }
 
@@ -188,8 +188,13 @@ pub spec fn known_by(
 
 // Returns each part that has worked by the end of `month`, as far as its meter had gone by then.
 fn units_as_read(machines: [Machine], part: Part, today: Month, month: Month) -> List<Unit> {
+  proved require month <= today and every machine in machines { part < machine.fittings.size }
+  claim result == as_read(machines, part, today, month)
+
   var units = List<Unit>()
-  for machine in machines {
+  for done, machine in machines {
+    invariant units == as_read(machines[..done], part, today, month)
+
     reading = machine.readings[month]
     if reading > 0 { units.push(unit_of(machine, part, today).up_to(reading)) }
   }
@@ -231,6 +236,12 @@ pub fn by_calendar_month(
     invariant every figure: Figure { bars.sum(bar => bar.figure(figure)) == before.figure(figure) }
 
     after = count(units_as_read(fleet.machines, part, today, month), run, filter)
+    prove every figure: Figure {
+      after.figure(figure) == known_by(fleet.machines, part, today, month, run, filter, figure)
+    } by {
+      unread_bring_nothing(fleet.machines, part, today, month, run, filter, figure)
+    }
+
     prove every figure: Figure { after.figure(figure) >= before.figure(figure) } by {
       records_only_grow(fleet.machines, part, today, month, run, filter, figure)
     }
@@ -242,6 +253,20 @@ pub fn by_calendar_month(
     })
 
     before = after
+  }
+
+  prove every figure: Figure {
+    before.figure(figure) == total_of(fleet.units(part, today), run, filter, figure)
+  } by {
+    unbuilt_bring_nothing(
+      fleet.machines,
+      fleet.units(part, today),
+      part,
+      today,
+      run,
+      filter,
+      figure,
+    )
   }
 
   bars

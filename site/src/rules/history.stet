@@ -1,7 +1,8 @@
 // Each month is judged afresh, so a lot that was named can drop out. This finds such a lot.
 import ./catalog { Lot, Part }
+import ./exposure { Unit, unit_of }
 import ./fleet { Fleet }
-import ./machine { Machine }
+import ./machine { Fitting, Machine }
 import ./months { Month }
 import ./study { study_of }
 

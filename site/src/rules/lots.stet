@@ -34,7 +34,18 @@ fn group_by_lot(scored: [Scored]) -> Map<Lot, List<Scored>> {
   groups
 }
 
+spec fn is_amid(serial: Int, with_lot: [Scored]) -> Bool {
+  with_lot.any(it => it.unit.hours > 0 and it.unit.serial <= serial)
+    and with_lot.any(it => it.unit.hours > 0 and it.unit.serial >= serial)
+}
+
 fn period_of(with_lot: [Scored]) -> Run? {
+  claim every serial: Int {
+    (result is some(period) and period.has(serial)) == is_amid(serial, with_lot)
+  }
+
+  claim if result is some(period) { period.first <= period.last }
+
   serials = with_lot.filter(it => it.unit.hours > 0).map(it => it.unit.serial)
   Run { first: try serials.min(), last: try serials.max() }
 }
@@ -65,10 +76,17 @@ fn Stretches.tally(self, serials: Run) -> Tally {
 
   start = @scored.partition_point(it => it.unit.serial < serials.first)
   end = @scored.partition_point(it => it.unit.serial <= serials.last)
+  proof stretch_is_slice(@scored, serials, start, end)
+  proof slice_is_difference(@scored, start, end, @totals[start], @totals[end])
   @totals[end].minus(@totals[start])
 }
 
 fn record_of(lot: Lot, with_lot: [Scored], run: Run, in_run: Stretches) -> LotRecord {
+  claim result.lot == lot
+  claim result.inside.is_total_of(with_lot.filter(it => run.has(it.unit.serial)))
+  claim result.outside.is_total_of(with_lot.filter(it => not run.has(it.unit.serial)))
+  claim result.period.is_total_of(in_run.scored.filter(it => is_amid(it.unit.serial, with_lot)))
+
   LotRecord {
     lot,
     inside: tally(with_lot.filter(it => run.has(it.unit.serial))),
@@ -142,8 +160,26 @@ pub fn lots_in(scored: [Scored], run: Run) -> List<LotRecord> {
 
   groups = group_by_lot(scored)
   stretches = Stretches(scored.filter(it => run.has(it.unit.serial)))
-  records = distinct_lots(stretches.scored)
-    .map(lot => record_of(lot, groups.get(lot) else [], run, stretches))
+  lots = distinct_lots(stretches.scored)
+  prove every lot in lots {
+    scored.any(it => run.has(it.unit.serial) and it.unit.lot == lot)
+  } by {
+    lot_is_in_run(scored, run, lot)
+  }
+
+  records = lots.map(lot => record_of(lot, groups.get(lot) else [], run, stretches))
+  prove every record in records { is_record_of(record, scored, run) } by {
+    group_gives_record(scored, run, record)
+  }
+
+  prove every record in records {
+    record.inside.failures == scored.count(
+      it => run.has(it.unit.serial) and it.unit.lot == record.lot and it.unit.has_failed
+    )
+  } by {
+    failures_in_run(scored, run, record.lot)
+  }
+
   proof records_add_up(scored, run, records, _ => 1, record => record.inside.machines)
   proof records_add_up(scored, run, records, it => it.unit.hours, record => record.inside.hours)
   proof records_add_up(

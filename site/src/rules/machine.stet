@@ -48,8 +48,6 @@ pub fn Machine.built_on(self, calendar: Calendar) -> time.Date {
 }
 
 pub fn Machine.has_been_read(self, today: Month) -> Bool {
-  claim result == (@first_read is some(month) and month <= today)
-
   @first_read is some(month) and month <= today
 }
 

@@ -1,9 +1,13 @@
+import ./at_risk { at_risk }
 import ./catalog { Lot, Part }
-import ./exposure { Unit }
+import ./exposure { Unit, unit_of }
 import ./finding { Finding, investigate }
-import ./fleet { Fleet, Run }
+import ./fleet { Fleet, Run, is_idle_until_built }
 import ./lots { Blame, LotRecord, blame, lots_in }
+import ./machine { Machine }
 import ./months { Month }
+
+part proofs/study
 
 // All that the page concludes about one part, from what was known at the end of one month.
 pub data Study { key part: Part, units: List<Unit>, finding: Finding, batch: Batch? }
@@ -69,4 +73,33 @@ pub fn Study.is_in_run(self, serial: Int) -> Bool {
   claim result == (@run() is some(run) and run.first <= serial <= run.last)
 
   @batch is some(batch) and batch.run.has(serial)
+}
+
+pub spec fn claims_by(machine: Machine, part: Part, today: Month) -> Int {
+  if part >= machine.fittings.size { return 0 }
+  machine.fittings[part].claims.count(it => it.month <= today)
+}
+
+// Every claim that's dated by the month is in the run, outside it, waiting or a repeat, just once.
+pub proof fn every_claim_is_accounted_for(fleet: Fleet, part: Part, today: Month) {
+  require part < fleet.catalog.parts.size
+
+  spec study = study_of(fleet, part, today)
+  claim study.finding.inside.failures
+      + study.finding.outside.failures
+      + study.waiting()
+      + study.repeats()
+    == fleet.machines.sum(machine => claims_by(machine, part, today))
+
+  units_have_every_claim(fleet.machines, fleet.units(part, today), part, today)
+}
+
+// Nobody is sent to inspect a part that's been claimed for, whatever its meter says.
+pub proof fn claimed_is_never_listed(fleet: Fleet, part: Part, today: Month, run: Run, lot: Lot?) {
+  require part < fleet.catalog.parts.size
+  claim every unit in at_risk(fleet.units(part, today), run, also_lot: lot) {
+    fleet.machines.any(
+      machine => machine.serial == unit.serial and claims_by(machine, part, today) == 0
+    )
+  }
 }

@@ -82,6 +82,57 @@ proof fn crops_add_up(units: [Unit], run: Run?, filter: Filter, figure: Figure) 
     == total_of(units, run, filter, figure)
 }
 
+spec fn as_read(machines: [Machine], part: Part, today: Month, month: Month) -> [Unit] {
+  last = machines.last() else return []
+  earlier = as_read(machines[..machines.size - 1], part, today, month)
+  if last.readings[month] == 0 or part >= last.fittings.size { return earlier }
+  earlier + [unit_of(last, part, today).up_to(last.readings[month])]
+}
+
+proof fn unread_bring_nothing(
+  machines: [Machine],
+  part: Part,
+  today: Month,
+  month: Month,
+  run: Run?,
+  filter: Filter,
+  figure: Figure,
+) {
+  require month <= today
+  claim total_of(as_read(machines, part, today, month), run, filter, figure)
+    == known_by(machines, part, today, month, run, filter, figure)
+
+  if machines.size > 0 {
+    unread_bring_nothing(machines[..machines.size - 1], part, today, month, run, filter, figure)
+  }
+}
+
+proof fn unbuilt_bring_nothing(
+  machines: [Machine],
+  units: [Unit],
+  part: Part,
+  today: Month,
+  run: Run?,
+  filter: Filter,
+  figure: Figure,
+) {
+  require every machine in machines {
+    part < machine.fittings.size and is_idle_until_built(machine)
+  }
+
+  require units
+    == machines.filter(it => it.built_month <= today).map(it => unit_of(it, part, today))
+  claim total_of(units, run, filter, figure)
+    == known_by(machines, part, today, today, run, filter, figure)
+
+  rest = machines.size - 1
+  if rest >= 0 {
+    earlier =
+      machines[..rest].filter(it => it.built_month <= today).map(it => unit_of(it, part, today))
+    unbuilt_bring_nothing(machines[..rest], earlier, part, today, run, filter, figure)
+  }
+}
+
 proof fn records_only_grow(
   machines: [Machine],
   part: Part,
