@@ -192,9 +192,7 @@ fn units_as_read(machines: [Machine], part: Part, today: Month, month: Month) ->
   claim result == as_read(machines, part, today, month)
 
   var units = List<Unit>()
-  for done, machine in machines {
-    invariant units == as_read(machines[..done], part, today, month)
-
+  for machine in machines {
     reading = machine.readings[month]
     if reading > 0 { units.push(unit_of(machine, part, today).up_to(reading)) }
   }

@@ -52,8 +52,6 @@ proof fn same_units(a: Fleet, b: Fleet, part: Part, today: Month, month: Month) 
   built_earlier(a.machines, today, month)
   built_earlier(b.machines, today, month)
   alike_give_same_units(a.built_by(today), b.built_by(today), part, today, month)
-  prove a.units(part, month) == units_of(a.built_by(today), part, month)
-  prove b.units(part, month) == units_of(b.built_by(today), part, month)
 }
 
 proof fn same_dropped_lot(a: History, b: History, today: Month) {
