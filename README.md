@@ -44,6 +44,17 @@ Nothing is opened, and the page keeps what it showed, if there is:
 
 The page says how many problems it found, and gives the first twenty by file, line and reason.
 
+The ticket left these open:
+
+- A spreadsheet's CSV may have commas, semicolons or tabs, and any line endings. A file that isn't UTF-8 or UTF-16 is read as Windows-1252. Empty rows, spaces around a value and the case of a header are ignored. Names and serials otherwise have to match exactly.
+- Hours are in digits alone, so `1,200` is refused, and so is a row with more values than its header.
+- A serial's letters may be none at all, and its number has to fit in 63 bits.
+- Readings of one date may differ, and the highest counts.
+- A limit that's passed is one problem. If the builds can't be read through, the other files aren't checked for unknown machines or parts.
+- Opening records starts the filters, the list and the replay afresh. "Try another fleet" forgets them.
+- In the large chart, machines stand side by side, so a gap in the serials takes no room.
+- Lots have no limit, so the charts draw at most 100 of them in 8 rows, and 12 curves, and say how many are left out. The blamed lot is always drawn, and the table has every lot in the run, in pages.
+
 ## The rules
 
 1. **A machine contributes only the hours that it has reached.** A part counts until it fails, and an unused one counts for nothing. With no hours there's no rate, which isn't shown as a rate of zero.
@@ -79,26 +90,32 @@ The brief left these open:
 
 These hold for any records, whenever the calculation finishes. The proofs stop at the figures, and say nothing about what the page draws from them.
 
-- **Records.** A fleet is accepted just when its serial numbers have no gaps, its build months are in order, and no meter shows hours before its machine's build month. A claim is dated in the month when the meter reached it, which is never before the build month.
-- **Hours.** A part's hours are its machine's meter reading for that month, or the hours at which it failed if the meter has reached those. It has its machine's crop and build month, and its own lot. Every machine that's been built by then is counted, and no other. Each hour and each failure is in its own 100-hour band.
+- **Records.** A fleet is accepted just when its serial numbers rise, each machine has as many parts as the fleet and one of its crops, and none has hours or a claim before its build month. A meter shows the highest of its readings up to each month, or zero. Getting those from the files is only tested.
+- **Claims.** The one that's used is a part's first, by date and then fewest hours, and it's unknown before its month. It's then a failure if the meter has reached its hours, and is waiting if not. The claims in the run, outside it, waiting and repeated add up to all that are dated by the month.
+- **Hours.** A part's hours are its machine's meter reading for that month, or the hours of a known claim if the meter has reached those. It has its machine's crop and build month, and its own lot. Every machine that's been built by then is counted, and no other. Each hour and each failure is in its own 100-hour band.
 - **Expected failures.** The failures in each crop and band are shared out by the hours that were worked there. Over the fleet they add up to the real failures, less at most 12 millionths of a failure for each machine, from rounding. An unused machine has no excess, and adds no hours or failures to the rates that others are judged by.
 - **The run.** No consecutive machines have a greater excess. A named run begins and ends with a failure, and its figures are those of the serial numbers that it names. Claims, machines, hours and expected failures inside and outside it add up to the whole.
 - **The verdict.** It's "too few" just when the worst stretch has under 10 failures. Otherwise the run is named if its excess passes the square root of five times all the failures, and is put down to chance if it doesn't.
 - **The lots.** Each lot in the run is compared once, and no other is. Its figures inside and outside the run are those of its own machines, and the lots add up to the run.
 - **The blame.** A lot is named just when one has 10 failures in the run and passes the tests above, and the named lot is such a one. It's never one that did no worse than the run as a whole. Whether a lot passes is the same with the unused machines left out. Of several that pass, none ranks above the one that's named. That the ranking is by standard deviations is only tested.
 - **A lot that has dropped out.** One is found just when an earlier month named a lot that isn't named now, and it's the lot of the latest such month. It's never a lot that's named now, or that has been named since the month that's given.
-- **Later records.** Two fleets whose records are the same up to the end of a month give that month the same verdict, with the same figures, run, named lot and dropped lot, whatever is built, read or claimed afterward.
+- **Later records.** Two fleets whose records are the same up to the end of a month give that month the same verdict, with the same figures, run, named lot, dropped lot, waiting claims and repeats, whatever is built, read or claimed afterward. That later rows in the files leave the earlier records the same is only tested.
 - **The charts.** Each bar of build date, hours and crop has just the hours and claims that it and the other filters pick, split between the run and the rest. In each of those charts, and in the calendar, the picked bars add up to the same whole. The calendar has each hour and claim in the month when the meter reached it, so a month in which no meter moves has none.
 - **The failure curves.** Each failure is set against just the parts that reached its age, and each step follows Kaplan and Meier's formula. A curve has every failure up to the last age that five parts have reached, ends there, and stays between 0 and 100%.
-- **The list.** It has every machine in the run that hasn't failed, once, and none that has. With the whole lot, it also has that lot's other unfailed machines, once, and no more.
+- **The list.** It has every machine in the run that has no claim on the part by that month, once, and none whose claim is counted or waiting. With the whole lot, it also has that lot's other such machines, once, and no more.
 
 ## What's checked as it runs
 
-A machine's record needs 36 readings that never run backward and a fitting for each part, and no part may fail at no hours. A filter's ranges have to be in order. These are conditions on types, which are checked where such a value is made.
+A meter never runs backward, a part's claims are in order, and none is at no hours. A filter's ranges have to be in order. These are conditions on types, which are checked where such a value is made.
+
+The compiler refuses any code that makes a request, loads from an address or uses the browser's storage (package.stet). That the address has nothing from opened records is only tested.
 
 ## What's only tested
 
 - What the page draws, and that it gives the rules the right part, month, run and lot. Page tests read back its figures, rates, bars, dots, curves and downloads, and compare them with a slow working that goes an hour at a time (site/src/by_hand.tests).
+- Reading the files: each kind of problem, with its line, and each limit. Drawn records are compared in every month with a plain working from their rows (site/src/records/model.tests).
+- That the sample files of four fleets open as the very same machines, and that fleet 12's knife drive then has the same page in every month.
+- That the largest records open, and that the page has room for them. In Chromium they took under 3 s to open, 0.1 to 0.3 s for a change of month, and up to 1.5 s for a change of part. No test holds it to those times.
 - That the page calls a lot the cause only when it's named, that the list's search finds whatever a row shows, that no two curves look alike, that the tables fit, and that the keys reach every machine and bar.
 - That the list and the lots follow the month, while a search, a filter, a later page or the switch for the whole lot is set.
 - That the list starts with the whole lot, that its heading counts it, and that a download's name is enough to get the same file again.
@@ -115,16 +132,18 @@ It's a statistical test, and on other fleets it's now and then wrong. A one-off 
 
 ## Limits
 
-The 3 in 100 is from the tests above, and the other counts are from that survey.
+The 3 in 100 is from the tests above, and the other counts are from that survey. They're all for made-up fleets.
 
 - **An innocent lot is named in about 1 fleet in 800,** as at `/?fleet=541&part=knife&month=21`. A good record outside the run doesn't clear a lot, since that would name hundreds of real lots late. So read that record before going to the supplier.
 - **A named lot can drop out for a while,** as about 3 in 100 do. The verdict says so, but the list no longer has that lot's machines outside the run.
 - **Ten failures can make a run out of little.** In 240 fleets, six damaged machines and a few ordinary failures end up as one, typically of 200 machines, as at `/?fleet=58&part=injector`.
 - **A second bad batch on one part gets no warning,** since one run and one lot are named for each part. No made-up fleet has one.
+- **A machine with no reading looks unused.** Its meter is taken as zero, so the list and the large chart say "Not used yet". Its record and the sidebar say that it has no reading.
+- **A mistyped claim can wait for ever.** If a part's first claim has more hours than its meter ever shows, a corrected one with a later date is a repeat. Mend the first in the file.
 - **A batch that's all of one crop's machines is never named,** since a run is judged by the whole fleet's rates.
 
 ## The code
 
-In site/src, rules/ has the analysis and its claims, rules/proofs/ has the lemmas behind them, made_up/ invents the fleets, and views/ draws the page.
+In site/src, rules/ has the analysis and its claims, rules/proofs/ has the lemmas behind them, made_up/ invents the fleets, records/ reads and checks the files, and views/ draws the page.
 
-The page uses Stet's look, data table, range slider, list keys, dialogs, tooltips and icons. Stet has no part for charts, so those are drawn here. extra/zoomable isn't used for the large chart, since it would enlarge the labels and both axes, where only the serial numbers should spread out. widgets/tabs isn't used for the parts, since they're also the bars of a chart.
+The page uses Stet's look, data table, range slider, list keys, dialogs, file buttons and drop zones, tooltips and icons. Stet has no part for charts, so those are drawn here. extra/zoomable isn't used for the large chart, since it would enlarge the labels and both axes, where only the serial numbers should spread out. widgets/tabs isn't used for the parts, since they're also the bars of a chart. The queue in uploads isn't used, since nothing is sent.
