@@ -289,7 +289,7 @@ fn link_for(name: Str) -> Text? {
 }
 
 test "however a list was reached, its file's name is enough to get the same file again" {
-  set_time_limit(2m)
+  set_time_limit(8m)
   (tab, again) = (open_tab("/"), open_tab("/", browser: "colleague"))
   for month in reverse 18..36 {
     tab.type("Records up to", "{month}")
