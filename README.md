@@ -27,9 +27,11 @@ The address holds only the fleet, the part and the month, so a link to a made-up
 | Readings | `serial,date,hours` | each reading of an hour meter |
 | Claims | `serial,date,part,hours` | each claim |
 
+The claims may also have a column `withdrawn`, which is empty or holds the date of the withdrawal. Sample files don't have it.
+
 Rows and columns come in any order, and other columns are ignored. Dates look like 2025-10-31, and hours are whole numbers up to 99,999. A serial is a number after letters that all serials share, and is shown as written. Serials may have gaps and needn't follow build dates. A run goes by their numbers.
 
-The months run from the first build to the latest date in any file. The page opens on the last month and the first part named. A download is named like `inspect-own-rotor-bearing-2025-10.csv`.
+The months run from the first build to the latest date in any file, even a withdrawn claim's or its withdrawal's. The page opens on the last month and the first part named. A download is named like `inspect-own-rotor-bearing-2025-10.csv`.
 
 **Records are never sent or stored.** The address says just `fleet=own`. Opened afresh, that link asks for the files and shows no verdict.
 
@@ -40,6 +42,7 @@ Nothing is opened, and the page keeps what it showed, if there is:
 - two serials with one number, or one part's lot with two suppliers;
 - a reading or claim for an unknown machine or part, or dated before the build;
 - a reading below that machine's on an earlier date, or a claim at no hours;
+- a withdrawal that isn't a date, or is dated before its claim (a withdrawn row is also checked like any other);
 - more than 5,000 machines, 12 parts, 8 crops or 60 months.
 
 The page says how many problems it found, and gives the first twenty by file, line and reason.
@@ -60,17 +63,24 @@ The ticket left these open:
 1. **A machine contributes only the hours that it has reached.** A part counts until it fails, and an unused one counts for nothing. With no hours there's no rate, which isn't shown as a rate of zero.
 2. **Claims in the run and outside it add up exactly,** in the verdict and under any filter.
 3. **No batch is named on fewer than 10 failures.** That goes for a run, and again for a lot within it.
-4. **Every claim dated by the month shown is in the run, outside it, waiting or a repeat, exactly once.**
-5. **No later row changes a month's verdict.**
+4. **Every claim dated by the month shown is in the run, outside it, waiting, a repeat or withdrawn, exactly once.**
+5. **No later row or withdrawal changes a month's verdict.**
 6. **A made-up fleet's sample files give its own verdicts, figures and lists,** in every month.
 
 Meters are read irregularly, and claims arrive late:
 
 - A meter shows its highest reading dated by the month's end, or zero. Hours are never guessed or taken from a claim. The sidebar says how many of the machines built by then have no reading.
+- Such a machine may well have worked, so the list, the large chart and its record say "No reading yet", and keep "Not used yet" for a meter that was read at zero. The text above the list counts the two kinds apart, among the run's machines. Both have zero hours in every figure and in the download.
 - A claim is unknown before the month of its date. It counts once a reading has also reached its hours, and the calendar puts it in the first such reading's month, even if that's before its date.
 - Until then it's waiting. Its part counts as working, but its machine is off that part's list, and its record shows the claim.
 - Only the first claim on a machine's part is used, by date and then fewest hours. The others are repeats.
-- The verdict says how many claims are waiting and how many are repeats, and leaves out a zero. While any wait, it never says that nothing has failed.
+- The verdict says how many claims are waiting, how many are repeats and how many are withdrawn, and leaves out a zero. While any wait, it never says that nothing has failed.
+
+The warranty desk withdraws a claim if the part was sound or the hours were mistyped:
+
+- A withdrawn claim isn't a failure, waiting or a repeat. The first of the part's other claims is used. If there's none, the part counts as working, and its machine can be on the list.
+- **A withdrawal is unknown before the month of its date.** The ticket doesn't say so, but rule 5 does. A claim of July that's withdrawn in September still counts in August, so a lot that it helped to name then is said to have dropped out.
+- A machine's record gives each withdrawn claim under its part. The ticket's "by date" is taken as the withdrawal's, since that's the date that's shown. Ties go by the claim's date, and then by fewest hours.
 
 The brief left these open:
 
@@ -80,7 +90,7 @@ The brief left these open:
 - A lot has to be four standard deviations above its fair share of the run's failures. Otherwise the run is named and no lot is.
 - A lot's neighbors are the run's machines with other lots whose serial numbers are between the first of its machines that has worked and the last. If they have over twice their expected failures, the assembly line may be at fault, so the lot has to be four standard deviations above its share among them too. Of several lots that pass, the one that's the most standard deviations above its share of the run is named.
 - Filters never change the search, the lots or the list, so trying filters can't make a batch appear or hide a machine.
-- Unless the engineer narrows it, the list and its download have every machine with the named lot that's been built and has no claim on the part, once, and none that has one. The heading counts those that are outside the run too. Turning the list's switch off leaves them out.
+- Unless the engineer narrows it, the list and its download have every machine with the named lot that's been built and has no claim on the part, once, and none that has one. A withdrawn claim is no claim here. The heading counts those that are outside the run too. Turning the list's switch off leaves them out.
 - The list keeps its own search, filters, page and switch as the month changes. It starts afresh, with the switch on, for another part or fleet, or after a month with no run.
 - Each month is judged afresh. If an earlier month named a lot that isn't named now, the verdict gives the latest such month and its lot, even when another lot is named or no run is. That line changes no headline, badge, figure or list.
 - Nothing that the verdict says depends on a later month's records, or on which months were looked at before.
@@ -138,8 +148,7 @@ The 3 in 100 is from the tests above, and the other counts are from that survey.
 - **A named lot can drop out for a while,** as about 3 in 100 do. The verdict says so, but the list no longer has that lot's machines outside the run.
 - **Ten failures can make a run out of little.** In 240 fleets, six damaged machines and a few ordinary failures end up as one, typically of 200 machines, as at `/?fleet=58&part=injector`.
 - **A second bad batch on one part gets no warning,** since one run and one lot are named for each part. No made-up fleet has one.
-- **A machine with no reading looks unused.** Its meter is taken as zero, so the list and the large chart say "Not used yet". Its record and the sidebar say that it has no reading.
-- **A mistyped claim can wait for ever.** If a part's first claim has more hours than its meter ever shows, a corrected one with a later date is a repeat. Mend the first in the file.
+- **A mistyped claim waits until it's withdrawn.** If a part's first claim has more hours than its meter ever shows, a corrected one with a later date is a repeat until then.
 - **A batch that's all of one crop's machines is never named,** since a run is judged by the whole fleet's rates.
 
 ## The code
