@@ -3,7 +3,7 @@ import time
 import ./catalog { Catalog, Crop, Lot }
 import ./exposure { Unit }
 import ./fleet { Fleet }
-import ./machine { Claim, Fitting, Hours, Machine }
+import ./machine { Claim, Fitting, Hours, Machine, Withdrawal }
 import ./months { Calendar, Month, max_months }
 
 pub const lot_a = Lot { code: "HA-01", supplier: "Halden" }
@@ -35,6 +35,10 @@ pub fn harvester(serial: Int, claims: [Claim] = [], built_month: Month = 0) -> M
 }
 
 pub fn claimed(hours: Hours, month: Month) -> Claim { Claim { month, day: 20, hours } }
+
+pub fn withdrawn(made: Claim, month: Month) -> Claim {
+  Claim { ..made, withdrawal: Withdrawal { month, day: 25 } }
+}
 
 pub fn fleet_of(machines: [Machine]) -> Fleet? {
   catalog = Catalog { parts: ["Bearing", "Pump"], crops: ["Wheat", "Rice"], suppliers: ["Halden"] }

@@ -5,7 +5,8 @@ import ./months { Month }
 
 // One part on one machine, as far as it's known at the end of some month. It has worked for
 // `hours`, and has then either failed or is still going. If its claim `is_waiting` for a reading to
-// reach it, it counts as still going. `repeats` counts its claims after the first.
+// reach it, it counts as still going. `repeats` counts its claims after the first, and `withdrawn`
+// those that have been taken back, which count as nothing else.
 pub data Unit {
   serial: Int,
   built_month: Month,
@@ -15,6 +16,7 @@ pub data Unit {
   has_failed: Bool,
   is_waiting: Bool = false,
   repeats: Size = 0,
+  withdrawn: Size = 0,
 } where hours > 0 or not has_failed
 
 pub fn unit_of(machine: Machine, part: Part, today: Month) -> Unit {
@@ -31,7 +33,8 @@ pub fn unit_of(machine: Machine, part: Part, today: Month) -> Unit {
     result.hours == machine.readings[today]
   }
 
-  claim Int(result.has_failed) + Int(result.is_waiting) + result.repeats
+  claim result.withdrawn == machine.fittings[part].claims.count(it => it.is_withdrawn(today))
+  claim Int(result.has_failed) + Int(result.is_waiting) + result.repeats + result.withdrawn
     == machine.fittings[part].claims.count(it => it.month <= today)
   claim result.serial == machine.serial and result.lot == machine.fittings[part].lot
   claim result.crop == machine.crop and result.built_month == machine.built_month
@@ -47,7 +50,8 @@ pub fn unit_of(machine: Machine, part: Part, today: Month) -> Unit {
     hours: min(reached, claimed else reached),
     has_failed: claimed is some(hours) and hours <= reached,
     is_waiting: claimed is some(hours) and hours > reached,
-    repeats: max(0, fitting.claims.count(it => it.month <= today) - 1),
+    repeats: max(0, fitting.claims.count(it => it.stands(today)) - 1),
+    withdrawn: fitting.claims.count(it => it.is_withdrawn(today)),
   }
 }
 

@@ -1,4 +1,4 @@
-import ./examples { bearing, claimed, failed, harvester, pump, working }
+import ./examples { bearing, claimed, failed, harvester, pump, withdrawn, working }
 
 fn history(machine: Machine, today: Month) -> (Int, Bool) {
   unit = unit_of(machine, bearing, today)
@@ -46,6 +46,22 @@ test "a later claim is a repeat, even if the first is waiting and the meter has 
   machine = harvester(1, claims: [claimed(900, 7), claimed(50, 8), claimed(60, 12)])
   expect [7, 8, 12].map(month => unit_of(machine, bearing, month).repeats) == [0, 1, 2]
   expect history(machine, 35) == (350, false) and unit_of(machine, bearing, 35).is_waiting
+}
+
+test "a claim counts until the month of its withdrawal, and its part then goes on working" {
+  machine = harvester(1, claims: [withdrawn(claimed(120, 7), 20)])
+  expect history(machine, 19) == (120, true) and machine.claim_month(bearing, 19) == some(6)
+  expect history(machine, 20) == (350, false) and machine.claim_month(bearing, 20) is none
+  expect [6, 19, 20].map(month => unit_of(machine, bearing, month).withdrawn) == [0, 0, 1]
+}
+
+test "once a claim is withdrawn, it's neither waiting nor a repeat, and the next one is used" {
+  claims = [withdrawn(claimed(900, 7), 10), claimed(90, 8), withdrawn(claimed(50, 9), 11)]
+  machine = harvester(1, claims: claims)
+  units = [9, 10, 11].map(month => unit_of(machine, bearing, month))
+  expect units.map(it => (it.is_waiting, it.repeats, it.withdrawn))
+    == [(true, 2, 0), (false, 1, 1), (false, 0, 2)]
+  expect history(machine, 9) == (200, false) and history(machine, 10) == (90, true)
 }
 
 test "hours fill the bands in order, and the last band takes all that's left" {

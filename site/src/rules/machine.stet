@@ -5,29 +5,47 @@ import ./months { Calendar, Month, max_months }
 
 pub type Hours = Size
 
+// The date on which the warranty desk took a claim back.
+pub data Withdrawal { month: Month, day: Int }
+
 // A warranty claim, with its date and the hours at which it says that the part failed.
-pub data Claim { month: Month, day: Int, hours: Hours } where hours > 0
+pub data Claim { month: Month, day: Int, hours: Hours, withdrawal: Withdrawal? = none }
+  where hours > 0 and (withdrawal?.month else month) >= month
 
 pub fn Claim.order(self) -> (Int, Int, Int) { (@month, @day, @hours) }
 
+// A withdrawal is unknown before its own month, so that it changes no earlier verdict.
+pub fn Claim.is_withdrawn(self, today: Month) -> Bool {
+  claim result == (@withdrawal is some(it) and it.month <= today)
+  claim if result { @month <= today }
+
+  @withdrawal is some(it) and it.month <= today
+}
+
+// A claim stands from the month of its date until it's withdrawn.
+pub fn Claim.stands(self, today: Month) -> Bool {
+  claim result == (@month <= today and not @is_withdrawn(today))
+
+  @month <= today and not @is_withdrawn(today)
+}
+
 // A part that was fitted at the factory. Its replacement comes from another lot, and isn't
-// followed, so only the first claim is used.
+// followed, so only the first claim that stands is used.
 pub data Fitting { lot: Lot, claims: List<Claim> = [] } where claims.is_sorted_by(it => it.order())
 
-// Returns the claim that's used, once its month has come.
+// Returns the claim that's used at the end of `today`.
 pub fn Fitting.first_claim(self, today: Month) -> Claim? {
-  claim (result is none) == @claims.all(it => it.month > today)
-  claim if result is some(first) { @claims.has(first) and first.month <= today }
+  claim (result is none) == @claims.all(it => not it.stands(today))
+  claim if result is some(first) { @claims.has(first) and first.stands(today) }
 
   // It's the first by date, and then by fewest hours.
   claim if result is some(first) {
     every it in @claims {
-      (first.month, first.day, first.hours) <= (it.month, it.day, it.hours)
+      it.is_withdrawn(today) or (first.month, first.day, first.hours) <= (it.month, it.day, it.hours)
     }
   }
 
-  first = try @claims.first()
-  if first.month <= today { first } else { none }
+  @claims.first_where(it => it.stands(today))
 }
 
 // `label` is the serial as it's written, and `serial` is its number. `readings` has the hour meter

@@ -55,6 +55,8 @@ pub fn Study.waiting(self) -> Int { @units.count(unit => unit.is_waiting) }
 
 pub fn Study.repeats(self) -> Int { @units.sum(unit => unit.repeats) }
 
+pub fn Study.withdrawn(self) -> Int { @units.sum(unit => unit.withdrawn) }
+
 pub fn Study.run(self) -> Run? {
   claim if @batch is some(batch) { result == some(batch.run) } else { result is none }
 
