@@ -2,7 +2,7 @@
 import time
 import ../rules/catalog { Catalog }
 import ../rules/fleet { Fleet }
-import ../rules/machine { Claim, Fitting, Hours, Machine }
+import ../rules/machine { Claim, Fitting, Hours, Machine, Withdrawal }
 import ../rules/meter { Reading, meter_from }
 import ../rules/months { Calendar, Month, max_months }
 import ./builds { Build, Builds, gather }
@@ -35,7 +35,17 @@ pub fn read_fleet(texts: Texts) -> Fleet fails Refusal {
   records.fleet(calendar else panic("sound records have a machine, and few enough months"))
 }
 
-data Entry { sheet: Sheet, line: Int, date: time.Date, hours: Hours = 0 }
+data Entry {
+  sheet: Sheet,
+  line: Int,
+  date: time.Date,
+  hours: Hours = 0,
+  withdrawn: time.Date? = none,
+}
+
+fn Entry.last_date(self) -> time.Date {
+  if @withdrawn is some(date) and date > @date { date } else { @date }
+}
 
 // Readings are kept by serial, and claims by serial and part.
 type Records {
@@ -89,11 +99,15 @@ fn Records.add_claim(edit self, row: ClaimRow) {
   }
 
   if row.hours == some(0) { @report(:claims, row.line, "A claim can’t be at no hours.") }
+  if row.withdrawn is some(withdrawn) and row.date is some(date) and withdrawn < date {
+    @report(:claims, row.line, "This is withdrawn on {withdrawn}, before it was claimed on {date}.")
+  }
+
   serial = row.serial else return
   if not @check_machine(:claims, row.line, serial, row.date) { return }
   (some(date), some(part), some(hours)) = (row.date, row.part, row.hours) else return
   @claims.get_or_insert((serial, part), [])
-    .push(Entry { sheet: :claims, line: row.line, date, hours })
+    .push(Entry { sheet: :claims, line: row.line, date, hours, withdrawn: row.withdrawn })
 }
 
 fn Records.check_meters(edit self) {
@@ -125,18 +139,19 @@ fn Records.calendar(edit self) -> Calendar? {
   for _, entries in @claims { latest = latest_of(latest, entries) }
 
   start = first.date.year_month()
-  months = start.months_until(latest.date.year_month())
+  months = start.months_until(latest.last_date().year_month())
   if Month.of(months) is some(last_month) { return Calendar { start, last_month } }
   @report(
     latest.sheet,
     latest.line,
-    "The records cover {(months + 1).with_commas()} months, from the build on {first.date} (line {first.line} of the builds) to {latest.date}, and the limit is {max_months} months.",
+    "The records cover {(months + 1).with_commas()} months, from the build on {first.date} (line {first.line} of the builds) to {latest.last_date()}, and the limit is {max_months} months.",
   )
   none
 }
 
 fn latest_of(so_far: Entry, entries: [Entry]) -> Entry {
-  if entries.max_by(it => it.date) is some(entry) and entry.date > so_far.date {
+  if entries.max_by(it => it.last_date()) is some(entry)
+      and entry.last_date() > so_far.last_date() {
     entry
   } else {
     so_far
@@ -145,6 +160,18 @@ fn latest_of(so_far: Entry, entries: [Entry]) -> Entry {
 
 fn month_of(calendar: Calendar, date: time.Date) -> Month {
   calendar.start.months_until(date.year_month())
+}
+
+fn claim_of(calendar: Calendar, entry: Entry) -> Claim {
+  Claim {
+    month: month_of(calendar, entry.date),
+    day: entry.date.day,
+    hours: entry.hours,
+    withdrawal: entry.withdrawn.map(date => Withdrawal {
+      month: month_of(calendar, date),
+      day: date.day,
+    }),
+  }
 }
 
 fn Records.fleet(self, calendar: Calendar) -> Fleet {
@@ -169,9 +196,7 @@ fn Records.machine(self, build: Build, catalog: Catalog, calendar: Calendar) -> 
   for part in catalog.parts {
     var claims = List<Claim>()
     if @claims.get((label, part)) is some(entries) {
-      claims = entries
-        .map(it => Claim { month: month_of(calendar, it.date), day: it.date.day, hours: it.hours })
-        .sorted_by(it => it.order())
+      claims = entries.map(it => claim_of(calendar, it)).sorted_by(it => it.order())
     }
 
     fittings.push(Fitting { lot: try (try build.lots.get(part)).value, claims })

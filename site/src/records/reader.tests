@@ -1,5 +1,5 @@
 import ../rules/study { study_of }
-import ./augers { augers }
+import ./augers { augers, withdrawn_augers }
 
 fn reasons(texts: Texts) -> List<Text> {
   _ = read_fleet(texts) catch refusal { return refusal.problems.map(it => it.text()) }
@@ -66,6 +66,42 @@ test "60 months are allowed, and no more" {
   expect reasons(augers(more_claims: ["K002,9999-12-31,Auger,1"])).size == 1
 }
 
+test "an empty column for withdrawals gives the same fleet as none" {
+  expect read_fleet(withdrawn_augers([])) == read_fleet(augers())
+}
+
+test "a withdrawal has to be a date, on the day of its claim or later" {
+  expect reasons(withdrawn_augers(["2022-07-19", "yes", "2022-07-20", "2022-02-30", "2019-01-01"]))
+    == [
+      "Claims, line 2: This is withdrawn on 2022-07-19, before it was claimed on 2022-07-20.",
+      "Claims, line 3: “yes” isn’t a date like 2025-10-31.",
+      "Claims, line 5: “2022-02-30” isn’t a date like 2025-10-31.",
+      "Claims, line 6: This is withdrawn on 2019-01-01, before it was claimed on 2022-07-20.",
+    ]
+}
+
+test "a withdrawn row is checked like any other" {
+  rows = [
+    "K003,2022-07-20,Auger,5",
+    "K002,2022-07-20,Belt,5",
+    "K002,2021-03-14,Auger,5",
+    "K002,2022-07-20,Auger,0",
+    "K002,2022-07-20,Auger,100000",
+    "K002,,Auger,5",
+  ]
+  found = reasons(withdrawn_augers([], more_claims: rows.map(row => "{row},2022-07-28")))
+  expect found.size == 6 and found == reasons(augers(more_claims: rows.map(row => "{row}")))
+}
+
+test "a withdrawal's date counts toward the months and their limit" {
+  // The claim that's withdrawn last isn't the last to be made.
+  later: List<Text> = ["K040,2022-09-01,Auger,190,"]
+  expect read_fleet(withdrawn_augers(["2026-02-28"], more_claims: later)).calendar.last_month == 59
+  expect reasons(withdrawn_augers(["2026-03-01"], more_claims: later)) == [
+    "Claims, line 2: The records cover 61 months, from the build on 2021-03-15 (line 2 of the builds) to 2026-03-01, and the limit is 60 months.",
+  ]
+}
+
 test "builds that can't be read don't make every reading and claim a problem" {
   builds = each("serial,built,crop,part,supplier", "serial,built,crop,part,supplier,lot")
   expect reasons(Texts { ..augers(), builds }).size == 1
@@ -88,8 +124,11 @@ const slips = [
   "", "K002", "K2", "0", "99999", "0000-01-01", "9999-12-31", "2021-03-15", "Auger", "\"",
 ]
 
-test "whatever is in the wrong cell, the files are opened or refused" (made: List<Slip>) {
-  texts = augers()
+test "whatever is in the wrong cell, the files are opened or refused" (
+  made: List<Slip>,
+  has_withdrawals: Bool,
+) {
+  texts = if has_withdrawals { withdrawn_augers(List.filled(10, "2022-08-09")) } else { augers() }
   [builds, readings, claims] = Sheet.all.map(sheet => {
     text = [texts.builds, texts.readings, texts.claims][Int(sheet)]
     var rows = text.lines().map(line => line.split(',').list().map(cell => "{cell}"))

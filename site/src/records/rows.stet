@@ -21,7 +21,15 @@ pub data BuildRow {
 }
 
 pub data ReadingRow { line: Int, serial: Text?, date: time.Date?, hours: Hours? }
-pub data ClaimRow { line: Int, serial: Text?, date: time.Date?, part: Text?, hours: Hours? }
+
+pub data ClaimRow {
+  line: Int,
+  serial: Text?,
+  date: time.Date?,
+  part: Text?,
+  hours: Hours?,
+  withdrawn: time.Date?,
+}
 
 // `is_whole` is false if some rows couldn't be read at all.
 pub data Rows<T> { rows: List<T>, problems: List<Problem>, is_whole: Bool }
@@ -54,6 +62,7 @@ pub fn read_claims(text: Str) -> Rows<ClaimRow> {
     date: cells.date(1),
     part: cells.text(2),
     hours: cells.hours(3),
+    withdrawn: cells.optional_date(),
   })
 }
 
@@ -63,6 +72,7 @@ type Cells {
   sheet: Sheet,
   reader: csv.Reader,
   positions: List<Int> = [],
+  optional_position: Int? = none,
   width: Int? = none,
   is_whole: Bool = true,
   problems: List<Problem> = [],
@@ -91,16 +101,21 @@ fn Cells.read_header(edit self) -> Bool {
   names = if has_header { @reader.row.map(name => unicode.trim(name).lower_ascii()) } else { [] }
   @width = names.size
   for column in @sheet.header.split(',') {
-    if names.count(name => name == column) > 1 { @report("Two columns are called “{column}”.") }
-    if names.find(column) is some(position) {
+    if @find_column(names, column) is some(position) {
       @positions.push(position)
     } else {
       @report("The column “{column}” is missing.")
     }
   }
 
+  if @sheet.optional is some(column) { @optional_position = @find_column(names, column) }
   @is_whole = @problems.is_empty()
   @is_whole
+}
+
+fn Cells.find_column(edit self, names: [Text], column: Str) -> Int? {
+  if names.count(name => name == column) > 1 { @report("Two columns are called “{column}”.") }
+  names.find(column)
 }
 
 // Moves to the next row that has something in it. A spreadsheet saves an empty one as commas.
@@ -127,8 +142,10 @@ fn Cells.next(edit self) -> Bool {
 
 fn Cells.column_name(self, column: Int) -> Text { @sheet.header.split(',').list()[column] }
 
+fn Cells.cell_at(self, position: Int) -> Text { unicode.trim(@reader.row.get(position) else "") }
+
 fn Cells.text(edit self, column: Int) -> Text? {
-  cell: Text = unicode.trim(@reader.row.get(@positions[column]) else "")
+  cell = @cell_at(@positions[column])
   if not cell.is_empty() { return cell }
   @report("The value for “{@column_name(column)}” is empty.")
   none
@@ -136,6 +153,16 @@ fn Cells.text(edit self, column: Int) -> Text? {
 
 fn Cells.date(edit self, column: Int) -> time.Date? {
   cell = try @text(column)
+  @parse_date(cell)
+}
+
+// The optional column may be missing or empty, and neither is a problem.
+fn Cells.optional_date(edit self) -> time.Date? {
+  cell = @cell_at(try @optional_position)
+  if cell.is_empty() { none } else { @parse_date(cell) }
+}
+
+fn Cells.parse_date(edit self, cell: Str) -> time.Date? {
   date = time.Date.parse(cell)
   if date is none { @report("{quoted(cell)} isn’t a date like 2025-10-31.") }
   date

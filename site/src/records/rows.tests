@@ -54,3 +54,19 @@ test "a serial is a number after letters, if it has any" {
   expect parse_serial("0")?.number == some(0)
   expect parse_serial(each("K", "K-2", "K 2", "K2B", "2K", "K2.5", "K99999999999999999999")) is none
 }
+
+test "a claim's withdrawal may be anywhere in its row, empty or left out" {
+  read = read_claims(
+    "serial, Withdrawn ,date,part,hours\nK1, 2025-11-02 ,2025-10-31,Fan,7\nK2, ,2025-10-31,Fan,7"
+  )
+  expect read.problems == [] and read.rows.map(row => row.withdrawn?.day) == [2, none]
+
+  short = read_claims("serial,date,part,hours{each("", ",withdrawn")}\nK1,2025-10-31,Fan,7")
+  expect short.problems == [] and short.rows[0].withdrawn is none
+}
+
+test "the column for withdrawals can't be doubled, and means nothing in another file" {
+  expect read_claims("serial,date,part,hours,withdrawn,withdrawn").problems.map(it => it.text())
+    == ["Claims, line 1: Two columns are called “withdrawn”."]
+  expect reasons("serial,date,hours,withdrawn,withdrawn\nK1,2025-10-31,7,yes,no") == []
+}
