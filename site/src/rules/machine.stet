@@ -48,6 +48,16 @@ pub fn Fitting.first_claim(self, today: Month) -> Claim? {
   @claims.first_where(it => it.stands(today))
 }
 
+// Returns each withdrawal up to the end of `today`, by date, with the hours of its claim.
+pub fn Fitting.withdrawals(self, today: Month) -> List<(Withdrawal, Hours)> {
+  var found = List<(Withdrawal, Hours)>()
+  for it in @claims {
+    if it.is_withdrawn(today) and it.withdrawal is some(withdrawal) { found.push((withdrawal, it.hours)) }
+  }
+
+  found.sorted_by(((withdrawal, _)) => (withdrawal.month, withdrawal.day))
+}
+
 // `label` is the serial as it's written, and `serial` is its number. `readings` has the hour meter
 // at the end of every month. A meter never runs backward, and stands still after the records end.
 pub data Machine {

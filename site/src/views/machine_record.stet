@@ -89,6 +89,10 @@ view PartLine(fleet: Fleet, machine: Machine, study: Study, today: Month) {
         }
       </span>
       <small>"{unit.lot.supplier}, lot {unit.lot.code}"</small>
+      for i, (withdrawal, hours) in machine.fittings[study.part].withdrawals(today) key i {
+        date = fleet.calendar.date(withdrawal.month, withdrawal.day)
+        <small class="withdrawn">"Claim at {hours_text(hours)} withdrawn on {date}"</small>
+      }
     </div>
     if machine.claim_month(study.part, today) is some(month) {
       <b class="state">"Failed at {hours_text(unit.hours)}, {fleet.calendar.short_name(month)}"</b>

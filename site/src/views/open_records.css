@@ -11,7 +11,7 @@
   border-radius: var(--radius);
   text-align: start;
 }
-.chosen { display: block; }
+.chosen, .optional { display: block; }
 code { padding: 0; background: none; color: var(--muted-foreground); font-size: 0.78rem; }
 
 .problems b { color: var(--bad); }

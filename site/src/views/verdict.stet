@@ -66,14 +66,20 @@ fn reason(fleet: Fleet, study: Study) -> Text {
 }
 
 fn not_counted(study: Study) -> Text? {
-  (waiting, repeats) = (study.waiting(), study.repeats())
+  (waiting, repeats, withdrawn) = (study.waiting(), study.repeats(), study.withdrawn())
   var kinds = List<Text>()
   if waiting > 0 {
     kinds.push("{waiting.with_noun("claim")} waiting for a reading")
   }
 
   if repeats > 0 { kinds.push(repeats.with_noun("repeat")) }
-  if kinds.is_empty() { none } else { "Not counted: {kinds.join(", and ")}." }
+  if withdrawn > 0 { kinds.push(withdrawn.with_noun("withdrawn claim")) }
+  last = try kinds.pop()
+  if kinds.is_empty() {
+    "Not counted: {last}."
+  } else {
+    "Not counted: {kinds.join(", ")}, and {last}."
+  }
 }
 
 fn lot_reason(batch: Batch) -> Text {
