@@ -10,7 +10,7 @@ import ./reader { Texts, read_fleet }
 
 data Built { serial: Int, date: Text, crop: Text }
 data Read { serial: Int, date: Text, hours: Int }
-data Claimed { serial: Int, date: Text, part: Text, hours: Int }
+data Claimed { serial: Int, date: Text, part: Text, hours: Int, withdrawn: Text? }
 data World { builds: List<Built>, readings: List<Read>, claims: List<Claimed> }
 
 const months: List<Text> = ["2023-11", "2023-12", "2024-01", "2024-02", "2024-03", "2024-04"]
@@ -22,7 +22,8 @@ fn lot_of(serial: Int) -> Str {
   if serial % 2 == 0 and 120 <= serial < 390 { "Acme,7B" } else { "Bolt,A1" }
 }
 
-// Machines are built in any order and read now and then, and Acme's augers are often claimed.
+// Machines are built in any order and read now and then, and Acme's augers are often claimed. One
+// claim in four is withdrawn, on its own day or any later one.
 fn draw_world(seed: Int) -> World {
   var rng = random.new(seed), world = World { builds: [], readings: [], claims: [] }
   for i in 0..200 {
@@ -44,6 +45,7 @@ fn draw_world(seed: Int) -> World {
             date: date_of(day),
             part,
             hours: 50 + 50 * rng.below(4),
+            withdrawn: if rng.chance(0.25) { date_of(day + rng.below(18 - day)) } else { none },
           })
         }
       }
@@ -63,11 +65,12 @@ fn opened(world: World) -> Fleet {
     )
   )
   readings = world.readings.map(it => "K{it.serial},{it.date},{it.hours}")
-  claims = world.claims.map(it => "K{it.serial},{it.date},{it.part},{it.hours}")
+  claims =
+    world.claims.map(it => "K{it.serial},{it.date},{it.part},{it.hours},{it.withdrawn else ""}")
   read_fleet(Texts {
     builds: "serial,built,crop,part,supplier,lot\n{builds.join("\n")}",
     readings: "serial,date,hours\n{readings.join("\n")}",
-    claims: "serial,date,part,hours\n{claims.join("\n")}",
+    claims: "serial,date,part,hours,withdrawn\n{claims.join("\n")}",
   })
 }
 
@@ -76,8 +79,15 @@ fn World.up_to(self, month: Int) -> World {
   World {
     builds: @builds.filter(it => it.date <= end),
     readings: @readings.filter(it => it.date <= end),
-    claims: @claims.filter(it => it.date <= end),
+    claims: @claims.filter(it => it.date <= end).map(it => Claimed {
+      ..it,
+      withdrawn: if it.withdrawn is some(date) and date <= end { date } else { none },
+    }),
   }
+}
+
+fn World.without_withdrawn(self) -> World {
+  World { ..self, claims: @claims.filter(it => it.withdrawn is none) }
 }
 
 data Standing { serial: Int, hours: Int, counted_in: Text?, is_waiting: Bool, repeats: Int }
@@ -99,7 +109,8 @@ test "in every month, each machine and claim stands where the rows say" (seed: u
   world = draw_world(seed)
   fleet = opened(world)
   for month in 0..=fleet.calendar.last_month {
-    known = world.up_to(month)
+    withdrawn = world.up_to(month).claims.filter(it => it.withdrawn is not none)
+    known = world.up_to(month).without_withdrawn()
     serials = known.builds.map(it => it.serial).sorted()
     expect fleet.unread_count(month)
       == serials.count(serial => known.readings.all(it => it.serial != serial))
@@ -114,6 +125,9 @@ test "in every month, each machine and claim stands where the rows say" (seed: u
         )
       expect study.finding.failures() + study.waiting() + study.repeats()
         == known.claims.count(it => it.part == name)
+      expect study.units.map(it => Int(it.withdrawn))
+        == serials.map(serial => withdrawn.count(it => it.serial == serial and it.part == name))
+      expect study.withdrawn() == withdrawn.count(it => it.part == name)
       expect by_calendar_month(fleet, part, month, study.run(), Filter {}).map(bar => bar.claims())
         == months[..=month].map(each_month => model.count(it => it.counted_in == some(each_month)))
 
@@ -125,7 +139,7 @@ test "in every month, each machine and claim stands where the rows say" (seed: u
   }
 }
 
-test "leaving out the later rows changes no month's verdict" (seed: u16) {
+test "leaving out the later rows and withdrawals changes no month's verdict" (seed: u16) {
   set_time_limit(2m)
   world = draw_world(seed)
   fleet = opened(world)
@@ -138,11 +152,13 @@ test "leaving out the later rows changes no month's verdict" (seed: u16) {
     expect (then.finding.inside, then.finding.outside) == (now.finding.inside, now.finding.outside)
     expect then.finding.verdict == now.finding.verdict and then.batch == now.batch
     expect (then.waiting(), then.repeats()) == (now.waiting(), now.repeats())
+    expect then.withdrawn() == now.withdrawn()
     expect history_of(earlier, 0).dropped_lot(today) == history_of(fleet, 0).dropped_lot(today)
   }
 }
 
-test "the drawn records have named lots, waiting claims and repeats" {
+test "the drawn records have named lots, waiting claims, repeats and withdrawals" {
   study = study_of(opened(draw_world(each(0..3))), 0, 5)
   expect study.blamed_lot()?.code == some("7B") and study.waiting() > 0 and study.repeats() > 0
+  expect study.withdrawn() > 0
 }
