@@ -1,4 +1,4 @@
-// Helpers that read figures back from the page's drawings.
+// Helpers that read figures back from the page's drawings and records.
 import test_tabs { BrowserTab, css }
 
 // Returns the percentage that an element's style gives a property, such as "left".
@@ -15,4 +15,25 @@ pub fn points(tab: BrowserTab, selector: Str) -> List<(F64, F64)> {
     (x, some(y)) = step.cut(' ') else panic("a point has two numbers")
     (x.to_float() else panic("x is a number"), -(y.to_float() else panic("y is a number")))
   })
+}
+
+// Steps down the large chart to one of the augers' machines, and returns what the chart says of it.
+pub fn readout_of(tab: BrowserTab, serial: Str) -> Text {
+  tab.focus(css(".probe"))
+  for _ in 0..=100 {
+    if tab.texts(css(".readout b")) is [text] and text.starts_with(serial) { return text }
+    tab.press("down")
+  }
+
+  panic("the machine is further down the chart")
+}
+
+// Opens such a machine's record, and returns its auger's state and withdrawn claims.
+pub fn record_of(tab: BrowserTab, serial: Str) -> List<Text> {
+  _ = readout_of(tab, serial)
+  tab.press("enter")
+  expect tab.texts(css(".record h2")) == ["Machine {serial}"]
+  lines = tab.texts(css(".record .state")) + tab.texts(css(".record .withdrawn"))
+  tab.press("escape")
+  lines
 }

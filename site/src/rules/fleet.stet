@@ -88,6 +88,10 @@ pub fn Fleet.label_of(self, serial: Int) -> Text {
   @find(serial)?.label else panic("only the fleet's own machines are named")
 }
 
+pub fn Fleet.has_been_read(self, serial: Int, today: Month) -> Bool {
+  @find(serial)?.has_been_read(today) else panic("only the fleet's own machines are asked about")
+}
+
 // Counts the machines that have been built by the end of `today`, but have no reading by then.
 pub fn Fleet.unread_count(self, today: Month) -> Int {
   @machines.count(machine => machine.built_month <= today and not machine.has_been_read(today))

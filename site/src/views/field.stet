@@ -2,6 +2,7 @@
 // The running excess and the supplier lots are drawn below, along the same axis.
 import ../rules/explore { Filter }
 import ../rules/fleet { Fleet, Run }
+import ../rules/months { Month }
 import ../rules/study { Study }
 import ./field_shapes {
   Lane, Places, all_places, excess_line, lanes_for, place_of, places_of, running_excess, serial_at,
@@ -12,7 +13,7 @@ import ./probe { Probe }
 import ./scale { Scale, scale_around }
 import ./words { part_noun, run_text }
 
-pub view Field(fleet: Fleet, study: Study, filter: Filter, on.open: Int) {
+pub view Field(fleet: Fleet, study: Study, today: Month, filter: Filter, on.open: Int) {
   var wants_zoom = false
 
   live whole = all_places(fleet)
@@ -63,7 +64,14 @@ pub view Field(fleet: Fleet, study: Study, filter: Filter, on.open: Int) {
       if study.run() is some(run) { <RunBand fleet={fleet} run={run} x={@x}/> }
       <Plot class="stalks" y={@y} tick_count={4} suffix=" h">
         <Stalks fleet={fleet} study={study} filter={filter} x={@x} y={@y}/>
-        <Probe fleet={fleet} units={study.units} x={@x} y={@y} on.open={on.open(value)}/>
+        <Probe
+          fleet={fleet}
+          units={study.units}
+          today={today}
+          x={@x}
+          y={@y}
+          on.open={on.open(value)}
+        />
       </Plot>
       <Axis x={@x} ticks={serial_ticks(fleet, @x)}/>
       <ExcessTrack fleet={fleet} study={study} shown={@shown}/>

@@ -7,7 +7,7 @@ import ../rules/months { Calendar, Month }
 import ../rules/study { Study }
 import ./plot { Axis, Drawing, Plot, Tick }
 import ./scale { Scale, scale_around }
-import ./words { crop_noun, hours_text }
+import ./words { crop_noun, hours_text, no_hours_text }
 
 pub view MachineRecord(fleet: Fleet, machine: Machine, studies: [Study], today: Month, on.close) {
   name = machine.label
@@ -102,7 +102,7 @@ view PartLine(fleet: Fleet, machine: Machine, study: Study, today: Month) {
       </b>
     } else {
       <span class="state muted">
-        if unit.hours == 0 { "Not used yet" } else { "Working" }
+        if unit.hours == 0 { "{no_hours_text(fleet, machine.serial, today)}" } else { "Working" }
       </span>
     }
   </li>

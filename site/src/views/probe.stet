@@ -2,9 +2,10 @@
 // or machine to the next.
 import ../rules/exposure { Unit }
 import ../rules/fleet { Fleet }
+import ../rules/months { Month }
 import ./field_shapes { place_of, serial_at }
 import ./scale { Scale }
-import ./words { hours_text }
+import ./words { hours_text, no_hours_text }
 
 // Stalks are under a pixel wide, so a failure's dot catches the pointer from this far away.
 const snap_pixels = 9.0
@@ -36,15 +37,15 @@ fn pixels_to(fleet: Fleet, unit: Unit, x: Scale, y: Scale, pointer: PointerEvent
   (across - pointer.x).hypot(down - pointer.y)
 }
 
-fn state(unit: Unit) -> Text {
-  if unit.hours == 0 { return "Not used yet" }
+fn state(fleet: Fleet, unit: Unit, today: Month) -> Text {
+  if unit.hours == 0 { return no_hours_text(fleet, unit.serial, today) }
   "{if unit.has_failed { "Failed at" } else { "Working after" }} {hours_text(unit.hours)}"
 }
 
 // The pointer is kept, and not the machine under it, so that the label follows a replay or a zoom.
 type Aim = nowhere | pointer(PointerEvent) | serial(Int)
 
-pub view Probe(fleet: Fleet, units: [Unit], x: Scale, y: Scale, on.open: Int) {
+pub view Probe(fleet: Fleet, units: [Unit], today: Month, x: Scale, y: Scale, on.open: Int) {
   var aim = Aim.nowhere
 
   live target: Unit? = match @aim {
@@ -87,7 +88,7 @@ pub view Probe(fleet: Fleet, units: [Unit], x: Scale, y: Scale, on.open: Int) {
       left = x.percent(F64(place_of(fleet, unit.serial)))
       <span class="marker" style.left="{left}%" style.height="{y.percent(F64(unit.hours))}%"></span>
       <p class="readout" aria-live="polite" class.is-flipped={left > 50.0} style.left="{left}%">
-        <b>"{fleet.label_of(unit.serial)}: {state(unit)}"</b>
+        <b>"{fleet.label_of(unit.serial)}: {state(fleet, unit, today)}"</b>
         " {fleet.catalog.crops[unit.crop]}, lot {unit.lot.code}"
       </p>
     } else {

@@ -10,7 +10,7 @@ import ../rules/exposure { Unit }
 import ../rules/fleet { Fleet, Run }
 import ../rules/months { Month }
 import ../rules/study { Study }
-import ./words { part_noun, run_text }
+import ./words { no_hours_text, part_noun, run_text }
 
 // The search only sees fields, so a `warning` that's shown in place of the hours has to be one.
 data WatchRow {
@@ -27,7 +27,7 @@ WatchRow is fields.Fields
 WatchRow is csv.Csv { skip warning }
 
 // Machines with the blamed lot come first.
-fn rows_for(fleet: Fleet, study: Study, units: [Unit]) -> List<WatchRow> {
+fn rows_for(fleet: Fleet, study: Study, today: Month, units: [Unit]) -> List<WatchRow> {
   units.sorted_by(unit => study.blamed_lot() != some(unit.lot)).map(unit => WatchRow {
     serial: fleet.label_of(unit.serial),
     built: fleet.find(unit.serial)?.built_on(fleet.calendar)
@@ -35,7 +35,7 @@ fn rows_for(fleet: Fleet, study: Study, units: [Unit]) -> List<WatchRow> {
     crop: fleet.catalog.crops[unit.crop],
     lot: unit.lot.code,
     hours: unit.hours,
-    warning: if unit.hours == 0 { "Not used yet" } else { none },
+    warning: if unit.hours == 0 { no_hours_text(fleet, unit.serial, today) } else { none },
     concern: concern(study, unit),
   })
 }
@@ -66,7 +66,7 @@ pub view WatchList(
   live in_run = at_risk(study.units, run)
   live with_lot = at_risk(study.units, run, also_lot: study.blamed_lot())
   live listed = if @has_whole_lot { @with_lot } else { @in_run }
-  live rows = rows_for(fleet, study, @listed)
+  live rows = rows_for(fleet, study, today, @listed)
   live columns = [
     data_table.column("serial", "Serial"),
     data_table.column("built", "Built"),
@@ -89,7 +89,7 @@ pub view WatchList(
     <header>
       <hgroup>
         <h3>{heading(study, @in_run.size, @listed.size - @in_run.size)}</h3>
-        <p>{summary(fleet, study, run, @in_run)}</p>
+        <p>{summary(fleet, study, today, run, @in_run)}</p>
       </hgroup>
       if study.blamed_lot() is some(lot) and @with_lot.size > @in_run.size {
         <label>
@@ -137,17 +137,20 @@ fn heading(study: Study, in_run: Int, added: Int) -> Text {
   text
 }
 
-fn summary(fleet: Fleet, study: Study, run: Run, listed: [Unit]) -> Text {
+fn summary(fleet: Fleet, study: Study, today: Month, run: Run, listed: [Unit]) -> Text {
   var text =
     "From {run_text(fleet, run)}, these still have their first {part_noun(fleet, study.part)}."
   if study.blamed_lot() is some(lot) {
     text.add(" Lot {lot.code} is on {listed.count(unit => unit.lot == lot)} of them.")
   }
 
-  unused = listed.count(unit => unit.hours == 0)
+  without_hours = listed.filter(unit => unit.hours == 0)
+  unused = without_hours.count(unit => fleet.has_been_read(unit.serial, today))
   if unused > 0 {
     text.add(" {unused.with_noun("has", "have")} never worked, which is no sign of being sound.")
   }
 
+  unread = without_hours.size - unused
+  if unread > 0 { text.add(" {unread.with_noun("has", "have")} no reading yet.") }
   text
 }

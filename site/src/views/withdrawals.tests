@@ -1,6 +1,7 @@
 // What the whole page shows once claims are withdrawn.
 import test_tabs { BrowserTab, css, open_tab }
 import ../opening { open_records, tab_with }
+import ../readers { record_of }
 import ../records/augers { augers, withdrawn_augers }
 
 with test_tabs
@@ -19,21 +20,6 @@ fn listed(tab: BrowserTab) -> List<Text> {
   tab.click("Download CSV")
   file = tab.downloads().last() else panic("a file was downloaded")
   file.text().lines()[1..].map(line => line.first_bytes(4))
-}
-
-// Opens a machine from the large chart, and returns its auger's state and withdrawn claims.
-fn record_of(tab: BrowserTab, serial: Str) -> List<Text> {
-  tab.focus(css(".probe"))
-  for _ in 0..100 {
-    if tab.texts(css(".readout b")).any(text => text.starts_with(serial)) { break }
-    tab.press("down")
-  }
-
-  tab.press("enter")
-  expect tab.texts(css(".record h2")) == ["Machine {serial}"]
-  lines = tab.texts(css(".record .state")) + tab.texts(css(".record .withdrawn"))
-  tab.press("escape")
-  lines
 }
 
 test "an empty column changes nothing" {

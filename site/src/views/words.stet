@@ -3,11 +3,17 @@ import unicode
 import ../rules/baseline { in_failures }
 import ../rules/catalog { Crop, Part }
 import ../rules/fleet { Fleet, Run }
+import ../rules/months { Month }
 import ../rules/tally { rate, rate_hours }
 
 pub const rate_unit: Text = "per {rate_hours.with_commas()} h"
 
 pub fn hours_text(hours: Int) -> Text { "{hours.with_commas()} h" }
+
+// What's said in place of zero hours. A machine that has no reading may well have worked.
+pub fn no_hours_text(fleet: Fleet, serial: Int, today: Month) -> Text {
+  if fleet.has_been_read(serial, today) { "Not used yet" } else { "No reading yet" }
+}
 
 pub fn rate_text(failures: Int, hours: Int) -> Text {
   per_hours = rate(failures, hours) else return "no hours worked"

@@ -1,0 +1,67 @@
+// The page tells a machine that has no reading from one whose meter was read at zero.
+import test_tabs { BrowserTab, css }
+import ../opening { tab_with }
+import ../readers { readout_of, record_of }
+import ../records/augers { augers }
+import ../records/reader { Texts }
+
+with test_tabs
+
+// K042 and K050 have lost their readings, and both of K046's are 0.
+fn patchy_augers(more_readings: [Text] = []) -> Texts {
+  kept =
+    augers().readings.lines().filter(line => line.first_bytes(4) is not "K042" | "K046" | "K050")
+  readings = "{kept.join("\n")}\nK046,2021-08-31,0\nK046,2022-08-31,0\n{more_readings.join("\n")}"
+  Texts { ..augers(), readings }
+}
+
+// Returns the serial and the hours of each row that a search of the list finds.
+fn found(tab: BrowserTab, search: Str) -> List<Text> {
+  tab.type(css(".watch-list input[type=search]"), search)
+  tab.texts(css(".watch-list tbody .link, .watch-list tbody td:nth-child(5)"))
+}
+
+const summary_start =
+  "From K040 to K120, these still have their first auger. Lot 7B is on 0 of them."
+
+test "the list, the large chart and the record say which machines have no reading" {
+  tab = tab_with(patchy_augers())
+  expect tab.texts(css(".run-band")) == ["K040 to K120"]
+  expect tab.texts(css(".ledger .inside dd"))[2] == "6,550 h"
+  expect tab.texts(css(".watch-list hgroup p")) == [
+    "{summary_start} 1 has never worked, which is no sign of being sound. 2 have no reading yet.",
+  ]
+  for (serial, state) in [
+    ("K042", "No reading yet"), ("K046", "Not used yet"), ("K050", "No reading yet"),
+  ] {
+    expect found(tab, serial) == [serial, state]
+    expect readout_of(tab, serial) == "{serial}: {state}"
+    expect record_of(tab, serial) == [state]
+  }
+}
+
+test "a search finds each kind by itself, and the download gives zero hours" {
+  tab = tab_with(patchy_augers())
+  expect found(tab, "Not used yet") == ["K046", "Not used yet"]
+  expect found(tab, "No reading") == ["K042", "No reading yet", "K050", "No reading yet"]
+  tab.click("Download CSV")
+  expect tab.downloads()[0].text().lines()[1..]
+    == ["K042,2021-03-15,Barley,A1,0,In the run", "K050,2021-03-15,Barley,A1,0,In the run"]
+}
+
+test "a machine has no reading until the month of its first" {
+  tab = tab_with(patchy_augers(more_readings: ["K042,2022-09-01,0", "K046,2022-09-01,5"]))
+  expect tab.texts(css(".watch-list hgroup p")) == [
+    "{summary_start} 1 has never worked, which is no sign of being sound. 1 has no reading yet.",
+  ]
+  for (month, state) in [(18, "Not used yet"), (17, "No reading yet")] {
+    tab.type("Records up to", "{month}")
+    expect found(tab, "K042") == ["K042", state]
+    expect readout_of(tab, "K042") == "K042: {state}" and record_of(tab, "K042") == [state]
+  }
+}
+
+test "if no machine was read at zero, none is said never to have worked" {
+  tab = tab_with(patchy_augers(more_readings: ["K046,2022-09-01,5"]))
+  expect tab.texts(css(".watch-list hgroup p")) == ["{summary_start} 2 have no reading yet."]
+}
