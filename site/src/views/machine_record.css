@@ -7,3 +7,4 @@ path { fill: none; stroke: var(--straw); stroke-width: 3; stroke-linejoin: round
 .claim { position: absolute; width: 11px; height: 11px; translate: -50% 50%; border-radius: 50%; background: var(--foreground); }
 li { min-height: 0; padding-block: 0.4rem; }
 .state { font-size: 0.85rem; text-align: end; }
+.withdrawn { white-space: normal; }

@@ -1,7 +1,7 @@
 // What the whole page shows once claims are withdrawn.
 import test_tabs { BrowserTab, css, open_tab }
 import ../opening { open_records, tab_with }
-import ../readers { record_of }
+import ../readers { readout_of, record_of }
 import ../records/augers { augers, withdrawn_augers }
 
 with test_tabs
@@ -135,6 +135,14 @@ test "a record gives its withdrawn claims by the date of withdrawal, up to the m
     == ["Working"] + by_august + ["Claim at 10 h withdrawn on 2022-09-02"]
   tab.type("Records up to", "17")
   expect record_of(tab, "K002") == ["Failed at 10 h, Aug 2021"] + by_august
+}
+
+test "a withdrawal's date isn't cut off beside a long state" {
+  tab = tab_with(withdrawn_augers(in_july(1), more_claims: ["K040,2022-08-25,Auger,230,"]))
+  tab.resize(each(1300, 360), 800)
+  _ = readout_of(tab, "K040")
+  tab.press("enter")
+  expect not tab.overflows_horizontally(css(".record .withdrawn"))
 }
 
 test "the form mentions the column, and the sample files don't have it" {
