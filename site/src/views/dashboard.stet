@@ -73,7 +73,13 @@ pub view Dashboard(
         today={today}
         dropped={@history.dropped_lot(today)}
       />
-      <Field fleet={fleet} study={@study} today={today} filter={@choices.filter()} on.open={@opened = value}/>
+      <Field
+        fleet={fleet}
+        study={@study}
+        today={today}
+        filter={@choices.filter()}
+        on.open={@opened = value}
+      />
       <Explorer
         fleet={fleet}
         study={@study}

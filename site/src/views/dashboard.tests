@@ -1,4 +1,5 @@
 // These try the page on the largest and the smallest records that it can open.
+import csv
 import test_tabs { css, wait }
 import ../opening { give_files, tab_with }
 import ../readers { percent }
@@ -56,6 +57,21 @@ test "the largest records open, and the page has room for them" {
     tab.resize(360, 800)
     expect not tab.overflows_horizontally(css("html"))
   }
+}
+
+test "the largest records open with a withdrawn claim on every part of every machine" {
+  set_time_limit(3m)
+  texts = largest()
+  var claims = texts.claims.replace("hours\n", "hours,withdrawn\n")
+  for build in csv.rows(texts.builds, ',')[1..] {
+    claims.add("{build[0]},2022-01-03,\"{build[3]}\",1,2026-12-31\n")
+  }
+
+  tab = tab_with(Texts { ..texts, claims })
+  expect tab.texts(css(".verdict h2, .not-counted"))
+    == ["Halden’s lot HA-0 is the bad batch", "Not counted: 5,000 withdrawn claims."]
+  tab.type("Records up to", "58")
+  expect tab.texts(css(".ledger .total dd"))[..3] == ["5000", "5,000 machines", "5,000 h"]
 }
 
 test "among more lots than there's room for, the blamed one is drawn" {
