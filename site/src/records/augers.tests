@@ -27,9 +27,7 @@ pub fn augers(more_readings: [Text] = [], more_claims: [Text] = []) -> Texts {
 // The augers, with a column for withdrawals. `withdrawn` fills it for K040, K044 and so on.
 pub fn withdrawn_augers(withdrawn: [Text], more_claims: [Text] = []) -> Texts {
   var claims = "serial,date,part,hours,withdrawn\n"
-  for i, line in augers().claims.lines()[1..] {
-    claims.add("{line},{withdrawn.get(i) else ""}\n")
-  }
+  for i, line in augers().claims.lines()[1..] { claims.add("{line},{withdrawn.get(i) else ""}\n") }
 
   Texts { ..augers(), claims: claims + more_claims.join("\n") }
 }

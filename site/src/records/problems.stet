@@ -1,10 +1,10 @@
 // The three files of an engineer's own records, and how a fault in one is reported.
 
 // A file needs every column of its `header`, and may also have the `optional` one.
-pub table Sheet | label: Str | header: Str | optional: Str? {
+pub table Sheet | label: Str | header: Str                           | optional: Str? {
   builds        | "Builds"   | "serial,built,crop,part,supplier,lot" | none
-  readings      | "Readings" | "serial,date,hours" | none
-  claims        | "Claims"   | "serial,date,part,hours" | "withdrawn"
+  readings      | "Readings" | "serial,date,hours"                   | none
+  claims        | "Claims"   | "serial,date,part,hours"              | "withdrawn"
 }
 
 pub data Problem { sheet: Sheet, line: Int, reason: Text }

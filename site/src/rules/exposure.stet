@@ -55,6 +55,21 @@ pub fn unit_of(machine: Machine, part: Part, today: Month) -> Unit {
   }
 }
 
+// No supplier answers for a withdrawn claim. Its part fares as if it had never been made.
+pub proof fn withdrawn_is_as_if_never_made(
+  machine: Machine,
+  without: Machine,
+  part: Part,
+  today: Month,
+) {
+  require part < machine.fittings.size and part < without.fittings.size
+  require without == Machine { ..machine, fittings: without.fittings }
+  require without.fittings[part].lot == machine.fittings[part].lot
+  require without.fittings[part].claims
+    == machine.fittings[part].claims.filter(it => not it.is_withdrawn(today))
+  claim unit_of(without, part, today) == Unit { ..unit_of(machine, part, today), withdrawn: 0 }
+}
+
 // Returns as much of the part's life as had passed when the meter showed `reading`.
 pub fn Unit.up_to(self, reading: Hours) -> Unit {
   claim result.hours == min(@hours, reading)

@@ -2,7 +2,7 @@
 import ./catalog { Lot, Part }
 import ./exposure { Unit, unit_of }
 import ./fleet { Fleet }
-import ./machine { Fitting, Machine }
+import ./machine { Claim, Machine }
 import ./months { Month }
 import ./study { study_of }
 
@@ -63,21 +63,29 @@ pub fn History.dropped_lot(self, today: Month) -> DroppedLot? {
   none
 }
 
+// A part's claims as they were on file at the end of `today`, with no later withdrawal.
+pub spec fn on_file(claims: [Claim], today: Month) -> [Claim] {
+  claims.filter(it => it.month <= today).map(it => Claim {
+    ..it,
+    withdrawal: if it.withdrawal is some(dated) and dated.month <= today { dated } else { none },
+  })
+}
+
 // Two records of a machine look the same until the end of `today`, whatever they say after it.
 pub spec fn look_alike(a: Machine, b: Machine, part: Part, today: Month) -> Bool {
   if part >= a.fittings.size or part >= b.fittings.size { return false }
   (fitted_a, fitted_b) = (a.fittings[part], b.fittings[part])
   (a.serial, a.built_month, a.crop, fitted_a.lot) == (b.serial, b.built_month, b.crop, fitted_b.lot)
     and (every month in 0..=today { a.readings[month] == b.readings[month] })
-    and fitted_a.claims.filter(it => it.month <= today)
-      == fitted_b.claims.filter(it => it.month <= today)
+    and on_file(fitted_a.claims, today) == on_file(fitted_b.claims, today)
 }
 
 pub spec fn all_look_alike(a: [Machine], b: [Machine], part: Part, today: Month) -> Bool {
   a.size == b.size and every i in 0..a.size { look_alike(a[i], b[i], part, today) }
 }
 
-// No later machine, reading or claim changes a month's study, or the lot that has dropped out.
+// No later machine, reading, claim or withdrawal changes a month's study, or the lot that has
+// dropped out.
 pub proof fn later_records_change_nothing(a: Fleet, b: Fleet, part: Part, today: Month) {
   require today <= a.calendar.last_month and today <= b.calendar.last_month
   require part < a.catalog.parts.size and part < b.catalog.parts.size

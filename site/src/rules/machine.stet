@@ -16,18 +16,13 @@ pub fn Claim.order(self) -> (Int, Int, Int) { (@month, @day, @hours) }
 
 // A withdrawal is unknown before its own month, so that it changes no earlier verdict.
 pub fn Claim.is_withdrawn(self, today: Month) -> Bool {
-  claim result == (@withdrawal is some(it) and it.month <= today)
   claim if result { @month <= today }
 
   @withdrawal is some(it) and it.month <= today
 }
 
 // A claim stands from the month of its date until it's withdrawn.
-pub fn Claim.stands(self, today: Month) -> Bool {
-  claim result == (@month <= today and not @is_withdrawn(today))
-
-  @month <= today and not @is_withdrawn(today)
-}
+pub fn Claim.stands(self, today: Month) -> Bool { @month <= today and not @is_withdrawn(today) }
 
 // A part that was fitted at the factory. Its replacement comes from another lot, and isn't
 // followed, so only the first claim that stands is used.
@@ -41,7 +36,8 @@ pub fn Fitting.first_claim(self, today: Month) -> Claim? {
   // It's the first by date, and then by fewest hours.
   claim if result is some(first) {
     every it in @claims {
-      it.is_withdrawn(today) or (first.month, first.day, first.hours) <= (it.month, it.day, it.hours)
+      it.is_withdrawn(today)
+        or (first.month, first.day, first.hours) <= (it.month, it.day, it.hours)
     }
   }
 
@@ -52,7 +48,9 @@ pub fn Fitting.first_claim(self, today: Month) -> Claim? {
 pub fn Fitting.withdrawals(self, today: Month) -> List<(Withdrawal, Hours)> {
   var found = List<(Withdrawal, Hours)>()
   for it in @claims {
-    if it.is_withdrawn(today) and it.withdrawal is some(withdrawal) { found.push((withdrawal, it.hours)) }
+    if it.is_withdrawn(today) and it.withdrawal is some(withdrawal) {
+      found.push((withdrawal, it.hours))
+    }
   }
 
   found.sorted_by(((withdrawal, _)) => (withdrawal.month, withdrawal.day))

@@ -82,7 +82,8 @@ pub spec fn claims_by(machine: Machine, part: Part, today: Month) -> Int {
   machine.fittings[part].claims.count(it => it.month <= today)
 }
 
-// Every claim that's dated by the month is in the run, outside it, waiting or a repeat, just once.
+// Every claim that's dated by the month is in the run, outside it, waiting, a repeat or withdrawn,
+// just once.
 pub proof fn every_claim_is_accounted_for(fleet: Fleet, part: Part, today: Month) {
   require part < fleet.catalog.parts.size
 
@@ -91,9 +92,20 @@ pub proof fn every_claim_is_accounted_for(fleet: Fleet, part: Part, today: Month
       + study.finding.outside.failures
       + study.waiting()
       + study.repeats()
+      + study.withdrawn()
     == fleet.machines.sum(machine => claims_by(machine, part, today))
 
   units_have_every_claim(fleet.machines, fleet.units(part, today), part, today)
+}
+
+// Says whether the part has a claim that's been made by the end of `today`, and not withdrawn by
+// then. It goes by the dates themselves, and shares no helper with the code.
+pub spec fn is_claimed(machine: Machine, part: Part, today: Month) -> Bool {
+  part < machine.fittings.size
+    and machine.fittings[part].claims.any(
+      it => it.month <= today
+        and not (it.withdrawal is some(withdrawal) and withdrawal.month <= today)
+    )
 }
 
 // Nobody is sent to inspect a part that's been claimed for, whatever its meter says.
@@ -101,7 +113,26 @@ pub proof fn claimed_is_never_listed(fleet: Fleet, part: Part, today: Month, run
   require part < fleet.catalog.parts.size
   claim every unit in at_risk(fleet.units(part, today), run, also_lot: lot) {
     fleet.machines.any(
-      machine => machine.serial == unit.serial and claims_by(machine, part, today) == 0
+      machine => machine.serial == unit.serial and not is_claimed(machine, part, today)
     )
+  }
+}
+
+// A withdrawn claim keeps no machine from being inspected.
+pub proof fn unclaimed_is_always_listed(
+  fleet: Fleet,
+  part: Part,
+  today: Month,
+  run: Run,
+  lot: Lot?,
+) {
+  require part < fleet.catalog.parts.size
+
+  spec listed = at_risk(fleet.units(part, today), run, also_lot: lot)
+  claim every machine in fleet.built_by(today) {
+    if not is_claimed(machine, part, today)
+        and (run.has(machine.serial) or lot == some(machine.fittings[part].lot)) {
+      listed.any(unit => unit.serial == machine.serial)
+    }
   }
 }

@@ -78,7 +78,9 @@ view Picker(on.open: Fleet) {
           <span class="chosen">{@files.get(sheet)?.name else "No file chosen"}</span>
           <code>{sheet.header}</code>
           if sheet.optional is some(column) {
-            <small class="optional muted">"It may also have " <code>{column}</code> ", which is empty or holds a date."</small>
+            <small class="optional muted">
+              "It may also have " <code>{column}</code> ", which is empty or holds a date."
+            </small>
           }
         </div>
       </uploads.DropZone>

@@ -151,6 +151,9 @@ fn summary(fleet: Fleet, study: Study, today: Month, run: Run, listed: [Unit]) -
   }
 
   unread = without_hours.size - unused
-  if unread > 0 { text.add(" {unread.with_noun("has", "have")} no reading yet.") }
+  if unread > 0 {
+    text.add(" {unread.with_noun("has", "have")} no reading yet.")
+  }
+
   text
 }

@@ -4,19 +4,22 @@ proof fn same_unit(a: Machine, b: Machine, part: Part, today: Month, month: Mont
   require month <= today and look_alike(a, b, part, today)
   claim unit_of(a, part, month) == unit_of(b, part, month)
 
-  same_as_known(a.fittings[part], today, month)
-  same_as_known(b.fittings[part], today, month)
+  same_as_known(a.fittings[part].claims, today, month)
+  same_as_known(b.fittings[part].claims, today, month)
 }
 
-// The claims that are dated after `today` make no difference to an earlier month.
-proof fn same_as_known(fitting: Fitting, today: Month, month: Month) {
-  spec known = fitting.claims.filter(it => it.month <= today)
+// The claims and withdrawals that are dated after `today` make no difference to an earlier month.
+proof fn same_as_known(claims: [Claim], today: Month, month: Month) {
+  spec known = on_file(claims, today)
 
   require month <= today
 
-  claim fitting.claims.count(it => it.month <= month) == known.count(it => it.month <= month)
-  claim fitting.first_claim(month)
-    == if known.size > 0 and known[0].month <= month { some(known[0]) } else { none }
+  claim claims.count(it => it.stands(month)) == known.count(it => it.stands(month))
+  claim claims.count(it => it.is_withdrawn(month)) == known.count(it => it.is_withdrawn(month))
+  claim claims.first_where(it => it.stands(month))?.hours
+    == known.first_where(it => it.stands(month))?.hours
+
+  if claims.size > 0 { same_as_known(claims[..claims.size - 1], today, month) }
 }
 
 spec fn units_of(machines: [Machine], part: Part, month: Month) -> [Unit] {

@@ -10,6 +10,7 @@ proof fn units_have_every_claim(machines: [Machine], units: [Unit], part: Part, 
   claim units.count(unit => unit.has_failed)
       + units.count(unit => unit.is_waiting)
       + units.sum(unit => unit.repeats)
+      + units.sum(unit => unit.withdrawn)
     == machines.sum(machine => claims_by(machine, part, today))
 
   rest = machines.size - 1
