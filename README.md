@@ -101,7 +101,7 @@ The brief left these open:
 These hold for any records, whenever the calculation finishes. The proofs stop at the figures, and say nothing about what the page draws from them.
 
 - **Records.** A fleet is accepted just when its serial numbers rise, each machine has as many parts as the fleet and one of its crops, and none has hours or a claim before its build month. A meter shows the highest of its readings up to each month, or zero. Getting those from the files is only tested.
-- **Claims.** The one that's used is a part's first, by date and then fewest hours, and it's unknown before its month. It's then a failure if the meter has reached its hours, and is waiting if not. The claims in the run, outside it, waiting and repeated add up to all that are dated by the month.
+- **Claims.** The one that's used is a part's first that hasn't been withdrawn by the month, by date and then fewest hours, and it's unknown before its own month. It's then a failure if the meter has reached its hours, and is waiting if not. The claims in the run, outside it, waiting, repeated and withdrawn add up to all that are dated by the month. From the month of a withdrawal, the part's hours, failure, waiting claim and repeats are as if that claim had never been made.
 - **Hours.** A part's hours are its machine's meter reading for that month, or the hours of a known claim if the meter has reached those. It has its machine's crop and build month, and its own lot. Every machine that's been built by then is counted, and no other. Each hour and each failure is in its own 100-hour band.
 - **Expected failures.** The failures in each crop and band are shared out by the hours that were worked there. Over the fleet they add up to the real failures, less at most 12 millionths of a failure for each machine, from rounding. An unused machine has no excess, and adds no hours or failures to the rates that others are judged by.
 - **The run.** No consecutive machines have a greater excess. A named run begins and ends with a failure, and its figures are those of the serial numbers that it names. Claims, machines, hours and expected failures inside and outside it add up to the whole.
@@ -109,23 +109,24 @@ These hold for any records, whenever the calculation finishes. The proofs stop a
 - **The lots.** Each lot in the run is compared once, and no other is. Its figures inside and outside the run are those of its own machines, and the lots add up to the run.
 - **The blame.** A lot is named just when one has 10 failures in the run and passes the tests above, and the named lot is such a one. It's never one that did no worse than the run as a whole. Whether a lot passes is the same with the unused machines left out. Of several that pass, none ranks above the one that's named. That the ranking is by standard deviations is only tested.
 - **A lot that has dropped out.** One is found just when an earlier month named a lot that isn't named now, and it's the lot of the latest such month. It's never a lot that's named now, or that has been named since the month that's given.
-- **Later records.** Two fleets whose records are the same up to the end of a month give that month the same verdict, with the same figures, run, named lot, dropped lot, waiting claims and repeats, whatever is built, read or claimed afterward. That later rows in the files leave the earlier records the same is only tested.
+- **Later records.** Two fleets whose records are the same up to the end of a month give that month the same verdict, with the same figures, run, named lot, dropped lot, waiting claims, repeats and withdrawn claims, whatever is built, read, claimed or withdrawn afterward. That later rows and withdrawals in the files leave the earlier records the same is only tested.
 - **The charts.** Each bar of build date, hours and crop has just the hours and claims that it and the other filters pick, split between the run and the rest. In each of those charts, and in the calendar, the picked bars add up to the same whole. The calendar has each hour and claim in the month when the meter reached it, so a month in which no meter moves has none.
 - **The failure curves.** Each failure is set against just the parts that reached its age, and each step follows Kaplan and Meier's formula. A curve has every failure up to the last age that five parts have reached, ends there, and stays between 0 and 100%.
-- **The list.** It has every machine in the run that has no claim on the part by that month, once, and none whose claim is counted or waiting. With the whole lot, it also has that lot's other such machines, once, and no more.
+- **The list.** It has every machine in the run that has no claim on the part by that month, or only withdrawn ones, once, and none whose claim is counted or waiting. With the whole lot, it also has that lot's other such machines, once, and no more.
 
 ## What's checked as it runs
 
-A meter never runs backward, a part's claims are in order, and none is at no hours. A filter's ranges have to be in order. These are conditions on types, which are checked where such a value is made.
+A meter never runs backward, a part's claims are in order, and none is at no hours or is withdrawn before its own month. A filter's ranges have to be in order. These are conditions on types, which are checked where such a value is made.
 
 The compiler refuses any code that makes a request, loads from an address or uses the browser's storage (package.stet). That the address has nothing from opened records is only tested.
 
 ## What's only tested
 
 - What the page draws, and that it gives the rules the right part, month, run and lot. Page tests read back its figures, rates, bars, dots, curves and downloads, and compare them with a slow working that goes an hour at a time (site/src/by_hand.tests).
-- Reading the files: each kind of problem, with its line, and each limit. Drawn records are compared in every month with a plain working from their rows (site/src/records/model.tests).
+- Reading the files: each kind of problem, with its line, and each limit. Drawn records, with withdrawals, are compared in every month with a plain working from their rows (site/src/records/model.tests).
+- The words of "Not counted", the withdrawn claims in a machine's record and their order, and which machines say "No reading yet" (withdrawals.tests and no_reading.tests, in site/src/views).
 - That the sample files of four fleets open as the very same machines, and that fleet 12's knife drive then has the same page in every month.
-- That the largest records open, and that the page has room for them. In Chromium they took under 3 s to open, 0.1 to 0.3 s for a change of month, and up to 1.5 s for a change of part. No test holds it to those times.
+- That the largest records open, even with a withdrawn claim on every part, and that the page has room for them. In Chromium they took under 3 s to open, 0.1 to 0.3 s for a change of month, and up to 1.5 s for a change of part. No test holds it to those times.
 - That the page calls a lot the cause only when it's named, that the list's search finds whatever a row shows, that no two curves look alike, that the tables fit, and that the keys reach every machine and bar.
 - That the list and the lots follow the month, while a search, a filter, a later page or the switch for the whole lot is set.
 - That the list starts with the whole lot, that its heading counts it, and that a download's name is enough to get the same file again.
