@@ -98,21 +98,29 @@ The brief left these open:
 
 ## What's proved
 
-These hold for any records, whenever the calculation finishes. The proofs stop at the figures, and say nothing about what the page draws from them.
+These hold for any records, whenever the calculation finishes. They share three gaps:
 
-- **Records.** A fleet is accepted just when its serial numbers rise, each machine has as many parts as the fleet and one of its crops, and none has hours or a claim before its build month. A meter shows the highest of its readings up to each month, or zero. Getting those from the files is only tested.
-- **Claims.** The one that's used is a part's first that hasn't been withdrawn by the month, by date and then fewest hours, and it's unknown before its own month. It's then a failure if the meter has reached its hours, and is waiting if not. The claims in the run, outside it, waiting, repeated and withdrawn add up to all that are dated by the month. From the month of a withdrawal, the part's hours, failure, waiting claim and repeats are as if that claim had never been made.
-- **Hours.** A part's hours are its machine's meter reading for that month, or the hours of a known claim if the meter has reached those. It has its machine's crop and build month, and its own lot. Every machine that's been built by then is counted, and no other. Each hour and each failure is in its own 100-hour band.
-- **Expected failures.** The failures in each crop and band are shared out by the hours that were worked there. Over the fleet they add up to the real failures, less at most 12 millionths of a failure for each machine, from rounding. An unused machine has no excess, and adds no hours or failures to the rates that others are judged by.
-- **The run.** No consecutive machines have a greater excess. A named run begins and ends with a failure, and its figures are those of the serial numbers that it names. Claims, machines, hours and expected failures inside and outside it add up to the whole.
-- **The verdict.** It's "too few" just when the worst stretch has under 10 failures. Otherwise the run is named if its excess passes the square root of five times all the failures, and is put down to chance if it doesn't.
+- The proofs start once the files have been read. That every row, date and hour is read rightly is only tested.
+- They stop at the figures. What the page draws, says and downloads is only tested.
+- They show that the rules are followed, and not that a named run or lot is really bad.
+
+Below, an unused machine is one with zero hours, which includes one that has no reading yet.
+
+- **Records.** A fleet is accepted just when its serial numbers rise, each machine has as many parts as the fleet and one of its crops, and none has hours or a claim before its build month. A meter shows the highest of its readings up to each month, or zero.
+- **Claims.** A claim is unknown before its own month. The one that's used is the part's first that hasn't been withdrawn by then, by date and then fewest hours. It's a failure if the meter has reached its hours, and is waiting if not. The claims in the run, outside it, waiting, repeated and withdrawn add up to all that are dated by the month.
+- **Withdrawals.** From the month of a withdrawal, the part is counted as if that claim had never been made.
+- **Hours.** A part counts for the hours at which it failed, or else for its machine's meter reading. It has its machine's crop and build month, and its own lot. Every machine that's been built by the month is counted, and no other.
+- **Bands of hours.** Each hour and each failure is in just one band. Bands are 100 hours wide up to 1,100, and all later hours share one. So a part that wears out later than that can make old machines look like a bad batch.
+- **Expected failures.** The failures in each crop and band are shared out by the hours that were worked there. Over the fleet they add up to the real failures, less at most 12 millionths of a failure for each machine, from rounding. An unused machine has no excess, and doesn't change the rates that others are judged by.
+- **The run.** No consecutive machines have a greater excess of failures over those expected. A named run begins and ends with a failure, and its figures are those of the serial numbers that it names. Claims, machines, hours and expected failures inside and outside it add up to the whole.
+- **The verdict.** It's "too few" just when the stretch with the greatest excess has under 10 failures, however many the fleet has. Otherwise the run is named if its excess passes the square root of five times all the part's failures, and is put down to chance if it doesn't.
 - **The lots.** Each lot in the run is compared once, and no other is. Its figures inside and outside the run are those of its own machines, and the lots add up to the run.
-- **The blame.** A lot is named just when one has 10 failures in the run and passes the tests above, and the named lot is such a one. It's never one that did no worse than the run as a whole. Whether a lot passes is the same with the unused machines left out. Of several that pass, none ranks above the one that's named. That the ranking is by standard deviations is only tested.
+- **The blame.** A lot is named just when one has 10 failures in the run and passes the two tests under "The rules", of its share and of its neighbors. The named lot is one that passes. It has done worse than the run as a whole, so a lot that's alone in the run is never named. Leaving out the unused machines doesn't change which of a run's lots pass. If several pass, the one with the top score is named. That the score is the number of standard deviations is only tested.
 - **A lot that has dropped out.** One is found just when an earlier month named a lot that isn't named now, and it's the lot of the latest such month. It's never a lot that's named now, or that has been named since the month that's given.
-- **Later records.** Two fleets whose records are the same up to the end of a month give that month the same verdict, with the same figures, run, named lot, dropped lot, waiting claims, repeats and withdrawn claims, whatever is built, read, claimed or withdrawn afterward. That later rows and withdrawals in the files leave the earlier records the same is only tested.
-- **The charts.** Each bar of build date, hours and crop has just the hours and claims that it and the other filters pick, split between the run and the rest. In each of those charts, and in the calendar, the picked bars add up to the same whole. The calendar has each hour and claim in the month when the meter reached it, so a month in which no meter moves has none.
+- **Later records.** Nothing that's built, read, claimed or withdrawn after a month changes that month's verdict. That covers its figures, its run, its named and dropped lots, and the claims that aren't counted.
+- **The charts.** Each bar of build date, hours and crop has just the hours and claims that it and the other filters pick, split between the run and the rest. In each of those charts, and in the calendar, the picked bars add up to the same whole. The calendar has each hour and failure in the month of the first reading that reached it, so a month in which no meter moves has none.
 - **The failure curves.** Each failure is set against just the parts that reached its age, and each step follows Kaplan and Meier's formula. A curve has every failure up to the last age that five parts have reached, ends there, and stays between 0 and 100%.
-- **The list.** It has every machine in the run that has no claim on the part by that month, or only withdrawn ones, once, and none whose claim is counted or waiting. With the whole lot, it also has that lot's other such machines, once, and no more.
+- **The list.** It has each machine in the run whose part has no claim by that month, or only withdrawn ones. With the switch on, it also has such machines with the named lot outside the run. It has no others, and none twice.
 
 ## What's checked as it runs
 
