@@ -31,3 +31,23 @@ pub fn withdrawn_augers(withdrawn: [Text], more_claims: [Text] = []) -> Texts {
 
   Texts { ..augers(), claims: claims + more_claims.join("\n") }
 }
+
+// Machines from K0001 up, built and claimed for as the augers are. Each function is given a
+// machine's number, and a reading is written like "2022-08-31,200".
+pub fn many_augers(
+  count: Int,
+  lot_of: fn(Int) -> Text,
+  readings_of: fn(Int) -> List<Text>,
+  has_claim: fn(Int) -> Bool,
+) -> Texts {
+  var builds = "serial,built,crop,part,supplier,lot\n"
+  var readings = "serial,date,hours\n", claims = "serial,date,part,hours\n"
+  for number in 1..=count {
+    serial = "K{number.zero_pad(4)}"
+    builds.add("{serial},2021-03-15,Barley,Auger,{lot_of(number)}\n")
+    for reading in readings_of(number) { readings.add("{serial},{reading}\n") }
+    if has_claim(number) { claims.add("{serial},2022-07-20,Auger,150\n") }
+  }
+
+  Texts { builds, readings, claims }
+}
