@@ -90,6 +90,15 @@ fn World.without_withdrawn(self) -> World {
   World { ..self, claims: @claims.filter(it => it.withdrawn is none) }
 }
 
+fn World.without_readings_at_claims(self) -> World {
+  World {
+    ..self,
+    readings: @readings.filter(
+      reading => @claims.all(it => it.serial != reading.serial or it.date != reading.date)
+    ),
+  }
+}
+
 data Standing { serial: Int, hours: Int, counted_in: Text?, is_waiting: Bool, repeats: Int }
 
 fn standing(known: World, serial: Int, part: Str) -> Standing {
@@ -110,7 +119,7 @@ test "in every month, each machine and claim stands where the rows say" (seed: u
   fleet = opened(world)
   for month in 0..=fleet.calendar.last_month {
     withdrawn = world.up_to(month).claims.filter(it => it.withdrawn is not none)
-    known = world.up_to(month).without_withdrawn()
+    known = world.up_to(month).without_readings_at_claims().without_withdrawn()
     serials = known.builds.map(it => it.serial).sorted()
     expect fleet.unread_count(month)
       == serials.count(serial => known.readings.all(it => it.serial != serial))
@@ -155,6 +164,24 @@ test "leaving out the later rows and withdrawals changes no month's verdict" (se
     expect then.withdrawn() == now.withdrawn()
     expect history_of(earlier, 0).dropped_lot(today) == history_of(fleet, 0).dropped_lot(today)
   }
+}
+
+test "a reading that's dated with its machine's claim changes nothing in the fleet" (seed: u16) {
+  set_time_limit(2m)
+  world = draw_world(seed)
+  expect opened(world) == opened(world.without_readings_at_claims())
+}
+
+test "the drawn records have readings on the dates of standing and withdrawn claims of each part" {
+  worlds = List.filled_by(10, draw_world)
+  (part, is_withdrawn) = (each("Auger", "Belt"), each(false, true))
+  expect worlds.any(
+    world => world.claims.any(
+      it => it.part == part
+        and (it.withdrawn is not none) == is_withdrawn
+        and world.readings.any(reading => (reading.serial, reading.date) == (it.serial, it.date))
+    )
+  )
 }
 
 test "the drawn records have named lots, waiting claims, repeats and withdrawals" {
