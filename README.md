@@ -8,6 +8,10 @@ It runs in the browser, with no server. It's written in Stet, whose pages are ex
     stet prove --thorough
     stet test --thorough --scripts
 
+## An open question
+
+**Should rounding decide a tie between stretches?** If exactly every tenth of some like machines fails, every stretch from one failure to another has the same excess. Expected failures are rounded down to millionths, so the longest wins. The first case of the ticket "Stop blaming sound batches" is such a fleet, and gets "No batch stands out from chance", on 70 failures against 69.1. The ticket expects "Too few failures to name a batch", as exact fractions would give. But it also says that a reading at a claim changes no figure, and that records without one keep their figures, and those two rules were kept. Neither headline names a run.
+
 ## Using it
 
 - **Pick a part** to see its verdict. In the large chart each machine is a stalk as tall as its hours, and each failure is a dot. Click one for the machine's record. With the keyboard, Left and Right go from failure to failure, Up and Down from machine to machine, and Enter opens one.
@@ -71,6 +75,7 @@ Meters are read irregularly, and claims arrive late:
 
 - A meter shows its highest reading dated by the month's end, or zero. Hours are never guessed or taken from a claim. The sidebar says how many of the machines built by then have no reading.
 - Such a machine may well have worked, so the list, the large chart and its record say "No reading yet", and keep "Not used yet" for a meter that was read at zero. The text above the list counts the two kinds apart, among the run's machines. Both have zero hours in every figure and in the download.
+- **A reading that has the date of any claim on its machine counts as no reading,** whatever the claim's part, and even if it's withdrawn. Otherwise failed machines would have newer readings than sound ones. It's still checked like any other, and the claim waits for another reading. The date of a withdrawal doesn't matter here.
 - A claim is unknown before the month of its date. It counts once a reading has also reached its hours, and the calendar puts it in the first such reading's month, even if that's before its date.
 - Until then it's waiting. Its part counts as working, but its machine is off that part's list, and its record shows the claim.
 - Only the first claim on a machine's part is used, by date and then fewest hours. The others are repeats.
@@ -132,6 +137,7 @@ The compiler refuses any code that makes a request, loads from an address or use
 
 - What the page draws, and that it gives the rules the right part, month, run and lot. Page tests read back its figures, rates, bars, dots, curves and downloads, and compare them with a slow working that goes an hour at a time (site/src/by_hand.tests).
 - Reading the files: each kind of problem, with its line, and each limit. Drawn records, with withdrawals, are compared in every month with a plain working from their rows (site/src/records/model.tests).
+- That a reading on a claim's date changes nothing in the opened fleet (model.tests), and that drawn fleets with no bad batch get no run when they're read yearly and at each claim (sound_fleets.tests).
 - The words of "Not counted", the withdrawn claims in a machine's record and their order, and which machines say "No reading yet" (withdrawals.tests and no_reading.tests, in site/src/views).
 - That the sample files of four fleets open as the very same machines, and that fleet 12's knife drive then has the same page in every month.
 - That the largest records open, even with a withdrawn claim on every part, and that the page has room for them. In Chromium they took under 3 s to open, 0.1 to 0.3 s for a change of month, and up to 1.5 s for a change of part. No test holds it to those times.
@@ -157,6 +163,8 @@ The 3 in 100 is from the tests above, and the other counts are from that survey.
 - **A named lot can drop out for a while,** as about 3 in 100 do. The verdict says so, but the list no longer has that lot's machines outside the run.
 - **Ten failures can make a run out of little.** In 240 fleets, six damaged machines and a few ordinary failures end up as one, typically of 200 machines, as at `/?fleet=58&part=injector`.
 - **A second bad batch on one part gets no warning,** since one run and one lot are named for each part. No made-up fleet has one.
+- **A reading that's taken for a claim on another date can still mislead,** since only its date gives it away. Failed machines then have newer readings than sound ones, which can make a run out of nothing.
+- **A routine reading on a claim's date is lost,** for all of that machine's parts. If it's the machine's latest, the claim may be left waiting.
 - **A mistyped claim waits until it's withdrawn.** If a part's first claim has more hours than its meter ever shows, a corrected one with a later date is a repeat until then.
 - **A batch that's all of one crop's machines is never named,** since a run is judged by the whole fleet's rates.
 

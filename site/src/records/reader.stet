@@ -188,18 +188,23 @@ fn Records.fleet(self, calendar: Calendar) -> Fleet {
 fn Records.machine(self, build: Build, catalog: Catalog, calendar: Calendar) -> Machine? {
   label = build.serial.label
   built = (try build.built).value
-  var readings = List<Reading>(), fittings = List<Fitting>()
-  if @readings.get(label) is some(entries) {
-    readings = entries.map(it => Reading { month: month_of(calendar, it.date), hours: it.hours })
-  }
-
+  var fittings = List<Fitting>(), claim_dates = Set<time.Date>()
   for part in catalog.parts {
     var claims = List<Claim>()
     if @claims.get((label, part)) is some(entries) {
       claims = entries.map(it => claim_of(calendar, it)).sorted_by(it => it.order())
+      for it in entries { claim_dates.add(it.date) }
     }
 
     fittings.push(Fitting { lot: try (try build.lots.get(part)).value, claims })
+  }
+
+  // A reading that's taken for a claim would count the failure before the sound machines' hours.
+  var readings = List<Reading>()
+  if @readings.get(label) is some(entries) {
+    readings = entries
+      .filter(it => not claim_dates.has(it.date))
+      .map(it => Reading { month: month_of(calendar, it.date), hours: it.hours })
   }
 
   Machine {

@@ -58,6 +58,15 @@ test "a meter can't be below any reading of an earlier date, though one day's ma
   ]
 }
 
+test "a reading on a claim's date is checked like any other" {
+  rows: List<Text> = ["K040,2022-07-20,99", "K044,2022-07-20,201", "K048,2022-07-20,x"]
+  expect reasons(augers(more_readings: rows)) == [
+    "Readings, line 45: The meter runs backward: K044 shows 200 h, after 201 h on 2022-07-20 (line 201).",
+    "Readings, line 200: The meter runs backward: K040 shows 99 h, after 100 h on 2021-08-31 (line 40).",
+    "Readings, line 202: “x” isn’t a whole number of hours up to 99,999, in digits alone.",
+  ]
+}
+
 test "60 months are allowed, and no more" {
   expect reasons(augers(more_readings: ["K002,2026-02-28,200"])) == []
   expect reasons(augers(more_readings: ["K002,2026-03-01,200"])) == [

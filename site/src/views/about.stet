@@ -11,7 +11,7 @@ import ../rules/finding { min_failures }
 import ../rules/fleet { Fleet }
 import ../rules/months { Month }
 import ../rules/study { Study }
-import ./words { run_text }
+import ./words { reading_at_claim_text, run_text }
 
 pub view AboutMadeUp(
   number: Int,
@@ -129,7 +129,7 @@ view Method(is_own: Bool) {
   <ol class="method">
     <li>
       <b>"Count hours, not months. "</b>
-      "A part counts for the hours that it has worked, until it fails. A machine in a dealer’s yard counts for nothing. Each claim is the failure of one factory-fitted part."
+      "A part counts for the hours that it has worked, until it fails. A machine in a dealer’s yard counts for nothing. Each claim is the failure of one factory-fitted part. {reading_at_claim_text}"
     </li>
     <li>
       <b>"Work out what to expect. "</b>

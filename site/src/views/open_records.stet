@@ -5,6 +5,7 @@ import ../records/problems { Problem, Sheet }
 import ../records/reader { Refusal, Texts, read_fleet }
 import ../rules/fleet { Fleet }
 import ./about { Note }
+import ./words { reading_at_claim_text }
 
 const problems_shown = 20
 
@@ -69,6 +70,7 @@ view Picker(on.open: Fleet) {
     <p class="muted">
       "Choose or drop three CSV files. They’re read in this tab, and are never sent or stored. Dates look like 2025-10-31, and hours are whole numbers."
     </p>
+    <p class="muted">{reading_at_claim_text}</p>
     for sheet in Sheet.all {
       <uploads.DropZone class="sheet sheet-{sheet.name}" on.files={choose(sheet, value)}>
         <uploads.FileButton accept=".csv,text/csv" multiple={false} on.files={choose(sheet, value)}>

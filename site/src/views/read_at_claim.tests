@@ -1,5 +1,5 @@
 // What the page shows when meters are also read on the dates of claims.
-import test_tabs { css }
+import test_tabs { css, open_tab }
 import ../opening { tab_with }
 import ../records/augers { augers, many_augers, withdrawn_augers }
 import ../records/reader { Texts }
@@ -22,8 +22,10 @@ test "meters that are read at each claim don't make a bad run" {
     )
   )
 
+  // Every stretch from one failure to another ties, and rounding favors the longest.
   expect tab.texts(css(".verdict h2, .not-counted"))
-    == ["Too few failures to name a batch", "Not counted: 30 claims waiting for a reading."]
+    == ["No batch stands out from chance", "Not counted: 30 claims waiting for a reading."]
+  expect tab.has_text(css(".reason"), "70 failures, where hours and crops would explain 69.1.")
   expect tab.texts(css(".ledger .total dd"))[..3] == ["70", "1,000 machines", "166,500 h"]
   expect tab.count(css(".watch-list")) == 0
 }
@@ -53,4 +55,13 @@ test "a reading on a withdrawn claim's date is no reading, and the next day's is
 
   expect tab.texts(css(".ledger .total dd"))[2] == hours
   expect tab.texts(css(".unread")) == ["{unread} no reading by the end of August 2022."]
+}
+
+test "the form and the method both say that such a reading doesn't count" {
+  tab = open_tab("/")
+  (button, note) = each(("Open records", ".picker"), ("How it works", ".method"))
+  tab.click(button)
+  expect tab.has_text(css(note), "A reading that has the date of any claim on its machine")
+  expect tab.has_text(css(note), "counts as no reading")
+  expect tab.has_text(css(note), "the claim waits for another reading")
 }

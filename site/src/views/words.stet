@@ -8,6 +8,8 @@ import ../rules/tally { rate, rate_hours }
 
 pub const rate_unit: Text = "per {rate_hours.with_commas()} h"
 
+pub const reading_at_claim_text = "A reading that has the date of any claim on its machine, for any part and even a withdrawn one, counts as no reading. It’s still checked like any other, and the claim waits for another reading."
+
 pub fn hours_text(hours: Int) -> Text { "{hours.with_commas()} h" }
 
 // What's said in place of zero hours. A machine that has no reading may well have worked.
