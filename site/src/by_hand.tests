@@ -42,11 +42,11 @@ pub fn per_100_000(failed: Int, worked: Int) -> Text {
 }
 
 // Hours are numbered from 1.
-pub fn band_of(hour: Int) -> Int { min((hour - 1) / 100, 11) }
+pub fn band_of(hour: Int) -> Int { (hour - 1) / 100 }
 
 // Returns the failures to expect of each row, by going through its life an hour at a time.
 pub fn expected(all: [Row]) -> List<F64> {
-  var worked = [0.0; 48], failed = [0.0; 48]
+  var worked = [0.0; 4000], failed = [0.0; 4000]
   for row in all {
     for hour in 1..=row.hours { worked[cell(row, hour)] += 1.0 }
     if row.has_failed { failed[cell(row, row.hours)] += 1.0 }
@@ -59,7 +59,7 @@ pub fn expected(all: [Row]) -> List<F64> {
   })
 }
 
-fn cell(row: Row, hour: Int) -> Int { Int(row.crop) * 12 + band_of(hour) }
+fn cell(row: Row, hour: Int) -> Int { Int(row.crop) * 1000 + band_of(hour) }
 
 pub data Stretch { first: Int, last: Int, failures: Int, expected: F64 }
 

@@ -47,3 +47,8 @@ test "parts that fail at a steady rate make no run, though meters are read at ea
   texts = sound_records(each(0..10), 34, (edit rng) => 5000.0 * steady_life(edit rng))
   expect months_with_a_run(texts) == []
 }
+
+test "parts that wear out late make no run of the oldest machines" {
+  texts = sound_records(each(0..10), 60, (edit rng) => 2500.0 * steady_life(edit rng).pow(0.2))
+  expect months_with_a_run(texts) == []
+}

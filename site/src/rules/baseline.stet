@@ -105,6 +105,13 @@ pub fn score(units: [Unit]) -> List<Scored> {
     if it.unit.hours == 0 { it.excess() == 0 }
   }
 
+  // No part is expected to fail because of failures that came 100 hours or more beyond its age.
+  claim every it in result {
+    if units.all(other => not other.has_failed or other.hours >= it.unit.hours + 100) {
+      it.expected == 0
+    }
+  }
+
   // A part that hasn't failed never adds to the suspicion on its neighbors.
   claim every it in result { it.unit.has_failed or it.excess() <= 0 }
 

@@ -32,3 +32,31 @@ test "unused machines change nobody's score" (samples: List<Sample>) {
   units = units_from(samples)
   expect expected([working(0)] + units + [working(0)]) == [0] + expected(units) + [0]
 }
+
+type Head = Int where 0 <= it <= 97_999
+
+fn hours_in_band_of(failure: Unit, unit: Unit) -> Int {
+  start = (failure.hours - 1) / 100 * 100
+  if unit.crop == failure.crop { (unit.hours - start).clamp(0, 100) } else { 0 }
+}
+
+test "however late a failure is, it's shared out by the hours in its own band" (
+  samples: List<Sample>,
+  head: Head,
+) {
+  units =
+    units_from(samples).map(unit => Unit { ..unit, hours: unit.hours + head, crop: unit.crop % 2 })
+  failures = units.filter(unit => unit.has_failed)
+  for it in score(units) {
+    exact = failures.sum(
+      failure => F64(hours_in_band_of(failure, it.unit))
+        / F64(units.sum(other => hours_in_band_of(failure, other)))
+    )
+    expect -0.001 < exact * 1_000_000.0 - F64(it.expected) < 12.001
+  }
+}
+
+test "rounding doesn't grow with the number of bands" {
+  units = List.filled_by(5000, i => if i % 5 == 0 { failed(20 * i + 50) } else { working(99_999) })
+  expect 0 <= 1000 * one_failure - expected(units).sum() <= units.size * 12
+}
