@@ -90,7 +90,7 @@ The warranty desk withdraws a claim if the part was sound or the hours were mist
 The brief left these open:
 
 - A claim is the failure of a factory-fitted part. Its replacement isn't followed.
-- Expected failures come from the whole fleet's rate in the same crop and the same 100-hour band. The last band takes all hours after 1,100.
+- Expected failures come from the whole fleet's rate in the same crop and the same 100-hour band, however late. Only the chart of hours and its filter put all hours after 1,100 together.
 - A run's excess also has to pass the square root of five times all the part's failures. By Kuiper's test, chance does that about once in 500 looks. Looking at every part in every month gives chance more tries.
 - A lot has to be four standard deviations above its fair share of the run's failures. Otherwise the run is named and no lot is.
 - A lot's neighbors are the run's machines with other lots whose serial numbers are between the first of its machines that has worked and the last. If they have over twice their expected failures, the assembly line may be at fault, so the lot has to be four standard deviations above its share among them too. Of several lots that pass, the one that's the most standard deviations above its share of the run is named.
@@ -115,8 +115,8 @@ Below, an unused machine is one with zero hours, which includes one that has no 
 - **Claims.** A claim is unknown before its own month. The one that's used is the part's first that hasn't been withdrawn by then, by date and then fewest hours. It's a failure if the meter has reached its hours, and is waiting if not. The claims in the run, outside it, waiting, repeated and withdrawn add up to all that are dated by the month.
 - **Withdrawals.** From the month of a withdrawal, the part is counted as if that claim had never been made.
 - **Hours.** A part counts for the hours at which it failed, or else for its machine's meter reading. It has its machine's crop and build month, and its own lot. Every machine that's been built by the month is counted, and no other.
-- **Bands of hours.** Each hour and each failure is in just one band. Bands are 100 hours wide up to 1,100, and all later hours share one. So a part that wears out later than that can make old machines look like a bad batch.
-- **Expected failures.** The failures in each crop and band are shared out by the hours that were worked there. Over the fleet they add up to the real failures, less at most 12 millionths of a failure for each machine, from rounding. An unused machine has no excess, and doesn't change the rates that others are judged by.
+- **Bands of hours.** Each hour and each failure is judged in its own 100-hour band, however late. If every failure came 100 hours or more beyond a part's age, none is expected of it. In the chart, each hour and each failure is in just one bar.
+- **Expected failures.** The failures in each crop and band are shared out by the hours that were worked there. Over the fleet they add up to the real failures, but for rounding. For each machine, that loses at most 12 millionths of a failure, and a trillionth for each band that the oldest part has reached. An unused machine has no excess, and doesn't change the rates that others are judged by.
 - **The run.** No consecutive machines have a greater excess of failures over those expected. A named run begins and ends with a failure, and its figures are those of the serial numbers that it names. Claims, machines, hours and expected failures inside and outside it add up to the whole.
 - **The verdict.** It's "too few" just when the stretch with the greatest excess has under 10 failures, however many the fleet has. Otherwise the run is named if its excess passes the square root of five times all the part's failures, and is put down to chance if it doesn't.
 - **The lots.** Each lot in the run is compared once, and no other is. Its figures inside and outside the run are those of its own machines, and the lots add up to the run.
@@ -137,7 +137,7 @@ The compiler refuses any code that makes a request, loads from an address or use
 
 - What the page draws, and that it gives the rules the right part, month, run and lot. Page tests read back its figures, rates, bars, dots, curves and downloads, and compare them with a slow working that goes an hour at a time (site/src/by_hand.tests).
 - Reading the files: each kind of problem, with its line, and each limit. Drawn records, with withdrawals, are compared in every month with a plain working from their rows (site/src/records/model.tests).
-- That a reading on a claim's date changes nothing in the opened fleet (model.tests), and that drawn fleets with no bad batch get no run when they're read yearly and at each claim (sound_fleets.tests).
+- That a reading on a claim's date changes nothing in the opened fleet (model.tests), and that drawn fleets with no bad batch get no run when they're read yearly and at each claim, or wear out late (sound_fleets.tests).
 - The words of "Not counted", the withdrawn claims in a machine's record and their order, and which machines say "No reading yet" (withdrawals.tests and no_reading.tests, in site/src/views).
 - That the sample files of four fleets open as the very same machines, and that fleet 12's knife drive then has the same page in every month.
 - That the largest records open, even with a withdrawn claim on every part, and that the page has room for them. In Chromium they took under 3 s to open, 0.1 to 0.3 s for a change of month, and up to 1.5 s for a change of part. No test holds it to those times.

@@ -3,7 +3,8 @@
 // Parts wear as they age, and some crops are harder on them than others. So each hour is judged by
 // the failure rate of all the hours that were worked in the same crop and the same band.
 import ./catalog { Crop, every_crop }
-import ./exposure { Band, Unit, band_count, one_band }
+import ./exposure { Unit, band_width }
+import ./search { running_totals }
 
 part proofs/baseline
 
@@ -12,55 +13,133 @@ pub const one_failure = 1_000_000
 
 pub fn in_failures(millionths: Int) -> F64 { F64(millionths) / F64(one_failure) }
 
-// The hours that a unit has worked in one crop and one band.
+// The hours that a unit has worked in one crop and one band. Band 0 has hours 1 to 100, and unlike
+// the chart's bands, these go on without end.
 pub spec fn hours_worked(unit: Unit, crop: Crop, band: Int) -> Int {
-  if unit.crop == crop and 0 <= band < band_count { unit.hours_in(one_band(band)) } else { 0 }
+  if unit.crop == crop and band >= 0 { max(0, min(100, unit.hours - band * 100)) } else { 0 }
 }
 
 pub spec fn failed_there(unit: Unit, crop: Crop, band: Int) -> Bool {
-  unit.crop == crop and 0 <= band < band_count and unit.failed_in(one_band(band))
+  unit.crop == crop and unit.has_failed and band * 100 < unit.hours <= band * 100 + 100
 }
 
-// The failures in a crop and a band are shared out by the hours that were worked there.
+// The failures in a crop and a band are shared out by the hours that were worked there. A share is
+// in trillionths, and is rounded down to its band's grain.
 pub spec fn fair_share(unit: Unit, units: [Unit], crop: Crop, band: Int) -> Int {
   claim result >= 0
 
   hours = units.sum(it => hours_worked(it, crop, band))
   failures = units.count(it => failed_there(it, crop, band))
-  if hours == 0 {
-    0
-  } else {
-    hours_worked(unit, crop, band) * failures * 1_000_000 / hours
-  }
+  if hours == 0 { return 0 }
+  share = hours_worked(unit, crop, band) * failures * 1_000_000_000_000 / hours
+  if band < 11 { share - share % 1_000_000 } else { share }
 }
 
 pub spec fn fair_expectation(unit: Unit, units: [Unit]) -> Int {
   claim result >= 0
 
-  range_list(0, band_count).sum(band => fair_share(unit, units, unit.crop, band))
+  bands = range_list(0, (unit.hours + 99) / 100)
+  bands.sum(band => fair_share(unit, units, unit.crop, band)) / 1_000_000
+}
+
+// Returns the band of a unit's latest hour, or the first band if it's unused.
+fn band_reached(unit: Unit) -> Size { max(0, unit.hours - 1) / band_width }
+
+fn bands_reached(units: [Unit]) -> Size {
+  claim every unit in units { band_reached(unit) < result }
+  claim result == 1 or units.any(unit => unit.hours > (result - 1) * 100)
+
+  (units.map(band_reached).max() else 0) + 1
 }
 
 // All that the fleet has been through in one crop and one band of hours.
-pub data Experience { hours: Int, failures: Int }
+pub data Experience { hours: Int = 0, failures: Int = 0 }
 
-pub fn experience(units: [Unit], crop: Crop, band: Band) -> Experience {
-  claim result.hours == units.sum(unit => hours_worked(unit, crop, band))
-  claim result.failures == units.count(unit => failed_there(unit, crop, band))
-
-  bands = one_band(band)
-  var hours = 0, failures = 0
-  for unit in units {
-    if unit.crop != crop { continue }
-    hours += unit.hours_in(bands)
-    if unit.failed_in(bands) { failures += 1 }
+pub spec fn is_experience_of(by_band: [Experience], units: [Unit], crop: Crop) -> Bool {
+  every band, seen in by_band {
+    seen.hours == units.sum(unit => hours_worked(unit, crop, band))
+      and seen.failures == units.count(unit => failed_there(unit, crop, band))
   }
-
-  Experience { hours, failures }
 }
 
-// Returns the failures to expect in this many hours, in millionths.
-fn Experience.share(self, hours: Size) -> Int {
-  if @hours == 0 { 0 } else { hours * @failures * one_failure / @hours }
+// A unit may have been through a thousand bands, so it's only entered in the one that it reached.
+// The whole bands below that are added for all the units at once.
+pub fn experience(units: [Unit], crop: Crop, bands: Size) -> List<Experience> {
+  require every unit in units { band_reached(unit) < bands }
+  claim result.size == bands and is_experience_of(result, units, crop)
+
+  var by_band = List.filled(bands, Experience {}), stopped = List.filled(bands, 0)
+  for at, unit in units {
+    invariant by_band.size == bands and stopped.size == bands
+    invariant every band in 0..bands {
+      stopped[band] == units[..at].count(it => stops_in(it, crop, band))
+        and by_band[band].hours == units[..at].sum(it => last_hours(it, crop, band))
+        and by_band[band].failures == units[..at].count(it => failed_there(it, crop, band))
+    }
+
+    if unit.crop != crop { continue }
+    band = band_reached(unit)
+    stopped[band] += 1
+    by_band[band].hours += unit.hours - band * band_width
+    if unit.has_failed { by_band[band].failures += 1 }
+  }
+
+  var further = 0
+  for band in reverse 0..bands {
+    invariant by_band.size == bands and further == units.count(it => goes_past(it, crop, band - 1))
+    invariant every other, seen in by_band {
+      seen.failures == units.count(it => failed_there(it, crop, other))
+        and seen.hours
+          == if other >= band {
+            units.sum(it => hours_worked(it, crop, other))
+          } else {
+            units.sum(it => last_hours(it, crop, other))
+          }
+    }
+
+    proof units_stop_or_go_past(units, crop, band)
+    by_band[band].hours += further * band_width
+    further += stopped[band]
+  }
+
+  by_band
+}
+
+const trillionths_in_millionth = 1_000_000
+
+// Each of the first eleven bands gives whole millionths. The later ones are added up in trillionths
+// and rounded once, since a millionth lost in each would come to several failures over a fleet.
+const first_fine_band = 11
+
+// Returns the failures to expect in this many hours of the band, in trillionths.
+fn Experience.share(self, band: Int, hours: Int) -> Int {
+  claim result == share_of(self, band, hours)
+
+  if @hours == 0 { return 0 }
+  share = hours * @failures * one_failure * trillionths_in_millionth / @hours
+  if band < first_fine_band { share - share % trillionths_in_millionth } else { share }
+}
+
+// One crop's experience, with the shares of all the whole bands `below` each band added up.
+type Rates { by_band: List<Experience>, below: List<Int> }
+  claim @below.size == @by_band.size + 1 and @below[0] == 0
+  claim every band, seen in @by_band {
+    @below[band + 1] == @below[band] + share_of(seen, band, 100)
+  }
+
+fn Rates.new(take by_band: List<Experience>) -> Rates {
+  claim result.by_band == old by_band
+
+  whole_bands = List.filled_by(by_band.size, band => by_band[band].share(band, band_width))
+  Rates { by_band, below: running_totals(whole_bands) }
+}
+
+fn Rates.expected_of(self, unit: Unit) -> Int {
+  claim result == expected_by(self, unit)
+
+  band = band_reached(unit)
+  share = @by_band[band].share(band, unit.hours - band * band_width)
+  (@below[band] + share) / trillionths_in_millionth
 }
 
 // A unit, and the millionths of a failure that its hours would explain.
@@ -70,29 +149,6 @@ pub fn Scored.excess(self) -> Int {
   claim result == Int(@unit.has_failed) * 1_000_000 - @expected
 
   (if @unit.has_failed { one_failure } else { 0 }) - @expected
-}
-
-spec fn share_in_band(unit: Unit, by_band: [Experience], band: Int) -> Int {
-  seen = by_band.get(band) else return 0
-  if seen.hours == 0 {
-    0
-  } else {
-    hours_worked(unit, unit.crop, band) * seen.failures * 1_000_000 / seen.hours
-  }
-}
-
-fn expected_of(unit: Unit, by_band: [Experience]) -> Int {
-  claim result == range_list(0, band_count).sum(band => share_in_band(unit, by_band, band))
-  claim if unit.hours == 0 { result == 0 }
-
-  var expected = 0
-  for band in 0..band_count {
-    invariant expected == range_list(0, band).sum(it => share_in_band(unit, by_band, it))
-
-    expected += by_band[band].share(unit.hours_in(one_band(band)))
-  }
-
-  expected
 }
 
 pub fn score(units: [Unit]) -> List<Scored> {
@@ -115,22 +171,32 @@ pub fn score(units: [Unit]) -> List<Scored> {
   // A part that hasn't failed never adds to the suspicion on its neighbors.
   claim every it in result { it.unit.has_failed or it.excess() <= 0 }
 
-  // The fleet as a whole has no excess. Rounding leaves at most 12 millionths for each machine.
+  // The fleet as a whole has no excess. For each machine, rounding leaves at most 12 millionths,
+  // and a trillionth for each band.
   spec shortfall = units.count(unit => unit.has_failed) * 1_000_000 - result.sum(it => it.expected)
-  claim 0 <= shortfall <= units.size * 12
+  claim 0 <= shortfall * 1_000_000 <= units.size * (12_000_000 + bands_reached(units))
 
-  by_crop =
-    every_crop().map(crop => List.filled_by(band_count, band => experience(units, crop, band)))
+  bands = bands_reached(units)
+  by_crop = every_crop().map(crop => Rates(experience(units, crop, bands)))
   prove every unit in units {
-    range_list(0, band_count).sum(band => share_in_band(unit, by_crop[unit.crop], band))
-      == fair_expectation(unit, units)
+    expected_by(by_crop[unit.crop], unit) == fair_expectation(unit, units)
   } by {
-    table_gives_fair_shares(unit, units, by_crop[unit.crop])
+    rates_give_fair_shares(unit, units, by_crop[unit.crop])
   }
 
-  scored = units.map(unit => Scored { unit, expected: expected_of(unit, by_crop[unit.crop]) })
+  prove every unit in units {
+    if units.all(other => not other.has_failed or other.hours >= unit.hours + 100) {
+      fair_expectation(unit, units) == 0
+    }
+  } by {
+    if units.all(other => not other.has_failed or other.hours >= unit.hours + 100) {
+      later_failures_add_nothing(unit, units, (unit.hours + 99) / 100)
+    }
+  }
+
+  scored = units.map(unit => Scored { unit, expected: by_crop[unit.crop].expected_of(unit) })
   proof scores_add_up(scored, units, units)
-  proof fleet_adds_up(units)
+  proof fleet_adds_up(units, bands)
   scored
 }
 
@@ -140,8 +206,10 @@ pub proof fn unused_is_no_evidence(
   unused: Unit,
   after: [Unit],
   crop: Crop,
-  band: Band,
+  bands: Size,
 ) {
   require unused.hours == 0 and before.size + after.size < Size.max_items()
-  claim experience(before + [unused] + after, crop, band) == experience(before + after, crop, band)
+  require every unit in before + [unused] + after { band_reached(unit) < bands }
+  claim experience(before + [unused] + after, crop, bands)
+    == experience(before + after, crop, bands)
 }

@@ -25,7 +25,7 @@ test "a fleet that hasn't worked has nothing to expect" {
 test "the expected failures add up to the real ones, but for rounding" (samples: List<Sample>) {
   units = units_from(samples)
   shortfall = units.count(unit => unit.has_failed) * one_failure - expected(units).sum()
-  expect 0 <= shortfall <= units.size * band_count
+  expect 0 <= shortfall <= units.size * 12
 }
 
 test "unused machines change nobody's score" (samples: List<Sample>) {
@@ -59,4 +59,21 @@ test "however late a failure is, it's shared out by the hours in its own band" (
 test "rounding doesn't grow with the number of bands" {
   units = List.filled_by(5000, i => if i % 5 == 0 { failed(20 * i + 50) } else { working(99_999) })
   expect 0 <= 1000 * one_failure - expected(units).sum() <= units.size * 12
+}
+
+test "up to 1,200 hours, each band's share is a whole number of millionths" (
+  samples: List<Sample>,
+) {
+  units = units_from(samples).map(unit => Unit { ..unit, hours: min(unit.hours, 1200), crop: 0 })
+  for it in score(units) {
+    var millionths = 0
+    for band in 0..12 {
+      worked = units.sum(unit => (unit.hours - band * 100).clamp(0, 100))
+      failures = units.count(unit => unit.has_failed and (unit.hours - 1) / 100 == band)
+      if worked == 0 { continue }
+      millionths += (it.unit.hours - band * 100).clamp(0, 100) * failures * 1_000_000 / worked
+    }
+
+    expect it.expected == millionths
+  }
 }

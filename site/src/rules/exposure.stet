@@ -81,12 +81,14 @@ pub fn Unit.up_to(self, reading: Hours) -> Unit {
 
 // A part's life is cut into bands of hours, so that old parts are compared with old ones.
 pub const band_width = 100
+
+// The chart of hours and its filter have only these bands. The baseline has as many as it needs.
 pub const band_count = 12
 pub const last_band = band_count - 1
 
 pub type Band = Int where 0 <= it <= last_band
 
-// The bands from `first` to `last`. The fleet's last band has no end.
+// The bands from `first` to `last`. The chart's last band has no end.
 pub data Bands { first: Band, last: Band } where first <= last
 
 pub const all_bands = Bands { first: 0, last: last_band }

@@ -133,7 +133,7 @@ view Method(is_own: Bool) {
     </li>
     <li>
       <b>"Work out what to expect. "</b>
-      "Each hour is judged by the whole fleet’s failure rate in the same crop and the same {band_width}-hour band, so old machines and hard crops aren’t mistaken for a batch."
+      "Each hour is judged by the whole fleet’s failure rate in the same crop and the same {band_width}-hour band, however late, so old machines and hard crops aren’t mistaken for a batch."
     </li>
     <li>
       <b>"Find the run. "</b>

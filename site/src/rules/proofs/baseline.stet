@@ -1,28 +1,115 @@
-// Why the expected failures add up to the real ones: first in one crop and band, then in one band,
-// and then over all the bands.
+// Why adding whole bands at once gives the fair shares, and why the expected failures add up to the
+// real ones: first in one crop and band, then in one band, and then over all the bands.
 part of baseline
 
-proof fn table_gives_fair_shares(unit: Unit, units: [Unit], by_band: [Experience]) {
-  require by_band.size == band_count
-  require every band, seen in by_band {
-    seen.hours == units.sum(it => hours_worked(it, unit.crop, band))
-      and seen.failures == units.count(it => failed_there(it, unit.crop, band))
-  }
-
-  claim range_list(0, band_count).sum(band => share_in_band(unit, by_band, band))
-    == fair_expectation(unit, units)
+spec fn stops_in(unit: Unit, crop: Crop, band: Int) -> Bool {
+  unit.crop == crop and band_reached(unit) == band
 }
 
-// Each share is rounded down, and so loses under a millionth.
+spec fn goes_past(unit: Unit, crop: Crop, band: Int) -> Bool {
+  unit.crop == crop and band_reached(unit) > band
+}
+
+spec fn last_hours(unit: Unit, crop: Crop, band: Int) -> Int {
+  if stops_in(unit, crop, band) { unit.hours - band * 100 } else { 0 }
+}
+
+proof fn units_stop_or_go_past(units: [Unit], crop: Crop, band: Int) {
+  require band >= 0
+  claim units.sum(it => hours_worked(it, crop, band))
+    == units.sum(it => last_hours(it, crop, band))
+      + units.count(it => goes_past(it, crop, band)) * 100
+  claim units.count(it => goes_past(it, crop, band - 1))
+    == units.count(it => goes_past(it, crop, band)) + units.count(it => stops_in(it, crop, band))
+
+  if units.size > 0 { units_stop_or_go_past(units[..units.size - 1], crop, band) }
+}
+
+spec fn shares_below(unit: Unit, units: [Unit], bands: Int) -> Int {
+  range_list(0, bands).sum(band => fair_share(unit, units, unit.crop, band))
+}
+
+spec fn share_of(seen: Experience, band: Int, hours: Int) -> Int {
+  if seen.hours == 0 { return 0 }
+  share = hours * seen.failures * 1_000_000_000_000 / seen.hours
+  if band < 11 { share - share % 1_000_000 } else { share }
+}
+
+spec fn expected_by(rates: Rates, unit: Unit) -> Int {
+  band = band_reached(unit)
+  seen = rates.by_band.get(band) else return 0
+  (rates.below[band] + share_of(seen, band, unit.hours - band * 100)) / 1_000_000
+}
+
+proof fn share_is_fair(unit: Unit, units: [Unit], seen: Experience, band: Int, hours: Int) {
+  require seen.hours == units.sum(it => hours_worked(it, unit.crop, band))
+  require seen.failures == units.count(it => failed_there(it, unit.crop, band))
+  require hours == hours_worked(unit, unit.crop, band)
+  claim share_of(seen, band, hours) == fair_share(unit, units, unit.crop, band)
+}
+
+proof fn whole_bands_give_fair_shares(unit: Unit, units: [Unit], rates: Rates, band: Int) {
+  require 0 <= band <= band_reached(unit) < rates.by_band.size
+  require is_experience_of(rates.by_band, units, unit.crop)
+  claim rates.below[band] == shares_below(unit, units, band)
+
+  if band > 0 {
+    whole_bands_give_fair_shares(unit, units, rates, band - 1)
+    share_is_fair(unit, units, rates.by_band[band - 1], band - 1, 100)
+    prove shares_below(unit, units, band)
+      == shares_below(unit, units, band - 1) + fair_share(unit, units, unit.crop, band - 1)
+  }
+}
+
+// The bands that a unit hasn't reached add nothing.
+proof fn later_bands_add_nothing(unit: Unit, units: [Unit], bands: Int) {
+  require unit.hours <= bands * 100
+  claim shares_below(unit, units, bands) / 1_000_000 == fair_expectation(unit, units)
+  claim shares_below(unit, units, bands) == shares_below(unit, units, (unit.hours + 99) / 100)
+
+  if unit.hours <= (bands - 1) * 100 { later_bands_add_nothing(unit, units, bands - 1) }
+}
+
+proof fn rates_give_fair_shares(unit: Unit, units: [Unit], rates: Rates) {
+  require band_reached(unit) < rates.by_band.size
+  require is_experience_of(rates.by_band, units, unit.crop)
+  claim expected_by(rates, unit) == fair_expectation(unit, units)
+
+  band = band_reached(unit)
+  whole_bands_give_fair_shares(unit, units, rates, band)
+  share_is_fair(unit, units, rates.by_band[band], band, unit.hours - band * 100)
+  prove shares_below(unit, units, band + 1)
+    == shares_below(unit, units, band) + fair_share(unit, units, unit.crop, band)
+  later_bands_add_nothing(unit, units, band + 1)
+}
+
+proof fn later_failures_add_nothing(unit: Unit, units: [Unit], bands: Int) {
+  require 0 <= bands <= (unit.hours + 99) / 100
+  require units.all(other => not other.has_failed or other.hours >= unit.hours + 100)
+  claim shares_below(unit, units, bands) == 0
+
+  if bands > 0 {
+    later_failures_add_nothing(unit, units, bands - 1)
+    prove units.count(it => failed_there(it, unit.crop, bands - 1)) == 0
+  }
+}
+
+spec fn grain(band: Int) -> Int {
+  if band < 11 { 1_000_000 } else { 1 }
+}
+
+// Each share is rounded down, and so loses under its band's grain.
 proof fn shares_round_down(group: [Unit], units: [Unit], crop: Crop, band: Int) {
   spec hours = units.sum(it => hours_worked(it, crop, band))
-  spec millionths = units.count(it => failed_there(it, crop, band)) * one_failure
+  spec trillionths = units.count(it => failed_there(it, crop, band)) * 1_000_000_000_000
   spec shared = group.sum(it => fair_share(it, units, crop, band))
-  spec exact = group.sum(it => hours_worked(it, crop, band)) * millionths
+  spec exact = group.sum(it => hours_worked(it, crop, band)) * trillionths
 
   require hours > 0
 
-  claim shared * hours <= exact <= (shared + group.count(it => it.crop == crop)) * hours
+  claim shared * hours
+    <= exact
+    <= (shared + group.count(it => it.crop == crop) * grain(band)) * hours
 
   if group.size > 0 {
     shares_round_down(group[..group.size - 1], units, crop, band)
@@ -30,9 +117,9 @@ proof fn shares_round_down(group: [Unit], units: [Unit], crop: Crop, band: Int) 
 }
 
 proof fn crop_and_band_add_up(units: [Unit], crop: Crop, band: Int) {
-  spec shortfall = units.count(it => failed_there(it, crop, band)) * one_failure
+  spec shortfall = units.count(it => failed_there(it, crop, band)) * 1_000_000_000_000
     - units.sum(it => fair_share(it, units, crop, band))
-  claim 0 <= shortfall <= units.count(it => it.crop == crop)
+  claim 0 <= shortfall <= units.count(it => it.crop == crop) * grain(band)
 
   if units.sum(it => hours_worked(it, crop, band)) > 0 {
     shares_round_down(units, units, crop, band)
@@ -40,22 +127,24 @@ proof fn crop_and_band_add_up(units: [Unit], crop: Crop, band: Int) {
 }
 
 spec fn excess_in(unit: Unit, units: [Unit], crop: Crop, band: Int) -> Int {
-  Int(failed_there(unit, crop, band)) * one_failure - fair_share(unit, units, crop, band)
+  Int(failed_there(unit, crop, band)) * 1_000_000_000_000 - fair_share(unit, units, crop, band)
 }
 
 proof fn excess_of_group(group: [Unit], units: [Unit], crop: Crop, band: Int) {
   claim group.sum(it => excess_in(it, units, crop, band))
-    == group.count(it => failed_there(it, crop, band)) * one_failure
+    == group.count(it => failed_there(it, crop, band)) * 1_000_000_000_000
       - group.sum(it => fair_share(it, units, crop, band))
 
   if group.size > 0 { excess_of_group(group[..group.size - 1], units, crop, band) }
 }
 
 proof fn band_adds_up(units: [Unit], band: Int) {
-  claim 0 <= units.sum(it => excess_in(it, units, it.crop, band)) <= units.size
+  claim 0 <= units.sum(it => excess_in(it, units, it.crop, band)) <= units.size * grain(band)
 
   prove every crop in every_crop() {
-    0 <= units.sum(it => excess_in(it, units, crop, band)) <= units.count(it => it.crop == crop)
+    0
+      <= units.sum(it => excess_in(it, units, crop, band))
+      <= units.count(it => it.crop == crop) * grain(band)
   } by {
     crop_and_band_add_up(units, crop, band)
     excess_of_group(units, units, crop, band)
@@ -77,42 +166,59 @@ proof fn band_adds_up(units: [Unit], band: Int) {
   )
 }
 
-proof fn excess_by_band(unit: Unit, units: [Unit], bands: Int) {
-  require 0 <= bands <= band_count
-  claim range_list(0, bands).sum(band => excess_in(unit, units, unit.crop, band))
-    == Int(unit.has_failed and (bands == band_count or unit.hours <= bands * 100)) * one_failure
-      - range_list(0, bands).sum(band => fair_share(unit, units, unit.crop, band))
-
-  if bands > 0 { excess_by_band(unit, units, bands - 1) }
+spec fn excess_below(unit: Unit, units: [Unit], bands: Int) -> Int {
+  Int(unit.has_failed and unit.hours <= bands * 100) * 1_000_000_000_000
+    - shares_below(unit, units, bands)
 }
 
-proof fn fleet_adds_up(units: [Unit]) {
+proof fn one_more_band(group: [Unit], units: [Unit], band: Int) {
+  require band >= 0
+  claim group.sum(it => excess_below(it, units, band + 1))
+    == group.sum(it => excess_below(it, units, band))
+      + group.sum(it => excess_in(it, units, it.crop, band))
+
+  if group.size > 0 { one_more_band(group[..group.size - 1], units, band) }
+}
+
+proof fn bands_below_add_up(units: [Unit], bands: Int) {
+  require bands >= 0
+  claim 0
+    <= units.sum(it => excess_below(it, units, bands))
+    <= units.size * (min(bands, 11) * 1_000_000 + bands)
+
+  if bands > 0 {
+    bands_below_add_up(units, bands - 1)
+    band_adds_up(units, bands - 1)
+    one_more_band(units, units, bands - 1)
+  }
+}
+
+// Each unit's total is then rounded down to millionths.
+proof fn totals_round_down(group: [Unit], units: [Unit], bands: Int) {
+  require every it in group { it.hours <= bands * 100 }
+
+  spec shortfall =
+    group.count(it => it.has_failed) * one_failure - group.sum(it => fair_expectation(it, units))
+  claim 0
+    <= shortfall * 1_000_000 - group.sum(it => excess_below(it, units, bands))
+    <= group.size * 1_000_000
+
+  rest = group.size - 1
+  if rest >= 0 {
+    totals_round_down(group[..rest], units, bands)
+    later_bands_add_nothing(group[rest], units, bands)
+  }
+}
+
+proof fn fleet_adds_up(units: [Unit], bands: Int) {
+  require bands >= 0 and every it in units { it.hours <= bands * 100 }
+
   spec shortfall =
     units.count(it => it.has_failed) * one_failure - units.sum(it => fair_expectation(it, units))
-  claim 0 <= shortfall <= units.size * band_count
+  claim 0 <= shortfall * 1_000_000 <= units.size * (12_000_000 + bands)
 
-  bands = range_list(0, band_count)
-  prove every unit in units {
-    Int(unit.has_failed) * one_failure - fair_expectation(unit, units)
-      == bands.sum(band => excess_in(unit, units, unit.crop, band))
-  } by {
-    excess_by_band(unit, units, band_count)
-  }
-
-  sum_by_rows_or_columns(
-    units,
-    bands,
-    (it, band) => excess_in(it, units, it.crop, band),
-    it => Int(it.has_failed) * one_failure - fair_expectation(it, units),
-    band => units.sum(it => excess_in(it, units, it.crop, band)),
-  )
-  prove every band in bands {
-    0 <= units.sum(it => excess_in(it, units, it.crop, band)) <= units.size
-  } by {
-    band_adds_up(units, band)
-  }
-
-  sum_bounds(bands, band => units.sum(it => excess_in(it, units, it.crop, band)), 0, units.size)
+  bands_below_add_up(units, bands)
+  totals_round_down(units, units, bands)
 }
 
 proof fn scores_add_up(scored: [Scored], group: [Unit], units: [Unit]) {
