@@ -1,6 +1,6 @@
 import test_tabs { css, open_tab, wait }
 import ../opening { tab_with }
-import ../records/augers { augers }
+import ../records/augers { augers, many_augers }
 
 with test_tabs
 
@@ -107,4 +107,23 @@ test "a late claim counts from its own month, and waiting claims and repeats don
   expect tab.texts(css(".not-counted")) == ["Not counted: 1 repeat."]
   rest = css(".verdict h2, .reason, .checks, .ledger, .watch-list")
   expect tab.texts(rest) == tab_with(augers()).texts(rest)
+}
+
+test "a lot that has wholly failed isn't put down to chance, though it's too small to name" {
+  with_7b = List.filled_by(30, i => 2001 + 2 * i)
+  tab = tab_with(
+    many_augers(
+      5000,
+      number => if with_7b.has(number) { "Acme,7B" } else { "Bolt,A1" },
+      _ => ["2022-08-31,200"],
+      number => with_7b.has(number) or number % 25 == 0,
+    )
+  )
+  expect tab.texts(css(".verdict h2, .reason, .checks li")) == [
+    "Too little excess to name a batch",
+    "The worst stretch of serial numbers has 33 failures, where hours and crops would explain 2.8. That doesn’t clear the part: a small batch, or a lot spread through the fleet, can hide among its 229 failures.",
+    "Met: Enough failures 33, needs 10",
+    "Not met: Enough excess excess of 30.2, needs over 33.8",
+  ]
+  expect tab.count(css(".watch-list")) == 0
 }
