@@ -127,3 +127,23 @@ test "a lot that has wholly failed isn't put down to chance, though it's too sma
   ]
   expect tab.count(css(".watch-list")) == 0
 }
+
+test "no verdict speaks of chance, and one that lacks only excess doesn't clear the part" {
+  set_time_limit(2m)
+  var short_of_excess = 0
+  for part in ["belt", "chain"] {
+    tab = open_tab("/?part={part}")
+    for month in 0..36 {
+      tab.type("Records up to", "{month}")
+      expect not tab.texts(css(".verdict"))[0].lower_ascii().contains("chance")
+      is_short =
+        tab.texts(css(".checks li")).map(check => check.starts_with("Met")) == [true, false]
+      failures = tab.texts(css(".ledger .total .claims"))[0]
+      expect tab.has_text(css(".reason"), "That doesn’t clear the part") == is_short
+      expect tab.has_text(css(".reason"), "can hide among its {failures} failures.") == is_short
+      short_of_excess += Int(is_short)
+    }
+  }
+
+  expect short_of_excess > 0
+}
