@@ -10,7 +10,7 @@ It runs in the browser, with no server. It's written in Stet, whose pages are ex
 
 ## An open question
 
-**Should rounding decide a tie between stretches?** If exactly every tenth of some like machines fails, every stretch from one failure to another has the same excess. Expected failures are rounded down to millionths, so the longest wins. The first case of the ticket "Stop blaming sound batches" is such a fleet, and gets "No batch stands out from chance", on 70 failures against 69.1. The ticket expects "Too few failures to name a batch", as exact fractions would give. But it also says that a reading at a claim changes no figure, and that records without one keep their figures, and those two rules were kept. Neither headline names a run.
+**Should rounding decide a tie between stretches?** If exactly every tenth of some like machines fails, every stretch from one failure to another has the same excess. Expected failures are rounded down to millionths, so the longest wins. The first case of the ticket "Stop blaming sound batches" is such a fleet, and gets "Too little excess to name a batch", on 70 failures against 69.1. The ticket expects "Too few failures to name a batch", as exact fractions would give. But it also says that a reading at a claim changes no figure, and that records without one keep their figures, and those two rules were kept. Neither headline names a run.
 
 ## Using it
 
@@ -118,7 +118,7 @@ Below, an unused machine is one with zero hours, which includes one that has no 
 - **Bands of hours.** Each hour and each failure is judged in its own 100-hour band, however late. If every failure came 100 hours or more beyond a part's age, none is expected of it. In the chart, each hour and each failure is in just one bar.
 - **Expected failures.** The failures in each crop and band are shared out by the hours that were worked there. Over the fleet they add up to the real failures, but for rounding. For each machine, that loses at most 12 millionths of a failure, and a trillionth for each band that the oldest part has reached. An unused machine has no excess, and doesn't change the rates that others are judged by.
 - **The run.** No consecutive machines have a greater excess of failures over those expected. A named run begins and ends with a failure, and its figures are those of the serial numbers that it names. Claims, machines, hours and expected failures inside and outside it add up to the whole.
-- **The verdict.** It's "too few" just when the stretch with the greatest excess has under 10 failures, however many the fleet has. Otherwise the run is named if its excess passes the square root of five times all the part's failures, and is put down to chance if it doesn't.
+- **The verdict.** It's "too few" just when the stretch with the greatest excess has under 10 failures, however many the fleet has. Otherwise the run is named if its excess passes the square root of five times all the part's failures, and has "too little excess" if it doesn't.
 - **The lots.** Each lot in the run is compared once, and no other is. Its figures inside and outside the run are those of its own machines, and the lots add up to the run.
 - **The blame.** A lot is named just when one has 10 failures in the run and passes the two tests under "The rules", of its share and of its neighbors. The named lot is one that passes. It has done worse than the run as a whole, so a lot that's alone in the run is never named. Leaving out the unused machines doesn't change which of a run's lots pass. If several pass, the one with the top score is named. That the score is the number of standard deviations is only tested.
 - **A lot that has dropped out.** One is found just when an earlier month named a lot that isn't named now, and it's the lot of the latest such month. It's never a lot that's named now, or that has been named since the month that's given.
@@ -162,6 +162,7 @@ The 3 in 100 is from the tests above, and the other counts are from that survey.
 - **An innocent lot is named in about 1 fleet in 800,** as at `/?fleet=541&part=knife&month=21`. A good record outside the run doesn't clear a lot, since that would name hundreds of real lots late. So read that record before going to the supplier.
 - **A named lot can drop out for a while,** as about 3 in 100 do. The verdict says so, but the list no longer has that lot's machines outside the run.
 - **Ten failures can make a run out of little.** In 240 fleets, six damaged machines and a few ordinary failures end up as one, typically of 200 machines, as at `/?fleet=58&part=injector`.
+- **Too little excess doesn't clear a part.** The excess that's needed grows with all the part's failures, so a small batch can hide among them, even if every part in it has failed. So can a lot that's spread through the fleet, since lots are only compared within a run.
 - **A second bad batch on one part gets no warning,** since one run and one lot are named for each part. No made-up fleet has one.
 - **A reading that's taken for a claim on another date can still mislead,** since only its date gives it away. Failed machines then have newer readings than sound ones, which can make a run out of nothing.
 - **A routine reading on a claim's date is lost,** for all of that machine's parts. If it's the machine's latest, the claim may be left waiting.

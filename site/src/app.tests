@@ -29,7 +29,7 @@ test "the first screen names the bad batch, and its claims add up" {
 
   // 61 less 20.5 is 40.5, and the square root of 5 times 99 is 22.2.
   expect tab.texts(css(".checks li"))
-    == ["Met: Enough failures 61, needs 10", "Met: Beyond chance excess of 40.5, needs over 22.2"]
+    == ["Met: Enough failures 61, needs 10", "Met: Enough excess excess of 40.5, needs over 22.2"]
 }
 
 test "each part gets its own verdict" {
@@ -38,7 +38,7 @@ test "each part gets its own verdict" {
   for (part, verdict) in [
     ("Rotor bearing", "A bad run, but no lot stands out"),
     ("Hydraulic pump", "Marnex’s lot MA-04 is the bad batch"),
-    ("Drive belt", "No batch stands out from chance"),
+    ("Drive belt", "Too little excess to name a batch"),
     ("Knife drive", "Too few failures to name a batch"),
   ] {
     tab.click(part)
@@ -98,10 +98,10 @@ test "random use never breaks the page" {
 test "an excess that only just passes is shown as more than what's needed" {
   // The excess is 12.050, and the square root of 5 times 29 is 12.042.
   expect open_tab("/?month=19").texts(css(".checks li"))[1]
-    == "Met: Beyond chance excess of 12.05, needs over 12.04"
+    == "Met: Enough excess excess of 12.05, needs over 12.04"
 }
 
-test "in every month, the check on chance is met just when the figures shown say so" {
+test "in every month, the check on excess is met just when the figures shown say so" {
   tab = open_tab(each("/", "/?fleet=6&part=belt", "/?fleet=16&part=pump"))
   for month in 0..36 {
     tab.type("Records up to", "{month}")

@@ -10,7 +10,7 @@ part proofs/finding
 // No run and no lot is named on fewer failures than this.
 pub const min_failures = 10
 
-pub type Verdict = batch(Run) | too_few | within_chance
+pub type Verdict = batch(Run) | too_few | too_little_excess
 
 // `inside` is the stretch of machines with the greatest excess, and `outside` is all the others.
 // Only a verdict of `batch` gives away which serial numbers those are.
@@ -26,11 +26,12 @@ pub fn Finding.failures(self) -> Int { @inside.failures + @outside.failures }
 
 // Some stretch always has the greatest excess, even if failures fall at random. By Kuiper's test,
 // chance takes that excess past the square root of five times all the failures about once in 500.
+// Falling short of that clears nothing, since a small batch can't reach it among many failures.
 const chance_factor = 5
 
 pub fn excess_needed(failures: Int) -> F64 { F64(chance_factor * failures).sqrt() }
 
-pub fn is_beyond_chance(inside: Tally, outside: Tally) -> Bool {
+pub fn has_enough_excess(inside: Tally, outside: Tally) -> Bool {
   spec millionths = inside.failures * 1_000_000 - inside.expected
   claim result
     == (millionths > 0
@@ -82,10 +83,10 @@ pub fn investigate(units: [Unit]) -> Finding {
   // Each verdict is given for its own reason.
   spec has_enough = result.inside.failures >= 10
   claim (result.verdict == :too_few) == not has_enough
-  claim (result.verdict == :within_chance)
-    == (has_enough and not is_beyond_chance(result.inside, result.outside))
+  claim (result.verdict == :too_little_excess)
+    == (has_enough and not has_enough_excess(result.inside, result.outside))
   claim (result.verdict is :batch(_))
-    == (has_enough and is_beyond_chance(result.inside, result.outside))
+    == (has_enough and has_enough_excess(result.inside, result.outside))
 
   // The figures are those of the serial numbers that are named.
   claim if result.verdict is :batch(run) {
@@ -114,12 +115,12 @@ pub fn investigate(units: [Unit]) -> Finding {
 
   verdict: Verdict = if inside.failures < min_failures {
     :too_few
-  } else if is_beyond_chance(inside, outside) {
+  } else if has_enough_excess(inside, outside) {
     run = Run { first: units[start].serial, last: units[end - 1].serial }
     proof run_is_slice(units, scored, run, start, end)
     :batch(run)
   } else {
-    :within_chance
+    :too_little_excess
   }
 
   Finding { scored, inside, outside, verdict }

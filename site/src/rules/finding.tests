@@ -37,18 +37,18 @@ test "a cluster that chance could make among many failures isn't named" {
   alternating = List.filled_by(200, i => if i % 2 == 0 { working(100) } else { failed(100) })
   finding = investigate(numbered(alternating + List.filled(12, failed(100)) + alternating))
   expect finding.inside.failures >= 12
-  expect finding.verdict == :within_chance
+  expect finding.verdict == :too_little_excess
 }
 
 test "the excess has to pass the square root of five times all the failures" {
   outside = Tally { machines: 99, hours: 99, failures: 8, expected: 18_000_000 }
   inside = Tally { machines: 20, hours: 20, failures: 12, expected: 2_000_000 }
-  expect not is_beyond_chance(inside, outside)
-  expect is_beyond_chance(Tally { ..inside, expected: 1_999_000 }, outside)
+  expect not has_enough_excess(inside, outside)
+  expect has_enough_excess(Tally { ..inside, expected: 1_999_000 }, outside)
   expect excess_needed(20) == 10.0
 
   // Far fewer failures than expected is no batch either.
-  expect not is_beyond_chance(Tally { ..inside, expected: 30_000_000 }, outside)
+  expect not has_enough_excess(Tally { ..inside, expected: 30_000_000 }, outside)
 }
 
 test "an empty fleet has no batch" { expect investigate([]).verdict == :too_few }

@@ -141,7 +141,7 @@ view Method(is_own: Bool) {
     </li>
     <li>
       <b>"Ask whether it’s real. "</b>
-      "A run is named only on {min_failures} failures or more, and only if chance would give such an excess about once in 500 tries or less."
+      "A run is named only on {min_failures} failures or more, and only if its excess passes the square root of five times all the part’s failures. Chance does that about once in 500 tries or less. Too little excess doesn’t clear the part: a small batch, or a lot spread through the fleet, can hide among its failures."
     </li>
     <li>
       <b>"Compare the lots. "</b>

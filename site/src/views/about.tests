@@ -23,6 +23,15 @@ test "the method warns that a named lot may be innocent" {
   expect tab.has_text(css(".method"), "record outside the run before going to its supplier.")
 }
 
+test "the method warns that a part with no run isn't cleared" {
+  tab = open_tab("/")
+  tab.click("How it works")
+  expect tab.has_text(
+    css(".method"),
+    "doesn’t clear the part: a small batch, or a lot spread through the fleet, can hide",
+  )
+}
+
 test "another fleet has its own records, and its link brings it back" {
   tab = open_tab("/")
   tab.click("Try another fleet")

@@ -24,7 +24,7 @@ test "meters that are read at each claim don't make a bad run" {
 
   // Every stretch from one failure to another ties, and rounding favors the longest.
   expect tab.texts(css(".verdict h2, .not-counted"))
-    == ["No batch stands out from chance", "Not counted: 30 claims waiting for a reading."]
+    == ["Too little excess to name a batch", "Not counted: 30 claims waiting for a reading."]
   expect tab.has_text(css(".reason"), "70 failures, where hours and crops would explain 69.1.")
   expect tab.texts(css(".ledger .total dd"))[..3] == ["70", "1,000 machines", "166,500 h"]
   expect tab.count(css(".watch-list")) == 0

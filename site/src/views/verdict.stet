@@ -1,7 +1,7 @@
 // The page's conclusion about the selected part, and the figures that it rests on.
 import icons { Icon }
 import ../rules/baseline { in_failures }
-import ../rules/finding { Finding, excess_needed, is_beyond_chance, min_failures }
+import ../rules/finding { Finding, excess_needed, has_enough_excess, min_failures }
 import ../rules/fleet { Fleet }
 import ../rules/history { DroppedLot }
 import ../rules/months { Month }
@@ -45,7 +45,7 @@ fn headline(study: Study) -> Text {
   if study.finding.verdict == :too_few {
     "Too few failures to name a batch"
   } else {
-    "No batch stands out from chance"
+    "Too little excess to name a batch"
   }
 }
 
@@ -61,7 +61,8 @@ fn reason(fleet: Fleet, study: Study) -> Text {
   } else if study.finding.verdict == :too_few {
     "The worst stretch of serial numbers has {comparison} No batch is named on fewer than {min_failures}."
   } else {
-    "The worst stretch of serial numbers has {comparison} Chance alone could do that."
+    all_failures = study.finding.failures().with_noun("failure")
+    "The worst stretch of serial numbers has {comparison} That doesn’t clear the part: a small batch, or a lot spread through the fleet, can hide among its {all_failures}."
   }
 }
 
@@ -106,8 +107,8 @@ view Checks(finding: Finding) {
     if finding.failures() > 0 {
       (excess, needed) = told_apart(in_failures(inside.excess()), excess_needed(finding.failures()))
       <Check
-        is_met={is_beyond_chance(inside, finding.outside)}
-        title="Beyond chance"
+        is_met={has_enough_excess(inside, finding.outside)}
+        title="Enough excess"
         detail="excess of {excess}, needs over {needed}"
       />
     }

@@ -63,7 +63,7 @@ test "the line belongs to its own part and fleet" {
 
 test "the line is there even if the run has gone too" {
   tab = open_tab("/?fleet=76&part=belt&month=30")
-  expect tab.texts(css(".verdict h2")) == ["No batch stands out from chance"]
+  expect tab.texts(css(".verdict h2")) == ["Too little excess to name a batch"]
   expect tab.texts(css(".dropped"))
     == ["Lot VE-03 was last named at the end of June 2026. The evidence no longer singles it out."]
 }
