@@ -136,3 +136,35 @@ test "a spreadsheet's older encodings keep their accents" {
   press_open(tab)
   expect tab.texts(css(".verdict h2")) == ["Acmé’s lot 7B is the bad batch"]
 }
+
+fn with_notes(text: Str) -> Text { text.replace("\n", ",\n").replace_first(",\n", ",notes\n") }
+
+test "hours with a comma aren't misread when the last column is empty" {
+  claims = with_notes(augers().claims)
+  tab = tab_with(Texts { ..augers(), claims: claims + "K124,2022-08-02,Auger,1,200," })
+  expect tab.texts(css(".problems p, .problems li")) == [
+    "1 problem found, so nothing was opened.",
+    "Claims, line 23: This row has more values than the header.",
+  ]
+  expect tab.count(css(".verdict")) == 0
+
+  give_files(tab, Texts { ..augers(), claims: claims + ",,,,,,,,,\nK124,2022-08-02,Auger,1200," })
+  expect tab.texts(css(".not-counted, .run-band"))
+    == ["Not counted: 1 claim waiting for a reading.", "K040 to K120"]
+}
+
+test "nor is a reading with a comma, or a supplier with one and no quotes" {
+  readings = with_notes(augers().readings) + "K200,2022-08-31,1,200,"
+  tab = tab_with(Texts { ..augers(), readings })
+  expect tab.texts(css(".problems li"))
+    == ["Readings, line 200: This row has more values than the header."]
+
+  builds = with_notes(augers().builds).replace("Acme", "Acme, Inc.")
+  give_files(tab, Texts { ..augers(), builds })
+  expect tab.texts(css(".problems p"))
+    == ["26 problems found, so nothing was opened. These are the first 20."]
+  expect tab.texts(css(".problems li")) == List.filled_by(
+    20,
+    i => "Builds, line {21 + 2 * i}: This row has more values than the header.",
+  )
+}
