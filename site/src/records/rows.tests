@@ -49,6 +49,34 @@ test "a row that's too long, too short or not CSV is reported" {
   ]
 }
 
+table sound_row(sheet: Sheet) -> Str {
+  :builds   => "K12,2025-10-31,Rye,Fan,Acme,7B"
+  :readings => "K12,2025-10-31,1200"
+  :claims   => "K12,2025-10-31,Fan,1200"
+}
+
+fn lines_with_problems(sheet: Sheet, text: Str) -> Set<Int> {
+  problems = match sheet {
+    :builds => read_builds(text).problems
+    :readings => read_readings(text).problems
+    :claims => read_claims(text).problems
+  }
+
+  Set.of(problems.map(it => it.line))
+}
+
+test "a stray separator anywhere in a row is refused, whatever its last columns hold" {
+  (sheet, separator) = (each(Sheet.all), each(",", ";", "\t"))
+  (more_columns, note) = (each(0..3), each("", " ", "\"\"", "oiled"))
+  header = sheet.header + ",notes".repeat(more_columns)
+  (values, notes) = (sound_row(sheet), ",{note}".repeat(more_columns))
+  for at in 0..=values.size {
+    split = "{values[..at]},{values[at..]}"
+    text = "{header}\n{values}{notes}\n{",".repeat(9)}\n{split}{notes}\n{values}\n"
+    expect lines_with_problems(sheet, text.replace(",", separator)) == Set.of([4])
+  }
+}
+
 test "a serial is a number after letters, if it has any" {
   expect parse_serial("KÅ002") == some(Serial { label: "KÅ002", letters: "KÅ", number: 2 })
   expect parse_serial("0")?.number == some(0)
