@@ -42,6 +42,7 @@ The months run from the first build to the latest date in any file, even a withd
 Nothing is opened, and the page keeps what it showed, if there is:
 
 - a missing column, an empty or unreadable value, or no machine;
+- a row with more values than its header, even if the extra ones are empty, unless the whole row is;
 - a machine with two build dates or crops, or with a part missing or repeated;
 - two serials with one number, or one part's lot with two suppliers;
 - a reading or claim for an unknown machine or part, or dated before the build;
@@ -54,7 +55,7 @@ The page says how many problems it found, and gives the first twenty by file, li
 The ticket left these open:
 
 - A spreadsheet's CSV may have commas, semicolons or tabs, and any line endings. A file that isn't UTF-8 or UTF-16 is read as Windows-1252. Empty rows, spaces around a value and the case of a header are ignored. Names and serials otherwise have to match exactly.
-- Hours are in digits alone, so `1,200` is refused, and so is a row with more values than its header.
+- Hours are in digits alone, so `1,200` is refused. A row may leave off its last values.
 - A serial's letters may be none at all, and its number has to fit in 63 bits.
 - Readings of one date may differ, and the highest counts.
 - A limit that's passed is one problem. If the builds can't be read through, the other files aren't checked for unknown machines or parts.
@@ -166,6 +167,7 @@ The 3 in 100 is from the tests above, and the other counts are from that survey.
 - **A second bad batch on one part gets no warning,** since one run and one lot are named for each part. No made-up fleet has one.
 - **A reading that's taken for a claim on another date can still mislead,** since only its date gives it away. Failed machines then have newer readings than sound ones, which can make a run out of nothing.
 - **A routine reading on a claim's date is lost,** for all of that machine's parts. If it's the machine's latest, the claim may be left waiting.
+- **A stray comma goes unnoticed in a row that also leaves off its last column,** since the row then has no more values than its header. A spreadsheet saves no such rows.
 - **A mistyped claim waits until it's withdrawn.** If a part's first claim has more hours than its meter ever shows, a corrected one with a later date is a repeat until then.
 - **A batch that's all of one crop's machines is never named,** since a run is judged by the whole fleet's rates.
 

@@ -129,10 +129,10 @@ fn Cells.next(edit self) -> Bool {
     }
 
     if not has_row { return false }
-    last = @reader.row.find_last_where(cell => not unicode.trim(cell).is_empty()) else continue
+    if @reader.row.all(cell => unicode.trim(cell).is_empty()) { continue }
 
-    // Hours written as 1,200 would otherwise be read as 1.
-    if @width is some(width) and last >= width {
+    // Hours written as 1,200 would otherwise be read as 1, even if the value pushed out is empty.
+    if @width is some(width) and @reader.row.size > width {
       @report("This row has more values than the header.")
     }
 
