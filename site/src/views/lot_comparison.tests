@@ -1,5 +1,7 @@
 import test_tabs { BrowserTab, css, open_tab }
 import ../by_hand { Row, Stretch }
+import ../opening { tab_with }
+import ../records/augers { augers, many_augers }
 
 with test_tabs
 
@@ -153,6 +155,36 @@ test "in every month, the page speaks of a cause or a bad lot just when it names
   expect ["named", "A bad run, but no lot can be named", "A bad run, but no lot stands out"].all(
     kind => kinds.has(kind)
   )
+}
+
+test "the named lot isn't said to fail more than one that has wholly failed" {
+  with_7b = List.filled_by(60, i => 405 + 5 * i)
+  with_9c = List.filled_by(20, i => 401 + 20 * i)
+  tab = tab_with(
+    many_augers(
+      1000,
+      number => if with_7b.has(number) {
+        "Acme,7B"
+      } else if with_9c.has(number) {
+        "Crux,9C"
+      } else {
+        "Bolt,A1"
+      },
+      _ => ["2022-08-31,200"],
+      number => (with_7b.has(number) and number % 15 != 0)
+        or (with_9c.has(number) and number <= 681),
+    )
+  )
+  expect tab.texts(css(".lots hgroup p")) == [
+    "Machines K0401 to K0700 were built together. Lot 7B has far more than its share of the failures here, and is the likely cause. Lot 9C also stands out.",
+  ]
+  expect tab.texts(css(".verdict h2, .lot-name.is-blamed b"))
+    == ["Acme’s lot 7B is the bad batch", "7B"]
+  expect tab.is_visible("1–10 of 245")
+
+  expect tab_with(augers()).texts(css(".lots hgroup p")) == [
+    "Machines K040 to K120 were built together. Lot 7B has far more than its share of the failures here, and is the likely cause.",
+  ]
 }
 
 // Returns the color and the dashes of a line.
