@@ -1,7 +1,11 @@
+import random
 import test_tabs { BrowserTab, css, open_tab }
 import ../by_hand { Row, Stretch }
 import ../opening { tab_with }
 import ../records/augers { augers, many_augers }
+import ../records/reader { read_fleet }
+import ../rules/lots { blame }
+import ../rules/study { study_of }
 
 with test_tabs
 
@@ -185,6 +189,44 @@ test "the named lot isn't said to fail more than one that has wholly failed" {
   expect tab_with(augers()).texts(css(".lots hgroup p")) == [
     "Machines K040 to K120 were built together. Lot 7B has far more than its share of the failures here, and is the likely cause.",
   ]
+}
+
+test "every other lot that could be named is said to stand out, in order of code, and no more are" {
+  set_time_limit(2m)
+
+  // As text, these are in order. The run uses them in the opposite one, each on 30 machines.
+  codes: List<Text> = ["10A", "7B", "9C", "b2"]
+  var counts = Set<Int>()
+  for seed in 0..12 {
+    var rng = random.new(seed)
+    chances = codes.map(_ => rng.float())
+    lots = List.filled_by(1501, number => if 400 <= number < 1000 and number % 5 == 0 {
+      some(3 - number / 5 % 4)
+    } else {
+      none
+    })
+
+    claims = lots.map(lot => lot is some(i) and rng.chance(chances[i]))
+    texts = many_augers(
+      1500,
+      number => if lots[number] is some(i) { "Acme,{codes[i]}" } else { "Bolt,A1" },
+      _ => ["2022-08-31,200"],
+      number => claims[number],
+    )
+    study = study_of(read_fleet(texts), 0, 17)
+    (some(batch), some(named)) = (study.batch, study.blamed_lot()) else continue
+    others = codes.filter(
+      code => code != named.code
+        and batch.lots.any(
+          it => it.lot.code == code and blame([it], study.finding.inside) is :lot(_)
+        )
+    )
+    counts.add(others.size)
+    expect tab_with(texts).texts(css(".lots hgroup p"))[0].cut_text("likely cause.").1
+      == some(others.map(code => " Lot {code} also stands out.").join(""))
+  }
+
+  expect [0, 1, 2].all(count => counts.has(count))
 }
 
 // Returns the color and the dashes of a line.
