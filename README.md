@@ -94,7 +94,7 @@ The brief left these open:
 - Expected failures come from the whole fleet's rate in the same crop and the same 100-hour band, however late. Only the chart of hours and its filter put all hours after 1,100 together.
 - A run's excess also has to pass the square root of five times all the part's failures. By Kuiper's test, chance does that about once in 500 looks. Looking at every part in every month gives chance more tries.
 - A lot has to be four standard deviations above its fair share of the run's failures. Otherwise the run is named and no lot is.
-- A lot's neighbors are the run's machines with other lots whose serial numbers are between the first of its machines that has worked and the last. If they have over twice their expected failures, the assembly line may be at fault, so the lot has to be four standard deviations above its share among them too. Of several lots that pass, the one that's the most standard deviations above its share of the run is named.
+- A lot's neighbors are the run's machines with other lots whose serial numbers are between the first of its machines that has worked and the last. If they have over twice their expected failures, the assembly line may be at fault, so the lot has to be four standard deviations above its share among them too. Of several lots that pass, the one that's the most standard deviations above its share of the run is named. It needn't have the highest failure rate. The text above the table of lots says that each of the others also stands out, in order of their codes as text, which changes no badge or list.
 - Filters never change the search, the lots or the list, so trying filters can't make a batch appear or hide a machine.
 - Unless the engineer narrows it, the list and its download have every machine with the named lot that's been built and has no claim on the part, once, and none that has one. A withdrawn claim is no claim here. The heading counts those that are outside the run too. Turning the list's switch off leaves them out.
 - The list keeps its own search, filters, page and switch as the month changes. It starts afresh, with the switch on, for another part or fleet, or after a month with no run.
@@ -121,7 +121,7 @@ Below, an unused machine is one with zero hours, which includes one that has no 
 - **The run.** No consecutive machines have a greater excess of failures over those expected. A named run begins and ends with a failure, and its figures are those of the serial numbers that it names. Claims, machines, hours and expected failures inside and outside it add up to the whole.
 - **The verdict.** It's "too few" just when the stretch with the greatest excess has under 10 failures, however many the fleet has. Otherwise the run is named if its excess passes the square root of five times all the part's failures, and has "too little excess" if it doesn't.
 - **The lots.** Each lot in the run is compared once, and no other is. Its figures inside and outside the run are those of its own machines, and the lots add up to the run.
-- **The blame.** A lot is named just when one has 10 failures in the run and passes the two tests under "The rules", of its share and of its neighbors. The named lot is one that passes. It has done worse than the run as a whole, so a lot that's alone in the run is never named. Leaving out the unused machines doesn't change which of a run's lots pass. If several pass, the one with the top score is named. That the score is the number of standard deviations is only tested.
+- **The blame.** A lot is named just when one has 10 failures in the run and passes the two tests under "The rules", of its share and of its neighbors. The named lot is one that passes. It has done worse than the run as a whole, so a lot that's alone in the run is never named. Leaving out the unused machines doesn't change which of a run's lots pass. If several pass, the one with the top score is named. That the score is the number of standard deviations is only tested. The lots that also stand out are just the others that pass, in order of their codes.
 - **A lot that has dropped out.** One is found just when an earlier month named a lot that isn't named now, and it's the lot of the latest such month. It's never a lot that's named now, or that has been named since the month that's given.
 - **Later records.** Nothing that's built, read, claimed or withdrawn after a month changes that month's verdict. That covers its figures, its run, its named and dropped lots, and the claims that aren't counted.
 - **The charts.** Each bar of build date, hours and crop has just the hours and claims that it and the other filters pick, split between the run and the rest. In each of those charts, and in the calendar, the picked bars add up to the same whole. The calendar has each hour and failure in the month of the first reading that reached it, so a month in which no meter moves has none.
@@ -164,7 +164,7 @@ The 3 in 100 is from the tests above, and the other counts are from that survey.
 - **A named lot can drop out for a while,** as about 3 in 100 do. The verdict says so, but the list no longer has that lot's machines outside the run.
 - **Ten failures can make a run out of little.** In 240 fleets, six damaged machines and a few ordinary failures end up as one, typically of 200 machines, as at `/?fleet=58&part=injector`.
 - **Too little excess doesn't clear a part.** The excess that's needed grows with all the part's failures, so a small batch can hide among them, even if every part in it has failed. So can a lot that's spread through the fleet, since lots are only compared within a run.
-- **A second bad batch on one part gets no warning,** since one run and one lot are named for each part. No made-up fleet has one.
+- **A second bad batch on one part gets no warning unless its lot stands out in the same run,** since one run and one lot are named for each part. Even then, its machines outside the run aren't listed. No made-up fleet has one.
 - **A reading that's taken for a claim on another date can still mislead,** since only its date gives it away. Failed machines then have newer readings than sound ones, which can make a run out of nothing.
 - **A routine reading on a claim's date is lost,** for all of that machine's parts. If it's the machine's latest, the claim may be left waiting.
 - **A stray comma goes unnoticed in a row that also leaves off its last column,** since the row then has no more values than its header. A spreadsheet saves no such rows.

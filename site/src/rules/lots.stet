@@ -239,6 +239,14 @@ fn LotRecord.is_explained_by_period(self) -> Bool {
   are_neighbors_failing and not stands_out(@inside, @period)
 }
 
+fn can_be_named(record: LotRecord, whole_run: Tally) -> Bool {
+  claim result == deserves_blame(record, whole_run)
+
+  record.inside.failures >= min_failures
+    and stands_out(record.inside, whole_run)
+    and not record.is_explained_by_period()
+}
+
 // Returns how many standard deviations a lot is above its share, to rank those that stand out.
 fn deviations(lot: Tally, whole_run: Tally) -> F64 {
   share = F64(lot.expected) / F64(whole_run.expected)
@@ -282,11 +290,8 @@ pub fn blame(records: [LotRecord], whole_run: Tally) -> Blame {
     any record in records { record.lot == lot and is_worst(record, records, whole_run) }
   }
 
-  candidates = records.filter(record => record.inside.failures >= min_failures)
-  if candidates.is_empty() { return :too_few }
-  suspects = candidates.filter(
-    record => stands_out(record.inside, whole_run) and not record.is_explained_by_period()
-  )
+  if records.all(record => record.inside.failures < min_failures) { return :too_few }
+  suspects = records.filter(record => can_be_named(record, whole_run))
   worst =
     suspects.max_by(record => deviations(record.inside, whole_run)) else return :none_stands_out
   prove every other in suspects {
@@ -299,6 +304,26 @@ pub fn blame(records: [LotRecord], whole_run: Tally) -> Blame {
 
   prove records.has(worst) and is_worst(worst, records, whole_run)
   :lot(worst.lot)
+}
+
+// Returns the lots that pass every test but aren't the one that's named, in order of their codes.
+pub fn also_standing_out(records: [LotRecord], whole_run: Tally, blamed: Blame) -> List<Lot> {
+  // Naming one lot never hides another that deserves it, and no other lot is put under suspicion.
+  claim every record in records {
+    if deserves_blame(record, whole_run) { blamed == :lot(record.lot) or result.has(record.lot) }
+  }
+
+  claim every lot in result {
+    blamed != :lot(lot)
+      and records.any(record => record.lot == lot and deserves_blame(record, whole_run))
+  }
+
+  claim result.is_sorted_by(lot => lot.code)
+
+  records
+    .filter(record => blamed != :lot(record.lot) and can_be_named(record, whole_run))
+    .map(record => record.lot)
+    .sorted_by(lot => lot.code)
 }
 
 // Leaving out the machines that have never worked changes no lot's blame.

@@ -3,7 +3,7 @@ import ./catalog { Lot, Part }
 import ./exposure { Unit, unit_of }
 import ./finding { Finding, investigate }
 import ./fleet { Fleet, Run, is_idle_until_built }
-import ./lots { Blame, LotRecord, blame, lots_in }
+import ./lots { Blame, LotRecord, also_standing_out, blame, lots_in }
 import ./machine { Machine }
 import ./months { Month }
 
@@ -12,7 +12,7 @@ part proofs/study
 // All that the page concludes about one part, from what was known at the end of one month.
 pub data Study { key part: Part, units: List<Unit>, finding: Finding, batch: Batch? }
 
-pub data Batch { run: Run, lots: List<LotRecord>, blame: Blame }
+pub data Batch { run: Run, lots: List<LotRecord>, blame: Blame, also_stand_out: List<Lot> }
 
 pub fn study_of(fleet: Fleet, part: Part, today: Month) -> Study {
   require part < fleet.catalog.parts.size
@@ -33,6 +33,7 @@ pub fn study_of(fleet: Fleet, part: Part, today: Month) -> Study {
   claim if result.batch is some(batch) {
     batch.lots == lots_in(result.finding.scored, batch.run)
       and batch.blame == blame(batch.lots, result.finding.inside)
+      and batch.also_stand_out == also_standing_out(batch.lots, result.finding.inside, batch.blame)
   }
 
   // The table of lots adds up to the verdict's figures for the run.
@@ -47,7 +48,9 @@ pub fn study_of(fleet: Fleet, part: Part, today: Month) -> Study {
   finding = investigate(units)
   run = finding.run() else return Study { part, units, finding, batch: none }
   lots = lots_in(finding.scored, run)
-  batch = Batch { run, lots, blame: blame(lots, finding.inside) }
+  blamed = blame(lots, finding.inside)
+  also_stand_out = also_standing_out(lots, finding.inside, blamed)
+  batch = Batch { run, lots, blame: blamed, also_stand_out }
   Study { part, units, finding, batch }
 }
 

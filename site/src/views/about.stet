@@ -145,7 +145,7 @@ view Method(is_own: Bool) {
     </li>
     <li>
       <b>"Compare the lots. "</b>
-      "A lot is named only on {min_failures} failures of its own in the run, and only if it does far worse than the other lots there. If the machines built beside it are failing too, it has to do far worse than those."
+      "A lot is named only on {min_failures} failures of its own in the run, and only if it has far more than its share of the failures there. If the machines built beside it are failing too, it needs far more than its share among those as well. If several lots pass, the one that most clearly exceeds its share is named, and the others are said to stand out too."
     </li>
     <li>
       <b>"Check before you blame. "</b>

@@ -32,6 +32,13 @@ test "the method warns that a part with no run isn't cleared" {
   )
 }
 
+test "the method says that a lot is judged by its share, and that several may pass" {
+  tab = open_tab("/")
+  tab.click("How it works")
+  expect tab.has_text(css(".method"), "far more than its share of the failures there.")
+  expect tab.has_text(css(".method"), "the others are said to stand out too.")
+}
+
 test "another fleet has its own records, and its link brings it back" {
   tab = open_tab("/")
   tab.click("Try another fleet")

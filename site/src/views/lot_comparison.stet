@@ -4,7 +4,7 @@ import extra/data_table { Query }
 import ../rules/baseline { in_failures }
 import ../rules/catalog { Lot }
 import ../rules/fleet { Fleet }
-import ../rules/lots { Blame, LotRecord }
+import ../rules/lots { LotRecord }
 import ../rules/study { Batch, Study }
 import ../rules/survival { Step, failure_curve, min_reached }
 import ./plot { Axis, Drawing, Plot, Tick }
@@ -18,9 +18,7 @@ pub view LotComparison(fleet: Fleet, study: Study, batch: Batch) {
     <header>
       <hgroup>
         <h3>"Supplier lots in the run"</h3>
-        <p>
-          "Machines {run_text(fleet, batch.run)} were {@bond} together. {conclusion(batch.blame)}"
-        </p>
+        <p>"Machines {run_text(fleet, batch.run)} were {@bond} together. {conclusion(batch)}"</p>
       </hgroup>
     </header>
     <div class="comparison">
@@ -31,9 +29,12 @@ pub view LotComparison(fleet: Fleet, study: Study, batch: Batch) {
 }
 
 // Some lot always looks the worst in the table, so this says whether that means anything.
-fn conclusion(blame: Blame) -> Text {
-  match blame {
-    :lot(lot) => "Lot {lot.code} fails far more than the others here, and is the likely cause."
+fn conclusion(batch: Batch) -> Text {
+  match batch.blame {
+    :lot(lot) => {
+      others = batch.also_stand_out.map(other => " Lot {other.code} also stands out.").join("")
+      "Lot {lot.code} has far more than its share of the failures here, and is the likely cause.{others}"
+    }
     :too_few => "No lot has had enough failures to be blamed, however bad its figures look."
     :none_stands_out => "The differences between their lots aren’t enough to blame one."
   }

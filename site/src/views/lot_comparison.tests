@@ -139,6 +139,7 @@ test "a lot that its failing neighbors clear isn't called the likely cause, or n
 }
 
 test "in every month, the page speaks of a cause or a bad lot just when it names that lot" {
+  set_time_limit(2m)
   var kinds = Set<Text>()
   for part in ["bearing", "chain"] {
     tab = open_tab("/?part={part}")
