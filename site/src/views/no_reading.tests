@@ -65,3 +65,22 @@ test "if no machine was read at zero, none is said never to have worked" {
   tab = tab_with(patchy_augers(more_readings: ["K046,2022-09-01,5"]))
   expect tab.texts(css(".watch-list hgroup p")) == ["{summary_start} 2 have no reading yet."]
 }
+
+// K042, K050 and K124 have lost their readings, and both of K128's are 0.
+fn patchy_beyond_the_run() -> Texts {
+  kept = augers().readings
+    .lines()
+    .filter(line => line.first_bytes(4) is not "K042" | "K050" | "K124" | "K128")
+  Texts { ..augers(), readings: "{kept.join("\n")}\nK128,2021-08-31,0\nK128,2022-08-31,0" }
+}
+
+test "the text above the list counts the whole list, as the switch sets it" {
+  tab = tab_with(patchy_beyond_the_run())
+  expect found(tab, "K042") == ["K042", "No reading yet"]
+  expect tab.texts(css(".watch-list hgroup p")) == [
+    "These still have their first auger. Lot 7B is on 5 of them. 1 has never worked, which is no sign of being sound. 3 have no reading yet.",
+  ]
+  tab.click(css(".watch-list [role=switch]"))
+  expect tab.texts(css(".watch-list hgroup p"))
+    == ["These still have their first auger. Lot 7B is on 0 of them. 2 have no reading yet."]
+}

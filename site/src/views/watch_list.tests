@@ -372,3 +372,13 @@ test "in every month that names a lot, the download has each of its unfailed mac
     expect lines.all(line => unfailed.has(line))
   }
 }
+
+test "the text above a made-up fleet's list counts the lot outside the run too" {
+  tab = open_tab("/?fleet=12&part=knife&month=21")
+  for (with_lot, unused) in [(87, 11), (47, 8)] {
+    expect tab.texts(css(".watch-list hgroup p")) == [
+      "These still have their first knife drive. Lot SU-02 is on {with_lot} of them. {unused} have never worked, which is no sign of being sound.",
+    ]
+    tab.click(role(:switch))
+  }
+}
