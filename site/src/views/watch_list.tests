@@ -382,3 +382,21 @@ test "the text above a made-up fleet's list counts the lot outside the run too" 
     tab.click(role(:switch))
   }
 }
+
+test "in every month, the counts above the list are those of its rows before any search or filter" {
+  set_time_limit(2m)
+  tab = open_tab("/?fleet=12&part=knife&month=21")
+  has_whole_lot = each(true, false)
+  if not has_whole_lot { tab.click(role(:switch)) }
+  filter_by_lot(tab, "SU-02")
+  tab.type(css(".watch-list input[type=search]"), "wheat")
+  for month in 21..36 {
+    tab.type("Records up to", "{month}")
+    rows = to_inspect(month, lot: "SU-02", has_whole_lot: has_whole_lot, part: :knife, fleet: 12)
+    counts =
+      tab.texts(css(".watch-list hgroup p"))[0].words().list().filter_map(word => word.to_int())
+    expect counts
+      == [rows.count(row => row.lot == "SU-02")]
+        + [rows.count(row => row.hours == 0)].filter(count => count > 0)
+  }
+}
