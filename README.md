@@ -75,7 +75,7 @@ The ticket left these open:
 Meters are read irregularly, and claims arrive late:
 
 - A meter shows its highest reading dated by the month's end, or zero. Hours are never guessed or taken from a claim. The sidebar says how many of the machines built by then have no reading.
-- Such a machine may well have worked, so the list, the large chart and its record say "No reading yet", and keep "Not used yet" for a meter that was read at zero. The text above the list counts the two kinds apart, among the run's machines. Both have zero hours in every figure and in the download.
+- Such a machine may well have worked, so the list, the large chart and its record say "No reading yet", and keep "Not used yet" for a meter that was read at zero. The text above the list counts the two kinds apart. Both have zero hours in every figure and in the download.
 - **A reading that has the date of any claim on its machine counts as no reading,** whatever the claim's part, and even if it's withdrawn. Otherwise failed machines would have newer readings than sound ones. It's still checked like any other, and the claim waits for another reading. The date of a withdrawal doesn't matter here.
 - A claim is unknown before the month of its date. It counts once a reading has also reached its hours, and the calendar puts it in the first such reading's month, even if that's before its date.
 - Until then it's waiting. Its part counts as working, but its machine is off that part's list, and its record shows the claim.
@@ -96,7 +96,7 @@ The brief left these open:
 - A lot has to be four standard deviations above its fair share of the run's failures. Otherwise the run is named and no lot is.
 - A lot's neighbors are the run's machines with other lots whose serial numbers are between the first of its machines that has worked and the last. If they have over twice their expected failures, the assembly line may be at fault, so the lot has to be four standard deviations above its share among them too. Of several lots that pass, the one that's the most standard deviations above its share of the run is named. It needn't have the highest failure rate. The text above the table of lots says that each of the others also stands out, in order of their codes as text, which changes no badge or list.
 - Filters never change the search, the lots or the list, so trying filters can't make a batch appear or hide a machine.
-- Unless the engineer narrows it, the list and its download have every machine with the named lot that's been built and has no claim on the part, once, and none that has one. A withdrawn claim is no claim here. The heading counts those that are outside the run too. Turning the list's switch off leaves them out.
+- Unless the engineer narrows it, the list and its download have every machine with the named lot that's been built and has no claim on the part, once, and none that has one. A withdrawn claim is no claim here. The heading counts those that are outside the run too. Turning the list's switch off leaves them out. The counts in the text above the list cover the whole list, as the switch sets it, before any search or filter.
 - The list keeps its own search, filters, page and switch as the month changes. It starts afresh, with the switch on, for another part or fleet, or after a month with no run.
 - Each month is judged afresh. If an earlier month named a lot that isn't named now, the verdict gives the latest such month and its lot, even when another lot is named or no run is. That line changes no headline, badge, figure or list.
 - Nothing that the verdict says depends on a later month's records, or on which months were looked at before.
@@ -144,7 +144,7 @@ The compiler refuses any code that makes a request, loads from an address or use
 - That the largest records open, even with a withdrawn claim on every part, and that the page has room for them. In Chromium they took under 3 s to open, 0.1 to 0.3 s for a change of month, and up to 1.5 s for a change of part. No test holds it to those times.
 - That the page calls a lot the cause only when it's named, that the list's search finds whatever a row shows, that no two curves look alike, that the tables fit, and that the keys reach every machine and bar.
 - That the list and the lots follow the month, while a search, a filter, a later page or the switch for the whole lot is set.
-- That the list starts with the whole lot, that its heading counts it, and that a download's name is enough to get the same file again.
+- That the list starts with the whole lot, that its heading and the text above it count it, and that a download's name is enough to get the same file again.
 - That picking a month pauses a replay, and that a link, the slider and a replay give a month the same verdict, with the same line about a lot that has dropped out.
 - That adding unused machines changes neither a whole curve, a verdict nor the lot that's named, and that a tie between runs goes to the earlier one.
 - That chance names a run less than once in 500 looks. It named 3 in 10,000 sets of random failures.

@@ -21,8 +21,7 @@ fn found(tab: BrowserTab, search: Str) -> List<Text> {
   tab.texts(css(".watch-list tbody .link, .watch-list tbody td:nth-child(5)"))
 }
 
-const summary_start =
-  "From K040 to K120, these still have their first auger. Lot 7B is on 0 of them."
+const summary_start = "These still have their first auger. Lot 7B is on 5 of them."
 
 test "the list, the large chart and the record say which machines have no reading" {
   tab = tab_with(patchy_augers())

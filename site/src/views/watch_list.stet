@@ -10,7 +10,7 @@ import ../rules/exposure { Unit }
 import ../rules/fleet { Fleet, Run }
 import ../rules/months { Month }
 import ../rules/study { Study }
-import ./words { no_hours_text, part_noun, run_text }
+import ./words { no_hours_text, part_noun }
 
 // The search only sees fields, so a `warning` that's shown in place of the hours has to be one.
 data WatchRow {
@@ -89,7 +89,7 @@ pub view WatchList(
     <header>
       <hgroup>
         <h3>{heading(study, @in_run.size, @listed.size - @in_run.size)}</h3>
-        <p>{summary(fleet, study, today, run, @in_run)}</p>
+        <p>{summary(fleet, study, today, @listed)}</p>
       </hgroup>
       if study.blamed_lot() is some(lot) and @with_lot.size > @in_run.size {
         <label>
@@ -137,9 +137,8 @@ fn heading(study: Study, in_run: Int, added: Int) -> Text {
   text
 }
 
-fn summary(fleet: Fleet, study: Study, today: Month, run: Run, listed: [Unit]) -> Text {
-  var text =
-    "From {run_text(fleet, run)}, these still have their first {part_noun(fleet, study.part)}."
+fn summary(fleet: Fleet, study: Study, today: Month, listed: [Unit]) -> Text {
+  var text = "These still have their first {part_noun(fleet, study.part)}."
   if study.blamed_lot() is some(lot) {
     text.add(" Lot {lot.code} is on {listed.count(unit => unit.lot == lot)} of them.")
   }

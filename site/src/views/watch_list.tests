@@ -34,7 +34,7 @@ test "the list has every unfailed machine in the run, with the bad lot's first" 
   // The run has 219 machines, of which 61 have failed.
   expect tab.texts(css(".watch-list h3")) == ["158 machines in the run haven’t failed yet"]
   expect tab.texts(css(".watch-list hgroup p")) == [
-    "From H4389 to H4607, these still have their first feeder chain. Lot TE-03 is on {bad.size} of them. {rows.count(row => row.hours == 0)} have never worked, which is no sign of being sound.",
+    "These still have their first feeder chain. Lot TE-03 is on {bad.size} of them. {rows.count(row => row.hours == 0)} have never worked, which is no sign of being sound.",
   ]
   expect tab.texts(css(".watch-list tbody td:first-child")) == bad[..10].map(row => "H{row.serial}")
   expect downloaded(tab) == lines_for(bad + others)
