@@ -83,3 +83,20 @@ test "the text above the list counts the whole list, as the switch sets it" {
   expect tab.texts(css(".watch-list hgroup p"))
     == ["These still have their first auger. Lot 7B is on 0 of them. 2 have no reading yet."]
 }
+
+fn facts_of(tab: BrowserTab, serial: Str) -> List<Text> {
+  _ = readout_of(tab, serial)
+  tab.press("enter")
+  facts = tab.texts(css(".record .facts"))
+  tab.press("escape")
+  facts
+}
+
+const facts_start = "Built on 2021-03-15, for barley."
+
+test "a record gives its machine's last reading, or says just that it had none" {
+  tab = tab_with(patchy_beyond_the_run())
+  expect facts_of(tab, "K042") == ["{facts_start} It had no reading by the end of August 2022."]
+  expect facts_of(tab, "K046")
+    == ["{facts_start} Its last reading by the end of August 2022 was 200 h."]
+}
