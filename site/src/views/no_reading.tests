@@ -100,3 +100,23 @@ test "a record gives its machine's last reading, or says just that it had none" 
   expect facts_of(tab, "K046")
     == ["{facts_start} Its last reading by the end of August 2022 was 200 h."]
 }
+
+test "in every month, a record says no more of its meter than the readings do" {
+  // K001 is read at zero in May 2021, with its claim in July, and at 1,200 hours in September.
+  texts = augers(
+    more_readings: ["K001,2021-05-02,0", "K001,2021-07-20,90", "K001,2021-09-02,1200"],
+    more_claims: ["K001,2021-07-20,Auger,90"],
+  )
+  tab = tab_with(Texts { ..texts, builds: texts.builds + "K001,2021-03-15,Barley,Auger,Bolt,A1" })
+  for month in 0..=17 {
+    tab.type("Records up to", "{month}")
+    end = "the end of {tab.texts(css(".replay strong"))[0]}"
+    said = match month {
+      0..2 => "It had no reading by {end}."
+      2..6 => "Its last reading by {end} was 0 h."
+      else => "Its last reading by {end} was 1,200 h."
+    }
+
+    expect facts_of(tab, "K001") == ["{facts_start} {said}"]
+  }
+}
