@@ -18,8 +18,7 @@ pub view MachineRecord(fleet: Fleet, machine: Machine, studies: [Study], today: 
       <button class="small" on.click={on.close()}>"Close"</button>
     </header>
     <p class="facts muted">
-      "Built on {machine.built_on(fleet.calendar)}, for {crop_noun(fleet, machine.crop)}. Its meter showed {hours_text(machine.readings[today])} at the end of {fleet.calendar.name(today)}."
-      if not machine.has_been_read(today) { " It had no reading by then." }
+      "Built on {machine.built_on(fleet.calendar)}, for {crop_noun(fleet, machine.crop)}. {last_reading(fleet.calendar, machine, today)}"
     </p>
     <Meter fleet={fleet} machine={machine} today={today}/>
     <ul class="list">
@@ -28,6 +27,12 @@ pub view MachineRecord(fleet: Fleet, machine: Machine, studies: [Study], today: 
       }
     </ul>
   </dialog.Dialog>
+}
+
+fn last_reading(calendar: Calendar, machine: Machine, today: Month) -> Text {
+  end = "the end of {calendar.name(today)}"
+  if not machine.has_been_read(today) { return "It had no reading by {end}." }
+  "Its last reading by {end} was {hours_text(machine.readings[today])}."
 }
 
 fn years(calendar: Calendar) -> List<Tick> {

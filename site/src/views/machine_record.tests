@@ -53,7 +53,7 @@ test "a listed machine's record stops at the month that's shown" {
   tab.click(name)
   expect tab.has_text(
     css(".facts"),
-    "for {row.crop.name}. Its meter showed {row.hours} h at the end of November 2025.",
+    "for {row.crop.name}. Its last reading by the end of November 2025 was {row.hours} h.",
   )
   expect tab.texts(css(".record .state"))[1] == "Working"
   expect points(tab, ".record .meter path")[1..] == List.filled_by(
@@ -177,9 +177,9 @@ test "a record says when its machine has no reading" {
   tab.press_in(css(".probe"), "down")
   tab.press("enter")
   expect tab.texts(css(".facts"))
-    == ["Built on 2021-03-15, for barley. Its meter showed 200 h at the end of August 2022."]
+    == ["Built on 2021-03-15, for barley. Its last reading by the end of August 2022 was 200 h."]
   tab.press("escape")
   tab.type("Records up to", "4")
   tab.press_in(css(".probe"), "enter")
-  expect tab.has_text(css(".facts"), "0 h at the end of July 2021. It had no reading by then.")
+  expect tab.has_text(css(".facts"), "for barley. It had no reading by the end of July 2021.")
 }
