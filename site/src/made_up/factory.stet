@@ -58,7 +58,8 @@ pub fn make_up(number: Int) -> MadeUp {
   }
 }
 
-// Made-up meters are read every month, and a failure is claimed before its month is out.
+// Made-up meters are read every month, and a failure is claimed before its month is out. Nothing
+// works in February, so no claim has the date of a sample file's reading, which would then be lost.
 fn claims_for(life: Hours, readings: [Hours]) -> List<Claim> {
   if readings[last_month] < life { return [] }
   [Claim { month: readings.partition_point(reading => reading < life), day: 28, hours: life }]

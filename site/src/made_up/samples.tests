@@ -11,6 +11,12 @@ test "the sample files open as the very machines that they were written from" {
   expect opened.catalog.parts == fleet.catalog.parts and opened.catalog.crops == fleet.catalog.crops
 }
 
+test "no made-up claim is on its month's last day, where it would lose the sample files a reading" {
+  Fleet { calendar, machines, .. } = make_up(each(1..=20)).fleet
+  claims = machines.flat_map(machine => machine.fittings.flat_map(fitting => fitting.claims))
+  expect claims.all(it => calendar.date(it.month, it.day) < calendar.date(it.month, 31))
+}
+
 test "the sample files have all the months, and give the same page in each" with test_tabs {
   set_time_limit(3m)
   tab = open_tab("/?fleet=12&month=5")
