@@ -70,7 +70,6 @@ pub fn experience(units: [Unit], crop: Crop, bands: Size) -> List<Experience> {
 
   var by_band = List.filled(bands, Experience {}), stopped = List.filled(bands, 0)
   for at, unit in units {
-    invariant by_band.size == bands and stopped.size == bands
     invariant every band in 0..bands {
       stopped[band] == units[..at].count(it => stops_in(it, crop, band))
         and by_band[band].hours == units[..at].sum(it => last_hours(it, crop, band))

@@ -53,12 +53,7 @@ proof fn whole_bands_give_fair_shares(unit: Unit, units: [Unit], rates: Rates, b
   require is_experience_of(rates.by_band, units, unit.crop)
   claim rates.below[band] == shares_below(unit, units, band)
 
-  if band > 0 {
-    whole_bands_give_fair_shares(unit, units, rates, band - 1)
-    share_is_fair(unit, units, rates.by_band[band - 1], band - 1, 100)
-    prove shares_below(unit, units, band)
-      == shares_below(unit, units, band - 1) + fair_share(unit, units, unit.crop, band - 1)
-  }
+  if band > 0 { whole_bands_give_fair_shares(unit, units, rates, band - 1) }
 }
 
 // The bands that a unit hasn't reached add nothing.
@@ -78,9 +73,6 @@ proof fn rates_give_fair_shares(unit: Unit, units: [Unit], rates: Rates) {
   band = band_reached(unit)
   whole_bands_give_fair_shares(unit, units, rates, band)
   share_is_fair(unit, units, rates.by_band[band], band, unit.hours - band * 100)
-  prove shares_below(unit, units, band + 1)
-    == shares_below(unit, units, band) + fair_share(unit, units, unit.crop, band)
-  later_bands_add_nothing(unit, units, band + 1)
 }
 
 proof fn later_failures_add_nothing(unit: Unit, units: [Unit], bands: Int) {
