@@ -24,7 +24,7 @@ pub spec fn failed_there(unit: Unit, crop: Crop, band: Int) -> Bool {
 }
 
 // The failures in a crop and a band are shared out by the hours that were worked there. A share is
-// in trillionths, and is rounded down to its band's grain.
+// in trillionths, and in the first eleven bands it's rounded down to whole millionths.
 pub spec fn fair_share(unit: Unit, units: [Unit], crop: Crop, band: Int) -> Int {
   claim result >= 0
 
@@ -135,6 +135,7 @@ fn Rates.new(take by_band: List<Experience>) -> Rates {
 
 fn Rates.expected_of(self, unit: Unit) -> Int {
   claim result == expected_by(self, unit)
+  claim if unit.hours == 0 { result == 0 }
 
   band = band_reached(unit)
   share = @by_band[band].share(band, unit.hours - band * band_width)
