@@ -42,7 +42,7 @@ The months run from the first build to the latest date in any file, even a withd
 Nothing is opened, and the page keeps what it showed, if there is:
 
 - a missing column, an empty or unreadable value, or no machine;
-- a row with more values than its header, even if the extra ones are empty, unless the whole row is;
+- a row with more values than its header, even if the extra ones are empty (a wholly empty row is ignored);
 - a machine with two build dates or crops, or with a part missing or repeated;
 - two serials with one number, or one part's lot with two suppliers;
 - a reading or claim for an unknown machine or part, or dated before the build;
@@ -137,12 +137,12 @@ The compiler refuses any code that makes a request, loads from an address or use
 ## What's only tested
 
 - What the page draws, and that it gives the rules the right part, month, run and lot. Page tests read back its figures, rates, bars, dots, curves and downloads, and compare them with a slow working that goes an hour at a time (site/src/by_hand.tests).
-- Reading the files: each kind of problem, with its line, and each limit. Drawn records, with withdrawals, are compared in every month with a plain working from their rows (site/src/records/model.tests).
+- Reading the files: each kind of problem, with its line, each limit, and a stray separator at every place in a row. Drawn records, with withdrawals, are compared in every month with a plain working from their rows (site/src/records/model.tests).
 - That a reading on a claim's date changes nothing in the opened fleet (model.tests), and that drawn fleets with no bad batch get no run when they're read yearly and at each claim, or wear out late (sound_fleets.tests).
 - The words of "Not counted", the withdrawn claims in a machine's record and their order, which machines say "No reading yet", and what a record says of its last reading (withdrawals.tests and no_reading.tests, in site/src/views).
 - That the sample files of four fleets open as the very same machines, and that fleet 12's knife drive then has the same page in every month.
 - That the largest records open, even with a withdrawn claim on every part, and that the page has room for them. In Chromium they took under 3 s to open, 0.1 to 0.3 s for a change of month, and up to 1.5 s for a change of part. No test holds it to those times.
-- That the page calls a lot the cause only when it's named, that the list's search finds whatever a row shows, that no two curves look alike, that the tables fit, and that the keys reach every machine and bar.
+- That the page calls a lot the cause only when it's named, that it mentions the others that stand out, that no verdict puts failures down to chance, that the list's search finds whatever a row shows, that no two curves look alike, that the tables fit, and that the keys reach every machine and bar.
 - That the list and the lots follow the month, while a search, a filter, a later page or the switch for the whole lot is set.
 - That the list starts with the whole lot, that its heading and the text above it count it, and that a download's name is enough to get the same file again.
 - That picking a month pauses a replay, and that a link, the slider and a replay give a month the same verdict, with the same line about a lot that has dropped out.
@@ -154,7 +154,7 @@ The compiler refuses any code that makes a request, loads from an address or use
   - When a lot is first named, the list has all of the machines on which that lot fails later. With the switch off, it has 89% of them.
   - Six of the lots drop out again for a while, since each month is judged afresh.
 
-It's a statistical test, and on other fleets it's now and then wrong. A one-off survey of fleets 1 to 9,999 in every month missed 113 of 19,998 lots, blamed 13 innocent lots, and named 27 runs on parts that had no bad batch.
+It's a statistical test, and on other fleets it's now and then wrong. A one-off survey of fleets 1 to 9,999 in every month missed 113 of 19,998 lots, blamed 13 innocent lots, and named 26 runs on parts that had no bad batch.
 
 ## Limits
 
@@ -162,12 +162,12 @@ The 3 in 100 is from the tests above, and the other counts are from that survey.
 
 - **An innocent lot is named in about 1 fleet in 800,** as at `/?fleet=541&part=knife&month=21`. A good record outside the run doesn't clear a lot, since that would name hundreds of real lots late. So read that record before going to the supplier.
 - **A named lot can drop out for a while,** as about 3 in 100 do. The verdict says so, but the list no longer has that lot's machines outside the run.
-- **Ten failures can make a run out of little.** In 240 fleets, six damaged machines and a few ordinary failures end up as one, typically of 200 machines, as at `/?fleet=58&part=injector`.
+- **Ten failures can make a run out of little.** In some month of 275 fleets, six damaged machines and a few ordinary failures end up as one, typically of 200 machines, as at `/?fleet=58&part=injector`.
 - **Too little excess doesn't clear a part.** The excess that's needed grows with all the part's failures, so a small batch can hide among them, even if every part in it has failed. So can a lot that's spread through the fleet, since lots are only compared within a run.
 - **A second bad batch on one part gets no warning unless its lot stands out in the same run,** since one run and one lot are named for each part. Even then, its machines outside the run aren't listed. No made-up fleet has one.
 - **A reading that's taken for a claim on another date can still mislead,** since only its date gives it away. Failed machines then have newer readings than sound ones, which can make a run out of nothing.
 - **A routine reading on a claim's date is lost,** for all of that machine's parts. If it's the machine's latest, the claim may be left waiting.
-- **A stray comma goes unnoticed in a row that also leaves off its last column,** since the row then has no more values than its header. A spreadsheet saves no such rows.
+- **A stray comma goes unnoticed in a row that also leaves off its last column,** since the row then has no more values than its header.
 - **A mistyped claim waits until it's withdrawn.** If a part's first claim has more hours than its meter ever shows, a corrected one with a later date is a repeat until then.
 - **A batch that's all of one crop's machines is never named,** since a run is judged by the whole fleet's rates.
 
