@@ -136,7 +136,7 @@ The compiler refuses any code that makes a request, loads from an address or use
 
 ## What's only tested
 
-- What the page draws, and that it gives the rules the right part, month, run and lot. Page tests read back its figures, rates, bars, dots, curves and downloads, and compare them with a slow working that goes an hour at a time (site/src/by_hand.tests).
+- What the page draws, and that it gives the rules the right part, month, run and lot. Page tests read back its figures, rates, bars, dots, curves and downloads, and compare them with a slow working that goes an hour at a time (site/src/test_helpers/by_hand.tests).
 - Reading the files: each kind of problem, with its line, each limit, and a stray separator at every place in a row. Drawn records, with withdrawals, are compared in every month with a plain working from their rows (site/src/records/model.tests).
 - That a reading on a claim's date changes nothing in the opened fleet (model.tests), and that drawn fleets with no bad batch get no run when they're read yearly and at each claim, or wear out late (sound_fleets.tests).
 - The words of "Not counted", the withdrawn claims in a machine's record and their order, which machines say "No reading yet", and what a record says of its last reading (withdrawals.tests and no_reading.tests, in site/src/views).

@@ -1,5 +1,5 @@
 import test_tabs { css, open_tab }
-import ./by_hand { Row }
+import ./test_helpers/by_hand { Row }
 
 with test_tabs
 

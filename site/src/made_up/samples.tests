@@ -1,6 +1,6 @@
 import test_tabs { css, open_tab }
-import ../opening { open_records }
 import ../records/reader { read_fleet }
+import ../test_helpers/opening { open_records }
 import ./factory { make_up }
 
 test "the sample files open as the very machines that they were written from" {

@@ -1,5 +1,5 @@
 import ../rules/study { study_of }
-import ./augers { augers, withdrawn_augers }
+import ../test_helpers/augers { augers, withdrawn_augers }
 
 fn reasons(texts: Texts) -> List<Text> {
   _ = read_fleet(texts) catch refusal { return refusal.problems.map(it => it.text()) }

@@ -1,5 +1,5 @@
 import test_tabs { css, open_tab }
-import ../by_hand
+import ../test_helpers/by_hand
 
 with test_tabs
 

@@ -1,11 +1,11 @@
 // These try the page on the largest and the smallest records that it can open.
 import csv
 import test_tabs { css, wait }
-import ../opening { give_files, tab_with }
-import ../readers { percent }
-import ../records/augers { augers }
-import ../records/largest { largest, part_names }
 import ../records/reader { Texts }
+import ../test_helpers/augers { augers }
+import ../test_helpers/largest { largest, part_names }
+import ../test_helpers/opening { give_files, tab_with }
+import ../test_helpers/read_back { percent }
 
 with test_tabs
 

@@ -1,7 +1,7 @@
 import test_tabs { BrowserTab, css, open_tab, wait }
-import ../by_hand { Row }
 import ../made_up/maker { MadeUpCrop }
-import ../readers { percent }
+import ../test_helpers/by_hand { Row }
+import ../test_helpers/read_back { percent }
 
 with test_tabs
 

@@ -1,6 +1,6 @@
 import test_tabs { css, open_tab }
-import ../by_hand
-import ../readers { percent, points }
+import ../test_helpers/by_hand
+import ../test_helpers/read_back { percent, points }
 
 with test_tabs
 

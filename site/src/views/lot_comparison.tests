@@ -1,11 +1,11 @@
 import random
 import test_tabs { BrowserTab, css, open_tab }
-import ../by_hand { Row, Stretch }
-import ../opening { tab_with }
-import ../records/augers { augers, many_augers }
 import ../records/reader { read_fleet }
 import ../rules/lots { blame }
 import ../rules/study { study_of }
+import ../test_helpers/augers { augers, many_augers }
+import ../test_helpers/by_hand { Row, Stretch }
+import ../test_helpers/opening { tab_with }
 
 with test_tabs
 

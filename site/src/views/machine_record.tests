@@ -1,9 +1,9 @@
 import test_tabs { BrowserTab, css, open_tab }
-import ../by_hand { Row }
 import ../made_up/seasons { three_years }
-import ../opening { tab_with }
-import ../readers { percent, points }
-import ../records/augers { augers }
+import ../test_helpers/augers { augers }
+import ../test_helpers/by_hand { Row }
+import ../test_helpers/opening { tab_with }
+import ../test_helpers/read_back { percent, points }
 
 with test_tabs
 

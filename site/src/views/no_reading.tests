@@ -1,9 +1,9 @@
 // The page tells a machine that has no reading from one whose meter was read at zero.
 import test_tabs { BrowserTab, css }
-import ../opening { tab_with }
-import ../readers { readout_of, record_of }
-import ../records/augers { augers }
 import ../records/reader { Texts }
+import ../test_helpers/augers { augers }
+import ../test_helpers/opening { tab_with }
+import ../test_helpers/read_back { readout_of, record_of }
 
 with test_tabs
 

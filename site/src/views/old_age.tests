@@ -1,8 +1,8 @@
 // What the page shows of parts that have worked past the last bar of the chart of hours.
 import test_tabs { css }
-import ../opening { tab_with }
-import ../records/augers { augers }
 import ../records/reader { Texts }
+import ../test_helpers/augers { augers }
+import ../test_helpers/opening { tab_with }
 
 with test_tabs
 

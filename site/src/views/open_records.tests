@@ -1,6 +1,6 @@
 import test_tabs { BrowserTab, css, open_tab, wait }
-import ../opening { choose, give_files, open_records, press_open, tab_with }
-import ../records/augers { augers }
+import ../test_helpers/augers { augers }
+import ../test_helpers/opening { choose, give_files, open_records, press_open, tab_with }
 
 with test_tabs
 

@@ -1,8 +1,8 @@
 // What the page shows when meters are also read on the dates of claims.
 import test_tabs { css, open_tab }
-import ../opening { tab_with }
-import ../records/augers { augers, many_augers, withdrawn_augers }
 import ../records/reader { Texts }
+import ../test_helpers/augers { augers, many_augers, withdrawn_augers }
+import ../test_helpers/opening { tab_with }
 
 with test_tabs
 

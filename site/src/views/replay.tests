@@ -1,6 +1,6 @@
 import test_tabs { css, open_tab, wait }
-import ../by_hand
 import ../made_up/seasons { last_month }
+import ../test_helpers/by_hand
 
 with test_tabs
 

@@ -1,6 +1,6 @@
 import test_tabs { css, open_tab, wait }
-import ../opening { tab_with }
-import ../records/augers { augers, many_augers }
+import ../test_helpers/augers { augers, many_augers }
+import ../test_helpers/opening { tab_with }
 
 with test_tabs
 

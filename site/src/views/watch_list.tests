@@ -1,6 +1,6 @@
 import test_tabs { BrowserTab, TestFile, css, open_tab, role, wait }
-import ../by_hand { Row }
 import ../made_up/maker { MadeUpPart }
+import ../test_helpers/by_hand { Row }
 
 with test_tabs
 

@@ -1,8 +1,8 @@
 // What the whole page shows once claims are withdrawn.
 import test_tabs { BrowserTab, css, open_tab }
-import ../opening { open_records, tab_with }
-import ../readers { readout_of, record_of }
-import ../records/augers { augers, withdrawn_augers }
+import ../test_helpers/augers { augers, withdrawn_augers }
+import ../test_helpers/opening { open_records, tab_with }
+import ../test_helpers/read_back { readout_of, record_of }
 
 with test_tabs
 

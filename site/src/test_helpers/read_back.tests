@@ -1,4 +1,4 @@
-// Helpers that read figures back from the page's drawings and records.
+// Helpers that read back what the page shows.
 import test_tabs { BrowserTab, css }
 
 // Returns the percentage that an element's style gives a property, such as "left".

@@ -1,6 +1,6 @@
 // Helpers that open records on the page.
 import test_tabs { BrowserTab, becomes_true, css, open_tab }
-import ./records/reader { Texts }
+import ../records/reader { Texts }
 
 pub fn choose(tab: BrowserTab, sheet: Str, bytes: [u8]) {
   tab.add_file("{sheet}.csv", "text/csv", bytes)

@@ -1,5 +1,5 @@
 // Records that are as large as the limits allow.
-import ./reader { Texts }
+import ../records/reader { Texts }
 
 pub const part_names: List<Text> = [
   "Rotor bearing",

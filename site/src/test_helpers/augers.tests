@@ -1,5 +1,5 @@
 // The records that the tests of opened files start from.
-import ./reader { Texts }
+import ../records/reader { Texts }
 
 // 100 machines from K002 to K200, all built on one day. Every other one from K040 to K140 has lot
 // 7B, and those up to K120 fail at 150 hours. K200 is never read.

@@ -1,7 +1,7 @@
 // A slow and plain working of the page's figures, for the page tests to compare with. It starts
 // from the machines' raw records, and shares no arithmetic with the rules.
-import ./made_up/factory { make_up }
-import ./made_up/maker { MadeUpCrop, MadeUpPart }
+import ../made_up/factory { make_up }
+import ../made_up/maker { MadeUpCrop, MadeUpPart }
 
 pub data Row {
   serial: Int,
