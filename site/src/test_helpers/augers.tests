@@ -1,53 +1,106 @@
-// The records that the tests of opened files start from.
+// Machines that each have one part, an auger. A test varies them as it needs, and then writes them
+// out with `files_of`.
 import ../records/reader { Texts }
+import ../rules/catalog { Lot }
 
-// 100 machines from K002 to K200, all built on one day. Every other one from K040 to K140 has lot
-// 7B, and those up to K120 fail at 150 hours. K200 is never read.
-pub fn augers(more_readings: [Text] = [], more_claims: [Text] = []) -> Texts {
-  var builds = "serial,built,crop,part,supplier,lot\n"
-  var readings = "serial,date,hours\n", claims = "serial,date,part,hours\n"
-  for number in 2..=200 by 2 {
+pub const bolt_a1 = Lot { code: "A1", supplier: "Bolt" }
+pub const acme_7b = Lot { code: "7B", supplier: "Acme" }
+pub const crux_9c = Lot { code: "9C", supplier: "Crux" }
+
+// A reading or a claim.
+pub data Dated { date: Text, hours: Int }
+
+pub data Auger {
+  number: Int,
+  serial: Text,
+  built: Text = "2021-03-15",
+  lot: Lot = bolt_a1,
+  readings: List<Dated> = [Dated { date: "2022-08-31", hours: 200 }],
+  claims: List<Dated> = [],
+}
+
+pub fn claim_if(is_claimed: Bool, date: Str = "2022-07-20", hours: Int = 150) -> List<Dated> {
+  if is_claimed { [Dated { date, hours }] } else { [] }
+}
+
+pub fn read_each_august(in_2021: Int, in_2022: Int) -> List<Dated> {
+  [Dated { date: "2021-08-31", hours: in_2021 }, Dated { date: "2022-08-31", hours: in_2022 }]
+}
+
+// Sound machines from K0001 up, which are all alike.
+pub fn alike(count: Int) -> List<Auger> {
+  List.filled_by(count, i => Auger { number: i + 1, serial: "K{(i + 1).zero_pad(4)}" })
+}
+
+// The 100 machines that most tests start from, from K002 to K200. Every other one from K040 to K140
+// has lot 7B, and those up to K120 fail at 150 hours. K200 is never read, and nor are the `unread`.
+// The `unused` are read at zero.
+pub fn augers(unread: [Text] = [], unused: [Text] = []) -> List<Auger> {
+  List.filled_by(100, i => {
+    number = 2 * (i + 1)
     serial = "K{number.zero_pad(3)}"
     has_7b = number % 4 == 0 and 40 <= number <= 140
-    builds.add("{serial},2021-03-15,Barley,Auger,{if has_7b { "Acme,7B" } else { "Bolt,A1" }}\n")
-    if number < 200 {
-      readings.add("{serial},2021-08-31,100\n{serial},2022-08-31,200\n")
+    Auger {
+      number,
+      serial,
+      lot: if has_7b { acme_7b } else { bolt_a1 },
+      readings: if number == 200 or unread.has(serial) {
+        []
+      } else if unused.has(serial) {
+        read_each_august(0, 0)
+      } else {
+        read_each_august(100, 200)
+      },
+      claims: claim_if(has_7b and number <= 120),
     }
+  })
+}
 
-    if has_7b and number <= 120 { claims.add("{serial},2022-07-20,Auger,150\n") }
+// Given `withdrawals`, the claims have that column, and those dates fill it from the top. The other
+// lists are rows to put at the ends of the files, just as they're written.
+pub fn files_of(
+  machines: [Auger],
+  withdrawals: List<Text>? = none,
+  more_builds: [Text] = [],
+  more_readings: [Text] = [],
+  more_claims: [Text] = [],
+) -> Texts {
+  var builds = "serial,built,crop,part,supplier,lot\n"
+  var readings = "serial,date,hours\n", claims = "serial,date,part,hours\n"
+  for machine in machines {
+    Auger { serial, built, lot, .. } = machine
+    builds.add("{serial},{built},Barley,Auger,{lot.supplier},{lot.code}\n")
+    for it in machine.readings { readings.add("{serial},{it.date},{it.hours}\n") }
+    for it in machine.claims { claims.add("{serial},{it.date},Auger,{it.hours}\n") }
   }
 
+  if withdrawals is some(dates) { claims = with_column(claims, "withdrawn", values: dates) }
   Texts {
-    builds,
+    builds: builds + more_builds.join("\n"),
     readings: readings + more_readings.join("\n"),
     claims: claims + more_claims.join("\n"),
   }
 }
 
-// The augers, with a column for withdrawals. `withdrawn` fills it for K040, K044 and so on.
-pub fn withdrawn_augers(withdrawn: [Text], more_claims: [Text] = []) -> Texts {
-  var claims = "serial,date,part,hours,withdrawn\n"
-  for i, line in augers().claims.lines()[1..] { claims.add("{line},{withdrawn.get(i) else ""}\n") }
-
-  Texts { ..augers(), claims: claims + more_claims.join("\n") }
+// Adds a last column to a file. It's empty in the rows that `values` doesn't reach.
+pub fn with_column(file: Str, name: Str, values: [Text] = []) -> Text {
+  lines = file.lines()
+  var wider = "{lines[0]},{name}\n"
+  for i, line in lines[1..] { wider.add("{line},{values.get(i) else ""}\n") }
+  wider
 }
 
-// Machines from K0001 up, built and claimed for as the augers are. Each function is given a
-// machine's number, and a reading is written like "2022-08-31,200".
-pub fn many_augers(
-  count: Int,
-  lot_of: fn(Int) -> Text,
-  readings_of: fn(Int) -> List<Text>,
-  has_claim: fn(Int) -> Bool,
-) -> Texts {
-  var builds = "serial,built,crop,part,supplier,lot\n"
-  var readings = "serial,date,hours\n", claims = "serial,date,part,hours\n"
-  for number in 1..=count {
-    serial = "K{number.zero_pad(4)}"
-    builds.add("{serial},2021-03-15,Barley,Auger,{lot_of(number)}\n")
-    for reading in readings_of(number) { readings.add("{serial},{reading}\n") }
-    if has_claim(number) { claims.add("{serial},2022-07-20,Auger,150\n") }
-  }
+// Returns the machines with `change` made to just one of them.
+pub fn changing(machines: [Auger], serial: Str, change: fn(Auger) -> Auger) -> List<Auger> {
+  machines.map(it => if it.serial == serial { change(it) } else { it })
+}
 
-  Texts { builds, readings, claims }
+// Returns the machines with another lot in the place of 7B.
+pub fn with_7b_as(machines: [Auger], lot: Lot) -> List<Auger> {
+  machines.map(it => if it.lot == acme_7b { Auger { ..it, lot } } else { it })
+}
+
+// Returns the machines with each meter also read on the date of each claim, at the claim's hours.
+pub fn read_at_each_claim(machines: [Auger]) -> List<Auger> {
+  machines.map(it => Auger { ..it, readings: it.readings + it.claims })
 }

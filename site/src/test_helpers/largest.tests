@@ -45,9 +45,12 @@ fn has_claim(part: Int, i: Int) -> Bool {
 
 // The machines have 12 parts and 8 crops, and a reading in every month from January 2022 to
 // December 2026. Their serials have one huge gap, and their meters go almost to 99,999 hours.
-pub fn largest(machines: Int = 5000) -> Texts {
+// With `has_withdrawals`, every part also has a claim from its first day that's withdrawn on the
+// last.
+pub fn largest(machines: Int = 5000, has_withdrawals: Bool = false) -> Texts {
   var builds = "serial,built,crop,part,supplier,lot\n"
-  var readings = "serial,date,hours\n", claims = "serial,date,part,hours\n"
+  var readings = "serial,date,hours\n"
+  var claims = "serial,date,part,hours{if has_withdrawals { ",withdrawn" } else { "" }}\n"
   dates = List.filled_by(60, month => "{2022 + month / 12}-{(month % 12 + 1).zero_pad(2)}-28")
   for i in 0..machines {
     serial = "KX{if i < 2500 { 10_000 + i * 3 } else { 90_000_000_000_000_000 + i }}"
@@ -62,6 +65,8 @@ pub fn largest(machines: Int = 5000) -> Texts {
       if has_claim(part, i) {
         claims.add("{serial},{dates[month]},\"{name}\",{month * hours_a_month + 500 + i % 400}\n")
       }
+
+      if has_withdrawals { claims.add("{serial},2022-01-03,\"{name}\",1,2026-12-31\n") }
     }
   }
 

@@ -1,8 +1,8 @@
 // These try the page on the largest and the smallest records that it can open.
-import csv
 import test_tabs { css, wait }
 import ../records/reader { Texts }
-import ../test_helpers/augers { augers }
+import ../rules/catalog { Lot }
+import ../test_helpers/augers { Auger, augers, files_of }
 import ../test_helpers/largest { largest, part_names }
 import ../test_helpers/opening { give_files, tab_with }
 import ../test_helpers/read_back { percent }
@@ -61,13 +61,7 @@ test "the largest records open, and the page has room for them" {
 
 test "the largest records open with a withdrawn claim on every part of every machine" {
   set_time_limit(3m)
-  texts = largest()
-  var claims = texts.claims.replace("hours\n", "hours,withdrawn\n")
-  for build in csv.rows(texts.builds, ',')[1..] {
-    claims.add("{build[0]},2022-01-03,\"{build[3]}\",1,2026-12-31\n")
-  }
-
-  tab = tab_with(Texts { ..texts, claims })
+  tab = tab_with(largest(has_withdrawals: true))
   expect tab.texts(css(".verdict h2, .not-counted"))
     == ["Halden’s lot HA-0 is the bad batch", "Not counted: 5,000 withdrawn claims."]
   tab.type("Records up to", "58")
@@ -76,14 +70,13 @@ test "the largest records open with a withdrawn claim on every part of every mac
 
 test "among more lots than there's room for, the blamed one is drawn" {
   // Bolt gets 13 more lots, which overlap and are each larger than Acme's.
-  var builds = augers().builds, readings = augers().readings
-  for number in 0..520 {
-    serial = "K{number * 2 + 1}"
-    builds.add("{serial},2021-03-15,Barley,Auger,Bolt,B{number % 13}\n")
-    readings.add("{serial},2022-08-31,200\n")
-  }
+  odd = List.filled_by(520, i => Auger {
+    number: i * 2 + 1,
+    serial: "K{i * 2 + 1}",
+    lot: Lot { code: "B{i % 13}", supplier: "Bolt" },
+  })
 
-  tab = tab_with(Texts { ..augers(), builds, readings })
+  tab = tab_with(files_of(augers() + odd))
   expect tab.texts(css(".lot.is-blamed")) == ["7B"] and tab.count(css(".lane")) == 8
   expect tab.is_visible("There’s no room to draw 7 more lots.")
 }
@@ -107,5 +100,5 @@ test "one machine in one month, with no reading or claim, is a whole page" {
 
 test "random use never breaks the page on opened records" {
   set_time_limit(2m)
-  tab_with(augers(more_claims: ["K124,2022-09-05,Auger,230"])).run_random_steps(40)
+  tab_with(files_of(augers(), more_claims: ["K124,2022-09-05,Auger,230"])).run_random_steps(40)
 }

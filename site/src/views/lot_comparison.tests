@@ -3,7 +3,7 @@ import test_tabs { BrowserTab, css, open_tab }
 import ../records/reader { read_fleet }
 import ../rules/lots { blame }
 import ../rules/study { study_of }
-import ../test_helpers/augers { augers, many_augers }
+import ../test_helpers/augers { Auger, acme_7b, alike, augers, claim_if, crux_9c, files_of }
 import ../test_helpers/by_hand { Row, Stretch }
 import ../test_helpers/opening { tab_with }
 
@@ -165,21 +165,14 @@ test "in every month, the page speaks of a cause or a bad lot just when it names
 test "the named lot isn't said to fail more than one that has wholly failed" {
   with_7b = List.filled_by(60, i => 405 + 5 * i)
   with_9c = List.filled_by(20, i => 401 + 20 * i)
-  tab = tab_with(
-    many_augers(
-      1000,
-      number => if with_7b.has(number) {
-        "Acme,7B"
-      } else if with_9c.has(number) {
-        "Crux,9C"
-      } else {
-        "Bolt,A1"
-      },
-      _ => ["2022-08-31,200"],
-      number => (with_7b.has(number) and number % 15 != 0)
-        or (with_9c.has(number) and number <= 681),
-    )
-  )
+  tab = tab_with(files_of(alike(1000).map(it => if with_7b.has(it.number) {
+    Auger { ..it, lot: acme_7b, claims: claim_if(it.number % 15 != 0) }
+  } else if with_9c.has(it.number) {
+    Auger { ..it, lot: crux_9c, claims: claim_if(it.number <= 681) }
+  } else {
+    it
+  })))
+
   expect tab.texts(css(".lots hgroup p")) == [
     "Machines K0401 to K0700 were built together. Lot 7B has far more than its share of the failures here, and is the likely cause. Lot 9C also stands out.",
   ]
@@ -187,7 +180,7 @@ test "the named lot isn't said to fail more than one that has wholly failed" {
     == ["Acme’s lot 7B is the bad batch", "7B"]
   expect tab.is_visible("1–10 of 245")
 
-  expect tab_with(augers()).texts(css(".lots hgroup p")) == [
+  expect tab_with(files_of(augers())).texts(css(".lots hgroup p")) == [
     "Machines K040 to K120 were built together. Lot 7B has far more than its share of the failures here, and is the likely cause.",
   ]
 }
@@ -201,19 +194,16 @@ test "every other lot that could be named is said to stand out, in order of code
   for seed in 0..12 {
     var rng = random.new(seed)
     chances = codes.map(_ => rng.float())
-    lots = List.filled_by(1501, number => if 400 <= number < 1000 and number % 5 == 0 {
-      some(3 - number / 5 % 4)
-    } else {
-      none
-    })
+    texts = files_of(alike(1500).map(it => {
+      if it.number is not 400..1000 or it.number % 5 != 0 { return it }
+      i = 3 - it.number / 5 % 4
+      Auger {
+        ..it,
+        lot: Lot { ..acme_7b, code: codes[i] },
+        claims: claim_if(rng.chance(chances[i])),
+      }
+    }))
 
-    claims = lots.map(lot => lot is some(i) and rng.chance(chances[i]))
-    texts = many_augers(
-      1500,
-      number => if lots[number] is some(i) { "Acme,{codes[i]}" } else { "Bolt,A1" },
-      _ => ["2022-08-31,200"],
-      number => claims[number],
-    )
     study = study_of(read_fleet(texts), 0, 17)
     (some(batch), some(named)) = (study.batch, study.blamed_lot()) else continue
     others = codes.filter(

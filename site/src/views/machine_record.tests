@@ -1,6 +1,6 @@
 import test_tabs { BrowserTab, css, open_tab }
 import ../made_up/seasons { three_years }
-import ../test_helpers/augers { augers }
+import ../test_helpers/augers { augers, files_of }
 import ../test_helpers/by_hand { Row }
 import ../test_helpers/opening { tab_with }
 import ../test_helpers/read_back { percent, points }
@@ -155,7 +155,9 @@ test "the keys reach every machine, and keep their place" (drawn: Keys) {
 }
 
 test "a record shows a waiting claim from the month of its date, and a late one at its reading" {
-  tab = tab_with(augers(more_claims: ["K002,2022-09-05,Auger,230", "K004,2022-09-10,Auger,90"]))
+  tab = tab_with(files_of(augers(), more_claims: [
+    "K002,2022-09-05,Auger,230", "K004,2022-09-10,Auger,90",
+  ]))
   for (month, states) in [
     (18, ["Claimed at 230 h on 2022-09-05, waiting for a reading", "Failed at 90 h, Aug 2021"]),
     (17, ["Working", "Working"]),
@@ -173,7 +175,7 @@ test "a record shows a waiting claim from the month of its date, and a late one 
 }
 
 test "a record says when its machine has no reading" {
-  tab = tab_with(augers())
+  tab = tab_with(files_of(augers()))
   tab.press_in(css(".probe"), "down")
   tab.press("enter")
   expect tab.texts(css(".facts"))

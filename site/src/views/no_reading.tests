@@ -1,19 +1,10 @@
 // The page tells a machine that has no reading from one whose meter was read at zero.
 import test_tabs { BrowserTab, css }
-import ../records/reader { Texts }
-import ../test_helpers/augers { augers }
+import ../test_helpers/augers { augers, files_of }
 import ../test_helpers/opening { tab_with }
 import ../test_helpers/read_back { readout_of, record_of }
 
 with test_tabs
-
-// K042 and K050 have lost their readings, and both of K046's are 0.
-fn patchy_augers(more_readings: [Text] = []) -> Texts {
-  kept =
-    augers().readings.lines().filter(line => line.first_bytes(4) is not "K042" | "K046" | "K050")
-  readings = "{kept.join("\n")}\nK046,2021-08-31,0\nK046,2022-08-31,0\n{more_readings.join("\n")}"
-  Texts { ..augers(), readings }
-}
 
 // Returns the serial and the hours of each row that a search of the list finds.
 fn found(tab: BrowserTab, search: Str) -> List<Text> {
@@ -24,7 +15,7 @@ fn found(tab: BrowserTab, search: Str) -> List<Text> {
 const summary_start = "These still have their first auger. Lot 7B is on 5 of them."
 
 test "the list, the large chart and the record say which machines have no reading" {
-  tab = tab_with(patchy_augers())
+  tab = tab_with(files_of(augers(unread: ["K042", "K050"], unused: ["K046"])))
   expect tab.texts(css(".run-band")) == ["K040 to K120"]
   expect tab.texts(css(".ledger .inside dd"))[2] == "6,550 h"
   expect tab.texts(css(".watch-list hgroup p")) == [
@@ -40,7 +31,7 @@ test "the list, the large chart and the record say which machines have no readin
 }
 
 test "a search finds each kind by itself, and the download gives zero hours" {
-  tab = tab_with(patchy_augers())
+  tab = tab_with(files_of(augers(unread: ["K042", "K050"], unused: ["K046"])))
   expect found(tab, "Not used yet") == ["K046", "Not used yet"]
   expect found(tab, "No reading") == ["K042", "No reading yet", "K050", "No reading yet"]
   tab.click("Download CSV")
@@ -49,7 +40,9 @@ test "a search finds each kind by itself, and the download gives zero hours" {
 }
 
 test "a machine has no reading until the month of its first" {
-  tab = tab_with(patchy_augers(more_readings: ["K042,2022-09-01,0", "K046,2022-09-01,5"]))
+  tab = tab_with(files_of(augers(unread: ["K042", "K050"], unused: ["K046"]), more_readings: [
+    "K042,2022-09-01,0", "K046,2022-09-01,5",
+  ]))
   expect tab.texts(css(".watch-list hgroup p")) == [
     "{summary_start} 1 has never worked, which is no sign of being sound. 1 has no reading yet.",
   ]
@@ -61,20 +54,14 @@ test "a machine has no reading until the month of its first" {
 }
 
 test "if no machine was read at zero, none is said never to have worked" {
-  tab = tab_with(patchy_augers(more_readings: ["K046,2022-09-01,5"]))
+  tab = tab_with(files_of(augers(unread: ["K042", "K050"], unused: ["K046"]), more_readings: [
+    "K046,2022-09-01,5",
+  ]))
   expect tab.texts(css(".watch-list hgroup p")) == ["{summary_start} 2 have no reading yet."]
 }
 
-// K042, K050 and K124 have lost their readings, and both of K128's are 0.
-fn patchy_beyond_the_run() -> Texts {
-  kept = augers().readings
-    .lines()
-    .filter(line => line.first_bytes(4) is not "K042" | "K050" | "K124" | "K128")
-  Texts { ..augers(), readings: "{kept.join("\n")}\nK128,2021-08-31,0\nK128,2022-08-31,0" }
-}
-
 test "the text above the list counts the whole list, as the switch sets it" {
-  tab = tab_with(patchy_beyond_the_run())
+  tab = tab_with(files_of(augers(unread: ["K042", "K050", "K124"], unused: ["K128"])))
   expect found(tab, "K042") == ["K042", "No reading yet"]
   expect tab.texts(css(".watch-list hgroup p")) == [
     "These still have their first auger. Lot 7B is on 5 of them. 1 has never worked, which is no sign of being sound. 3 have no reading yet.",
@@ -95,7 +82,7 @@ fn facts_of(tab: BrowserTab, serial: Str) -> List<Text> {
 const facts_start = "Built on 2021-03-15, for barley."
 
 test "a record gives its machine's last reading, or says just that it had none" {
-  tab = tab_with(patchy_beyond_the_run())
+  tab = tab_with(files_of(augers(unread: ["K042", "K050", "K124"], unused: ["K128"])))
   expect facts_of(tab, "K042") == ["{facts_start} It had no reading by the end of August 2022."]
   expect facts_of(tab, "K046")
     == ["{facts_start} Its last reading by the end of August 2022 was 200 h."]
@@ -103,11 +90,13 @@ test "a record gives its machine's last reading, or says just that it had none" 
 
 test "in every month, a record says no more of its meter than the readings do" {
   // K001 is read at zero in May 2021, with its claim in July, and at 1,200 hours in September.
-  texts = augers(
+  texts = files_of(
+    augers(),
+    more_builds: ["K001,2021-03-15,Barley,Auger,Bolt,A1"],
     more_readings: ["K001,2021-05-02,0", "K001,2021-07-20,90", "K001,2021-09-02,1200"],
     more_claims: ["K001,2021-07-20,Auger,90"],
   )
-  tab = tab_with(Texts { ..texts, builds: texts.builds + "K001,2021-03-15,Barley,Auger,Bolt,A1" })
+  tab = tab_with(texts)
   for month in 0..=17 {
     tab.type("Records up to", "{month}")
     end = "the end of {tab.texts(css(".replay strong"))[0]}"

@@ -1,5 +1,8 @@
 import test_tabs { BrowserTab, css, open_tab, wait }
-import ../test_helpers/augers { augers }
+import ../rules/catalog { Lot }
+import ../test_helpers/augers {
+  Auger, acme_7b, augers, changing, claim_if, files_of, with_7b_as, with_column,
+}
 import ../test_helpers/opening { choose, give_files, open_records, press_open, tab_with }
 
 with test_tabs
@@ -20,7 +23,7 @@ fn expect_august_of_the_augers(tab: BrowserTab) {
 
 test "the augers open on their last month, and name Acme's lot" {
   tab = open_tab("/?fleet=12&part=knife&month=5")
-  open_records(tab, augers())
+  open_records(tab, files_of(augers()))
   expect_august_of_the_augers(tab)
   expect tab.address() == "/?fleet=own" and tab.is_focused("Open records")
   expect tab.texts(css(".about h2")) == ["Your records"]
@@ -44,9 +47,10 @@ fn reversed_in_a_spreadsheet(text: Str) -> Text {
 }
 
 test "the order of rows and columns doesn't matter, and serials needn't follow build dates" {
-  Texts { builds, readings, claims } = augers()
+  one_late = changing(augers(), "K060", it => Auger { ..it, built: "2021-05-01" })
+  Texts { builds, readings, claims } = files_of(one_late)
   tab = tab_with(Texts {
-    builds: reversed_in_a_spreadsheet(builds.replace("K060,2021-03-15", "K060,2021-05-01")),
+    builds: reversed_in_a_spreadsheet(builds),
     readings: reversed_in_a_spreadsheet(readings),
     claims: reversed_in_a_spreadsheet(claims),
   })
@@ -63,7 +67,7 @@ test "the order of rows and columns doesn't matter, and serials needn't follow b
 test "bad files are refused by file, line and reason, and the page keeps what it showed" {
   tab = open_tab("/?fleet=3")
   shown = tab.texts(css("main"))
-  open_records(tab, augers(more_readings: ["K002,2022-09-30,180"], more_claims: [
+  open_records(tab, files_of(augers(), more_readings: ["K002,2022-09-30,180"], more_claims: [
     "K003,2022-07-20,Auger,150",
   ]))
   expect tab.texts(css(".problems p")) == ["2 problems found, so nothing was opened."]
@@ -73,13 +77,15 @@ test "bad files are refused by file, line and reason, and the page keeps what it
   ]
   expect tab.texts(css("main")) == shown and tab.address() == "/?fleet=3"
 
-  give_files(tab, augers())
+  give_files(tab, files_of(augers()))
   expect_august_of_the_augers(tab)
 }
 
 test "every problem is counted, the first twenty are given, and opened records stay" {
-  tab = tab_with(augers())
-  open_records(tab, Texts { ..augers(), claims: augers().claims.replace(",150", ",0") })
+  tab = tab_with(files_of(augers()))
+  at_no_hours =
+    augers().map(it => Auger { ..it, claims: claim_if(not it.claims.is_empty(), hours: 0) })
+  open_records(tab, files_of(at_no_hours))
   expect tab.texts(css(".problems p"))
     == ["21 problems found, so nothing was opened. These are the first 20."]
   expect tab.texts(css(".problems li"))
@@ -89,7 +95,7 @@ test "every problem is counted, the first twenty are given, and opened records s
 }
 
 test "opened afresh, the link asks for the files, and offers the made-up fleets" {
-  first = tab_with(augers())
+  first = tab_with(files_of(augers()))
   tab = open_tab(first.address())
   expect tab.count(css(".sheet")) == 3
     and tab.count(css(".verdict")) == 0
@@ -101,7 +107,7 @@ test "opened afresh, the link asks for the files, and offers the made-up fleets"
 }
 
 test "opened records have nothing planted, and another fleet is a made-up one" {
-  tab = tab_with(augers())
+  tab = tab_with(files_of(augers()))
   expect not tab.is_visible("What was planted?")
   tab.click("How it works")
   expect tab.has_text(css(".method"), "That 1 in 800 is for made-up fleets")
@@ -118,7 +124,7 @@ test "records start afresh, whatever was filtered, searched or playing before" {
     tab.click(crop)
     tab.type(css(".watch-list input[type=search]"), "nothing like this")
     tab.click("Replay")
-    open_records(tab, augers())
+    open_records(tab, files_of(augers()))
     wait(2s)
     expect_august_of_the_augers(tab)
     expect tab.is_disabled("Clear filters")
@@ -127,40 +133,40 @@ test "records start afresh, whatever was filtered, searched or playing before" {
 
 test "a spreadsheet's older encodings keep their accents" {
   tab = open_tab("/?fleet=own")
-  latin = augers().builds
-    .replace("Acme", "Acm?").bytes
-    .map(byte => if byte == '?' { u8(0xe9) } else { byte })
+  texts = files_of(with_7b_as(augers(), Lot { ..acme_7b, supplier: "Acmé" }))
+  var latin = List<u8>()
+  for letter in texts.builds.chars { latin.push(u8(Int(letter))) }
   choose(tab, "builds", each(latin, [0xff, 0xfe] + latin.flat_map(byte => [byte, 0])))
-  choose(tab, "readings", augers().readings)
-  choose(tab, "claims", augers().claims)
+  choose(tab, "readings", texts.readings)
+  choose(tab, "claims", texts.claims)
   press_open(tab)
   expect tab.texts(css(".verdict h2")) == ["Acmé’s lot 7B is the bad batch"]
 }
 
-fn with_notes(text: Str) -> Text { text.replace("\n", ",\n").replace_first(",\n", ",notes\n") }
-
 test "hours with a comma aren't misread when the last column is empty" {
-  claims = with_notes(augers().claims)
-  tab = tab_with(Texts { ..augers(), claims: claims + "K124,2022-08-02,Auger,1,200," })
+  texts = files_of(augers())
+  claims = with_column(texts.claims, "notes")
+  tab = tab_with(Texts { ..texts, claims: claims + "K124,2022-08-02,Auger,1,200," })
   expect tab.texts(css(".problems p, .problems li")) == [
     "1 problem found, so nothing was opened.",
     "Claims, line 23: This row has more values than the header.",
   ]
   expect tab.count(css(".verdict")) == 0
 
-  give_files(tab, Texts { ..augers(), claims: claims + ",,,,,,,,,\nK124,2022-08-02,Auger,1200," })
+  give_files(tab, Texts { ..texts, claims: claims + ",,,,,,,,,\nK124,2022-08-02,Auger,1200," })
   expect tab.texts(css(".not-counted, .run-band"))
     == ["Not counted: 1 claim waiting for a reading.", "K040 to K120"]
 }
 
 test "nor is a reading with a comma, or a supplier with one and no quotes" {
-  readings = with_notes(augers().readings) + "K200,2022-08-31,1,200,"
-  tab = tab_with(Texts { ..augers(), readings })
+  texts = files_of(augers())
+  readings = with_column(texts.readings, "notes") + "K200,2022-08-31,1,200,"
+  tab = tab_with(Texts { ..texts, readings })
   expect tab.texts(css(".problems li"))
     == ["Readings, line 200: This row has more values than the header."]
 
-  builds = with_notes(augers().builds).replace("Acme", "Acme, Inc.")
-  give_files(tab, Texts { ..augers(), builds })
+  with_comma = files_of(with_7b_as(augers(), Lot { ..acme_7b, supplier: "Acme, Inc." }))
+  give_files(tab, Texts { ..texts, builds: with_column(with_comma.builds, "notes") })
   expect tab.texts(css(".problems p"))
     == ["26 problems found, so nothing was opened. These are the first 20."]
   expect tab.texts(css(".problems li")) == List.filled_by(

@@ -1,26 +1,21 @@
 // What the page shows when meters are also read on the dates of claims.
 import test_tabs { css, open_tab }
-import ../records/reader { Texts }
-import ../test_helpers/augers { augers, many_augers, withdrawn_augers }
+import ../test_helpers/augers {
+  Auger, alike, augers, claim_if, files_of, read_at_each_claim, read_each_august,
+}
 import ../test_helpers/opening { tab_with }
 
 with test_tabs
 
 test "meters that are read at each claim don't make a bad run" {
   // One auger in ten fails throughout, and the last 300 haven't had this year's reading.
-  tab = tab_with(
-    many_augers(
-      1000,
-      _ => "Bolt,A1",
-      number => {
-        var readings: List<Text> = ["2021-08-31,100"]
-        if number % 10 == 0 { readings.push("2022-07-20,150") }
-        if number <= 700 { readings.push("2022-08-31,200") }
-        readings
-      },
-      number => number % 10 == 0,
-    )
-  )
+  machines = alike(1000).map(it => Auger {
+    ..it,
+    readings: read_each_august(100, 200)[..if it.number <= 700 { 2 } else { 1 }],
+    claims: claim_if(it.number % 10 == 0),
+  })
+
+  tab = tab_with(files_of(read_at_each_claim(machines)))
 
   // Every stretch from one failure to another ties, and rounding favors the longest.
   expect tab.texts(css(".verdict h2, .not-counted"))
@@ -30,12 +25,8 @@ test "meters that are read at each claim don't make a bad run" {
   expect tab.count(css(".watch-list")) == 0
 }
 
-fn read_at_each_claim() -> List<Text> {
-  augers().claims.lines()[1..].map(line => line.replace("Auger,", ""))
-}
-
 test "a claim waits for a reading of another date, and a bad lot is then named" {
-  tab = tab_with(augers(more_readings: read_at_each_claim()))
+  tab = tab_with(files_of(read_at_each_claim(augers())))
   expect tab.texts(css(".verdict h2, .reason")) == [
     "Acme’s lot 7B is the bad batch",
     "Machines K040 to K120 have had 21 failures, where hours and crops would explain 7.2. Lot 7B accounts for 21 of them.",
@@ -48,11 +39,14 @@ test "a claim waits for a reading of another date, and a bad lot is then named" 
 test "a reading on a withdrawn claim's date is no reading, and the next day's is one" {
   (date, hours, unread) =
     each(("2022-07-20", "18,750 h", "1 machine has"), ("2022-07-21", "18,910 h", "0 machines have"))
-  tab = tab_with(Texts {
-    ..withdrawn_augers([], more_claims: ["K200,2022-07-20,Auger,150,2022-07-28"]),
-    readings: augers(more_readings: read_at_each_claim() + ["K200,{date},160"]).readings,
-  })
-
+  tab = tab_with(
+    files_of(
+      read_at_each_claim(augers()),
+      withdrawals: [],
+      more_readings: ["K200,{date},160"],
+      more_claims: ["K200,2022-07-20,Auger,150,2022-07-28"],
+    )
+  )
   expect tab.texts(css(".ledger .total dd"))[2] == hours
   expect tab.texts(css(".unread")) == ["{unread} no reading by the end of August 2022."]
 }

@@ -1,5 +1,5 @@
 import test_tabs { css, open_tab, wait }
-import ../test_helpers/augers { augers, many_augers }
+import ../test_helpers/augers { Auger, acme_7b, alike, augers, claim_if, files_of }
 import ../test_helpers/opening { tab_with }
 
 with test_tabs
@@ -69,7 +69,7 @@ test "the line is there even if the run has gone too" {
 }
 
 test "while claims wait for a reading, the verdict doesn't say that nothing has failed" {
-  tab = tab_with(augers())
+  tab = tab_with(files_of(augers()))
   expect tab.count(css(".not-counted")) == 0
   tab.type("Records up to", "16")
   expect tab.texts(css(".eyebrow, .verdict h2, .reason, .not-counted")) == [
@@ -86,7 +86,7 @@ test "while claims wait for a reading, the verdict doesn't say that nothing has 
 }
 
 test "a late claim counts from its own month, and waiting claims and repeats don't count" {
-  tab = tab_with(augers(more_claims: [
+  tab = tab_with(files_of(augers(), more_claims: [
     "K040,2022-08-20,Auger,190",
     "K124,2022-09-05,Auger,230",
     "K128,2022-09-10,Auger,120",
@@ -106,19 +106,17 @@ test "a late claim counts from its own month, and waiting claims and repeats don
   tab.type("Records up to", "17")
   expect tab.texts(css(".not-counted")) == ["Not counted: 1 repeat."]
   rest = css(".verdict h2, .reason, .checks, .ledger, .watch-list")
-  expect tab.texts(rest) == tab_with(augers()).texts(rest)
+  expect tab.texts(rest) == tab_with(files_of(augers())).texts(rest)
 }
 
 test "a lot that has wholly failed isn't put down to chance, though it's too small to name" {
   with_7b = List.filled_by(30, i => 2001 + 2 * i)
-  tab = tab_with(
-    many_augers(
-      5000,
-      number => if with_7b.has(number) { "Acme,7B" } else { "Bolt,A1" },
-      _ => ["2022-08-31,200"],
-      number => with_7b.has(number) or number % 25 == 0,
-    )
-  )
+  tab = tab_with(files_of(alike(5000).map(it => if with_7b.has(it.number) {
+    Auger { ..it, lot: acme_7b, claims: claim_if(true) }
+  } else {
+    Auger { ..it, claims: claim_if(it.number % 25 == 0) }
+  })))
+
   expect tab.texts(css(".verdict h2, .reason, .checks li")) == [
     "Too little excess to name a batch",
     "The worst stretch of serial numbers has 33 failures, where hours and crops would explain 2.8. That doesn’t clear the part: a small batch, or a lot spread through the fleet, can hide among its 229 failures.",

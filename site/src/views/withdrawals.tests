@@ -1,6 +1,6 @@
 // What the whole page shows once claims are withdrawn.
 import test_tabs { BrowserTab, css, open_tab }
-import ../test_helpers/augers { augers, withdrawn_augers }
+import ../test_helpers/augers { augers, files_of }
 import ../test_helpers/opening { open_records, tab_with }
 import ../test_helpers/read_back { readout_of, record_of }
 
@@ -23,13 +23,13 @@ fn listed(tab: BrowserTab) -> List<Text> {
 }
 
 test "an empty column changes nothing" {
-  (tab, without) = (tab_with(withdrawn_augers([])), tab_with(augers()))
+  (tab, without) = (tab_with(files_of(augers(), withdrawals: [])), tab_with(files_of(augers())))
   expect_run(tab, "K040 to K120", 21, "7.2")
   expect tab.count(css(".not-counted")) == 0 and tab.screen() == without.screen()
 }
 
 test "a withdrawn claim is no failure, and its machine goes back on the list" {
-  tab = tab_with(withdrawn_augers(in_july(2)))
+  tab = tab_with(files_of(augers(), withdrawals: in_july(2)))
   expect_run(tab, "K048 to K120", 19, "5.8")
   expect tab.texts(css(".not-counted")) == ["Not counted: 2 withdrawn claims."]
   expect tab.texts(css(".ledger .total dd"))[..3] == ["19", "100 machines", "18,850 h"]
@@ -48,7 +48,7 @@ test "a withdrawn claim is no failure, and its machine goes back on the list" {
 
 test "a corrected claim is used once the mistyped one is withdrawn" {
   corrected = "K124,2022-08-09,Auger,180,"
-  tab = tab_with(withdrawn_augers([], more_claims: [
+  tab = tab_with(files_of(augers(), withdrawals: [], more_claims: [
     "K124,2022-08-02,Auger,1800,2022-08-09",
     corrected,
   ]))
@@ -57,14 +57,17 @@ test "a corrected claim is used once the mistyped one is withdrawn" {
   expect record_of(tab, "K124")
     == ["Failed at 180 h, Aug 2022", "Claim at 1,800 h withdrawn on 2022-08-09"]
 
-  open_records(tab, withdrawn_augers([], more_claims: ["K124,2022-08-02,Auger,1800,", corrected]))
+  open_records(tab, files_of(augers(), withdrawals: [], more_claims: [
+    "K124,2022-08-02,Auger,1800,",
+    corrected,
+  ]))
   expect_run(tab, "K040 to K120", 21, "7.2")
   expect tab.texts(css(".not-counted"))
     == ["Not counted: 1 claim waiting for a reading, and 1 repeat."]
 }
 
 test "the verdict gives all three kinds, and withdrawing a repeat leaves the failure" {
-  tab = tab_with(withdrawn_augers(in_july(2), more_claims: [
+  tab = tab_with(files_of(augers(), withdrawals: in_july(2), more_claims: [
     "K048,2022-08-20,Auger,190,",
     "K052,2022-08-20,Auger,190,2022-08-20",
     "K128,2022-08-25,Auger,230,",
@@ -77,16 +80,16 @@ test "the verdict gives all three kinds, and withdrawing a repeat leaves the fai
 }
 
 test "withdrawn claims don't make up the ten failures that name a batch" {
-  tab = tab_with(withdrawn_augers(in_july(11)))
+  tab = tab_with(files_of(augers(), withdrawals: in_july(11)))
   expect tab.texts(css(".verdict h2, .run-band"))
     == ["Acme’s lot 7B is the bad batch", "K084 to K120"]
   expect tab.texts(css(".ledger .claims")) == ["10", "0", "10"]
 
-  open_records(tab, withdrawn_augers(in_july(12)))
+  open_records(tab, files_of(augers(), withdrawals: in_july(12)))
   expect tab.texts(css(".verdict h2")) == ["Too few failures to name a batch"]
   expect tab.count(css(".watch-list")) == 0
 
-  open_records(tab, withdrawn_augers(in_july(21)))
+  open_records(tab, files_of(augers(), withdrawals: in_july(21)))
   expect tab.texts(css(".verdict h2, .not-counted"))
     == ["No failures so far", "Not counted: 21 withdrawn claims."]
   expect tab.texts(css(".ledger .total dd"))[..3] == ["0", "100 machines", "19,800 h"]
@@ -95,7 +98,7 @@ test "withdrawn claims don't make up the ten failures that name a batch" {
 test "a bad withdrawal is refused, and the page keeps what it showed" {
   tab = open_tab("/?fleet=3")
   shown = tab.texts(css("main"))
-  open_records(tab, withdrawn_augers(["2022-07-19", "yes"]))
+  open_records(tab, files_of(augers(), withdrawals: ["2022-07-19", "yes"]))
   expect tab.texts(css(".problems p, .problems li")) == [
     "2 problems found, so nothing was opened.",
     "Claims, line 2: This is withdrawn on 2022-07-19, before it was claimed on 2022-07-20.",
@@ -105,7 +108,7 @@ test "a bad withdrawal is refused, and the page keeps what it showed" {
 }
 
 test "a withdrawal changes no earlier month, and the lot that was named then drops out" {
-  tab = tab_with(withdrawn_augers(List.filled(12, "2022-09-01")))
+  tab = tab_with(files_of(augers(), withdrawals: List.filled(12, "2022-09-01")))
   expect tab.texts(css(".eyebrow, .verdict h2, .not-counted, .dropped")) == [
     "Auger, at the end of September 2022",
     "Too few failures to name a batch",
@@ -115,12 +118,12 @@ test "a withdrawal changes no earlier month, and the lot that was named then dro
 
   tab.type("Records up to", "17")
   figures = css(".parts, .verdict, .lots, .watch-list")
-  expect tab.texts(figures) == tab_with(augers()).texts(figures)
+  expect tab.texts(figures) == tab_with(files_of(augers())).texts(figures)
   expect record_of(tab, "K040") == ["Failed at 150 h, Aug 2022"]
 }
 
 test "a record gives its withdrawn claims by the date of withdrawal, up to the month shown" {
-  tab = tab_with(withdrawn_augers([], more_claims: [
+  tab = tab_with(files_of(augers(), withdrawals: [], more_claims: [
     "K002,2022-06-01,Auger,10,2022-09-02",
     "K002,2022-06-04,Auger,20,2022-08-20",
     "K002,2022-06-03,Auger,30,2022-08-20",
@@ -138,7 +141,9 @@ test "a record gives its withdrawn claims by the date of withdrawal, up to the m
 }
 
 test "a withdrawal's date isn't cut off beside a long state" {
-  tab = tab_with(withdrawn_augers(in_july(1), more_claims: ["K040,2022-08-25,Auger,230,"]))
+  tab = tab_with(files_of(augers(), withdrawals: in_july(1), more_claims: [
+    "K040,2022-08-25,Auger,230,",
+  ]))
   tab.resize(each(1300, 360), 800)
   _ = readout_of(tab, "K040")
   tab.press("enter")
