@@ -33,6 +33,9 @@ pub fn rows(part: MadeUpPart, month: Int = 35, fleet: Int = 1) -> List<Row> {
   found
 }
 
+// The run that the first screen names, which is the feeder chain's in the last month of fleet 1.
+pub fn in_chain_run(row: Row) -> Bool { 4389 <= row.serial <= 4607 }
+
 pub fn failures(group: [Row]) -> Int { group.count(row => row.has_failed) }
 
 pub fn hours(group: [Row]) -> Int { group.sum(row => row.hours) }

@@ -1,11 +1,9 @@
 import test_tabs { BrowserTab, css, open_tab, wait }
 import ../made_up/maker { MadeUpCrop }
-import ../test_helpers/by_hand { Row }
+import ../test_helpers/by_hand { Row, in_chain_run }
 import ../test_helpers/read_back { percent }
 
 with test_tabs
-
-fn in_run(row: Row) -> Bool { 4389 <= row.serial <= 4607 }
 
 // Keeps just the part of each row's life that's after `from` hours and up to `to`.
 fn between(rows: [Row], from: Int, to: Int) -> List<Row> {
@@ -19,7 +17,7 @@ fn between(rows: [Row], from: Int, to: Int) -> List<Row> {
 fn described(rows: [Row]) -> Text {
   (failures, hours) = (by_hand.failures(rows), by_hand.hours(rows))
   if hours == 0 { return "no hours worked" }
-  inside = by_hand.failures(rows.filter(in_run))
+  inside = by_hand.failures(rows.filter(in_chain_run))
   split = if inside == 0 { "" } else { " ({inside} in the run, {failures - inside} outside)" }
   "{failures.with_noun("claim", "claims")}{split} in {hours.with_commas()} h, or {by_hand.per_100_000(failures, hours)} per 100,000 h"
 }
@@ -65,7 +63,7 @@ test "every chart follows the other charts' filters, and not its own" {
   expect tab.texts(css(".part .figure"))[2] == rate_of(between(pumps, 100, 500))
 
   shown = between(picked, 100, 500)
-  (failures, inside) = (by_hand.failures(shown), by_hand.failures(shown.filter(in_run)))
+  (failures, inside) = (by_hand.failures(shown), by_hand.failures(shown.filter(in_chain_run)))
   expect summary(tab)
     == "{failures} feeder chain claims in {by_hand.hours(shown).with_commas()} h (built Sep 2024 to Feb 2025, hours 101 to 500, in wheat): {inside} in the run and {failures - inside} outside it"
   expect tab.count(css(".failure:not(.is-dimmed)")) == failures
@@ -87,7 +85,7 @@ test "the calendar has each month's hours and claims, for the picked crop" {
 test "a bar is as tall as its figure on the axis, and is split as its claims are" {
   tab = open_tab("/")
   rows = between(by_hand.rows(:chain), 0, 100)
-  (failures, inside) = (by_hand.failures(rows), by_hand.failures(rows.filter(in_run)))
+  (failures, inside) = (by_hand.failures(rows), by_hand.failures(rows.filter(in_chain_run)))
   bar = column(".by-hours", 0)
   for (measure, value) in [
     ("Plain counts", F64(failures)),

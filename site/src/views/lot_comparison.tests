@@ -4,12 +4,11 @@ import ../records/reader { read_fleet }
 import ../rules/lots { blame }
 import ../rules/study { study_of }
 import ../test_helpers/augers { Auger, acme_7b, alike, augers, claim_if, crux_9c, files_of }
-import ../test_helpers/by_hand { Row, Stretch }
+import ../test_helpers/by_hand { Row, Stretch, in_chain_run }
 import ../test_helpers/opening { tab_with }
+import ../test_helpers/read_back { search_list }
 
 with test_tabs
-
-fn in_run(row: Row) -> Bool { 4389 <= row.serial <= 4607 }
 
 // Returns the lines that the table should have, in order of code, without the suppliers' names.
 fn lines_for(rows: [Row], run: Stretch) -> List<List<Text>> {
@@ -82,7 +81,7 @@ test "each lot's row has its own machines, and the rows add up to the run" {
 test "a lot's curve ends at the share that's worked out an hour at a time" {
   tab = open_tab("/")
   for code in ["TE-03", "BR-03"] {
-    lot = by_hand.rows(:chain).filter(row => row.lot == code and in_run(row))
+    lot = by_hand.rows(:chain).filter(row => row.lot == code and in_chain_run(row))
     path = tab.attribute(css("path[data-lot={code}]"), "d") else panic("the lot has a curve")
     expect path.ends_with(curve_end(lot) else panic("the lot has worked"))
   }
@@ -118,7 +117,7 @@ test "in another fleet, a lot is marked only in the months when it's blamed" {
 test "neither the list's controls nor the charts' filters change the comparison" {
   tab = open_tab("/?part=pump")
   tab.click(css(".watch-list [role=switch]"))
-  tab.type(css(".watch-list input[type=search]"), "MA-04")
+  search_list(tab, "MA-04")
   tab.click(css(".by-crop button:last-child"))
   tab.type("Records up to", "32")
   expect_compared(tab, by_hand.rows(:pump, month: 32))

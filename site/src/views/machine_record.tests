@@ -3,7 +3,7 @@ import ../made_up/seasons { three_years }
 import ../test_helpers/augers { augers, files_of }
 import ../test_helpers/by_hand { Row }
 import ../test_helpers/opening { tab_with }
-import ../test_helpers/read_back { percent, points }
+import ../test_helpers/read_back { percent, points, search_list }
 
 with test_tabs
 
@@ -75,7 +75,7 @@ test "the arrow keys go from failure to failure, and Enter opens one" {
 }
 
 fn open_listed(tab: BrowserTab, serial: Int) {
-  tab.type(css(".watch-list input[type=search]"), "H{serial}")
+  search_list(tab, "H{serial}")
   tab.click("H{serial}")
 }
 

@@ -1,16 +1,10 @@
 // The page tells a machine that has no reading from one whose meter was read at zero.
-import test_tabs { BrowserTab, css }
+import test_tabs { css }
 import ../test_helpers/augers { augers, files_of }
 import ../test_helpers/opening { tab_with }
-import ../test_helpers/read_back { readout_of, record_of }
+import ../test_helpers/read_back { readout_of, record_of, rows_found }
 
 with test_tabs
-
-// Returns the serial and the hours of each row that a search of the list finds.
-fn found(tab: BrowserTab, search: Str) -> List<Text> {
-  tab.type(css(".watch-list input[type=search]"), search)
-  tab.texts(css(".watch-list tbody .link, .watch-list tbody td:nth-child(5)"))
-}
 
 const summary_start = "These still have their first auger. Lot 7B is on 5 of them."
 
@@ -24,16 +18,16 @@ test "the list, the large chart and the record say which machines have no readin
   for (serial, state) in [
     ("K042", "No reading yet"), ("K046", "Not used yet"), ("K050", "No reading yet"),
   ] {
-    expect found(tab, serial) == [serial, state]
+    expect rows_found(tab, serial) == [serial, state]
     expect readout_of(tab, serial) == "{serial}: {state}"
-    expect record_of(tab, serial) == [state]
+    expect record_of(tab, serial).auger == [state]
   }
 }
 
 test "a search finds each kind by itself, and the download gives zero hours" {
   tab = tab_with(files_of(augers(unread: ["K042", "K050"], unused: ["K046"])))
-  expect found(tab, "Not used yet") == ["K046", "Not used yet"]
-  expect found(tab, "No reading") == ["K042", "No reading yet", "K050", "No reading yet"]
+  expect rows_found(tab, "Not used yet") == ["K046", "Not used yet"]
+  expect rows_found(tab, "No reading") == ["K042", "No reading yet", "K050", "No reading yet"]
   tab.click("Download CSV")
   expect tab.downloads()[0].text().lines()[1..]
     == ["K042,2021-03-15,Barley,A1,0,In the run", "K050,2021-03-15,Barley,A1,0,In the run"]
@@ -48,8 +42,8 @@ test "a machine has no reading until the month of its first" {
   ]
   for (month, state) in [(18, "Not used yet"), (17, "No reading yet")] {
     tab.type("Records up to", "{month}")
-    expect found(tab, "K042") == ["K042", state]
-    expect readout_of(tab, "K042") == "K042: {state}" and record_of(tab, "K042") == [state]
+    expect rows_found(tab, "K042") == ["K042", state]
+    expect readout_of(tab, "K042") == "K042: {state}" and record_of(tab, "K042").auger == [state]
   }
 }
 
@@ -62,7 +56,7 @@ test "if no machine was read at zero, none is said never to have worked" {
 
 test "the text above the list counts the whole list, as the switch sets it" {
   tab = tab_with(files_of(augers(unread: ["K042", "K050", "K124"], unused: ["K128"])))
-  expect found(tab, "K042") == ["K042", "No reading yet"]
+  expect rows_found(tab, "K042") == ["K042", "No reading yet"]
   expect tab.texts(css(".watch-list hgroup p")) == [
     "These still have their first auger. Lot 7B is on 5 of them. 1 has never worked, which is no sign of being sound. 3 have no reading yet.",
   ]
@@ -71,21 +65,14 @@ test "the text above the list counts the whole list, as the switch sets it" {
     == ["These still have their first auger. Lot 7B is on 0 of them. 2 have no reading yet."]
 }
 
-fn facts_of(tab: BrowserTab, serial: Str) -> List<Text> {
-  _ = readout_of(tab, serial)
-  tab.press("enter")
-  facts = tab.texts(css(".record .facts"))
-  tab.press("escape")
-  facts
-}
-
 const facts_start = "Built on 2021-03-15, for barley."
 
 test "a record gives its machine's last reading, or says just that it had none" {
   tab = tab_with(files_of(augers(unread: ["K042", "K050", "K124"], unused: ["K128"])))
-  expect facts_of(tab, "K042") == ["{facts_start} It had no reading by the end of August 2022."]
-  expect facts_of(tab, "K046")
-    == ["{facts_start} Its last reading by the end of August 2022 was 200 h."]
+  expect record_of(tab, "K042").facts
+    == "{facts_start} It had no reading by the end of August 2022."
+  expect record_of(tab, "K046").facts
+    == "{facts_start} Its last reading by the end of August 2022 was 200 h."
 }
 
 test "in every month, a record says no more of its meter than the readings do" {
@@ -106,6 +93,6 @@ test "in every month, a record says no more of its meter than the readings do" {
       else => "Its last reading by {end} was 1,200 h."
     }
 
-    expect facts_of(tab, "K001") == ["{facts_start} {said}"]
+    expect record_of(tab, "K001").facts == "{facts_start} {said}"
   }
 }

@@ -2,6 +2,7 @@
 import test_tabs { css }
 import ../test_helpers/augers { Auger, Dated, augers, claim_if, files_of }
 import ../test_helpers/opening { tab_with }
+import ../test_helpers/read_back { expect_7b_named }
 
 with test_tabs
 
@@ -28,8 +29,5 @@ test "a bad lot has the same figures however late it fails" {
     claims: it.claims.map(made => Dated { ..made, hours: made.hours + added }),
   })))
 
-  expect tab.texts(css(".verdict h2, .reason")) == [
-    "Acme’s lot 7B is the bad batch",
-    "Machines K040 to K120 have had 21 failures, where hours and crops would explain 7.2. Lot 7B accounts for 21 of them.",
-  ]
+  expect_7b_named(tab)
 }

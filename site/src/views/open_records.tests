@@ -4,15 +4,13 @@ import ../test_helpers/augers {
   Auger, acme_7b, augers, changing, claim_if, files_of, with_7b_as, with_column,
 }
 import ../test_helpers/opening { choose, give_files, open_records, press_open, tab_with }
+import ../test_helpers/read_back { expect_7b_named, search_list }
 
 with test_tabs
 
 fn expect_august_of_the_augers(tab: BrowserTab) {
   expect tab.texts(css(".eyebrow")) == ["Auger, at the end of August 2022"]
-  expect tab.texts(css(".verdict h2")) == ["Acme’s lot 7B is the bad batch"]
-  expect tab.texts(css(".reason")) == [
-    "Machines K040 to K120 have had 21 failures, where hours and crops would explain 7.2. Lot 7B accounts for 21 of them.",
-  ]
+  expect_7b_named(tab)
   expect tab.texts(css(".ledger .inside dd"))[..3] == ["21", "41 machines", "7,150 h"]
   expect tab.texts(css(".ledger .total dd"))[..3] == ["21", "100 machines", "18,750 h"]
   expect tab.texts(css(".watch-list h3"))
@@ -122,7 +120,7 @@ test "records start afresh, whatever was filtered, searched or playing before" {
   tab = open_tab("/")
   for crop in ["Rice", "Barley"] {
     tab.click(crop)
-    tab.type(css(".watch-list input[type=search]"), "nothing like this")
+    search_list(tab, "nothing like this")
     tab.click("Replay")
     open_records(tab, files_of(augers()))
     wait(2s)

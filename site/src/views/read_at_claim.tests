@@ -4,6 +4,7 @@ import ../test_helpers/augers {
   Auger, alike, augers, claim_if, files_of, read_at_each_claim, read_each_august,
 }
 import ../test_helpers/opening { tab_with }
+import ../test_helpers/read_back { expect_7b_named }
 
 with test_tabs
 
@@ -27,10 +28,7 @@ test "meters that are read at each claim don't make a bad run" {
 
 test "a claim waits for a reading of another date, and a bad lot is then named" {
   tab = tab_with(files_of(read_at_each_claim(augers())))
-  expect tab.texts(css(".verdict h2, .reason")) == [
-    "Acme’s lot 7B is the bad batch",
-    "Machines K040 to K120 have had 21 failures, where hours and crops would explain 7.2. Lot 7B accounts for 21 of them.",
-  ]
+  expect_7b_named(tab)
   tab.type("Records up to", "16")
   expect tab.texts(css(".verdict h2, .not-counted"))
     == ["No failures counted yet", "Not counted: 21 claims waiting for a reading."]

@@ -1,6 +1,7 @@
 import test_tabs { css, open_tab, wait }
 import ../test_helpers/augers { Auger, acme_7b, alike, augers, claim_if, files_of }
 import ../test_helpers/opening { tab_with }
+import ../test_helpers/read_back { expect_7b_named }
 
 with test_tabs
 
@@ -91,9 +92,9 @@ test "a late claim counts from its own month, and waiting claims and repeats don
     "K124,2022-09-05,Auger,230",
     "K128,2022-09-10,Auger,120",
   ]))
-  expect tab.texts(css(".eyebrow, .reason, .not-counted, .watch-list h3")) == [
+  expect_7b_named(tab, run: "K040 to K128", failures: 22, expected: "8.5")
+  expect tab.texts(css(".eyebrow, .not-counted, .watch-list h3")) == [
     "Auger, at the end of September 2022",
-    "Machines K040 to K128 have had 22 failures, where hours and crops would explain 8.5. Lot 7B accounts for 22 of them.",
     "Not counted: 1 claim waiting for a reading, and 1 repeat.",
     "22 machines in the run haven’t failed yet, nor have 3 with 7B outside it",
   ]

@@ -1,25 +1,12 @@
-import test_tabs { BrowserTab, TestFile, css, open_tab, role, wait }
+import test_tabs { BrowserTab, css, open_tab, role, wait }
 import ../made_up/maker { MadeUpPart }
-import ../test_helpers/by_hand { Row }
+import ../test_helpers/by_hand { Row, in_chain_run }
+import ../test_helpers/read_back { downloaded, fresh_download, search_list }
 
 with test_tabs
 
 fn unfailed_in_run() -> List<Row> {
-  by_hand.rows(:chain).filter(row => 4389 <= row.serial <= 4607 and not row.has_failed)
-}
-
-// The browser drops downloads after ten in a burst, so a test that makes more has to wait.
-fn fresh_download(tab: BrowserTab) -> TestFile {
-  earlier = tab.downloads().size
-  tab.click("Download CSV")
-  tab.downloads().get(earlier) else panic("a file was downloaded")
-}
-
-// Returns the serial number, crop, lot and hours of each line in a fresh download.
-fn downloaded(tab: BrowserTab) -> List<List<Text>> {
-  lines = csv.rows(fresh_download(tab).text(), ',')
-  expect lines[0] == ["serial", "built", "crop", "lot", "hours", "concern"]
-  lines[1..].map(line => [line[0], line[2], line[3], line[4]])
+  by_hand.rows(:chain).filter(row => in_chain_run(row) and not row.has_failed)
 }
 
 fn lines_for(rows: [Row]) -> List<List<Text>> {
@@ -43,10 +30,10 @@ test "the list has every unfailed machine in the run, with the bad lot's first" 
 test "an unused machine is listed as such, and a download follows the search" {
   tab = open_tab("/")
   unused = unfailed_in_run().first_where(row => row.hours == 0) else panic("one is unused")
-  tab.type(css(".watch-list input[type=search]"), "H{unused.serial}")
+  search_list(tab, "H{unused.serial}")
   expect tab.texts(css(".watch-list tbody td"))[4] == "Not used yet"
   expect downloaded(tab) == lines_for([unused])
-  tab.type(css(".watch-list input[type=search]"), "nothing like this")
+  search_list(tab, "nothing like this")
   expect tab.is_disabled("Download CSV")
 }
 
@@ -59,7 +46,7 @@ test "the charts' filters hide nobody from the list" {
 
 test "a search for one part doesn't hide the next part's machines" {
   tab = open_tab("/")
-  tab.type(css(".watch-list input[type=search]"), "TE-03")
+  search_list(tab, "TE-03")
   tab.click("Hydraulic pump")
   expect tab.count(css(".watch-list tbody tr")) == 10
 }
@@ -137,7 +124,7 @@ fn filter_by_lot(tab: BrowserTab, lot: Str) {
 
 test "a search stays as the month changes, and finds that month's machines" {
   tab = open_tab("/")
-  tab.type(css(".watch-list input[type=search]"), "maize")
+  search_list(tab, "maize")
   for (month, heading) in [
     (19, "256 machines in the run haven’t failed yet, nor have 17 with TE-03 outside it"),
     (30, "{to_inspect(30).size} machines in the run haven’t failed yet"),
@@ -150,11 +137,11 @@ test "a search stays as the month changes, and finds that month's machines" {
 }
 
 test "a machine that's been searched for leaves the list in the month when it fails" {
-  doomed = by_hand.rows(:chain, month: 31).first_where(
-    row => 4389 <= row.serial <= 4607 and row.has_failed and row.hours > row.readings[30]
-  ) else panic("a chain fails in that month")
+  doomed = by_hand.rows(:chain, month: 31)
+      .first_where(row => in_chain_run(row) and row.has_failed and row.hours > row.readings[30])
+    else panic("a chain fails in that month")
   tab = open_tab("/?month=30")
-  tab.type(css(".watch-list input[type=search]"), "H{doomed.serial}")
+  search_list(tab, "H{doomed.serial}")
   expect tab.texts(css(".watch-list tbody .link")) == ["H{doomed.serial}"]
   tab.type("Records up to", "31")
   expect not tab.is_visible("H{doomed.serial}") and tab.is_disabled("Download CSV")
@@ -221,7 +208,7 @@ test "a replay keeps a search, a filter and the switch together" {
   tab = open_tab("/?part=pump&month=32")
   tab.click(css(".watch-list [role=switch]"))
   filter_by_lot(tab, "MA-04")
-  tab.type(css(".watch-list input[type=search]"), "wheat")
+  search_list(tab, "wheat")
   tab.click("Play")
   wait(5s)
   rows = to_inspect(35, lot: "MA-04", has_whole_lot: false, part: :pump)
@@ -232,7 +219,7 @@ test "after a month with no run, the list starts afresh" {
   tab = open_tab("/?month=19")
   tab.click(css(".watch-list [role=switch]"))
   filter_by_lot(tab, "TE-03")
-  tab.type(css(".watch-list input[type=search]"), "wheat")
+  search_list(tab, "wheat")
   tab.type("Records up to", "18")
   expect tab.count(css(".watch-list")) == 0
   tab.type("Records up to", "19")
@@ -243,7 +230,7 @@ test "a search for “Not used yet” finds the machines that say so" {
   tab = open_tab("/")
   unused = to_inspect(35).filter(row => row.hours == 0)
   expect unused.size == 5
-  tab.type(css(".watch-list input[type=search]"), "Not used yet")
+  search_list(tab, "Not used yet")
   expect_listed(tab, unused)
 }
 
@@ -263,7 +250,7 @@ test "every machine is found by all that its row shows" {
   // This list has both kinds of hours that aren't shown as a plain number.
   expect shown.any(cells => cells[4] == "Not used yet") and shown.any(cells => cells[4].has(','))
   missed = shown.filter(cells => {
-    tab.type(css(".watch-list input[type=search]"), cells.join(" "))
+    search_list(tab, cells.join(" "))
     tab.texts(css(".watch-list tbody .link")) != [cells[0]]
   })
 
@@ -389,7 +376,7 @@ test "in every month, the counts above the list are those of its rows before any
   has_whole_lot = each(true, false)
   if not has_whole_lot { tab.click(role(:switch)) }
   filter_by_lot(tab, "SU-02")
-  tab.type(css(".watch-list input[type=search]"), "wheat")
+  search_list(tab, "wheat")
   for month in 21..36 {
     tab.type("Records up to", "{month}")
     rows = to_inspect(month, lot: "SU-02", has_whole_lot: has_whole_lot, part: :knife, fleet: 12)

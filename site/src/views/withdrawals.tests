@@ -1,36 +1,23 @@
 // What the whole page shows once claims are withdrawn.
-import test_tabs { BrowserTab, css, open_tab }
+import test_tabs { css, open_tab }
 import ../test_helpers/augers { augers, files_of }
 import ../test_helpers/opening { open_records, tab_with }
-import ../test_helpers/read_back { readout_of, record_of }
+import ../test_helpers/read_back { downloaded, expect_7b_named, open_record, record_of }
 
 with test_tabs
 
 // Withdraws this many of the augers' claims, from K040 on.
 fn in_july(count: Int) -> List<Text> { List.filled(count, "2022-07-28") }
 
-fn expect_run(tab: BrowserTab, run: Str, failures: Int, expected: Str) {
-  expect tab.texts(css(".verdict h2, .reason")) == [
-    "Acme’s lot 7B is the bad batch",
-    "Machines {run} have had {failures} failures, where hours and crops would explain {expected}. Lot 7B accounts for {failures} of them.",
-  ]
-}
-
-fn listed(tab: BrowserTab) -> List<Text> {
-  tab.click("Download CSV")
-  file = tab.downloads().last() else panic("a file was downloaded")
-  file.text().lines()[1..].map(line => line.first_bytes(4))
-}
-
 test "an empty column changes nothing" {
   (tab, without) = (tab_with(files_of(augers(), withdrawals: [])), tab_with(files_of(augers())))
-  expect_run(tab, "K040 to K120", 21, "7.2")
+  expect_7b_named(tab)
   expect tab.count(css(".not-counted")) == 0 and tab.screen() == without.screen()
 }
 
 test "a withdrawn claim is no failure, and its machine goes back on the list" {
   tab = tab_with(files_of(augers(), withdrawals: in_july(2)))
-  expect_run(tab, "K048 to K120", 19, "5.8")
+  expect_7b_named(tab, run: "K048 to K120", failures: 19, expected: "5.8")
   expect tab.texts(css(".not-counted")) == ["Not counted: 2 withdrawn claims."]
   expect tab.texts(css(".ledger .total dd"))[..3] == ["19", "100 machines", "18,850 h"]
   expect tab.count(css(".by-calendar .column[aria-label^='August 2022: 19 claims']")) == 1
@@ -39,7 +26,7 @@ test "a withdrawn claim is no failure, and its machine goes back on the list" {
     == ["18 machines in the run haven’t failed yet, nor have 7 with 7B outside it"]
   expect tab.texts(css(".watch-list tbody tr:first-child td"))
     == ["K040", "2021-03-15", "Barley", "7B", "200", "Bad lot, outside the run"]
-  expect record_of(tab, "K040") == ["Working", "Claim at 150 h withdrawn on 2022-07-28"]
+  expect record_of(tab, "K040").auger == ["Working", "Claim at 150 h withdrawn on 2022-07-28"]
 
   tab.type("Records up to", "16")
   expect tab.texts(css(".not-counted"))
@@ -52,16 +39,16 @@ test "a corrected claim is used once the mistyped one is withdrawn" {
     "K124,2022-08-02,Auger,1800,2022-08-09",
     corrected,
   ]))
-  expect_run(tab, "K040 to K124", 22, "8.0")
+  expect_7b_named(tab, run: "K040 to K124", failures: 22, expected: "8.0")
   expect tab.texts(css(".not-counted")) == ["Not counted: 1 withdrawn claim."]
-  expect record_of(tab, "K124")
+  expect record_of(tab, "K124").auger
     == ["Failed at 180 h, Aug 2022", "Claim at 1,800 h withdrawn on 2022-08-09"]
 
   open_records(tab, files_of(augers(), withdrawals: [], more_claims: [
     "K124,2022-08-02,Auger,1800,",
     corrected,
   ]))
-  expect_run(tab, "K040 to K120", 21, "7.2")
+  expect_7b_named(tab)
   expect tab.texts(css(".not-counted"))
     == ["Not counted: 1 claim waiting for a reading, and 1 repeat."]
 }
@@ -72,10 +59,10 @@ test "the verdict gives all three kinds, and withdrawing a repeat leaves the fai
     "K052,2022-08-20,Auger,190,2022-08-20",
     "K128,2022-08-25,Auger,230,",
   ]))
-  expect_run(tab, "K048 to K120", 19, "5.8")
+  expect_7b_named(tab, run: "K048 to K120", failures: 19, expected: "5.8")
   expect tab.texts(css(".not-counted"))
     == ["Not counted: 1 claim waiting for a reading, 1 repeat, and 3 withdrawn claims."]
-  serials = listed(tab)
+  serials = downloaded(tab).map(line => line[0])
   expect serials.size == 24 and not serials.has("K052") and not serials.has("K128")
 }
 
@@ -119,7 +106,7 @@ test "a withdrawal changes no earlier month, and the lot that was named then dro
   tab.type("Records up to", "17")
   figures = css(".parts, .verdict, .lots, .watch-list")
   expect tab.texts(figures) == tab_with(files_of(augers())).texts(figures)
-  expect record_of(tab, "K040") == ["Failed at 150 h, Aug 2022"]
+  expect record_of(tab, "K040").auger == ["Failed at 150 h, Aug 2022"]
 }
 
 test "a record gives its withdrawn claims by the date of withdrawal, up to the month shown" {
@@ -134,10 +121,10 @@ test "a record gives its withdrawn claims by the date of withdrawal, up to the m
     "Claim at 30 h withdrawn on 2022-08-20",
     "Claim at 20 h withdrawn on 2022-08-20",
   ]
-  expect record_of(tab, "K002")
+  expect record_of(tab, "K002").auger
     == ["Working"] + by_august + ["Claim at 10 h withdrawn on 2022-09-02"]
   tab.type("Records up to", "17")
-  expect record_of(tab, "K002") == ["Failed at 10 h, Aug 2021"] + by_august
+  expect record_of(tab, "K002").auger == ["Failed at 10 h, Aug 2021"] + by_august
 }
 
 test "a withdrawal's date isn't cut off beside a long state" {
@@ -145,8 +132,7 @@ test "a withdrawal's date isn't cut off beside a long state" {
     "K040,2022-08-25,Auger,230,",
   ]))
   tab.resize(each(1300, 360), 800)
-  _ = readout_of(tab, "K040")
-  tab.press("enter")
+  open_record(tab, "K040")
   expect not tab.overflows_horizontally(css(".record .withdrawn"))
 }
 
