@@ -139,7 +139,7 @@ The compiler refuses any code that makes a request, loads from an address or use
 - What the page draws, and that it gives the rules the right part, month, run and lot. Page tests read back its figures, rates, bars, dots, curves and downloads, and compare them with a slow working that goes an hour at a time (site/src/test_helpers/by_hand.tests).
 - Reading the files: each kind of problem, with its line, each limit, and a stray separator at every place in a row. Drawn records, with withdrawals, are compared in every month with a plain working from their rows (site/src/records/model.tests).
 - That a reading on a claim's date changes nothing in the opened fleet (model.tests), and that drawn fleets with no bad batch get no run when they're read yearly and at each claim, or wear out late (sound_fleets.tests).
-- The words of "Not counted", the withdrawn claims in a machine's record and their order, which machines say "No reading yet", and what a record says of its last reading (withdrawals.tests and no_reading.tests, in site/src/views).
+- The words of "Not counted", the withdrawn claims in a machine's record and their order, which machines say "No reading yet", and what a record says of its last reading.
 - That the sample files of four fleets open as the very same machines, and that fleet 12's knife drive then has the same page in every month.
 - That the largest records open, even with a withdrawn claim on every part, and that the page has room for them. In Chromium they took under 3 s to open, 0.1 to 0.3 s for a change of month, and up to 1.5 s for a change of part. No test holds it to those times.
 - That the page calls a lot the cause only when it's named, that it mentions the others that stand out, that no verdict puts failures down to chance, that the list's search finds whatever a row shows, that no two curves look alike, that the tables fit, and that the keys reach every machine and bar.

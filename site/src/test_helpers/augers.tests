@@ -104,3 +104,6 @@ pub fn with_7b_as(machines: [Auger], lot: Lot) -> List<Auger> {
 pub fn read_at_each_claim(machines: [Auger]) -> List<Auger> {
   machines.map(it => Auger { ..it, readings: it.readings + it.claims })
 }
+
+// Dates that withdraw this many claims, in the month in which they're usually made.
+pub fn in_july(count: Int) -> List<Text> { List.filled(count, "2022-07-28") }

@@ -1,13 +1,79 @@
-// These try the page on the largest and the smallest records that it can open.
-import test_tabs { css, wait }
+// These follow one rule across several views, and try the largest and the smallest records.
+import test_tabs { css, open_tab, wait }
 import ../records/reader { Texts }
 import ../rules/catalog { Lot }
-import ../test_helpers/augers { Auger, augers, files_of }
+import ../test_helpers/augers { Auger, augers, files_of, in_july, read_at_each_claim }
 import ../test_helpers/largest { largest, part_names }
 import ../test_helpers/opening { give_files, tab_with }
-import ../test_helpers/read_back { percent }
+import ../test_helpers/read_back { expect_7b_named, percent, readout_of, record_of, rows_found }
 
 with test_tabs
+
+test "the list, the large chart and the record say which machines have no reading" {
+  tab = tab_with(files_of(augers(unread: ["K042", "K050"], unused: ["K046"])))
+  expect tab.texts(css(".run-band")) == ["K040 to K120"]
+  expect tab.texts(css(".ledger .inside dd"))[2] == "6,550 h"
+  for (serial, state) in [
+    ("K042", "No reading yet"), ("K046", "Not used yet"), ("K050", "No reading yet"),
+  ] {
+    expect rows_found(tab, serial) == [serial, state]
+    expect readout_of(tab, serial) == "{serial}: {state}"
+    expect record_of(tab, serial).auger == [state]
+  }
+}
+
+test "a machine has no reading until the month of its first" {
+  tab = tab_with(files_of(augers(unread: ["K042", "K050"], unused: ["K046"]), more_readings: [
+    "K042,2022-09-01,0", "K046,2022-09-01,5",
+  ]))
+  for (month, state) in [(18, "Not used yet"), (17, "No reading yet")] {
+    tab.type("Records up to", "{month}")
+    expect rows_found(tab, "K042") == ["K042", state]
+    expect readout_of(tab, "K042") == "K042: {state}" and record_of(tab, "K042").auger == [state]
+  }
+}
+
+test "a withdrawn claim is no failure, and its machine goes back on the list" {
+  tab = tab_with(files_of(augers(), withdrawals: in_july(2)))
+  expect_7b_named(tab, run: "K048 to K120", failures: 19, expected: "5.8")
+  expect tab.texts(css(".not-counted")) == ["Not counted: 2 withdrawn claims."]
+  expect tab.texts(css(".ledger .total dd"))[..3] == ["19", "100 machines", "18,850 h"]
+  expect tab.count(css(".by-calendar .column[aria-label^='August 2022: 19 claims']")) == 1
+  expect tab.count(css(".failure")) == 19
+  expect tab.texts(css(".watch-list h3"))
+    == ["18 machines in the run haven’t failed yet, nor have 7 with 7B outside it"]
+  expect tab.texts(css(".watch-list tbody tr:first-child td"))
+    == ["K040", "2021-03-15", "Barley", "7B", "200", "Bad lot, outside the run"]
+  expect record_of(tab, "K040").auger == ["Working", "Claim at 150 h withdrawn on 2022-07-28"]
+
+  tab.type("Records up to", "16")
+  expect tab.texts(css(".not-counted"))
+    == ["Not counted: 19 claims waiting for a reading, and 2 withdrawn claims."]
+}
+
+test "the form and the method both say that a reading at a claim doesn't count" {
+  tab = open_tab("/")
+  (button, note) = each(("Open records", ".picker"), ("How it works", ".method"))
+  tab.click(button)
+  expect tab.has_text(css(note), "A reading that has the date of any claim on its machine")
+  expect tab.has_text(css(note), "counts as no reading")
+  expect tab.has_text(css(note), "the claim waits for another reading")
+}
+
+test "a reading on a withdrawn claim's date is no reading, and the next day's is one" {
+  (date, hours, unread) =
+    each(("2022-07-20", "18,750 h", "1 machine has"), ("2022-07-21", "18,910 h", "0 machines have"))
+  tab = tab_with(
+    files_of(
+      read_at_each_claim(augers()),
+      withdrawals: [],
+      more_readings: ["K200,{date},160"],
+      more_claims: ["K200,2022-07-20,Auger,150,2022-07-28"],
+    )
+  )
+  expect tab.texts(css(".ledger .total dd"))[2] == hours
+  expect tab.texts(css(".unread")) == ["{unread} no reading by the end of August 2022."]
+}
 
 test "one machine or one month beyond the limits is refused, and the reason gives the limit" {
   set_time_limit(3m)

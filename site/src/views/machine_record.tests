@@ -1,9 +1,9 @@
 import test_tabs { BrowserTab, css, open_tab }
 import ../made_up/seasons { three_years }
-import ../test_helpers/augers { augers, files_of }
+import ../test_helpers/augers { augers, files_of, in_july }
 import ../test_helpers/by_hand { Row }
 import ../test_helpers/opening { tab_with }
-import ../test_helpers/read_back { percent, points, search_list }
+import ../test_helpers/read_back { open_record, percent, points, record_of, search_list }
 
 with test_tabs
 
@@ -184,4 +184,63 @@ test "a record says when its machine has no reading" {
   tab.type("Records up to", "4")
   tab.press_in(css(".probe"), "enter")
   expect tab.has_text(css(".facts"), "for barley. It had no reading by the end of July 2021.")
+}
+
+const facts_start = "Built on 2021-03-15, for barley."
+
+test "a record gives its machine's last reading, or says just that it had none" {
+  tab = tab_with(files_of(augers(unread: ["K042", "K050", "K124"], unused: ["K128"])))
+  expect record_of(tab, "K042").facts
+    == "{facts_start} It had no reading by the end of August 2022."
+  expect record_of(tab, "K046").facts
+    == "{facts_start} Its last reading by the end of August 2022 was 200 h."
+}
+
+test "in every month, a record says no more of its meter than the readings do" {
+  // K001 is read at zero in May 2021, with its claim in July, and at 1,200 hours in September.
+  texts = files_of(
+    augers(),
+    more_builds: ["K001,2021-03-15,Barley,Auger,Bolt,A1"],
+    more_readings: ["K001,2021-05-02,0", "K001,2021-07-20,90", "K001,2021-09-02,1200"],
+    more_claims: ["K001,2021-07-20,Auger,90"],
+  )
+  tab = tab_with(texts)
+  for month in 0..=17 {
+    tab.type("Records up to", "{month}")
+    end = "the end of {tab.texts(css(".replay strong"))[0]}"
+    said = match month {
+      0..2 => "It had no reading by {end}."
+      2..6 => "Its last reading by {end} was 0 h."
+      else => "Its last reading by {end} was 1,200 h."
+    }
+
+    expect record_of(tab, "K001").facts == "{facts_start} {said}"
+  }
+}
+
+test "a record gives its withdrawn claims by the date of withdrawal, up to the month shown" {
+  tab = tab_with(files_of(augers(), withdrawals: [], more_claims: [
+    "K002,2022-06-01,Auger,10,2022-09-02",
+    "K002,2022-06-04,Auger,20,2022-08-20",
+    "K002,2022-06-03,Auger,30,2022-08-20",
+    "K002,2022-06-05,Auger,40,2022-08-03",
+  ]))
+  by_august: List<Text> = [
+    "Claim at 40 h withdrawn on 2022-08-03",
+    "Claim at 30 h withdrawn on 2022-08-20",
+    "Claim at 20 h withdrawn on 2022-08-20",
+  ]
+  expect record_of(tab, "K002").auger
+    == ["Working"] + by_august + ["Claim at 10 h withdrawn on 2022-09-02"]
+  tab.type("Records up to", "17")
+  expect record_of(tab, "K002").auger == ["Failed at 10 h, Aug 2021"] + by_august
+}
+
+test "a withdrawal's date isn't cut off beside a long state" {
+  tab = tab_with(files_of(augers(), withdrawals: in_july(1), more_claims: [
+    "K040,2022-08-25,Auger,230,",
+  ]))
+  tab.resize(each(1300, 360), 800)
+  open_record(tab, "K040")
+  expect not tab.overflows_horizontally(css(".record .withdrawn"))
 }

@@ -172,3 +172,30 @@ test "nor is a reading with a comma, or a supplier with one and no quotes" {
     i => "Builds, line {21 + 2 * i}: This row has more values than the header.",
   )
 }
+
+test "an empty column for withdrawals changes nothing" {
+  (tab, without) = (tab_with(files_of(augers(), withdrawals: [])), tab_with(files_of(augers())))
+  expect_7b_named(tab)
+  expect tab.count(css(".not-counted")) == 0 and tab.screen() == without.screen()
+}
+
+test "a bad withdrawal is refused, and the page keeps what it showed" {
+  tab = open_tab("/?fleet=3")
+  shown = tab.texts(css("main"))
+  open_records(tab, files_of(augers(), withdrawals: ["2022-07-19", "yes"]))
+  expect tab.texts(css(".problems p, .problems li")) == [
+    "2 problems found, so nothing was opened.",
+    "Claims, line 2: This is withdrawn on 2022-07-19, before it was claimed on 2022-07-20.",
+    "Claims, line 3: “yes” isn’t a date like 2025-10-31.",
+  ]
+  expect tab.texts(css("main")) == shown and tab.address() == "/?fleet=3"
+}
+
+test "the form mentions the column for withdrawals, and the sample files don't have it" {
+  tab = open_tab("/")
+  tab.click("Sample files")
+  expect tab.downloads()[2].text().lines()[0] == "serial,date,part,hours"
+  tab.click("Open records")
+  expect tab.texts(css(".sheet-claims code")) == ["serial,date,part,hours", "withdrawn"]
+  expect tab.count(css(".optional")) == 1
+}

@@ -1,7 +1,10 @@
 import test_tabs { css, open_tab, wait }
-import ../test_helpers/augers { Auger, acme_7b, alike, augers, claim_if, files_of }
-import ../test_helpers/opening { tab_with }
-import ../test_helpers/read_back { expect_7b_named }
+import ../test_helpers/augers {
+  Auger, Dated, acme_7b, alike, augers, claim_if, files_of, in_july, read_at_each_claim,
+  read_each_august,
+}
+import ../test_helpers/opening { open_records, tab_with }
+import ../test_helpers/read_back { downloaded, expect_7b_named, record_of }
 
 with test_tabs
 
@@ -108,6 +111,122 @@ test "a late claim counts from its own month, and waiting claims and repeats don
   expect tab.texts(css(".not-counted")) == ["Not counted: 1 repeat."]
   rest = css(".verdict h2, .reason, .checks, .ledger, .watch-list")
   expect tab.texts(rest) == tab_with(files_of(augers())).texts(rest)
+}
+
+test "a claim waits for a reading of another date, and a bad lot is then named" {
+  tab = tab_with(files_of(read_at_each_claim(augers())))
+  expect_7b_named(tab)
+  tab.type("Records up to", "16")
+  expect tab.texts(css(".verdict h2, .not-counted"))
+    == ["No failures counted yet", "Not counted: 21 claims waiting for a reading."]
+}
+
+test "meters that are read at each claim don't make a bad run" {
+  // One auger in ten fails throughout, and the last 300 haven't had this year's reading.
+  machines = alike(1000).map(it => Auger {
+    ..it,
+    readings: read_each_august(100, 200)[..if it.number <= 700 { 2 } else { 1 }],
+    claims: claim_if(it.number % 10 == 0),
+  })
+
+  tab = tab_with(files_of(read_at_each_claim(machines)))
+
+  // Every stretch from one failure to another ties, and rounding favors the longest.
+  expect tab.texts(css(".verdict h2, .not-counted"))
+    == ["Too little excess to name a batch", "Not counted: 30 claims waiting for a reading."]
+  expect tab.has_text(css(".reason"), "70 failures, where hours and crops would explain 69.1.")
+  expect tab.texts(css(".ledger .total dd"))[..3] == ["70", "1,000 machines", "166,500 h"]
+  expect tab.count(css(".watch-list")) == 0
+}
+
+test "a corrected claim is used once the mistyped one is withdrawn" {
+  corrected = "K124,2022-08-09,Auger,180,"
+  tab = tab_with(files_of(augers(), withdrawals: [], more_claims: [
+    "K124,2022-08-02,Auger,1800,2022-08-09",
+    corrected,
+  ]))
+  expect_7b_named(tab, run: "K040 to K124", failures: 22, expected: "8.0")
+  expect tab.texts(css(".not-counted")) == ["Not counted: 1 withdrawn claim."]
+  expect record_of(tab, "K124").auger
+    == ["Failed at 180 h, Aug 2022", "Claim at 1,800 h withdrawn on 2022-08-09"]
+
+  open_records(tab, files_of(augers(), withdrawals: [], more_claims: [
+    "K124,2022-08-02,Auger,1800,",
+    corrected,
+  ]))
+  expect_7b_named(tab)
+  expect tab.texts(css(".not-counted"))
+    == ["Not counted: 1 claim waiting for a reading, and 1 repeat."]
+}
+
+test "the verdict gives all three kinds, and withdrawing a repeat leaves the failure" {
+  tab = tab_with(files_of(augers(), withdrawals: in_july(2), more_claims: [
+    "K048,2022-08-20,Auger,190,",
+    "K052,2022-08-20,Auger,190,2022-08-20",
+    "K128,2022-08-25,Auger,230,",
+  ]))
+  expect_7b_named(tab, run: "K048 to K120", failures: 19, expected: "5.8")
+  expect tab.texts(css(".not-counted"))
+    == ["Not counted: 1 claim waiting for a reading, 1 repeat, and 3 withdrawn claims."]
+  serials = downloaded(tab).map(line => line[0])
+  expect serials.size == 24 and not serials.has("K052") and not serials.has("K128")
+}
+
+test "withdrawn claims don't make up the ten failures that name a batch" {
+  tab = tab_with(files_of(augers(), withdrawals: in_july(11)))
+  expect tab.texts(css(".verdict h2, .run-band"))
+    == ["Acme’s lot 7B is the bad batch", "K084 to K120"]
+  expect tab.texts(css(".ledger .claims")) == ["10", "0", "10"]
+
+  open_records(tab, files_of(augers(), withdrawals: in_july(12)))
+  expect tab.texts(css(".verdict h2")) == ["Too few failures to name a batch"]
+  expect tab.count(css(".watch-list")) == 0
+
+  open_records(tab, files_of(augers(), withdrawals: in_july(21)))
+  expect tab.texts(css(".verdict h2, .not-counted"))
+    == ["No failures so far", "Not counted: 21 withdrawn claims."]
+  expect tab.texts(css(".ledger .total dd"))[..3] == ["0", "100 machines", "19,800 h"]
+}
+
+test "a withdrawal changes no earlier month, and the lot that was named then drops out" {
+  tab = tab_with(files_of(augers(), withdrawals: List.filled(12, "2022-09-01")))
+  expect tab.texts(css(".eyebrow, .verdict h2, .not-counted, .dropped")) == [
+    "Auger, at the end of September 2022",
+    "Too few failures to name a batch",
+    "Not counted: 12 withdrawn claims.",
+    "Lot 7B was last named at the end of August 2022. The evidence no longer singles it out.",
+  ]
+
+  tab.type("Records up to", "17")
+  figures = css(".parts, .verdict, .lots, .watch-list")
+  expect tab.texts(figures) == tab_with(files_of(augers())).texts(figures)
+  expect record_of(tab, "K040").auger == ["Failed at 150 h, Aug 2022"]
+}
+
+test "augers that all wear out at 2,050 hours aren't a bad lot" {
+  tab = tab_with(files_of(augers().map(it => {
+    has_failed = not it.claims.is_empty()
+    Auger {
+      ..it,
+      readings: [Dated { date: "2022-08-31", hours: if has_failed { 2100 } else { 1900 } }],
+      claims: claim_if(has_failed, hours: 2050),
+    }
+  })))
+
+  expect tab.texts(css(".verdict h2")) == ["Too few failures to name a batch"]
+  expect tab.texts(css(".ledger .total dd"))[..3] == ["21", "100 machines", "193,150 h"]
+  expect tab.count(css(".watch-list")) == 0
+}
+
+test "a bad lot has the same figures however late it fails" {
+  added = each(2000, 99_700)
+  tab = tab_with(files_of(augers().map(it => Auger {
+    ..it,
+    readings: it.readings.map(reading => Dated { ..reading, hours: reading.hours + added }),
+    claims: it.claims.map(made => Dated { ..made, hours: made.hours + added }),
+  })))
+
+  expect_7b_named(tab)
 }
 
 test "a lot that has wholly failed isn't put down to chance, though it's too small to name" {

@@ -1,7 +1,9 @@
 import test_tabs { BrowserTab, css, open_tab, role, wait }
 import ../made_up/maker { MadeUpPart }
+import ../test_helpers/augers { augers, files_of }
 import ../test_helpers/by_hand { Row, in_chain_run }
-import ../test_helpers/read_back { downloaded, fresh_download, search_list }
+import ../test_helpers/opening { tab_with }
+import ../test_helpers/read_back { downloaded, fresh_download, rows_found, search_list }
 
 with test_tabs
 
@@ -35,6 +37,15 @@ test "an unused machine is listed as such, and a download follows the search" {
   expect downloaded(tab) == lines_for([unused])
   search_list(tab, "nothing like this")
   expect tab.is_disabled("Download CSV")
+}
+
+test "a search finds each kind by itself, and the download gives zero hours" {
+  tab = tab_with(files_of(augers(unread: ["K042", "K050"], unused: ["K046"])))
+  expect rows_found(tab, "Not used yet") == ["K046", "Not used yet"]
+  expect rows_found(tab, "No reading") == ["K042", "No reading yet", "K050", "No reading yet"]
+  tab.click("Download CSV")
+  expect tab.downloads()[0].text().lines()[1..]
+    == ["K042,2021-03-15,Barley,A1,0,In the run", "K050,2021-03-15,Barley,A1,0,In the run"]
 }
 
 test "the charts' filters hide nobody from the list" {
@@ -386,4 +397,29 @@ test "in every month, the counts above the list are those of its rows before any
       == [rows.count(row => row.lot == "SU-02")]
         + [rows.count(row => row.hours == 0)].filter(count => count > 0)
   }
+}
+
+test "the text above the list counts those that have never worked apart from those with no reading" {
+  (more_readings, counts) = each(
+    (List<Text>(), "1 has never worked, which is no sign of being sound. 2 have no reading yet."),
+    (
+      ["K042,2022-09-01,0", "K046,2022-09-01,5"],
+      "1 has never worked, which is no sign of being sound. 1 has no reading yet.",
+    ),
+    (["K046,2022-09-01,5"], "2 have no reading yet."),
+  )
+  patchy = augers(unread: ["K042", "K050"], unused: ["K046"])
+  expect tab_with(files_of(patchy, more_readings: more_readings)).texts(css(".watch-list hgroup p"))
+    == ["These still have their first auger. Lot 7B is on 5 of them. {counts}"]
+}
+
+test "the text above the list counts the whole list, as the switch sets it" {
+  tab = tab_with(files_of(augers(unread: ["K042", "K050", "K124"], unused: ["K128"])))
+  expect rows_found(tab, "K042") == ["K042", "No reading yet"]
+  expect tab.texts(css(".watch-list hgroup p")) == [
+    "These still have their first auger. Lot 7B is on 5 of them. 1 has never worked, which is no sign of being sound. 3 have no reading yet.",
+  ]
+  tab.click(css(".watch-list [role=switch]"))
+  expect tab.texts(css(".watch-list hgroup p"))
+    == ["These still have their first auger. Lot 7B is on 0 of them. 2 have no reading yet."]
 }
