@@ -87,3 +87,7 @@ pub fn worst_stretch(all: [Row]) -> Stretch {
 
   worst
 }
+
+pub fn first_failed_chain() -> Row {
+  rows(:chain).first_where(row => row.has_failed) else panic("a chain has failed")
+}

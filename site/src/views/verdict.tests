@@ -3,74 +3,164 @@ import ../test_helpers/augers {
   Auger, Dated, acme_7b, alike, augers, claim_if, files_of, in_july, read_at_each_claim,
   read_each_august,
 }
+import ../test_helpers/by_hand { Row }
 import ../test_helpers/opening { open_records, tab_with }
 import ../test_helpers/read_back { downloaded, expect_7b_named, record_of }
 
 with test_tabs
 
-const belt_line =
-  "Lot VE-03 was last named at the end of October 2025. The evidence no longer singles it out."
+// The headline, its reason and the ledger.
 
-test "the verdict says when a lot has dropped out, and is otherwise that month's own" {
-  tab = open_tab("/?fleet=21&part=belt&month={each(22, 28)}")
-  expect tab.texts(css(".verdict .dropped")) == [belt_line]
-  expect tab.texts(css(".verdict h2")) == ["A bad run, but no lot stands out"]
-  expect tab.texts(css(".part[aria-pressed=true] .flag")) == ["Bad run"]
-  expect tab.is_visible("1–10 of 150") and tab.count(css(".is-blamed, .watch-list .danger")) == 0
+fn ledger_entry(group: [Row]) -> List<Text> {
+  (failures, hours) = (by_hand.failures(group), by_hand.hours(group))
+  [
+    "{failures}",
+    "{group.size.with_commas()} machines",
+    "{hours.with_commas()} h",
+    "{by_hand.per_100_000(failures, hours)} per 100,000 h",
+  ]
 }
 
-test "a lot that's named hasn't dropped out" {
-  tab = open_tab("/?fleet=21&part=belt&month={each(21, 29)}")
-  expect tab.texts(css(".verdict h2")) == ["Velmar’s lot VE-03 is the bad batch"]
-  expect tab.count(css(".dropped")) == 0
-}
-
-test "the line gives the last month that named the lot" {
-  expect open_tab("/?fleet=541&part=knife").texts(css(".dropped"))
-    == ["Lot SU-03 was last named at the end of July 2026. The evidence no longer singles it out."]
-}
-
-test "a link, a replay and the slider give each month the same verdict" {
-  set_time_limit(2m)
+test "the first screen names the bad batch, and its claims add up" {
   tab = open_tab("/")
-  var linked = Map<Int, List<Text>>()
-  for month in 20..36 {
-    tab.visit("/?fleet=21&part=belt&month={month}")
-    linked[month] = tab.texts(css(".verdict"))
-    expect tab.texts(css(".dropped")).join("") == if 22 <= month <= 28 { belt_line } else { "" }
-  }
+  rows = by_hand.rows(:chain)
+  run = by_hand.worst_stretch(rows)
+  in_lot = by_hand.failures(rows.filter(row => run.has(row) and row.lot == "TE-03"))
+  expect tab.texts(css(".verdict h2")) == ["Teslow’s lot TE-03 is the bad batch"]
+  expect tab.texts(css(".reason")) == [
+    "Machines H{run.first} to H{run.last} have had {run.failures} failures, where hours and crops would explain {run.expected.to_fixed(1)}. Lot TE-03 accounts for {in_lot} of them.",
+  ]
+  expect tab.texts(css(".ledger .inside dd")) == ledger_entry(rows.filter(row => run.has(row)))
+  expect tab.texts(css(".ledger .outside dd")) == ledger_entry(rows.filter(row => not run.has(row)))
+  expect tab.texts(css(".ledger .total dd")) == ledger_entry(rows)
+  expect tab.texts(css(".ledger .claims")) == ["61", "38", "99"]
 
-  tab.visit("/?fleet=21&part=belt&month=20")
-  tab.click("Play")
-  for month in 21..36 {
-    wait(460ms)
-    expect linked.get(month) == tab.texts(css(".verdict"))
-  }
+  // 61 less 20.5 is 40.5, and the square root of 5 times 99 is 22.2.
+  expect tab.texts(css(".checks li"))
+    == ["Met: Enough failures 61, needs 10", "Met: Enough excess excess of 40.5, needs over 22.2"]
+}
 
-  expect tab.is_visible("Replay")
-  for month in [20, 28, 21, 35, 22, 29] {
+test "each part gets its own verdict" {
+  tab = open_tab("/")
+  expect tab.texts(css(".part .flag")) == ["Bad run", "Bad lot", "Bad lot"]
+  for (part, verdict) in [
+    ("Rotor bearing", "A bad run, but no lot stands out"),
+    ("Hydraulic pump", "Marnex’s lot MA-04 is the bad batch"),
+    ("Drive belt", "Too little excess to name a batch"),
+    ("Knife drive", "Too few failures to name a batch"),
+  ] {
+    tab.click(part)
+    expect tab.texts(css(".verdict h2")) == [verdict]
+    expect tab.texts(css(".part[aria-pressed=true] .name")) == [part]
+  }
+}
+
+test "with too few failures, no serial numbers are given" {
+  tab = open_tab("/?part=knife")
+  stretch = by_hand.worst_stretch(by_hand.rows(:knife))
+  expect tab.texts(css(".reason")) == [
+    "The worst stretch of serial numbers has {stretch.failures} failures, where hours and crops would explain {stretch.expected.to_fixed(1)}. No batch is named on fewer than 10.",
+  ]
+  expect tab.texts(css(".ledger .inside dd")) == ["0", "No run is named"]
+  expect tab.texts(css(".ledger .outside dd")) == ledger_entry(by_hand.rows(:knife))
+  expect tab.texts(css(".checks li"))[0] == "Not met: Enough failures {stretch.failures}, needs 10"
+}
+
+test "a run is named without a lot when no one lot has ten of its failures" {
+  tab = open_tab("/?fleet=1&part=bearing&month=10")
+  rows = by_hand.rows(:bearing, month: 10, fleet: 1)
+  run = by_hand.worst_stretch(rows)
+  failed = rows.filter(row => run.has(row) and row.has_failed)
+  expect failed.size >= 10 and failed.all(row => failed.count(other => other.lot == row.lot) < 10)
+  expect tab.texts(css(".verdict h2")) == ["A bad run, but no lot can be named"]
+  expect tab.has_text(css(".reason"), "No one lot has 10 of them.")
+  expect tab.count(css(".is-blamed, .watch-list .danger")) == 0
+}
+
+test "augers that all wear out at 2,050 hours aren't a bad lot" {
+  tab = tab_with(files_of(augers().map(it => {
+    has_failed = not it.claims.is_empty()
+    Auger {
+      ..it,
+      readings: [Dated { date: "2022-08-31", hours: if has_failed { 2100 } else { 1900 } }],
+      claims: claim_if(has_failed, hours: 2050),
+    }
+  })))
+
+  expect tab.texts(css(".verdict h2")) == ["Too few failures to name a batch"]
+  expect tab.texts(css(".ledger .total dd"))[..3] == ["21", "100 machines", "193,150 h"]
+  expect tab.count(css(".watch-list")) == 0
+}
+
+test "a bad lot has the same figures however late it fails" {
+  added = each(2000, 99_700)
+  tab = tab_with(files_of(augers().map(it => Auger {
+    ..it,
+    readings: it.readings.map(reading => Dated { ..reading, hours: reading.hours + added }),
+    claims: it.claims.map(made => Dated { ..made, hours: made.hours + added }),
+  })))
+
+  expect_7b_named(tab)
+}
+
+// The checks on failures and excess.
+
+test "an excess that only just passes is shown as more than what's needed" {
+  // The excess is 12.050, and the square root of 5 times 29 is 12.042.
+  expect open_tab("/?month=19").texts(css(".checks li"))[1]
+    == "Met: Enough excess excess of 12.05, needs over 12.04"
+}
+
+test "in every month, the check on excess is met just when the figures shown say so" {
+  tab = open_tab(each("/", "/?fleet=6&part=belt", "/?fleet=16&part=pump"))
+  for month in 0..36 {
     tab.type("Records up to", "{month}")
-    expect linked.get(month) == tab.texts(css(".verdict"))
+    checks = tab.texts(css(".checks li"))
+    check = checks.get(1) else continue
+    [excess, needed] = check.replace(",", "").words().list().filter_map(word => word.to_float())
+      else panic("the check has two figures")
+    expect check.starts_with("Met") == (excess > needed)
   }
 }
 
-test "the line belongs to its own part and fleet" {
-  tab = open_tab("/?fleet=21&part=belt&month=22")
-  tab.click("Feeder chain")
-  expect tab.count(css(".dropped")) == 0
-  tab.click("Drive belt")
-  expect tab.texts(css(".dropped")) == [belt_line]
-  tab.click("Try another fleet")
-  expect not tab.is_visible(belt_line)
-  expect tab.texts(css(".verdict")) == open_tab(tab.address()).texts(css(".verdict"))
+test "a lot that has wholly failed isn't put down to chance, though it's too small to name" {
+  with_7b = List.filled_by(30, i => 2001 + 2 * i)
+  tab = tab_with(files_of(alike(5000).map(it => if with_7b.has(it.number) {
+    Auger { ..it, lot: acme_7b, claims: claim_if(true) }
+  } else {
+    Auger { ..it, claims: claim_if(it.number % 25 == 0) }
+  })))
+
+  expect tab.texts(css(".verdict h2, .reason, .checks li")) == [
+    "Too little excess to name a batch",
+    "The worst stretch of serial numbers has 33 failures, where hours and crops would explain 2.8. That doesn’t clear the part: a small batch, or a lot spread through the fleet, can hide among its 229 failures.",
+    "Met: Enough failures 33, needs 10",
+    "Not met: Enough excess excess of 30.2, needs over 33.8",
+  ]
+  expect tab.count(css(".watch-list")) == 0
 }
 
-test "the line is there even if the run has gone too" {
-  tab = open_tab("/?fleet=76&part=belt&month=30")
-  expect tab.texts(css(".verdict h2")) == ["Too little excess to name a batch"]
-  expect tab.texts(css(".dropped"))
-    == ["Lot VE-03 was last named at the end of June 2026. The evidence no longer singles it out."]
+test "no verdict speaks of chance, and one that lacks only excess doesn't clear the part" {
+  set_time_limit(2m)
+  var short_of_excess = 0
+  for part in ["belt", "chain"] {
+    tab = open_tab("/?part={part}")
+    for month in 0..36 {
+      tab.type("Records up to", "{month}")
+      expect not tab.texts(css(".verdict"))[0].lower_ascii().contains("chance")
+      is_short =
+        tab.texts(css(".checks li")).map(check => check.starts_with("Met")) == [true, false]
+      failures = tab.texts(css(".ledger .total .claims"))[0]
+      expect tab.has_text(css(".reason"), "That doesn’t clear the part") == is_short
+      expect tab.has_text(css(".reason"), "can hide among its {failures} failures.") == is_short
+      short_of_excess += Int(is_short)
+    }
+  }
+
+  expect short_of_excess > 0
 }
+
+// Claims that are waiting, repeated or withdrawn.
 
 test "while claims wait for a reading, the verdict doesn't say that nothing has failed" {
   tab = tab_with(files_of(augers()))
@@ -203,65 +293,68 @@ test "a withdrawal changes no earlier month, and the lot that was named then dro
   expect record_of(tab, "K040").auger == ["Failed at 150 h, Aug 2022"]
 }
 
-test "augers that all wear out at 2,050 hours aren't a bad lot" {
-  tab = tab_with(files_of(augers().map(it => {
-    has_failed = not it.claims.is_empty()
-    Auger {
-      ..it,
-      readings: [Dated { date: "2022-08-31", hours: if has_failed { 2100 } else { 1900 } }],
-      claims: claim_if(has_failed, hours: 2050),
-    }
-  })))
+// The line about a lot that has dropped out.
 
-  expect tab.texts(css(".verdict h2")) == ["Too few failures to name a batch"]
-  expect tab.texts(css(".ledger .total dd"))[..3] == ["21", "100 machines", "193,150 h"]
-  expect tab.count(css(".watch-list")) == 0
+const belt_line =
+  "Lot VE-03 was last named at the end of October 2025. The evidence no longer singles it out."
+
+test "the verdict says when a lot has dropped out, and is otherwise that month's own" {
+  tab = open_tab("/?fleet=21&part=belt&month={each(22, 28)}")
+  expect tab.texts(css(".verdict .dropped")) == [belt_line]
+  expect tab.texts(css(".verdict h2")) == ["A bad run, but no lot stands out"]
+  expect tab.texts(css(".part[aria-pressed=true] .flag")) == ["Bad run"]
+  expect tab.is_visible("1–10 of 150") and tab.count(css(".is-blamed, .watch-list .danger")) == 0
 }
 
-test "a bad lot has the same figures however late it fails" {
-  added = each(2000, 99_700)
-  tab = tab_with(files_of(augers().map(it => Auger {
-    ..it,
-    readings: it.readings.map(reading => Dated { ..reading, hours: reading.hours + added }),
-    claims: it.claims.map(made => Dated { ..made, hours: made.hours + added }),
-  })))
-
-  expect_7b_named(tab)
+test "a lot that's named hasn't dropped out" {
+  tab = open_tab("/?fleet=21&part=belt&month={each(21, 29)}")
+  expect tab.texts(css(".verdict h2")) == ["Velmar’s lot VE-03 is the bad batch"]
+  expect tab.count(css(".dropped")) == 0
 }
 
-test "a lot that has wholly failed isn't put down to chance, though it's too small to name" {
-  with_7b = List.filled_by(30, i => 2001 + 2 * i)
-  tab = tab_with(files_of(alike(5000).map(it => if with_7b.has(it.number) {
-    Auger { ..it, lot: acme_7b, claims: claim_if(true) }
-  } else {
-    Auger { ..it, claims: claim_if(it.number % 25 == 0) }
-  })))
-
-  expect tab.texts(css(".verdict h2, .reason, .checks li")) == [
-    "Too little excess to name a batch",
-    "The worst stretch of serial numbers has 33 failures, where hours and crops would explain 2.8. That doesn’t clear the part: a small batch, or a lot spread through the fleet, can hide among its 229 failures.",
-    "Met: Enough failures 33, needs 10",
-    "Not met: Enough excess excess of 30.2, needs over 33.8",
-  ]
-  expect tab.count(css(".watch-list")) == 0
+test "the line gives the last month that named the lot" {
+  expect open_tab("/?fleet=541&part=knife").texts(css(".dropped"))
+    == ["Lot SU-03 was last named at the end of July 2026. The evidence no longer singles it out."]
 }
 
-test "no verdict speaks of chance, and one that lacks only excess doesn't clear the part" {
+test "a link, a replay and the slider give each month the same verdict" {
   set_time_limit(2m)
-  var short_of_excess = 0
-  for part in ["belt", "chain"] {
-    tab = open_tab("/?part={part}")
-    for month in 0..36 {
-      tab.type("Records up to", "{month}")
-      expect not tab.texts(css(".verdict"))[0].lower_ascii().contains("chance")
-      is_short =
-        tab.texts(css(".checks li")).map(check => check.starts_with("Met")) == [true, false]
-      failures = tab.texts(css(".ledger .total .claims"))[0]
-      expect tab.has_text(css(".reason"), "That doesn’t clear the part") == is_short
-      expect tab.has_text(css(".reason"), "can hide among its {failures} failures.") == is_short
-      short_of_excess += Int(is_short)
-    }
+  tab = open_tab("/")
+  var linked = Map<Int, List<Text>>()
+  for month in 20..36 {
+    tab.visit("/?fleet=21&part=belt&month={month}")
+    linked[month] = tab.texts(css(".verdict"))
+    expect tab.texts(css(".dropped")).join("") == if 22 <= month <= 28 { belt_line } else { "" }
   }
 
-  expect short_of_excess > 0
+  tab.visit("/?fleet=21&part=belt&month=20")
+  tab.click("Play")
+  for month in 21..36 {
+    wait(460ms)
+    expect linked.get(month) == tab.texts(css(".verdict"))
+  }
+
+  expect tab.is_visible("Replay")
+  for month in [20, 28, 21, 35, 22, 29] {
+    tab.type("Records up to", "{month}")
+    expect linked.get(month) == tab.texts(css(".verdict"))
+  }
+}
+
+test "the line belongs to its own part and fleet" {
+  tab = open_tab("/?fleet=21&part=belt&month=22")
+  tab.click("Feeder chain")
+  expect tab.count(css(".dropped")) == 0
+  tab.click("Drive belt")
+  expect tab.texts(css(".dropped")) == [belt_line]
+  tab.click("Try another fleet")
+  expect not tab.is_visible(belt_line)
+  expect tab.texts(css(".verdict")) == open_tab(tab.address()).texts(css(".verdict"))
+}
+
+test "the line is there even if the run has gone too" {
+  tab = open_tab("/?fleet=76&part=belt&month=30")
+  expect tab.texts(css(".verdict h2")) == ["Too little excess to name a batch"]
+  expect tab.texts(css(".dropped"))
+    == ["Lot VE-03 was last named at the end of June 2026. The evidence no longer singles it out."]
 }
