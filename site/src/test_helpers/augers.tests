@@ -56,6 +56,17 @@ pub fn augers(unread: [Text] = [], unused: [Text] = []) -> List<Auger> {
   })
 }
 
+// Of 1,000 machines, 60 have lot 7B and 20 among them have 9C. Most of each lot fails.
+pub fn two_bad_lots(claim_7b_on: Str = "2022-07-20") -> List<Auger> {
+  alike(1000).map(it => if it.number % 5 == 0 and 405 <= it.number <= 700 {
+    Auger { ..it, lot: acme_7b, claims: claim_if(it.number % 15 != 0, date: claim_7b_on) }
+  } else if it.number % 20 == 1 and 401 <= it.number <= 781 {
+    Auger { ..it, lot: crux_9c, claims: claim_if(it.number <= 681) }
+  } else {
+    it
+  })
+}
+
 // Given `withdrawals`, the claims have that column, and those dates fill it from the top. The other
 // lists are rows to put at the ends of the files, just as they're written.
 pub fn files_of(

@@ -1,7 +1,9 @@
 import test_tabs { BrowserTab, css, open_tab, wait }
 import ../made_up/maker { MadeUpCrop }
+import ../test_helpers/augers { Auger, augers, claim_if, files_of, read_each_august }
 import ../test_helpers/by_hand { Row, in_chain_run }
-import ../test_helpers/read_back { percent }
+import ../test_helpers/opening { tab_with }
+import ../test_helpers/read_back { expect_7b_named, percent }
 
 with test_tabs
 
@@ -70,6 +72,21 @@ test "every chart follows the other charts' filters, and not its own" {
   expect tab.attribute(css(".stalk:not(.is-dimmed)"), "d") == some(
     shown.filter(row => row.hours > 0).map(row => "M{row.serial} -100V-{100 + row.hours}").join("")
   )
+}
+
+test "the last bar of hours has all that come after 1,100, which the verdict still judges apart" {
+  tab = tab_with(files_of(augers().map(it => Auger {
+    ..it,
+    readings: if it.readings.is_empty() { [] } else { read_each_august(100, 1300) },
+    claims: claim_if(not it.claims.is_empty(), hours: if it.number <= 80 { 1100 } else { 1201 }),
+  })))
+
+  expect_7b_named(tab, expected: "7.1")
+  expect tab.texts(css(".ledger .total dd"))[2] == "125,510 h"
+  expect [10, 11].map(bar => tab.attribute(css(column(".by-hours", bar)), "aria-label")) == [
+    "In hours 1,001 to 1,100: 11 claims (11 in the run, 0 outside) in 9,900 h, or 111.1 per 100,000 h",
+    "In hour 1,101 on: 10 claims (10 in the run, 0 outside) in 16,610 h, or 60.2 per 100,000 h",
+  ]
 }
 
 test "the calendar has each month's hours and claims, for the picked crop" {

@@ -3,7 +3,7 @@ import test_tabs { BrowserTab, css, open_tab }
 import ../records/reader { read_fleet }
 import ../rules/lots { blame }
 import ../rules/study { study_of }
-import ../test_helpers/augers { Auger, acme_7b, alike, augers, claim_if, crux_9c, files_of }
+import ../test_helpers/augers { Auger, acme_7b, alike, augers, claim_if, files_of, two_bad_lots }
 import ../test_helpers/by_hand { Row, Stretch, in_chain_run }
 import ../test_helpers/opening { tab_with }
 import ../test_helpers/read_back { search_list }
@@ -162,16 +162,7 @@ test "in every month, the page speaks of a cause or a bad lot just when it names
 }
 
 test "the named lot isn't said to fail more than one that has wholly failed" {
-  with_7b = List.filled_by(60, i => 405 + 5 * i)
-  with_9c = List.filled_by(20, i => 401 + 20 * i)
-  tab = tab_with(files_of(alike(1000).map(it => if with_7b.has(it.number) {
-    Auger { ..it, lot: acme_7b, claims: claim_if(it.number % 15 != 0) }
-  } else if with_9c.has(it.number) {
-    Auger { ..it, lot: crux_9c, claims: claim_if(it.number <= 681) }
-  } else {
-    it
-  })))
-
+  tab = tab_with(files_of(two_bad_lots()))
   expect tab.texts(css(".lots hgroup p")) == [
     "Machines K0401 to K0700 were built together. Lot 7B has far more than its share of the failures here, and is the likely cause. Lot 9C also stands out.",
   ]

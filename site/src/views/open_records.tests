@@ -1,7 +1,7 @@
 import test_tabs { BrowserTab, css, open_tab, wait }
 import ../rules/catalog { Lot }
 import ../test_helpers/augers {
-  Auger, acme_7b, augers, changing, claim_if, files_of, with_7b_as, with_column,
+  Auger, acme_7b, augers, changing, claim_if, files_of, in_july, with_7b_as, with_column,
 }
 import ../test_helpers/opening { choose, give_files, open_records, press_open, tab_with }
 import ../test_helpers/read_back { expect_7b_named, search_list }
@@ -177,6 +177,17 @@ test "an empty column for withdrawals changes nothing" {
   (tab, without) = (tab_with(files_of(augers(), withdrawals: [])), tab_with(files_of(augers())))
   expect_7b_named(tab)
   expect tab.count(css(".not-counted")) == 0 and tab.screen() == without.screen()
+}
+
+test "a column of withdrawals by any other name is ignored" {
+  texts = files_of(augers())
+  tab = tab_with(Texts {
+    ..texts,
+    claims: with_column(texts.claims, "Withdrawn on", values: in_july(21)),
+  })
+
+  expect_7b_named(tab)
+  expect tab.count(css(".not-counted")) == 0
 }
 
 test "a bad withdrawal is refused, and the page keeps what it showed" {

@@ -1,7 +1,8 @@
-import test_tabs { css, open_tab, wait }
+import test_tabs { BrowserTab, css, open_tab, wait }
+import ../rules/catalog { Lot }
 import ../test_helpers/augers {
-  Auger, Dated, acme_7b, alike, augers, claim_if, files_of, in_july, read_at_each_claim,
-  read_each_august,
+  Auger, Dated, acme_7b, alike, augers, claim_if, crux_9c, files_of, in_july, read_at_each_claim,
+  read_each_august, two_bad_lots,
 }
 import ../test_helpers/by_hand { Row }
 import ../test_helpers/opening { open_records, tab_with }
@@ -75,6 +76,39 @@ test "a run is named without a lot when no one lot has ten of its failures" {
   expect tab.texts(css(".verdict h2")) == ["A bad run, but no lot can be named"]
   expect tab.has_text(css(".reason"), "No one lot has 10 of them.")
   expect tab.count(css(".is-blamed, .watch-list .danger")) == 0
+}
+
+fn expect_no_lot_stands_out(tab: BrowserTab, run: Str, failures: Int, expected: Str) {
+  expect tab.texts(css(".verdict h2, .reason")) == [
+    "A bad run, but no lot stands out",
+    "Machines {run} have had {failures} failures, where hours and crops would explain {expected}. The evidence doesn’t single out one lot, so look at the assembly line too.",
+  ]
+}
+
+test "a lot that's alone in its run isn't named" {
+  machines =
+    augers().map(it => if 40 <= it.number <= 140 { Auger { ..it, lot: acme_7b } } else { it })
+  tab = tab_with(files_of(machines))
+  expect_no_lot_stands_out(tab, "K040 to K120", 21, "7.2")
+  expect downloaded(tab).size == 20
+}
+
+test "two bad lots in a row are put down to the assembly line" {
+  tab = tab_with(files_of(alike(1000).map(it => {
+    if it.number is not 401..=480 { return it }
+    lot = if it.number <= 440 { acme_7b } else { Lot { ..acme_7b, code: "7C" } }
+    Auger { ..it, lot, claims: claim_if(it.number % 2 == 0) }
+  })))
+
+  expect_no_lot_stands_out(tab, "K0402 to K0480", 40, "2.4")
+  expect downloaded(tab).size == 39
+}
+
+test "a part that fails alike on every machine has too few failures in any stretch" {
+  tab = tab_with(files_of(augers().map(it => Auger { ..it, claims: claim_if(it.number < 200) })))
+  expect tab.texts(css(".verdict h2")) == ["Too few failures to name a batch"]
+  expect tab.has_text(css(".reason"), "has 0 failures, where hours and crops would explain 0.0.")
+  expect tab.texts(css(".ledger .total dd"))[..3] == ["99", "100 machines", "14,850 h"]
 }
 
 test "augers that all wear out at 2,050 hours aren't a bad lot" {
@@ -357,4 +391,49 @@ test "the line is there even if the run has gone too" {
   expect tab.texts(css(".verdict h2")) == ["Too little excess to name a batch"]
   expect tab.texts(css(".dropped"))
     == ["Lot VE-03 was last named at the end of June 2026. The evidence no longer singles it out."]
+}
+
+test "a lot that's still failing drops out when a worse one is named" {
+  tab = tab_with(files_of(alike(1000).map(it => match it.number {
+    _ if it.number % 2 == 1 => it
+    102..=140 => Auger { ..it, lot: acme_7b, claims: claim_if(true) }
+    142..=160 => Auger {
+      ..it,
+      lot: acme_7b,
+      claims: claim_if(it.number <= 150, date: "2022-09-10"),
+    }
+    702..=800 => Auger {
+      ..it,
+      lot: crux_9c,
+      claims: claim_if(it.number <= 780, date: "2022-09-10"),
+    }
+    else => it
+  })))
+
+  expect tab.texts(css(".verdict h2, .reason, .dropped")) == [
+    "Crux’s lot 9C is the bad batch",
+    "Machines K0702 to K0780 have had 40 failures, where hours and crops would explain 4.0. Lot 9C accounts for 40 of them.",
+    "Lot 7B was last named at the end of August 2022. The evidence no longer singles it out.",
+  ]
+  lots = downloaded(tab).map(line => line[2])
+  expect lots.size == 49 and not lots.has("7B")
+
+  tab.type("Records up to", "17")
+  expect_7b_named(tab, run: "K0102 to K0140", failures: 20, expected: "0.6")
+}
+
+test "a lot that has dropped out can also be said to stand out" {
+  tab = tab_with(files_of(two_bad_lots(claim_7b_on: "2022-09-10")))
+  expect tab.texts(css(".verdict h2, .reason, .dropped")) == [
+    "Acme’s lot 7B is the bad batch",
+    "Machines K0401 to K0700 have had 55 failures, where hours and crops would explain 15.4. Lot 7B accounts for 40 of them.",
+    "Lot 9C was last named at the end of August 2022. The evidence no longer singles it out.",
+  ]
+  expect tab.has_text(css(".lots hgroup p"), "Lot 9C also stands out.")
+
+  tab.type("Records up to", "17")
+  expect tab.texts(css(".verdict h2, .reason")) == [
+    "Crux’s lot 9C is the bad batch",
+    "Machines K0401 to K0681 have had 15 failures, where hours and crops would explain 4.1. Lot 9C accounts for 15 of them.",
+  ]
 }

@@ -1,9 +1,12 @@
 import test_tabs { BrowserTab, css, open_tab, role, wait }
 import ../made_up/maker { MadeUpPart }
-import ../test_helpers/augers { augers, files_of }
+import ../rules/catalog { Lot }
+import ../test_helpers/augers { Auger, Dated, acme_7b, augers, changing, files_of, with_7b_as }
 import ../test_helpers/by_hand { Row, in_chain_run }
 import ../test_helpers/opening { tab_with }
-import ../test_helpers/read_back { downloaded, fresh_download, rows_found, search_list }
+import ../test_helpers/read_back {
+  downloaded, expect_7b_named, fresh_download, rows_found, search_list,
+}
 
 with test_tabs
 
@@ -114,6 +117,25 @@ test "in every month that names a lot, the download has each of its unfailed mac
   }
 }
 
+test "a lot that's written in two ways is two lots" {
+  machines = augers().map(it => if it.lot == acme_7b and it.number >= 124 {
+    Auger { ..it, lot: Lot { ..acme_7b, code: "7b" } }
+  } else {
+    it
+  })
+
+  tab = tab_with(files_of(machines))
+  expect_7b_named(tab)
+  expect downloaded(tab).size == 20
+  expect tab.has_text(css(".watch-list hgroup p"), "Lot 7B is on 0 of them.")
+}
+
+test "the download puts an apostrophe before a lot that would lose its zeros" {
+  tab = tab_with(files_of(with_7b_as(augers(), Lot { ..acme_7b, code: "007" })))
+  expect tab.texts(css(".verdict h2")) == ["Acme’s lot 007 is the bad batch"]
+  expect downloaded(tab)[0] == ["K124", "Barley", "'007", "200"]
+}
+
 // The heading, and the text above the list.
 
 test "the heading counts one machine outside the run, and none when no lot is named" {
@@ -146,6 +168,14 @@ test "the text above the list counts those that have never worked apart from tho
   patchy = augers(unread: ["K042", "K050"], unused: ["K046"])
   expect tab_with(files_of(patchy, more_readings: more_readings)).texts(css(".watch-list hgroup p"))
     == ["These still have their first auger. Lot 7B is on 5 of them. {counts}"]
+}
+
+test "an old reading of zero counts as never having worked" {
+  at_build = Dated { date: "2021-03-15", hours: 0 }
+  tab = tab_with(files_of(changing(augers(), "K042", it => Auger { ..it, readings: [at_build] })))
+  expect tab.texts(css(".ledger .total dd"))[2] == "18,550 h"
+  expect tab.texts(css(".watch-list hgroup p"))[0]
+    .ends_with(" 1 has never worked, which is no sign of being sound.")
 }
 
 test "the text above the list counts the whole list, as the switch sets it" {
