@@ -1,7 +1,9 @@
 // The figures behind the linked charts. Filters change these, and never the search, so nobody can
 // make a batch appear by trying filters until one fits.
 import ./catalog { Crop, Part, every_crop, max_crops }
-import ./exposure { Band, Bands, Unit, all_bands, band_count, one_band, unit_of }
+import ./exposure {
+  ChartBand, ChartBands, Unit, all_chart_bands, chart_band_count, one_chart_band, unit_of,
+}
 import ./fleet { Fleet, Run, is_idle_until_built }
 import ./machine { Machine }
 import ./months { Month, max_months }
@@ -13,7 +15,11 @@ pub data Months { first: Month, last: Month } where first <= last
 pub const all_months = Months { first: 0, last: max_months - 1 }
 
 // `built` and `crop` pick machines, and `bands` picks a stretch of each one's working life.
-pub data Filter { built: Months = all_months, bands: Bands = all_bands, crop: Crop? = none }
+pub data Filter {
+  built: Months = all_months,
+  bands: ChartBands = all_chart_bands,
+  crop: Crop? = none,
+}
 
 pub fn Filter.picks(self, unit: Unit) -> Bool {
   @built.first <= unit.built_month <= @built.last and (@crop is none or @crop == some(unit.crop))
@@ -124,17 +130,17 @@ pub fn by_build_month(units: [Unit], run: Run?, filter: Filter) -> List<Count> {
   bars
 }
 
-pub fn by_band(units: [Unit], run: Run?, filter: Filter) -> List<Count> {
-  claim result.size == band_count
-  claim every band in 0..band_count {
-    result[band].is_total_of(units, run, Filter { ..filter, bands: one_band(band) })
+pub fn by_chart_band(units: [Unit], run: Run?, filter: Filter) -> List<Count> {
+  claim result.size == chart_band_count
+  claim every band in 0..chart_band_count {
+    result[band].is_total_of(units, run, Filter { ..filter, bands: one_chart_band(band) })
   }
 
   claim add_up(result[filter.bands.first..=filter.bands.last], units, run, filter)
 
-  bars = List.filled_by(band_count, band => count(units, run, Filter {
+  bars = List.filled_by(chart_band_count, band => count(units, run, Filter {
     ..filter,
-    bands: one_band(band),
+    bands: one_chart_band(band),
   }))
 
   prove every figure: Figure {

@@ -12,7 +12,7 @@ fn total(bars: [Count]) -> Count {
 
 test "a filter on hours takes only the hours and the claims in its bands" {
   units = numbered([failed(50), failed(150), failed(300), failed(301), working(120)])
-  filter = Filter { bands: Bands { first: 1, last: 2 } }
+  filter = Filter { bands: ChartBands { first: 1, last: 2 } }
   expect count(units, Run { first: 100, last: 101 }, filter)
     == Count { hours: 470, in_run: 1, outside: 1 }
 }
@@ -42,7 +42,7 @@ test "under any filter, each chart's picked bars add up to the same whole" (
   run = Run { first: 102, last: 105 }
   whole = count(units, run, filter)
   crops = by_crop(units, run, filter)
-  expect total(by_band(units, run, filter)[filter.bands.first..=filter.bands.last]) == whole
+  expect total(by_chart_band(units, run, filter)[filter.bands.first..=filter.bands.last]) == whole
   expect total(by_build_month(units, run, filter)[filter.built.first..=filter.built.last]) == whole
   expect (if filter.crop is some(crop) { crops[crop] } else { total(crops) }) == whole
 }

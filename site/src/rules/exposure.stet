@@ -79,61 +79,66 @@ pub fn Unit.up_to(self, reading: Hours) -> Unit {
   Unit { ..self, hours: min(@hours, reading), has_failed: @has_failed and @hours <= reading }
 }
 
-// A part's life is cut into bands of hours, so that old parts are compared with old ones.
-pub const band_width = 100
+// The chart of hours has a bar for each of these bands, and its filter picks a range of them. The
+// last has no end, so that twelve bars hold any part's life. No verdict depends on them, since
+// expected failures go by the age bands in baseline.stet.
+pub const chart_band_width = 100
+pub const chart_band_count = 12
+pub const last_chart_band = chart_band_count - 1
 
-// The chart of hours and its filter have only these bands. The baseline has as many as it needs.
-pub const band_count = 12
-pub const last_band = band_count - 1
+pub type ChartBand = Int where 0 <= it <= last_chart_band
 
-pub type Band = Int where 0 <= it <= last_band
+// The chart's bands from `first` to `last`.
+pub data ChartBands { first: ChartBand, last: ChartBand } where first <= last
 
-// The bands from `first` to `last`. The chart's last band has no end.
-pub data Bands { first: Band, last: Band } where first <= last
+pub const all_chart_bands = ChartBands { first: 0, last: last_chart_band }
 
-pub const all_bands = Bands { first: 0, last: last_band }
-
-pub fn one_band(band: Band) -> Bands {
+pub fn one_chart_band(band: ChartBand) -> ChartBands {
   claim result.first == band and result.last == band
 
-  Bands { first: band, last: band }
+  ChartBands { first: band, last: band }
 }
 
-// Hours are numbered from 1, so the first band has hours 1 to 100.
-pub spec fn Bands.has_hour(self, hour: Int) -> Bool {
+// Hours are numbered from 1, so band 0 has hours 1 to 100, and band 11 has all from 1,101 on.
+pub spec fn ChartBands.has_hour(self, hour: Int) -> Bool {
   hour > @first * 100 and (@last == 11 or hour <= @last * 100 + 100)
 }
 
-pub fn Unit.hours_in(self, bands: Bands) -> Hours {
+pub fn Unit.hours_in(self, bands: ChartBands) -> Hours {
   claim result <= @hours
-  claim (result == 0) == (@hours <= bands.first * band_width)
-  claim if bands == all_bands { result == @hours }
+  claim (result == 0) == (@hours <= bands.first * chart_band_width)
+  claim if bands == all_chart_bands { result == @hours }
 
-  end = if bands.last == last_band { @hours } else { min(@hours, (bands.last + 1) * band_width) }
-  max(0, end - bands.first * band_width)
+  end = if bands.last == last_chart_band {
+    @hours
+  } else {
+    min(@hours, (bands.last + 1) * chart_band_width)
+  }
+
+  max(0, end - bands.first * chart_band_width)
 }
 
 // A failure at exactly 100 hours came in the hundredth hour, which is in the first band.
-pub fn Unit.failed_in(self, bands: Bands) -> Bool {
+pub fn Unit.failed_in(self, bands: ChartBands) -> Bool {
   claim result == (@has_failed and bands.has_hour(@hours))
   claim if result { @has_failed and @hours_in(bands) > 0 }
-  claim if bands == all_bands { result == @has_failed }
+  claim if bands == all_chart_bands { result == @has_failed }
 
-  @has_failed and bands.first <= min((@hours - 1) / band_width, last_band) <= bands.last
+  @has_failed and bands.first <= min((@hours - 1) / chart_band_width, last_chart_band) <= bands.last
 }
 
 // Wherever a range of bands is cut in two, no hour or failure is lost or counted twice.
-pub proof fn bands_add_up(unit: Unit, early: Bands, late: Bands) {
+pub proof fn chart_bands_add_up(unit: Unit, early: ChartBands, late: ChartBands) {
   require late.first == early.last + 1
 
-  spec both = Bands { first: early.first, last: late.last }
+  spec both = ChartBands { first: early.first, last: late.last }
   claim unit.hours_in(early) + unit.hours_in(late) == unit.hours_in(both)
   claim unit.failed_in(both) == (unit.failed_in(early) or unit.failed_in(late))
   claim not (unit.failed_in(early) and unit.failed_in(late))
 }
 
 // One more hour of work adds one hour to the bands that have it, and nothing to any others.
-pub proof fn each_hour_counts_once(unit: Unit, later: Unit, bands: Bands) {
+pub proof fn each_hour_counts_once(unit: Unit, later: Unit, bands: ChartBands) {
   require later.hours == unit.hours + 1
   claim later.hours_in(bands) == unit.hours_in(bands) + Int(bands.has_hour(later.hours))
 }

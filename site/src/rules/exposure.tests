@@ -65,13 +65,13 @@ test "once a claim is withdrawn, it's neither waiting nor a repeat, and the next
 }
 
 test "hours fill the bands in order, and the last band takes all that's left" {
-  expect [0, 1, 2, 3].map(band => working(250).hours_in(one_band(band))) == [100, 100, 50, 0]
-  expect working(1500).hours_in(one_band(last_band)) == 400
-  expect failed(1500).failed_in(one_band(last_band))
+  expect [0, 1, 2, 3].map(band => working(250).hours_in(one_chart_band(band))) == [100, 100, 50, 0]
+  expect working(1500).hours_in(one_chart_band(last_chart_band)) == 400
+  expect failed(1500).failed_in(one_chart_band(last_chart_band))
 }
 
 test "a failure on the edge of a band is in the band that it finished" {
-  expect failed(100).failed_in(one_band(0)) and not failed(100).failed_in(one_band(1))
-  expect failed(101).failed_in(one_band(1))
-  expect not working(100).failed_in(all_bands)
+  expect failed(100).failed_in(one_chart_band(0)) and not failed(100).failed_in(one_chart_band(1))
+  expect failed(101).failed_in(one_chart_band(1))
+  expect not working(100).failed_in(all_chart_bands)
 }

@@ -45,7 +45,7 @@ pub fn per_100_000(failed: Int, worked: Int) -> Text {
 }
 
 // Hours are numbered from 1.
-pub fn band_of(hour: Int) -> Int { (hour - 1) / 100 }
+pub fn age_band_of(hour: Int) -> Int { (hour - 1) / 100 }
 
 // Returns the failures to expect of each row, by going through its life an hour at a time.
 pub fn expected(all: [Row]) -> List<F64> {
@@ -62,7 +62,7 @@ pub fn expected(all: [Row]) -> List<F64> {
   })
 }
 
-fn cell(row: Row, hour: Int) -> Int { Int(row.crop) * 1000 + band_of(hour) }
+fn cell(row: Row, hour: Int) -> Int { Int(row.crop) * 1000 + age_band_of(hour) }
 
 pub data Stretch { first: Int, last: Int, failures: Int, expected: F64 }
 

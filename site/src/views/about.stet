@@ -6,7 +6,7 @@ import ../made_up/factory { MadeUp }
 import ../made_up/flaws { Flaw, tiring_hours }
 import ../made_up/samples { sample_files }
 import ../records/reader { Texts }
-import ../rules/exposure { band_width }
+import ../rules/baseline { age_band_width }
 import ../rules/finding { min_failures }
 import ../rules/fleet { Fleet }
 import ../rules/months { Month }
@@ -133,7 +133,7 @@ view Method(is_own: Bool) {
     </li>
     <li>
       <b>"Work out what to expect. "</b>
-      "Each hour is judged by the whole fleet’s failure rate in the same crop and the same {band_width}-hour band, however late, so old machines and hard crops aren’t mistaken for a batch."
+      "Each hour is judged by the whole fleet’s failure rate in the same crop and the same {age_band_width}-hour band, however late, so old machines and hard crops aren’t mistaken for a batch."
     </li>
     <li>
       <b>"Find the run. "</b>

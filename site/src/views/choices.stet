@@ -2,15 +2,20 @@
 import widgets/range_slider { Range }
 import ../rules/catalog { Crop }
 import ../rules/explore { Filter, Months, all_months }
-import ../rules/exposure { Bands, all_bands, band_width, last_band }
+import ../rules/exposure { ChartBands, all_chart_bands, chart_band_width, last_chart_band }
 import ../rules/fleet { Fleet }
 import ../rules/months { Calendar }
 import ./words { crop_noun }
 
-pub const every_band = Range { low: 0, high: last_band }
+pub const every_chart_band = Range { low: 0, high: last_chart_band }
 
 // `every_month` is the whole range of the fleet that's shown, which is no filter at all.
-pub data Choices { every_month: Range, built: Range, bands: Range = every_band, crop: Crop? = none }
+pub data Choices {
+  every_month: Range,
+  built: Range,
+  bands: Range = every_chart_band,
+  crop: Crop? = none,
+}
 
 pub fn Choices.new(calendar: Calendar) -> Choices {
   every_month = Range { low: 0, high: calendar.last_month }
@@ -22,7 +27,7 @@ pub fn Choices.months(self) -> Months { Months { first: @built.low, last: @built
 pub fn Choices.filter(self) -> Filter {
   Filter {
     built: if @built == @every_month { all_months } else { @months() },
-    bands: Bands { first: @bands.low, last: @bands.high },
+    bands: ChartBands { first: @bands.low, last: @bands.high },
     crop: @crop,
   }
 }
@@ -38,11 +43,11 @@ pub fn months_text(calendar: Calendar, months: Months) -> Text {
   if months.first == months.last { first } else { "{first} to {calendar.short_name(months.last)}" }
 }
 
-pub fn bands_text(bands: Bands) -> Text {
-  if bands == all_bands { return "all hours" }
-  from = (bands.first * band_width + 1).with_commas()
-  if bands.last == last_band { return "hour {from} on" }
-  "hours {from} to {((bands.last + 1) * band_width).with_commas()}"
+pub fn bands_text(bands: ChartBands) -> Text {
+  if bands == all_chart_bands { return "all hours" }
+  from = (bands.first * chart_band_width + 1).with_commas()
+  if bands.last == last_chart_band { return "hour {from} on" }
+  "hours {from} to {((bands.last + 1) * chart_band_width).with_commas()}"
 }
 
 pub fn filter_text(fleet: Fleet, filter: Filter) -> Text {
@@ -57,5 +62,5 @@ pub fn filter_text(fleet: Fleet, filter: Filter) -> Text {
   phrases.join(", ")
 }
 
-expect bands_text(Bands { first: 0, last: 0 }) == "hours 1 to 100"
-expect bands_text(Bands { first: 11, last: 11 }) == "hour 1,101 on"
+expect bands_text(ChartBands { first: 0, last: 0 }) == "hours 1 to 100"
+expect bands_text(ChartBands { first: 11, last: 11 }) == "hour 1,101 on"

@@ -1,14 +1,14 @@
 // The linked charts. Picking in any one of them narrows all the others.
 import widgets/range_slider
 import ../rules/explore {
-  Filter, Months, by_band, by_build_month, by_calendar_month, by_crop, count,
+  Filter, Months, by_build_month, by_calendar_month, by_chart_band, by_crop, count,
 }
-import ../rules/exposure { band_count, band_width, last_band, one_band }
+import ../rules/exposure { chart_band_count, chart_band_width, last_chart_band, one_chart_band }
 import ../rules/fleet { Fleet }
 import ../rules/months { Calendar, Month }
 import ../rules/study { Study }
 import ./bars { Bar, BarButton, Columns, Measure, scale_for, thin_hours }
-import ./choices { Choices, bands_text, every_band, filter_text, months_text, toggled }
+import ./choices { Choices, bands_text, every_chart_band, filter_text, months_text, toggled }
 import ./plot { Tick }
 import ./words { hours_text, part_noun, rate_unit }
 
@@ -102,9 +102,9 @@ fn month_ticks(calendar: Calendar) -> List<Tick> {
   })
 }
 
-const band_ticks: List<Tick> = List.filled_by(band_count / 2, i => Tick {
+const band_ticks: List<Tick> = List.filled_by(chart_band_count / 2, i => Tick {
   at: F64(i * 2),
-  label: (i * 2 * band_width).with_commas(),
+  label: (i * 2 * chart_band_width).with_commas(),
 })
 
 view BuildChart(calendar: Calendar, study: Study, measure: Measure, edit choices: Choices) {
@@ -139,9 +139,9 @@ view BuildChart(calendar: Calendar, study: Study, measure: Measure, edit choices
 }
 
 view HoursChart(study: Study, measure: Measure, edit choices: Choices) {
-  live counts = by_band(study.units, study.run(), @choices.filter())
-  live bars = List.filled_by(band_count, band => Bar {
-    label: "In {bands_text(one_band(band))}",
+  live counts = by_chart_band(study.units, study.run(), @choices.filter())
+  live bars = List.filled_by(chart_band_count, band => Bar {
+    label: "In {bands_text(one_chart_band(band))}",
     count: @counts[band],
     is_picked: @choices.bands.low <= band <= @choices.bands.high,
   })
@@ -150,17 +150,17 @@ view HoursChart(study: Study, measure: Measure, edit choices: Choices) {
     <figcaption>"By hours worked " <span>{bands_text(@choices.filter().bands)}</span></figcaption>
     <Columns
       bars={@bars}
-      slots={band_count}
+      slots={chart_band_count}
       measure={measure}
       ticks={band_ticks}
-      on.pick={@choices.bands = toggled(@choices.bands, value, every_band)}
+      on.pick={@choices.bands = toggled(@choices.bands, value, every_chart_band)}
     />
     <range_slider.Slider
       class="brush"
       aria-label="Hours worked"
       low_label="First band of hours"
       high_label="Last band of hours"
-      max={last_band}
+      max={last_chart_band}
       value={edit @choices.bands}
     />
   </figure>

@@ -2,7 +2,7 @@
 import ../rules/baseline { Scored, in_failures }
 import ../rules/catalog { Lot }
 import ../rules/explore { Filter }
-import ../rules/exposure { Unit, band_width }
+import ../rules/exposure { Unit, chart_band_width }
 import ../rules/fleet { Fleet, Run }
 import ../rules/study { Study }
 import ./scale { Scale }
@@ -38,7 +38,7 @@ pub fn surroundings(run: Places, whole: Places) -> Places {
 
 // Draws the part of each machine's hours that the filter picks.
 pub fn stalks(fleet: Fleet, units: [Unit], filter: Filter) -> Text {
-  foot = filter.bands.first * band_width
+  foot = filter.bands.first * chart_band_width
   var path = ""
   for unit in units {
     hours = unit.hours_in(filter.bands)

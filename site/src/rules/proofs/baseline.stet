@@ -3,11 +3,11 @@
 part of baseline
 
 spec fn stops_in(unit: Unit, crop: Crop, band: Int) -> Bool {
-  unit.crop == crop and band_reached(unit) == band
+  unit.crop == crop and age_band_reached(unit) == band
 }
 
 spec fn goes_past(unit: Unit, crop: Crop, band: Int) -> Bool {
-  unit.crop == crop and band_reached(unit) > band
+  unit.crop == crop and age_band_reached(unit) > band
 }
 
 spec fn last_hours(unit: Unit, crop: Crop, band: Int) -> Int {
@@ -31,13 +31,12 @@ spec fn shares_below(unit: Unit, units: [Unit], bands: Int) -> Int {
 
 spec fn share_of(seen: Experience, band: Int, hours: Int) -> Int {
   if seen.hours == 0 { return 0 }
-  share = hours * seen.failures * 1_000_000_000_000 / seen.hours
-  if band < 11 { share - share % 1_000_000 } else { share }
+  rounded_share(hours * seen.failures * 1_000_000_000_000 / seen.hours, band)
 }
 
 spec fn expected_by(rates: Rates, unit: Unit) -> Int {
-  band = band_reached(unit)
-  seen = rates.by_band.get(band) else return 0
+  band = age_band_reached(unit)
+  seen = rates.by_age_band.get(band) else return 0
   (rates.below[band] + share_of(seen, band, unit.hours - band * 100)) / 1_000_000
 }
 
@@ -49,8 +48,8 @@ proof fn share_is_fair(unit: Unit, units: [Unit], seen: Experience, band: Int, h
 }
 
 proof fn whole_bands_give_fair_shares(unit: Unit, units: [Unit], rates: Rates, band: Int) {
-  require 0 <= band <= band_reached(unit) < rates.by_band.size
-  require is_experience_of(rates.by_band, units, unit.crop)
+  require 0 <= band <= age_band_reached(unit) < rates.by_age_band.size
+  require is_experience_of(rates.by_age_band, units, unit.crop)
   claim rates.below[band] == shares_below(unit, units, band)
 
   if band > 0 { whole_bands_give_fair_shares(unit, units, rates, band - 1) }
@@ -66,13 +65,13 @@ proof fn later_bands_add_nothing(unit: Unit, units: [Unit], bands: Int) {
 }
 
 proof fn rates_give_fair_shares(unit: Unit, units: [Unit], rates: Rates) {
-  require band_reached(unit) < rates.by_band.size
-  require is_experience_of(rates.by_band, units, unit.crop)
+  require age_band_reached(unit) < rates.by_age_band.size
+  require is_experience_of(rates.by_age_band, units, unit.crop)
   claim expected_by(rates, unit) == fair_expectation(unit, units)
 
-  band = band_reached(unit)
+  band = age_band_reached(unit)
   whole_bands_give_fair_shares(unit, units, rates, band)
-  share_is_fair(unit, units, rates.by_band[band], band, unit.hours - band * 100)
+  share_is_fair(unit, units, rates.by_age_band[band], band, unit.hours - band * 100)
 }
 
 proof fn later_failures_add_nothing(unit: Unit, units: [Unit], bands: Int) {
@@ -86,8 +85,9 @@ proof fn later_failures_add_nothing(unit: Unit, units: [Unit], bands: Int) {
   }
 }
 
+// The trillionths to which a share of this band is rounded.
 spec fn grain(band: Int) -> Int {
-  if band < 11 { 1_000_000 } else { 1 }
+  if band < claimed_coarse_bands() { 1_000_000 } else { 1 }
 }
 
 // Each share is rounded down, and so loses under its band's grain.
@@ -176,7 +176,7 @@ proof fn bands_below_add_up(units: [Unit], bands: Int) {
   require bands >= 0
   claim 0
     <= units.sum(it => excess_below(it, units, bands))
-    <= units.size * (min(bands, 11) * 1_000_000 + bands)
+    <= units.size * (min(bands, claimed_coarse_bands()) * 1_000_000 + bands)
 
   if bands > 0 {
     bands_below_add_up(units, bands - 1)

@@ -54,24 +54,24 @@ proof fn band_bars_add_up(
   units: [Unit],
   run: Run?,
   filter: Filter,
-  last: Band,
+  last: ChartBand,
   figure: Figure,
 ) {
-  require bars.size == band_count and filter.bands.first <= last
-  require every band in 0..band_count {
+  require bars.size == chart_band_count and filter.bands.first <= last
+  require every band in 0..chart_band_count {
     bars[band].figure(figure)
-      == total_of(units, run, Filter { ..filter, bands: one_band(band) }, figure)
+      == total_of(units, run, Filter { ..filter, bands: one_chart_band(band) }, figure)
   }
 
   decreases last
   claim bars[filter.bands.first..=last].sum(bar => bar.figure(figure))
-    == total_of(units, run, Filter { ..filter, bands: Bands { ..filter.bands, last } }, figure)
+    == total_of(units, run, Filter { ..filter, bands: ChartBands { ..filter.bands, last } }, figure)
 
   if last > filter.bands.first {
     band_bars_add_up(bars, units, run, filter, last - 1, figure)
-    both = Filter { ..filter, bands: Bands { ..filter.bands, last } }
-    early = Filter { ..filter, bands: Bands { ..filter.bands, last: last - 1 } }
-    late = Filter { ..filter, bands: one_band(last) }
+    both = Filter { ..filter, bands: ChartBands { ..filter.bands, last } }
+    early = Filter { ..filter, bands: ChartBands { ..filter.bands, last: last - 1 } }
+    late = Filter { ..filter, bands: one_chart_band(last) }
     totals_split(units, run, both, early, late, figure)
   }
 }
