@@ -1,12 +1,12 @@
 // Writes a made-up fleet as the three files that "Open records" asks for.
 import csv
-import ../records/problems { Sheet }
 import ../records/reader { Texts }
+import ../records/sheets { Sheet }
 import ../rules/fleet { Fleet }
 
 fn writer_for(sheet: Sheet) -> csv.Writer {
   var writer = csv.Writer.for_programs(',')
-  for column in sheet.header.split(',') { writer.write_cell(column) }
+  for column in sheet.header().split(',') { writer.write_cell(column) }
   writer.end_row()
   writer
 }

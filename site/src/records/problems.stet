@@ -1,11 +1,5 @@
-// The three files of an engineer's own records, and how a fault in one is reported.
-
-// A file needs every column of its `header`, and may also have the `optional` one.
-pub table Sheet | label: Str | header: Str                           | optional: Str? {
-  builds        | "Builds"   | "serial,built,crop,part,supplier,lot" | none
-  readings      | "Readings" | "serial,date,hours"                   | none
-  claims        | "Claims"   | "serial,date,part,hours"              | "withdrawn"
-}
+// How a fault in one of the files is reported.
+import ./sheets { Sheet }
 
 pub data Problem { sheet: Sheet, line: Int, reason: Text }
 

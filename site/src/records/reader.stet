@@ -6,8 +6,9 @@ import ../rules/machine { Claim, Fitting, Hours, Machine, Withdrawal }
 import ../rules/meter { Reading, meter_from }
 import ../rules/months { Calendar, Month, max_months }
 import ./builds { Build, Builds, gather }
-import ./problems { Problem, Sheet, quoted }
+import ./problems { Problem, quoted }
 import ./rows { ClaimRow, ReadingRow, read_builds, read_claims, read_readings }
+import ./sheets { Sheet }
 
 pub data Texts { builds: Text, readings: Text, claims: Text }
 

@@ -4,7 +4,8 @@ import csv
 import time
 import unicode
 import ../rules/machine { Hours }
-import ./problems { Problem, Sheet, quoted }
+import ./problems { Problem, quoted }
+import ./sheets { Column, Sheet }
 
 pub const max_hours = 99_999
 
@@ -37,42 +38,40 @@ pub data Rows<T> { rows: List<T>, problems: List<Problem>, is_whole: Bool }
 pub fn read_builds(text: Str) -> Rows<BuildRow> {
   read_rows(:builds, text, (edit cells) => BuildRow {
     line: cells.reader.line,
-    serial: cells.serial(0),
-    built: cells.date(1),
-    crop: cells.text(2),
-    part: cells.text(3),
-    supplier: cells.text(4),
-    lot: cells.text(5),
+    serial: cells.serial(:serial),
+    built: cells.date(:built),
+    crop: cells.text(:crop),
+    part: cells.text(:part),
+    supplier: cells.text(:supplier),
+    lot: cells.text(:lot),
   })
 }
 
 pub fn read_readings(text: Str) -> Rows<ReadingRow> {
   read_rows(:readings, text, (edit cells) => ReadingRow {
     line: cells.reader.line,
-    serial: cells.text(0),
-    date: cells.date(1),
-    hours: cells.hours(2),
+    serial: cells.text(:serial),
+    date: cells.date(:date),
+    hours: cells.hours(:hours),
   })
 }
 
 pub fn read_claims(text: Str) -> Rows<ClaimRow> {
   read_rows(:claims, text, (edit cells) => ClaimRow {
     line: cells.reader.line,
-    serial: cells.text(0),
-    date: cells.date(1),
-    part: cells.text(2),
-    hours: cells.hours(3),
-    withdrawn: cells.optional_date(),
+    serial: cells.text(:serial),
+    date: cells.date(:date),
+    part: cells.text(:part),
+    hours: cells.hours(:hours),
+    withdrawn: cells.date(:withdrawn),
   })
 }
 
-// The row that's being read. A column is known by its place in the sheet's own header, and
-// `positions` says where this file has each one.
+// The row that's being read. `positions` says where this file has each of `Column.all`, if it does.
 type Cells {
   sheet: Sheet,
   reader: csv.Reader,
-  positions: List<Int> = [],
-  optional_position: Int? = none,
+  positions: List<Int?> = Column.all.map(_ => none),
   width: Int? = none,
   is_whole: Bool = true,
   problems: List<Problem> = [],
@@ -100,22 +99,15 @@ fn Cells.read_header(edit self) -> Bool {
   if not @is_whole { return false }
   names = if has_header { @reader.row.map(name => unicode.trim(name).lower_ascii()) } else { [] }
   @width = names.size
-  for column in @sheet.header.split(',') {
-    if @find_column(names, column) is some(position) {
-      @positions.push(position)
-    } else {
-      @report("The column “{column}” is missing.")
-    }
+  for column in @sheet.columns {
+    @positions[Int(column)] = names.find(column.name)
+    found = names.count(name => name == column.name)
+    if found == 0 and not column.is_optional { @report("The column “{column.name}” is missing.") }
+    if found > 1 { @report("Two columns are called “{column.name}”.") }
   }
 
-  if @sheet.optional is some(column) { @optional_position = @find_column(names, column) }
   @is_whole = @problems.is_empty()
   @is_whole
-}
-
-fn Cells.find_column(edit self, names: [Text], column: Str) -> Int? {
-  if names.count(name => name == column) > 1 { @report("Two columns are called “{column}”.") }
-  names.find(column)
 }
 
 // Moves to the next row that has something in it. A spreadsheet saves an empty one as commas.
@@ -140,35 +132,21 @@ fn Cells.next(edit self) -> Bool {
   }
 }
 
-fn Cells.column_name(self, column: Int) -> Text { @sheet.header.split(',').list()[column] }
-
-fn Cells.cell_at(self, position: Int) -> Text { unicode.trim(@reader.row.get(position) else "") }
-
-fn Cells.text(edit self, column: Int) -> Text? {
-  cell = @cell_at(@positions[column])
+fn Cells.text(edit self, column: Column) -> Text? {
+  cell = unicode.trim(@reader.row.get(try @positions[Int(column)]) else "")
   if not cell.is_empty() { return cell }
-  @report("The value for “{@column_name(column)}” is empty.")
+  if not column.is_optional { @report("The value for “{column.name}” is empty.") }
   none
 }
 
-fn Cells.date(edit self, column: Int) -> time.Date? {
+fn Cells.date(edit self, column: Column) -> time.Date? {
   cell = try @text(column)
-  @parse_date(cell)
-}
-
-// The optional column may be missing or empty, and neither is a problem.
-fn Cells.optional_date(edit self) -> time.Date? {
-  cell = @cell_at(try @optional_position)
-  if cell.is_empty() { none } else { @parse_date(cell) }
-}
-
-fn Cells.parse_date(edit self, cell: Str) -> time.Date? {
   date = time.Date.parse(cell)
   if date is none { @report("{quoted(cell)} isn’t a date like 2025-10-31.") }
   date
 }
 
-fn Cells.hours(edit self, column: Int) -> Hours? {
+fn Cells.hours(edit self, column: Column) -> Hours? {
   cell = try @text(column)
   if cell.bytes.parse_digits(10) is some(hours) and hours <= max_hours { return hours }
   @report(
@@ -177,7 +155,7 @@ fn Cells.hours(edit self, column: Int) -> Hours? {
   none
 }
 
-fn Cells.serial(edit self, column: Int) -> Serial? {
+fn Cells.serial(edit self, column: Column) -> Serial? {
   cell = try @text(column)
   serial = parse_serial(cell)
   if serial is none {

@@ -68,7 +68,7 @@ fn lines_with_problems(sheet: Sheet, text: Str) -> Set<Int> {
 test "a stray separator anywhere in a row is refused, whatever its last columns hold" {
   (sheet, separator) = (each(Sheet.all), each(",", ";", "\t"))
   (more_columns, note) = (each(0..3), each("", " ", "\"\"", "oiled"))
-  header = sheet.header + ",notes".repeat(more_columns)
+  header = sheet.header() + ",notes".repeat(more_columns)
   (values, notes) = (sound_row(sheet), ",{note}".repeat(more_columns))
   for at in 0..=values.size {
     split = "{values[..at]},{values[at..]}"

@@ -1,8 +1,9 @@
 // Asks for the three files of an engineer's own records, and says what's wrong with them.
 import browser
 import uploads
-import ../records/problems { Problem, Sheet }
+import ../records/problems { Problem }
 import ../records/reader { Refusal, Texts, read_fleet }
+import ../records/sheets { Sheet }
 import ../rules/fleet { Fleet }
 import ./about { Note }
 import ./words { reading_at_claim_text }
@@ -78,10 +79,10 @@ view Picker(on.open: Fleet) {
         </uploads.FileButton>
         <div>
           <span class="chosen">{@files.get(sheet)?.name else "No file chosen"}</span>
-          <code>{sheet.header}</code>
-          if sheet.optional is some(column) {
+          <code>{sheet.header()}</code>
+          for column in sheet.columns if column.is_optional {
             <small class="optional muted">
-              "It may also have " <code>{column}</code> ", which is empty or holds a date."
+              "It may also have " <code>{column.name}</code> ", which is empty or holds a date."
             </small>
           }
         </div>
