@@ -20,17 +20,21 @@ pub data Build {
 }
 
 // Each map is in the order in which the file first names things. Those of names give that line.
+// Unless it `is_complete`, the file has no machine or couldn't be read through, so a machine or a
+// part that isn't here may still be real.
 pub data Builds {
   machines: Map<Text, Build> = Map(),
   parts: Map<Text, Int> = Map(),
   crops: Map<Text, Int> = Map(),
   suppliers: Set<Text> = Set(),
+  is_complete: Bool = false,
   problems: List<Problem>,
 }
 
 pub fn gather(file: Rows<BuildRow>) -> Builds {
   var builds = Builds { problems: file.problems }
   for row in file.rows { builds.add(row) }
+  builds.is_complete = file.is_whole and not builds.machines.is_empty()
   builds.check_serials()
   builds.check_suppliers(file.rows)
   builds.check_limit("machine", max_machines, builds.machines.map((_, build) => build.line))

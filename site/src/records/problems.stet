@@ -9,3 +9,6 @@ pub fn Problem.text(self) -> Text { "{@sheet.label}, line {@line}: {@reason}" }
 pub fn quoted(cell: Str) -> Text {
   if cell.size > 60 { "“{cell.first_bytes(60)}…”" } else { "“{cell}”" }
 }
+
+// The problems are in order of file and line.
+pub data Refusal { problems: List<Problem> }

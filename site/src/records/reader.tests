@@ -1,5 +1,6 @@
 import ../rules/study { study_of }
 import ../test_helpers/augers { augers, files_of }
+import ./sheets { Sheet }
 
 fn reasons(texts: Texts) -> List<Text> {
   _ = read_fleet(texts) catch refusal { return refusal.problems.map(it => it.text()) }

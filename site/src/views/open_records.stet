@@ -1,8 +1,8 @@
 // Asks for the three files of an engineer's own records, and says what's wrong with them.
 import browser
 import uploads
-import ../records/problems { Problem }
-import ../records/reader { Refusal, Texts, read_fleet }
+import ../records/problems { Problem, Refusal }
+import ../records/reader { Texts, read_fleet }
 import ../records/sheets { Sheet }
 import ../rules/fleet { Fleet }
 import ./about { Note }
