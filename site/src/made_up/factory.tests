@@ -80,7 +80,7 @@ test "in no month of 100 fleets is an innocent lot or run named" {
         is_wrong_run = study.run() is some(run)
           and not study.units.any(
             unit => run.has(unit.serial)
-              and unit.has_failed
+              and unit.has_failed()
               and is_in_planted_batch(unit, flaws[part])
           )
         if is_wrong_lot or is_wrong_run { innocent.push((number, part, month)) }
@@ -104,13 +104,13 @@ test "when a lot is first named, the list has the machines on which it will fail
     for part in 0..flaws.size {
       lot = planted_lot(flaws[part]) else continue
       at_end = fleet.units(part, last_month)
-      doomed = at_end.filter(unit => unit.lot == lot and unit.has_failed).map(unit => unit.serial)
+      doomed = at_end.filter(unit => unit.lot == lot and unit.has_failed()).map(unit => unit.serial)
       for month in 0..=last_month {
         study = study_of(fleet, part, month)
         (some(run), some(named)) = (study.run(), study.blamed_lot()) else continue
         expect named == lot
         named_by_year[month / 12] += 1
-        to_come += doomed.size - study.units.count(unit => unit.lot == lot and unit.has_failed)
+        to_come += doomed.size - study.units.count(unit => unit.lot == lot and unit.has_failed())
         in_run += at_risk(study.units, run).count(unit => doomed.has(unit.serial))
         with_whole_lot += at_risk(study.units, run, also_lot: named)
           .count(unit => doomed.has(unit.serial))

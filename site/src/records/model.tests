@@ -127,7 +127,7 @@ test "in every month, each machine and claim stands where the rows say" (seed: u
       study = study_of(fleet, part, month)
       model = serials.map(serial => standing(known, serial, name))
       expect study.units.map(
-        it => (it.serial, Int(it.hours), it.has_failed, it.is_waiting, Int(it.repeats))
+        it => (it.serial, Int(it.hours), it.has_failed(), it.state == :waiting, Int(it.repeats))
       )
         == model.map(
           it => (it.serial, it.hours, it.counted_in is not none, it.is_waiting, it.repeats)

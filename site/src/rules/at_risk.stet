@@ -3,7 +3,7 @@ import ./catalog { Lot }
 import ./exposure { Unit }
 import ./fleet { Run }
 
-pub spec fn has_claim(unit: Unit) -> Bool { unit.has_failed or unit.is_waiting }
+pub spec fn has_claim(unit: Unit) -> Bool { unit.state is :failed | :waiting }
 
 // Returns the run's machines that have no claim on the part, used or not. Given a lot, it also
 // returns such machines that have that lot outside the run.
@@ -30,8 +30,6 @@ pub fn at_risk(units: [Unit], run: Run, also_lot: Lot? = none) -> List<Unit> {
   }
 
   units.filter(
-    unit => not unit.has_failed
-      and not unit.is_waiting
-      and (run.has(unit.serial) or also_lot == some(unit.lot))
+    unit => unit.state == :working and (run.has(unit.serial) or also_lot == some(unit.lot))
   )
 }

@@ -15,7 +15,7 @@ test "the list has the run's unfailed machines, and on request the rest of a lot
 }
 
 test "a machine whose claim is waiting is off the list, in the run or outside it" {
-  waiting = Unit { ..working(9), is_waiting: true }
+  waiting = Unit { ..working(9), state: :waiting }
   units = numbered([waiting, working(9), waiting, working(9)])
   run = Run { first: 100, last: 101 }
   expect at_risk(units, run, also_lot: lot_a).map(unit => unit.serial) == [101, 103]

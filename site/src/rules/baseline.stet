@@ -42,7 +42,7 @@ pub spec fn hours_worked(unit: Unit, crop: Crop, band: Int) -> Int {
 }
 
 pub spec fn failed_there(unit: Unit, crop: Crop, band: Int) -> Bool {
-  unit.crop == crop and unit.has_failed and band * 100 < unit.hours <= band * 100 + 100
+  unit.crop == crop and unit.has_failed() and band * 100 < unit.hours <= band * 100 + 100
 }
 
 // The failures in a crop and a band are shared out by the hours that were worked there. A share is
@@ -101,7 +101,7 @@ pub fn experience(units: [Unit], crop: Crop, bands: Size) -> List<Experience> {
     band = age_band_reached(unit)
     stopped[band] += 1
     by_age_band[band].hours += unit.hours - band * age_band_width
-    if unit.has_failed { by_age_band[band].failures += 1 }
+    if unit.has_failed() { by_age_band[band].failures += 1 }
   }
 
   var further = 0
@@ -163,9 +163,9 @@ fn Rates.expected_of(self, unit: Unit) -> Int {
 pub data Scored { unit: Unit, expected: Int }
 
 pub fn Scored.excess(self) -> Int {
-  claim result == Int(@unit.has_failed) * 1_000_000 - @expected
+  claim result == Int(@unit.has_failed()) * 1_000_000 - @expected
 
-  (if @unit.has_failed { one_failure } else { 0 }) - @expected
+  (if @unit.has_failed() { one_failure } else { 0 }) - @expected
 }
 
 pub fn score(units: [Unit]) -> List<Scored> {
@@ -180,17 +180,18 @@ pub fn score(units: [Unit]) -> List<Scored> {
 
   // No part is expected to fail because of failures that came 100 hours or more beyond its age.
   claim every it in result {
-    if units.all(other => not other.has_failed or other.hours >= it.unit.hours + 100) {
+    if units.all(other => not other.has_failed() or other.hours >= it.unit.hours + 100) {
       it.expected == 0
     }
   }
 
   // A part that hasn't failed never adds to the suspicion on its neighbors.
-  claim every it in result { it.unit.has_failed or it.excess() <= 0 }
+  claim every it in result { it.unit.has_failed() or it.excess() <= 0 }
 
   // The fleet as a whole has no excess. For each machine, rounding loses at most a millionth in
   // each coarse band, one more in the sum, and a trillionth in each band.
-  spec shortfall = units.count(unit => unit.has_failed) * 1_000_000 - result.sum(it => it.expected)
+  spec shortfall =
+    units.count(unit => unit.has_failed()) * 1_000_000 - result.sum(it => it.expected)
   claim 0 <= shortfall * 1_000_000 <= units.size * (12_000_000 + age_bands_reached(units))
 
   bands = age_bands_reached(units)
@@ -202,11 +203,11 @@ pub fn score(units: [Unit]) -> List<Scored> {
   }
 
   prove every unit in units {
-    if units.all(other => not other.has_failed or other.hours >= unit.hours + 100) {
+    if units.all(other => not other.has_failed() or other.hours >= unit.hours + 100) {
       fair_expectation(unit, units) == 0
     }
   } by {
-    if units.all(other => not other.has_failed or other.hours >= unit.hours + 100) {
+    if units.all(other => not other.has_failed() or other.hours >= unit.hours + 100) {
       later_failures_add_nothing(unit, units, (unit.hours + 99) / 100)
     }
   }

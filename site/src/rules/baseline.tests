@@ -24,7 +24,7 @@ test "a fleet that hasn't worked has nothing to expect" {
 
 test "the expected failures add up to the real ones, but for rounding" (samples: List<Sample>) {
   units = units_from(samples)
-  shortfall = units.count(unit => unit.has_failed) * one_failure - expected(units).sum()
+  shortfall = units.count(unit => unit.has_failed()) * one_failure - expected(units).sum()
   expect 0 <= shortfall <= units.size * 12
 }
 
@@ -46,7 +46,7 @@ test "however late a failure is, it's shared out by the hours in its own band" (
 ) {
   units =
     units_from(samples).map(unit => Unit { ..unit, hours: unit.hours + head, crop: unit.crop % 2 })
-  failures = units.filter(unit => unit.has_failed)
+  failures = units.filter(unit => unit.has_failed())
   for it in score(units) {
     exact = failures.sum(
       failure => F64(hours_in_band_of(failure, it.unit))
@@ -69,7 +69,7 @@ test "up to 1,200 hours, each band's share is a whole number of millionths" (
     var millionths = 0
     for band in 0..12 {
       worked = units.sum(unit => (unit.hours - band * 100).clamp(0, 100))
-      failures = units.count(unit => unit.has_failed and (unit.hours - 1) / 100 == band)
+      failures = units.count(unit => unit.has_failed() and (unit.hours - 1) / 100 == band)
       if worked == 0 { continue }
       millionths += (it.unit.hours - band * 100).clamp(0, 100) * failures * 1_000_000 / worked
     }

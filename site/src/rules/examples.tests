@@ -50,11 +50,11 @@ pub fn fleet_of(machines: [Machine]) -> Fleet? {
 }
 
 pub fn working(hours: Hours, lot: Lot = lot_a) -> Unit {
-  Unit { serial: 0, built_month: 0, crop: wheat, lot, hours, has_failed: false }
+  Unit { serial: 0, built_month: 0, crop: wheat, lot, hours, state: :working }
 }
 
 pub fn failed(hours: Hours, lot: Lot = lot_a) -> Unit {
-  Unit { ..working(hours, lot: lot), has_failed: true }
+  Unit { ..working(hours, lot: lot), state: :failed }
 }
 
 // Gives the units the serial numbers 100, 101 and so on.
@@ -69,6 +69,6 @@ pub fn units_from(samples: [Sample]) -> List<Unit> {
   numbered(samples.map(sample => Unit {
     ..working(sample.hours, lot: if sample.is_lot_a { lot_a } else { lot_b }),
     crop: sample.crop,
-    has_failed: sample.has_failed and sample.hours > 0,
+    state: if sample.has_failed and sample.hours > 0 { :failed } else { :working },
   }))
 }

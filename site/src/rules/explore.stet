@@ -84,7 +84,7 @@ pub fn count(units: [Unit], run: Run?, filter: Filter) -> Count {
   claim result.hours <= units.sum(unit => unit.hours)
   claim if filter == (Filter {}) { result.hours == units.sum(unit => unit.hours) }
   claim if filter == (Filter {}) {
-    result.in_run + result.outside == units.count(unit => unit.has_failed)
+    result.in_run + result.outside == units.count(unit => unit.has_failed())
   }
 
   var total = Count {}

@@ -3,21 +3,25 @@ import ./catalog { Crop, Lot, Part }
 import ./machine { Hours, Machine }
 import ./months { Month }
 
-// One part on one machine, as far as it's known at the end of some month. It has worked for
-// `hours`, and has then either failed or is still going. If its claim `is_waiting` for a reading to
-// reach it, it counts as still going. `repeats` counts its claims after the first, and `withdrawn`
-// those that have been taken back, which count as nothing else.
+// A part is `waiting` if it has a claim that no reading has reached yet. It then counts as still
+// working, but nobody is sent to inspect it.
+pub type PartState = working | waiting | failed
+
+// One part on one machine, as far as it's known at the end of some month, when it has worked for
+// `hours`. `repeats` counts its claims after the first, and `withdrawn` those that have been taken
+// back, which count as nothing else.
 pub data Unit {
   serial: Int,
   built_month: Month,
   crop: Crop,
   lot: Lot,
   hours: Hours,
-  has_failed: Bool,
-  is_waiting: Bool = false,
+  state: PartState,
   repeats: Size = 0,
   withdrawn: Size = 0,
-} where hours > 0 or not has_failed
+} where hours > 0 or state != :failed
+
+pub fn Unit.has_failed(self) -> Bool { @state == :failed }
 
 pub fn unit_of(machine: Machine, part: Part, today: Month) -> Unit {
   require part < machine.fittings.size
@@ -25,16 +29,17 @@ pub fn unit_of(machine: Machine, part: Part, today: Month) -> Unit {
 
   // No part is credited with an hour that its machine's meter hasn't shown, whatever is claimed.
   claim result.hours <= machine.readings[today]
-  claim result.has_failed == (claimed_at is some(hours) and hours <= machine.readings[today])
-  claim result.is_waiting == (claimed_at is some(hours) and hours > machine.readings[today])
-  claim if result.has_failed {
+  claim result.has_failed() == (claimed_at is some(hours) and hours <= machine.readings[today])
+  claim (result.state == :waiting)
+    == (claimed_at is some(hours) and hours > machine.readings[today])
+  claim if result.has_failed() {
     some(result.hours) == claimed_at
   } else {
     result.hours == machine.readings[today]
   }
 
   claim result.withdrawn == machine.fittings[part].claims.count(it => it.is_withdrawn(today))
-  claim Int(result.has_failed) + Int(result.is_waiting) + result.repeats + result.withdrawn
+  claim Int(result.has_failed()) + Int(result.state == :waiting) + result.repeats + result.withdrawn
     == machine.fittings[part].claims.count(it => it.month <= today)
   claim result.serial == machine.serial and result.lot == machine.fittings[part].lot
   claim result.crop == machine.crop and result.built_month == machine.built_month
@@ -48,8 +53,10 @@ pub fn unit_of(machine: Machine, part: Part, today: Month) -> Unit {
     crop: machine.crop,
     lot: fitting.lot,
     hours: min(reached, claimed else reached),
-    has_failed: claimed is some(hours) and hours <= reached,
-    is_waiting: claimed is some(hours) and hours > reached,
+    state: match claimed {
+      none => :working
+      some(hours) => if hours <= reached { :failed } else { :waiting }
+    },
     repeats: max(0, fitting.claims.count(it => it.stands(today)) - 1),
     withdrawn: fitting.claims.count(it => it.is_withdrawn(today)),
   }
@@ -73,10 +80,12 @@ pub proof fn withdrawn_is_as_if_never_made(
 // Returns as much of the part's life as had passed when the meter showed `reading`.
 pub fn Unit.up_to(self, reading: Hours) -> Unit {
   claim result.hours == min(@hours, reading)
-  claim result.has_failed == (@has_failed and @hours <= reading)
-  claim result == Unit { ..self, hours: result.hours, has_failed: result.has_failed }
+  claim result.has_failed() == (@has_failed() and @hours <= reading)
+  claim (result.state == :waiting) == (@state == :waiting)
+  claim result == Unit { ..self, hours: result.hours, state: result.state }
 
-  Unit { ..self, hours: min(@hours, reading), has_failed: @has_failed and @hours <= reading }
+  fails_later = @has_failed() and @hours > reading
+  Unit { ..self, hours: min(@hours, reading), state: if fails_later { :working } else { @state } }
 }
 
 // The chart of hours has a bar for each of these bands, and its filter picks a range of them. The
@@ -120,11 +129,12 @@ pub fn Unit.hours_in(self, bands: ChartBands) -> Hours {
 
 // A failure at exactly 100 hours came in the hundredth hour, which is in the first band.
 pub fn Unit.failed_in(self, bands: ChartBands) -> Bool {
-  claim result == (@has_failed and bands.has_hour(@hours))
-  claim if result { @has_failed and @hours_in(bands) > 0 }
-  claim if bands == all_chart_bands { result == @has_failed }
+  claim result == (@has_failed() and bands.has_hour(@hours))
+  claim if result { @has_failed() and @hours_in(bands) > 0 }
+  claim if bands == all_chart_bands { result == @has_failed() }
 
-  @has_failed and bands.first <= min((@hours - 1) / chart_band_width, last_chart_band) <= bands.last
+  @has_failed()
+    and bands.first <= min((@hours - 1) / chart_band_width, last_chart_band) <= bands.last
 }
 
 // Wherever a range of bands is cut in two, no hour or failure is lost or counted twice.

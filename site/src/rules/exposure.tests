@@ -2,7 +2,7 @@ import ./examples { bearing, claimed, failed, harvester, pump, withdrawn, workin
 
 fn history(machine: Machine, today: Month) -> (Int, Bool) {
   unit = unit_of(machine, bearing, today)
-  (unit.hours, unit.has_failed)
+  (unit.hours, unit.has_failed())
 }
 
 test "a part gains hours at harvest, and none while its machine stands idle" {
@@ -30,8 +30,8 @@ test "a failure in a month's last working hour belongs to that month" {
 
 test "a claim waits until a reading reaches it, and lends the part no hours" {
   machine = harvester(1, claims: [claimed(260, 10)])
-  expect [9, 10, 17, 18].map(month => unit_of(machine, bearing, month).is_waiting)
-    == [false, true, true, false]
+  expect [9, 10, 17, 18].map(month => unit_of(machine, bearing, month).state)
+    == [:working, :waiting, :waiting, :failed]
   expect history(machine, 17) == (200, false) and history(machine, 18) == (260, true)
   expect machine.claim_month(bearing, 17) is none and machine.claim_month(bearing, 18) == some(18)
 }
@@ -45,7 +45,7 @@ test "a late claim is unknown until its own month, and then goes back to its rea
 test "a later claim is a repeat, even if the first is waiting and the meter has passed this one" {
   machine = harvester(1, claims: [claimed(900, 7), claimed(50, 8), claimed(60, 12)])
   expect [7, 8, 12].map(month => unit_of(machine, bearing, month).repeats) == [0, 1, 2]
-  expect history(machine, 35) == (350, false) and unit_of(machine, bearing, 35).is_waiting
+  expect history(machine, 35) == (350, false) and unit_of(machine, bearing, 35).state == :waiting
 }
 
 test "a claim counts until the month of its withdrawal, and its part then goes on working" {
@@ -59,8 +59,8 @@ test "once a claim is withdrawn, it's neither waiting nor a repeat, and the next
   claims = [withdrawn(claimed(900, 7), 10), claimed(90, 8), withdrawn(claimed(50, 9), 11)]
   machine = harvester(1, claims: claims)
   units = [9, 10, 11].map(month => unit_of(machine, bearing, month))
-  expect units.map(it => (it.is_waiting, it.repeats, it.withdrawn))
-    == [(true, 2, 0), (false, 1, 1), (false, 0, 2)]
+  expect units.map(it => (it.state, it.repeats, it.withdrawn))
+    == [(:waiting, 2, 0), (:failed, 1, 1), (:failed, 0, 2)]
   expect history(machine, 9) == (200, false) and history(machine, 10) == (90, true)
 }
 

@@ -56,7 +56,10 @@ fn worst_stretch(scored: [Scored]) -> Span {
   claim result.start == result.end
     or (scored[result.start].excess() > 0 and scored[result.end - 1].excess() > 0)
 
-  greatest_span(scored.map(it => it.excess()))
+  excesses = scored.map(it => it.excess())
+  span = greatest_span(excesses)
+  proof excesses_add_up(scored[span.start..span.end], excesses[span.start..span.end])
+  span
 }
 
 pub fn investigate(units: [Unit]) -> Finding {
@@ -75,7 +78,7 @@ pub fn investigate(units: [Unit]) -> Finding {
   }
 
   // Every claim, machine and hour is either inside or outside, and is counted once.
-  claim result.inside.failures + result.outside.failures == units.count(unit => unit.has_failed)
+  claim result.inside.failures + result.outside.failures == units.count(unit => unit.has_failed())
   claim result.inside.machines + result.outside.machines == units.size
   claim result.inside.hours + result.outside.hours == units.sum(unit => unit.hours)
   claim result.inside.expected + result.outside.expected == result.scored.sum(it => it.expected)
@@ -95,13 +98,13 @@ pub fn investigate(units: [Unit]) -> Finding {
 
   // A run begins and ends with a failure, so no sound or unused machines are tacked on.
   claim if result.verdict is :batch(run) {
-    units.any(unit => unit.serial == run.first and unit.has_failed)
-      and units.any(unit => unit.serial == run.last and unit.has_failed)
+    units.any(unit => unit.serial == run.first and unit.has_failed())
+      and units.any(unit => unit.serial == run.last and unit.has_failed())
   }
 
   // Nobody is sent to inspect a run in which fewer than ten machines have failed.
   claim if result.verdict is :batch(run) {
-    units.count(unit => run.has(unit.serial) and unit.has_failed) >= 10
+    units.count(unit => run.has(unit.serial) and unit.has_failed()) >= 10
   }
 
   scored = score(units)

@@ -125,7 +125,7 @@ pub fn lots_in(scored: [Scored], run: Run) -> List<LotRecord> {
 
   claim every record in result {
     record.inside.failures == scored.count(
-      it => run.has(it.unit.serial) and it.unit.lot == record.lot and it.unit.has_failed
+      it => run.has(it.unit.serial) and it.unit.lot == record.lot and it.unit.has_failed()
     )
   }
 
@@ -155,7 +155,7 @@ pub fn lots_in(scored: [Scored], run: Run) -> List<LotRecord> {
   spec in_run = scored.filter(it => run.has(it.unit.serial))
   claim result.sum(record => record.inside.machines) == in_run.size
   claim result.sum(record => record.inside.hours) == in_run.sum(it => it.unit.hours)
-  claim result.sum(record => record.inside.failures) == in_run.count(it => it.unit.has_failed)
+  claim result.sum(record => record.inside.failures) == in_run.count(it => it.unit.has_failed())
   claim result.sum(record => record.inside.expected) == in_run.sum(it => it.expected)
 
   groups = group_by_lot(scored)
@@ -174,7 +174,7 @@ pub fn lots_in(scored: [Scored], run: Run) -> List<LotRecord> {
 
   prove every record in records {
     record.inside.failures == scored.count(
-      it => run.has(it.unit.serial) and it.unit.lot == record.lot and it.unit.has_failed
+      it => run.has(it.unit.serial) and it.unit.lot == record.lot and it.unit.has_failed()
     )
   } by {
     failures_in_run(scored, run, record.lot)
@@ -186,7 +186,7 @@ pub fn lots_in(scored: [Scored], run: Run) -> List<LotRecord> {
     scored,
     run,
     records,
-    it => Int(it.unit.has_failed),
+    it => Int(it.unit.has_failed()),
     record => record.inside.failures,
   )
   proof records_add_up(scored, run, records, it => it.expected, record => record.inside.expected)

@@ -21,12 +21,12 @@ pub fn study_of(fleet: Fleet, part: Part, today: Month) -> Study {
   claim result.finding == investigate(result.units)
   claim result.run() == result.finding.run()
   claim if result.batch is some(batch) {
-    result.units.count(unit => batch.run.has(unit.serial) and unit.has_failed) >= 10
+    result.units.count(unit => batch.run.has(unit.serial) and unit.has_failed()) >= 10
   }
 
   claim if result.batch is some(batch) and batch.blame is :lot(lot) {
     result.finding.scored.count(
-      it => batch.run.has(it.unit.serial) and it.unit.lot == lot and it.unit.has_failed
+      it => batch.run.has(it.unit.serial) and it.unit.lot == lot and it.unit.has_failed()
     ) >= 10
   }
 
@@ -54,7 +54,7 @@ pub fn study_of(fleet: Fleet, part: Part, today: Month) -> Study {
   Study { part, units, finding, batch }
 }
 
-pub fn Study.waiting(self) -> Int { @units.count(unit => unit.is_waiting) }
+pub fn Study.waiting(self) -> Int { @units.count(unit => unit.state == :waiting) }
 
 pub fn Study.repeats(self) -> Int { @units.sum(unit => unit.repeats) }
 

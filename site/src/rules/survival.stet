@@ -14,7 +14,7 @@ pub spec fn reaching(units: [Unit], hours: Int) -> Int {
 
 // How many parts were still working after this long.
 spec fn outlasting(units: [Unit], hours: Int) -> Int {
-  units.count(unit => unit.hours > hours or (unit.hours == hours and not unit.has_failed))
+  units.count(unit => unit.hours > hours or (unit.hours == hours and not unit.has_failed()))
 }
 
 // One part failed at this age, out of `at_risk` that could have.
@@ -32,7 +32,7 @@ fn life_table(units: [Unit]) -> LifeTable? {
   claim if result is some(life) {
     every age: Int {
       life.failures.count(it => it.hours == age)
-        == units.count(unit => unit.has_failed and unit.hours == age and age <= life.end)
+        == units.count(unit => unit.has_failed() and unit.hours == age and age <= life.end)
     }
   }
 
@@ -47,7 +47,7 @@ fn life_table(units: [Unit]) -> LifeTable? {
   }
 
   // A part that fails at some age was at risk together with those that are still working at it.
-  by_age = units.sorted_by(unit => (unit.hours, not unit.has_failed))
+  by_age = units.sorted_by(unit => (unit.hours, not unit.has_failed()))
   if by_age.size < min_reached { return none }
   end = by_age[by_age.size - min_reached].hours
   proof rank_bounds(units, by_age, by_age.size - min_reached, end)
@@ -57,7 +57,7 @@ fn life_table(units: [Unit]) -> LifeTable? {
   for i, unit in by_age {
     invariant every age: Int {
       failures.count(it => it.hours == age)
-        == by_age[..i].count(it => it.has_failed and it.hours == age and age <= end)
+        == by_age[..i].count(it => it.has_failed() and it.hours == age and age <= end)
     }
 
     invariant is_in_order(failures)
@@ -69,7 +69,7 @@ fn life_table(units: [Unit]) -> LifeTable? {
       0 < it.hours <= end and outlasting(units, it.hours) < it.at_risk <= reaching(units, it.hours)
     }
 
-    if not unit.has_failed or unit.hours > end { continue }
+    if not unit.has_failed() or unit.hours > end { continue }
     proof rank_bounds(units, by_age, i, unit.hours)
     failures.push(Failure { hours: unit.hours, at_risk: by_age.size - i })
   }

@@ -33,7 +33,7 @@ test "a whole curve agrees with a working that goes an hour at a time" (samples:
   var hour = 0, surviving = 1.0
   while units.count(unit => unit.hours > hour) >= 5 {
     hour += 1
-    failures = units.count(unit => unit.has_failed and unit.hours == hour)
+    failures = units.count(unit => unit.has_failed() and unit.hours == hour)
     surviving *= 1.0 - F64(failures) / F64(units.count(unit => unit.hours >= hour))
     step = curve.last_where(it => it.hours <= hour) else panic("a curve starts at no hours")
     expect step.share_failed.is_near(1.0 - surviving, 1e-12)

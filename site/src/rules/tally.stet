@@ -6,7 +6,7 @@ pub data Tally { machines: Int, hours: Int, failures: Int, expected: Int }
 pub spec fn Tally.is_total_of(self, group: [Scored]) -> Bool {
   @machines == group.size
     and @hours == group.sum(it => it.unit.hours)
-    and @failures == group.count(it => it.unit.has_failed)
+    and @failures == group.count(it => it.unit.has_failed())
     and @expected == group.sum(it => it.expected)
 }
 
@@ -16,7 +16,7 @@ pub fn tally(group: [Scored]) -> Tally {
   Tally {
     machines: group.size,
     hours: group.sum(scored => scored.unit.hours),
-    failures: group.count(scored => scored.unit.has_failed),
+    failures: group.count(scored => scored.unit.has_failed()),
     expected: group.sum(scored => scored.expected),
   }
 }

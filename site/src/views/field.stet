@@ -116,7 +116,7 @@ view Stalks(fleet: Fleet, study: Study, filter: Filter, x: Scale, y: Scale) {
     }
     <path class="stalk" d={stalks(fleet, study.units, filter)}/>
   </Drawing>
-  for unit in study.units if unit.has_failed key unit.serial {
+  for unit in study.units if unit.has_failed() key unit.serial {
     place = F64(place_of(fleet, unit.serial))
     if not x.has(place) { continue }
     <span

@@ -7,7 +7,7 @@ import ../rules/months { Calendar, Month }
 import ../rules/study { Study }
 import ./plot { Axis, Drawing, Plot, Tick }
 import ./scale { Scale, scale_around }
-import ./words { crop_noun, hours_text, no_hours_text }
+import ./words { crop_noun, hours_text, why_no_hours }
 
 pub view MachineRecord(fleet: Fleet, machine: Machine, studies: [Study], today: Month, on.close) {
   name = machine.label
@@ -99,15 +99,21 @@ view PartLine(fleet: Fleet, machine: Machine, study: Study, today: Month) {
         <small class="withdrawn">"Claim at {hours_text(hours)} withdrawn on {date}"</small>
       }
     </div>
-    if machine.claim_month(study.part, today) is some(month) {
-      <b class="state">"Failed at {hours_text(unit.hours)}, {fleet.calendar.short_name(month)}"</b>
-    } else if machine.fittings[study.part].first_claim(today) is some(waiting) {
-      <b class="state">
-        "Claimed at {hours_text(waiting.hours)} on {fleet.calendar.date(waiting.month, waiting.day)}, waiting for a reading"
-      </b>
-    } else {
-      <span class="state muted">
-        if unit.hours == 0 { "{no_hours_text(fleet, machine.serial, today)}" } else { "Working" }
+    match unit.state {
+      :failed => {
+        month = machine.claim_month(study.part, today) else panic("a reading has reached the claim")
+        <b class="state">
+          "Failed at {hours_text(unit.hours)}, {fleet.calendar.short_name(month)}"
+        </b>
+      }
+      :waiting => {
+        made = machine.fittings[study.part].first_claim(today) else panic("a claim is waiting")
+        <b class="state">
+          "Claimed at {hours_text(made.hours)} on {fleet.calendar.date(made.month, made.day)}, waiting for a reading"
+        </b>
+      }
+      :working => <span class="state muted">
+        {why_no_hours(fleet, unit, today)?.label else "Working"}
       </span>
     }
   </li>

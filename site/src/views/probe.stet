@@ -5,7 +5,7 @@ import ../rules/fleet { Fleet }
 import ../rules/months { Month }
 import ./field_shapes { place_of, serial_at }
 import ./scale { Scale }
-import ./words { hours_text, no_hours_text }
+import ./words { hours_text, why_no_hours }
 
 // Stalks are under a pixel wide, so a failure's dot catches the pointer from this far away.
 const snap_pixels = 9.0
@@ -17,7 +17,7 @@ fn in_view(fleet: Fleet, units: [Unit], x: Scale) -> List<Unit> {
 }
 
 fn dots(fleet: Fleet, units: [Unit], x: Scale) -> List<Unit> {
-  in_view(fleet, units, x).filter(unit => unit.has_failed)
+  in_view(fleet, units, x).filter(unit => unit.has_failed())
 }
 
 fn unit_at(fleet: Fleet, units: [Unit], x: Scale, y: Scale, pointer: PointerEvent) -> Unit? {
@@ -37,9 +37,12 @@ fn pixels_to(fleet: Fleet, unit: Unit, x: Scale, y: Scale, pointer: PointerEvent
   (across - pointer.x).hypot(down - pointer.y)
 }
 
-fn state(fleet: Fleet, unit: Unit, today: Month) -> Text {
-  if unit.hours == 0 { return no_hours_text(fleet, unit.serial, today) }
-  "{if unit.has_failed { "Failed at" } else { "Working after" }} {hours_text(unit.hours)}"
+fn state_text(fleet: Fleet, unit: Unit, today: Month) -> Text {
+  if why_no_hours(fleet, unit, today) is some(reason) { return reason.label }
+  match unit.state {
+    :failed => "Failed at {hours_text(unit.hours)}"
+    :working | :waiting => "Working after {hours_text(unit.hours)}"
+  }
 }
 
 // The pointer is kept, and not the machine under it, so that the label follows a replay or a zoom.
@@ -88,7 +91,7 @@ pub view Probe(fleet: Fleet, units: [Unit], today: Month, x: Scale, y: Scale, on
       left = x.percent(F64(place_of(fleet, unit.serial)))
       <span class="marker" style.left="{left}%" style.height="{y.percent(F64(unit.hours))}%"></span>
       <p class="readout" aria-live="polite" class.is-flipped={left > 50.0} style.left="{left}%">
-        <b>"{fleet.label_of(unit.serial)}: {state(fleet, unit, today)}"</b>
+        <b>"{fleet.label_of(unit.serial)}: {state_text(fleet, unit, today)}"</b>
         " {fleet.catalog.crops[unit.crop]}, lot {unit.lot.code}"
       </p>
     } else {

@@ -10,7 +10,7 @@ import ../rules/exposure { Unit }
 import ../rules/fleet { Fleet, Run }
 import ../rules/months { Month }
 import ../rules/study { Study }
-import ./words { no_hours_text, part_noun }
+import ./words { part_noun, why_no_hours }
 
 // The search only sees fields, so a `warning` that's shown in place of the hours has to be one.
 data WatchRow {
@@ -35,7 +35,7 @@ fn rows_for(fleet: Fleet, study: Study, today: Month, units: [Unit]) -> List<Wat
     crop: fleet.catalog.crops[unit.crop],
     lot: unit.lot.code,
     hours: unit.hours,
-    warning: if unit.hours == 0 { no_hours_text(fleet, unit.serial, today) } else { none },
+    warning: why_no_hours(fleet, unit, today)?.label,
     concern: concern(study, unit),
   })
 }
@@ -143,13 +143,13 @@ fn summary(fleet: Fleet, study: Study, today: Month, listed: [Unit]) -> Text {
     text.add(" Lot {lot.code} is on {listed.count(unit => unit.lot == lot)} of them.")
   }
 
-  without_hours = listed.filter(unit => unit.hours == 0)
-  unused = without_hours.count(unit => fleet.has_been_read(unit.serial, today))
+  reasons = listed.filter_map(unit => why_no_hours(fleet, unit, today))
+  unused = reasons.count(reason => reason == :unused)
   if unused > 0 {
     text.add(" {unused.with_noun("has", "have")} never worked, which is no sign of being sound.")
   }
 
-  unread = without_hours.size - unused
+  unread = reasons.count(reason => reason == :unread)
   if unread > 0 {
     text.add(" {unread.with_noun("has", "have")} no reading yet.")
   }

@@ -2,6 +2,7 @@
 import unicode
 import ../rules/baseline { in_failures }
 import ../rules/catalog { Crop, Part }
+import ../rules/exposure { Unit }
 import ../rules/fleet { Fleet, Run }
 import ../rules/months { Month }
 import ../rules/tally { rate, rate_hours }
@@ -13,8 +14,15 @@ pub const reading_at_claim_text = "A reading that has the date of any claim on i
 pub fn hours_text(hours: Int) -> Text { "{hours.with_commas()} h" }
 
 // What's said in place of zero hours. A machine that has no reading may well have worked.
-pub fn no_hours_text(fleet: Fleet, serial: Int, today: Month) -> Text {
-  if fleet.has_been_read(serial, today) { "Not used yet" } else { "No reading yet" }
+pub table NoHours | label: Str {
+  unused          | "Not used yet"
+  unread          | "No reading yet"
+}
+
+// Returns none if the part has hours to show.
+pub fn why_no_hours(fleet: Fleet, unit: Unit, today: Month) -> NoHours? {
+  if unit.hours > 0 { return none }
+  if fleet.has_been_read(unit.serial, today) { NoHours.unused } else { NoHours.unread }
 }
 
 pub fn rate_text(failures: Int, hours: Int) -> Text {

@@ -76,7 +76,7 @@ proof fn rates_give_fair_shares(unit: Unit, units: [Unit], rates: Rates) {
 
 proof fn later_failures_add_nothing(unit: Unit, units: [Unit], bands: Int) {
   require 0 <= bands <= (unit.hours + 99) / 100
-  require units.all(other => not other.has_failed or other.hours >= unit.hours + 100)
+  require units.all(other => not other.has_failed() or other.hours >= unit.hours + 100)
   claim shares_below(unit, units, bands) == 0
 
   if bands > 0 {
@@ -159,7 +159,7 @@ proof fn band_adds_up(units: [Unit], band: Int) {
 }
 
 spec fn excess_below(unit: Unit, units: [Unit], bands: Int) -> Int {
-  Int(unit.has_failed and unit.hours <= bands * 100) * 1_000_000_000_000
+  Int(unit.has_failed() and unit.hours <= bands * 100) * 1_000_000_000_000
     - shares_below(unit, units, bands)
 }
 
@@ -190,7 +190,7 @@ proof fn totals_round_down(group: [Unit], units: [Unit], bands: Int) {
   require every it in group { it.hours <= bands * 100 }
 
   spec shortfall =
-    group.count(it => it.has_failed) * one_failure - group.sum(it => fair_expectation(it, units))
+    group.count(it => it.has_failed()) * one_failure - group.sum(it => fair_expectation(it, units))
   claim 0
     <= shortfall * 1_000_000 - group.sum(it => excess_below(it, units, bands))
     <= group.size * 1_000_000
@@ -206,7 +206,7 @@ proof fn fleet_adds_up(units: [Unit], bands: Int) {
   require bands >= 0 and every it in units { it.hours <= bands * 100 }
 
   spec shortfall =
-    units.count(it => it.has_failed) * one_failure - units.sum(it => fair_expectation(it, units))
+    units.count(it => it.has_failed()) * one_failure - units.sum(it => fair_expectation(it, units))
   claim 0 <= shortfall * 1_000_000 <= units.size * (12_000_000 + bands)
 
   bands_below_add_up(units, bands)

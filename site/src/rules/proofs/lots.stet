@@ -15,7 +15,7 @@ proof fn slice_is_difference(scored: [Scored], start: Int, end: Int, before: Tal
   require 0 <= start <= end <= scored.size
   require before.is_total_of(scored[..start]) and after.is_total_of(scored[..end])
   claim after.hours - before.hours == scored[start..end].sum(it => it.unit.hours)
-  claim after.failures - before.failures == scored[start..end].count(it => it.unit.has_failed)
+  claim after.failures - before.failures == scored[start..end].count(it => it.unit.has_failed())
   claim after.expected - before.expected == scored[start..end].sum(it => it.expected)
 }
 
@@ -84,8 +84,8 @@ proof fn lot_is_in_run(scored: [Scored], run: Run, lot: Lot) {
 proof fn failures_in_run(scored: [Scored], run: Run, lot: Lot) {
   claim scored
       .filter(it => it.unit.lot == lot and run.has(it.unit.serial))
-      .count(it => it.unit.has_failed)
-    == scored.count(it => run.has(it.unit.serial) and it.unit.lot == lot and it.unit.has_failed)
+      .count(it => it.unit.has_failed())
+    == scored.count(it => run.has(it.unit.serial) and it.unit.lot == lot and it.unit.has_failed())
 }
 
 // Whatever the figure, each of the run's machines brings it to just one record.
@@ -122,7 +122,7 @@ proof fn used_have_the_failures(scored: [Scored], is_picked: fn(Scored) -> Bool)
 
   spec picked = scored.filter(is_picked)
   spec used = scored.filter(it => it.unit.hours > 0).filter(is_picked)
-  claim used.count(it => it.unit.has_failed) == picked.count(it => it.unit.has_failed)
+  claim used.count(it => it.unit.has_failed()) == picked.count(it => it.unit.has_failed())
   claim used.sum(it => it.expected) == picked.sum(it => it.expected)
 
   if scored.size > 0 { used_have_the_failures(scored[..scored.size - 1], is_picked) }
@@ -134,7 +134,7 @@ proof fn same_period_among_used(scored: [Scored], run: Run, lot: Lot) {
   spec used = scored.filter(it => it.unit.hours > 0)
   spec of_all = built_in_period(scored, run, lot)
   spec of_used = built_in_period(used, run, lot)
-  claim of_used.count(it => it.unit.has_failed) == of_all.count(it => it.unit.has_failed)
+  claim of_used.count(it => it.unit.has_failed()) == of_all.count(it => it.unit.has_failed())
   claim of_used.sum(it => it.expected) == of_all.sum(it => it.expected)
 
   used_have_the_failures(
@@ -188,7 +188,7 @@ proof fn failed_lot_is_used(scored: [Scored], run: Run, record: LotRecord) {
 
   if record.inside.failures > 0 {
     prove scored.any(
-      it => run.has(it.unit.serial) and it.unit.lot == record.lot and it.unit.has_failed
+      it => run.has(it.unit.serial) and it.unit.lot == record.lot and it.unit.has_failed()
     )
   }
 }

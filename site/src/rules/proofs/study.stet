@@ -7,8 +7,8 @@ proof fn units_have_every_claim(machines: [Machine], units: [Unit], part: Part, 
 
   require units
     == machines.filter(it => it.built_month <= today).map(it => unit_of(it, part, today))
-  claim units.count(unit => unit.has_failed)
-      + units.count(unit => unit.is_waiting)
+  claim units.count(unit => unit.has_failed())
+      + units.count(unit => unit.state == :waiting)
       + units.sum(unit => unit.repeats)
       + units.sum(unit => unit.withdrawn)
     == machines.sum(machine => claims_by(machine, part, today))

@@ -1,7 +1,7 @@
 part of survival
 
 spec fn comes_no_later(a: Unit, b: Unit) -> Bool {
-  a.hours < b.hours or (a.hours == b.hours and (a.has_failed or not b.has_failed))
+  a.hours < b.hours or (a.hours == b.hours and (a.has_failed() or not b.has_failed()))
 }
 
 // A part's place in the order says how many have reached its age.
@@ -13,14 +13,14 @@ proof fn rank_bounds(units: [Unit], by_age: [Unit], at: Int, age: Int) {
   require age == by_age[at].hours
   claim if age > 0 { reaching(units, age) >= by_age.size - at }
   claim reaching(units, age + 1) < by_age.size - at
-  claim if by_age[at].has_failed { outlasting(units, age) < by_age.size - at }
+  claim if by_age[at].has_failed() { outlasting(units, age) < by_age.size - at }
 
   count_from(by_age, at, unit => unit.hours > 0 and unit.hours >= age)
   count_from(by_age, at + 1, unit => unit.hours > 0 and unit.hours >= age + 1)
   count_from(
     by_age,
     at + 1,
-    unit => unit.hours > age or (unit.hours == age and not unit.has_failed),
+    unit => unit.hours > age or (unit.hours == age and not unit.has_failed()),
   )
 }
 
