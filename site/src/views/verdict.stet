@@ -10,13 +10,15 @@ import ../rules/tally { Tally }
 import ./words { expected_text, hours_text, part_noun, rate_text, run_text, told_apart }
 
 pub view VerdictPanel(fleet: Fleet, study: Study, today: Month, dropped: DroppedLot?) {
+  wording = wording_of(fleet, study)
+
   <section class="verdict" class.is-named={study.batch is not none}>
     <div class="conclusion">
       <p class="eyebrow">
         "{fleet.catalog.parts[study.part]}, at the end of {fleet.calendar.name(today)}"
       </p>
-      <h2>{headline(study)}</h2>
-      <p class="reason">{reason(fleet, study)}</p>
+      <h2>{wording.headline}</h2>
+      <p class="reason">{wording.reason}</p>
       if not_counted(study) is some(text) { <p class="not-counted">{text}</p> }
       if dropped is some(DroppedLot { lot, last_named }) {
         <p class="dropped">
@@ -29,41 +31,60 @@ pub view VerdictPanel(fleet: Fleet, study: Study, today: Month, dropped: Dropped
   </section>
 }
 
-fn headline(study: Study) -> Text {
+data Wording { headline: Text, reason: Text }
+
+fn wording_of(fleet: Fleet, study: Study) -> Wording {
+  finding = study.finding
   if study.batch is some(batch) {
-    return match batch.blame {
-      :lot(lot) => "{lot.supplier}’s lot {lot.code} is the bad batch"
-      :too_few => "A bad run, but no lot can be named"
-      :none_stands_out => "A bad run, but no lot stands out"
+    batch_wording(fleet, batch, finding.inside)
+  } else if finding.failures() == 0 {
+    (headline, news) = if study.waiting() > 0 {
+      ("No failures counted yet", "claim has been counted yet")
+    } else {
+      ("No failures so far", "has failed")
     }
-  }
 
-  if study.finding.failures() == 0 {
-    return if study.waiting() > 0 { "No failures counted yet" } else { "No failures so far" }
-  }
-
-  if study.finding.verdict == :too_few {
-    "Too few failures to name a batch"
+    Wording {
+      headline,
+      reason: "No {part_noun(fleet, study.part)} {news}. Only the hours that have been worked count in its favor.",
+    }
+  } else if finding.verdict == :too_few {
+    Wording {
+      headline: "Too few failures to name a batch",
+      reason: "The worst stretch of serial numbers has {comparison(finding.inside)} No batch is named on fewer than {min_failures}.",
+    }
   } else {
-    "Too little excess to name a batch"
+    Wording {
+      headline: "Too little excess to name a batch",
+      reason: "The worst stretch of serial numbers has {comparison(finding.inside)} That doesn’t clear the part: a small batch, or a lot spread through the fleet, can hide among its {finding.failures().with_noun("failure")}.",
+    }
   }
 }
 
-fn reason(fleet: Fleet, study: Study) -> Text {
-  inside = study.finding.inside
-  failures = inside.failures.with_noun("failure", "failures")
-  comparison = "{failures}, where hours and crops would explain {expected_text(inside.expected)}."
-  if study.batch is some(batch) {
-    "Machines {run_text(fleet, batch.run)} have had {comparison} {lot_reason(batch)}"
-  } else if study.finding.failures() == 0 {
-    news = if study.waiting() > 0 { "claim has been counted yet" } else { "has failed" }
-    "No {part_noun(fleet, study.part)} {news}. Only the hours that have been worked count in its favor."
-  } else if study.finding.verdict == :too_few {
-    "The worst stretch of serial numbers has {comparison} No batch is named on fewer than {min_failures}."
-  } else {
-    all_failures = study.finding.failures().with_noun("failure")
-    "The worst stretch of serial numbers has {comparison} That doesn’t clear the part: a small batch, or a lot spread through the fleet, can hide among its {all_failures}."
+fn batch_wording(fleet: Fleet, batch: Batch, inside: Tally) -> Wording {
+  of_run = "Machines {run_text(fleet, batch.run)} have had {comparison(inside)}"
+  match batch.blame {
+    :lot(lot) => {
+      record =
+        batch.lots.first_where(it => it.lot == lot) else panic("only the run's lots are blamed")
+      Wording {
+        headline: "{lot.supplier}’s lot {lot.code} is the bad batch",
+        reason: "{of_run} Lot {lot.code} accounts for {record.inside.failures} of them.",
+      }
+    }
+    :too_few => Wording {
+      headline: "A bad run, but no lot can be named",
+      reason: "{of_run} No one lot has {min_failures} of them.",
+    }
+    :none_stands_out => Wording {
+      headline: "A bad run, but no lot stands out",
+      reason: "{of_run} The evidence doesn’t single out one lot, so look at the assembly line too.",
+    }
   }
+}
+
+fn comparison(stretch: Tally) -> Text {
+  "{stretch.failures.with_noun("failure")}, where hours and crops would explain {expected_text(stretch.expected)}."
 }
 
 fn not_counted(study: Study) -> Text? {
@@ -80,18 +101,6 @@ fn not_counted(study: Study) -> Text? {
     "Not counted: {last}."
   } else {
     "Not counted: {kinds.join(", ")}, and {last}."
-  }
-}
-
-fn lot_reason(batch: Batch) -> Text {
-  match batch.blame {
-    :lot(lot) => {
-      record =
-        batch.lots.first_where(it => it.lot == lot) else panic("only the run's lots are blamed")
-      "Lot {lot.code} accounts for {record.inside.failures} of them."
-    }
-    :too_few => "No one lot has {min_failures} of them."
-    :none_stands_out => "The evidence doesn’t single out one lot, so look at the assembly line too."
   }
 }
 
