@@ -1,8 +1,9 @@
 // These try the search on fleets whose truth is known.
 import ../rules/at_risk { at_risk }
+import ../rules/blame { blame }
 import ../rules/exposure { Unit }
 import ../rules/finding { investigate }
-import ../rules/lots { blame, lots_in }
+import ../rules/lots { lots_in }
 import ../rules/study { study_of }
 
 test "a number always gives the same fleet, and another number gives another" {

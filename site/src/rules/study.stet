@@ -1,9 +1,10 @@
 import ./at_risk { at_risk }
+import ./blame { Blame, also_standing_out, blame }
 import ./catalog { Lot, Part }
 import ./exposure { Unit, unit_of }
 import ./finding { Finding, investigate }
 import ./fleet { Fleet, Run, is_idle_until_built }
-import ./lots { Blame, LotRecord, also_standing_out, blame, lots_in }
+import ./lots { LotRecord, lots_in }
 import ./machine { Machine }
 import ./months { Month }
 

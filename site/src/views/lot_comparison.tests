@@ -1,7 +1,7 @@
 import random
 import test_tabs { BrowserTab, css, open_tab }
 import ../records/reader { read_fleet }
-import ../rules/lots { blame }
+import ../rules/blame { blame }
 import ../rules/study { study_of }
 import ../test_helpers/augers { Auger, acme_7b, alike, augers, claim_if, files_of, two_bad_lots }
 import ../test_helpers/by_hand { Row, Stretch, in_chain_run }
