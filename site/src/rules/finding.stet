@@ -2,6 +2,7 @@
 import ./baseline { Scored, one_failure, score }
 import ./exposure { Unit }
 import ./fleet { Run, is_in_serial_order }
+import ./proofs/runs { run_is_slice }
 import ./search { Span, greatest_span }
 import ./tally { Tally, tally }
 
@@ -111,16 +112,16 @@ pub fn investigate(units: [Unit]) -> Finding {
   Span { start, end } = worst_stretch(scored)
   inside = tally(scored[start..end])
   outside = tally(scored[..start] + scored[end..])
-
-  // The prover can do without these two steps, but only by a long search.
   proof scoring_keeps_totals(units, scored)
+
+  // The prover can do without this step, but only by a long search.
   proof split_keeps_totals(scored, start, end, inside, outside)
 
   verdict: Verdict = if inside.failures < min_failures {
     :too_few
   } else if has_enough_excess(inside, outside) {
     run = Run { first: units[start].serial, last: units[end - 1].serial }
-    proof run_is_slice(units, scored, run, start, end)
+    proof run_is_slice(scored, run, start, end)
     :batch(run)
   } else {
     :too_little_excess

@@ -2,6 +2,7 @@
 import ./baseline { Scored }
 import ./catalog { Lot }
 import ./fleet { Run }
+import ./proofs/runs { run_is_slice }
 import ./proofs/sums { subtotals_add_up }
 import ./tally { Tally, tally }
 
@@ -75,7 +76,7 @@ fn Stretches.tally(self, serials: Run) -> Tally {
 
   start = @scored.partition_point(it => it.unit.serial < serials.first)
   end = @scored.partition_point(it => it.unit.serial <= serials.last)
-  proof stretch_is_slice(@scored, serials, start, end)
+  proof run_is_slice(@scored, serials, start, end)
   proof slice_is_difference(@scored, start, end, @totals[start], @totals[end])
   @totals[end].minus(@totals[start])
 }
@@ -122,12 +123,6 @@ pub fn lots_in(scored: [Scored], run: Run) -> List<LotRecord> {
     every j in 0..i { result[j].lot != result[i].lot }
   }
 
-  claim every record in result {
-    record.inside.failures == scored.count(
-      it => run.has(it.unit.serial) and it.unit.lot == record.lot and it.unit.has_failed()
-    )
-  }
-
   // No lot is compared that the run never used.
   claim every record in result {
     scored.any(it => run.has(it.unit.serial) and it.unit.lot == record.lot)
@@ -169,14 +164,6 @@ pub fn lots_in(scored: [Scored], run: Run) -> List<LotRecord> {
   records = lots.map(lot => record_of(lot, groups.get(lot) else [], run, stretches))
   prove every record in records { is_record_of(record, scored, run) } by {
     group_gives_record(scored, run, record)
-  }
-
-  prove every record in records {
-    record.inside.failures == scored.count(
-      it => run.has(it.unit.serial) and it.unit.lot == record.lot and it.unit.has_failed()
-    )
-  } by {
-    failures_in_run(scored, run, record.lot)
   }
 
   proof records_add_up(scored, run, records, _ => 1, record => record.inside.machines)

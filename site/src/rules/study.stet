@@ -26,9 +26,10 @@ pub fn study_of(fleet: Fleet, part: Part, today: Month) -> Study {
   }
 
   claim if result.batch is some(batch) and batch.blame is :lot(lot) {
-    result.finding.scored.count(
-      it => batch.run.has(it.unit.serial) and it.unit.lot == lot and it.unit.has_failed()
-    ) >= 10
+    result.finding.scored
+        .filter(it => it.unit.lot == lot and batch.run.has(it.unit.serial))
+        .count(it => it.unit.has_failed())
+      >= 10
   }
 
   claim if result.batch is some(batch) {

@@ -1,22 +1,5 @@
 part of finding
 
-// Picking machines by serial number gives the same ones as picking them by position.
-proof fn run_is_slice(units: [Unit], scored: [Scored], run: Run, start: Int, end: Int) {
-  require 0 <= start <= end <= scored.size and scored.size == units.size
-  require every i, it in scored {
-    it.unit == units[i] and run.has(it.unit.serial) == (start <= i < end)
-  }
-
-  claim scored.filter(it => run.has(it.unit.serial)) == scored[start..end]
-  claim units.count(unit => run.has(unit.serial) and unit.has_failed())
-    == scored[start..end].count(it => it.unit.has_failed())
-
-  rest = scored.size - 1
-  if rest >= 0 {
-    run_is_slice(units[..rest], scored[..rest], run, min(start, rest), min(end, rest))
-  }
-}
-
 proof fn excesses_add_up(group: [Scored], excesses: [Int]) {
   require excesses.size == group.size
   require every i, it in group {
@@ -35,6 +18,10 @@ proof fn scoring_keeps_totals(units: [Unit], scored: [Scored]) {
   require every i, it in scored { it.unit == units[i] }
   claim scored.count(it => it.unit.has_failed()) == units.count(unit => unit.has_failed())
   claim scored.sum(it => it.unit.hours) == units.sum(unit => unit.hours)
+  claim every run: Run {
+    scored.filter(it => run.has(it.unit.serial)).count(it => it.unit.has_failed())
+      == units.count(unit => run.has(unit.serial) and unit.has_failed())
+  }
 
   rest = scored.size - 1
   if rest >= 0 { scoring_keeps_totals(units[..rest], scored[..rest]) }

@@ -1,16 +1,5 @@
 part of lots
 
-proof fn stretch_is_slice(scored: [Scored], serials: Run, start: Int, end: Int) {
-  require 0 <= start <= end <= scored.size
-  require every i, it in scored { serials.has(it.unit.serial) == (start <= i < end) }
-  claim scored.filter(it => serials.has(it.unit.serial)) == scored[start..end]
-
-  rest = scored.size - 1
-  if rest >= 0 {
-    stretch_is_slice(scored[..rest], serials, min(start, rest), min(end, rest))
-  }
-}
-
 proof fn slice_is_difference(scored: [Scored], start: Int, end: Int, before: Tally, after: Tally) {
   require 0 <= start <= end <= scored.size
   require before.is_total_of(scored[..start]) and after.is_total_of(scored[..end])
@@ -79,13 +68,6 @@ proof fn group_gives_record(scored: [Scored], run: Run, record: LotRecord) {
 proof fn lot_is_in_run(scored: [Scored], run: Run, lot: Lot) {
   require scored.filter(it => run.has(it.unit.serial)).any(it => it.unit.lot == lot)
   claim scored.any(it => run.has(it.unit.serial) and it.unit.lot == lot)
-}
-
-proof fn failures_in_run(scored: [Scored], run: Run, lot: Lot) {
-  claim scored
-      .filter(it => it.unit.lot == lot and run.has(it.unit.serial))
-      .count(it => it.unit.has_failed())
-    == scored.count(it => run.has(it.unit.serial) and it.unit.lot == lot and it.unit.has_failed())
 }
 
 // Whatever the figure, each of the run's machines brings it to just one record.
