@@ -5,7 +5,7 @@ import ../rules/fleet { Fleet, Run }
 import ../rules/machine { Claim, Fitting, Hours, Machine }
 import ./flaws { Flaw, draw_life }
 import ./maker { MadeUpCrop, MadeUpPart, Supplier, maker_catalog }
-import ./seasons { draw_readings, last_month, three_years }
+import ./seasons { draw_meter, last_month, three_years }
 
 const first_serial = 4001
 const machines_a_month = 40
@@ -30,13 +30,10 @@ pub fn make_up(number: Int) -> MadeUp {
     }
 
     built_month = position / machines_a_month
-    readings = draw_readings(edit rng, built_month, crop)
+    meter = draw_meter(edit rng, built_month, crop)
     fittings = List.filled_by(flaws.size, i => {
       lot = lots[i][position]
-      Fitting {
-        lot,
-        claims: claims_for(draw_life(edit rng, flaws[i], serial, lot, crop), readings),
-      }
+      Fitting { lot, claims: claims_for(draw_life(edit rng, flaws[i], serial, lot, crop), meter) }
     })
 
     Machine {
@@ -45,8 +42,8 @@ pub fn make_up(number: Int) -> MadeUp {
       built_month,
       built_day: 1 + position % machines_a_month * 28 / machines_a_month,
       crop: crop.in_catalog(),
-      readings,
-      first_read: built_month,
+      meter,
+      first_reading_month: built_month,
       fittings,
     }
   })
@@ -60,9 +57,9 @@ pub fn make_up(number: Int) -> MadeUp {
 
 // Made-up meters are read every month, and a failure is claimed before its month is out. Nothing
 // works in February, so no claim has the date of a sample file's reading, which would then be lost.
-fn claims_for(life: Hours, readings: [Hours]) -> List<Claim> {
-  if readings[last_month] < life { return [] }
-  [Claim { month: readings.partition_point(reading => reading < life), day: 28, hours: life }]
+fn claims_for(life: Hours, meter: [Hours]) -> List<Claim> {
+  if meter[last_month] < life { return [] }
+  [Claim { month: meter.partition_point(reading => reading < life), day: 28, hours: life }]
 }
 
 fn draw_crop(edit rng: Rng) -> MadeUpCrop {

@@ -69,7 +69,7 @@ fn is_in_planted_batch(unit: Unit, flaw: Flaw) -> Bool {
 
 test "in no month of 100 fleets is an innocent lot or run named" {
   set_time_limit(2m)
-  var innocent = List<(Int, Int, Int)>(), withdrawn = List<Int>()
+  var innocent = List<(Int, Int, Int)>(), dropped_out = List<Int>()
   for number in 1..=100 {
     MadeUp { fleet, flaws } = make_up(number)
     for part in 0..flaws.size {
@@ -85,7 +85,7 @@ test "in no month of 100 fleets is an innocent lot or run named" {
               and is_in_planted_batch(unit, flaws[part])
           )
         if is_wrong_lot or is_wrong_run { innocent.push((number, part, month)) }
-        if was_blamed and not is_blamed { withdrawn.push(number) }
+        if was_blamed and not is_blamed { dropped_out.push(number) }
         was_blamed = is_blamed
       }
     }
@@ -94,7 +94,7 @@ test "in no month of 100 fleets is an innocent lot or run named" {
   expect innocent == []
 
   // Each month is judged afresh, so a lot that only just stood out can drop back for a while.
-  expect withdrawn == [4, 21, 31, 36, 76, 96]
+  expect dropped_out == [4, 21, 31, 36, 76, 96]
 }
 
 test "when a lot is first named, the list has the machines on which it will fail later" {

@@ -32,7 +32,7 @@ pub fn sample_files(fleet: Fleet) -> Texts {
 
   for machine in machines {
     for month in machine.built_month..=calendar.last_month {
-      readings.write_row([machine.label, "{calendar.date(month, 31)}", "{machine.readings[month]}"])
+      readings.write_row([machine.label, "{calendar.date(month, 31)}", "{machine.meter[month]}"])
     }
 
     for part, fitting in machine.fittings {

@@ -1,4 +1,4 @@
-// Makes up a machine's hour readings: months of nothing, and then the harvest.
+// Makes up a machine's hour meter: months of nothing, and then the harvest.
 import random { Rng }
 import time
 import ../rules/machine { Hours }
@@ -25,20 +25,20 @@ table usual_hours(crop: MadeUpCrop, month_of_year: Int) -> Int {
   _         | _  => 0
 }
 
-pub fn draw_readings(edit rng: Rng, built_month: Month, crop: MadeUpCrop) -> List<Hours> {
+pub fn draw_meter(edit rng: Rng, built_month: Month, crop: MadeUpCrop) -> List<Hours> {
   // A few machines sit in a dealer's yard for a year or more.
   months_unsold = if rng.chance(0.08) { rng.between(12, 40) } else { rng.between(1, 3) }
   farm_size = 0.5 + 0.85 * rng.float()
 
-  var readings = List<Hours>(), meter: Hours = 0
+  var meter = List<Hours>(), total: Hours = 0
   for month in 0..max_months {
     if built_month + months_unsold <= month <= last_month {
       weather = 0.8 + 0.4 * rng.float()
-      meter += (F64(usual_hours(crop, month % 12 + 1)) * farm_size * weather).to_int_clamped(0, 744)
+      total += (F64(usual_hours(crop, month % 12 + 1)) * farm_size * weather).to_int_clamped(0, 744)
     }
 
-    readings.push(meter)
+    meter.push(total)
   }
 
-  readings
+  meter
 }

@@ -40,8 +40,8 @@ fn machine_of(records: SoundRecords, build: Build, catalog: Catalog) -> Machine?
     built_month: month_of(calendar, built),
     built_day: built.day,
     crop: try catalog.crops.find((try build.crop).value),
-    readings: meter_from(readings),
-    first_read: readings.map(it => it.month).min(),
+    meter: meter_from(readings),
+    first_reading_month: readings.map(it => it.month).min(),
     fittings,
   }
 }

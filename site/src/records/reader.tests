@@ -12,7 +12,7 @@ test "the augers make a fleet, from the first build to the latest date" {
   expect fleet.calendar.name(0) == "March 2021" and fleet.calendar.last_month == 17
   expect fleet.machines[0].label == "K002"
     and "{fleet.machines[0].built_on(fleet.calendar)}" == "2021-03-15"
-  expect [4, 5, 16, 17].map(month => fleet.machines[0].readings[month]) == [0, 100, 100, 200]
+  expect [4, 5, 16, 17].map(month => fleet.machines[0].meter[month]) == [0, 100, 100, 200]
   expect [4, 5, 17].map(month => fleet.unread_count(month)) == [100, 1, 1]
   expect study_of(fleet, 0, 17).blamed_lot()?.code == some("7B")
 }

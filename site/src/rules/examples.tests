@@ -22,14 +22,14 @@ pub fn harvester(serial: Int, claims: [Claim] = [], built_month: Month = 0) -> M
     built_month,
     built_day: 9,
     crop: wheat,
-    readings: List.filled_by(max_months, month => if month < 6 {
+    meter: List.filled_by(max_months, month => if month < 6 {
       0
     } else if month < 18 {
       200
     } else {
       350
     }),
-    first_read: 6,
+    first_reading_month: 6,
     fittings: [Fitting { lot: lot_a, claims }, Fitting { lot: lot_a }],
   }
 }

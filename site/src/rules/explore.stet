@@ -186,7 +186,7 @@ pub spec fn known_by(
 ) -> Int {
   if month < 0 or month > today { return 0 }
   machines.sum(machine => if part < machine.fittings.size {
-    brought_by(unit_of(machine, part, today).up_to(machine.readings[month]), run, filter, figure)
+    brought_by(unit_of(machine, part, today).up_to(machine.meter[month]), run, filter, figure)
   } else {
     0
   })
@@ -199,7 +199,7 @@ fn units_as_read(machines: [Machine], part: Part, today: Month, month: Month) ->
 
   var units = List<Unit>()
   for machine in machines {
-    reading = machine.readings[month]
+    reading = machine.meter[month]
     if reading > 0 { units.push(unit_of(machine, part, today).up_to(reading)) }
   }
 
@@ -287,7 +287,7 @@ pub proof fn idle_month_adds_nothing(
   figure: Figure,
 ) {
   require 0 < month <= today
-  require every machine in machines { machine.readings[month] == machine.readings[month - 1] }
+  require every machine in machines { machine.meter[month] == machine.meter[month - 1] }
   claim known_by(machines, part, today, month, run, filter, figure)
     == known_by(machines, part, today, month - 1, run, filter, figure)
 }

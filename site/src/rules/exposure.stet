@@ -28,14 +28,13 @@ pub fn unit_of(machine: Machine, part: Part, today: Month) -> Unit {
   spec claimed_at = machine.fittings[part].first_claim(today)?.hours
 
   // No part is credited with an hour that its machine's meter hasn't shown, whatever is claimed.
-  claim result.hours <= machine.readings[today]
-  claim result.has_failed() == (claimed_at is some(hours) and hours <= machine.readings[today])
-  claim (result.state == :waiting)
-    == (claimed_at is some(hours) and hours > machine.readings[today])
+  claim result.hours <= machine.meter[today]
+  claim result.has_failed() == (claimed_at is some(hours) and hours <= machine.meter[today])
+  claim (result.state == :waiting) == (claimed_at is some(hours) and hours > machine.meter[today])
   claim if result.has_failed() {
     some(result.hours) == claimed_at
   } else {
-    result.hours == machine.readings[today]
+    result.hours == machine.meter[today]
   }
 
   claim result.withdrawn == machine.fittings[part].claims.count(it => it.is_withdrawn(today))
@@ -45,7 +44,7 @@ pub fn unit_of(machine: Machine, part: Part, today: Month) -> Unit {
   claim result.crop == machine.crop and result.built_month == machine.built_month
 
   fitting = machine.fittings[part]
-  reached = machine.readings[today]
+  reached = machine.meter[today]
   claimed = fitting.first_claim(today)?.hours
   Unit {
     serial: machine.serial,

@@ -29,7 +29,7 @@ pub fn fits(catalog: Catalog, machine: Machine) -> Bool {
 }
 
 pub spec fn is_idle_until_built(machine: Machine) -> Bool {
-  (every month in 0..machine.built_month { machine.readings[month] == 0 })
+  (every month in 0..machine.built_month { machine.meter[month] == 0 })
     and every fitting in machine.fittings {
       every it in fitting.claims { it.month >= machine.built_month }
     }
@@ -54,7 +54,7 @@ pub fn Fleet.of(catalog: Catalog, calendar: Calendar, take machines: List<Machin
     if i > 0 and machine.serial <= machines[i - 1].serial { return none }
 
     // A meter never runs backward, so the last reading before the build speaks for them all.
-    if machine.built_month > 0 and machine.readings[machine.built_month - 1] > 0 { return none }
+    if machine.built_month > 0 and machine.meter[machine.built_month - 1] > 0 { return none }
     if machine.fittings.any(fitting => fitting.claims.any(it => it.month < machine.built_month)) {
       return none
     }
@@ -64,7 +64,7 @@ pub fn Fleet.of(catalog: Catalog, calendar: Calendar, take machines: List<Machin
 }
 
 pub fn Fleet.most_hours(self) -> Int {
-  @machines.map(machine => machine.readings[@calendar.last_month]).max() else 0
+  @machines.map(machine => machine.meter[@calendar.last_month]).max() else 0
 }
 
 pub fn Fleet.follows_build_dates(self) -> Bool {

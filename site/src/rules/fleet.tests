@@ -38,7 +38,9 @@ test "a fleet refuses a claim that's dated before its machine was built" {
 }
 
 test "a machine has no reading from when it's built until it's first read" {
-  fleet = fleet_of([harvester(1, built_month: 2), Machine { ..harvester(2), first_read: none }])
-    else panic("they're in order")
+  fleet = fleet_of([
+    harvester(1, built_month: 2),
+    Machine { ..harvester(2), first_reading_month: none },
+  ]) else panic("they're in order")
   expect [1, 2, 5, 6].map(month => fleet.unread_count(month)) == [1, 2, 2, 1]
 }

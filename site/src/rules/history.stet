@@ -76,7 +76,7 @@ pub spec fn look_alike(a: Machine, b: Machine, part: Part, today: Month) -> Bool
   if part >= a.fittings.size or part >= b.fittings.size { return false }
   (fitted_a, fitted_b) = (a.fittings[part], b.fittings[part])
   (a.serial, a.built_month, a.crop, fitted_a.lot) == (b.serial, b.built_month, b.crop, fitted_b.lot)
-    and (every month in 0..=today { a.readings[month] == b.readings[month] })
+    and (every month in 0..=today { a.meter[month] == b.meter[month] })
     and on_file(fitted_a.claims, today) == on_file(fitted_b.claims, today)
 }
 

@@ -56,25 +56,29 @@ pub fn Fitting.withdrawals(self, today: Month) -> List<(Withdrawal, Hours)> {
   found.sorted_by(((withdrawal, _)) => (withdrawal.month, withdrawal.day))
 }
 
-// `label` is the serial as it's written, and `serial` is its number. `readings` has the hour meter
-// at the end of every month. A meter never runs backward, and stands still after the records end.
+// `label` is the serial as it's written, and `serial` is its number. `meter` has the hours that the
+// meter is known to have reached by the end of every month. It never runs backward, and stands
+// still after the records end.
+//
+// A meter shows zero until it's read, so `first_reading_month` is what tells a machine that hasn't
+// been read from one that was read at zero. It's none if the machine has no reading at all.
 pub data Machine {
   key serial: Int,
   label: Text,
   built_month: Month,
   built_day: Int,
   crop: Crop,
-  readings: List<Hours>,
-  first_read: Month?,
+  meter: List<Hours>,
+  first_reading_month: Month?,
   fittings: List<Fitting>,
-} where readings.size == max_months and readings.is_sorted()
+} where meter.size == max_months and meter.is_sorted()
 
 pub fn Machine.built_on(self, calendar: Calendar) -> time.Date {
   calendar.date(@built_month, @built_day)
 }
 
 pub fn Machine.has_been_read(self, today: Month) -> Bool {
-  @first_read is some(month) and month <= today
+  @first_reading_month is some(month) and month <= today
 }
 
 // A claim that counts falls in the month when the meter reached its hours, whatever its own date,
@@ -83,11 +87,11 @@ pub fn Machine.claim_month(self, part: Part, today: Month) -> Month? {
   require part < @fittings.size
   claim every end in 0..=today {
     (result is some(month) and month <= end)
-      == (@fittings[part].first_claim(today) is some(first) and first.hours <= @readings[end])
+      == (@fittings[part].first_claim(today) is some(first) and first.hours <= @meter[end])
   }
 
   claim if result is some(month) { month <= today }
 
   first = try @fittings[part].first_claim(today)
-  Month.of(try @readings[..=today].find_where(reading => reading >= first.hours))
+  Month.of(try @meter[..=today].find_where(reading => reading >= first.hours))
 }

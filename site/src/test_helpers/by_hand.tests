@@ -10,7 +10,7 @@ pub data Row {
   lot: Text,
   hours: Int,
   has_failed: Bool,
-  readings: List<Int>,
+  meter: List<Int>,
 }
 
 pub fn rows(part: MadeUpPart, month: Int = 35, fleet: Int = 1) -> List<Row> {
@@ -24,9 +24,9 @@ pub fn rows(part: MadeUpPart, month: Int = 35, fleet: Int = 1) -> List<Row> {
       built_month: machine.built_month,
       crop: MadeUpCrop.all[machine.crop],
       lot: fitting.lot.code,
-      hours: min(life, machine.readings[month]),
-      has_failed: life <= machine.readings[month],
-      readings: machine.readings.map(reading => Int(reading)),
+      hours: min(life, machine.meter[month]),
+      has_failed: life <= machine.meter[month],
+      meter: machine.meter.map(shown => Int(shown)),
     })
   }
 

@@ -2,9 +2,6 @@
 .about > button { justify-content: start; }
 .unread { margin-bottom: 0.4rem; font-size: 0.85rem; }
 
-.note { width: min(38rem, 100vw - 1.5rem); max-width: none; }
-header { display: flex; align-items: center; justify-content: space-between; }
-h3 { font-size: 1.5rem; }
 .found { color: var(--straw); }
 .method { display: grid; gap: 0.75rem; padding-left: 1.25rem; }
 

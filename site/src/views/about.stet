@@ -1,7 +1,6 @@
 // Says which fleet this is, offers others, gives away what was planted, and explains the method.
 import browser
 import icons { Icon }
-import widgets/dialog
 import ../made_up/factory { MadeUp }
 import ../made_up/flaws { Flaw, tiring_hours }
 import ../made_up/samples { sample_files }
@@ -11,6 +10,7 @@ import ../rules/finding { min_failures }
 import ../rules/fleet { Fleet }
 import ../rules/months { Month }
 import ../rules/study { Study }
+import ./note { Note }
 import ./words { reading_at_claim_text, run_text }
 
 pub view AboutMadeUp(
@@ -77,16 +77,6 @@ view OpenAndExplain(is_own: Bool, on.ask) {
   if @shows_method {
     <Note title="How it works" on.close={@shows_method = false}><Method is_own={is_own}/></Note>
   }
-}
-
-pub view Note(title: Str, children: view(), on.close) {
-  <dialog.Dialog class="note" aria-label={title} on.close={on.close()}>
-    <header>
-      <h3>{title}</h3>
-      <button class="small" on.click={on.close()}>"Close"</button>
-    </header>
-    children()
-  </dialog.Dialog>
 }
 
 view Answers(fleet: Fleet, flaws: [Flaw], studies: [Study], today: Month) {

@@ -94,7 +94,7 @@ test "the calendar has each month's hours and claims, for the picked crop" {
   tab.click("Maize")
   maize = by_hand.rows(:chain).filter(row => row.crop == :maize)
   for month in 1..36 {
-    that_month = maize.flat_map(row => between([row], row.readings[month - 1], row.readings[month]))
+    that_month = maize.flat_map(row => between([row], row.meter[month - 1], row.meter[month]))
     expect read_column(tab, ".by-calendar", month) == described(that_month)
   }
 }
@@ -191,7 +191,7 @@ test "the keyboard can find out a month's claims and hours" {
   tab.focus("Last band of hours")
   for key in ["tab", "end", "left", "left"] { tab.press(key) }
   wait(1s)
-  october = by_hand.rows(:chain).flat_map(row => between([row], row.readings[32], row.readings[33]))
+  october = by_hand.rows(:chain).flat_map(row => between([row], row.meter[32], row.meter[33]))
   expect tab.texts(css("[role=tooltip]")) == ["October 2026: {described(october)}"]
 }
 

@@ -32,7 +32,7 @@ pub view MachineRecord(fleet: Fleet, machine: Machine, studies: [Study], today: 
 fn last_reading(calendar: Calendar, machine: Machine, today: Month) -> Text {
   end = "the end of {calendar.name(today)}"
   if not machine.has_been_read(today) { return "It had no reading by {end}." }
-  "Its last reading by {end} was {hours_text(machine.readings[today])}."
+  "Its last reading by {end} was {hours_text(machine.meter[today])}."
 }
 
 fn years(calendar: Calendar) -> List<Tick> {
@@ -45,19 +45,19 @@ fn years(calendar: Calendar) -> List<Tick> {
 // A reading is taken at the end of its month.
 fn meter_line(machine: Machine, today: Month) -> Text {
   var path = "M{machine.built_month} 0"
-  for month in machine.built_month..=today { path.add("L{month + 1} {-machine.readings[month]}") }
+  for month in machine.built_month..=today { path.add("L{month + 1} {-machine.meter[month]}") }
   path
 }
 
 // Returns the place on the meter's line where it passed these hours.
 fn time_reaching(machine: Machine, month: Month, hours: Int) -> F64 {
-  before = if month == 0 { 0 } else { machine.readings[month - 1] }
-  F64(month) + F64(hours - before) / F64(machine.readings[month] - before)
+  before = if month == 0 { 0 } else { machine.meter[month - 1] }
+  F64(month) + F64(hours - before) / F64(machine.meter[month] - before)
 }
 
 view Meter(fleet: Fleet, machine: Machine, today: Month) {
   x = Scale { low: 0.0, high: F64(fleet.calendar.month_count()) }
-  y = scale_around([100.0, F64(machine.readings[today])], 4)
+  y = scale_around([100.0, F64(machine.meter[today])], 4)
 
   <figure>
     <Plot class="meter" y={y} tick_count={4} suffix=" h">

@@ -19,7 +19,7 @@ test "a listed machine's record stops at the month that's shown" {
   expect tab.texts(css(".record .state"))[1] == "Working"
   expect points(tab, ".record .meter path")[1..] == List.filled_by(
     23 - row.built_month,
-    i => (F64(row.built_month + i + 1), F64(row.readings[row.built_month + i])),
+    i => (F64(row.built_month + i + 1), F64(row.meter[row.built_month + i])),
   )
   tab.click("Close")
   expect tab.count(css(".record")) == 0
@@ -51,7 +51,7 @@ test "a claim's dot is in the month of the claim" {
   tab.press_in(css(".probe"), "right")
   tab.press("enter")
   row = by_hand.first_failed_chain()
-  month = F64(row.readings.count(reading => reading < row.hours))
+  month = F64(row.meter.count(reading => reading < row.hours))
   expect month < percent(tab, ".claim[title='Feeder chain']", "left") * 0.36 <= month + 1.0
 }
 

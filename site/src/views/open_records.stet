@@ -5,7 +5,7 @@ import ../records/problems { Problem, Refusal }
 import ../records/reader { Texts, read_fleet }
 import ../records/sheets { Sheet }
 import ../rules/fleet { Fleet }
-import ./about { Note }
+import ./note { Note }
 import ./words { reading_at_claim_text }
 
 const problems_shown = 20

@@ -22,7 +22,7 @@ test "pointing near a failure names it, and a click opens its record" {
 
   tab.pointer_down()
   tab.pointer_up()
-  month = row.readings.count(reading => reading < row.hours)
+  month = row.meter.count(reading => reading < row.hours)
   expect tab.texts(css(".record h2")) == ["Machine H{row.serial}"]
   expect tab.texts(css(".record .state"))[1]
     == "Failed at {row.hours} h, {three_years.short_name(month)}"

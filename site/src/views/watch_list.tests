@@ -360,7 +360,7 @@ test "a search stays as the month changes, and finds that month's machines" {
 
 test "a machine that's been searched for leaves the list in the month when it fails" {
   doomed = by_hand.rows(:chain, month: 31)
-      .first_where(row => in_chain_run(row) and row.has_failed and row.hours > row.readings[30])
+      .first_where(row => in_chain_run(row) and row.has_failed and row.hours > row.meter[30])
     else panic("a chain fails in that month")
   tab = open_tab("/?month=30")
   search_list(tab, "H{doomed.serial}")

@@ -85,8 +85,8 @@ proof fn crops_add_up(units: [Unit], run: Run?, filter: Filter, figure: Figure) 
 spec fn as_read(machines: [Machine], part: Part, today: Month, month: Month) -> [Unit] {
   last = machines.last() else return []
   earlier = as_read(machines[..machines.size - 1], part, today, month)
-  if last.readings[month] == 0 or part >= last.fittings.size { return earlier }
-  earlier + [unit_of(last, part, today).up_to(last.readings[month])]
+  if last.meter[month] == 0 or part >= last.fittings.size { return earlier }
+  earlier + [unit_of(last, part, today).up_to(last.meter[month])]
 }
 
 proof fn unread_bring_nothing(
