@@ -23,17 +23,18 @@ pub fn assemble(records: SoundRecords) -> Fleet {
 fn machine_of(records: SoundRecords, build: Build, catalog: Catalog) -> Machine? {
   (calendar, label) = (records.calendar, build.serial.label)
   built = (try build.built).value
-  var fittings = List<Fitting>()
+  var fittings = List<Fitting>(), claim_dates = Set<time.Date>()
   for part in catalog.parts {
     var claims = List<Claim>()
     if records.claims.get((label, part)) is some(filed) {
       claims = filed.map(it => claim_of(calendar, it)).sorted_by(it => it.order())
+      for it in filed { claim_dates.add(it.date) }
     }
 
     fittings.push(Fitting { lot: try (try build.lots.get(part)).value, claims })
   }
 
-  readings = readings_that_count(records, label, fittings)
+  readings = readings_that_count(records, label, claim_dates)
   Machine {
     serial: build.serial.number,
     label,
@@ -49,17 +50,15 @@ fn machine_of(records: SoundRecords, build: Build, catalog: Catalog) -> Machine?
 // A reading that has the date of any claim on its machine counts as no reading, whatever the part,
 // and even if the claim is withdrawn. Otherwise a failure would be counted at once, while the sound
 // machines' hours waited for their next routine reading.
-fn readings_that_count(records: SoundRecords, label: Text, fittings: [Fitting]) -> List<Reading> {
-  calendar = records.calendar
-  var claim_dates = Set<time.Date>()
-  for fitting in fittings {
-    for it in fitting.claims { claim_dates.add(calendar.date(it.month, it.day)) }
-  }
-
+fn readings_that_count(
+  records: SoundRecords,
+  label: Text,
+  claim_dates: Set<time.Date>,
+) -> List<Reading> {
   filed = records.readings.get(label) else return []
   filed
     .filter(it => not claim_dates.has(it.date))
-    .map(it => Reading { month: month_of(calendar, it.date), hours: it.hours })
+    .map(it => Reading { month: month_of(records.calendar, it.date), hours: it.hours })
 }
 
 fn claim_of(calendar: Calendar, filed: FiledClaim) -> Claim {
